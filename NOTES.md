@@ -1,0 +1,46 @@
+# Notes
+
+## Open questions
+SPEC.md leaves these open. Each has the answer that the app gives today.
+
+- **Does changing a limit make it a later offer?** No. It keeps its place in line, so nobody is
+  punished for raising a limit to get an outing going. Withdrawing gives the place up.
+- **May the guide see the limits?** No, and nor may an admin. A guide who knew them could price the
+  next outing to match.
+- **Can someone drop out of a confirmed outing?** Not in the app, since the others' shares would
+  rise. They talk to the guide, who can cancel it and post it again.
+- **What if the group changes and then changes back before the guide confirms?** The server accepts
+  it, since the guide gets just the people and the price that they saw.
+- **Which shillings, and whose clock?** Kenyan shillings, and East Africa Time (UTC+3).
+
+## Rules that must always hold
+
+### The group
+1. Nobody is included at a share above their own limit.
+2. Everyone in the group pays the same share: the cost divided among them, rounded up to a whole
+   shilling.
+3. The group fits the window places, and no larger group could afford its share.
+4. When more people can afford the share than there are places, the earlier offers go.
+5. A confirmation fails if the group or its price isn't the one that the guide was shown.
+6. Once an outing is confirmed, its group and its price never change.
+
+### Offers
+7. Nobody is shown anyone else's limit.
+8. Nobody makes or changes an offer for someone else, and a guide can't offer on their own outing.
+9. Offers can't be made, changed or withdrawn once the outing is confirmed, is canceled or was due
+   to leave.
+10. An outing's day, time, cost and places don't change while it has an offer.
+
+### Who may see and do what
+| Who | Sees | Does |
+|-|-|-|
+| A visitor | Only the sign-in form | Joins, as a photographer |
+| A photographer | Every outing, how many have offered, how many would go and at what share. Their own limit, and whether they would go. Once they're confirmed, who goes with them | Makes, changes and withdraws their own offers |
+| A guide | The same, and on their own outings, the names of the group | The same, and posts outings. Edits, confirms and cancels their own |
+| An admin | The same as a guide, and everyone's name and email address | The same as a guide. Invites people, gives roles, disables accounts, and cancels any outing |
+
+## Other rules that a user would notice
+- An outing has 1 to 30 window places. A cost or a limit is 1 to 100,000,000 whole shillings.
+- An outing can only be posted for a time that's still to come.
+- A group can be one person, if their limit covers the whole cost.
+- Rounding up can collect a few shillings more than the cost. The guide keeps them.
