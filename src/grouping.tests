@@ -1,0 +1,66 @@
+// The photographers are numbered from 0, in the order of their offers.
+fn bids_of(limits: [Int]) -> List<Bid> {
+  List.filled_by(limits.size, i => Bid { photographer_id: "{i}", limit: limits[i] })
+}
+
+fn outcome(cost: Int, places: Int, limits: [Int]) -> Text {
+  group = best_group(cost, places, bids_of(limits)) else return "nobody"
+  "{group.riders.join(" ")} at {group.share}"
+}
+
+test "nobody goes until some group can cover the cost" {
+  expect outcome(900, 3, []) == "nobody"
+  expect outcome(900, 3, [899, 449, 299]) == "nobody"
+  expect outcome(900, 3, [900, 449, 299]) == "0 at 900"
+}
+
+test "a group can work though no smaller one does" {
+  expect outcome(1_200, 6, [300, 300, 300]) == "nobody"
+  expect outcome(1_200, 6, [300, 300, 300, 300, 239]) == "0 1 2 3 at 300"
+}
+
+test "a share is rounded up, even if that leaves someone out" {
+  expect outcome(1_000, 3, [500, 333, 500]) == "0 2 at 500"
+  expect outcome(1_000, 3, [500, 334, 500]) == "0 1 2 at 334"
+}
+
+test "when too many can afford it, earlier offers go, and not higher ones" {
+  expect outcome(600, 2, [299, 300, 300, 9_000]) == "1 2 at 300"
+}
+
+test "the extremes of cost and places" {
+  expect outcome(1, 3, [1, 1, 1, 1]) == "0 1 2 at 1"
+  expect outcome(100_000_000, 1, [99_999_999, 100_000_000]) == "1 at 100000000"
+  expect outcome(100_000_000, 30, List.filled(31, 3_333_334)).ends_with("28 29 at 3333334")
+}
+
+// Tries every set of photographers. Of those that work, it keeps the largest, and then the one
+// whose offers come first.
+fn slow_outcome(cost: Int, places: Int, limits: [Int]) -> Text {
+  var best = List<Int>(), best_share = 0
+  for set in 1..(1 << limits.size) {
+    people = List.filled_by(limits.size, i => i).filter(i => ((set >> i) & 1) == 1)
+    var share = 0
+    while share * people.size < cost { share += 1 }
+    if people.size > places or people.any(i => limits[i] < share) { continue }
+    if people.size > best.size or (people.size == best.size and people < best) {
+      (best, best_share) = (people, share)
+    }
+  }
+
+  if best.is_empty() { "nobody" } else { "{best.map(i => "{i}").join(" ")} at {best_share}" }
+}
+
+type SmallCost = Int where 1 <= it <= 60
+type SmallLimit = Int where 1 <= it <= 30
+type FewPlaces = Int where 1 <= it <= 6
+type FewLimits = List<SmallLimit> where it.size <= 8
+
+test "it agrees with trying every set of photographers" (
+  cost: SmallCost,
+  places: FewPlaces,
+  drawn: FewLimits,
+) {
+  limits = drawn.map(limit => Int(limit))
+  expect outcome(cost, places, limits) == slow_outcome(cost, places, limits)
+}
