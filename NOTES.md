@@ -7,6 +7,9 @@ SPEC.md leaves these open. Each has the answer that the app gives today.
   punished for raising a limit to get an outing going. Withdrawing gives the place up.
 - **May the guide see the limits?** No, and nor may an admin. A guide who knew them could price the
   next outing to match.
+- **How much may be worked out about a limit?** Showing the group's size and share tells people that
+  its members can afford that share, and someone who tries several offers of their own may learn
+  which of an outing's shares the others can afford. They can't learn more than that.
 - **Can someone drop out of a confirmed outing?** Not in the app, since the others' shares would
   rise. They talk to the guide, who can cancel it and post it again.
 - **What if the group changes and then changes back before the guide confirms?** The server accepts

@@ -1,11 +1,30 @@
 // Who may see and do what. Queries and mutations ask these functions, and don't test the user
-// themselves.
+// themselves. limits.stet says who may see a limit.
 import calls
-import server/backend { User }
+import server/backend { Tx, User }
 import ./roles { Role }
+import ./state { Outing, State }
 
 pub fn may_post(user: User) -> Bool { user.role >= Role.guide.rank() }
 
 pub fn check_may_post(user: User) {
   if not may_post(user) { fail calls.forbidden("Only a guide can post an outing.") }
+}
+
+// Everyone who is signed in may see every outing.
+pub fn outing(db: State, id: Str) -> Outing {
+  db.outings.get(id) else fail calls.not_found("There's no such outing.")
+}
+
+pub fn is_guide_of(user: User, saved: Outing) -> Bool { saved.guide_id == user.id }
+
+pub fn outing_to_offer_on(db: State, tx: Tx, id: Str) -> Outing {
+  saved = outing(db, id)
+  if saved.guide_id == tx.user_id { fail calls.forbidden("You can't offer on your own outing.") }
+  check_is_open(saved, tx.now)
+  saved
+}
+
+fn check_is_open(saved: Outing, now: Moment) {
+  if not saved.is_open(now) { fail calls.invalid("This outing's time has passed.") }
 }

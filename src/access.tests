@@ -1,10 +1,12 @@
+import calls { Edit, Seen }
 import server/access_test { Customer }
 import server/scenarios { anonymous }
 import server/two_worlds
 import ./account { joined, signed_in }
-import ./helpers { post }
+import ./helpers { new_guide, offer, post, shown }
 import ./main { play }
 import ./people { invited }
+import ./offers
 
 // This fails if a user can see or change what's another's, or use what's only for admins. It
 // finds each export by itself. What the app is meant to share is listed here.
@@ -14,6 +16,7 @@ test "each route keeps users apart" with scenarios {
     :shared("/_calls/account/join"),
     :shared("/_calls/reset/*"),
     :shared("/_calls/board/*"),
+    :shared_input("POST /_calls/offers/*", "outing_id"),
   ])
 }
 
@@ -32,6 +35,25 @@ test "only an admin can tell what a member's email address is" with scenarios {
   })
 }
 
+// The group has to depend on which shares Ann can afford, here 12,000, 6,000 and 4,000. So each
+// pair of limits affords the same ones, and nothing else about her limit may show.
+test "nobody else can tell what a limit is, not even the guide or an admin" with scenarios {
+  set_time_limit(5m)
+  (low, high) = each((6_000, 11_999), (4_000, 5_999), (1, 3_999))
+  two_worlds.run(play, worlds => {
+    (gus, ann, bo) = (new_guide("gus"), joined("ann"), joined("bo"))
+    id = post(gus, "Lions", cost: 12_000, places: 3)
+    offer(bo, id, 12_000)
+    terms = Seen.of(shown(ann, id).terms)
+    _ = worlds.secretly_either(
+      owner: ann,
+      outsiders: [gus, bo, signed_in("admin"), anonymous()],
+      () => ann.post_call(Server.offers.set_limit(id, terms, Edit.of(none, some(low)))),
+      () => ann.post_call(Server.offers.set_limit(id, terms, Edit.of(none, some(high)))),
+    )
+  })
+}
+
 // This is called for each of two users, on one server. If the test can't make an export work, it
 // prints a line to add here, and a release waits for that.
 fn set_up_users(name: Str) -> Customer {
@@ -39,7 +61,7 @@ fn set_up_users(name: Str) -> Customer {
   expect signed_out.post("/_calls/sign_out", "").status() == 204
   ((guide, _), (leaver, leaver_id)) =
     (invited("guide-{name}", :guide), invited("left-{name}", :admin))
-  _ = post(guide, "An outing by {name}")
+  offer(user, post(guide, "An outing by {name}"), 7_000)
   Customer {
     people: [guide, user],
     staff: [copy admin],

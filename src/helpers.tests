@@ -1,9 +1,12 @@
 // What the scenes share. A scene starts on Monday 2027-03-01, just after noon in East Africa.
+import calls { Edit, Seen }
 import time
 import server/scenarios { TestClient }
 import ../share/plan { Description, Plan, Terms }
 import ./people { invited }
+import ./board { Listing }
 import ./guiding
+import ./offers
 
 pub fn new_guide(name: Str) -> TestClient { invited(name, :guide).0 }
 
@@ -29,4 +32,18 @@ pub fn post(
   day: Int = 6,
 ) -> Text {
   guide.send(Server.guiding.post(plan_for(title, cost, places, day)))
+}
+
+pub fn shown(person: TestClient, id: Str) -> Listing { person.send(Server.board.outing(id)) }
+
+// Makes or changes an offer, from a screen that's up to date.
+pub fn offer(person: TestClient, id: Str, limit: Int) {
+  listing = shown(person, id)
+  _ = person.send(
+    Server.offers.set_limit(id, Seen.of(listing.terms), Edit.of(listing.my_limit, some(limit)))
+  )
+}
+
+pub fn withdraw(person: TestClient, id: Str) {
+  person.send(Server.offers.withdraw(id, Seen.of(shown(person, id).my_limit)))
 }

@@ -3,8 +3,10 @@
 part rules
 
 import server/members
+import server/private_rows { Private }
 import server/saved_state
 import server/store
+import ../share/money { Shillings }
 import ../share/plan { Description, Terms }
 import ./roles { Role }
 
@@ -19,10 +21,24 @@ pub OutingIndexes is store.Indexes<Text, Outing> {
   fn add_keys(edit self, _id: Text, outing: Outing) { @departure.add(outing.terms.departure()) }
 }
 
+pub fn Outing.is_open(self, now: Moment) -> Bool { now < @terms.departure() }
+
+// `turn` sorts after that of every earlier offer. Only limits.stet and the rules can read `limit`.
+pub data Offer { turn: Text, limit: Private<Shillings> }
+
+pub data OfferIndexes { photographer: store.Index<Text> }
+
+pub OfferIndexes is store.Indexes<(Text, Text), Offer> {
+  fn add_keys(edit self, key: (Text, Text), _offer: Offer) { @photographer.add(key.1) }
+}
+
 pub type State {
   // By user id. Others are shown these, and never an email address.
   pub names: store.Table<Text, UserName> = store.Table(),
   pub outings: store.Table<Text, Outing, store.InMemory, OutingIndexes> = store.Table(),
+
+  // By the ids of the outing and the photographer, so nobody has two offers on one outing.
+  pub offers: store.Table<(Text, Text), Offer, store.InMemory, OfferIndexes> = store.Table(),
 }
 
 pub State is store.Tables

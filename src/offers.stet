@@ -1,0 +1,49 @@
+// What a photographer does with an outing.
+import calls { Edit, Seen }
+import server/backend { Tx, User }
+import server/private_rows { Private }
+import ../share/money { Shillings }
+import ../share/plan { Terms }
+import ./access
+import ./limits
+import ./state { Offer, State }
+
+// Makes an offer, or changes its limit. An Edit keeps a request that arrives late from undoing a
+// newer one, and `terms` keeps anyone from offering on a day or a cost that they haven't seen.
+export mutation set_limit(
+  user: User,
+  edit db: State,
+  edit tx: Tx,
+  outing_id: Text,
+  terms: Seen<Terms>,
+  change: Edit<Shillings?>,
+) -> Shillings? {
+  outing = access.outing_to_offer_on(db, tx, outing_id)
+  terms.check_unchanged(
+    outing.terms,
+    message: "The guide has changed the day, time, cost or places. Check them, and offer again.",
+  )
+  limit = change.over(limits.own_limit(db, user, outing_id))
+    else fail calls.invalid("Enter the most that you would pay.")
+
+  key = (outing_id, tx.user_id)
+  turn = db.offers.get(key)?.turn else tx.new_id()
+  db.offers.put(key, Offer { turn, limit: Private(tx.user_id, limit) })
+  limit
+}
+
+export mutation withdraw(
+  user: User,
+  edit db: State,
+  edit tx: Tx,
+  outing_id: Text,
+  seen: Seen<Shillings?>,
+) {
+  _ = access.outing_to_offer_on(db, tx, outing_id)
+  limit = limits.own_limit(db, user, outing_id) else return
+  seen.check_unchanged(
+    limit,
+    message: "Your limit has changed since you saw it, so it wasn't withdrawn.",
+  )
+  db.offers.remove((outing_id, tx.user_id))
+}

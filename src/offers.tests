@@ -1,0 +1,98 @@
+import server/scenarios { TestClient, anonymous, kill, start, wait }
+import ./account { joined }
+import ./board { Standing }
+import ./helpers { new_guide, offer, post, shown, withdraw }
+import ./main { play }
+
+with scenarios
+
+fn standings(people: [TestClient], id: Str) -> List<Standing> {
+  people.map(person => shown(person, id).standing)
+}
+
+test "each person is told whether they would go, and at what share" {
+  play(() => {
+    id = post(new_guide("gus"), "Lions", cost: 10_000, places: 3)
+    people = ["ann", "bo", "cy", "di", "ed"].map(name => joined(name))
+    offer(people[0], id, 3_333)
+    offer(people[1], id, 5_000)
+    expect standings(people[..3], id) == [:no_group, :no_group, :no_offer]
+    expect shown(people[2], id).share is none
+
+    offer(people[2], id, 5_000)
+    expect standings(people[..3], id) == [:priced_out, :going, :going]
+    expect shown(people[0], id).share == 5_000
+
+    offer(people[3], id, 3_334)
+    offer(people[4], id, 3_334)
+    expect standings(people, id) == [:priced_out, :going, :going, :going, :waiting]
+    listing = shown(people[4], id)
+    expect (listing.share, listing.group_size, listing.offer_count) == (some(3_334), 3, 5)
+  })
+}
+
+test "an offer keeps its place when it's changed, and loses it when it's withdrawn" {
+  play(() => {
+    id = post(new_guide("gus"), "Lions", cost: 500, places: 1)
+
+    // Bo joins first and offers second, so the order of accounts would give a different answer.
+    (bo, ann) = (joined("bo"), joined("ann"))
+    offer(ann, id, 100)
+    offer(bo, id, 900)
+    offer(ann, id, 500)
+    expect standings([ann, bo], id) == [:going, :waiting]
+
+    withdraw(ann, id)
+    expect standings([ann, bo], id) == [:no_offer, :going]
+    kill()
+    start([])
+    offer(ann, id, 500)
+    expect standings([ann, bo], id) == [:waiting, :going]
+  })
+}
+
+test "an offer counts only for its own outing" {
+  play(() => {
+    (gus, ann) = (new_guide("gus"), joined("ann"))
+    (lions, owls) = (post(gus, "Lions"), post(gus, "Owls"))
+    offer(ann, lions, 24_000)
+    listing = shown(ann, owls)
+    expect (listing.standing, listing.offer_count, listing.group_size) == (:no_offer, 0, 0)
+  })
+}
+
+test "a request that arrives late doesn't undo a newer limit" {
+  play(() => {
+    (id, ann) = (post(new_guide("gus"), "Lions"), joined("ann"))
+    terms = Seen.of(shown(ann, id).terms)
+    offer(ann, id, 6_000)
+    expect ann.send(Server.offers.set_limit(id, terms, Edit.of(none, some(9_000)))) fails e
+      and e.code == "changed_elsewhere"
+    expect ann.send(Server.offers.withdraw(id, Seen.of(some(5_000)))) fails e
+      and e.code == "changed_elsewhere"
+    expect shown(ann, id).my_limit == 6_000
+  })
+}
+
+test "a visitor can't offer, and a guide can only offer on another's outing" {
+  play(() => {
+    (gus, hal) = (new_guide("gus"), new_guide("hal"))
+    id = post(gus, "Lions")
+    offering =
+      Server.offers.set_limit(id, Seen.of(shown(gus, id).terms), Edit.of(none, some(9_000)))
+    expect anonymous().send(offering) fails e and e.kind is :signed_out
+    expect gus.send(offering) fails e and e.message == "You can't offer on your own outing."
+    expect hal.send(offering) == 9_000
+  })
+}
+
+test "offers close when the outing was due to leave" {
+  play(() => {
+    (id, ann) = (post(new_guide("gus"), "Owls", day: 2), joined("ann"))
+    wait(17h + 55m)
+    offer(ann, id, 9_000)
+    wait(5m)
+    expect offer(ann, id, 8_000) fails e and e.message.contains("time has passed")
+    expect withdraw(ann, id) fails e and e.message.contains("time has passed")
+  })
+}
