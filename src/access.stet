@@ -25,6 +25,24 @@ pub fn outing_to_offer_on(db: State, tx: Tx, id: Str) -> Outing {
   saved
 }
 
-fn check_is_open(saved: Outing, now: Moment) {
-  if not saved.is_open(now) { fail calls.invalid("This outing's time has passed.") }
+pub fn own_outing(db: State, tx: Tx, id: Str) -> Outing {
+  saved = outing(db, id)
+  if saved.guide_id != tx.user_id {
+    fail calls.forbidden("Only this outing's guide can do that.")
+  }
+
+  saved
+}
+
+// A photographer only learns who else is going once they're confirmed to go together.
+pub fn may_see_riders(user: User, saved: Outing) -> Bool {
+  is_guide_of(user, saved) or saved.confirmed?.riders.has(user.id) == true
+}
+
+pub fn check_is_open(saved: Outing, now: Moment) {
+  match saved.phase(now) {
+    :open => {}
+    :confirmed => fail calls.invalid("This outing has already been confirmed.")
+    :lapsed => fail calls.invalid("This outing's time has passed.")
+  }
 }

@@ -3,7 +3,7 @@ import server/access_test { Customer }
 import server/scenarios { anonymous }
 import server/two_worlds
 import ./account { joined, signed_in }
-import ./helpers { new_guide, offer, post, shown }
+import ./helpers { confirm, new_guide, offer, post, shown }
 import ./main { play }
 import ./people { invited }
 import ./offers
@@ -62,6 +62,9 @@ fn set_up_users(name: Str) -> Customer {
   ((guide, _), (leaver, leaver_id)) =
     (invited("guide-{name}", :guide), invited("left-{name}", :admin))
   offer(user, post(guide, "An outing by {name}"), 7_000)
+  ready = post(guide, "A cheap outing by {name}", cost: 5_000)
+  offer(user, ready, 7_000)
+  confirm(guide, ready)
   Customer {
     people: [guide, user],
     staff: [copy admin],

@@ -6,7 +6,7 @@ import ./access
 import ./account
 import ./grouping { Group }
 import ./limits
-import ./state { Outing, State }
+import ./state { Outing, Phase, State }
 
 // Where the user stands with an outing.
 pub type Standing =
@@ -22,6 +22,7 @@ pub data Listing {
   description: Description,
   terms: Terms,
   guide: Text,
+  phase: Phase,
   offer_count: Int,
   group_size: Int,
   share: Shillings?,  // none if there's no group
@@ -29,23 +30,37 @@ pub data Listing {
   standing: Standing,
 }
 
+pub data Rider { key id: Text, name: Text }
+
+// `group` is none, and `riders` is empty, for someone who may not see who goes.
+pub data Detail { listing: Listing, group: Group?, riders: List<Rider> }
+
 // The outings that haven't left yet, soonest first.
 export query upcoming(user: User, db: State, now: Now) -> List<Listing> {
   ahead = db.outings.all_by(it => it.departure).after(now)
-  ahead.map(row => listing(db, user, row.key(), row.value()))
+  ahead.map(row => listing(db, user, now, row.key(), row.value()))
 }
 
-export query outing(user: User, db: State, id: Text) -> Listing {
-  listing(db, user, id, access.outing(db, id))
+export query outing(user: User, db: State, now: Now, id: Text) -> Detail {
+  saved = access.outing(db, id)
+  group = if access.may_see_riders(user, saved) { group_of(db, now, id, saved) } else { none }
+  riders =
+    (group?.riders else []).map(rider => Rider { id: rider, name: account.name_of(db, rider) })
+  Detail { listing: listing(db, user, now, id, saved), group, riders }
 }
 
-fn listing(db: State, user: User, id: Str, saved: Outing) -> Listing {
-  (group, my_limit) = (limits.current_group(db, id), limits.own_limit(db, user, id))
+fn group_of(db: State, now: Moment, id: Str, saved: Outing) -> Group? {
+  if saved.phase(now) is :open { limits.current_group(db, id) } else { saved.confirmed }
+}
+
+fn listing(db: State, user: User, now: Moment, id: Str, saved: Outing) -> Listing {
+  (group, my_limit) = (group_of(db, now, id, saved), limits.own_limit(db, user, id))
   Listing {
     id,
     description: saved.description,
     terms: saved.terms,
     guide: account.name_of(db, saved.guide_id),
+    phase: saved.phase(now),
     offer_count: db.offers.count_under(id),
     group_size: group?.riders.size else 0,
     share: group?.share,

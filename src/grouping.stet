@@ -37,6 +37,17 @@ pub fn best_group(cost: Shillings, places: Places, bids: [Bid]) -> Group? {
     }
   }
 
+  // Nobody who would pay the share is left behind for someone who offered later.
+  claim if result is some(group) {
+    every at, bid in bids {
+      if bid.limit >= group.share and not group.riders.has(bid.photographer_id) {
+        every rider in group.riders {
+          any earlier in 0..at { bids[earlier].photographer_id == rider }
+        }
+      }
+    }
+  }
+
   // Nobody who would pay the share is left behind while a window is empty.
   claim if result is some(group) and group.riders.size < places {
     every bid in bids {

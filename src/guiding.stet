@@ -1,8 +1,10 @@
 // What a guide does with an outing.
-import calls
+import calls { Seen }
 import server/backend { Tx, User }
 import ../share/plan { Plan, Terms }
 import ./access
+import ./grouping { Group }
+import ./limits
 import ./state { Outing, State }
 
 // Returns the new outing's id.
@@ -17,6 +19,27 @@ export mutation post(user: User, edit db: State, edit tx: Tx, plan: Plan) -> Tex
   })
 
   id
+}
+
+// `seen` is the group and the share that were on the guide's screen.
+export mutation confirm(_user: User, edit db: State, edit tx: Tx, id: Text, seen: Seen<Group?>) {
+  // What's saved is what the guide saw, and is the best group for the offers as they stand.
+  claim if succeeds {
+    seen.value is not none
+      and db.outings.row(id)?.confirmed == seen.value
+      and seen.value == limits.current_group(old db, id)
+  }
+
+  var outing = access.own_outing(db, tx, id)
+  access.check_is_open(outing, tx.now)
+  group = limits.current_group(db, id)
+  seen.check_unchanged(
+    group,
+    message: "The group or its price has changed, so nothing was confirmed. Look it over, and try again.",
+  )
+  if group is none { fail calls.invalid("No group can cover the cost yet.") }
+  outing.confirmed = group
+  db.outings.put(id, outing)
 }
 
 fn check_is_ahead(terms: Terms, now: Moment) {

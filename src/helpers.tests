@@ -1,5 +1,5 @@
 // What the scenes share. A scene starts on Monday 2027-03-01, just after noon in East Africa.
-import calls { Edit, Seen }
+import calls { Edit, ExportCall, Seen }
 import time
 import server/scenarios { TestClient }
 import ../share/plan { Description, Plan, Terms }
@@ -34,7 +34,9 @@ pub fn post(
   guide.send(Server.guiding.post(plan_for(title, cost, places, day)))
 }
 
-pub fn shown(person: TestClient, id: Str) -> Listing { person.send(Server.board.outing(id)) }
+pub fn shown(person: TestClient, id: Str) -> Listing {
+  person.send(Server.board.outing(id)).listing
+}
 
 // Makes or changes an offer, from a screen that's up to date.
 pub fn offer(person: TestClient, id: Str, limit: Int) {
@@ -47,3 +49,14 @@ pub fn offer(person: TestClient, id: Str, limit: Int) {
 pub fn withdraw(person: TestClient, id: Str) {
   person.send(Server.offers.withdraw(id, Seen.of(shown(person, id).my_limit)))
 }
+
+pub fn rider_names(person: TestClient, id: Str) -> List<Text> {
+  person.send(Server.board.outing(id)).riders.map(rider => rider.name)
+}
+
+// The call that Confirm would make, on a screen that the guide loads now.
+pub fn confirmation(guide: TestClient, id: Str) -> ExportCall<()> {
+  Server.guiding.confirm(id, Seen.of(guide.send(Server.board.outing(id)).group))
+}
+
+pub fn confirm(guide: TestClient, id: Str) { guide.send(confirmation(guide, id)) }

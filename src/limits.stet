@@ -15,13 +15,80 @@ pub fn own_limit(db: State, user: User, outing_id: Str) -> Shillings? {
 
 // Returns who would go if the outing were confirmed now.
 pub fn current_group(db: State, outing_id: Str) -> Group? {
+  claim if result is some(group) {
+    every rider in group.riders {
+      db.offers.row((outing_id, rider)) is some(offer) and limit_of(offer) >= group.share
+    }
+  }
+
+  // The saved offers don't allow a larger group.
+  claim if db.outings.row(outing_id) is some(outing) {
+    every size in 1..=outing.terms.places {
+      size <= (result?.riders.size else 0)
+        or db.offers.all()
+            .under(outing_id)
+            .to_list()
+            .count(row => limit_of(row.1) * size >= outing.terms.cost)
+          < size
+    }
+  }
+
+  // Anyone who can afford the share is only left behind by a full vehicle.
+  claim if result is some(group) {
+    every other: Text {
+      if is_left_behind(db, outing_id, group, other) {
+        db.outings.row(outing_id)?.terms.places == group.riders.size
+      }
+    }
+  }
+
+  // And nobody in it offered later than they did.
+  claim if result is some(group) {
+    every other: Text {
+      if is_left_behind(db, outing_id, group, other) {
+        every rider in group.riders {
+          turn_of(db, outing_id, rider) <= turn_of(db, outing_id, other)
+        }
+      }
+    }
+  }
+
   terms = (try db.outings.get(outing_id)).terms
   var offers = db.offers.all().under(outing_id).to_list()
   offers.sort_by(((_, offer)) => offer.turn[..])
   bids = offers.map(((key, offer)) => Bid { photographer_id: key.1, limit: limit_of(offer) })
+  prove every i, bid in bids {
+    turn_of(db, outing_id, bid.photographer_id) == offers[i].1.turn
+  }
+
+  prove every j in 0..bids.size {
+    every i in 0..j {
+      turn_of(db, outing_id, bids[i].photographer_id)
+        <= turn_of(db, outing_id, bids[j].photographer_id)
+    }
+  }
+
+  prove every other: Text {
+    if db.offers.row((outing_id, other)) is some(offer) {
+      any at in 0..bids.size {
+        bids[at].photographer_id == other and bids[at].limit == limit_of(offer)
+      }
+    }
+  }
+
   grouping.best_group(terms.cost, terms.places, bids)
 }
 
 fn limit_of(offer: Offer) -> Shillings {
   offer.limit.read(read_as(offer.limit.owner)) else panic("its owner can read it")
+}
+
+spec fn is_left_behind(db: State, outing_id: Str, group: Group, person: Str) -> Bool {
+  db.offers.row((outing_id, person)) is some(offer)
+    and limit_of(offer) >= group.share
+    and not group.riders.has(person)
+}
+
+spec fn turn_of(db: State, outing_id: Str, person: Str) -> Text {
+  db.offers.row((outing_id, person))?.turn else ""
 }

@@ -18,7 +18,11 @@ import ./routes
 import ./state { database }
 
 // Nothing else can look inside a saved limit, so no query can show one to the wrong person.
-claim never uses private_rows.read_as except [limits.own_limit, limits.current_group]
+claim never uses private_rows.read_as except [
+  limits.own_limit,
+  limits.current_group,
+  state.State.rules,
+]
 
 fn main() {
   system.private_file_modes()  // so that this machine's other users can't read what it saves

@@ -18,10 +18,36 @@ pub State is saved_state.Stored {
       only_own_name or tx.role >= Role.admin.rank(),
     )
 
-    is_own_outing =
-      outings.all_new_values(before.outings, outing => outing.guide_id, id => id == tx.user_id)
-    kept_guides = tx.keeps_rule("nobody posts an outing in someone else's name", is_own_outing)
+    only_own_outings = outings.all_changes(before.outings, (_, old_outing, new_outing) => {
+      new_outing?.guide_id == tx.user_id and (old_outing?.guide_id else tx.user_id) == tx.user_id
+    })
+
+    kept_guides = tx.keeps_rule("only its guide posts or changes an outing", only_own_outings)
     proved require kept_guides
+
+    groups_are_fair = outings.all_changes(before.outings, (id, old_outing, new_outing) => {
+      outing = new_outing else return true
+      group = outing.confirmed else return true
+      old_outing?.confirmed is not none
+        or (covers_cost(group, outing.terms) and group.riders.all(rider => {
+          offers.get((id, rider)) is some(offer)
+            and offer.limit.read(private_rows.read_as(offer.limit.owner)) is some(limit)
+            and limit >= group.share
+        }))
+    })
+
+    kept_fair =
+      tx.keeps_rule("a confirmed group fits, and can afford its equal share", groups_are_fair)
+    proved require kept_fair
+
+    groups_stay = outings.all_changes(before.outings, (_, old_outing, new_outing) => {
+      old_outing?.confirmed is none
+        or (new_outing?.confirmed == old_outing?.confirmed
+          and new_outing?.terms == old_outing?.terms)
+    })
+
+    kept_groups = tx.keeps_rule("a confirmed group and its price never change", groups_stay)
+    proved require kept_groups
 
     only_own_offers = offers.all_changes(before.offers, (key, _, new_offer) => {
       key.1 == tx.user_id and (new_offer?.limit.owner else tx.user_id) == tx.user_id
@@ -31,7 +57,9 @@ pub State is saved_state.Stored {
     proved require kept_own_offers
 
     offers_are_open = offers.all_changes(before.offers, (key, _, _) => {
-      outings.get(key.0) is some(outing) and outing.is_open(tx.now) and outing.guide_id != key.1
+      outings.get(key.0) is some(outing)
+        and outing.phase(tx.now) is :open
+        and outing.guide_id != key.1
     })
 
     kept_open = tx.keeps_rule("offers only change on someone else's open outing", offers_are_open)
@@ -44,4 +72,10 @@ pub State is saved_state.Stored {
     kept_turns = tx.keeps_rule("an offer keeps its place in line", turns_stay)
     proved require kept_turns
   }
+}
+
+// Whether the group fits, and its share is the cost divided among them, rounded up.
+fn covers_cost(group: Group, terms: Terms) -> Bool {
+  size = group.riders.size
+  1 <= size <= terms.places and (group.share - 1) * size < terms.cost <= group.share * size
 }

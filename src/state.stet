@@ -8,12 +8,14 @@ import server/saved_state
 import server/store
 import ../share/money { Shillings }
 import ../share/plan { Description, Terms }
+import ./grouping { Group }
 import ./roles { Role }
 
 pub type UserName = Text
   where not it.is_blank() and it.char_count() <= 100, "Enter a name of up to 100 characters."
 
-pub data Outing { guide_id: Text, description: Description, terms: Terms }
+// Until an outing is confirmed, its group isn't saved, but is worked out from the offers.
+pub data Outing { guide_id: Text, description: Description, terms: Terms, confirmed: Group? = none }
 
 pub data OutingIndexes { departure: store.Index<Moment> }
 
@@ -21,7 +23,16 @@ pub OutingIndexes is store.Indexes<Text, Outing> {
   fn add_keys(edit self, _id: Text, outing: Outing) { @departure.add(outing.terms.departure()) }
 }
 
-pub fn Outing.is_open(self, now: Moment) -> Bool { now < @terms.departure() }
+// An outing lapses if its time comes before it's confirmed.
+pub type Phase = open | confirmed | lapsed
+
+pub fn Outing.phase(self, now: Moment) -> Phase {
+  // The rules and the mutations both call this, so only this claim would notice a mistake in it.
+  claim (result is :open) == (@confirmed is none and now < @terms.departure())
+
+  if @confirmed is not none { return :confirmed }
+  if now < @terms.departure() { :open } else { :lapsed }
+}
 
 // `turn` sorts after that of every earlier offer. Only limits.stet and the rules can read `limit`.
 pub data Offer { turn: Text, limit: Private<Shillings> }

@@ -11,17 +11,26 @@ fn put_offer(edit db: State, person: Str, limit: Shillings, outing_id: Str = "li
   db.offers.put((outing_id, person), Offer { turn: person, limit: Private(person, limit) })
 }
 
+fn put_group(edit db: State, riders: List<Text>, share: Shillings) {
+  db.outings.put("lions", Outing { ..outing_by("gus"), confirmed: Group { riders, share } })
+}
+
 // Returns the name of the rule that stops `user_id` from making this edit, if any does. Gus is the
-// guide of the outing "lions", on which Ann has offered 50.
+// guide of the outing "lions", on which Ann has offered 50, and Cy and Di 60.
 fn broken_by(
   user_id: Str,
   role: Role = :photographer,
   now: Moment = Moment.epoch(),
+  is_confirmed: Bool = false,
   make_edit: fn(edit State),
 ) -> Text? {
   var before = State {}
   before.outings.insert("lions", outing_by("gus"))
-  put_offer(edit before, "ann", 50)
+  for (person, limit) in [("ann", 50), ("cy", 60), ("di", 60)] {
+    put_offer(edit before, person, limit)
+  }
+
+  if is_confirmed { put_group(edit before, ["ann", "cy"], 50) }
   var after = copy before, tx = saved_state.fake_tx(user_id, now, role.rank())
   make_edit(edit after)
   saved_state.run_rules(before, after, edit tx)
@@ -35,10 +44,34 @@ test "only an admin can set someone else's name" {
     == "only an admin can set someone else's name"
 }
 
-test "nobody posts an outing in someone else's name" {
-  expect broken_by("gus", role: :guide, db => db.outings.put("owls", outing_by("gus"))) is none
-  expect broken_by("hal", role: :guide, db => db.outings.put("owls", outing_by("gus")))
-    == "nobody posts an outing in someone else's name"
+test "only its guide posts or changes an outing" {
+  rule = "only its guide posts or changes an outing"
+  expect broken_by("gus", db => db.outings.put("owls", outing_by("gus"))) is none
+  expect broken_by("hal", db => db.outings.put("owls", outing_by("gus"))) == rule
+  expect broken_by("hal", role: :admin, db => db.outings.put("lions", outing_by("hal"))) == rule
+  expect broken_by("gus", db => db.outings.remove("lions")) == rule
+}
+
+test "a confirmed group fits, and can afford its equal share" {
+  expect broken_by("gus", db => put_group(edit db, ["ann", "cy"], 50)) is none
+  (riders, share): (List<Text>, Int) = each(
+    (["ann"], 100),             // over her limit
+    (["cy", "bo"], 50),         // Bo made no offer.
+    (["ann", "cy"], 49),        // short of the cost
+    (["cy", "di"], 51),         // more than the cost needs
+    (["ann", "cy", "di"], 34),  // too many
+    ([], 100),
+  )
+  expect broken_by("gus", db => put_group(edit db, riders, share))
+    == "a confirmed group fits, and can afford its equal share"
+}
+
+test "a confirmed group and its price never change" {
+  rule = "a confirmed group and its price never change"
+  expect broken_by("gus", is_confirmed: true, db => put_group(edit db, ["cy", "di"], 50)) == rule
+  expect broken_by("gus", is_confirmed: true, db => put_group(edit db, ["ann", "cy"], 60)) == rule
+  expect broken_by("gus", is_confirmed: true, db => db.outings.put("lions", outing_by("gus")))
+    == rule
 }
 
 test "nobody makes or changes someone else's offer" {
@@ -54,6 +87,7 @@ test "offers only change on someone else's open outing" {
   rule = "offers only change on someone else's open outing"
   expect broken_by("gus", db => put_offer(edit db, "gus", 70)) == rule
   expect broken_by("bo", db => put_offer(edit db, "bo", 70, outing_id: "owls")) == rule
+  expect broken_by("ann", is_confirmed: true, db => put_offer(edit db, "ann", 10)) == rule
   leaves = outing_by("gus").terms.departure()
   expect broken_by("bo", now: leaves - 1ms, db => put_offer(edit db, "bo", 70)) is none
   expect broken_by("bo", now: leaves, db => put_offer(edit db, "bo", 70)) == rule
