@@ -1,5 +1,8 @@
 // What the screens share.
+import avatar { Avatar }
 import icons { Icon }
+import router
+import widgets/menus
 import ../../src/account
 import ./sign_in { SignInAgain }
 
@@ -23,16 +26,32 @@ pub view Shell(children: view()) in Layout {
 
   <div class="shell">
     <header>
-      <a class="brand" href="/"><Icon name={icons.aperture}/>"If Enough of Us Go"</a>
+      <a class="brand" href="/"><img src="/icon.svg" alt=""/>"If Enough of Us Go"</a>
       <nav>
-        <a href="/">"Outings"</a>
-        if @me.role is :admin { <a href="/people">"People"</a> }
-        <a href="/account">"Account"</a>
+        <NavLink section="" icon={icons.binoculars} label="Outings"/>
+        if @me.role is :admin {
+          <NavLink section="people" icon={icons.users} label="People"/>
+        }
       </nav>
-      <button on.click={Server.sign_out("/")}>"Sign out"</button>
+      <menus.Menu class="ghost" aria-label="Account menu">
+        view label() {
+          <Avatar name={@me.name}/>
+          <span class="wide-only">{@me.name}</span>
+        }
+        <menus.MenuLink href="/account">"Your account"</menus.MenuLink>
+        <menus.MenuItem on.click={Server.sign_out("/")}>"Sign out"</menus.MenuItem>
+      </menus.Menu>
     </header>
     <main class="flow">children()</main>
   </div>
+}
+
+view NavLink(section: Str, icon: icons.Drawing, label: Str) {
+  live is_current = (router.segments().first() else "") == section
+
+  <a href="/{section}" aria-current={if @is_current { "page" }}>
+    <Icon name={icon}/>{label}
+  </a>
 }
 
 // Goes around the screens that need no account.
