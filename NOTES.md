@@ -47,3 +47,7 @@ SPEC.md leaves these open. Each has the answer that the app gives today.
 - An outing can only be posted for a time that's still to come.
 - A group can be one person, if their limit covers the whole cost.
 - Rounding up can collect a few shillings more than the cost. The guide keeps them.
+- A guide can edit an outing's description, or cancel it with a reason, while it's open. Once it's
+  confirmed, they can until the end of its day. Canceling is final.
+- An outing that isn't confirmed by the time that it was due to leave doesn't go.
+- A guide who is made a photographer can't post any more, but still runs the outings that they have.

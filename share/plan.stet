@@ -32,6 +32,9 @@ pub data Description {
 
 pub data Plan { description: Description, terms: Terms }
 
+pub type Reason = Text
+  where not it.is_blank() and it.char_count() <= 300, "Say why, in up to 300 characters."
+
 // East Africa has no daylight saving time.
 const ahead_of_utc = 3h
 

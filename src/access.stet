@@ -39,10 +39,27 @@ pub fn may_see_riders(user: User, saved: Outing) -> Bool {
   is_guide_of(user, saved) or saved.confirmed?.riders.has(user.id) == true
 }
 
+pub fn may_cancel(user: User, saved: Outing) -> Bool {
+  is_guide_of(user, saved) or user.role >= Role.admin.rank()
+}
+
+pub fn outing_to_cancel(db: State, tx: Tx, id: Str) -> Outing {
+  if tx.role >= Role.admin.rank() { outing(db, id) } else { own_outing(db, tx, id) }
+}
+
 pub fn check_is_open(saved: Outing, now: Moment) {
   match saved.phase(now) {
     :open => {}
     :confirmed => fail calls.invalid("This outing has already been confirmed.")
-    :lapsed => fail calls.invalid("This outing's time has passed.")
+    :canceled => fail calls.invalid(was_canceled)
+    :lapsed => fail calls.invalid(has_passed)
   }
 }
+
+pub fn check_is_active(saved: Outing, now: Moment) {
+  if saved.is_active(now) { return }
+  fail calls.invalid(if saved.phase(now) is :canceled { was_canceled } else { has_passed })
+}
+
+const was_canceled = "This outing has been canceled."
+const has_passed = "This outing's time has passed."

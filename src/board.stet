@@ -33,12 +33,21 @@ pub data Listing {
 pub data Rider { key id: Text, name: Text }
 
 // `group` is none, and `riders` is empty, for someone who may not see who goes.
-pub data Detail { listing: Listing, group: Group?, riders: List<Rider> }
+pub data Detail {
+  listing: Listing,
+  group: Group?,
+  riders: List<Rider>,
+  cancellation: Text?,
+  may_edit: Bool,
+  may_cancel: Bool,
+}
 
-// The outings that haven't left yet, soonest first.
+// The outings that haven't left or been canceled, soonest first.
 export query upcoming(user: User, db: State, now: Now) -> List<Listing> {
   ahead = db.outings.all_by(it => it.departure).after(now)
-  ahead.map(row => listing(db, user, now, row.key(), row.value()))
+  ahead
+    .map(row => listing(db, user, now, row.key(), row.value()))
+    .filter(it => it.phase != :canceled)
 }
 
 export query outing(user: User, db: State, now: Now, id: Text) -> Detail {
@@ -46,7 +55,14 @@ export query outing(user: User, db: State, now: Now, id: Text) -> Detail {
   group = if access.may_see_riders(user, saved) { group_of(db, now, id, saved) } else { none }
   riders =
     (group?.riders else []).map(rider => Rider { id: rider, name: account.name_of(db, rider) })
-  Detail { listing: listing(db, user, now, id, saved), group, riders }
+  Detail {
+    listing: listing(db, user, now, id, saved),
+    group,
+    riders,
+    cancellation: saved.cancellation,
+    may_edit: saved.is_active(now) and access.is_guide_of(user, saved),
+    may_cancel: saved.is_active(now) and access.may_cancel(user, saved),
+  }
 }
 
 fn group_of(db: State, now: Moment, id: Str, saved: Outing) -> Group? {

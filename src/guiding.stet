@@ -1,11 +1,11 @@
 // What a guide does with an outing.
-import calls { Seen }
+import calls { Edit, Seen }
 import server/backend { Tx, User }
-import ../share/plan { Plan, Terms }
+import ../share/plan { Plan, Reason, Terms }
 import ./access
 import ./grouping { Group }
 import ./limits
-import ./state { Outing, State }
+import ./state { Outing, Phase, State }
 
 // Returns the new outing's id.
 export mutation post(user: User, edit db: State, edit tx: Tx, plan: Plan) -> Text {
@@ -19,6 +19,31 @@ export mutation post(user: User, edit db: State, edit tx: Tx, plan: Plan) -> Tex
   })
 
   id
+}
+
+export mutation update(
+  _user: User,
+  edit db: State,
+  edit tx: Tx,
+  id: Text,
+  change: Edit<Plan>,
+) -> Plan {
+  saved = access.own_outing(db, tx, id)
+  access.check_is_active(saved, tx.now)
+  plan = change.over(Plan { description: saved.description, terms: saved.terms })
+  if plan.terms != saved.terms {
+    access.check_is_open(saved, tx.now)
+    if db.offers.count_under(id) > 0 {
+      fail calls.invalid(
+        "Someone has made an offer, so the day, time, cost and places can't change."
+      )
+    }
+
+    check_is_ahead(plan.terms, tx.now)
+  }
+
+  db.outings.put(id, Outing { ..saved, description: plan.description, terms: plan.terms })
+  plan
 }
 
 // `seen` is the group and the share that were on the guide's screen.
@@ -40,6 +65,23 @@ export mutation confirm(_user: User, edit db: State, edit tx: Tx, id: Text, seen
   if group is none { fail calls.invalid("No group can cover the cost yet.") }
   outing.confirmed = group
   db.outings.put(id, outing)
+}
+
+export mutation cancel(
+  _user: User,
+  edit db: State,
+  edit tx: Tx,
+  id: Text,
+  seen: Seen<Phase>,
+  reason: Reason,
+) {
+  saved = access.outing_to_cancel(db, tx, id)
+  access.check_is_active(saved, tx.now)
+  seen.check_unchanged(
+    saved.phase(tx.now),
+    message: "This outing has just been confirmed. To cancel it anyway, try again.",
+  )
+  db.outings.put(id, Outing { ..saved, cancellation: reason })
 }
 
 fn check_is_ahead(terms: Terms, now: Moment) {

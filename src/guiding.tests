@@ -1,8 +1,10 @@
 import test_tabs { css }
 import server/scenarios { anonymous, wait }
-import ./account { joined }
-import ./helpers { new_guide, plan_for, post }
+import ./account { joined, signed_in }
+import ./helpers { cancel, confirm, new_guide, offer, plan_for, post, shown, update, withdraw }
 import ./main { play }
+import ./offers
+import ./board
 
 with scenarios
 
@@ -18,6 +20,79 @@ test "only a guide can post an outing" {
 test "an outing can't be posted for this morning" {
   play(() => {
     expect post(new_guide("gus"), "Lions", day: 1) fails e and e.message.contains("still to come")
+  })
+}
+
+test "a guide can always mend the description, but the terms only while there are no offers" {
+  play(() => {
+    (gus, ann) = (new_guide("gus"), joined("ann"))
+    id = post(gus, "Loins")
+    offer(ann, id, 9_000)
+    update(gus, id, plan_for("Lions"))
+    changed =
+      each(plan_for("Lions", cost: 1), plan_for("Lions", places: 5), plan_for("Lions", day: 7))
+    expect update(gus, id, changed) fails e and e.message.starts_with("Someone has made an offer")
+
+    withdraw(ann, id)
+    expect update(gus, id, plan_for("Lions", day: 1)) fails e
+      and e.message.contains("still to come")
+    update(gus, id, changed)
+    listing = shown(ann, id)
+    expect (listing.description.title, listing.terms) == ("Lions", changed.terms)
+  })
+}
+
+test "an offer is refused if the terms have changed since they were shown" {
+  play(() => {
+    (gus, ann) = (new_guide("gus"), joined("ann"))
+    id = post(gus, "Lions")
+    stale = Server.offers.set_limit(id, Seen.of(shown(ann, id).terms), Edit.of(none, some(9_000)))
+    update(gus, id, plan_for("Lions", day: 7))
+    expect ann.send(stale) fails e and e.message.starts_with("The guide has changed")
+  })
+}
+
+test "nobody else can edit an outing, and only an admin can cancel it for its guide" {
+  play(() => {
+    (id, hal, admin) = (post(new_guide("gus"), "Lions"), new_guide("hal"), signed_in("admin"))
+    expect update(hal, id, plan_for("Mine")) fails e and e.kind is :forbidden
+    expect update(admin, id, plan_for("Mine")) fails e and e.kind is :forbidden
+    expect cancel(hal, id) fails e and e.kind is :forbidden
+    cancel(admin, id)
+    expect shown(hal, id).phase is :canceled
+  })
+}
+
+test "a canceled outing leaves the board, and nothing more can be done with it" {
+  play(() => {
+    (gus, ann) = (new_guide("gus"), joined("ann"))
+    id = post(gus, "Lions")
+    offer(ann, id, 24_000)
+    cancel(gus, id)
+    expect ann.send(Server.board.upcoming()).is_empty()
+    refusal = "This outing has been canceled."
+    expect offer(ann, id, 9_000) fails e and e.message == refusal
+    expect confirm(gus, id) fails e and e.message == refusal
+    expect update(gus, id, plan_for("Owls")) fails e and e.message == refusal
+    expect cancel(gus, id) fails e and e.message == refusal
+  })
+}
+
+test "a confirmed outing can be canceled knowingly, until the end of its day" {
+  play(() => {
+    (gus, ann) = (new_guide("gus"), joined("ann"))
+    (lions, owls) = (post(gus, "Lions", day: 2), post(gus, "Owls", day: 2))
+    for id in [lions, owls] {
+      offer(ann, id, 24_000)
+      confirm(gus, id)
+    }
+
+    expect gus.send(Server.guiding.cancel(lions, Seen.of(Phase.open), "Too few.")) fails e
+      and e.message.contains("has just been confirmed")
+    wait(35h + 55m)
+    cancel(gus, lions)
+    wait(5m)
+    expect cancel(gus, owls) fails e and e.message == "This outing's time has passed."
   })
 }
 

@@ -60,3 +60,12 @@ pub fn confirmation(guide: TestClient, id: Str) -> ExportCall<()> {
 }
 
 pub fn confirm(guide: TestClient, id: Str) { guide.send(confirmation(guide, id)) }
+
+pub fn cancel(person: TestClient, id: Str, reason: Str = "The river is up.") {
+  person.send(Server.guiding.cancel(id, Seen.of(shown(person, id).phase), reason))
+}
+
+pub fn update(guide: TestClient, id: Str, plan: Plan) {
+  Listing { description, terms, .. } = shown(guide, id)
+  _ = guide.send(Server.guiding.update(id, Edit.of(Plan { description, terms }, plan)))
+}

@@ -19,11 +19,29 @@ pub State is saved_state.Stored {
     )
 
     only_own_outings = outings.all_changes(before.outings, (_, old_outing, new_outing) => {
-      new_outing?.guide_id == tx.user_id and (old_outing?.guide_id else tx.user_id) == tx.user_id
+      outing = new_outing else return false
+      previous = old_outing else return outing.guide_id == tx.user_id
+      is_only_canceled = outing == Outing { ..previous, cancellation: outing.cancellation }
+      outing.guide_id == previous.guide_id
+        and (outing.guide_id == tx.user_id or (is_only_canceled and tx.role >= Role.admin.rank()))
     })
 
-    kept_guides = tx.keeps_rule("only its guide posts or changes an outing", only_own_outings)
+    kept_guides = tx.keeps_rule(
+      "only its guide changes an outing, but an admin can cancel it",
+      only_own_outings,
+    )
     proved require kept_guides
+
+    terms_stay = outings.all_changes(before.outings, (id, old_outing, new_outing) => {
+      old_outing is none or old_outing?.terms == new_outing?.terms or offers.count_under(id) == 0
+    })
+
+    kept_terms = tx.keeps_rule("an outing's terms don't change while it has an offer", terms_stay)
+    proved require kept_terms
+
+    stays_canceled = outings.all_old_rows(before.outings, outing => outing.cancellation is none)
+    kept_canceled = tx.keeps_rule("a canceled outing never changes", stays_canceled)
+    proved require kept_canceled
 
     groups_are_fair = outings.all_changes(before.outings, (id, old_outing, new_outing) => {
       outing = new_outing else return true

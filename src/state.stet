@@ -7,7 +7,7 @@ import server/private_rows { Private }
 import server/saved_state
 import server/store
 import ../share/money { Shillings }
-import ../share/plan { Description, Terms }
+import ../share/plan { Description, Reason, Terms }
 import ./grouping { Group }
 import ./roles { Role }
 
@@ -15,7 +15,13 @@ pub type UserName = Text
   where not it.is_blank() and it.char_count() <= 100, "Enter a name of up to 100 characters."
 
 // Until an outing is confirmed, its group isn't saved, but is worked out from the offers.
-pub data Outing { guide_id: Text, description: Description, terms: Terms, confirmed: Group? = none }
+pub data Outing {
+  guide_id: Text,
+  description: Description,
+  terms: Terms,
+  confirmed: Group? = none,
+  cancellation: Reason? = none,
+}
 
 pub data OutingIndexes { departure: store.Index<Moment> }
 
@@ -24,14 +30,26 @@ pub OutingIndexes is store.Indexes<Text, Outing> {
 }
 
 // An outing lapses if its time comes before it's confirmed.
-pub type Phase = open | confirmed | lapsed
+pub type Phase = open | confirmed | canceled | lapsed
 
 pub fn Outing.phase(self, now: Moment) -> Phase {
   // The rules and the mutations both call this, so only this claim would notice a mistake in it.
-  claim (result is :open) == (@confirmed is none and now < @terms.departure())
+  claim (result is :open)
+    == (@confirmed is none and @cancellation is none and now < @terms.departure())
 
+  if @cancellation is not none { return :canceled }
   if @confirmed is not none { return :confirmed }
   if now < @terms.departure() { :open } else { :lapsed }
+}
+
+// Whether it can still be edited or canceled. A confirmed outing can until the end of its day,
+// since the vehicle may fail to start.
+pub fn Outing.is_active(self, now: Moment) -> Bool {
+  match @phase(now) {
+    :open => true
+    :confirmed => plan.today(now) <= @terms.day
+    :canceled | :lapsed => false
+  }
 }
 
 // `turn` sorts after that of every earlier offer. Only limits.stet and the rules can read `limit`.

@@ -15,13 +15,17 @@ fn put_group(edit db: State, riders: List<Text>, share: Shillings) {
   db.outings.put("lions", Outing { ..outing_by("gus"), confirmed: Group { riders, share } })
 }
 
+fn put_canceled(edit db: State) {
+  db.outings.put("lions", Outing { ..outing_by("gus"), cancellation: "Rain" })
+}
+
 // Returns the name of the rule that stops `user_id` from making this edit, if any does. Gus is the
 // guide of the outing "lions", on which Ann has offered 50, and Cy and Di 60.
 fn broken_by(
   user_id: Str,
   role: Role = :photographer,
   now: Moment = Moment.epoch(),
-  is_confirmed: Bool = false,
+  phase: Phase = :open,
   make_edit: fn(edit State),
 ) -> Text? {
   var before = State {}
@@ -30,7 +34,8 @@ fn broken_by(
     put_offer(edit before, person, limit)
   }
 
-  if is_confirmed { put_group(edit before, ["ann", "cy"], 50) }
+  if phase is :confirmed { put_group(edit before, ["ann", "cy"], 50) }
+  if phase is :canceled { put_canceled(edit before) }
   var after = copy before, tx = saved_state.fake_tx(user_id, now, role.rank())
   make_edit(edit after)
   saved_state.run_rules(before, after, edit tx)
@@ -44,12 +49,27 @@ test "only an admin can set someone else's name" {
     == "only an admin can set someone else's name"
 }
 
-test "only its guide posts or changes an outing" {
-  rule = "only its guide posts or changes an outing"
+test "only its guide changes an outing, but an admin can cancel it" {
+  rule = "only its guide changes an outing, but an admin can cancel it"
   expect broken_by("gus", db => db.outings.put("owls", outing_by("gus"))) is none
   expect broken_by("hal", db => db.outings.put("owls", outing_by("gus"))) == rule
   expect broken_by("hal", role: :admin, db => db.outings.put("lions", outing_by("hal"))) == rule
   expect broken_by("gus", db => db.outings.remove("lions")) == rule
+  expect broken_by("hal", role: :guide, db => put_canceled(edit db)) == rule
+  expect broken_by("hal", role: :admin, db => put_canceled(edit db)) is none
+  expect broken_by("hal", role: :admin, db => put_group(edit db, ["ann", "cy"], 50)) == rule
+}
+
+test "an outing's terms don't change while it has an offer" {
+  var dearer = outing_by("gus")
+  dearer.terms.cost += 1
+  expect broken_by("gus", db => db.outings.put("lions", dearer))
+    == "an outing's terms don't change while it has an offer"
+}
+
+test "a canceled outing never changes" {
+  expect broken_by("gus", phase: :canceled, db => db.outings.put("lions", outing_by("gus")))
+    == "a canceled outing never changes"
 }
 
 test "a confirmed group fits, and can afford its equal share" {
@@ -68,9 +88,9 @@ test "a confirmed group fits, and can afford its equal share" {
 
 test "a confirmed group and its price never change" {
   rule = "a confirmed group and its price never change"
-  expect broken_by("gus", is_confirmed: true, db => put_group(edit db, ["cy", "di"], 50)) == rule
-  expect broken_by("gus", is_confirmed: true, db => put_group(edit db, ["ann", "cy"], 60)) == rule
-  expect broken_by("gus", is_confirmed: true, db => db.outings.put("lions", outing_by("gus")))
+  expect broken_by("gus", phase: :confirmed, db => put_group(edit db, ["cy", "di"], 50)) == rule
+  expect broken_by("gus", phase: :confirmed, db => put_group(edit db, ["ann", "cy"], 60)) == rule
+  expect broken_by("gus", phase: :confirmed, db => db.outings.put("lions", outing_by("gus")))
     == rule
 }
 
@@ -87,7 +107,7 @@ test "offers only change on someone else's open outing" {
   rule = "offers only change on someone else's open outing"
   expect broken_by("gus", db => put_offer(edit db, "gus", 70)) == rule
   expect broken_by("bo", db => put_offer(edit db, "bo", 70, outing_id: "owls")) == rule
-  expect broken_by("ann", is_confirmed: true, db => put_offer(edit db, "ann", 10)) == rule
+  expect broken_by("ann", phase: :confirmed, db => put_offer(edit db, "ann", 10)) == rule
   leaves = outing_by("gus").terms.departure()
   expect broken_by("bo", now: leaves - 1ms, db => put_offer(edit db, "bo", 70)) is none
   expect broken_by("bo", now: leaves, db => put_offer(edit db, "bo", 70)) == rule
