@@ -15,7 +15,8 @@ test "each route keeps users apart" with scenarios {
   access_test.run(play, set_up_users, [
     :shared("/_calls/account/join"),
     :shared("/_calls/reset/*"),
-    :shared("/_calls/board/*"),
+    :shared("/_calls/board/upcoming"),
+    :shared("/_calls/board/outing"),
     :shared_input("POST /_calls/offers/*", "outing_id"),
   ])
 }

@@ -6,7 +6,9 @@ import ./access
 import ./account
 import ./grouping { Group }
 import ./limits
-import ./state { Outing, Phase, State }
+import ./state { Outing, State }
+
+pub type Phase = state.Phase
 
 // Where the user stands with an outing.
 pub type Standing =
@@ -48,6 +50,24 @@ export query upcoming(user: User, db: State, now: Now) -> List<Listing> {
   ahead
     .map(row => listing(db, user, now, row.key(), row.value()))
     .filter(it => it.phase != :canceled)
+}
+
+pub data MyOutings { active: List<Listing> = [], over: List<Listing> = [] }
+
+// The outings that the user guides or has offered on. The active ones are soonest first, and the
+// rest are latest first.
+export query mine(user: User, db: State, now: Now) -> MyOutings {
+  guided = db.outings.all_with_key(it => it.guide, user.id).keys()
+  offered = db.offers.all_with_key(it => it.photographer, user.id).keys().map(key => key.0)
+  var found = MyOutings {}
+  for (id, saved) in db.outings.get_all(guided + offered)
+      .sorted_by(row => row.1.terms.departure()) {
+    edit list = if saved.is_active(now) { found.active } else { found.over }
+    list.push(listing(db, user, now, id, saved))
+  }
+
+  found.over.reverse()
+  found
 }
 
 export query outing(user: User, db: State, now: Now, id: Text) -> Detail {

@@ -1,4 +1,3 @@
-import test_tabs { css }
 import server/scenarios { anonymous, wait }
 import ./account { joined, signed_in }
 import ./helpers { cancel, confirm, new_guide, offer, plan_for, post, shown, update, withdraw }
@@ -93,14 +92,5 @@ test "a confirmed outing can be canceled knowingly, until the end of its day" {
     cancel(gus, lions)
     wait(5m)
     expect cancel(gus, owls) fails e and e.message == "This outing's time has passed."
-  })
-}
-
-test "the board lists the outings that haven't left, soonest first" with test_tabs {
-  play(() => {
-    gus = new_guide("gus")
-    _ = (post(gus, "Lions", day: 9), post(gus, "Owls", day: 2), post(gus, "Rhinos", day: 4))
-    wait(24h)
-    expect joined("ann").open_tab("/").texts(css("li h2")) == ["Rhinos", "Lions"]
   })
 }

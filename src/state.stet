@@ -23,10 +23,13 @@ pub data Outing {
   cancellation: Reason? = none,
 }
 
-pub data OutingIndexes { departure: store.Index<Moment> }
+pub data OutingIndexes { departure: store.Index<Moment>, guide: store.Index<Text> }
 
 pub OutingIndexes is store.Indexes<Text, Outing> {
-  fn add_keys(edit self, _id: Text, outing: Outing) { @departure.add(outing.terms.departure()) }
+  fn add_keys(edit self, _id: Text, outing: Outing) {
+    @departure.add(outing.terms.departure())
+    @guide.add(outing.guide_id)
+  }
 }
 
 // An outing lapses if its time comes before it's confirmed.

@@ -29,6 +29,7 @@ pub view Shell(children: view()) in Layout {
       <a class="brand" href="/"><img src="/icon.svg" alt=""/>"If Enough of Us Go"</a>
       <nav>
         <NavLink section="" icon={icons.binoculars} label="Outings"/>
+        <NavLink section="mine" icon={icons.camera} label="Your outings"/>
         if @me.role is :admin {
           <NavLink section="people" icon={icons.users} label="People"/>
         }

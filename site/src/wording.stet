@@ -1,0 +1,17 @@
+// Phrases that several screens share.
+import locale
+import ../../share/plan { Terms }
+import ../../src/board { Listing }
+
+// As in "Sat, Mar 6, 2027 · 6:00 AM".
+pub fn short_when(terms: Terms) -> Text {
+  day = "{locale.date(terms.day, :short_weekday)}, {locale.date(terms.day, :medium)}"
+  "{day} · {locale.time(terms.leaves_at)}"
+}
+
+pub fn headcount(listing: Listing) -> Text {
+  if listing.phase is :canceled | :lapsed { return "Nobody goes" }
+  if listing.group_size == 0 { return "No group yet" }
+  verb = if listing.phase is :open { "would go" } else { "confirmed" }
+  "{listing.group_size} of {listing.terms.places} {verb}"
+}
