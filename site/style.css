@@ -26,3 +26,8 @@ h1, h2, p, dd { overflow-wrap: anywhere }
 .sign-in-again > .row { order: -1 }
 .sign-in-again::backdrop { background: var(--paper) }
 fieldset[name=code] { display: contents }
+
+/* On a phone, the nav is at the bottom. */
+@media (max-width: 40rem) {
+  .toasts { --toasts-inset: auto 1rem 4.5rem auto }
+}

@@ -64,3 +64,21 @@ test "it agrees with trying every set of photographers" (
   limits = drawn.map(limit => Int(limit))
   expect outcome(cost, places, limits) == slow_outcome(cost, places, limits)
 }
+
+// The page tells someone who is outside a group that this limit would get them in.
+test "while a window is empty, the share for one more is enough to go" (
+  cost: SmallCost,
+  places: FewPlaces,
+  drawn: FewLimits,
+  raise: u8,
+) {
+  var bids = bids_of(drawn.map(limit => Int(limit)) + [1])
+  group = best_group(cost, places, bids) else return
+  if group.riders.size == places { return }
+  for i in 0..bids.size {
+    if group.riders.has("{i}") { continue }
+    var raised = copy bids
+    raised[i].limit = share_of(cost, group.riders.size + 1) + raise
+    expect best_group(cost, places, raised)?.riders.has("{i}") == true
+  }
+}

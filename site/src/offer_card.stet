@@ -1,0 +1,109 @@
+// A photographer's side of an outing: where they stand, and the form for their limit.
+import calls
+import editing { Draft }
+import icons { Icon }
+import locale
+import widgets/dialog
+import widgets/toasts
+import ../../share/money { currency, share_of, Shillings, shillings }
+import ../../share/plan { Terms }
+import ../../src/board { Detail, Listing }
+import ../../src/offers
+import ./verdict { verdict }
+
+pub view OfferCard(detail: Detail) {
+  live listing = detail.listing
+  live told = verdict(@listing)
+
+  <section class="card stack" aria-label="Your place">
+    <div
+      class="verdict"
+      class.good={@listing.standing is :going and @listing.phase is not :canceled}
+      role="status"
+    >
+      <h2>{@told.headline}</h2>
+      <p>{@told.detail}</p>
+    </div>
+    if @listing.phase is :open {
+      <OfferForm listing={@listing}/>
+    } else if @listing.phase is :confirmed and not detail.riders.is_empty() {
+      <p class="companions">
+        <strong>"In the vehicle: "</strong> {locale.list(detail.riders.map(rider => rider.name))}
+      </p>
+    }
+  </section>
+}
+
+view OfferForm(listing: Listing) {
+  var draft = Draft.of(listing.my_limit)
+  live terms = calls.deciding_on(listing.terms)
+
+  // A limit isn't kept on the device, which may be a lodge's shared computer.
+  <form
+    edits={edit @draft}
+    key={listing.id}
+    data-never-store=""
+    on.submit={
+      await Server.offers.set_limit(listing.id, @terms.seen, form)
+      toasts.show("Your limit is saved.", kind: :success)
+    }
+  >
+    <div>
+      <label>
+        "The most you'd pay"
+        <span class="input">
+          <span aria-hidden="true">{currency}</span>
+          <input
+            aria-label="The most you'd pay"
+            inputmode="numeric"
+            autocomplete="off"
+            required
+            value={edit @draft}
+          />
+        </span>
+        if @draft.value() is some(limit) {
+          <small class="reach">{reach(listing.terms, limit)}</small>
+        }
+      </label>
+    </div>
+    <div class="row">
+      <button class="primary">
+        if listing.my_limit is none { "Make my offer" } else { "Change my limit" }
+      </button>
+      if listing.my_limit is not none { <WithdrawButton listing={listing}/> }
+    </div>
+    <small class="muted privacy">
+      <Icon name={icons.lock}/>"Only you are shown your limit."
+    </small>
+  </form>
+}
+
+// Says how many would have to go for the share to be within `limit`.
+fn reach(terms: Terms, limit: Shillings) -> Text {
+  needed = terms.cost.ceil_div(limit)
+  if needed == 1 { return "That's enough even if you go alone." }
+  if needed < terms.places { return "That's enough if {needed} or more go." }
+  if needed == terms.places { return "That's enough only if all {needed} go." }
+  "That's too little, as the lowest share is {shillings(share_of(terms.cost, terms.places))}."
+}
+
+view WithdrawButton(listing: Listing) {
+  live decision = calls.deciding_on(listing.my_limit)
+
+  <button
+    type="button"
+    class="ghost"
+    on.click={
+      is_sure = await dialog.confirm(
+        "Withdraw your offer?",
+        detail: "If you offer again, you'll be behind everyone who has offered by then.",
+        accept: "Withdraw my offer",
+        decline: "Keep it",
+        is_destructive: true,
+      )
+      if is_sure { await Server.offers.withdraw(listing.id, @decision.seen) }
+    }
+  >
+    "Withdraw"
+  </button>
+}

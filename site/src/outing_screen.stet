@@ -1,0 +1,47 @@
+// One outing. Everyone sees the same plan and group, beside a card that's just for them.
+import icons { Icon }
+import locale
+import ../../src/board { Listing }
+import ./group_card { GroupCard, ShareLadder }
+import ./layout { Shell }
+import ./offer_card { OfferCard }
+import ./scene { Scene }
+
+view OutingScreen(id: Text) at "/outings/{id}" in Shell {
+  live detail = await Server.board.outing(id)
+  live listing = @detail.listing
+
+  <title>{@listing.description.title}</title>
+  <Heading listing={@listing}/>
+  if @detail.cancellation is some(reason) {
+    <p class="alert danger">"Canceled: {reason}"</p>
+  }
+  <div class="outing">
+    <div class="stack personal">
+      if @listing.standing is not :guiding { <OfferCard detail={@detail}/> }
+    </div>
+    <div class="stack common">
+      if @listing.phase is :open | :confirmed { <GroupCard listing={@listing}/> }
+      if @listing.phase is :open { <ShareLadder listing={@listing}/> }
+      if not @listing.description.notes.is_blank() {
+        <section class="card stack">
+          <h2>"From {@listing.guide}"</h2>
+          <p class="notes">{@listing.description.notes}</p>
+        </section>
+      }
+    </div>
+  </div>
+}
+
+view Heading(listing: Listing) {
+  <div class="heading">
+    <Scene subject={listing.description.subject} class="banner"/>
+    <h1>{listing.description.title}</h1>
+    <ul class="facts">
+      <li><Icon name={icons.calendar}/>{locale.date(listing.terms.day, :full)}</li>
+      <li><Icon name={icons.clock}/>"Leaves at {locale.time(listing.terms.leaves_at)} EAT"</li>
+      <li><Icon name={icons.map_pin}/>{listing.description.meeting_point}</li>
+      <li><Icon name={icons.compass}/>"With {listing.guide}"</li>
+    </ul>
+  </div>
+}

@@ -1,0 +1,76 @@
+// Tells a photographer whether they would go, at what price, and what they can do about it.
+import ../../share/money { share_of, shillings }
+import ../../src/board { Listing }
+
+pub data Verdict { headline: Text, detail: Text }
+
+pub fn verdict(listing: Listing) -> Verdict {
+  match listing.phase {
+    :open => while_open(listing)
+    :confirmed => once_confirmed(listing)
+    :canceled => Verdict { headline: "This outing was canceled", detail: "Nobody goes." }
+    :lapsed => Verdict { headline: "This outing didn't go", detail: "It wasn't confirmed in time." }
+  }
+}
+
+fn while_open(listing: Listing) -> Verdict {
+  share = share_text(listing)
+  match listing.standing {
+    :no_offer | :guiding => Verdict { headline: "Want to go?", detail: way_in(listing) }
+    :going => Verdict {
+      headline: "You'd go, for {share}",
+      detail: "That can change until {listing.guide} confirms. You'll never be booked above your limit.",
+    }
+    :waiting => Verdict {
+      headline: "You wouldn't go, as the vehicle is full",
+      detail: "You can afford the share of {share}, but earlier offers come first. You're in line if one drops out.",
+    }
+    :priced_out => Verdict {
+      headline: "You wouldn't go, as {share} is over your limit",
+      detail: way_in(listing),
+    }
+    :no_group => Verdict {
+      headline: "Nobody would go yet",
+      detail: "No group can cover the cost so far. More offers, or higher limits, can change that.",
+    }
+  }
+}
+
+fn once_confirmed(listing: Listing) -> Verdict {
+  match listing.standing {
+    :going => Verdict {
+      headline: "You're booked, for {share_text(listing)}",
+      detail: "That price is final. Pay it to {listing.guide}.",
+    }
+    :no_offer | :guiding => Verdict {
+      headline: "Offers have closed",
+      detail: "{listing.guide} has confirmed the group.",
+    }
+    :waiting => Verdict {
+      headline: "You aren't going",
+      detail: "Earlier offers filled the vehicle. You owe nothing.",
+    }
+    :priced_out | :no_group => Verdict {
+      headline: "You aren't going",
+      detail: "The share was over your limit. You owe nothing.",
+    }
+  }
+}
+
+// This uses only the group's size, so it tells nothing more about anyone's limit. grouping.tests
+// shows that the offer it suggests is always enough.
+fn way_in(listing: Listing) -> Text {
+  (cost, places, size) = (listing.terms.cost, listing.terms.places, listing.group_size)
+  lowest = shillings(share_of(cost, places))
+  if size == 0 {
+    return "There's no group yet. With a full vehicle, the share would be {lowest}."
+  }
+
+  if size == places {
+    return "The vehicle is full. With a limit of {lowest} or more, you'd be in line for a place."
+  }
+
+  "With a limit of {shillings(share_of(cost, size + 1))} or more, you'd be in the group."
+}
+
+fn share_text(listing: Listing) -> Text { listing.share.map(share => shillings(share)) else "" }

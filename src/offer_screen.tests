@@ -1,0 +1,178 @@
+// An outing's screen, as photographers use it.
+import test_tabs { BrowserTab, css }
+import server/scenarios { becomes_true, wait }
+import ./account { joined }
+import ./helpers { cancel, confirm, new_guide, offer, plan_for, post, shown, update }
+import ./main { play }
+
+with scenarios, test_tabs
+
+const limit_field = "The most you'd pay"
+
+fn verdict(tab: BrowserTab) -> Text { tab.texts(css(".verdict > *")).join(" | ") }
+fn figures(tab: BrowserTab) -> List<Text> { tab.texts(css(".figures dd")) }
+
+// How many windows are drawn, how many are taken, and how many are the reader's.
+fn windows(tab: BrowserTab) -> List<Int> {
+  [tab.count(css(".window")), tab.count(css(".window.taken")), tab.count(css(".window.mine"))]
+}
+
+test "a photographer offers, and watches the group form and the price fall" {
+  play(() => {
+    id = post(new_guide("gus"), "Lions", cost: 10_000, places: 4)
+    tab = joined("ann").open_tab("/")
+    tab.click("Lions")
+    expect verdict(tab)
+      == "Want to go? | There's no group yet. With a full vehicle, the share would be KSh 2,500."
+    tab.type(limit_field, "5,000")
+    tab.click("Make my offer")
+    expect verdict(tab).starts_with("Nobody would go yet")
+    expect figures(tab) == ["0 of 4", "–", "1"] and windows(tab) == [4, 0, 0]
+
+    offer(joined("bo"), id, 7_777)
+    expect becomes_true(15s, () => tab.is_visible("You'd go, for KSh 5,000"))
+    offer(joined("cy"), id, 3_334)
+    offer(joined("di"), id, 2_499)
+    expect becomes_true(15s, () => figures(tab) == ["3 of 4", "KSh 3,334", "4"])
+    expect tab.is_visible("You'd go, for KSh 3,334") and windows(tab) == [4, 3, 1]
+    expect tab.texts(css(".ladder s")) == ["KSh 10,000"]
+    expect tab.texts(css(".ladder b")) == ["KSh 5,000", "KSh 3,334", "KSh 2,500"]
+    expect tab.texts(css(".ladder [aria-current] small")) == ["If 3 go"]
+  })
+}
+
+test "someone who is priced out is told what would get them in, and it does" {
+  play(() => {
+    (id, ann) = (post(new_guide("gus"), "Lions", cost: 10_000, places: 4), joined("ann"))
+    for name in ["bo", "cy"] { offer(joined(name), id, 5_000) }
+    offer(ann, id, 3_333)
+    tab = ann.open_tab("/outings/{id}")
+    expect verdict(tab)
+      == "You wouldn't go, as KSh 5,000 is over your limit | With a limit of KSh 3,334 or more, you'd be in the group."
+    expect windows(tab) == [4, 2, 0]
+    tab.type(limit_field, "3334")
+    tab.click("Change my limit")
+    expect tab.is_visible("You'd go, for KSh 3,334")
+  })
+}
+
+test "someone in line for a full vehicle goes when an earlier offer is withdrawn" {
+  play(() => {
+    (id, ann) = (post(new_guide("gus"), "Lions", cost: 900, places: 1), joined("ann"))
+    offer(ann, id, 900)
+    (first, second) = (ann.open_tab("/outings/{id}"), joined("bo").open_tab("/outings/{id}"))
+    expect verdict(second)
+      .ends_with("With a limit of KSh 900 or more, you'd be in line for a place.")
+    second.type(limit_field, "2000")
+    second.click("Make my offer")
+    expect second.is_visible("You wouldn't go, as the vehicle is full")
+
+    first.click("Withdraw")
+    first.click("Keep it")
+    expect shown(ann, id).standing is :going
+    first.click("Withdraw")
+    first.click("Withdraw my offer")
+    expect first.is_visible("Want to go?") and first.value(limit_field) == ""
+    expect becomes_true(15s, () => second.is_visible("You'd go, for KSh 900"))
+  })
+}
+
+test "a limit is explained as it's typed, and one that isn't whole shillings is refused" {
+  play(() => {
+    (id, ann) = (post(new_guide("gus"), "Lions", cost: 10_000, places: 3), joined("ann"))
+    tab = ann.open_tab("/outings/{id}")
+    for (typed, hint) in [
+      ("10000", "That's enough even if you go alone."),
+      ("9999", "That's enough if 2 or more go."),
+      ("3334", "That's enough only if all 3 go."),
+      ("3333", "That's too little, as the lowest share is KSh 3,334."),
+    ] {
+      tab.type(limit_field, typed)
+      expect tab.texts(css(".reach")) == [hint]
+    }
+
+    for typed in ["", "0", "-5", "12.50", "lots", "100000001"] {
+      tab.type(limit_field, typed)
+      tab.click("Make my offer")
+      expect tab.count(css(".field-error")) == 1 and shown(ann, id).offer_count == 0
+    }
+  })
+}
+
+test "an offer is saved once, whatever the network does" {
+  play(() => {
+    (id, ann) = (post(new_guide("gus"), "Lions", cost: 900), joined("ann"))
+    tab = ann.open_tab("/outings/{id}")
+    tab.type(limit_field, "900")
+    tab.set_network(each(:lost_request(1), :lost_reply(1), :repeat(5s)))
+    tab.click("Make my offer")
+    wait(45s)
+    expect figures(tab) == ["1 of 4", "KSh 900", "1"] and tab.count(css(".form-error")) == 0
+  })
+}
+
+test "an offer is stopped once if the guide has just moved the day" {
+  play(() => {
+    (gus, ann) = (new_guide("gus"), joined("ann"))
+    id = post(gus, "Lions")
+    tab = ann.open_tab("/outings/{id}")
+    tab.type(limit_field, "6000")
+    update(gus, id, plan_for("Lions", day: 7))
+    expect becomes_true(15s, () => tab.is_visible("Sunday, March 7, 2027"))
+    tab.click("Make my offer")
+    expect tab.has_text(css("body"), "has changed") and shown(ann, id).my_limit is none
+    tab.click("Make my offer")
+    expect shown(ann, id).my_limit == 6_000
+  })
+}
+
+test "a change that's overtaken by the confirmation is refused, and says why" {
+  play(() => {
+    (gus, ann) = (new_guide("gus"), joined("ann"))
+    id = post(gus, "Lions", cost: 900)
+    offer(ann, id, 900)
+    tab = ann.open_tab("/outings/{id}")
+    tab.type(limit_field, "500")
+    tab.set_network(:late_request(2s))
+    tab.click("Change my limit")
+    confirm(gus, id)
+    expect becomes_true(15s, () => tab.is_visible("This outing has already been confirmed."))
+    expect becomes_true(15s, () => tab.is_visible("You're booked, for KSh 900"))
+  })
+}
+
+test "once it's confirmed, each person is told how it ended for them" {
+  play(() => {
+    gus = new_guide("gus")
+    id = post(gus, "Lions", cost: 1_001, places: 2)
+    people = ["ann", "bo", "cy", "di", "ed"].map(name => joined(name))
+    for i, limit in [501, 500, 900, 900] { offer(people[i], id, limit) }
+    confirm(gus, id)
+    tabs = people.map(person => person.open_tab("/outings/{id}"))
+    expect tabs.map(tab => verdict(tab)) == [
+      "You're booked, for KSh 501 | That price is final. Pay it to gus.",
+      "You aren't going | The share was over your limit. You owe nothing.",
+      "You're booked, for KSh 501 | That price is final. Pay it to gus.",
+      "You aren't going | Earlier offers filled the vehicle. You owe nothing.",
+      "Offers have closed | gus has confirmed the group.",
+    ]
+    expect tabs[0].is_visible("In the vehicle: ann and cy") and not tabs[3].screen().contains("ann")
+    expect tabs.all(tab => not tab.is_visible(limit_field))
+  })
+}
+
+test "an outing that's canceled, has lapsed or doesn't exist says so" {
+  play(() => {
+    (gus, ann) = (new_guide("gus"), joined("ann"))
+    (lions, owls) = (post(gus, "Lions"), post(gus, "Owls", day: 2))
+    for id in [lions, owls] { offer(ann, id, 24_000) }
+    cancel(gus, lions)
+    wait(24h)
+    tab = ann.open_tab("/outings/{lions}")
+    expect tab.is_visible("Canceled: The river is up.") and figures(tab).is_empty()
+    tab.visit("/outings/{owls}")
+    expect verdict(tab) == "This outing didn't go | It wasn't confirmed in time."
+    tab.visit("/outings/nothing")
+    expect tab.is_visible("There's no such outing.")
+  })
+}
