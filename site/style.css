@@ -19,6 +19,13 @@ h1, h2, p, dd { overflow-wrap: anywhere }
 .brand img { width: 1.75rem; height: 1.75rem }
 .scene { display: block; width: 100%; object-fit: cover }
 
+/* The headline of the card that's just for the reader, whether they guide or offer. */
+.verdict { display: grid; gap: 0.35rem }
+.verdict > *, .verdict + form { margin: 0 }
+.verdict h2 { font: 700 1.45rem/1.2 var(--font-heading) }
+.verdict p { color: var(--muted-foreground) }
+.verdict.good h2 { color: var(--going) }
+
 .signed-out { visibility: hidden }
 .sign-in { width: 100%; max-width: 24rem; margin-inline: auto }
 .sign-in-again { width: 26rem; border: 0; background: none; box-shadow: none }

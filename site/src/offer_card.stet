@@ -72,7 +72,7 @@ view OfferForm(listing: Listing) {
       </button>
       if listing.my_limit is not none { <WithdrawButton listing={listing}/> }
     </div>
-    <small class="muted privacy">
+    <small class="muted row">
       <Icon name={icons.lock}/>"Only you are shown your limit."
     </small>
   </form>

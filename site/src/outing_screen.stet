@@ -2,7 +2,9 @@
 import icons { Icon }
 import locale
 import ../../src/board { Listing }
+import ./cancel_button { CancelButton }
 import ./group_card { GroupCard, ShareLadder }
+import ./guide_card { GuideCard }
 import ./layout { Shell }
 import ./offer_card { OfferCard }
 import ./scene { Scene }
@@ -18,7 +20,14 @@ view OutingScreen(id: Text) at "/outings/{id}" in Shell {
   }
   <div class="outing">
     <div class="stack personal">
-      if @listing.standing is not :guiding { <OfferCard detail={@detail}/> }
+      if @listing.standing is :guiding {
+        <GuideCard detail={@detail}/>
+      } else {
+        <OfferCard detail={@detail}/>
+      }
+      if @detail.may_cancel {
+        <div class="row"><CancelButton listing={@listing}/></div>
+      }
     </div>
     <div class="stack common">
       if @listing.phase is :open | :confirmed { <GroupCard listing={@listing}/> }

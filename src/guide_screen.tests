@@ -1,0 +1,120 @@
+// An outing's screen, as its guide uses it.
+import test_tabs { BrowserTab, css }
+import server/scenarios { becomes_true, wait }
+import ./account { joined, signed_in }
+import ./helpers { new_guide, offer, post, rider_names, shown, withdraw }
+import ./main { play }
+
+with scenarios, test_tabs
+
+fn verdict(tab: BrowserTab) -> Text { tab.texts(css(".verdict > *")).join(" | ") }
+
+fn press_confirm(tab: BrowserTab) {
+  tab.click("Confirm the outing")
+  tab.click("Confirm")
+}
+
+test "a guide sees who would go and what it adds up to, and confirms them" {
+  play(() => {
+    gus = new_guide("gus")
+    id = post(gus, "Lions", cost: 10_000, places: 4)
+    expect gus.open_tab("/outings/{id}").is_disabled("Confirm the outing")
+    for (name, limit) in [("di", 7_771), ("ann", 1_772), ("cy", 7_773), ("bo", 7_774)] {
+      offer(joined(name), id, limit)
+    }
+
+    tab = gus.open_tab("/outings/{id}")
+    expect verdict(tab)
+      == "3 would go, at KSh 3,334 each | That makes KSh 10,002, which is KSh 2 over the cost from rounding up."
+    expect tab.texts(css(".riders .name")) == ["di", "cy", "bo"]
+    tab.click("Confirm the outing")
+    expect tab.is_visible("Book 3 places at KSh 3,334 each?")
+    tab.click("Not yet")
+    expect shown(gus, id).phase is :open
+    press_confirm(tab)
+    expect tab.is_visible("3 booked, at KSh 3,334 each")
+      and not tab.is_visible("Confirm the outing")
+  })
+}
+
+test "a confirmation is stopped if the group has changed since the screen was loaded" {
+  play(() => {
+    (gus, ann) = (new_guide("gus"), joined("ann"))
+    id = post(gus, "Lions", cost: 900)
+    if each(true, false) { offer(ann, id, 900) }
+    tab = gus.open_tab("/outings/{id}")
+    offer(ann, id, 900)
+    offer(joined("bo"), id, 450)
+    expect becomes_true(15s, () => tab.is_visible("2 would go, at KSh 450 each"))
+    press_confirm(tab)
+    expect tab.has_text(css("body"), "has changed") and shown(gus, id).phase is :open
+    press_confirm(tab)
+    expect verdict(tab) == "2 booked, at KSh 450 each | That makes KSh 900, which is just the cost."
+  })
+}
+
+test "a confirmation is stopped if the group changes while the question is open" {
+  play(() => {
+    gus = new_guide("gus")
+    id = post(gus, "Lions", cost: 900)
+    offer(joined("ann"), id, 900)
+    tab = gus.open_tab("/outings/{id}")
+    tab.click("Confirm the outing")
+    offer(joined("bo"), id, 450)
+    wait(15s)
+    tab.click("Confirm")
+    expect tab.has_text(css("body"), "has changed") and shown(gus, id).phase is :open
+  })
+}
+
+test "a confirmation fails if the group changes while it's on its way" {
+  play(() => {
+    (gus, ann, bo) = (new_guide("gus"), joined("ann"), joined("bo"))
+    id = post(gus, "Lions", cost: 900, places: 1)
+    for person in [copy ann, bo] { offer(person, id, 900) }
+    tab = gus.open_tab("/outings/{id}")
+    tab.set_network(:late_request(2s))
+    press_confirm(tab)
+    withdraw(ann, id)
+    expect becomes_true(15s, () => tab.has_text(css("body"), "The group or its price has changed"))
+    expect becomes_true(15s, () => tab.texts(css(".riders .name")) == ["bo"])
+    expect shown(gus, id).phase is :open
+  })
+}
+
+test "a confirmation whose reply is lost still ends well" {
+  play(() => {
+    gus = new_guide("gus")
+    id = post(gus, "Lions", cost: 900)
+    offer(joined("ann"), id, 900)
+    tab = gus.open_tab("/outings/{id}")
+    tab.set_network(:lost_reply(1))
+    press_confirm(tab)
+    wait(45s)
+    expect tab.is_visible("1 booked, at KSh 900 each") and not tab.has_text(css("body"), "already")
+    expect rider_names(gus, id) == ["ann"]
+  })
+}
+
+test "its guide or an admin cancels an outing with a reason, and nobody else has the button" {
+  play(() => {
+    gus = new_guide("gus")
+    address = "/outings/{post(gus, "Lions")}"
+    other = new_guide("hal").open_tab(address)
+    expect not other.is_visible("Cancel the outing") and not other.is_visible("Confirm the outing")
+    tab = if each(true, false) {
+      gus.open_tab(address)
+    } else {
+      signed_in("admin").open_tab(address)
+    }
+
+    tab.click("Cancel the outing")
+    tab.type("What should people be told?", " ")
+    tab.click("Cancel it")
+    expect tab.is_visible("Say why, in up to 300 characters.")
+    tab.type("What should people be told?", "The bridge is out.")
+    tab.click("Cancel it")
+    expect tab.is_visible("This outing was canceled") and not tab.is_visible("Cancel it")
+    expect becomes_true(15s, () => other.is_visible("Canceled: The bridge is out."))
+  })
+}
