@@ -17,6 +17,8 @@ h1, h2, p, dd { overflow-wrap: anywhere }
 
 .brand { font-family: var(--font-heading); font-size: 1.15rem }
 .brand img { width: 1.75rem; height: 1.75rem }
+form > p { margin-block: 0 }
+.sheet { width: 100%; max-width: 40rem; margin-inline: auto }
 .scene { display: block; width: 100%; object-fit: cover }
 
 /* The headline of the card that's just for the reader, whether they guide or offer. */

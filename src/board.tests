@@ -1,7 +1,7 @@
 // The two lists, through the page.
-import test_tabs { css }
+import test_tabs { css, open_blank_tab }
 import server/scenarios { wait }
-import ./account { joined }
+import ./account { join_by_form, joined }
 import ./helpers { cancel, confirm, new_guide, offer, post }
 import ./main { play }
 
@@ -16,6 +16,17 @@ test "the board lists the outings that haven't left, soonest first" {
     tab = ann.open_tab("/")
     expect tab.texts(css("li h3")) == ["Rhinos", "Lions"]
     expect tab.texts(css(".when")) == ["Thu, Mar 4, 2027 · 6:00 AM", "Tue, Mar 9, 2027 · 6:00 AM"]
+  })
+}
+
+test "a day and a time are East Africa's, wherever the reader is" {
+  play(() => {
+    _ = post(new_guide("gus"), "Lions", day: 6)
+    tab = open_blank_tab()
+    tab.set_time_zone("America/Los_Angeles")
+    tab.visit("/")
+    join_by_form(tab, "ann")
+    expect tab.texts(css(".when")) == ["Sat, Mar 6, 2027 · 6:00 AM"]
   })
 }
 

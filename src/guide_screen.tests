@@ -49,7 +49,8 @@ test "a confirmation is stopped if the group has changed since the screen was lo
     press_confirm(tab)
     expect tab.has_text(css("body"), "has changed") and shown(gus, id).phase is :open
     press_confirm(tab)
-    expect verdict(tab) == "2 booked, at KSh 450 each | That makes KSh 900, which is just the cost."
+    expect verdict(tab)
+      == "2 booked, at KSh 450 each | That makes KSh 900, which is exactly the cost."
   })
 }
 

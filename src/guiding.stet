@@ -86,6 +86,6 @@ export mutation cancel(
 
 fn check_is_ahead(terms: Terms, now: Moment) {
   if terms.departure() <= now {
-    fail calls.invalid("Choose a day and a time that are still to come.", field: "plan.terms.day")
+    fail calls.invalid("Choose a day and a time that are still to come.", field: "terms.day")
   }
 }

@@ -7,6 +7,7 @@ import ./account_screen
 import ./board_screens
 import ./outing_screen
 import ./people_screen
+import ./plan_screens
 import ./reset_screens
 import ./welcome { Welcome }
 

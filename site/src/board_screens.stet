@@ -1,4 +1,5 @@
 // The two lists: every outing that's coming up, and the ones that this person has a part in.
+import icons { Icon }
 import ../../src/account
 import ../../src/board
 import ./layout { Shell }
@@ -13,6 +14,9 @@ view BoardScreen() at "/" in Shell {
       <h1>"Upcoming outings"</h1>
       <p>"Say the most that you'd pay. The more who go, the less it costs."</p>
     </hgroup>
+    if @me.may_post {
+      <a class="button primary" href="/post"><Icon name={icons.plus}/>"Post an outing"</a>
+    }
   </header>
   if not @listings.is_empty() {
     <OutingCards listings={@listings}/>

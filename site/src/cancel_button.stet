@@ -8,7 +8,7 @@ pub view CancelButton(listing: Listing) {
   live decision = calls.deciding_on(listing.phase)
   var is_asking = false
 
-  <button class="ghost" on.click={@is_asking = true}>"Cancel the outing"</button>
+  <button on.click={@is_asking = true}>"Cancel the outing"</button>
   if @is_asking {
     <dialog.Dialog aria-label="Cancel this outing?" on.close={@is_asking = false}>
       <form on.submit={await Server.guiding.cancel(listing.id, @decision.seen, form)}>

@@ -42,7 +42,7 @@ fn explanation(detail: Detail) -> Text {
   share = listing.share else return "You can confirm as soon as some group can cover the cost."
   (total, cost) = (share * listing.group_size, listing.terms.cost)
   if total == cost {
-    return "That makes {shillings(total)}, which is just the cost."
+    return "That makes {shillings(total)}, which is exactly the cost."
   }
 
   "That makes {shillings(total)}, which is {shillings(total - cost)} over the cost from rounding up."

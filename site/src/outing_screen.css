@@ -6,6 +6,7 @@
 .facts li { display: flex; align-items: center; gap: 0.4rem; margin: 0; overflow-wrap: anywhere }
 
 .outing { display: grid; grid-template-columns: minmax(0, 1fr); align-items: start; gap: 1rem }
+.actions { justify-content: center }
 .notes { white-space: pre-line }
 
 @media (min-width: 56rem) {

@@ -1,7 +1,7 @@
 // One outing. Everyone sees the same plan and group, beside a card that's just for them.
 import icons { Icon }
 import locale
-import ../../src/board { Listing }
+import ../../src/board { Detail, Listing }
 import ./cancel_button { CancelButton }
 import ./group_card { GroupCard, ShareLadder }
 import ./guide_card { GuideCard }
@@ -25,9 +25,7 @@ view OutingScreen(id: Text) at "/outings/{id}" in Shell {
       } else {
         <OfferCard detail={@detail}/>
       }
-      if @detail.may_cancel {
-        <div class="row"><CancelButton listing={@listing}/></div>
-      }
+      <Actions detail={@detail}/>
     </div>
     <div class="stack common">
       if @listing.phase is :open | :confirmed { <GroupCard listing={@listing}/> }
@@ -53,4 +51,21 @@ view Heading(listing: Listing) {
       <li><Icon name={icons.compass}/>"With {listing.guide}"</li>
     </ul>
   </div>
+}
+
+view Actions(detail: Detail) {
+  live id = detail.listing.id
+  live is_guide = detail.listing.standing is :guiding
+
+  if @is_guide or detail.may_cancel {
+    <div class="row actions">
+      if detail.may_edit {
+        <a class="button" href="/outings/{@id}/edit">"Edit"</a>
+      }
+      if @is_guide {
+        <a class="button" href="/outings/{@id}/again">"Post it again"</a>
+      }
+      if detail.may_cancel { <CancelButton listing={detail.listing}/> }
+    </div>
+  }
 }

@@ -1,0 +1,3 @@
+.riders > li { align-items: center }
+.riders > li > * { align-self: center }
+.name { min-width: 0; overflow-wrap: anywhere }
