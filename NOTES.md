@@ -51,3 +51,5 @@ SPEC.md leaves these open. Each has the answer that the app gives today.
   confirmed, they can until the end of its day. Canceling is final.
 - An outing that isn't confirmed by the time that it was due to leave doesn't go.
 - A guide who is made a photographer can't post any more, but still runs the outings that they have.
+- Everyone who offered is emailed when an outing is confirmed, whether they go or not. When one is
+  canceled, those who were booked or still offering are emailed, and so is its guide if an admin did it.

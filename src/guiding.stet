@@ -5,6 +5,7 @@ import ../share/plan { Plan, Reason, Terms }
 import ./access
 import ./grouping { Group }
 import ./limits
+import ./news
 import ./state { Outing, Phase, State }
 
 // Returns the new outing's id.
@@ -65,6 +66,7 @@ export mutation confirm(_user: User, edit db: State, edit tx: Tx, id: Text, seen
   if group is none { fail calls.invalid("No group can cover the cost yet.") }
   outing.confirmed = group
   db.outings.put(id, outing)
+  news.tell(edit tx, :confirmed, id, offerers(db, id))
 }
 
 export mutation cancel(
@@ -82,6 +84,14 @@ export mutation cancel(
     message: "This outing has just been confirmed. To cancel it anyway, try again.",
   )
   db.outings.put(id, Outing { ..saved, cancellation: reason })
+
+  // Those whom a confirmation left out have already been told that they aren't going.
+  news.tell(edit tx, :canceled, id, saved.confirmed?.riders else offerers(db, id))
+  if saved.guide_id != tx.user_id { news.tell(edit tx, :canceled, id, [saved.guide_id]) }
+}
+
+fn offerers(db: State, outing_id: Str) -> List<Text> {
+  db.offers.all().under(outing_id).keys().map(key => key.1)
 }
 
 fn check_is_ahead(terms: Terms, now: Moment) {

@@ -1,0 +1,100 @@
+// Emails those who offered when an outing is confirmed or canceled, since they may be out of reach
+// of the board for days. Each mail is saved as a job by the change that causes it.
+import error
+import json { Json }
+import smtp
+import time
+import server/jobs
+import server/mail
+import server/saved_state { Tx }
+import ../share/money { shillings }
+import ./account
+import ./mail_settings { Mailer }
+import ./state { database, Outing, State }
+
+pub type Event = confirmed | canceled
+pub Event is Json { is_saved = true }
+
+data News { event: Event, outing_id: Text, member_id: Text }
+News is Json { is_saved = true }
+
+data NewsMails {}
+
+NewsMails is jobs.Queue {
+  name = "outing_news"
+  Value = News
+}
+
+pub fn tell(edit tx: Tx, event: Event, outing_id: Str, member_ids: [Text]) {
+  for member_id in member_ids {
+    NewsMails {}.add(edit tx, outing_id, News { event, outing_id, member_id })
+  }
+}
+
+// Sends the mail until the server stops. account_mail logs what's wrong with the settings.
+pub fn send_all() {
+  (mailer, site_url) = (mail_settings.mailer(), mail_settings.site_url()) catch _ { return }
+  NewsMails {}.run_calls(database, :one_peer, job => send(mailer, site_url, job.value))
+}
+
+// If this fails, it's called again later.
+fn send(mailer: Mailer, site_url: Href, news: News) {
+  member = database.members().get(news.member_id) else return
+  if member.disabled { return }
+  letter = letter_for(database.state(), news) else return
+  address = smtp.Address.parse_international(member.name)
+    else fail jobs.give_up(error.other("the address isn't valid"))
+
+  link: Href = "{site_url}/outings/{news.outing_id}"
+  message = smtp.Mail {
+    sender: smtp.Mailbox { name: "If Enough of Us Go", address: mailer.sender },
+    to: [smtp.Mailbox { name: "", address }],
+    subject: letter.subject,
+    text: "{letter.text}\n\n{link}\n",
+  }
+
+  with mail.Transport = mailer.relay { jobs.require_sent(mail.try_send("", message)) }
+}
+
+data Letter { subject: Text, text: Text }
+
+// Returns none for a booking that was canceled before its mail could go, which would otherwise send
+// someone to an empty gate.
+fn letter_for(db: State, news: News) -> Letter? {
+  outing = try db.outings.get(news.outing_id)
+  which = "“{outing.description.title}” on {day_text(outing)}"
+  if news.event is :canceled {
+    return Letter {
+      subject: "Your outing has been canceled",
+      text: "{which} has been canceled: {try outing.cancellation}",
+    }
+  }
+
+  group = try outing.confirmed
+  if not group.riders.has(news.member_id) {
+    return Letter {
+      subject: "An outing was confirmed without you",
+      text: "{which} has been confirmed, and you aren't in its group. You owe nothing.",
+    }
+  }
+
+  if outing.cancellation is not none { return none }
+  (share, guide) = (shillings(group.share), account.name_of(db, outing.guide_id))
+  Letter {
+    subject: "You're booked, for {share}",
+    text: """
+      You're going on {which}. Your share is {share}, to pay to {guide}.
+      It leaves at {time_text(outing)} EAT. Meeting point: {outing.description.meeting_point}
+      """,
+  }
+}
+
+fn time_text(outing: Outing) -> Text {
+  leaves_at = outing.terms.leaves_at
+  "{leaves_at.hour.zero_pad(2)}:{leaves_at.minute.zero_pad(2)}"
+}
+
+fn day_text(outing: Outing) -> Text {
+  day = outing.terms.day
+  "{day.day} {time.month_names[day.month - 1]} {day.year}"
+}

@@ -1,0 +1,68 @@
+import server/scenarios { Checkpoint, TestClient, checkpoint, kill, set_peer, start, wait }
+import ./account { joined, signed_in }
+import ./helpers { cancel, confirm, new_guide, offer, post }
+import ./main { play }
+
+with scenarios
+
+// Ann would go on Gus's outing, and Bo wouldn't.
+fn offered_outing() -> (TestClient, Text) {
+  gus = new_guide("gus")
+  id = post(gus, "Lions", cost: 9_000, places: 1)
+  offer(joined("ann"), id, 9_999)
+  offer(joined("bo"), id, 100)
+  (gus, id)
+}
+
+fn mail_to(name: Str, since: Checkpoint) -> List<Text> {
+  since.outgoing_calls("MAIL {name}@example.com").map(call => call.body)
+}
+
+test "everyone who offered is told whether they go" {
+  play(() => {
+    ((gus, id), since) = (offered_outing(), checkpoint())
+    confirm(gus, id)
+    wait(1m)
+    link = "\n\nhttps://app.example/outings/{id}\n"
+    expect mail_to("ann", since) == [
+      "You're going on “Lions” on 6 March 2027. Your share is KSh 9,000, to pay to gus.\nIt leaves at 06:00 EAT. Meeting point: Talek Gate{link}",
+    ]
+    expect mail_to("bo", since) == [
+      "“Lions” on 6 March 2027 has been confirmed, and you aren't in its group. You owe nothing.{link}",
+    ]
+  })
+}
+
+test "a cancellation goes to those who might have gone, and to a guide who didn't make it" {
+  play(() => {
+    (gus, id) = offered_outing()
+    is_confirmed = each(true, false)
+    if is_confirmed { confirm(gus, id) }
+    wait(1m)
+    since = checkpoint()
+    cancel(if is_confirmed { gus } else { signed_in("admin") }, id)
+    wait(1m)
+    expect mail_to("ann", since)[0]
+      .starts_with("“Lions” on 6 March 2027 has been canceled: The river is up.")
+    counts = ["ann", "bo", "gus"].map(name => mail_to(name, since).size)
+    expect counts == if is_confirmed { [1, 0, 0] } else { [1, 1, 1] }
+  })
+}
+
+test "mail waits through an outage and a restart, and a booking that's been canceled isn't sent" {
+  play(() => {
+    (gus, id) = offered_outing()
+    set_peer("smtp", :down)
+    confirm(gus, id)
+    cancel(gus, id)
+    wait(1m)
+    kill()
+    since = checkpoint()
+    set_peer("smtp", :ok)
+    start([])
+    wait(15m)
+    [only] = mail_to("ann", since) else never
+    expect only.contains("has been canceled")
+    expect mail_to("bo", since)[0].contains("you aren't in its group")
+  })
+}
