@@ -38,8 +38,8 @@ SPEC.md leaves these open. Each has the answer that the app gives today.
 | Who | Sees | Does |
 |-|-|-|
 | A visitor | Only the sign-in form | Joins, as a photographer |
-| A photographer | Every outing, how many have offered, how many would go and at what share. Their own limit, and whether they would go. Once they're confirmed, who goes with them | Makes, changes and withdraws their own offers |
-| A guide | The same, and on their own outings, the names of the group | The same, and posts outings. Edits, confirms and cancels their own |
+| A photographer | Every outing, how many have offered, how many would go and at what share. Their own limit, and whether they would go. Once they're confirmed, who goes with them, and whether their own share is marked as paid | Makes, changes and withdraws their own offers |
+| A guide | The same, and on their own outings, the names of the group and who has paid | The same, and posts outings. Edits, confirms and cancels their own, and marks their riders as paid |
 | An admin | The same as a guide, and everyone's name and email address | The same as a guide. Invites people, gives roles, disables accounts, and cancels any outing |
 
 ## Other rules that a user would notice
@@ -53,3 +53,5 @@ SPEC.md leaves these open. Each has the answer that the app gives today.
 - A guide who is made a photographer can't post any more, but still runs the outings that they have.
 - Everyone who offered is emailed when an outing is confirmed, whether they go or not. When one is
   canceled, those who were booked or still offering are emailed, and so is its guide if an admin did it.
+- No money passes through the app. A guide ticks off each share that's paid, and the ticks stay after
+  a cancellation, as the list of refunds.

@@ -36,7 +36,11 @@ pub fn own_outing(db: State, tx: Tx, id: Str) -> Outing {
 
 // A photographer only learns who else is going once they're confirmed to go together.
 pub fn may_see_riders(user: User, saved: Outing) -> Bool {
-  is_guide_of(user, saved) or saved.confirmed?.riders.has(user.id) == true
+  is_guide_of(user, saved) or saved.has_booked(user.id)
+}
+
+pub fn may_see_payment(user: User, saved: Outing, rider_id: Str) -> Bool {
+  is_guide_of(user, saved) or rider_id == user.id
 }
 
 pub fn may_cancel(user: User, saved: Outing) -> Bool {

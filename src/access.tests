@@ -7,6 +7,8 @@ import ./helpers { confirm, new_guide, offer, post, shown }
 import ./main { play }
 import ./people { invited }
 import ./offers
+import ./board
+import ./payments
 
 // This fails if a user can see or change what's another's, or use what's only for admins. It
 // finds each export by itself. What the app is meant to share is listed here.
@@ -66,6 +68,8 @@ fn set_up_users(name: Str) -> Customer {
   ready = post(guide, "A cheap outing by {name}", cost: 5_000)
   offer(user, ready, 7_000)
   confirm(guide, ready)
+  rider_id = guide.send(Server.board.outing(ready)).riders[0].id
+  guide.send(Server.payments.set_paid(rider_id, ready, true))
   Customer {
     people: [guide, user],
     staff: [copy admin],

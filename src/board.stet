@@ -39,6 +39,7 @@ pub data Detail {
   listing: Listing,
   group: Group?,
   riders: List<Rider>,
+  paid_ids: List<Text>,  // Only the guide is told of anyone's but their own.
   cancellation: Text?,
   may_edit: Bool,
   may_cancel: Bool,
@@ -75,10 +76,12 @@ export query outing(user: User, db: State, now: Now, id: Text) -> Detail {
   group = if access.may_see_riders(user, saved) { group_of(db, now, id, saved) } else { none }
   riders =
     (group?.riders else []).map(rider => Rider { id: rider, name: account.name_of(db, rider) })
+  paid_ids = db.payments.all().under(id).keys().map(key => key.1)
   Detail {
     listing: listing(db, user, now, id, saved),
     group,
     riders,
+    paid_ids: paid_ids.filter(rider => access.may_see_payment(user, saved, rider)),
     cancellation: saved.cancellation,
     may_edit: saved.is_active(now) and access.is_guide_of(user, saved),
     may_cancel: saved.is_active(now) and access.may_cancel(user, saved),

@@ -7,6 +7,7 @@ import ./board
 import ./guiding
 import ./news
 import ./offers
+import ./payments
 import ./people
 import ./reset
 import ./state { database }
@@ -24,6 +25,7 @@ pub fn add(edit router: backend.Router) {
   board.add_routes(edit router)
   guiding.add_routes(edit router)
   offers.add_routes(edit router)
+  payments.add_routes(edit router)
   people.add_routes(edit router)
   reset.add_routes(edit router)
   backend.add_sign_out(edit router, database)

@@ -10,7 +10,7 @@ pub State is saved_state.Stored {
 
   fn rules(before: State, after: State, edit tx: saved_state.Tx) {
     // A new table won't compile until it's listed here.
-    State { names, outings, offers } = after
+    State { names, outings, offers, payments } = after
 
     only_own_name = names.all_changes(before.names, (member_id, _, _) => member_id == tx.user_id)
     tx.guard_rule(
@@ -89,6 +89,16 @@ pub State is saved_state.Stored {
 
     kept_turns = tx.keeps_rule("an offer keeps its place in line", turns_stay)
     proved require kept_turns
+
+    payments_are_due = payments.all_changes(before.payments, (key, _, _) => {
+      outings.get(key.0) is some(outing)
+        and outing.guide_id == tx.user_id
+        and outing.has_booked(key.1)
+    })
+
+    kept_payments =
+      tx.keeps_rule("only its guide marks an outing's riders as paid", payments_are_due)
+    proved require kept_payments
   }
 }
 

@@ -32,6 +32,10 @@ pub OutingIndexes is store.Indexes<Text, Outing> {
   }
 }
 
+pub fn Outing.has_booked(self, person_id: Str) -> Bool {
+  @confirmed is some(group) and group.riders.has(person_id)
+}
+
 // An outing lapses if its time comes before it's confirmed.
 pub type Phase = open | confirmed | canceled | lapsed
 
@@ -71,6 +75,9 @@ pub type State {
 
   // By the ids of the outing and the photographer, so nobody has two offers on one outing.
   pub offers: store.Table<(Text, Text), Offer, store.InMemory, OfferIndexes> = store.Table(),
+
+  // When the guide ticked off each share, by the ids of the outing and the rider.
+  pub payments: store.Table<(Text, Text), Moment> = store.Table(),
 }
 
 pub State is store.Tables

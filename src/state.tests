@@ -118,3 +118,12 @@ test "an offer keeps its place in line" {
   expect broken_by("ann", db => db.offers.put(("lions", "ann"), first))
     == "an offer keeps its place in line"
 }
+
+test "only its guide marks an outing's riders as paid" {
+  rule = "only its guide marks an outing's riders as paid"
+  now = Moment.epoch()
+  expect broken_by("gus", phase: :confirmed, db => db.payments.put(("lions", "ann"), now)) is none
+  expect broken_by("ann", phase: :confirmed, db => db.payments.put(("lions", "ann"), now)) == rule
+  expect broken_by("gus", phase: :confirmed, db => db.payments.put(("lions", "di"), now)) == rule
+  expect broken_by("gus", db => db.payments.put(("lions", "ann"), now)) == rule
+}

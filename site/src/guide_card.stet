@@ -1,11 +1,11 @@
 // The guide's side of an outing: who would go, and the button that confirms them.
-import avatar { Avatar }
 import calls
 import locale
 import widgets/dialog
 import ../../share/money { shillings }
 import ../../src/board { Detail }
 import ../../src/guiding
+import ./riders { Riders }
 
 pub view GuideCard(detail: Detail) {
   <section class="card stack" aria-label="Your group">
@@ -13,13 +13,7 @@ pub view GuideCard(detail: Detail) {
       <h2>{headline(detail)}</h2>
       <p>{explanation(detail)}</p>
     </div>
-    if not detail.riders.is_empty() {
-      <ul class="list riders">
-        for rider in detail.riders {
-          <li><Avatar name={rider.name}/><div class="name">{rider.name}</div></li>
-        }
-      </ul>
-    }
+    if not detail.riders.is_empty() { <Riders detail={detail}/> }
     if detail.listing.phase is :open { <ConfirmButton detail={detail}/> }
   </section>
 }

@@ -13,7 +13,7 @@ import ./verdict { verdict }
 
 pub view OfferCard(detail: Detail) {
   live listing = detail.listing
-  live told = verdict(@listing)
+  live told = verdict(@listing, has_paid: not detail.paid_ids.is_empty())
 
   <section class="card stack" aria-label="Your place">
     <div

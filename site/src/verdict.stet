@@ -4,10 +4,14 @@ import ../../src/board { Listing }
 
 pub data Verdict { headline: Text, detail: Text }
 
-pub fn verdict(listing: Listing) -> Verdict {
+pub fn verdict(listing: Listing, has_paid: Bool) -> Verdict {
   match listing.phase {
     :open => while_open(listing)
-    :confirmed => once_confirmed(listing)
+    :confirmed => once_confirmed(listing, has_paid)
+    :canceled if has_paid => Verdict {
+      headline: "This outing was canceled",
+      detail: "You had paid, so ask {listing.guide} for a refund.",
+    }
     :canceled => Verdict { headline: "This outing was canceled", detail: "Nobody goes." }
     :lapsed => Verdict { headline: "This outing didn't go", detail: "It wasn't confirmed in time." }
   }
@@ -36,11 +40,15 @@ fn while_open(listing: Listing) -> Verdict {
   }
 }
 
-fn once_confirmed(listing: Listing) -> Verdict {
+fn once_confirmed(listing: Listing, has_paid: Bool) -> Verdict {
   match listing.standing {
     :going => Verdict {
       headline: "You're booked, for {share_text(listing)}",
-      detail: "That price is final. Pay it to {listing.guide}.",
+      detail: if has_paid {
+        "{listing.guide} has marked your share as paid."
+      } else {
+        "That price is final. Pay it to {listing.guide}."
+      },
     }
     :no_offer | :guiding => Verdict {
       headline: "Offers have closed",

@@ -1,0 +1,22 @@
+// The guide's record of who has paid. The money itself changes hands outside the app.
+import calls
+import server/backend { Tx, User }
+import ./access
+import ./state { State }
+
+// This still works once an outing is over or canceled, since people pay late and get refunds.
+export mutation set_paid(
+  _user: User,
+  edit db: State,
+  edit tx: Tx,
+  rider_id: Text,
+  outing_id: Text,
+  has_paid: Bool,
+) {
+  if not access.own_outing(db, tx, outing_id).has_booked(rider_id) {
+    fail calls.invalid("They aren't booked on this outing.")
+  }
+
+  key = (outing_id, rider_id)
+  if has_paid { db.payments.put(key, tx.now) } else { db.payments.remove(key) }
+}
