@@ -30,6 +30,7 @@ SPEC.md leaves these open. Each has the answer that the app gives today.
 ### Offers
 7. Nobody is shown anyone else's limit.
 8. Nobody makes or changes an offer for someone else, and a guide can't offer on their own outing.
+   Disabling an account withdraws its open offers.
 9. Offers can't be made, changed or withdrawn once the outing is confirmed, is canceled or was due
    to leave.
 10. An outing's day, time, cost and places don't change while it has an offer.
@@ -55,3 +56,4 @@ SPEC.md leaves these open. Each has the answer that the app gives today.
   canceled, those who were booked or still offering are emailed, and so is its guide if an admin did it.
 - No money passes through the app. A guide ticks off each share that's paid, and the ticks stay after
   a cancellation, as the list of refunds.
+- A disabled guide's outings stay on the board until they lapse or an admin cancels them.

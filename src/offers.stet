@@ -47,3 +47,10 @@ export mutation withdraw(
   )
   db.offers.remove((outing_id, tx.user_id))
 }
+
+// Withdraws each of someone's offers that's still open.
+pub fn withdraw_all(edit db: State, photographer_id: Text, now: Moment) {
+  for key in db.offers.all_with_key(it => it.photographer, photographer_id).keys() {
+    if db.outings.get(key.0)?.phase(now) == :open { db.offers.remove(key) }
+  }
+}

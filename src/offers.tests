@@ -1,8 +1,9 @@
 import server/scenarios { TestClient, anonymous, kill, start, wait }
-import ./account { joined }
+import ./account { joined, signed_in }
 import ./board { Standing }
-import ./helpers { new_guide, offer, post, shown, withdraw }
+import ./helpers { confirm, new_guide, offer, post, shown, withdraw }
 import ./main { play }
+import ./people { invited }
 
 with scenarios
 
@@ -94,5 +95,20 @@ test "offers close when the outing was due to leave" {
     wait(5m)
     expect offer(ann, id, 8_000) fails e and e.message.contains("time has passed")
     expect withdraw(ann, id) fails e and e.message.contains("time has passed")
+  })
+}
+
+test "disabling someone withdraws their open offers, and leaves their bookings" {
+  play(() => {
+    (gus, (ann, ann_id), bo) = (new_guide("gus"), invited("ann"), joined("bo"))
+    (open, booked) = (post(gus, "Lions", cost: 900), post(gus, "Owls", cost: 900))
+    for id in [open, booked] {
+      offer(ann, id, 900)
+      offer(bo, id, 900)
+    }
+
+    confirm(gus, booked)
+    signed_in("admin").send(Server.people.set_disabled(ann_id, true))
+    expect (shown(bo, open).share, shown(bo, booked).share) == (some(900), some(450))
   })
 }

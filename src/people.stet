@@ -9,6 +9,7 @@ import server/password_reset
 import ./account
 import ./account { UserName }
 import ./account_mail
+import ./offers
 import ./roles
 import ./roles { Role }
 import ./state { database, State }
@@ -75,16 +76,18 @@ export mutation set_role(staff: Staff, edit _db: State, edit tx: Tx, id: Text, r
   members.set_role(edit tx, id, role.rank(), members.as_staff(staff), database)
 }
 
-// For someone who has left. They're signed out and can't sign in, and their rows stay.
+// For someone who has left. They're signed out and can't sign in, and their open offers
+// are withdrawn, since they could no longer take one back themselves.
 export mutation set_disabled(
   staff: Staff,
-  edit _db: State,
+  edit db: State,
   edit tx: Tx,
   id: Text,
   is_disabled: Bool,
 ) {
   if is_disabled {
     members.disable(edit tx, id, members.as_staff(staff), database)
+    offers.withdraw_all(edit db, id, tx.now)
   } else {
     members.enable(edit tx, id, members.as_staff(staff), database)
   }

@@ -67,20 +67,23 @@ pub State is saved_state.Stored {
     kept_groups = tx.keeps_rule("a confirmed group and its price never change", groups_stay)
     proved require kept_groups
 
+    // An admin withdraws the offers of someone whom they disable.
     only_own_offers = offers.all_changes(before.offers, (key, _, new_offer) => {
-      key.1 == tx.user_id and (new_offer?.limit.owner else tx.user_id) == tx.user_id
+      offer = new_offer else return key.1 == tx.user_id or tx.role >= Role.admin.rank()
+      key.1 == tx.user_id
+        and offer.limit.owner == tx.user_id
+        and outings.get(key.0)?.guide_id != tx.user_id
     })
 
-    kept_own_offers = tx.keeps_rule("nobody makes or changes someone else's offer", only_own_offers)
+    kept_own_offers =
+      tx.keeps_rule("nobody offers for someone else, or on their own outing", only_own_offers)
     proved require kept_own_offers
 
     offers_are_open = offers.all_changes(before.offers, (key, _, _) => {
-      outings.get(key.0) is some(outing)
-        and outing.phase(tx.now) is :open
-        and outing.guide_id != key.1
+      outings.get(key.0) is some(outing) and outing.phase(tx.now) is :open
     })
 
-    kept_open = tx.keeps_rule("offers only change on someone else's open outing", offers_are_open)
+    kept_open = tx.keeps_rule("offers only change while an outing is open", offers_are_open)
     proved require kept_open
 
     turns_stay = offers.all_changes(before.offers, (_, old_offer, new_offer) => {

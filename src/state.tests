@@ -94,18 +94,19 @@ test "a confirmed group and its price never change" {
     == rule
 }
 
-test "nobody makes or changes someone else's offer" {
-  rule = "nobody makes or changes someone else's offer"
+test "nobody offers for someone else, or on their own outing" {
+  rule = "nobody offers for someone else, or on their own outing"
   expect broken_by("ann", db => put_offer(edit db, "ann", 70)) is none
-  expect broken_by("gus", role: :admin, db => put_offer(edit db, each("ann", "bo"), 70)) == rule
+  expect broken_by("hal", role: :admin, db => put_offer(edit db, each("ann", "bo"), 70)) == rule
   expect broken_by("bo", db => db.offers.remove(("lions", "ann"))) == rule
+  expect broken_by("hal", role: :admin, db => db.offers.remove(("lions", "ann"))) is none
+  expect broken_by("gus", db => put_offer(edit db, "gus", 70)) == rule
   for_ann = Offer { turn: "bo", limit: Private("ann", 70) }
   expect broken_by("bo", db => db.offers.put(("lions", "bo"), for_ann)) == rule
 }
 
-test "offers only change on someone else's open outing" {
-  rule = "offers only change on someone else's open outing"
-  expect broken_by("gus", db => put_offer(edit db, "gus", 70)) == rule
+test "offers only change while an outing is open" {
+  rule = "offers only change while an outing is open"
   expect broken_by("bo", db => put_offer(edit db, "bo", 70, outing_id: "owls")) == rule
   expect broken_by("ann", phase: :confirmed, db => put_offer(edit db, "ann", 10)) == rule
   leaves = outing_by("gus").terms.departure()
