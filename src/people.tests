@@ -1,4 +1,4 @@
-import test_tabs { open_tab }
+import test_tabs { css, open_tab }
 import server/scenarios { TestClient, anonymous, checkpoint }
 import ./account { mailed_code, signed_in }
 import ./main { play }
@@ -25,6 +25,7 @@ test "an admin invites someone as a guide, demotes them, and disables them"
   play(() => {
     (office, since) = (signed_in("admin").open_tab("/account"), checkpoint())
     office.click("People")
+    office.click("Invite someone")
     office.type("Their name", "ann")
     office.type("Their email", "ann@example.com")
     office.type("Their role", "guide")
@@ -33,9 +34,13 @@ test "an admin invites someone as a guide, demotes them, and disables them"
 
     ann = signed_in("ann")
     expect ann.send(Server.account.me()).may_post
-    office.click("Make ann@example.com photographer")
+    office.click("Change ann@example.com")
+    office.click("Make photographer")
     expect not ann.send(Server.account.me()).may_post
-    office.click("Disable ann@example.com")
+    office.click("Change ann@example.com")
+    office.click("Disable")
+    office.click("Disable them")
+    expect office.texts(css("td .badge")) == ["admin", "photographer", "disabled"]
     expect ann.send(Server.account.me()) fails e and e.kind is :signed_out
   })
 }
