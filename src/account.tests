@@ -83,6 +83,17 @@ test "a visitor joins through the page, and signing out clears every tab"
   })
 }
 
+test "the first admin, who starts as Admin, gives their real name" with scenarios, test_tabs {
+  play(() => {
+    admin = signed_in("admin")
+    tab = admin.open_tab("/account")
+    expect tab.value("Name") == "Admin"
+    tab.type("Name", "Naserian")
+    tab.click("Change name")
+    expect admin.send(Server.account.me()).name == "Naserian"
+  })
+}
+
 test "nobody joins without the code that was mailed to their address" with scenarios {
   play(() => {
     since = checkpoint()

@@ -1,19 +1,45 @@
 // A user's own account.
+import editing { Draft }
+import widgets/toasts
 import ../../src/account
 import ./layout { Field, Shell }
 
 view AccountScreen() at "/account" in Shell {
-  var is_changed = false
+  live me = await Server.account.me()
 
   <title>"Your account"</title>
-  <h1>"Your account"</h1>
+  <div class="stack sheet">
+    <h1>"Your account"</h1>
+    <NameForm name={@me.name}/>
+    <PasswordForm/>
+  </div>
+}
+
+view NameForm(name: account.UserName) {
+  var draft = Draft.of(name)
+
+  <form
+    class="card"
+    edits={edit @draft}
+    key={1}
+    on.submit={
+      await Server.account.rename(form)
+      toasts.show("Your name has been changed.", kind: :success)
+    }
+  >
+    <Field label="Name" required autocomplete="name" value={edit @draft}/>
+    <p class="muted">"Your guide sees this, and so do the others in a confirmed group."</p>
+    <button>"Change name"</button>
+  </form>
+}
+
+view PasswordForm() {
   <form
     class="card"
     on.submit={
-      @is_changed = false
       await Server.account.change_password(form)
       form.reset()
-      @is_changed = true
+      toasts.show("Your password has been changed.", kind: :success)
     }
   >
     <Field
@@ -30,9 +56,6 @@ view AccountScreen() at "/account" in Shell {
       required
       autocomplete="new-password"
     />
-    <button class="primary">"Change password"</button>
-    <p role="status">
-      if @is_changed { "Your password has been changed." }
-    </p>
+    <button>"Change password"</button>
   </form>
 }
