@@ -57,3 +57,5 @@ SPEC.md leaves these open. Each has the answer that the app gives today.
 - No money passes through the app. A guide ticks off each share that's paid, and the ticks stay after
   a cancellation, as the list of refunds.
 - A disabled guide's outings stay on the board until they lapse or an admin cancels them.
+- Someone may offer on several outings on one day, as for dawn and dusk. They're warned, and can be
+  booked on each.

@@ -40,6 +40,7 @@ pub data Detail {
   group: Group?,
   riders: List<Rider>,
   paid_ids: List<Text>,  // Only the guide is told of anyone's but their own.
+  same_day: List<Text>,  // the titles of the other outings that the user may go on that day
   cancellation: Text?,
   may_edit: Bool,
   may_cancel: Bool,
@@ -59,9 +60,8 @@ pub data MyOutings { active: List<Listing> = [], over: List<Listing> = [] }
 // rest are latest first.
 export query mine(user: User, db: State, now: Now) -> MyOutings {
   guided = db.outings.all_with_key(it => it.guide, user.id).keys()
-  offered = db.offers.all_with_key(it => it.photographer, user.id).keys().map(key => key.0)
   var found = MyOutings {}
-  for (id, saved) in db.outings.get_all(guided + offered)
+  for (id, saved) in db.outings.get_all(guided + offered_ids(db, user))
       .sorted_by(row => row.1.terms.departure()) {
     edit list = if saved.is_active(now) { found.active } else { found.over }
     list.push(listing(db, user, now, id, saved))
@@ -82,10 +82,28 @@ export query outing(user: User, db: State, now: Now, id: Text) -> Detail {
     group,
     riders,
     paid_ids: paid_ids.filter(rider => access.may_see_payment(user, saved, rider)),
+    same_day: same_day(db, user, now, id, saved),
     cancellation: saved.cancellation,
     may_edit: saved.is_active(now) and access.is_guide_of(user, saved),
     may_cancel: saved.is_active(now) and access.may_cancel(user, saved),
   }
+}
+
+fn offered_ids(db: State, user: User) -> List<Text> {
+  db.offers.all_with_key(it => it.photographer, user.id).keys().map(key => key.0)
+}
+
+fn same_day(db: State, user: User, now: Moment, id: Str, saved: Outing) -> List<Text> {
+  var titles = List<Text>()
+  for (other_id, other) in db.outings.get_all(offered_ids(db, user)) {
+    phase = other.phase(now)
+    may_go = phase is :open or (phase is :confirmed and other.has_booked(user.id))
+    if may_go and other_id != id and other.terms.day == saved.terms.day {
+      titles.push(other.description.title)
+    }
+  }
+
+  titles
 }
 
 fn group_of(db: State, now: Moment, id: Str, saved: Outing) -> Group? {

@@ -99,6 +99,20 @@ test "a limit is explained as it's typed, and one that isn't whole shillings is 
   })
 }
 
+test "someone is warned of the other outings that they might go on that day" {
+  play(() => {
+    (gus, ann) = (new_guide("gus"), joined("ann"))
+    ids = ["This", "Open", "Booked", "Missed", "Canceled"].map(title => post(gus, title, cost: 900))
+    for id in ids + [post(gus, "Next day", day: 7)] { offer(ann, id, 900) }
+    offer(ann, ids[3], 1)
+    offer(joined("bo"), ids[3], 900)
+    for id in ids[2..4] { confirm(gus, id) }
+    cancel(gus, ids[4])
+    expect ann.open_tab("/outings/{ids[0]}").texts(css(".alert"))
+      == ["You've also offered on “Open” and “Booked” that day. Each guide can book you."]
+  })
+}
+
 test "an offer is saved once, whatever the network does" {
   play(() => {
     (id, ann) = (post(new_guide("gus"), "Lions", cost: 900), joined("ann"))

@@ -25,6 +25,11 @@ pub view OfferCard(detail: Detail) {
       <p>{@told.detail}</p>
     </div>
     if @listing.phase is :open {
+      if not detail.same_day.is_empty() {
+        <p class="alert warning">
+          "You've also offered on {locale.list(detail.same_day.map(title => "“{title}”"))} that day. Each guide can book you."
+        </p>
+      }
       <OfferForm listing={@listing}/>
     } else if @listing.phase is :confirmed and not detail.riders.is_empty() {
       <p class="companions">
