@@ -7,8 +7,8 @@ import ./state { Outing, State }
 
 pub fn may_post(user: User) -> Bool { user.role >= Role.guide.rank() }
 
-pub fn check_may_post(user: User) {
-  if not may_post(user) { fail calls.forbidden("Only a guide can post an outing.") }
+pub fn check_may_post(tx: Tx) {
+  if tx.role < Role.guide.rank() { fail calls.forbidden("Only a guide can post an outing.") }
 }
 
 // Everyone who is signed in may see every outing.

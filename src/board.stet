@@ -60,9 +60,9 @@ pub data MyOutings { active: List<Listing> = [], over: List<Listing> = [] }
 // rest are latest first.
 export query mine(user: User, db: State, now: Now) -> MyOutings {
   guided = db.outings.all_with_key(it => it.guide, user.id).keys()
-  var found = MyOutings {}
-  for (id, saved) in db.outings.get_all(guided + offered_ids(db, user))
-      .sorted_by(row => row.1.terms.departure()) {
+  var rows = db.outings.get_all(guided + offered_ids(db, user)), found = MyOutings {}
+  rows.sort_by(((_, saved)) => saved.terms.departure())
+  for (id, saved) in rows {
     edit list = if saved.is_active(now) { found.active } else { found.over }
     list.push(listing(db, user, now, id, saved))
   }

@@ -1,6 +1,6 @@
 // What a guide does with an outing.
 import calls { Edit, Seen }
-import server/backend { Tx, User }
+import server/backend { Tx }
 import ../share/plan { Plan, Reason, Terms }
 import ./access
 import ./grouping { Group }
@@ -9,8 +9,8 @@ import ./news
 import ./state { Outing, Phase, State }
 
 // Returns the new outing's id.
-export mutation post(user: User, edit db: State, edit tx: Tx, plan: Plan) -> Text {
-  access.check_may_post(user)
+export mutation post(edit db: State, edit tx: Tx, plan: Plan) -> Text {
+  access.check_may_post(tx)
   check_is_ahead(plan.terms, tx.now)
   id = tx.new_id()
   db.outings.insert(id, Outing {
@@ -22,13 +22,7 @@ export mutation post(user: User, edit db: State, edit tx: Tx, plan: Plan) -> Tex
   id
 }
 
-export mutation update(
-  _user: User,
-  edit db: State,
-  edit tx: Tx,
-  id: Text,
-  change: Edit<Plan>,
-) -> Plan {
+export mutation update(edit db: State, edit tx: Tx, id: Text, change: Edit<Plan>) -> Plan {
   saved = access.own_outing(db, tx, id)
   access.check_is_active(saved, tx.now)
   plan = change.over(Plan { description: saved.description, terms: saved.terms })
@@ -48,7 +42,7 @@ export mutation update(
 }
 
 // `seen` is the group and the share that were on the guide's screen.
-export mutation confirm(_user: User, edit db: State, edit tx: Tx, id: Text, seen: Seen<Group?>) {
+export mutation confirm(edit db: State, edit tx: Tx, id: Text, seen: Seen<Group?>) {
   // What's saved is what the guide saw, and is the best group for the offers as they stand.
   claim if succeeds {
     seen.value is not none
@@ -69,14 +63,7 @@ export mutation confirm(_user: User, edit db: State, edit tx: Tx, id: Text, seen
   news.tell(edit tx, :confirmed, id, offerers(db, id))
 }
 
-export mutation cancel(
-  _user: User,
-  edit db: State,
-  edit tx: Tx,
-  id: Text,
-  seen: Seen<Phase>,
-  reason: Reason,
-) {
+export mutation cancel(edit db: State, edit tx: Tx, id: Text, seen: Seen<Phase>, reason: Reason) {
   saved = access.outing_to_cancel(db, tx, id)
   access.check_is_active(saved, tx.now)
   seen.check_unchanged(

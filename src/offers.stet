@@ -50,7 +50,18 @@ export mutation withdraw(
 
 // Withdraws each of someone's offers that's still open.
 pub fn withdraw_all(edit db: State, photographer_id: Text, now: Moment) {
+  claim only_open_offers_went(old db, db, now)
+
   for key in db.offers.all_with_key(it => it.photographer, photographer_id).keys() {
+    invariant only_open_offers_went(old db, db, now)
+
     if db.outings.get(key.0)?.phase(now) == :open { db.offers.remove(key) }
+  }
+}
+
+spec fn only_open_offers_went(before: State, after: State, now: Moment) -> Bool {
+  every key: (Text, Text) {
+    identical(after.offers.row(key), before.offers.row(key))
+      or (after.offers.row(key) is none and before.outings.row(key.0)?.phase(now) == :open)
   }
 }

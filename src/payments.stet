@@ -1,12 +1,11 @@
 // The guide's record of who has paid. The money itself changes hands outside the app.
 import calls
-import server/backend { Tx, User }
+import server/backend { Tx }
 import ./access
 import ./state { State }
 
 // This still works once an outing is over or canceled, since people pay late and get refunds.
 export mutation set_paid(
-  _user: User,
   edit db: State,
   edit tx: Tx,
   rider_id: Text,

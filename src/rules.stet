@@ -8,105 +8,148 @@ pub State is saved_state.Stored {
   keeps_jobs = true
   staff_role = Role.admin.rank()  // An export that takes `Staff` is only for admins.
 
-  fn rules(before: State, after: State, edit tx: saved_state.Tx) {
-    // A new table won't compile until it's listed here.
-    State { names, outings, offers, payments } = after
+  fn rules(before: State, after: State, edit tx: Tx) {
+    // A new table won't compile until it's listed here, as a reminder to give it a rule.
+    State { names: _, outings: _, offers: _, payments: _ } = after
 
-    only_own_name = names.all_changes(before.names, (member_id, _, _) => member_id == tx.user_id)
-    tx.guard_rule(
-      "only an admin can set someone else's name",
-      only_own_name or tx.role >= Role.admin.rank(),
-    )
-
-    only_own_outings = outings.all_changes(before.outings, (_, old_outing, new_outing) => {
-      outing = new_outing else return false
-      previous = old_outing else return outing.guide_id == tx.user_id
-      is_only_canceled = outing == Outing { ..previous, cancellation: outing.cancellation }
-      outing.guide_id == previous.guide_id
-        and (outing.guide_id == tx.user_id or (is_only_canceled and tx.role >= Role.admin.rank()))
-    })
-
-    kept_guides = tx.keeps_rule(
+    guided = tx.keeps_rule(
       "only its guide changes an outing, but an admin can cancel it",
-      only_own_outings,
+      outings_are_own(before, after, tx),
     )
-    proved require kept_guides
+    proved require guided
 
-    terms_stay = outings.all_changes(before.outings, (id, old_outing, new_outing) => {
-      old_outing is none or old_outing?.terms == new_outing?.terms or offers.count_under(id) == 0
-    })
+    fair = tx.keeps_rule(
+      "a confirmed group fits, and can afford its equal share",
+      groups_are_fair(before, after),
+    )
+    proved require fair
 
-    kept_terms = tx.keeps_rule("an outing's terms don't change while it has an offer", terms_stay)
-    proved require kept_terms
+    settled =
+      tx.keeps_rule("a confirmed group and its price never change", groups_stay(before, after))
+    proved require settled
 
-    stays_canceled = outings.all_old_rows(before.outings, outing => outing.cancellation is none)
-    kept_canceled = tx.keeps_rule("a canceled outing never changes", stays_canceled)
-    proved require kept_canceled
+    fixed = tx.keeps_rule(
+      "an outing's terms don't change while it has an offer",
+      terms_stay(before, after),
+    )
+    proved require fixed
 
-    groups_are_fair = outings.all_changes(before.outings, (id, old_outing, new_outing) => {
-      outing = new_outing else return true
-      group = outing.confirmed else return true
-      old_outing?.confirmed is not none
-        or (covers_cost(group, outing.terms) and group.riders.all(rider => {
-          offers.get((id, rider)) is some(offer)
-            and offer.limit.read(private_rows.read_as(offer.limit.owner)) is some(limit)
-            and limit >= group.share
-        }))
-    })
+    final = tx.keeps_rule("a canceled outing never changes", cancellations_stay(before, after))
+    proved require final
 
-    kept_fair =
-      tx.keeps_rule("a confirmed group fits, and can afford its equal share", groups_are_fair)
-    proved require kept_fair
+    own = tx.keeps_rule(
+      "nobody offers for someone else, or on their own outing",
+      offers_are_own(before, after, tx),
+    )
+    proved require own
 
-    groups_stay = outings.all_changes(before.outings, (_, old_outing, new_outing) => {
-      old_outing?.confirmed is none
-        or (new_outing?.confirmed == old_outing?.confirmed
-          and new_outing?.terms == old_outing?.terms)
-    })
+    open = tx.keeps_rule(
+      "offers only change while an outing is open",
+      offers_are_open(before, after, tx),
+    )
+    proved require open
 
-    kept_groups = tx.keeps_rule("a confirmed group and its price never change", groups_stay)
-    proved require kept_groups
+    in_line = tx.keeps_rule("an offer keeps its place in line", turns_stay(before, after))
+    proved require in_line
 
-    // An admin withdraws the offers of someone whom they disable.
-    only_own_offers = offers.all_changes(before.offers, (key, _, new_offer) => {
-      offer = new_offer else return key.1 == tx.user_id or tx.role >= Role.admin.rank()
-      key.1 == tx.user_id
-        and offer.limit.owner == tx.user_id
-        and outings.get(key.0)?.guide_id != tx.user_id
-    })
+    due = tx.keeps_rule(
+      "only its guide marks an outing's riders as paid",
+      payments_are_due(before, after, tx),
+    )
+    proved require due
 
-    kept_own_offers =
-      tx.keeps_rule("nobody offers for someone else, or on their own outing", only_own_offers)
-    proved require kept_own_offers
-
-    offers_are_open = offers.all_changes(before.offers, (key, _, _) => {
-      outings.get(key.0) is some(outing) and outing.phase(tx.now) is :open
-    })
-
-    kept_open = tx.keeps_rule("offers only change while an outing is open", offers_are_open)
-    proved require kept_open
-
-    turns_stay = offers.all_changes(before.offers, (_, old_offer, new_offer) => {
-      old_offer is none or new_offer is none or old_offer?.turn == new_offer?.turn
-    })
-
-    kept_turns = tx.keeps_rule("an offer keeps its place in line", turns_stay)
-    proved require kept_turns
-
-    payments_are_due = payments.all_changes(before.payments, (key, _, _) => {
-      outings.get(key.0) is some(outing)
-        and outing.guide_id == tx.user_id
-        and outing.has_booked(key.1)
-    })
-
-    kept_payments =
-      tx.keeps_rule("only its guide marks an outing's riders as paid", payments_are_due)
-    proved require kept_payments
+    tx.guard_rule("only an admin can set someone else's name", names_are_own(before, after, tx))
   }
+}
+
+fn is_admin(tx: Tx) -> Bool { tx.role >= Role.admin.rank() }
+
+// ## Outings
+
+fn groups_are_fair(before: State, after: State) -> Bool {
+  after.outings.all_changes(before.outings, (id, old_outing, new_outing) => {
+    outing = new_outing else return true
+    group = outing.confirmed else return true
+    old_outing?.confirmed is not none
+      or (covers_cost(group, outing.terms) and group.riders.all(rider => {
+        after.offers.get((id, rider)) is some(offer)
+          and offer.limit.read(private_rows.read_as(offer.limit.owner)) is some(limit)
+          and limit >= group.share
+      }))
+  })
 }
 
 // Whether the group fits, and its share is the cost divided among them, rounded up.
 fn covers_cost(group: Group, terms: Terms) -> Bool {
   size = group.riders.size
   1 <= size <= terms.places and (group.share - 1) * size < terms.cost <= group.share * size
+}
+
+fn groups_stay(before: State, after: State) -> Bool {
+  after.outings.all_changes(before.outings, (_, old_outing, new_outing) => {
+    old_outing?.confirmed is none
+      or (new_outing?.confirmed == old_outing?.confirmed and new_outing?.terms == old_outing?.terms)
+  })
+}
+
+fn terms_stay(before: State, after: State) -> Bool {
+  after.outings.all_changes(before.outings, (id, old_outing, new_outing) => {
+    old_outing is none
+      or old_outing?.terms == new_outing?.terms
+      or after.offers.count_under(id) == 0
+  })
+}
+
+fn cancellations_stay(before: State, after: State) -> Bool {
+  after.outings.all_old_rows(before.outings, outing => outing.cancellation is none)
+}
+
+fn outings_are_own(before: State, after: State, tx: Tx) -> Bool {
+  after.outings.all_changes(before.outings, (_, old_outing, new_outing) => {
+    outing = new_outing else return false
+    is_own = outing.guide_id == tx.user_id
+    previous = old_outing else return is_own and tx.role >= Role.guide.rank()
+    is_only_canceled = outing == Outing { ..previous, cancellation: outing.cancellation }
+    outing.guide_id == previous.guide_id and (is_own or (is_only_canceled and is_admin(tx)))
+  })
+}
+
+// ## Offers
+
+// An admin may remove an offer, since they withdraw those of anyone whom they disable.
+fn offers_are_own(before: State, after: State, tx: Tx) -> Bool {
+  after.offers.all_changes(before.offers, (key, _, new_offer) => {
+    (outing_id, person_id) = key
+    offer = new_offer else return person_id == tx.user_id or is_admin(tx)
+    person_id == tx.user_id
+      and offer.limit.owner == tx.user_id
+      and after.outings.get(outing_id)?.guide_id != tx.user_id
+  })
+}
+
+fn offers_are_open(before: State, after: State, tx: Tx) -> Bool {
+  after.offers.all_changes(before.offers, (key, _, _) => {
+    after.outings.get(key.0) is some(outing) and outing.phase(tx.now) is :open
+  })
+}
+
+fn turns_stay(before: State, after: State) -> Bool {
+  after.offers.all_changes(before.offers, (_, old_offer, new_offer) => {
+    old_offer is none or new_offer is none or old_offer?.turn == new_offer?.turn
+  })
+}
+
+// ## Payments and names
+
+fn payments_are_due(before: State, after: State, tx: Tx) -> Bool {
+  after.payments.all_changes(before.payments, ((outing_id, rider_id), _, _) => {
+    after.outings.get(outing_id) is some(outing)
+      and outing.guide_id == tx.user_id
+      and outing.has_booked(rider_id)
+  })
+}
+
+fn names_are_own(before: State, after: State, tx: Tx) -> Bool {
+  is_admin(tx)
+    or after.names.all_changes(before.names, (member_id, _, _) => member_id == tx.user_id)
 }

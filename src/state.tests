@@ -51,8 +51,9 @@ test "only an admin can set someone else's name" {
 
 test "only its guide changes an outing, but an admin can cancel it" {
   rule = "only its guide changes an outing, but an admin can cancel it"
-  expect broken_by("gus", db => db.outings.put("owls", outing_by("gus"))) is none
-  expect broken_by("hal", db => db.outings.put("owls", outing_by("gus"))) == rule
+  expect broken_by("gus", role: :guide, db => db.outings.put("owls", outing_by("gus"))) is none
+  expect broken_by("ann", db => db.outings.put("owls", outing_by("ann"))) == rule
+  expect broken_by("hal", role: :guide, db => db.outings.put("owls", outing_by("gus"))) == rule
   expect broken_by("hal", role: :admin, db => db.outings.put("lions", outing_by("hal"))) == rule
   expect broken_by("gus", db => db.outings.remove("lions")) == rule
   expect broken_by("hal", role: :guide, db => put_canceled(edit db)) == rule
