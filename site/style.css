@@ -19,6 +19,8 @@ h1, h2, p, dd { overflow-wrap: anywhere }
 .brand img { width: 1.75rem; height: 1.75rem }
 form > p { margin-block: 0 }
 .sheet { width: 100%; max-width: 40rem; margin-inline: auto }
+.past { padding-top: 1.5rem }
+table { --background: var(--paper) }
 .scene { display: block; width: 100%; object-fit: cover }
 
 /* The headline of the card that's just for the reader, whether they guide or offer. */

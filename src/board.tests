@@ -69,7 +69,7 @@ test "your outings are those that you guide or offered on, with the latest past 
     (hers, his) = (ann.open_tab("/mine"), gus.open_tab("/mine"))
     expect hers.texts(css("li h3")) == ["Day 8", "Day 9", "Day 7", "Day 3", "Day 2"]
     expect his.texts(css("li h3")) == hers.texts(css("li h3"))
-    expect hers.texts(css("section li h3")) == ["Day 7", "Day 3", "Day 2"]
+    expect hers.texts(css(".past li h3")) == ["Day 7", "Day 3", "Day 2"]
     expect hers.texts(css(".badge"))
       == ["You're booked", "You'd go", "Canceled", "Didn't go", "You're booked"]
   })

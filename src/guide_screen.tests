@@ -47,7 +47,8 @@ test "a confirmation is stopped if the group has changed since the screen was lo
     offer(joined("bo"), id, 450)
     expect becomes_true(15s, () => tab.is_visible("2 would go, at KSh 450 each"))
     press_confirm(tab)
-    expect tab.has_text(css("body"), "has changed") and shown(gus, id).phase is :open
+    expect tab.has_text(css("body"), "The group or its price has changed")
+      and shown(gus, id).phase is :open
     press_confirm(tab)
     expect verdict(tab)
       == "2 booked, at KSh 450 each | That makes KSh 900, which is exactly the cost."
@@ -64,7 +65,8 @@ test "a confirmation is stopped if the group changes while the question is open"
     offer(joined("bo"), id, 450)
     wait(15s)
     tab.click("Confirm")
-    expect tab.has_text(css("body"), "has changed") and shown(gus, id).phase is :open
+    expect tab.has_text(css("body"), "The group or its price has changed")
+      and shown(gus, id).phase is :open
   })
 }
 

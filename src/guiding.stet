@@ -2,6 +2,7 @@
 import calls { Edit, Seen }
 import server/backend { Tx }
 import ../share/plan { Plan, Reason, Terms }
+import ../share/refusals
 import ./access
 import ./grouping { Group }
 import ./limits
@@ -53,10 +54,7 @@ export mutation confirm(edit db: State, edit tx: Tx, id: Text, seen: Seen<Group?
   var outing = access.own_outing(db, tx, id)
   access.check_is_open(outing, tx.now)
   group = limits.current_group(db, id)
-  seen.check_unchanged(
-    group,
-    message: "The group or its price has changed, so nothing was confirmed. Look it over, and try again.",
-  )
+  seen.check_unchanged(group, message: refusals.group_has_changed)
   if group is none { fail calls.invalid("No group can cover the cost yet.") }
   outing.confirmed = group
   db.outings.put(id, outing)

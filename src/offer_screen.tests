@@ -48,7 +48,7 @@ test "someone who is priced out is told what would get them in, and it does" {
     offer(ann, id, 3_333)
     tab = ann.open_tab("/outings/{id}")
     expect verdict(tab)
-      == "You wouldn't go, as KSh 5,000 is over your limit | With a limit of KSh 3,334 or more, you'd be in the group."
+      == "You wouldn't go at this price | KSh 5,000 is over your limit. With a limit of KSh 3,334 or more, you'd be in the group."
     expect windows(tab) == [4, 2, 0]
     tab.type(limit_field, "3334")
     tab.click("Change my limit")

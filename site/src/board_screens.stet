@@ -43,9 +43,9 @@ view MyOutingsScreen() at "/mine" in Shell {
     <OutingCards listings={@mine.active}/>
   }
   if not @mine.over.is_empty() {
-    <section aria-label="Past and canceled">
+    <div class="stack past">
       <h2>"Past and canceled"</h2>
       <OutingCards listings={@mine.over}/>
-    </section>
+    </div>
   }
 }

@@ -3,6 +3,7 @@ import calls
 import locale
 import widgets/dialog
 import ../../share/money { shillings }
+import ../../share/refusals
 import ../../src/board { Detail }
 import ../../src/guiding
 import ./riders { Riders }
@@ -58,14 +59,20 @@ view ConfirmButton(detail: Detail) {
     )
   }
 
+  fn confirm() {
+    await Server.guiding.confirm(detail.listing.id, @decision.seen) catch error {
+      fail if error.code == "changed_elsewhere" {
+        calls.invalid(refusals.group_has_changed)
+      } else {
+        error
+      }
+    }
+  }
+
   <button
     class="primary"
     disabled={detail.group is none}
-    on.click={
-      if await ask() {
-        await Server.guiding.confirm(detail.listing.id, @decision.seen)
-      }
-    }
+    on.click={if await ask() { await confirm() }}
   >
     "Confirm the outing"
   </button>

@@ -12,14 +12,15 @@ import ./scene { Scene }
 view OutingScreen(id: Text) at "/outings/{id}" in Shell {
   live detail = await Server.board.outing(id)
   live listing = @detail.listing
+  live has_group = @listing.phase is :open | :confirmed
 
   <title>{@listing.description.title}</title>
   <Heading listing={@listing}/>
-  if @detail.cancellation is some(reason) {
-    <p class="alert danger">"Canceled: {reason}"</p>
-  }
-  <div class="outing">
+  <div class="outing" class.has-group={@has_group}>
     <div class="stack personal">
+      if @detail.cancellation is some(reason) {
+        <p class="alert danger">"Canceled: {reason}"</p>
+      }
       if @listing.standing is :guiding {
         <GuideCard detail={@detail}/>
       } else {
@@ -28,7 +29,7 @@ view OutingScreen(id: Text) at "/outings/{id}" in Shell {
       <Actions detail={@detail}/>
     </div>
     <div class="stack common">
-      if @listing.phase is :open | :confirmed { <GroupCard listing={@listing}/> }
+      if @has_group { <GroupCard listing={@listing}/> }
       if @listing.phase is :open { <ShareLadder listing={@listing}/> }
       if not @listing.description.notes.is_blank() {
         <section class="card stack">

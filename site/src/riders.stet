@@ -40,7 +40,9 @@ view Takings(detail: Detail) {
   (paid, due) = (detail.paid_ids.size * share, detail.riders.size * share)
 
   <p class="takings">
-    if detail.listing.phase is :canceled {
+    if detail.listing.phase is :canceled and paid == 0 {
+      "There's nothing to refund."
+    } else if detail.listing.phase is :canceled {
       "{shillings(paid)} to refund. Untick each person as you pay them back."
     } else if paid == due {
       "Everyone has paid."

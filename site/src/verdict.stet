@@ -30,8 +30,8 @@ fn while_open(listing: Listing) -> Verdict {
       detail: "You can afford the share of {share}, but earlier offers come first. You're in line if one drops out.",
     }
     :priced_out => Verdict {
-      headline: "You wouldn't go, as {share} is over your limit",
-      detail: way_in(listing),
+      headline: "You wouldn't go at this price",
+      detail: "{share} is over your limit. {way_in(listing)}",
     }
     :no_group => Verdict {
       headline: "Nobody would go yet",

@@ -10,7 +10,6 @@ pub fn short_when(terms: Terms) -> Text {
 }
 
 pub fn headcount(listing: Listing) -> Text {
-  if listing.phase is :canceled | :lapsed { return "Nobody goes" }
   if listing.group_size == 0 { return "No group yet" }
   verb = if listing.phase is :open { "would go" } else { "confirmed" }
   "{listing.group_size} of {listing.terms.places} {verb}"
