@@ -1,14 +1,14 @@
 import calls { Edit, Seen }
 import server/access_test { Customer }
-import server/scenarios { anonymous }
+import server/scenarios { TestClient, anonymous }
 import server/two_worlds
 import ./account { joined, signed_in }
-import ./helpers { confirm, new_guide, offer, post, shown }
-import ./main { play }
-import ./people { invited }
-import ./offers
 import ./board
+import ./helpers { confirm, new_guide, offer, plan_for, post, shown, update }
+import ./main { play }
+import ./offers
 import ./payments
+import ./people { invited }
 
 // This fails if a user can see or change what's another's, or use what's only for admins. It
 // finds each export by itself. What the app is meant to share is listed here.
@@ -28,13 +28,14 @@ test "each route keeps users apart" with scenarios {
 test "only an admin can tell what a member's email address is" with scenarios {
   set_time_limit(5m)
   two_worlds.run(play, worlds => {
-    (admin, (bo, _)) = (signed_in("admin"), invited("bo"))
+    (admin, gus, (bo, _)) = (signed_in("admin"), new_guide("gus"), invited("bo"))
     _ = worlds.secretly_either(
       owner: admin,
-      outsiders: [bo, anonymous()],
+      outsiders: [bo, gus, anonymous()],
       () => admin.post_call(Server.people.invite("Ann", "ann@example.com", :photographer)),
       () => admin.post_call(Server.people.invite("Ann", "amy@example.com", :photographer)),
     )
+    run_an_outing(gus, bo, "Owls")
   })
 }
 
@@ -54,7 +55,18 @@ test "nobody else can tell what a limit is, not even the guide or an admin" with
       () => ann.post_call(Server.offers.set_limit(id, terms, Edit.of(none, some(low)))),
       () => ann.post_call(Server.offers.set_limit(id, terms, Edit.of(none, some(high)))),
     )
+    run_an_outing(gus, bo, "Owls")
   })
+}
+
+// Takes an outing from posting to payment, since the tests can't make up these calls' arguments.
+fn run_an_outing(guide: TestClient, rider: TestClient, title: Str) {
+  id = post(guide, title)
+  update(guide, id, plan_for(title, cost: 5_000))
+  offer(rider, id, 7_000)
+  confirm(guide, id)
+  rider_id = guide.send(Server.board.outing(id)).riders[0].id
+  guide.send(Server.payments.set_paid(rider_id, id, true))
 }
 
 // This is called for each of two users, on one server. If the test can't make an export work, it
@@ -65,11 +77,7 @@ fn set_up_users(name: Str) -> Customer {
   ((guide, _), (leaver, leaver_id)) =
     (invited("guide-{name}", :guide), invited("left-{name}", :admin))
   offer(user, post(guide, "An outing by {name}"), 7_000)
-  ready = post(guide, "A cheap outing by {name}", cost: 5_000)
-  offer(user, ready, 7_000)
-  confirm(guide, ready)
-  rider_id = guide.send(Server.board.outing(ready)).riders[0].id
-  guide.send(Server.payments.set_paid(rider_id, ready, true))
+  run_an_outing(guide, user, "A booked outing by {name}")
   Customer {
     people: [guide, user],
     staff: [copy admin],

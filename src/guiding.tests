@@ -1,3 +1,5 @@
+import test_tabs
+import time
 import server/scenarios { anonymous, wait }
 import ./account { joined, signed_in }
 import ./helpers { cancel, confirm, new_guide, offer, plan_for, post, shown, update, withdraw }
@@ -19,6 +21,20 @@ test "only a guide can post an outing" {
 test "an outing can't be posted for this morning" {
   play(() => {
     expect post(new_guide("gus"), "Lions", day: 1) fails e and e.message.contains("still to come")
+  })
+}
+
+test "the first and last days that can be written are handled like any other" with test_tabs {
+  play(() => {
+    (gus, ann) = (new_guide("gus"), joined("ann"))
+    var plan = plan_for("Lions")
+    plan.terms.day = time.Date.of(0, 1, 1) else never
+    expect gus.send(Server.guiding.post(plan)) fails e and e.message.contains("still to come")
+    plan.terms.day = time.Date.of(9999, 12, 31) else never
+    id = gus.send(Server.guiding.post(plan))
+    offer(ann, id, 24_000)
+    confirm(gus, id)
+    expect ann.open_tab("/").is_visible("You're booked")
   })
 }
 

@@ -1,3 +1,4 @@
+import tasks
 import server/scenarios { TestClient, anonymous, kill, start, wait }
 import ./account { joined, signed_in }
 import ./board { Standing }
@@ -49,6 +50,19 @@ test "an offer keeps its place when it's changed, and loses it when it's withdra
     start([])
     offer(ann, id, 500)
     expect standings([ann, bo], id) == [:waiting, :going]
+  })
+}
+
+test "of five who offer at once for three places, exactly three go" {
+  play(() => {
+    gus = new_guide("gus")
+    id = post(gus, "Lions", cost: 900, places: 3)
+    people = ["ann", "bo", "cy", "di", "ed"].map(name => joined(name))
+    simulate(only: [], () => {
+      _ = tasks.map_index(people.size, i => offer(people[i], id, 300))
+      told = standings(people, id)
+      expect (told.count(it => it is :going), told.count(it => it is :waiting)) == (3, 2)
+    })
   })
 }
 
