@@ -30,6 +30,11 @@ pub fn best_group(cost: Shillings, places: Places, bids: [Bid]) -> Group? {
       .starts_with(group.riders)
   }
 
+  // Nobody is counted twice, unless they bid twice.
+  claim if result is some(group) and are_distinct(bids.map(bid => bid.photographer_id)) {
+    are_distinct(group.riders)
+  }
+
   // Nobody is made to pay more than they said they would.
   claim if result is some(group) {
     every rider in group.riders {
@@ -74,6 +79,12 @@ pub fn best_group(cost: Shillings, places: Places, bids: [Bid]) -> Group? {
   }
 
   none
+}
+
+pub spec fn are_distinct(ids: [Text]) -> Bool {
+  every j in 0..ids.size {
+    every i in 0..j { ids[i] != ids[j] }
+  }
 }
 
 // Whether `size` of these photographers could cover the cost by all paying the same.

@@ -2,7 +2,7 @@
 // gives a person their own, and the other gives a group, which has no limits in it.
 import server/backend { User }
 import server/private_rows { read_as }
-import ../share/money { Shillings }
+import ../share/money { share_of, Shillings }
 import ./grouping { Bid, Group }
 import ./state { Offer, State }
 
@@ -15,6 +15,15 @@ pub fn own_limit(db: State, user: User, outing_id: Str) -> Shillings? {
 
 // Returns who would go if the outing were confirmed now.
 pub fn current_group(db: State, outing_id: Str) -> Group? {
+  // The group fits, nobody is counted twice, and they split this outing's cost.
+  claim if result is some(group) {
+    db.outings.row(outing_id) is some(outing)
+      and 1 <= group.riders.size <= outing.terms.places
+      and group.share == share_of(outing.terms.cost, group.riders.size)
+      and grouping.are_distinct(group.riders)
+  }
+
+  // Nobody is included above their own limit.
   claim if result is some(group) {
     every rider in group.riders {
       db.offers.row((outing_id, rider)) is some(offer) and limit_of(offer) >= group.share
@@ -57,6 +66,9 @@ pub fn current_group(db: State, outing_id: Str) -> Group? {
   var offers = db.offers.all().under(outing_id).to_list()
   offers.sort_by(((_, offer)) => offer.turn[..])
   bids = offers.map(((key, offer)) => Bid { photographer_id: key.1, limit: limit_of(offer) })
+
+  // Each bid is one saved offer, they're in the order of their turns, and none is missing.
+  prove grouping.are_distinct(bids.map(bid => bid.photographer_id))
   prove every i, bid in bids {
     turn_of(db, outing_id, bid.photographer_id) == offers[i].1.turn
   }
@@ -80,6 +92,9 @@ pub fn current_group(db: State, outing_id: Str) -> Group? {
 }
 
 fn limit_of(offer: Offer) -> Shillings {
+  // The claims above call this too, so only this one would notice a mistake in it.
+  claim offer.limit.read(read_as(offer.limit.owner)) == result
+
   offer.limit.read(read_as(offer.limit.owner)) else panic("its owner can read it")
 }
 
