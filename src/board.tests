@@ -70,6 +70,7 @@ test "your outings are those that you guide or offered on, with the latest past 
     expect hers.texts(css("li h3")) == ["Day 8", "Day 9", "Day 7", "Day 3", "Day 2"]
     expect his.texts(css("li h3")) == hers.texts(css("li h3"))
     expect hers.texts(css(".past li h3")) == ["Day 7", "Day 3", "Day 2"]
+    expect hers.texts(css(".past .price")) == ["KSh 24,000 each"]
     expect hers.texts(css(".badge"))
       == ["You're booked", "You'd go", "Canceled", "Didn't go", "You're booked"]
   })

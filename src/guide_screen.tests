@@ -29,6 +29,7 @@ test "a guide sees who would go and what it adds up to, and confirms them" {
     expect tab.texts(css(".riders .name")) == ["di", "cy", "bo"]
     tab.click("Confirm the outing")
     expect tab.is_visible("Book 3 places at KSh 3,334 each?")
+    expect tab.has_text(css("dialog"), "di, cy, and bo will go.")
     tab.click("Not yet")
     expect shown(gus, id).phase is :open
     press_confirm(tab)
@@ -118,6 +119,7 @@ test "its guide or an admin cancels an outing with a reason, and nobody else has
     tab.type("What should people be told?", "The bridge is out.")
     tab.click("Cancel it")
     expect tab.is_visible("This outing was canceled") and not tab.is_visible("Cancel it")
+    expect not tab.is_visible("Edit") and not tab.is_visible("Cancel the outing")
     expect becomes_true(15s, () => other.is_visible("Canceled: The bridge is out."))
   })
 }

@@ -35,6 +35,7 @@ test "a photographer offers, and watches the group form and the price fall" {
     offer(joined("di"), id, 2_499)
     expect becomes_true(15s, () => figures(tab) == ["3 of 4", "KSh 3,334", "4"])
     expect tab.is_visible("You'd go, for KSh 3,334") and windows(tab) == [4, 3, 1]
+    expect tab.has_text(css("hgroup p"), "KSh 10,000 is split equally")
     expect tab.texts(css(".ladder s")) == ["KSh 10,000"]
     expect tab.texts(css(".ladder b")) == ["KSh 5,000", "KSh 3,334", "KSh 2,500"]
     expect tab.texts(css(".ladder [aria-current] small")) == ["If 3 go"]
@@ -186,6 +187,7 @@ test "an outing that's canceled, has lapsed or doesn't exist says so" {
     expect tab.is_visible("Canceled: The river is up.") and figures(tab).is_empty()
     tab.visit("/outings/{owls}")
     expect verdict(tab) == "This outing didn't go | It wasn't confirmed in time."
+    expect shown(ann, owls).group_size == 0
     tab.visit("/outings/nothing")
     expect tab.is_visible("There's no such outing.")
   })

@@ -45,6 +45,21 @@ test "an admin invites someone as a guide, demotes them, and disables them"
   })
 }
 
+test "an admin withdraws an invitation, and lets a disabled account back in"
+    with scenarios, test_tabs {
+  play(() => {
+    (admin, (_, ann_id)) = (signed_in("admin"), invited("ann"))
+    admin.send(Server.people.set_disabled(ann_id, true))
+    admin.send(Server.people.invite("bo", "bo@example.com", :guide))
+    office = admin.open_tab("/people")
+    office.click("Change bo@example.com")
+    office.click("Withdraw the invitation")
+    office.click("Change ann@example.com")
+    office.click("Enable")
+    expect office.texts(css("td .badge")) == ["admin", "photographer"]
+  })
+}
+
 test "a guide can't list, invite, promote or disable anyone" with scenarios {
   play(() => {
     ((gus, gus_id), (_, ann_id)) = (invited("gus", :guide), invited("ann"))
