@@ -50,18 +50,29 @@ export mutation withdraw(
 
 // Withdraws each of someone's offers that's still open.
 pub fn withdraw_all(edit db: State, photographer_id: Text, now: Moment) {
-  claim only_open_offers_went(old db, db, now)
+  claim open_offers_went(old db, db, photographer_id, now)
 
-  for key in db.offers.all_with_key(it => it.photographer, photographer_id).keys() {
-    invariant only_open_offers_went(old db, db, now)
+  keys = db.offers.all_with_key(it => it.photographer, photographer_id).keys()
+  for done, key in keys {
+    invariant every other: (Text, Text) {
+      if keys[..done].has(other) and db.outings.row(other.0)?.phase(now) == :open {
+        db.offers.row(other) is none
+      } else {
+        identical(db.offers.row(other), (old db).offers.row(other))
+      }
+    }
 
     if db.outings.get(key.0)?.phase(now) == :open { db.offers.remove(key) }
   }
 }
 
-spec fn only_open_offers_went(before: State, after: State, now: Moment) -> Bool {
+// All of this person's open offers are gone, and every other offer is as it was.
+pub spec fn open_offers_went(before: State, after: State, person_id: Str, now: Moment) -> Bool {
   every key: (Text, Text) {
-    identical(after.offers.row(key), before.offers.row(key))
-      or (after.offers.row(key) is none and before.outings.row(key.0)?.phase(now) == :open)
+    if key.1 == person_id and before.outings.row(key.0)?.phase(now) == :open {
+      after.offers.row(key) is none
+    } else {
+      identical(after.offers.row(key), before.offers.row(key))
+    }
   }
 }

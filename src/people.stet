@@ -88,6 +88,9 @@ export mutation set_disabled(
   id: Text,
   is_disabled: Bool,
 ) {
+  claim if succeeds and is_disabled { offers.open_offers_went(old db, db, id, tx.now) }
+  claim if not is_disabled { identical(db, old db) }
+
   if is_disabled {
     members.disable(edit tx, id, members.as_staff(staff), database)
     offers.withdraw_all(edit db, id, tx.now)
