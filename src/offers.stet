@@ -27,9 +27,20 @@ export mutation set_limit(
     else fail calls.invalid("Enter the most that you would pay.")
 
   key = (outing_id, tx.user_id)
-  turn = db.offers.get(key)?.turn else tx.new_id()
+  turn = db.offers.get(key)?.turn else last_turn(db, outing_id, tx.new_id())
   db.offers.put(key, Offer { turn, limit: Private(tx.user_id, limit) })
   limit
+}
+
+// Returns a turn that's behind every offer on the outing. The store says that a new id always is,
+// but a proof can't know that, so the line's order doesn't rest on it.
+fn last_turn(db: State, outing_id: Str, new_id: Text) -> Text {
+  claim every other: Text {
+    if db.offers.row((outing_id, other)) is some(offer) { offer.turn < result }
+  }
+
+  latest = db.offers.all().under(outing_id).values().map(offer => offer.turn).max() else ""
+  if latest < new_id { new_id } else { latest + "0" }
 }
 
 export mutation withdraw(

@@ -53,6 +53,14 @@ test "an offer keeps its place when it's changed, and loses it when it's withdra
   })
 }
 
+test "a new offer goes last even if its id doesn't sort last" {
+  var db = State {}
+  expect last_turn(db, "lions", "5") == "5"
+  db.offers.put(("lions", "ann"), Offer { turn: "7", limit: Private("ann", 50) })
+  expect ["5", "7", "8"].map(id => last_turn(db, "lions", id)) == ["70", "70", "8"]
+  expect last_turn(db, "owls", "5") == "5"
+}
+
 test "of five who offer at once for three places, exactly three go" {
   play(() => {
     gus = new_guide("gus")

@@ -52,6 +52,14 @@ pub State is saved_state.Stored {
     in_line = tx.keeps_rule("an offer keeps its place in line", turns_stay(before, after))
     proved require in_line
 
+    last = tx.keeps_rule("a new offer joins the end of the line", new_turns_are_last(before, after))
+    proved require last
+
+    // `invariants` tests that there are no ties to begin with.
+    if not tx.skips_proof {
+      proved require if before.has_no_ties() { after.has_no_ties() }
+    }
+
     due = tx.keeps_rule(
       "only its guide marks an outing's riders as paid",
       payments_are_due(before, after, tx),
@@ -59,6 +67,11 @@ pub State is saved_state.Stored {
     proved require due
 
     tx.guard_rule("only an admin can set someone else's name", names_are_own(before, after, tx))
+  }
+
+  // A new release starts by running this from an empty `before`, to test the rows that it finds.
+  fn invariants(before: State, after: State, edit checks: saved_state.Checks) {
+    checks.guard_rule("no two offers share a turn", before.offers.size() > 0 or turns_differ(after))
   }
 }
 
@@ -137,6 +150,48 @@ fn turns_stay(before: State, after: State) -> Bool {
   after.offers.all_changes(before.offers, (_, old_offer, new_offer) => {
     old_offer is none or new_offer is none or old_offer?.turn == new_offer?.turn
   })
+}
+
+fn new_turns_are_last(before: State, after: State) -> Bool {
+  after.offers.all_changes(before.offers, (key, old_offer, new_offer) => {
+    offer = new_offer else return true
+    old_offer is not none
+      or offers_on(after, key.0).all(row => row.0 == key or row.1.turn < offer.turn)
+  })
+}
+
+fn turns_differ(db: State) -> Bool {
+  claim if result { db.has_no_ties() }
+
+  keys = db.offers.all().keys()
+  prove every key: (Text, Text) { db.offers.row(key) is none or keys.has(key) }
+  keys.all(key => has_own_turn(db, key))
+}
+
+fn has_own_turn(db: State, key: (Text, Text)) -> Bool {
+  claim result == every other: (Text, Text) {
+    if other.0 == key.0 and other != key and db.offers.row(other) is some(offer) {
+      db.offers.row(key)?.turn != offer.turn
+    }
+  }
+
+  turn = db.offers.get(key)?.turn
+  offers_on(db, key.0).all(row => row.0 == key or turn != row.1.turn)
+}
+
+// Of any two offers on an outing, one is the earlier.
+pub spec fn State.has_no_ties(self) -> Bool {
+  every a: (Text, Text) {
+    every b: (Text, Text) {
+      if a.0 == b.0 and @offers.row(a) is some(first) and @offers.row(b) is some(second) {
+        a == b or first.turn != second.turn
+      }
+    }
+  }
+}
+
+fn offers_on(db: State, outing_id: Str) -> List<((Text, Text), Offer)> {
+  db.offers.all().under(outing_id).to_list()
 }
 
 // ## Payments and names

@@ -7,8 +7,10 @@ fn outing_by(guide_id: Str) -> Outing {
   Outing { guide_id, description: plan.description, terms: plan.terms }
 }
 
+// A new offer joins the end of the line.
 fn put_offer(edit db: State, person: Str, limit: Shillings, outing_id: Str = "lions") {
-  db.offers.put((outing_id, person), Offer { turn: person, limit: Private(person, limit) })
+  turn = db.offers.get((outing_id, person))?.turn else "{db.offers.size()}"
+  db.offers.put((outing_id, person), Offer { turn, limit: Private(person, limit) })
 }
 
 fn put_group(edit db: State, riders: List<Text>, share: Shillings) {
@@ -119,6 +121,25 @@ test "an offer keeps its place in line" {
   first = Offer { turn: "", limit: Private("ann", 50) }
   expect broken_by("ann", db => db.offers.put(("lions", "ann"), first))
     == "an offer keeps its place in line"
+}
+
+test "a new offer joins the end of the line" {
+  // The three who have offered have the turns "0", "1" and "2".
+  (turn, is_last) = each(("", false), ("15", false), ("2", false), ("20", true))
+  offer = Offer { turn, limit: Private("bo", 70) }
+  expect broken_by("bo", db => db.offers.put(("lions", "bo"), offer))
+    == if is_last { none } else { "a new offer joins the end of the line" }
+}
+
+test "saved offers may only share a turn if they're on different outings" {
+  var db = State {}
+  for key in [("lions", "ann"), ("owls", "bo")] {
+    db.offers.put(key, Offer { turn: "1", limit: Private(key.1, 50) })
+  }
+
+  expect turns_differ(db)
+  db.offers.put(("lions", "cy"), Offer { turn: "1", limit: Private("cy", 50) })
+  expect not turns_differ(db)
 }
 
 test "only its guide marks an outing's riders as paid" {
