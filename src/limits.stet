@@ -34,11 +34,7 @@ pub fn current_group(db: State, outing_id: Str) -> Group? {
   claim if db.outings.row(outing_id) is some(outing) {
     every size in 1..=outing.terms.places {
       size <= (result?.riders.size else 0)
-        or db.offers.all()
-            .under(outing_id)
-            .to_list()
-            .count(row => limit_of(row.1) * size >= outing.terms.cost)
-          < size
+        or not could_cover(db, outing_id, outing.terms.cost, size)
     }
   }
 
@@ -51,13 +47,11 @@ pub fn current_group(db: State, outing_id: Str) -> Group? {
     }
   }
 
-  // And nobody in it offered later than they did.
+  // And nobody in it offered later than they did. The store's rules see to it that there's no tie.
   claim if result is some(group) {
     every other: Text {
       if is_left_behind(db, outing_id, group, other) {
-        every rider in group.riders {
-          turn_of(db, outing_id, rider) <= turn_of(db, outing_id, other)
-        }
+        are_ahead_of(db, outing_id, group.riders, other)
       }
     }
   }
@@ -91,17 +85,29 @@ pub fn current_group(db: State, outing_id: Str) -> Group? {
   grouping.best_group(terms.cost, terms.places, bids)
 }
 
-fn limit_of(offer: Offer) -> Shillings {
+// Outside this file, main.stet only lets the store's rules call this.
+pub fn limit_of(offer: Offer) -> Shillings {
   // The claims above call this too, so only this one would notice a mistake in it.
   claim offer.limit.read(read_as(offer.limit.owner)) == result
 
   offer.limit.read(read_as(offer.limit.owner)) else panic("its owner can read it")
 }
 
-spec fn is_left_behind(db: State, outing_id: Str, group: Group, person: Str) -> Bool {
+// Whether `size` of those who offered could cover the cost by all paying the same.
+pub spec fn could_cover(db: State, outing_id: Str, cost: Int, size: Int) -> Bool {
+  db.offers.all().under(outing_id).to_list().count(row => limit_of(row.1) * size >= cost) >= size
+}
+
+pub spec fn is_left_behind(db: State, outing_id: Str, group: Group, person: Str) -> Bool {
   db.offers.row((outing_id, person)) is some(offer)
     and limit_of(offer) >= group.share
     and not group.riders.has(person)
+}
+
+pub spec fn are_ahead_of(db: State, outing_id: Str, riders: [Text], person: Str) -> Bool {
+  every rider in riders {
+    db.offers.row((outing_id, rider)) is some(offer) and offer.turn <= turn_of(db, outing_id, person)
+  }
 }
 
 spec fn turn_of(db: State, outing_id: Str, person: Str) -> Text {

@@ -24,6 +24,18 @@ pub State is saved_state.Stored {
     )
     proved require fair
 
+    best = tx.keeps_rule(
+      "a confirmed group is the largest, has nobody twice, and favors earlier offers",
+      groups_are_best(before, after),
+    )
+    proved require best
+
+    in_time = tx.keeps_rule(
+      "an outing is only confirmed while it's open",
+      confirmations_are_in_time(before, after, tx),
+    )
+    proved require in_time
+
     settled =
       tx.keeps_rule("a confirmed group and its price never change", groups_stay(before, after))
     proved require settled
@@ -85,9 +97,7 @@ fn groups_are_fair(before: State, after: State) -> Bool {
     group = outing.confirmed else return true
     old_outing?.confirmed is not none
       or (covers_cost(group, outing.terms) and group.riders.all(rider => {
-        after.offers.get((id, rider)) is some(offer)
-          and offer.limit.read(private_rows.read_as(offer.limit.owner)) is some(limit)
-          and limit >= group.share
+        after.offers.get((id, rider)) is some(offer) and limit_of(offer) >= group.share
       }))
   })
 }
@@ -96,6 +106,65 @@ fn groups_are_fair(before: State, after: State) -> Bool {
 fn covers_cost(group: Group, terms: Terms) -> Bool {
   size = group.riders.size
   1 <= size <= terms.places and (group.share - 1) * size < terms.cost <= group.share * size
+}
+
+// This judges a group by the saved offers, and shares no code with grouping.stet, which found it.
+fn groups_are_best(before: State, after: State) -> Bool {
+  after.outings.all_changes(before.outings, (id, old_outing, new_outing) => {
+    outing = new_outing else return true
+    group = outing.confirmed else return true
+    old_outing?.confirmed is not none
+      or (has_nobody_twice(group.riders)
+        and is_largest(after, id, group, outing.terms)
+        and skips_nobody(after, id, group, outing.terms))
+  })
+}
+
+fn has_nobody_twice(riders: [Text]) -> Bool {
+  claim result == grouping.are_distinct(riders)
+
+  for at, rider in riders {
+    if riders[..at].has(rider) { return false }
+  }
+
+  true
+}
+
+fn is_largest(db: State, outing_id: Str, group: Group, terms: Terms) -> Bool {
+  claim result == every size in 1..=terms.places {
+    size <= group.riders.size or not limits.could_cover(db, outing_id, terms.cost, size)
+  }
+
+  offers = offers_on(db, outing_id)
+  for size in group.riders.size + 1..=terms.places {
+    if offers.count(row => limit_of(row.1) * size >= terms.cost) >= size { return false }
+  }
+
+  true
+}
+
+// Whether anyone who can afford the share, but isn't in the group, is behind a full vehicle.
+fn skips_nobody(db: State, outing_id: Str, group: Group, terms: Terms) -> Bool {
+  claim result == every other: Text {
+    if limits.is_left_behind(db, outing_id, group, other) {
+      group.riders.size == terms.places and limits.are_ahead_of(db, outing_id, group.riders, other)
+    }
+  }
+
+  offers_on(db, outing_id).all(((key, offer)) => {
+    limit_of(offer) < group.share
+      or group.riders.has(key.1)
+      or (group.riders.size == terms.places and group.riders.all(rider => {
+        db.offers.get((outing_id, rider)) is some(riders_offer) and riders_offer.turn <= offer.turn
+      }))
+  })
+}
+
+fn confirmations_are_in_time(before: State, after: State, tx: Tx) -> Bool {
+  after.outings.all_changes(before.outings, (_, old_outing, new_outing) => {
+    is_confirming = old_outing?.confirmed is none and new_outing?.confirmed is not none
+    not is_confirming or old_outing?.phase(tx.now) == :open
+  })
 }
 
 fn groups_stay(before: State, after: State) -> Bool {

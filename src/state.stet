@@ -9,6 +9,7 @@ import server/store
 import ../share/money { Shillings }
 import ../share/plan { Description, Reason, Terms }
 import ./grouping { Group }
+import ./limits { limit_of }
 import ./roles { Role }
 
 pub type UserName = Text

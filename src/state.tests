@@ -22,17 +22,18 @@ fn put_canceled(edit db: State) {
 }
 
 // Returns the name of the rule that stops `user_id` from making this edit, if any does. Gus is the
-// guide of the outing "lions", on which Ann has offered 50, and Cy and Di 60.
+// guide of the outing "lions", on which Ann has offered 50, and then Cy and Di 60.
 fn broken_by(
   user_id: Str,
   role: Role = :photographer,
   now: Moment = Moment.epoch(),
   phase: Phase = :open,
+  anns_limit: Shillings = 50,
   make_edit: fn(edit State),
 ) -> Text? {
   var before = State {}
   before.outings.insert("lions", outing_by("gus"))
-  for (person, limit) in [("ann", 50), ("cy", 60), ("di", 60)] {
+  for (person, limit) in [("ann", anns_limit), ("cy", 60), ("di", 60)] {
     put_offer(edit before, person, limit)
   }
 
@@ -87,6 +88,22 @@ test "a confirmed group fits, and can afford its equal share" {
   )
   expect broken_by("gus", db => put_group(edit db, riders, share))
     == "a confirmed group fits, and can afford its equal share"
+}
+
+test "a confirmed group is the largest, has nobody twice, and favors earlier offers" {
+  rule = "a confirmed group is the largest, has nobody twice, and favors earlier offers"
+  expect broken_by("gus", db => put_group(edit db, ["ann", "ann"], 50)) == rule
+  expect broken_by("gus", anns_limit: 100, db => put_group(edit db, ["ann"], 100)) == rule
+  expect broken_by("gus", db => put_group(edit db, ["ann", "di"], 50)) == rule
+  expect broken_by("gus", db => put_group(edit db, ["cy", "di"], 50)) == rule
+  expect broken_by("gus", anns_limit: 49, db => put_group(edit db, ["cy", "di"], 50)) is none
+}
+
+test "an outing is only confirmed while it's open" {
+  leaves = outing_by("gus").terms.departure()
+  expect broken_by("gus", now: leaves - 1ms, db => put_group(edit db, ["ann", "cy"], 50)) is none
+  expect broken_by("gus", now: leaves, db => put_group(edit db, ["ann", "cy"], 50))
+    == "an outing is only confirmed while it's open"
 }
 
 test "a confirmed group and its price never change" {
