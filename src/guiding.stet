@@ -7,10 +7,20 @@ import ./access
 import ./grouping { Group }
 import ./limits
 import ./news
+import ./roles { Role }
 import ./state { Outing, Phase, State }
 
 // Returns the new outing's id.
 export mutation post(edit db: State, edit tx: Tx, plan: Plan) -> Text {
+  claim succeeds == (tx.role >= Role.guide.rank() and tx.now < plan.terms.departure())
+  claim if succeeds {
+    only_outing_changed(old db, db, result, Outing {
+      guide_id: tx.user_id,
+      description: plan.description,
+      terms: plan.terms,
+    })
+  }
+
   access.check_may_post(tx)
   check_is_ahead(plan.terms, tx.now)
   id = tx.new_id()
@@ -24,6 +34,17 @@ export mutation post(edit db: State, edit tx: Tx, plan: Plan) -> Text {
 }
 
 export mutation update(edit db: State, edit tx: Tx, id: Text, change: Edit<Plan>) -> Plan {
+  claim if succeeds {
+    (old db).outings.row(id) is some(outing)
+      and outing.is_active(tx.now)
+      and (result.terms == outing.terms or tx.now < result.terms.departure())
+      and only_outing_changed(old db, db, id, Outing {
+        ..outing,
+        description: result.description,
+        terms: result.terms,
+      })
+  }
+
   saved = access.own_outing(db, tx, id)
   access.check_is_active(saved, tx.now)
   plan = change.over(Plan { description: saved.description, terms: saved.terms })
@@ -44,11 +65,18 @@ export mutation update(edit db: State, edit tx: Tx, id: Text, change: Edit<Plan>
 
 // `seen` is the group and the share that were on the guide's screen.
 export mutation confirm(edit db: State, edit tx: Tx, id: Text, seen: Seen<Group?>) {
-  // What's saved is what the guide saw, and is the best group for the offers as they stand.
-  claim if succeeds {
-    seen.value is not none
-      and db.outings.row(id)?.confirmed == seen.value
-      and seen.value == limits.current_group(old db, id)
+  // It succeeds just when the guide of an open outing saw the best group for the offers as they
+  // stand.
+  claim succeeds
+    == ((old db).outings.row(id) is some(saved)
+      and saved.guide_id == tx.user_id
+      and saved.phase(tx.now) is :open
+      and seen.value is not none
+      and seen.value == limits.current_group(old db, id))
+
+  // What's saved is what they saw.
+  claim if succeeds and (old db).outings.row(id) is some(saved) {
+    only_outing_changed(old db, db, id, Outing { ..saved, confirmed: seen.value })
   }
 
   var outing = access.own_outing(db, tx, id)
@@ -62,6 +90,16 @@ export mutation confirm(edit db: State, edit tx: Tx, id: Text, seen: Seen<Group?
 }
 
 export mutation cancel(edit db: State, edit tx: Tx, id: Text, seen: Seen<Phase>, reason: Reason) {
+  claim succeeds
+    == ((old db).outings.row(id) is some(outing)
+      and (outing.guide_id == tx.user_id or tx.role >= Role.admin.rank())
+      and outing.is_active(tx.now)
+      and outing.phase(tx.now) == seen.value)
+
+  claim if succeeds and (old db).outings.row(id) is some(outing) {
+    only_outing_changed(old db, db, id, Outing { ..outing, cancellation: reason })
+  }
+
   saved = access.outing_to_cancel(db, tx, id)
   access.check_is_active(saved, tx.now)
   seen.check_unchanged(
@@ -83,4 +121,11 @@ fn check_is_ahead(terms: Terms, now: Moment) {
   if terms.departure() <= now {
     fail calls.invalid("Choose a day and a time that are still to come.", field: "terms.day")
   }
+}
+
+// `outing` is now saved under `id`, and nothing else has changed.
+spec fn only_outing_changed(before: State, after: State, id: Str, outing: Outing) -> Bool {
+  after.outings.row(id) == outing
+    and after.outings.differs_only_at(before.outings, id)
+    and identical(after, State { ..before, outings: after.outings })
 }

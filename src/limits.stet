@@ -7,7 +7,11 @@ import ./grouping { Bid, Group }
 import ./state { Offer, State }
 
 pub fn own_limit(db: State, user: User, outing_id: Str) -> Shillings? {
-  claim if result is not none { db.offers.row((outing_id, user.id))?.limit.owner == user.id }
+  claim if db.offers.row((outing_id, user.id)) is some(own) and own.limit.owner == user.id {
+    result == limit_of(own)
+  } else {
+    result is none
+  }
 
   offer = try db.offers.get((outing_id, user.id))
   offer.limit.read(read_as(user.id))
@@ -106,7 +110,8 @@ pub spec fn is_left_behind(db: State, outing_id: Str, group: Group, person: Str)
 
 pub spec fn are_ahead_of(db: State, outing_id: Str, riders: [Text], person: Str) -> Bool {
   every rider in riders {
-    db.offers.row((outing_id, rider)) is some(offer) and offer.turn <= turn_of(db, outing_id, person)
+    db.offers.row((outing_id, rider)) is some(offer)
+      and offer.turn <= turn_of(db, outing_id, person)
   }
 }
 

@@ -18,6 +18,34 @@ export mutation set_limit(
   terms: Seen<Terms>,
   change: Edit<Shillings?>,
 ) -> Shillings? {
+  // An offer is accepted just when it's allowed, and was made from a screen that's up to date.
+  claim every was: Shillings? {
+    every asked: Shillings? {
+      if identical(change, Edit.of(was, asked)) {
+        succeeds
+          == (may_offer(old db, tx, outing_id)
+            and (old db).outings.row(outing_id)?.terms == terms.value
+            and limits.own_limit(old db, user, outing_id) == was
+            and asked is not none)
+      }
+    }
+  }
+
+  // The limit is the one that was typed.
+  claim every was: Shillings? {
+    every asked: Shillings? {
+      if succeeds and identical(change, Edit.of(was, asked)) { result == asked }
+    }
+  }
+
+  // It's saved as the caller's own, and no other offer changes.
+  claim if succeeds {
+    db.offers.row((outing_id, tx.user_id)) is some(offer)
+      and offer.limit.owner == tx.user_id
+      and result == limits.limit_of(offer)
+      and only_offer_changed(old db, db, (outing_id, tx.user_id))
+  }
+
   outing = access.outing_to_offer_on(db, tx, outing_id)
   terms.check_unchanged(
     outing.terms,
@@ -50,6 +78,13 @@ export mutation withdraw(
   outing_id: Text,
   seen: Seen<Shillings?>,
 ) {
+  spec had = limits.own_limit(old db, user, outing_id)
+  claim succeeds == (may_offer(old db, tx, outing_id) and (had is none or had == seen.value))
+  claim if succeeds and had is not none {
+    db.offers.row((outing_id, tx.user_id)) is none
+      and only_offer_changed(old db, db, (outing_id, tx.user_id))
+  }
+
   _ = access.outing_to_offer_on(db, tx, outing_id)
   limit = limits.own_limit(db, user, outing_id) else return
   seen.check_unchanged(
@@ -57,6 +92,17 @@ export mutation withdraw(
     message: "Your limit has changed since you saw it, so it wasn't withdrawn.",
   )
   db.offers.remove((outing_id, tx.user_id))
+}
+
+spec fn may_offer(db: State, tx: Tx, outing_id: Str) -> Bool {
+  db.outings.row(outing_id) is some(outing)
+    and outing.guide_id != tx.user_id
+    and outing.phase(tx.now) is :open
+}
+
+spec fn only_offer_changed(before: State, after: State, key: (Text, Text)) -> Bool {
+  after.offers.differs_only_at(before.offers, key)
+    and identical(after, State { ..before, offers: after.offers })
 }
 
 // Withdraws each of someone's offers that's still open.

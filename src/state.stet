@@ -53,6 +53,10 @@ pub fn Outing.phase(self, now: Moment) -> Phase {
 // Whether it can still be edited or canceled. A confirmed outing can until the end of its day,
 // since the vehicle may fail to start.
 pub fn Outing.is_active(self, now: Moment) -> Bool {
+  claim result
+    == (@cancellation is none
+      and if @confirmed is none { now < @terms.departure() } else { plan.today(now) <= @terms.day })
+
   match @phase(now) {
     :open => true
     :confirmed => plan.today(now) <= @terms.day
