@@ -78,7 +78,9 @@ pub State is saved_state.Stored {
     )
     proved require due
 
-    tx.guard_rule("only an admin can set someone else's name", names_are_own(before, after, tx))
+    named =
+      tx.keeps_rule("only an admin can set someone else's name", names_are_own(before, after, tx))
+    proved require named
   }
 
   // A new release starts by running this from an empty `before`, to test the rows that it finds.
