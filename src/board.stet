@@ -48,6 +48,8 @@ pub data Detail {
 
 // The outings that haven't left or been canceled, soonest first.
 export query upcoming(user: User, db: State, now: Now) -> List<Listing> {
+  claim succeeds and every shown in result { is_true(db, user, now, shown) }
+
   ahead = db.outings.all_by(it => it.departure).after(now)
   ahead
     .map(row => listing(db, user, now, row.key(), row.value()))
@@ -59,6 +61,9 @@ pub data MyOutings { active: List<Listing> = [], over: List<Listing> = [] }
 // The outings that the user guides or has offered on. The active ones are soonest first, and the
 // rest are latest first.
 export query mine(user: User, db: State, now: Now) -> MyOutings {
+  claim succeeds and every shown in result.active { is_true(db, user, now, shown) }
+  claim succeeds and every shown in result.over { is_true(db, user, now, shown) }
+
   guided = db.outings.all_with_key(it => it.guide, user.id).keys()
   var rows = db.outings.get_all(guided + offered_ids(db, user)), found = MyOutings {}
   rows.sort_by(((_, saved)) => saved.terms.departure())
@@ -72,6 +77,24 @@ export query mine(user: User, db: State, now: Now) -> MyOutings {
 }
 
 export query outing(user: User, db: State, now: Now, id: Text) -> Detail {
+  claim succeeds == (db.outings.row(id) is not none)
+  claim if succeeds {
+    result.listing.id == id and is_true(db, user, now, result.listing)
+  }
+
+  // The guide is sent the group that a confirmation has to name, and so is anyone who is booked.
+  // Nobody else is told who goes.
+  claim if succeeds and db.outings.row(id) is some(found) {
+    is_insider = found.guide_id == user.id or found.confirmed?.riders.has(user.id) == true
+    result.group == (if is_insider { true_group(db, now, id) } else { none })
+      and result.riders.map(rider => rider.id) == (result.group?.riders else [])
+  }
+
+  // Only the guide is told of anyone else's payment.
+  claim if succeeds and db.outings.row(id)?.guide_id != user.id {
+    every payer in result.paid_ids { payer == user.id }
+  }
+
   saved = access.outing(db, id)
   group = if access.may_see_riders(user, saved) { group_of(db, now, id, saved) } else { none }
   riders =
@@ -111,6 +134,18 @@ fn group_of(db: State, now: Moment, id: Str, saved: Outing) -> Group? {
 }
 
 fn listing(db: State, user: User, now: Moment, id: Str, saved: Outing) -> Listing {
+  proved require db.outings.row(id) == saved
+  claim result.id == id and is_true(db, user, now, result)
+
+  // Nobody is told that they'd go at a price above their limit, or to wait while a window is empty.
+  claim if result.phase is :open and result.standing is :going {
+    result.share is some(share) and result.my_limit is some(limit) and share <= limit
+  }
+
+  claim if result.phase is :open and result.standing is :waiting {
+    result.group_size == saved.terms.places
+  }
+
   (group, my_limit) = (group_of(db, now, id, saved), limits.own_limit(db, user, id))
   Listing {
     id,
@@ -135,4 +170,32 @@ fn standing(found: Group?, user_id: Str, my_limit: Shillings?) -> Standing {
   group = found else return :no_group
   if group.riders.has(user_id) { return :going }
   if limit >= group.share { :waiting } else { :priced_out }
+}
+
+// Whether `shown` tells this user the truth about the outing, its group and their own place.
+spec fn is_true(db: State, user: User, now: Moment, shown: Listing) -> Bool {
+  saved = db.outings.row(shown.id) else return false
+  group = true_group(db, now, shown.id)
+  shown.terms == saved.terms
+    and shown.phase == saved.phase(now)
+    and shown.share == group?.share
+    and shown.group_size == (group?.riders.size else 0)
+    and shown.my_limit == limits.own_limit(db, user, shown.id)
+    and (shown.standing is :guiding) == (saved.guide_id == user.id)
+    and match (shown.standing, shown.my_limit, group) {
+      (:guiding, _, _) | (:no_offer, none, _) | (:no_group, some(_), none) => true
+      (:going, some(_), some(found)) => found.riders.has(user.id)
+      (:waiting, some(limit), some(found)) => not found.riders.has(user.id) and limit >= found.share
+      (:priced_out, some(limit), some(found)) =>
+        not found.riders.has(user.id) and limit < found.share
+      else => false
+    }
+}
+
+// The group that was confirmed, or else the one that would be. There's none if it's too late.
+spec fn true_group(db: State, now: Moment, id: Str) -> Group? {
+  saved = try db.outings.row(id)
+  if saved.confirmed is not none { return saved.confirmed }
+  if saved.cancellation is not none or now >= saved.terms.departure() { return none }
+  limits.current_group(db, id)
 }
