@@ -61,6 +61,17 @@ data Letter { subject: Text, text: Text }
 // Returns none for a booking that was canceled before its mail could go, which would otherwise send
 // someone to an empty gate.
 fn letter_for(db: State, news: News) -> Letter? {
+  // Just the riders of an outing that's still on are told that they're booked, at the saved share.
+  claim if news.event is :confirmed
+      and db.outings.row(news.outing_id) is some(saved)
+      and saved.confirmed is some(booked)
+      and booked.riders.has(news.member_id)
+      and saved.cancellation is none {
+    result?.subject == "You're booked, for {shillings(booked.share)}"
+  } else {
+    result?.subject.starts_with("You're booked") != true
+  }
+
   outing = try db.outings.get(news.outing_id)
   which = "“{outing.description.title}” on {day_text(outing)}"
   if news.event is :canceled {

@@ -16,6 +16,14 @@ table status(phase: Phase, standing: Standing) -> (Str, Literal) {
   :open      | :no_group             => ("You've offered", "primary")
 }
 
+claim every phase: Phase {
+  every standing: Standing {
+    (status(phase, standing).0 == "You'd go") == (phase is :open and standing is :going)
+      and (status(phase, standing).0 == "You're booked")
+        == (phase is :confirmed and standing is :going)
+  }
+}
+
 pub view StatusBadge(listing: Listing) {
   (words, tone) = status(listing.phase, listing.standing)
 

@@ -5,6 +5,20 @@ import ../../src/board { Listing }
 pub data Verdict { headline: Text, detail: Text }
 
 pub fn verdict(listing: Listing, has_paid: Bool) -> Verdict {
+  // Just those in the group are told that they'd go or are booked, and for the share that was sent.
+  spec is_going = listing.standing is :going
+  claim result.headline.starts_with("You'd go") == (is_going and listing.phase is :open)
+  claim result.headline.starts_with("You're booked") == (is_going and listing.phase is :confirmed)
+  claim if is_going and listing.phase is :open | :confirmed and listing.share is some(share) {
+    result.headline.ends_with(", for {shillings(share)}")
+  }
+
+  // The others are given the right reason.
+  claim (result.headline == "You wouldn't go, as the vehicle is full")
+    == (listing.phase is :open and listing.standing is :waiting)
+  claim (result.headline == "You wouldn't go at this price")
+    == (listing.phase is :open and listing.standing is :priced_out)
+
   match listing.phase {
     :open => while_open(listing)
     :confirmed => once_confirmed(listing, has_paid)
