@@ -50,10 +50,12 @@ pub data Detail {
 export query upcoming(user: User, db: State, now: Now) -> List<Listing> {
   claim succeeds and every shown in result { is_true(db, user, now, shown) }
 
-  ahead = db.outings.all_by(it => it.departure).after(now)
-  ahead
-    .map(row => listing(db, user, now, row.key(), row.value()))
-    .filter(it => it.phase != :canceled)
+  listings(db, user, now, still_to_leave(db, now))
+}
+
+pub fn still_to_leave(db: State, now: Moment) -> List<(Text, Outing)> {
+  ahead = db.outings.all_by(it => it.departure).after(now).to_list()
+  ahead.filter(((_, saved)) => saved.cancellation is none)
 }
 
 pub data MyOutings { active: List<Listing> = [], over: List<Listing> = [] }
@@ -64,16 +66,26 @@ export query mine(user: User, db: State, now: Now) -> MyOutings {
   claim succeeds and every shown in result.active { is_true(db, user, now, shown) }
   claim succeeds and every shown in result.over { is_true(db, user, now, shown) }
 
-  guided = db.outings.all_with_key(it => it.guide, user.id).keys()
-  var rows = db.outings.get_all(guided + offered_ids(db, user)), found = MyOutings {}
-  rows.sort_by(((_, saved)) => saved.terms.departure())
-  for (id, saved) in rows {
-    edit list = if saved.is_active(now) { found.active } else { found.over }
-    list.push(listing(db, user, now, id, saved))
-  }
+  (active, over) = active_and_over(db, user, now, offered_ids(db, user))
+  MyOutings { active: listings(db, user, now, active), over: listings(db, user, now, over) }
+}
 
-  found.over.reverse()
-  found
+pub fn active_and_over(
+  db: State,
+  user: User,
+  now: Moment,
+  offered: List<Text>,
+) -> (List<(Text, Outing)>, List<(Text, Outing)>) {
+  claim every (id, saved) in result.0 { db.outings.row(id) == saved }
+  claim every (id, saved) in result.1 { db.outings.row(id) == saved }
+
+  guided = db.outings.all_with_key(it => it.guide, user.id).keys()
+  var rows = db.outings.get_all(guided + offered)
+  rows.sort_by(((_, saved)) => saved.terms.departure())
+  (
+    rows.filter(((_, saved)) => saved.is_active(now)),
+    rows.filter(((_, saved)) => not saved.is_active(now)).reversed(),
+  )
 }
 
 export query outing(user: User, db: State, now: Now, id: Text) -> Detail {
@@ -105,20 +117,26 @@ export query outing(user: User, db: State, now: Now, id: Text) -> Detail {
     group,
     riders,
     paid_ids: paid_ids.filter(rider => access.may_see_payment(user, saved, rider)),
-    same_day: same_day(db, user, now, id, saved),
+    same_day: same_day(db.outings.get_all(offered_ids(db, user)), user, now, id, saved),
     cancellation: saved.cancellation,
     may_edit: saved.is_active(now) and access.is_guide_of(user, saved),
     may_cancel: saved.is_active(now) and access.may_cancel(user, saved),
   }
 }
 
-fn offered_ids(db: State, user: User) -> List<Text> {
+pub fn offered_ids(db: State, user: User) -> List<Text> {
   db.offers.all_with_key(it => it.photographer, user.id).keys().map(key => key.0)
 }
 
-fn same_day(db: State, user: User, now: Moment, id: Str, saved: Outing) -> List<Text> {
+fn same_day(
+  offered: [(Text, Outing)],
+  user: User,
+  now: Moment,
+  id: Str,
+  saved: Outing,
+) -> List<Text> {
   var titles = List<Text>()
-  for (other_id, other) in db.outings.get_all(offered_ids(db, user)) {
+  for (other_id, other) in offered {
     phase = other.phase(now)
     may_go = phase is :open or (phase is :confirmed and other.has_booked(user.id))
     if may_go and other_id != id and other.terms.day == saved.terms.day {
@@ -131,6 +149,14 @@ fn same_day(db: State, user: User, now: Moment, id: Str, saved: Outing) -> List<
 
 fn group_of(db: State, now: Moment, id: Str, saved: Outing) -> Group? {
   if saved.phase(now) is :open { limits.current_group(db, id) } else { saved.confirmed }
+}
+
+pub fn listings(db: State, user: User, now: Moment, rows: [(Text, Outing)]) -> List<Listing> {
+  proved require every (id, saved) in rows { db.outings.row(id) == saved }
+  claim result.size == rows.size
+  claim every i, shown in result { shown.id == rows[i].0 and is_true(db, user, now, shown) }
+
+  rows.map(((id, saved)) => listing(db, user, now, id, saved))
 }
 
 fn listing(db: State, user: User, now: Moment, id: Str, saved: Outing) -> Listing {
@@ -173,11 +199,15 @@ fn standing(found: Group?, user_id: Str, my_limit: Shillings?) -> Standing {
 }
 
 // Whether `shown` tells this user the truth about the outing, its group and their own place.
-spec fn is_true(db: State, user: User, now: Moment, shown: Listing) -> Bool {
+pub spec fn is_true(db: State, user: User, now: Moment, shown: Listing) -> Bool {
   saved = db.outings.row(shown.id) else return false
   group = true_group(db, now, shown.id)
-  shown.terms == saved.terms
+  shown.description == saved.description
+    and shown.terms == saved.terms
+    and shown.guide == account.name_of(db, saved.guide_id)
+    and shown.offer_count == db.offers.count_in(:under(shown.id))
     and shown.phase == saved.phase(now)
+    and (shown.phase is not :open or limits.current_group(db, shown.id) returns _)
     and shown.share == group?.share
     and shown.group_size == (group?.riders.size else 0)
     and shown.my_limit == limits.own_limit(db, user, shown.id)

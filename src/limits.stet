@@ -61,32 +61,44 @@ pub fn current_group(db: State, outing_id: Str) -> Group? {
   }
 
   terms = (try db.outings.get(outing_id)).terms
-  var offers = db.offers.all().under(outing_id).to_list()
-  offers.sort_by(((_, offer)) => offer.turn[..])
-  bids = offers.map(((key, offer)) => Bid { photographer_id: key.1, limit: limit_of(offer) })
+  bids = bids_on(db, outing_id)
+  grouping.best_group(terms.cost, terms.places, bids)
+}
 
+// Returns an outing's offers, earliest first.
+pub fn bids_on(db: State, outing_id: Str) -> List<Bid> {
   // Each bid is one saved offer, they're in the order of their turns, and none is missing.
-  prove grouping.are_distinct(bids.map(bid => bid.photographer_id))
-  prove every i, bid in bids {
-    turn_of(db, outing_id, bid.photographer_id) == offers[i].1.turn
+  claim grouping.are_distinct(result.map(bid => bid.photographer_id))
+  claim every bid in result {
+    db.offers.row((outing_id, bid.photographer_id)) is some(offer) and bid.limit == limit_of(offer)
   }
 
-  prove every j in 0..bids.size {
+  claim every j in 0..result.size {
     every i in 0..j {
-      turn_of(db, outing_id, bids[i].photographer_id)
-        <= turn_of(db, outing_id, bids[j].photographer_id)
+      turn_of(db, outing_id, result[i].photographer_id)
+        <= turn_of(db, outing_id, result[j].photographer_id)
     }
   }
 
-  prove every other: Text {
+  claim every other: Text {
     if db.offers.row((outing_id, other)) is some(offer) {
-      any at in 0..bids.size {
-        bids[at].photographer_id == other and bids[at].limit == limit_of(offer)
+      any at in 0..result.size {
+        result[at].photographer_id == other and result[at].limit == limit_of(offer)
       }
     }
   }
 
-  grouping.best_group(terms.cost, terms.places, bids)
+  var offers = db.offers.all().under(outing_id).to_list()
+  prove offers.all_distinct(row => row.0)
+  offers.sort_by(((_, offer)) => offer.turn[..])
+  prove offers.all_distinct(row => row.0)
+  prove every row in offers { row.0.0 == outing_id }
+  bids = offers.map(((key, offer)) => Bid { photographer_id: key.1, limit: limit_of(offer) })
+  prove every i, bid in bids {
+    identical(db.offers.row((outing_id, bid.photographer_id)), some(offers[i].1))
+  }
+
+  bids
 }
 
 // Outside this file, main.stet only lets the store's rules call this.
@@ -115,6 +127,6 @@ pub spec fn are_ahead_of(db: State, outing_id: Str, riders: [Text], person: Str)
   }
 }
 
-spec fn turn_of(db: State, outing_id: Str, person: Str) -> Text {
+pub spec fn turn_of(db: State, outing_id: Str, person: Str) -> Text {
   db.offers.row((outing_id, person))?.turn else ""
 }

@@ -46,6 +46,15 @@ export mutation set_limit(
       and only_offer_changed(old db, db, (outing_id, tx.user_id))
   }
 
+  // A changed offer keeps its turn, and a new one goes behind all the others.
+  claim if succeeds and db.offers.row((outing_id, tx.user_id)) is some(offer) {
+    if (old db).offers.row((outing_id, tx.user_id)) is some(earlier) {
+      offer.turn == earlier.turn
+    } else {
+      is_last(old db, outing_id, offer.turn)
+    }
+  }
+
   outing = access.outing_to_offer_on(db, tx, outing_id)
   terms.check_unchanged(
     outing.terms,
@@ -62,13 +71,21 @@ export mutation set_limit(
 
 // Returns a turn that's behind every offer on the outing. The store says that a new id always is,
 // but a proof can't know that, so the line's order doesn't rest on it.
-fn last_turn(db: State, outing_id: Str, new_id: Text) -> Text {
-  claim every other: Text {
-    if db.offers.row((outing_id, other)) is some(offer) { offer.turn < result }
-  }
+pub fn last_turn(db: State, outing_id: Str, new_id: Text) -> Text {
+  claim is_last(db, outing_id, result)
 
-  latest = db.offers.all().under(outing_id).values().map(offer => offer.turn).max() else ""
+  latest = latest_turn(db, outing_id)
   if latest < new_id { new_id } else { latest + "0" }
+}
+
+pub fn latest_turn(db: State, outing_id: Str) -> Text {
+  claim every other: Text { limits.turn_of(db, outing_id, other) <= result }
+  claim result == "" or any other: Text { limits.turn_of(db, outing_id, other) == result }
+
+  rows = db.offers.all().under(outing_id).to_list()
+  latest = rows.max_by(((_, offer)) => offer.turn[..]) else return ""
+  prove limits.turn_of(db, outing_id, latest.0.1) == latest.1.turn
+  latest.1.turn
 }
 
 export mutation withdraw(
@@ -92,6 +109,12 @@ export mutation withdraw(
     message: "Your limit has changed since you saw it, so it wasn't withdrawn.",
   )
   db.offers.remove((outing_id, tx.user_id))
+}
+
+spec fn is_last(db: State, outing_id: Str, turn: Str) -> Bool {
+  every key: (Text, Text) {
+    if key.0 == outing_id and db.offers.row(key) is some(offer) { offer.turn < turn }
+  }
 }
 
 spec fn may_offer(db: State, tx: Tx, outing_id: Str) -> Bool {

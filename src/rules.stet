@@ -226,9 +226,18 @@ fn turns_stay(before: State, after: State) -> Bool {
 fn new_turns_are_last(before: State, after: State) -> Bool {
   after.offers.all_changes(before.offers, (key, old_offer, new_offer) => {
     offer = new_offer else return true
-    old_offer is not none
-      or offers_on(after, key.0).all(row => row.0 == key or row.1.turn < offer.turn)
+    old_offer is not none or is_behind_the_rest(after, key, offer.turn)
   })
+}
+
+fn is_behind_the_rest(db: State, key: (Text, Text), turn: Str) -> Bool {
+  claim result == every other: (Text, Text) {
+    if other.0 == key.0 and other != key and db.offers.row(other) is some(offer) {
+      offer.turn < turn
+    }
+  }
+
+  offers_on(db, key.0).all(row => row.0 == key or row.1.turn < turn)
 }
 
 fn turns_differ(db: State) -> Bool {

@@ -1,0 +1,206 @@
+// Proves that nothing a person is sent depends on anyone else's limit, beyond which of an open
+// outing's shares it covers. Each function here makes one call on two States that differ only in
+// such limits, and claims that it ends the same way on both. Nothing calls them. Add one for each
+// new export that's given the State.
+part privacy_lemmas
+
+import calls { Edit, Seen }
+import server/backend { Now, Tx, User }
+import server/private_rows { Private }
+import ../share/money { Shillings }
+import ../share/plan { Places, Terms }
+import ./board { Listing }
+import ./grouping { best_group, Bid, Group }
+import ./guiding
+import ./limits { limit_of }
+import ./offers
+import ./state { Offer, Outing, State }
+
+// Whether `a` and `b` differ only in what's meant to be hidden from this viewer.
+spec fn look_alike(a: State, b: State, viewer_id: Str, now: Moment) -> Bool {
+  identical(b, State { ..a, offers: b.offers })
+    and a.has_no_ties()
+    and have_same_turns(a, b)
+    and (every id: Text {
+      a.offers.count_in(:under(id)) == b.offers.count_in(:under(id))
+    })
+    and every key: (Text, Text) {
+      if a.offers.row(key) is some(x) and b.offers.row(key) is some(y) {
+        identical(x, y)
+          or (key.1 != viewer_id and is_hidden(a, key.0, now, limit_of(x), limit_of(y)))
+      }
+    }
+}
+
+spec fn have_same_turns(a: State, b: State) -> Bool {
+  every key: (Text, Text) { a.offers.row(key)?.turn == b.offers.row(key)?.turn }
+}
+
+// Whether others mustn't be able to tell the limits `x` and `y` apart. Once offers have closed,
+// that's any two.
+spec fn is_hidden(db: State, outing_id: Str, now: Moment, x: Int, y: Int) -> Bool {
+  db.outings.row(outing_id) is some(outing)
+    and (outing.phase(now) is not :open
+      or afford_the_same(outing.terms.cost, outing.terms.places, x, y))
+}
+
+spec fn afford_the_same(cost: Int, places: Int, x: Int, y: Int) -> Bool {
+  every size in 1..=places { (x * size >= cost) == (y * size >= cost) }
+}
+
+// If `look_alike` asked too much, every proof below would say nothing. This shows that it's true
+// after a change to someone else's limit.
+pub fn other_limit_looks_alike(
+  a: State,
+  viewer_id: Str,
+  now: Moment,
+  key: (Text, Text),
+  limit: Shillings,
+) -> ProofOnly<Bool> fails nothing {
+  claim result
+
+  offer = a.offers.get(key) else return proof_only(true)
+  var b = copy a
+
+  // allow(lost-edit): this is a trial run.
+  b.offers.put(key, Offer { turn: copy offer.turn, limit: Private(offer.limit.owner, limit) })
+  proof_only(
+    if a.has_no_ties() and key.1 != viewer_id and is_hidden(a, key.0, now, limit_of(offer), limit) {
+      look_alike(a, b, viewer_id, now)
+    }
+  )
+}
+
+// A refusal can give a secret away too, so it's compared like a reply.
+type Outcome<T, E> = replied(T) | refused(E)
+
+inline fn outcome<T, E>(call: fn() -> T fails E) -> Outcome<T, E> {
+  :replied(call() catch failure { return :refused(failure) })
+}
+
+// ## Queries
+
+inline fn reads_alike<T, E>(a: State, b: State, query: fn(State) -> T fails E) -> ProofOnly<Bool> {
+  (x, y) = (outcome(() => query(a)), outcome(() => query(b)))
+  proof_only(identical(x, y))
+}
+
+pub fn outing_hides_limits(a: State, b: State, user: User, now: Now, id: Text) -> ProofOnly<Bool>
+    fails nothing {
+  proved require look_alike(a, b, user.id, now)
+  claim result
+
+  proof {
+    unfold board.outing
+    same_offered_ids(a, b, user)
+    same_group(a, b, user.id, now, id)
+  }
+
+  reads_alike(a, b, db => board.outing(user, db, now, id))
+}
+
+pub fn upcoming_hides_limits(a: State, b: State, user: User, now: Now) -> ProofOnly<Bool>
+    fails nothing {
+  proved require look_alike(a, b, user.id, now)
+  claim result
+
+  rows = board.still_to_leave(a, now)
+  proof {
+    unfold board.upcoming
+    same_listings(a, b, user, now, rows)
+  }
+
+  reads_alike(a, b, db => board.upcoming(user, db, now))
+}
+
+pub fn mine_hides_limits(a: State, b: State, user: User, now: Now) -> ProofOnly<Bool>
+    fails nothing {
+  proved require look_alike(a, b, user.id, now)
+  claim result
+
+  (active, over) = board.active_and_over(a, user, now, board.offered_ids(a, user))
+  proof {
+    unfold board.mine
+    same_offered_ids(a, b, user)
+    same_listings(a, b, user, now, active)
+    same_listings(a, b, user, now, over)
+  }
+
+  reads_alike(a, b, db => board.mine(user, db, now))
+}
+
+// ## Mutations
+
+// What's saved has to look alike too, or a mutation could leave a limit where a query shows it.
+inline fn writes_alike<T, E>(
+  a: State,
+  b: State,
+  tx: Tx,
+  mutation: fn(edit State, edit Tx) -> T fails E,
+) -> ProofOnly<Bool> {
+  var db_a = copy a, db_b = copy b, tx_a = copy tx, tx_b = copy tx
+
+  // allow(lost-edit): these are trial runs.
+  (x, y) =
+    (outcome(() => mutation(edit db_a, edit tx_a)), outcome(() => mutation(edit db_b, edit tx_b)))
+  proof_only(identical(x, y) and (x is :refused(_) or look_alike(db_a, db_b, tx.user_id, tx.now)))
+}
+
+pub fn set_limit_hides_limits(
+  a: State,
+  b: State,
+  user: User,
+  start: Tx,
+  id: Text,
+  terms: Seen<Terms>,
+  change: Edit<Shillings?>,
+) -> ProofOnly<Bool> fails nothing {
+  proved require look_alike(a, b, start.user_id, start.now), user.id == start.user_id
+  claim result
+
+  proof {
+    unfold offers.set_limit
+    unfold offers.last_turn
+    same_latest_turn(a, b, id)
+  }
+
+  writes_alike(
+    a,
+    b,
+    start,
+    (edit db, edit tx) => offers.set_limit(user, edit db, edit tx, id, terms, change),
+  )
+}
+
+pub fn withdraw_hides_limits(
+  a: State,
+  b: State,
+  user: User,
+  start: Tx,
+  id: Text,
+  seen: Seen<Shillings?>,
+) -> ProofOnly<Bool> fails nothing {
+  proved require look_alike(a, b, start.user_id, start.now), user.id == start.user_id
+  claim result
+
+  proof unfold offers.withdraw
+  writes_alike(a, b, start, (edit db, edit tx) => offers.withdraw(user, edit db, edit tx, id, seen))
+}
+
+pub fn confirm_hides_limits(
+  a: State,
+  b: State,
+  start: Tx,
+  id: Text,
+  seen: Seen<Group?>,
+) -> ProofOnly<Bool> fails nothing {
+  proved require look_alike(a, b, start.user_id, start.now)
+  claim result
+
+  proof {
+    unfold guiding.confirm
+    same_group(a, b, start.user_id, start.now, id)
+  }
+
+  writes_alike(a, b, start, (edit db, edit tx) => guiding.confirm(edit db, edit tx, id, seen))
+}

@@ -1,0 +1,129 @@
+// The steps of privacy.stet's proofs. Each says that something is the same in two States that look
+// alike.
+part of privacy
+
+// ## The group
+
+proof fn same_group(a: State, b: State, viewer_id: Str, now: Moment, id: Str) {
+  require look_alike(a, b, viewer_id, now)
+  claim if a.outings.row(id)?.phase(now) == :open
+      and limits.current_group(a, id) returns x
+      and limits.current_group(b, id) returns y {
+    x == y
+  }
+
+  same_line(a, b, id)
+  if a.outings.row(id) is some(outing)
+      and outing.phase(now) is :open
+      and limits.bids_on(a, id) returns x
+      and limits.bids_on(b, id) returns y {
+    prove every i in 0..x.size { bidders(x)[i] == bidders(y)[i] }
+    same_best_group(outing.terms.cost, outing.terms.places, x, y)
+  }
+}
+
+// With no ties, there's only one way to put the same people in the order of their turns.
+proof fn same_line(a: State, b: State, id: Str) {
+  require have_same_turns(a, b), a.has_no_ties()
+  claim if limits.bids_on(a, id) returns x and limits.bids_on(b, id) returns y {
+    bidders(x) == bidders(y)
+  }
+
+  if limits.bids_on(a, id) returns x and limits.bids_on(b, id) returns y {
+    same_members_sorted(
+      bidders(x),
+      bidders(y),
+      (p, q) => limits.turn_of(a, id, p) < limits.turn_of(a, id, q),
+    )
+  }
+}
+
+// Each list could cover the other's group, so neither group is the larger.
+proof fn same_best_group(cost: Shillings, places: Places, a: [Bid], b: [Bid]) {
+  require bids_look_alike(cost, places, a, b)
+  claim if best_group(cost, places, a) returns x and best_group(cost, places, b) returns y {
+    x == y
+  }
+
+  if best_group(cost, places, a) returns some(x) {
+    same_people_afford(cost, places, a, b, x.riders.size, x.share)
+  }
+
+  if best_group(cost, places, b) returns some(y) {
+    same_people_afford(cost, places, b, a, y.riders.size, y.share)
+  }
+}
+
+proof fn same_people_afford(cost: Int, places: Int, a: [Bid], b: [Bid], size: Int, share: Int) {
+  require bids_look_alike(cost, places, a, b), 1 <= size <= places
+  require (share - 1) * size < cost <= share * size
+  claim payers(a, share) == payers(b, share)
+  claim payers(a, share).size == b.count(bid => bid.limit * size >= cost)
+
+  same_payers(a, b, share)
+  count_same(b, bid => bid.limit >= share, bid => bid.limit * size >= cost)
+}
+
+proof fn same_payers(a: [Bid], b: [Bid], share: Int) {
+  require a.size == b.size
+  require every i in 0..a.size {
+    a[i].photographer_id == b[i].photographer_id and (a[i].limit >= share) == (b[i].limit >= share)
+  }
+
+  claim payers(a, share) == payers(b, share)
+
+  if a.size > 0 { same_payers(a[..a.size - 1], b[..b.size - 1], share) }
+}
+
+spec fn bids_look_alike(cost: Int, places: Int, a: [Bid], b: [Bid]) -> Bool {
+  a.size == b.size and every i in 0..a.size {
+    a[i].photographer_id == b[i].photographer_id
+      and afford_the_same(cost, places, a[i].limit, b[i].limit)
+  }
+}
+
+spec fn bidders(bids: [Bid]) -> [Text] { bids.map(bid => bid.photographer_id) }
+
+spec fn payers(bids: [Bid], share: Int) -> [Text] {
+  bidders(bids.filter(bid => bid.limit >= share))
+}
+
+// ## The rest of a reply
+
+proof fn same_listings(a: State, b: State, user: User, now: Moment, rows: [(Text, Outing)]) {
+  require look_alike(a, b, user.id, now), every (id, saved) in rows { a.outings.row(id) == saved }
+  claim if board.listings(a, user, now, rows) returns x
+      and board.listings(b, user, now, rows) returns y {
+    identical(x, y)
+  }
+
+  if board.listings(a, user, now, rows) returns x and board.listings(b, user, now, rows) returns y {
+    prove every i in 0..rows.size { identical(x[i], y[i]) } by {
+      same_listing(a, b, user, now, x[i], y[i])
+    }
+  }
+}
+
+// This needs `is_true` to settle every field of a Listing.
+proof fn same_listing(a: State, b: State, user: User, now: Moment, x: Listing, y: Listing) {
+  require look_alike(a, b, user.id, now), x.id == y.id
+  require board.is_true(a, user, now, x), board.is_true(b, user, now, y)
+  claim identical(x, y)
+
+  same_group(a, b, user.id, now, x.id)
+}
+
+proof fn same_offered_ids(a: State, b: State, user: User) {
+  require have_same_turns(a, b)
+  claim if board.offered_ids(a, user) returns x and board.offered_ids(b, user) returns y { x == y }
+
+  if a.offers.all_with_key(it => it.photographer, user.id).keys() returns x
+      and b.offers.all_with_key(it => it.photographer, user.id).keys() returns y {
+    same_members_sorted(x, y, (p, q) => p < q)
+  }
+}
+
+proof fn same_latest_turn(a: State, b: State, id: Text) {
+  require have_same_turns(a, b)
+  claim if offers.latest_turn(a, id) returns x and offers.latest_turn(b, id) returns y { x == y }
+}
