@@ -100,6 +100,15 @@ fn letter_for(db: State, news: News) -> Letter? {
   }
 }
 
+// Proves that a letter depends on no offer, so it can't give a limit away. Nothing calls this.
+pub fn letter_hides_limits(a: State, b: State, news: News) -> ProofOnly<Bool> fails nothing {
+  proved require identical(b, State { ..a, offers: b.offers })
+  claim result
+
+  (x, y) = (letter_for(a, news), letter_for(b, news))
+  proof_only(identical(x, y))
+}
+
 fn time_text(outing: Outing) -> Text {
   leaves_at = outing.terms.leaves_at
   "{leaves_at.hour.zero_pad(2)}:{leaves_at.minute.zero_pad(2)}"

@@ -1,20 +1,23 @@
 // Proves that nothing a person is sent depends on anyone else's limit, beyond which of an open
 // outing's shares it covers. Each function here makes one call on two States that differ only in
 // such limits, and claims that it ends the same way on both. Nothing calls them. Add one for each
-// new export that's given the State.
+// new export that's given the State. news.stet has the one for mail, and those in people.stet are
+// only tested, by access.tests.
 part privacy_lemmas
 
 import calls { Edit, Seen }
 import server/backend { Now, Tx, User }
 import server/private_rows { Private }
 import ../share/money { Shillings }
-import ../share/plan { Places, Terms }
+import ../share/plan { Places, Plan, Reason, Terms }
+import ./account
 import ./board { Listing }
 import ./grouping { best_group, Bid, Group }
 import ./guiding
 import ./limits { limit_of }
 import ./offers
-import ./state { Offer, Outing, State }
+import ./payments
+import ./state { Offer, Outing, Phase, State, UserName }
 
 // Whether `a` and `b` differ only in what's meant to be hidden from this viewer.
 spec fn look_alike(a: State, b: State, viewer_id: Str, now: Moment) -> Bool {
@@ -129,6 +132,13 @@ pub fn mine_hides_limits(a: State, b: State, user: User, now: Now) -> ProofOnly<
   reads_alike(a, b, db => board.mine(user, db, now))
 }
 
+pub fn me_hides_limits(a: State, b: State, user: User, now: Now) -> ProofOnly<Bool> fails nothing {
+  proved require look_alike(a, b, user.id, now)
+  claim result
+
+  reads_alike(a, b, db => account.me(user, db))
+}
+
 // ## Mutations
 
 // What's saved has to look alike too, or a mutation could leave a limit where a query shows it.
@@ -203,4 +213,81 @@ pub fn confirm_hides_limits(
   }
 
   writes_alike(a, b, start, (edit db, edit tx) => guiding.confirm(edit db, edit tx, id, seen))
+}
+
+pub fn post_hides_limits(a: State, b: State, start: Tx, plan: Plan) -> ProofOnly<Bool>
+    fails nothing {
+  proved require look_alike(a, b, start.user_id, start.now)
+  claim result
+
+  proof unfold guiding.post
+  writes_alike(a, b, start, (edit db, edit tx) => guiding.post(edit db, edit tx, plan))
+}
+
+pub fn update_hides_limits(
+  a: State,
+  b: State,
+  start: Tx,
+  id: Text,
+  change: Edit<Plan>,
+) -> ProofOnly<Bool> fails nothing {
+  proved require look_alike(a, b, start.user_id, start.now)
+  claim result
+
+  proof unfold guiding.update
+  writes_alike(a, b, start, (edit db, edit tx) => guiding.update(edit db, edit tx, id, change))
+}
+
+pub fn cancel_hides_limits(
+  a: State,
+  b: State,
+  start: Tx,
+  id: Text,
+  seen: Seen<Phase>,
+  reason: Reason,
+) -> ProofOnly<Bool> fails nothing {
+  proved require look_alike(a, b, start.user_id, start.now)
+  claim result
+
+  proof unfold guiding.cancel
+  writes_alike(
+    a,
+    b,
+    start,
+    (edit db, edit tx) => guiding.cancel(edit db, edit tx, id, seen, reason),
+  )
+}
+
+pub fn set_paid_hides_limits(
+  a: State,
+  b: State,
+  start: Tx,
+  rider_id: Text,
+  id: Text,
+  has_paid: Bool,
+) -> ProofOnly<Bool> fails nothing {
+  proved require look_alike(a, b, start.user_id, start.now)
+  claim result
+
+  proof unfold payments.set_paid
+  writes_alike(
+    a,
+    b,
+    start,
+    (edit db, edit tx) => payments.set_paid(edit db, edit tx, rider_id, id, has_paid),
+  )
+}
+
+pub fn rename_hides_limits(
+  a: State,
+  b: State,
+  user: User,
+  start: Tx,
+  change: Edit<UserName>,
+) -> ProofOnly<Bool> fails nothing {
+  proved require look_alike(a, b, start.user_id, start.now)
+  claim result
+
+  proof unfold account.rename
+  writes_alike(a, b, start, (edit db, edit _tx) => account.rename(user, edit db, change))
 }
