@@ -1,10 +1,11 @@
 import calls { Edit, Seen }
 import server/access_test { Customer }
-import server/scenarios { TestClient, anonymous }
+import server/scenarios { TestClient, anonymous, wait }
 import server/two_worlds
 import ./account { joined, signed_in }
-import ./board
-import ./helpers { confirm, new_guide, offer, plan_for, post, shown, update }
+import ./board { Phase }
+import ./guiding
+import ./helpers { cancel, confirm, new_guide, offer, plan_for, post, shown, update }
 import ./main { play }
 import ./offers
 import ./payments
@@ -44,9 +45,40 @@ test "only an admin can tell what a member's email address is" with scenarios {
 test "nobody else can tell what a limit is, not even the guide or an admin" with scenarios {
   set_time_limit(5m)
   (low, high) = each((6_000, 11_999), (4_000, 5_999), (1, 3_999))
+  compare_limits(low, high, (_, _) => {})
+}
+
+// The guide has to see the group to confirm it, so these pairs afford the same shares too. Ann is
+// booked with the first, and left out with the second.
+test "a limit stays hidden once its outing is confirmed, and then canceled" with scenarios {
+  set_time_limit(5m)
+  (low, high, is_canceled) = each((6_000, 11_999, false), (1, 3_999, false), (6_000, 11_999, true))
+  compare_limits(low, high, (gus, id) => {
+    confirm(gus, id)
+    if is_canceled { cancel(gus, id) }
+  })
+}
+
+// Nobody looks while it's open, so it mustn't even show whether Ann could have gone.
+test "nothing about a limit shows once its outing is canceled or has lapsed" with scenarios {
+  set_time_limit(5m)
+  is_canceled = each(true, false)
+  compare_limits(1, 12_000, (gus, id) => {
+    if is_canceled {
+      gus.send(Server.guiding.cancel(id, Seen.of(Phase.open), "The river is up."))
+    } else {
+      wait(18h)
+      expect shown(gus, id).phase is :lapsed
+    }
+  })
+}
+
+// Ann offers `low` in one world and `high` in the other, and then `ending` is given the outing's
+// guide and its id.
+fn compare_limits(low: Int, high: Int, ending: concurrent fn(TestClient, Str)) {
   two_worlds.run(play, worlds => {
     (gus, ann, bo) = (new_guide("gus"), joined("ann"), joined("bo"))
-    id = post(gus, "Lions", cost: 12_000, places: 3)
+    id = post(gus, "Lions", cost: 12_000, places: 3, day: 2)
     offer(bo, id, 12_000)
     terms = Seen.of(shown(ann, id).terms)
     _ = worlds.secretly_either(
@@ -55,6 +87,7 @@ test "nobody else can tell what a limit is, not even the guide or an admin" with
       () => ann.post_call(Server.offers.set_limit(id, terms, Edit.of(none, some(low)))),
       () => ann.post_call(Server.offers.set_limit(id, terms, Edit.of(none, some(high)))),
     )
+    ending(gus, id)
     run_an_outing(gus, bo, "Owls")
   })
 }

@@ -1,6 +1,6 @@
 import server/scenarios { Checkpoint, TestClient, checkpoint, kill, set_peer, start, wait }
 import ./account { joined, signed_in }
-import ./helpers { cancel, confirm, new_guide, offer, post }
+import ./helpers { cancel, confirm, new_guide, offer, post, shown }
 import ./main { play }
 
 with scenarios
@@ -64,5 +64,43 @@ test "mail waits through an outage and a restart, and a booking that's been canc
     [only] = mail_to("ann", since) else never
     expect only.contains("has been canceled")
     expect mail_to("bo", since)[0].contains("you aren't in its group")
+  })
+}
+
+// access.tests can't compare mail, so this runs one outing twice, changing only Ann's limit.
+test "nobody's mail depends on a limit, and no limit reaches the log" {
+  (low, high) = each((6_123, 11_987), (1_234, 3_987))  // Ann goes, or she doesn't.
+  (is_confirmed, is_canceled) = each((true, false), (true, true), (false, true))
+  play(() => {
+    (gus, ann, bo, admin) = (new_guide("gus"), joined("ann"), joined("bo"), signed_in("admin"))
+    [first, second] = [low, high].map(limit => {
+      since = checkpoint()
+      id = post(gus, "Lions", cost: 12_000, places: 3)
+      offer(bo, id, 12_000)
+      offer(ann, id, limit)
+      if is_confirmed { confirm(gus, id) }
+      wait(1m)
+      if is_canceled { cancel(admin, id) }
+      wait(1m)
+      expect since.places_reached("{limit}") == []
+        and since.places_reached(limit.with_commas()) == []
+      ["ann", "bo", "gus", "admin"].map(name => letters_to(name, since, id))
+    }) else never
+
+    expect first == second and not first[1].is_empty()
+  })
+}
+
+// Each letter's subject and text, without the outing's id.
+fn letters_to(name: Str, since: Checkpoint, id: Str) -> List<Text> {
+  since.outgoing_calls("MAIL {name}@example.com")
+    .map(call => "{call.header("subject")}: {call.body.replace(id, "")}")
+}
+
+test "nobody is mailed about an outing that lapses" {
+  play(() => {
+    ((gus, id), since) = (offered_outing(), checkpoint())
+    wait(5 * 24h)
+    expect shown(gus, id).phase is :lapsed and since.outgoing_calls("").is_empty()
   })
 }
