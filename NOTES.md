@@ -23,12 +23,13 @@ SPEC.md leaves these open. Each has the answer that the app gives today.
 2. Everyone in the group pays the same share: the cost divided among them, rounded up to a whole
    shilling.
 3. The group fits the window places, and no larger group could afford its share.
-4. When more people can afford the share than there are places, the earlier offers go.
+4. When more people can afford the share than there are places, the earlier offers go. A new offer
+   joins the end of the line, so there's never a tie.
 5. A confirmation fails if the group or its price isn't the one that the guide was shown.
-6. Once an outing is confirmed, its group and its price never change.
+6. An outing is only confirmed while it's open. After that, its group and its price never change.
 
 ### Offers
-7. Nobody is shown anyone else's limit.
+7. Nobody is shown or mailed anyone else's limit, whether the outing is open or over.
 8. Nobody makes or changes an offer for someone else, and a guide can't offer on their own outing.
    Disabling an account withdraws its open offers.
 9. Offers can't be made, changed or withdrawn once the outing is confirmed, is canceled or was due

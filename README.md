@@ -9,32 +9,57 @@ Open the address that it prints, and sign in. An admin can post outings, and mak
 It's written in Stet, and its tests need Node 22.15 or later. `stet prove --thorough` and `stet test --thorough --scripts` check all that follows. NOTES.md has the rules, and the questions that SPEC.md leaves open.
 
 ## What's proved
-For any offers that are saved:
-- Nobody is in the group at a share above their own limit.
+**The group,** for any offers that are saved:
+- Nobody is in it twice, or at a share above their own limit.
 - The share is the cost divided among the group, rounded up to a whole shilling.
 - The group fits the vehicle, and no larger one could cover the cost.
-- Someone who can afford the share is only left behind if the vehicle is full, and nobody in it is later in line. That a new offer joins the end of the line is only tested.
-- A confirmation only succeeds if the group and the share that it names are the best ones at that moment, and it saves just those. That the page names what it showed, and that an up-to-date confirmation succeeds, are only tested.
+- Someone who can afford the share is only left behind if the vehicle is full, and nobody in it is later in line.
 
-For every change that the server can make:
-- A group is only confirmed if it fits, and if each of its riders offered at least its share. After that, neither the group nor its price changes.
-- Offers only change while their outing is open, and keep their place in line. Nobody makes or changes one for someone else, or on their own outing, though an admin may remove one.
+**What each person is told:**
+- Each outing that they're sent has its group's real size and share, their own limit, and whether they go, are waiting or are priced out. Which outings are in a list, and in what order, is only tested.
+- The headline and the badge say "You'd go" or "You're booked" just when the server said so, and the headline has the share that it sent. The headline also tells waiting from being priced out. The rest of the wording, and drawing it, are only tested.
+- A mail's subject says "You're booked", with the saved share, just for a rider of an outing that's still on. Its text, and who is mailed, are only tested.
+- An outing's screen is only sent the group for its guide and those who are booked, and others' payments only for its guide.
+
+**What's accepted:**
+- A confirmation succeeds just when an open outing's guide names the group and the share that are the best at that moment, and it saves just those. That the page names what it showed is only tested.
+- An offer succeeds just when the outing is open and is someone else's, and the screen had its current terms and the person's current limit. The limit is saved as typed, and no other offer changes.
+- Posting, canceling, withdrawing and ticking off a share succeed just when they're allowed and up to date, and save what was asked. That a valid edit of an outing is accepted is only tested.
+- Disabling someone withdraws all of their open offers, and changes no other.
+
+**Every change that the server can make,** by any route or job:
+- A group is only confirmed while its outing is open, and only if it meets all four rules above. After that, neither the group nor its price changes.
+- A new offer joins the end of the line, a changed one keeps its place, and no change makes two share a place.
+- Offers only change while their outing is open. Nobody makes or changes one for someone else, or on their own outing, though an admin may remove one.
 - An outing's day, time, cost and places don't change while it has an offer, and a canceled outing never changes.
 - Only a guide or an admin posts an outing. Only its own guide changes it or marks its riders as paid, though an admin may cancel it.
+- Only an admin sets someone else's name.
 
-The compiler also checks that only three functions can read a saved limit: the one that gives people their own, the one that works out the group, and the store's rules. The proofs take the word of Stet's store, and of its accounts.
+**Privacy of limits:**
+- While an outing is open, what someone is sent depends only on which of its shares the others' limits cover. Once it's confirmed, canceled or lapsed, it doesn't depend on their limits at all, though a confirmed group still shows what its members could afford.
+- That covers the replies and refusals of every call about outings, offers, payments and a person's own name, and none of those saves more about a limit where another could show it. A mail's subject and text don't depend on any offer.
+- It doesn't cover the admins' calls on the People screen, signing in, who is mailed, the log, or how long a reply takes. Nor does it cover a call that's added later, until that has a proof in src/privacy.stet.
+- The compiler also checks that only three functions can open a saved limit: the one that gives people their own, the one that works out the group, and the store's rules. That alone wouldn't stop code from comparing a sealed limit with a guess.
+
+The proofs take the word of Stet's store and of its accounts, including who is calling. They're about calls that return, and not a panic or a full disk. The rules on changes say nothing of rows that another release saved.
+
+## What's checked at run time
+- A new release won't start if two saved offers on one outing share a place in line. The proofs of privacy, and that there's never a tie, rest on that.
+- The store tests each rule on changes again, before it saves one.
 
 ## What's only tested
-- That no reply gives a limit away, beyond which of the outing's shares it covers. A test plays a scene with two different limits, and compares all that everyone else is sent. Limits aren't encrypted on the server's disk.
-- Who is shown names, payments and email addresses.
-- Everything on the screens, including what each person is told about their own place.
-- The emails, signing in, and East Africa Time.
+- That the whole server agrees with a plain model, through drawn offers, withdrawals, confirmations, cancellations, lapses and restarts.
+- That no route gives a limit away, including those that the proof leaves out. A test plays a scene with two different limits and compares all that everyone else is sent, with the outing open, confirmed, canceled and lapsed. Another compares their mail, and looks for the limit in the log. Limits aren't encrypted on the server's disk.
+- Who is shown email addresses.
+- The screens, including the limit that they suggest would get someone into the group.
+- Sending mail, signing in, and East Africa Time.
 - Races, lost replies, crashes and restarts.
 
 ## Where things are
 - src/grouping.stet finds the group, and is the place to start. src/limits.stet feeds it the saved offers.
 - src/state.stet has what's saved, src/rules.stet how it may change, and src/access.stet who may do what.
 - src/board.stet, offers.stet, guiding.stet and payments.stet are what the page calls.
+- src/privacy.stet proves that those calls hide limits, by the steps in src/privacy_lemmas.stet.
 - site/ is the page, which starts in site/src/app.stet. share/ has what both sides use.
 - Run `stet accept` after changing a saved type.
 

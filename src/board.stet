@@ -1,4 +1,4 @@
-// The outings, as each person is shown them.
+// The outings, as each person is shown them. The helpers that are `pub` are so for privacy.stet.
 import server/backend { Now, User }
 import ../share/money { Shillings }
 import ../share/plan { Description, Terms }
@@ -70,6 +70,7 @@ export query mine(user: User, db: State, now: Now) -> MyOutings {
   MyOutings { active: listings(db, user, now, active), over: listings(db, user, now, over) }
 }
 
+// `offered` has the ids of the outings that the user has offered on.
 pub fn active_and_over(
   db: State,
   user: User,
@@ -199,6 +200,7 @@ fn standing(found: Group?, user_id: Str, my_limit: Shillings?) -> Standing {
 }
 
 // Whether `shown` tells this user the truth about the outing, its group and their own place.
+// privacy.stet needs this to settle every field, and to say that the search for a group returned.
 pub spec fn is_true(db: State, user: User, now: Moment, shown: Listing) -> Bool {
   saved = db.outings.row(shown.id) else return false
   group = true_group(db, now, shown.id)

@@ -65,7 +65,7 @@ pub fn current_group(db: State, outing_id: Str) -> Group? {
   grouping.best_group(terms.cost, terms.places, bids)
 }
 
-// Returns an outing's offers, earliest first.
+// Returns an outing's offers, earliest first. Outside this file, only proofs may call this.
 pub fn bids_on(db: State, outing_id: Str) -> List<Bid> {
   // Each bid is one saved offer, they're in the order of their turns, and none is missing.
   claim grouping.are_distinct(result.map(bid => bid.photographer_id))

@@ -78,6 +78,7 @@ pub fn last_turn(db: State, outing_id: Str, new_id: Text) -> Text {
   if latest < new_id { new_id } else { latest + "0" }
 }
 
+// Returns "" if the outing has no offers.
 pub fn latest_turn(db: State, outing_id: Str) -> Text {
   claim every other: Text { limits.turn_of(db, outing_id, other) <= result }
   claim result == "" or any other: Text { limits.turn_of(db, outing_id, other) == result }
