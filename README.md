@@ -37,7 +37,7 @@ It's written in Stet, and its tests need Node 22.15 or later. `stet prove --thor
 
 **Privacy of limits:**
 - While an outing is open, what someone is sent depends only on which of its shares the others' limits cover. Once it's confirmed, canceled or lapsed, it doesn't depend on their limits at all, though a confirmed group still shows what its members could afford.
-- That covers the replies and refusals of every call about outings, offers, payments and a person's own name, and none of those saves more about a limit where another could show it. A mail's subject and text don't depend on any offer.
+- That covers the replies and refusals of every call about outings, offers, payments and a person's own name, and what those calls save to the tables says no more about others' limits either. It isn't proved that a call never copies the caller's own limit to where others can see it. A mail's subject and text don't depend on any offer.
 - It doesn't cover the admins' calls on the People screen, signing in, who is mailed, the log, or how long a reply takes. Nor does it cover a call that's added later, until that has a proof in src/privacy.stet.
 - The compiler also checks that only three functions can open a saved limit: the one that gives people their own, the one that works out the group, and the store's rules. That alone wouldn't stop code from comparing a sealed limit with a guess.
 
