@@ -2,6 +2,7 @@ import server/scenarios { Checkpoint, TestClient, checkpoint, kill, set_peer, st
 import ./account { joined, signed_in }
 import ./helpers { cancel, confirm, new_guide, offer, post, shown }
 import ./main { play }
+import ./people { invited }
 
 with scenarios
 
@@ -46,6 +47,23 @@ test "a cancellation goes to those who might have gone, and to a guide who didn'
       .starts_with("“Lions” on 6 March 2027 has been canceled: The river is up.")
     counts = ["ann", "bo", "gus"].map(name => mail_to(name, since).size)
     expect counts == if is_confirmed { [1, 0, 0] } else { [1, 1, 1] }
+  })
+}
+
+test "a disabled rider and a disabled guide are told that their outing is canceled" {
+  play(() => {
+    ((gus, gus_id), (ann, ann_id)) = (invited("gus", :guide), invited("ann"))
+    (id, admin) = (post(gus, "Lions", cost: 900), signed_in("admin"))
+    offer(ann, id, 900)
+    confirm(gus, id)
+    wait(1m)
+    for leaver in [ann_id, gus_id] { admin.send(Server.people.set_disabled(leaver, true)) }
+    since = checkpoint()
+    cancel(admin, id)
+    wait(1m)
+    for name in ["ann", "gus"] {
+      expect mail_to(name, since).map(text => text.contains("has been canceled")) == [true]
+    }
   })
 }
 
