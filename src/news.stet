@@ -39,6 +39,9 @@ pub fn send_all() {
 
 // If this fails, it's called again later.
 fn send(mailer: Mailer, site_url: Href, news: News) {
+  // Success ends the job, so nobody may be passed over while there's something to tell them.
+  claim if succeeds { mail.try_send returned :done(_) or letter_for returned none }
+
   member = database.members().get(news.member_id) else return
   if member.disabled { return }
   letter = letter_for(database.state(), news) else return
@@ -70,6 +73,15 @@ fn letter_for(db: State, news: News) -> Letter? {
     result?.subject == "You're booked, for {shillings(booked.share)}"
   } else {
     result?.subject.starts_with("You're booked") != true
+  }
+
+  // Everyone has a letter about what has happened, but for a booking that's no longer on.
+  claim if db.outings.row(news.outing_id) is some(saved) {
+    (result is not none) == match news.event {
+      :canceled => saved.cancellation is not none
+      :confirmed => saved.confirmed is not none
+        and (saved.cancellation is none or not saved.has_booked(news.member_id))
+    }
   }
 
   outing = try db.outings.get(news.outing_id)
