@@ -42,9 +42,11 @@ fn send(mailer: Mailer, site_url: Href, news: News) {
   // Success ends the job, so nobody may be passed over while there's something to tell them.
   claim if succeeds { mail.try_send returned :done(_) or letter_for returned none }
 
-  member = database.members().get(news.member_id) else return
-  if member.disabled { return }
   letter = letter_for(database.state(), news) else return
+
+  // A disabled person keeps their bookings and can't sign in, so mail is all that can reach them.
+  member = database.members().get(news.member_id)
+    else panic("only an account that has never signed in is removed")
   address = smtp.Address.parse_international(member.name)
     else fail jobs.give_up(error.other("the address isn't valid"))
 
