@@ -85,6 +85,20 @@ test "mail waits through an outage and a restart, and a booking that's been canc
   })
 }
 
+// A relay also answers 550 when a day's sending limit has been reached.
+test "a booking that the relay refuses for a minute still arrives" {
+  play(() => {
+    (gus, id) = offered_outing()
+    set_peer("smtp", :status(550))
+    confirm(gus, id)
+    wait(1m)
+    since = checkpoint()
+    set_peer("smtp", :ok)
+    wait(1h)
+    expect mail_to("ann", since).map(text => text.starts_with("You're going")) == [true]
+  })
+}
+
 // access.tests can't compare mail, so this runs one outing twice, changing only Ann's limit.
 test "nobody's mail depends on a limit, and no limit reaches the log" {
   (low, high) = each((6_123, 11_987), (1_234, 3_987))  // Ann goes, or she doesn't.
