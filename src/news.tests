@@ -1,4 +1,6 @@
-import server/scenarios { Checkpoint, TestClient, checkpoint, kill, set_peer, start, wait }
+import server/scenarios {
+  Checkpoint, PeerResponse, TestClient, checkpoint, kill, set_peer, start, wait,
+}
 import ./account { joined, signed_in }
 import ./helpers { cancel, confirm, new_guide, offer, post, shown }
 import ./main { play }
@@ -7,9 +9,9 @@ import ./people { invited }
 with scenarios
 
 // Ann would go on Gus's outing, and Bo wouldn't.
-fn offered_outing() -> (TestClient, Text) {
+fn offered_outing(day: Int = 6) -> (TestClient, Text) {
   gus = new_guide("gus")
-  id = post(gus, "Lions", cost: 9_000, places: 1)
+  id = post(gus, "Lions", cost: 9_000, places: 1, day: day)
   offer(joined("ann"), id, 9_999)
   offer(joined("bo"), id, 100)
   (gus, id)
@@ -96,6 +98,45 @@ test "a booking that the relay refuses for a minute still arrives" {
     set_peer("smtp", :ok)
     wait(1h)
     expect mail_to("ann", since).map(text => text.starts_with("You're going")) == [true]
+  })
+}
+
+table Trouble  | response: PeerResponse {
+  down         | :down
+  hangs_up     | :drop
+  silent       | :stall
+  busy         | :status(451)
+  wrong_login  | :status(535)
+  refusing     | :status(550)
+  mailbox_full | :status(552)
+}
+
+table Spell | length: Duration {
+  minutes   | 15m
+  a_day     | 24h
+  four_days | 96h
+}
+
+type Troubles = List<(Trouble, Spell)> where it.size <= 2
+
+test "whatever goes wrong with the relay, everyone is told if it's mended before the outing" (
+  event: Event,
+  troubles: Troubles,
+) {
+  set_time_limit(5m)
+  play(() => {
+    (gus, id) = offered_outing(day: 10)
+    set_peer("smtp", :down, optional: true)
+    if event is :confirmed { confirm(gus, id) } else { cancel(gus, id) }
+    for (trouble, spell) in troubles {
+      set_peer("smtp", trouble.response, optional: true)
+      wait(spell.length)
+    }
+
+    since = checkpoint()
+    set_peer("smtp", :ok)
+    wait(1h)
+    expect ["ann", "bo"].map(name => mail_to(name, since).size) == [1, 1]
   })
 }
 
