@@ -56,6 +56,8 @@ SPEC.md leaves these open. Each has the answer that the app gives today.
 - Everyone who offered is emailed when an outing is confirmed, whether they go or not. When one is
   canceled, those who were booked or still offering are emailed, and so is its guide if an admin did it.
   That includes anyone whose account has since been disabled.
+- Such a mail is tried until three days after its outing was due to leave, even if the relay refuses
+  it. Only the server's log says when one can't be sent.
 - No money passes through the app. A guide ticks off each share that's paid, and the ticks stay after
   a cancellation, as the list of refunds.
 - A disabled guide's outings stay on the board until they lapse or an admin cancels them.

@@ -34,10 +34,22 @@ pub fn tell(edit tx: Tx, event: Event, outing_id: Str, member_ids: [Text]) {
 // Sends the mail until the server stops. account_mail logs what's wrong with the settings.
 pub fn send_all() {
   (mailer, site_url) = (mail_settings.mailer(), mail_settings.site_url()) catch _ { return }
-  NewsMails {}.run_calls(database, :one_peer, job => send(mailer, site_url, job.value))
+
+  // By default one refusal ends a job, but it may only mean a sending limit or a full mailbox.
+  options = jobs.Options { give_up: :not_ever }
+  NewsMails {}.run_calls(database, :one_peer, options: options, job => {
+    send(mailer, site_url, job.value) catch failure {
+      fail if is_too_late(job.value) { jobs.give_up(failure) } else { failure }
+    }
+  })
 }
 
-// If this fails, it's called again later.
+// A mail is tried until three days after its outing, since it may be about a share or a refund.
+fn is_too_late(news: News) -> Bool {
+  outing = database.state().outings.get(news.outing_id) else panic("an outing is never removed")
+  Clock.now() > outing.terms.departure() + 72h
+}
+
 fn send(mailer: Mailer, site_url: Href, news: News) {
   // Success ends the job, so nobody may be passed over while there's something to tell them.
   claim if succeeds { mail.try_send returned :done(_) or letter_for returned none }

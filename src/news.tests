@@ -140,6 +140,20 @@ test "whatever goes wrong with the relay, everyone is told if it's mended before
   })
 }
 
+test "a mail that's refused is tried until three days after its outing, and no longer" {
+  (hours, expected) = each((89, 1), (91, 0))  // The outing leaves in 18 hours.
+  play(() => {
+    (gus, id) = offered_outing(day: 2)
+    set_peer("smtp", :status(550))
+    confirm(gus, id)
+    wait(hours * 1h)
+    since = checkpoint()
+    set_peer("smtp", :ok)
+    wait(1h)
+    expect mail_to("ann", since).size == expected
+  })
+}
+
 // access.tests can't compare mail, so this runs one outing twice, changing only Ann's limit.
 test "nobody's mail depends on a limit, and no limit reaches the log" {
   (low, high) = each((6_123, 11_987), (1_234, 3_987))  // Ann goes, or she doesn't.
