@@ -57,6 +57,20 @@ test "someone who is priced out is told what would get them in, and it does" {
   })
 }
 
+test "someone who offered before a full vehicle's riders isn't told that they could only wait" {
+  play(() => {
+    (id, ann) = (post(new_guide("gus"), "Lions", cost: 900, places: 1), joined("ann"))
+    offer(ann, id, 800)
+    offer(joined("bo"), id, 900)
+    tab = ann.open_tab("/outings/{id}")
+    advice = verdict(tab)
+    tab.type(limit_field, "900")
+    tab.click("Change my limit")
+    expect tab.is_visible("You'd go, for KSh 900")
+    expect advice.contains("With a limit of KSh 900 or more, you'd be in the group")
+  })
+}
+
 test "someone in line for a full vehicle goes when an earlier offer is withdrawn" {
   play(() => {
     (id, ann) = (post(new_guide("gus"), "Lions", cost: 900, places: 1), joined("ann"))
