@@ -2,7 +2,8 @@
 import test_tabs { BrowserTab, css }
 import server/scenarios { becomes_true, wait }
 import ./account { joined }
-import ./helpers { cancel, confirm, new_guide, offer, plan_for, post, shown, update }
+import ./board { Standing }
+import ./helpers { cancel, confirm, new_guide, offer, plan_for, post, rider_names, shown, update }
 import ./main { play }
 
 with scenarios, test_tabs
@@ -68,6 +69,34 @@ test "someone who offered before a full vehicle's riders isn't told that they co
     tab.click("Change my limit")
     expect tab.is_visible("You'd go, for KSh 900")
     expect advice.contains("With a limit of KSh 900 or more, you'd be in the group")
+  })
+}
+
+// Where the advice says that its reader would stand, if they offered the limit that it names.
+table promised(words: Str, offered_before_a_rider: Bool) -> Standing? {
+  "you'd be in the group."        | _ => :going
+  "you'd be in line for a place." | _ => :waiting
+  _                               | _ => none
+}
+
+// Three others offer for two places. Ann has offered too little at `turn`, or at 4 not at all.
+test "whoever takes the screen's advice stands where it said that they would" {
+  set_time_limit(2m)
+  limits = each([900, 1, 1], [1, 900, 1], [450, 450, 1], [1, 450, 450], [450, 450, 450])
+  turn = each(0..=4)
+  play(() => {
+    (gus, ann) = (new_guide("gus"), joined("ann"))
+    (id, others) = (post(gus, "Lions", cost: 900, places: 2), ["bo", "cy", "di"])
+    for i in 0..=3 {
+      if i == turn { offer(ann, id, 1) }
+      if i < 3 { offer(joined(others[i]), id, limits[i]) }
+    }
+
+    offered_before_a_rider = rider_names(gus, id).any(name => others[min(turn, 3)..].has(name))
+    advice = verdict(ann.open_tab("/outings/{id}")).cut_text("With a limit of KSh ").1 else never
+    (limit, words) = advice.cut_text(" or more, ")
+    offer(ann, id, limit.to_int() else never)
+    expect shown(ann, id).standing == promised(words else never, offered_before_a_rider)
   })
 }
 
