@@ -73,10 +73,17 @@ test "someone who offered before a full vehicle's riders isn't told that they co
 }
 
 // Where the advice says that its reader would stand, if they offered the limit that it names.
-table promised(words: Str, offered_before_a_rider: Bool) -> Standing? {
-  "you'd be in the group."        | _ => :going
-  "you'd be in line for a place." | _ => :waiting
-  _                               | _ => none
+fn promised(words: Str, offered_before_a_rider: Bool) -> Standing {
+  match words {
+    "you'd be in the group." => :going
+    "you'd be in line for a place." => :waiting
+    "you'd be in the group if your offer is earlier than one of theirs, and otherwise in line." => if offered_before_a_rider {
+      :going
+    } else {
+      :waiting
+    }
+    else => panic("this test doesn't know that advice")
+  }
 }
 
 // Three others offer for two places. Ann has offered too little at `turn`, or at 4 not at all.

@@ -80,7 +80,7 @@ fn once_confirmed(listing: Listing, has_paid: Bool) -> Verdict {
 }
 
 // This uses only the group's size, so it tells nothing more about anyone's limit. grouping.tests
-// shows that the offer it suggests is always enough.
+// and offer_screen.tests check that the offer it suggests does what it says.
 fn way_in(listing: Listing) -> Text {
   (cost, places, size) = (listing.terms.cost, listing.terms.places, listing.group_size)
   lowest = shillings(share_of(cost, places))
@@ -89,7 +89,14 @@ fn way_in(listing: Listing) -> Text {
   }
 
   if size == places {
-    return "The vehicle is full. With a limit of {lowest} or more, you'd be in line for a place."
+    // A raised limit keeps its turn, and a new offer goes last.
+    outcome = if listing.my_limit is none {
+      "you'd be in line for a place"
+    } else {
+      "you'd be in the group if your offer is earlier than one of theirs, and otherwise in line"
+    }
+
+    return "The vehicle is full. With a limit of {lowest} or more, {outcome}."
   }
 
   "With a limit of {shillings(share_of(cost, size + 1))} or more, you'd be in the group."
