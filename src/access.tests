@@ -2,6 +2,7 @@ import calls { Edit, Seen }
 import server/access_test { Customer }
 import server/scenarios { TestClient, anonymous, wait }
 import server/two_worlds
+import ../share/plan { Subject }
 import ./account { joined, signed_in }
 import ./board { Phase }
 import ./guiding
@@ -9,7 +10,7 @@ import ./helpers { cancel, confirm, new_guide, offer, plan_for, post, shown, upd
 import ./main { play }
 import ./offers
 import ./payments
-import ./people { invited }
+import ./people { id_of, invited }
 
 // This fails if a user can see or change what's another's, or use what's only for admins. It
 // finds each export by itself. What the app is meant to share is listed here.
@@ -73,6 +74,16 @@ test "nothing about a limit shows once its outing is canceled or has lapsed" wit
   })
 }
 
+// privacy.stet has no proof for this call. Once Ann's offer has gone, nothing of it may be left.
+test "nothing about a limit shows once its owner is disabled" with scenarios {
+  set_time_limit(5m)
+  compare_limits(1, 12_000, (_, id) => {
+    expect shown(signed_in("ann"), id).my_limit is not none  // She can't read it afterward.
+    admin = signed_in("admin")
+    admin.send(Server.people.set_disabled(id_of(admin, "ann"), true))
+  })
+}
+
 // Ann offers `low` in one world and `high` in the other, and then `ending` is given the outing's
 // guide and its id.
 fn compare_limits(low: Int, high: Int, ending: concurrent fn(TestClient, Str)) {
@@ -109,7 +120,14 @@ fn set_up_users(name: Str) -> Customer {
   expect signed_out.post("/_calls/sign_out", "").status() == 204
   ((guide, _), (leaver, leaver_id)) =
     (invited("guide-{name}", :guide), invited("left-{name}", :admin))
-  offer(user, post(guide, "An outing by {name}"), 7_000)
+  id = post(guide, "An outing by {name}")
+  offer(user, id, 7_000)
+  for subject in Subject.all.reversed() {
+    var plan = plan_for("An outing by {name}")
+    plan.description.subject = subject
+    update(guide, id, plan)
+  }
+
   run_an_outing(guide, user, "A booked outing by {name}")
   Customer {
     people: [guide, user],
