@@ -1,3 +1,4 @@
+import tasks
 import test_tabs { css, open_tab }
 import server/scenarios { TestClient, anonymous, checkpoint }
 import ./account { mailed_code, signed_in }
@@ -77,5 +78,26 @@ test "an admin can disable another, even the first, but not themselves" with sce
     ann.send(Server.people.set_disabled(id_of(ann, "admin"), true))
     expect first.send(Server.people.list()) fails e and e.kind is :signed_out
     expect ann.send(Server.people.set_disabled(ann_id, true)) fails e and e.kind is :forbidden
+  })
+}
+
+test "of two admins who disable or demote each other at once, one is left" with scenarios {
+  is_disabling = each(true, false)
+  play(() => {
+    ((ann, ann_id), first) = (invited("ann", :admin), signed_in("admin"))
+    racers = [(copy ann, id_of(ann, "admin")), (first, ann_id)].map(((admin, other_id)) => {
+      admin.new_call(
+        if is_disabling {
+          Server.people.set_disabled(other_id, true)
+        } else {
+          Server.people.set_role(other_id, :guide)
+        }
+      )
+    })
+
+    simulate(only: [], () => {
+      is_saved = tasks.map_index(2, i => racers[i].send().status() < 300)
+      expect is_saved[0] != is_saved[1]
+    })
   })
 }
