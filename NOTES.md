@@ -3,17 +3,33 @@
 ## Open questions
 SPEC.md leaves these open. Each has the answer that the app gives today.
 
+- **Should riders be mailed if a confirmed outing's description changes?** They aren't. A guide can
+  move the meeting point after the booking's mail has named it, so a rider who goes by that mail
+  comes to the wrong gate. The app could mail the change, or forbid it.
 - **Does changing a limit make it a later offer?** No. It keeps its place in line, so nobody is
-  punished for raising a limit to get an outing going. Withdrawing gives the place up.
+  punished for raising a limit to get an outing going. Withdrawing gives the place up. But someone
+  can hold a place with an offer of KSh 1, and raise it at the last minute to push a rider out.
+- **May someone be booked on two outings that leave at the same time?** Yes, and they owe both
+  shares. They're warned of any other offer that day, as for dawn and dusk, but a booking withdraws
+  none of them.
+- **Should a disabled guide's outings close?** They don't, until they lapse or an admin cancels them.
+  People can still offer and be told that they'd go, though nobody can confirm. Those who are booked
+  are still told to pay that guide, and nobody can tick off their shares or refunds.
+- **How does a guide tell two riders with one name apart?** They can't. Names needn't differ, can
+  change after a booking, and are all that a guide sees. So the wrong share could be ticked as paid.
+- **Should people be mailed when an outing lapses?** They aren't, even if they were told they'd go.
 - **May the guide see the limits?** No, and nor may an admin. A guide who knew them could price the
   next outing to match.
 - **How much may be worked out about a limit?** Showing the group's size and share tells people that
   its members can afford that share, and someone who tries several offers of their own may learn
-  which of an outing's shares the others can afford. They can't learn more than that.
+  which of an outing's shares the others can afford. They can't learn more than that. But anyone can
+  join, and a guide sees the group's names, so a guide with spare accounts can place a named person's
+  limit between two neighboring shares. Joining only by invitation would make that harder.
 - **Can someone drop out of a confirmed outing?** Not in the app, since the others' shares would
   rise. They talk to the guide, who can cancel it and post it again.
 - **What if the group changes and then changes back before the guide confirms?** The server accepts
-  it, since the guide gets just the people and the price that they saw.
+  it, since the guide gets just the people and the price that they saw. A screen that showed the
+  change stops the first try. Signing in again counts as loading the screen.
 - **Which shillings, and whose clock?** Kenyan shillings, and East Africa Time (UTC+3).
 
 ## Rules that must always hold
@@ -60,6 +76,3 @@ SPEC.md leaves these open. Each has the answer that the app gives today.
   it. Only the server's log says when one can't be sent.
 - No money passes through the app. A guide ticks off each share that's paid, and the ticks stay after
   a cancellation, as the list of refunds.
-- A disabled guide's outings stay on the board until they lapse or an admin cancels them.
-- Someone may offer on several outings on one day, as for dawn and dusk. They're warned, and can be
-  booked on each.
