@@ -17,14 +17,15 @@ It's written in Stet, and its tests need Node 22.15 or later. `stet prove --thor
 
 **What each person is told:**
 - Each outing that they're sent has its group's real size and share, their own limit, and whether they go, are waiting or are priced out. Which outings are in a list, and in what order, is only tested.
-- The headline and the badge say "You'd go" or "You're booked" just when the server said so, and the headline has the share that it sent. The headline also tells waiting from being priced out. The rest of the wording, and drawing it, are only tested.
+- A photographer's headline and badge say "You'd go" or "You're booked" just when the server said so, and the headline has the share that it sent. The headline also tells waiting from being priced out. The rest of the wording, the guide's card, and drawing them, are only tested.
 - A mail's subject says "You're booked", with the saved share, just for a rider of an outing that's still on. Its text, and who is mailed, are only tested.
+- A mail about an outing only counts as sent once the relay has taken it, and the only one that's skipped is for a booking that has since been canceled. How long a failed one is tried for is only tested.
 - An outing's screen is only sent the group for its guide and those who are booked, and others' payments only for its guide.
 
 **What's accepted:**
 - A confirmation succeeds just when an open outing's guide names the group and the share that are the best at that moment, and it saves just those. That the page names what it showed is only tested.
 - An offer succeeds just when the outing is open and is someone else's, and the screen had its current terms and the person's current limit. The limit is saved as typed, and no other offer changes.
-- Posting, canceling, withdrawing and ticking off a share succeed just when they're allowed and up to date, and save what was asked. That a valid edit of an outing is accepted is only tested.
+- Posting, canceling, withdrawing and ticking off a share succeed just when they're allowed and up to date, and save what was asked. That a valid edit of an outing is accepted, and saved as typed, is only tested.
 - Disabling someone withdraws all of their open offers, and changes no other.
 
 **Every change that the server can make,** by any route or job:
@@ -36,12 +37,12 @@ It's written in Stet, and its tests need Node 22.15 or later. `stet prove --thor
 - Only an admin sets someone else's name.
 
 **Privacy of limits:**
-- While an outing is open, what someone is sent depends only on which of its shares the others' limits cover. Once it's confirmed, canceled or lapsed, it doesn't depend on their limits at all, though a confirmed group still shows what its members could afford.
+- While an outing is open, what someone is sent depends only on which of its shares the others' limits cover. So a limit may be narrowed down to between two neighboring shares. Once it's confirmed, canceled or lapsed, it doesn't depend on their limits at all, though a confirmed group still shows what its members could afford.
 - That covers the replies and refusals of every call about outings, offers, payments and a person's own name, and what those calls save to the tables says no more about others' limits either. It isn't proved that a call never copies the caller's own limit to where others can see it. A mail's subject and text don't depend on any offer.
 - It doesn't cover the admins' calls on the People screen, signing in, who is mailed, the log, or how long a reply takes. Nor does it cover a call that's added later, until that has a proof in src/privacy.stet.
 - The compiler also checks that only three functions can open a saved limit: the one that gives people their own, the one that works out the group, and the store's rules. That alone wouldn't stop code from comparing a sealed limit with a guess.
 
-The proofs take the word of Stet's store and of its accounts, including who is calling. They're about calls that return, and not a panic or a full disk. The rules on changes say nothing of rows that another release saved.
+The proofs take the word of Stet's store and of its accounts, including who is calling. They also rely on three things that are only tested: working out when an outing leaves, which role outranks which, and how an amount is written. They're about calls that return, and not a panic or a full disk. The rules on changes say nothing of rows that another release saved.
 
 ## What's checked at run time
 - A new release won't start if two saved offers on one outing share a place in line. The proofs of privacy, and that there's never a tie, rest on that.
@@ -49,10 +50,11 @@ The proofs take the word of Stet's store and of its accounts, including who is c
 
 ## What's only tested
 - That the whole server agrees with a plain model, through drawn offers, withdrawals, confirmations, cancellations, lapses and restarts.
-- That no route gives a limit away, including those that the proof leaves out. A test plays a scene with two different limits and compares all that everyone else is sent, with the outing open, confirmed, canceled and lapsed. Another compares their mail, and looks for the limit in the log. Limits aren't encrypted on the server's disk.
+- That no route gives a limit away, including those that the proof leaves out. A test plays a scene with two different limits and compares all that everyone else is sent, with the outing open, confirmed, canceled and lapsed, and once the limit's owner is disabled. Another compares their mail, and looks for the limit in the log. Limits aren't encrypted on the server's disk.
 - Who is shown email addresses.
-- The screens, including the limit that they suggest would get someone into the group.
-- Sending mail, signing in, and East Africa Time.
+- The screens, including that the limit they suggest does what they say.
+- That mail outlasts a relay's outages and refusals.
+- Signing in, and East Africa Time.
 - Races, lost replies, crashes and restarts.
 
 ## Where things are
