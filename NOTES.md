@@ -12,25 +12,8 @@ SPEC.md leaves these open. Each has the answer that the app gives today.
 - **May someone be booked on two outings that leave at the same time?** Yes, and they owe both
   shares. They're warned of any other offer that day, as for dawn and dusk, but a booking withdraws
   none of them.
-- **Should a disabled guide's outings close?** They don't, until they lapse or an admin cancels them.
-  People can still offer and be told that they'd go, though nobody can confirm. Those who are booked
-  are still told to pay that guide, and nobody can tick off their shares or refunds.
-- **How does a guide tell two riders with one name apart?** They can't. Names needn't differ, can
-  change after a booking, and are all that a guide sees. So the wrong share could be ticked as paid.
-- **Should people be mailed when an outing lapses?** They aren't, even if they were told they'd go.
-- **May the guide see the limits?** No, and nor may an admin. A guide who knew them could price the
-  next outing to match.
-- **How much may be worked out about a limit?** Showing the group's size and share tells people that
-  its members can afford that share, and someone who tries several offers of their own may learn
-  which of an outing's shares the others can afford. They can't learn more than that. But anyone can
-  join, and a guide sees the group's names, so a guide with spare accounts can place a named person's
-  limit between two neighboring shares. Joining only by invitation would make that harder.
 - **Can someone drop out of a confirmed outing?** Not in the app, since the others' shares would
   rise. They talk to the guide, who can cancel it and post it again.
-- **What if the group changes and then changes back before the guide confirms?** The server accepts
-  it, since the guide gets just the people and the price that they saw. A screen that showed the
-  change stops the first try. Signing in again counts as loading the screen.
-- **Which shillings, and whose clock?** Kenyan shillings, and East Africa Time (UTC+3).
 
 ## Rules that must always hold
 
@@ -45,7 +28,9 @@ SPEC.md leaves these open. Each has the answer that the app gives today.
 6. An outing is only confirmed while it's open. After that, its group and its price never change.
 
 ### Offers
-7. Nobody is shown or mailed anyone else's limit, whether the outing is open or over.
+7. Nobody is shown or mailed anyone else's limit, whether the outing is open or over. That includes
+   guides and admins. The most that can be worked out, as by trying offers from spare accounts, is
+   which two neighboring shares a limit lies between.
 8. Nobody makes or changes an offer for someone else, and a guide can't offer on their own outing.
    Disabling an account withdraws its open offers.
 9. Offers can't be made, changed or withdrawn once the outing is confirmed, is canceled or was due
@@ -61,14 +46,20 @@ SPEC.md leaves these open. Each has the answer that the app gives today.
 | An admin | The same as a guide, and everyone's name and email address | The same as a guide. Invites people, gives roles, disables accounts, and cancels any outing |
 
 ## Other rules that a user would notice
+- Money is in Kenyan shillings, and days and times are in East Africa Time (UTC+3).
 - An outing has 1 to 30 window places. A cost or a limit is 1 to 100,000,000 whole shillings.
 - An outing can only be posted for a time that's still to come.
 - A group can be one person, if their limit covers the whole cost.
 - Rounding up can collect a few shillings more than the cost. The guide keeps them.
 - A guide can edit an outing's description, or cancel it with a reason, while it's open. Once it's
   confirmed, they can until the end of its day. Canceling is final.
-- An outing that isn't confirmed by the time that it was due to leave doesn't go.
+- A group that changes and then changes back can be confirmed, though a screen that showed the change
+  stops the first try. Signing in again counts as loading the screen.
+- An outing that isn't confirmed by the time that it was due to leave doesn't go, and nobody is mailed.
 - A guide who is made a photographer can't post any more, but still runs the outings that they have.
+- A disabled guide's outings wait for an admin to cancel them. Until then, or until they lapse, they
+  take offers that nobody can confirm, and their riders are still told to pay that guide.
+- Names needn't differ, and can change after a booking, though they're all that a guide sees of a rider.
 - Everyone who offered is emailed when an outing is confirmed, whether they go or not. When one is
   canceled, those who were booked or still offering are emailed, and so is its guide if an admin did it.
   That includes anyone whose account has since been disabled.
