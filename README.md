@@ -25,7 +25,7 @@ It's written in Stet, and its tests need Node 22.15 or later. `stet prove --thor
 **What's accepted:**
 - A confirmation succeeds just when an open outing's guide names the group and the share that are the best at that moment, and it saves just those. That the page names what it showed is only tested.
 - An offer succeeds just when the outing is open and is someone else's, and the screen had its current terms and the person's current limit. The limit is saved as typed, and no other offer changes.
-- Posting, canceling, withdrawing and ticking off a share succeed just when they're allowed and up to date, and save what was asked. That a valid edit of an outing is accepted, and saved as typed, is only tested.
+- Posting, editing, canceling, withdrawing and ticking off a share succeed just when they're allowed and up to date, and save what was asked. So every field of an edit is saved as it was sent. That the form sends what was typed is only tested.
 - Disabling someone withdraws all of their open offers, and changes no other.
 
 **Every change that the server can make,** by any route or job:

@@ -34,6 +34,20 @@ export mutation post(edit db: State, edit tx: Tx, plan: Plan) -> Text {
 }
 
 export mutation update(edit db: State, edit tx: Tx, id: Text, change: Edit<Plan>) -> Plan {
+  // An edit is accepted just when it's allowed, and was made from a form that's up to date.
+  claim every was: Plan {
+    every typed: Plan {
+      if identical(change, Edit.of(was, typed)) { succeeds == may_edit(old db, tx, id, was, typed) }
+    }
+  }
+
+  // The result is all that was typed, and the next claim says that it's what is saved.
+  claim every was: Plan {
+    every typed: Plan {
+      if succeeds and identical(change, Edit.of(was, typed)) { result == typed }
+    }
+  }
+
   claim if succeeds {
     (old db).outings.row(id) is some(outing)
       and outing.is_active(tx.now)
@@ -121,6 +135,18 @@ fn check_is_ahead(terms: Terms, now: Moment) {
   if terms.departure() <= now {
     fail calls.invalid("Choose a day and a time that are still to come.", field: "terms.day")
   }
+}
+
+spec fn may_edit(db: State, tx: Tx, id: Str, was: Plan, typed: Plan) -> Bool {
+  outing = db.outings.row(id) else return false
+  terms_may_change = outing.phase(tx.now) is :open
+    and db.offers.count_in(:under(id)) == 0
+    and tx.now < typed.terms.departure()
+
+  outing.guide_id == tx.user_id
+    and outing.is_active(tx.now)
+    and was == Plan { description: outing.description, terms: outing.terms }
+    and (typed.terms == outing.terms or terms_may_change)
 }
 
 // `outing` is now saved under `id`, and nothing else has changed.

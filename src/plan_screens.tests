@@ -1,18 +1,23 @@
 // Posting and editing an outing, through the page.
 import test_tabs { BrowserTab, css }
-import server/scenarios { becomes_true, wait }
+import server/scenarios { becomes_true, checkpoint, kill, start, wait }
+import ../share/plan { Description }
 import ./account { joined }
-import ./helpers { new_guide, offer, post, shown }
+import ./helpers { confirm, new_guide, offer, post, shown }
 import ./main { play }
-import ./board
+import ./board { Listing }
 
 with scenarios, test_tabs
 
-fn fill_in(tab: BrowserTab, day: Str) {
+fn describe(tab: BrowserTab) {
   tab.type("Title", "Flamingos")
   tab.click("Birds")
   tab.type("Meeting point", "Loboi Gate")
   tab.type("Notes", "Bring a long lens.")
+}
+
+fn fill_in(tab: BrowserTab, day: Str) {
+  describe(tab)
   tab.type("Day", day)
   tab.type("Leaves at (EAT)", "05:30")
   tab.type("Whole cost (KSh)", "18,500")
@@ -89,6 +94,57 @@ test "a guide mends the cost, until an offer arrives and fixes it" {
     expect tab.has_text(css(".fixed"), "Sat, Mar 6, 2027 · 6:00 AM · KSh 9,000 · 4 places.")
     tab.click("Save")
     expect tab.texts(css("h1")) == ["Leopards"] and shown(gus, id).terms.cost == 9_000
+  })
+}
+
+test "a confirmed outing's new notes are shown to its guide and riders, and nobody is mailed" {
+  play(() => {
+    (gus, ann, bo) = (new_guide("gus"), joined("ann"), joined("bo"))
+    id = post(gus, "Lions", places: 2)
+    for rider in [copy ann, copy bo] { offer(rider, id, 12_000) }
+    confirm(gus, id)
+    wait(1m)
+    (since, tab) = (checkpoint(), gus.open_tab("/outings/{id}/edit"))
+    tab.type("Notes", "Bring your park ticket.")
+    tab.click("Save")
+    expect tab.texts(css(".notes")) == ["Bring your park ticket."]
+    if each(true, false) {
+      kill()
+      start([])
+    }
+
+    wait(1m)
+    for person in [gus, ann, bo] {
+      expect person.open_tab("/outings/{id}").texts(css(".notes")) == ["Bring your park ticket."]
+    }
+
+    expect since.outgoing_calls("").is_empty()
+  })
+}
+
+// The claims on `update` begin at the call, so this covers the form that makes it.
+test "every field of the edit form is saved as typed" {
+  play(() => {
+    (gus, is_confirmed) = (new_guide("gus"), each(true, false))
+    id = post(gus, "Lions")
+    if is_confirmed {
+      offer(joined("ann"), id, 24_000)
+      confirm(gus, id)
+    }
+
+    tab = gus.open_tab("/outings/{id}/edit")
+    if is_confirmed { describe(tab) } else { fill_in(tab, "2027-03-09") }
+    tab.click("Save")
+    Listing { description, terms, .. } = shown(gus, id)
+    expect description == Description {
+      title: "Flamingos",
+      subject: :birds,
+      meeting_point: "Loboi Gate",
+      notes: "Bring a long lens.",
+    }
+
+    expect (terms.day.day, terms.leaves_at.hour, terms.leaves_at.minute, terms.cost, terms.places)
+      == if is_confirmed { (6, 6, 0, 24_000, 4) } else { (9, 5, 30, 18_500, 3) }
   })
 }
 
