@@ -1,7 +1,7 @@
 // What the scenes share. A scene starts on Monday 2027-03-01, just after noon in East Africa.
 import calls { Edit, ExportCall, Seen }
 import time
-import server/scenarios { TestClient }
+import server/scenarios { Checkpoint, TestClient }
 import ../share/plan { Description, Plan, Terms }
 import ./people { invited }
 import ./board { Listing }
@@ -68,4 +68,13 @@ pub fn cancel(person: TestClient, id: Str, reason: Str = "The river is up.") {
 pub fn update(guide: TestClient, id: Str, plan: Plan) {
   Listing { description, terms, .. } = shown(guide, id)
   _ = guide.send(Server.guiding.update(id, Edit.of(Plan { description, terms }, plan)))
+}
+
+// The text of each mail that the relay has taken for this person.
+pub fn mail_to(name: Str, since: Checkpoint) -> List<Text> {
+  since.outgoing_calls("MAIL {name}@example.com").map(call => call.body)
+}
+
+pub fn subjects_to(name: Str, since: Checkpoint) -> List<Text> {
+  since.outgoing_calls("MAIL {name}@example.com").map(call => call.header("subject"))
 }

@@ -2,7 +2,7 @@ import server/scenarios {
   Checkpoint, PeerResponse, TestClient, checkpoint, kill, set_peer, start, wait,
 }
 import ./account { joined, signed_in }
-import ./helpers { cancel, confirm, new_guide, offer, post, shown }
+import ./helpers { cancel, confirm, mail_to, new_guide, offer, post, shown }
 import ./main { play }
 import ./people { invited }
 
@@ -15,10 +15,6 @@ fn offered_outing(day: Int = 6) -> (TestClient, Text) {
   offer(joined("ann"), id, 9_999)
   offer(joined("bo"), id, 100)
   (gus, id)
-}
-
-fn mail_to(name: Str, since: Checkpoint) -> List<Text> {
-  since.outgoing_calls("MAIL {name}@example.com").map(call => call.body)
 }
 
 test "everyone who offered is told whether they go" {

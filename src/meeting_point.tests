@@ -1,0 +1,84 @@
+// What riders are mailed when a guide edits an outing.
+import server/scenarios { TestClient, checkpoint, set_peer, wait }
+import ../share/plan { Plan }
+import ./account { joined }
+import ./helpers { cancel, confirm, mail_to, new_guide, offer, post, shown, subjects_to, update }
+import ./main { play }
+
+with scenarios
+
+const moved = "Your meeting point has changed"
+const everyone: List<Text> = ["ann", "bo", "cy", "gus"]
+
+// Ann and Bo would go on Gus's outing from Talek Gate, and Cy is waiting.
+fn full_outing() -> (TestClient, Text) {
+  gus = new_guide("gus")
+  id = post(gus, "Lions", places: 2)
+  for name in ["ann", "bo", "cy"] { offer(joined(name), id, 12_000) }
+  (gus, id)
+}
+
+fn edit_plan(guide: TestClient, id: Str, change: fn(edit Plan)) {
+  listing = shown(guide, id)
+  var plan = Plan { description: listing.description, terms: listing.terms }
+  change(edit plan)
+  update(guide, id, plan)
+}
+
+fn move_to(guide: TestClient, id: Str, gate: Str) {
+  edit_plan(guide, id, plan => { plan.description.meeting_point = gate })
+}
+
+test "riders are mailed when a confirmed outing's meeting point changes, and for no other edit" {
+  play(() => {
+    ((gus, id), while_open) = (full_outing(), checkpoint())
+    move_to(gus, id, "Oloolaimutia Gate")
+    wait(1m)
+    expect while_open.outgoing_calls("").is_empty()
+    confirm(gus, id)
+    wait(1m)
+
+    since = checkpoint()
+    move_to(gus, id, "Sekenani Gate")
+    wait(1m)
+    expect everyone.map(name => subjects_to(name, since)) == [[moved], [moved], [], []]
+    for name in ["ann", "bo"] {
+      expect mail_to(name, since) == [
+        "“Lions” on 6 March 2027 has a new meeting point.\nIt leaves at 06:00 EAT. Meeting point: Sekenani Gate\n\nhttps://app.example/outings/{id}\n",
+      ]
+    }
+
+    renamed = checkpoint()
+    edit_plan(gus, id, plan => { plan.description.title = "Leopards" })
+    wait(1m)
+    expect renamed.outgoing_calls("").is_empty()
+  })
+}
+
+test "mail that waited for the relay names the latest meeting point, or is skipped if it's off" {
+  play(() => {
+    ((gus, id), is_canceled) = (full_outing(), each(false, true))
+    confirm(gus, id)
+    wait(1m)
+    since = checkpoint()
+    set_peer("smtp", :down, optional: true)
+    for gate in ["Sekenani Gate", "Musiara Gate"] {
+      move_to(gus, id, gate)
+      wait(1m)
+    }
+
+    if is_canceled { cancel(gus, id) }
+    set_peer("smtp", :ok)
+    wait(1h)
+    for name in ["ann", "bo"] {
+      texts = mail_to(name, since)
+      if is_canceled {
+        expect subjects_to(name, since) == ["Your outing has been canceled"]
+      } else {
+        expect not texts.is_empty() and texts.all(text => text.contains("Musiara Gate"))
+      }
+
+      expect not texts.any(text => text.contains("Sekenani Gate"))
+    }
+  })
+}
