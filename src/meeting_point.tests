@@ -1,5 +1,5 @@
 // What riders are mailed when a guide edits an outing.
-import server/scenarios { TestClient, checkpoint, set_peer, wait }
+import server/scenarios { PeerResponse, TestClient, checkpoint, kill, set_peer, start, wait }
 import ../share/plan { Plan }
 import ./account { joined }
 import ./helpers { cancel, confirm, mail_to, new_guide, offer, post, shown, subjects_to, update }
@@ -81,4 +81,69 @@ test "mail that waited for the relay names the latest meeting point, or is skipp
       expect not texts.any(text => text.contains("Sekenani Gate"))
     }
   })
+}
+
+type Gate = talek | sekenani | musiara
+
+table Relay | response: PeerResponse {
+  working   | :ok
+  slow      | :slow(5s)
+  down      | :down
+  refusing  | :status(550)
+}
+
+type Step = move(Gate) | reword | relay(Relay) | pause | restart
+type Steps = List<Step> where it.size <= 6
+
+// Confirms an outing while the relay is `first`, takes the steps, and then mends the relay.
+fn check_last_mail(first: Relay, steps: [Step]) {
+  play(() => {
+    (gus, id) = full_outing()
+    var gate = Gate.talek, has_moved = false
+    move_to(gus, id, gate.name)
+    since = checkpoint()
+    set_peer("smtp", first.response, optional: true)
+    confirm(gus, id)
+    for i, step in steps {
+      match step {
+        :move(next) => {
+          move_to(gus, id, next.name)
+          (gate, has_moved) = (next, has_moved or next != gate)
+        }
+        :reword => edit_plan(gus, id, plan => {
+          plan.description.title = "Take {i}"
+          plan.description.notes = "Take {i}"
+          plan.description.subject = :birds
+        })
+        :relay(relay) => set_peer("smtp", relay.response, optional: true)
+        :pause => wait(1s)
+        :restart => {
+          kill()
+          start([])
+        }
+      }
+    }
+
+    set_peer("smtp", :ok, optional: true)
+    wait(1h)
+    for name in ["ann", "bo"] {
+      expect mail_to(name, since).last()?.contains("Meeting point: {gate.name}\n") == true
+    }
+
+    expect everyone.map(name => subjects_to(name, since).has(moved))
+      == [has_moved, has_moved, false, false]
+  })
+}
+
+test "whatever happens, a rider's last mail names the right meeting point" (
+  first: Relay,
+  steps: Steps,
+) {
+  set_time_limit(5m)
+  check_last_mail(first, steps)
+}
+
+// Drawn steps seldom have one mail on its way while the next is sent.
+test "a slow mail with the old meeting point doesn't arrive after the new one" {
+  check_last_mail(:slow, [:pause, :relay(:working), :move(:sekenani)])
 }
