@@ -3,9 +3,6 @@
 ## Open questions
 SPEC.md leaves these open. Each has the answer that the app gives today.
 
-- **Should riders be mailed if a confirmed outing's description changes?** They aren't. A guide can
-  move the meeting point after the booking's mail has named it, so a rider who goes by that mail
-  comes to the wrong gate. The app could mail the change, or forbid it.
 - **Does changing a limit make it a later offer?** No. It keeps its place in line, so nobody is
   punished for raising a limit to get an outing going. Withdrawing gives the place up. But someone
   can hold a place with an offer of KSh 1, and raise it at the last minute to push a rider out.
@@ -62,7 +59,9 @@ SPEC.md leaves these open. Each has the answer that the app gives today.
 - Names needn't differ, and can change after a booking, though they're all that a guide sees of a rider.
 - Everyone who offered is emailed when an outing is confirmed, whether they go or not. When one is
   canceled, those who were booked or still offering are emailed, and so is its guide if an admin did it.
-  That includes anyone whose account has since been disabled.
+  When a confirmed outing's meeting point changes, each rider is emailed, and nobody else. That mail
+  has the meeting point as it is at sending, and is skipped if the outing has since been canceled.
+  No other edit mails anyone. These mails also go to anyone whose account has since been disabled.
 - Such a mail is tried until three days after its outing was due to leave, even if the relay refuses
   it. Only the server's log says when one can't be sent.
 - No money passes through the app. A guide ticks off each share that's paid, and the ticks stay after

@@ -1,6 +1,6 @@
 # If Enough of Us Go
 
-An outing board for safari photographers. A guide posts a day's outing, with its cost and its window places, and photographers privately enter the most that they would pay. The app finds the largest group who can all afford an equal share, and shows each person whether they'd go and at what price, until the guide confirms. Everyone who offered is then emailed, and the guide ticks off the shares as they're paid.
+An outing board for safari photographers. A guide posts a day's outing, with its cost and its window places, and photographers privately enter the most that they would pay. The app finds the largest group who can all afford an equal share, and shows each person whether they'd go and at what price, until the guide confirms. Everyone who offered is then emailed, as the riders are again if the meeting point changes, and the guide ticks off the shares as they're paid.
 
     ADMIN_EMAIL=you@example.com ADMIN_PASSWORD=a-long-password stet run
 
@@ -18,8 +18,9 @@ It's written in Stet, and its tests need Node 22.15 or later. `stet prove --thor
 **What each person is told:**
 - Each outing that they're sent has its group's real size and share, their own limit, and whether they go, are waiting or are priced out. Which outings are in a list, and in what order, is only tested.
 - A photographer's headline and badge say "You'd go" or "You're booked" just when the server said so, and the headline has the share that it sent. The headline also tells waiting from being priced out. The rest of the wording, the guide's card, and drawing them, are only tested.
-- A mail's subject says "You're booked", with the saved share, just for a rider of an outing that's still on. Its text, and who is mailed, are only tested.
-- A mail about an outing only counts as sent once the relay has taken it, and the only one that's skipped is for a booking that has since been canceled. How long a failed one is tried for is only tested.
+- A mail's subject says "You're booked", with the saved share, just for a rider of an outing that's still on. Its text, and who is mailed about a confirmation or a cancellation, are only tested.
+- An edit asks for mail to be sent just when it changes a confirmed outing's meeting point, and then to just its riders. That mail has the meeting point as it is when the mail is written. Queuing it, and that a rider's last mail has the right one, are only tested.
+- A mail about an outing only counts as sent once the relay has taken it, and the only ones that are skipped are for a booking or a new meeting point whose outing has since been canceled. How long a failed one is tried for is only tested.
 - An outing's screen is only sent the group for its guide and those who are booked, and others' payments only for its guide.
 
 **What's accepted:**

@@ -59,6 +59,16 @@ export mutation update(edit db: State, edit tx: Tx, id: Text, change: Edit<Plan>
       })
   }
 
+  // If a confirmed outing's meeting point changes, its riders are told. No other edit tells anyone.
+  claim if succeeds and (old db).outings.row(id) is some(outing) {
+    if outing.confirmed is some(group)
+        and result.description.meeting_point != outing.description.meeting_point {
+      news.tell.calls.size == 1 and news.tell(_, :moved, id, group.riders) called
+    } else {
+      news.tell never called
+    }
+  }
+
   saved = access.own_outing(db, tx, id)
   access.check_is_active(saved, tx.now)
   plan = change.over(Plan { description: saved.description, terms: saved.terms })
@@ -74,6 +84,11 @@ export mutation update(edit db: State, edit tx: Tx, id: Text, change: Edit<Plan>
   }
 
   db.outings.put(id, Outing { ..saved, description: plan.description, terms: plan.terms })
+  if saved.confirmed is some(group)
+      and plan.description.meeting_point != saved.description.meeting_point {
+    news.tell(edit tx, :moved, id, group.riders)
+  }
+
   plan
 }
 

@@ -1,4 +1,5 @@
 // What riders are mailed when a guide edits an outing.
+import test_tabs
 import server/scenarios { PeerResponse, TestClient, checkpoint, kill, set_peer, start, wait }
 import ../share/plan { Plan }
 import ./account { joined }
@@ -83,6 +84,16 @@ test "mail that waited for the relay names the latest meeting point, or is skipp
   })
 }
 
+test "the edit form says that riders will be mailed, once there are any" with test_tabs {
+  play(() => {
+    (gus, id) = full_outing()
+    notice = "If you change the meeting point, your riders will be mailed."
+    expect not gus.open_tab("/outings/{id}/edit").is_visible(notice)
+    confirm(gus, id)
+    expect gus.open_tab("/outings/{id}/edit").is_visible(notice)
+  })
+}
+
 type Gate = talek | sekenani | musiara
 
 table Relay | response: PeerResponse {
@@ -143,7 +154,17 @@ test "whatever happens, a rider's last mail names the right meeting point" (
   check_last_mail(first, steps)
 }
 
-// Drawn steps seldom have one mail on its way while the next is sent.
-test "a slow mail with the old meeting point doesn't arrive after the new one" {
-  check_last_mail(:slow, [:pause, :relay(:working), :move(:sekenani)])
+// The fake relay records a mail as soon as it comes, however slow it is to answer. So the test
+// above can't see one mail overtake another, and this one looks at when each began.
+test "a new meeting point isn't sent while a mail with the old one is on its way" {
+  play(() => {
+    ((gus, id), since) = (full_outing(), checkpoint())
+    set_peer("smtp", :slow(5s))
+    confirm(gus, id)
+    wait(1s)
+    move_to(gus, id, "Sekenani Gate")
+    wait(1m)
+    [booking, change] = since.outgoing_calls("MAIL ann@example.com") else never
+    expect change.contains("Sekenani Gate") and change.at - booking.at >= 5_000
+  })
 }

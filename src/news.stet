@@ -1,5 +1,6 @@
-// Emails those who offered when an outing is confirmed or canceled, since they may be out of reach
-// of the board for days. Each mail is saved as a job by the change that causes it.
+// Emails those who offered when an outing is confirmed or canceled, and its riders when its meeting
+// point moves, since they may be out of reach of the board for days. Each mail is saved as a job by
+// the change that causes it.
 import error
 import json { Json }
 import smtp
@@ -12,7 +13,7 @@ import ./account
 import ./mail_settings { Mailer }
 import ./state { database, Outing, State }
 
-pub type Event = confirmed | canceled
+pub type Event = confirmed | canceled | moved
 pub Event is Json { is_saved = true }
 
 data News { event: Event, outing_id: Text, member_id: Text }
@@ -27,7 +28,7 @@ NewsMails is jobs.Queue {
 
 pub fn tell(edit tx: Tx, event: Event, outing_id: Str, member_ids: [Text]) {
   for member_id in member_ids {
-    NewsMails {}.add(edit tx, outing_id, News { event, outing_id, member_id })
+    NewsMails {}.add(edit tx, member_id, News { event, outing_id, member_id })
   }
 }
 
@@ -36,7 +37,9 @@ pub fn send_all() {
   (mailer, site_url) = (mail_settings.mailer(), mail_settings.site_url()) catch _ { return }
 
   // By default one refusal ends a job, but it may only mean a sending limit or a full mailbox.
-  options = jobs.Options { give_up: :not_ever }
+  // Each person's mails go one at a time, so that a slow one with an old meeting point can't arrive
+  // after a newer one.
+  options = jobs.Options { give_up: :not_ever, max_concurrent_per_owner: 1 }
   NewsMails {}.run_calls(database, :one_peer, options: options, job => {
     send(mailer, site_url, job.value) catch failure {
       fail if is_too_late(job.value) { jobs.give_up(failure) } else { failure }
@@ -75,8 +78,8 @@ fn send(mailer: Mailer, site_url: Href, news: News) {
 
 data Letter { subject: Text, text: Text }
 
-// Returns none for a booking that was canceled before its mail could go, which would otherwise send
-// someone to an empty gate.
+// Returns none for a booking or a move that was canceled before its mail could go, which would
+// otherwise send someone to an empty gate.
 fn letter_for(db: State, news: News) -> Letter? {
   // Just the riders of an outing that's still on are told that they're booked, at the saved share.
   claim if news.event is :confirmed
@@ -89,10 +92,19 @@ fn letter_for(db: State, news: News) -> Letter? {
     result?.subject.starts_with("You're booked") != true
   }
 
-  // Everyone has a letter about what has happened, but for a booking that's no longer on.
+  // The letter about a move gives the meeting point as it is now.
+  claim if news.event is :moved
+      and result is some(letter)
+      and db.outings.row(news.outing_id) is some(saved) {
+    letter.subject == "Your meeting point has changed"
+      and letter.text.ends_with("Meeting point: {saved.description.meeting_point}")
+  }
+
+  // Everyone has a letter about what has happened, but for a booking or a move that's no longer on.
   claim if db.outings.row(news.outing_id) is some(saved) {
     (result is not none) == match news.event {
       :canceled => saved.cancellation is not none
+      :moved => saved.cancellation is none
       :confirmed => saved.confirmed is not none
         and (saved.cancellation is none or not saved.has_booked(news.member_id))
     }
@@ -104,6 +116,14 @@ fn letter_for(db: State, news: News) -> Letter? {
     return Letter {
       subject: "Your outing has been canceled",
       text: "{which} has been canceled: {try outing.cancellation}",
+    }
+  }
+
+  if news.event is :moved {
+    if outing.cancellation is not none { return none }
+    return Letter {
+      subject: "Your meeting point has changed",
+      text: "{which} has a new meeting point.\n{where_to_meet(outing)}",
     }
   }
 
@@ -121,7 +141,7 @@ fn letter_for(db: State, news: News) -> Letter? {
     subject: "You're booked, for {share}",
     text: """
       You're going on {which}. Your share is {share}, to pay to {guide}.
-      It leaves at {time_text(outing)} EAT. Meeting point: {outing.description.meeting_point}
+      {where_to_meet(outing)}
       """,
   }
 }
@@ -133,6 +153,10 @@ pub fn letter_hides_limits(a: State, b: State, news: News) -> ProofOnly<Bool> fa
 
   (x, y) = (letter_for(a, news), letter_for(b, news))
   proof_only(identical(x, y))
+}
+
+fn where_to_meet(outing: Outing) -> Text {
+  "It leaves at {time_text(outing)} EAT. Meeting point: {outing.description.meeting_point}"
 }
 
 fn time_text(outing: Outing) -> Text {

@@ -100,6 +100,9 @@ view EditForm(listing: Listing) {
     }
   >
     <DescriptionFields description={edit @draft.description}/>
+    if listing.phase is :confirmed {
+      <p class="alert">"If you change the meeting point, your riders will be mailed."</p>
+    }
     if @is_fixed {
       terms = listing.terms
       <p class="alert fixed">
