@@ -134,3 +134,38 @@ test "disabling someone withdraws their open offers, and leaves their bookings" 
     expect (shown(bo, open).share, shown(bo, booked).share) == (some(900), some(450))
   })
 }
+
+test "a limit below the lowest share holds no place, and raising it joins the end of the line" {
+  play(() => {
+    id = post(new_guide("gus"), "Lions", places: 2)
+    people = ["ann", "bo", "cy"].map(name => joined(name))
+    for i, limit in [each(1, 11_999), 12_000, 12_000] { offer(people[i], id, limit) }
+    offer(people[0], id, 12_000)
+    expect standings(people, id) == [:waiting, :going, :going]
+    offer(people[1], id, 20_000)
+    expect standings(people, id) == [:waiting, :going, :going]
+    offer(people[1], id, 11_999)
+    expect standings(people, id) == [:going, :priced_out, :going]
+    offer(people[1], id, 12_000)
+    expect standings(people, id) == [:going, :waiting, :going]
+  })
+}
+
+test "the lowest share that holds a place is rounded up" {
+  play(() => {
+    id = post(new_guide("gus"), "Lions", cost: 25_000, places: 3)
+    (people, anns_limit) = (["ann", "bo", "cy", "di"].map(name => joined(name)), each(8_334, 8_333))
+    for i, limit in [anns_limit, 12_500, 12_500, 25_000] { offer(people[i], id, limit) }
+    before = standings(people, id)
+    expect shown(people[1], id).share == 8_334
+    offer(people[0], id, 9_000)
+    if anns_limit == 8_334 {
+      expect before == [:going, :going, :going, :waiting] and standings(people, id) == before
+    } else {
+      expect before == [:priced_out, :going, :going, :going]
+      expect standings(people, id) == [:waiting, :going, :going, :going]
+    }
+
+    expect shown(people[1], id).share == 8_334
+  })
+}
