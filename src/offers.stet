@@ -55,6 +55,13 @@ export mutation set_limit(
     }
   }
 
+  // Nobody who would go loses their place to a new offer or a raised limit.
+  claim if succeeds and (old db).has_no_ties() and result is some(saved_limit) {
+    is_lowered = (old db).offers.row((outing_id, tx.user_id)) is some(earlier)
+      and saved_limit < limits.limit_of(earlier)
+    is_lowered or all_still_go(old db, db, outing_id)
+  }
+
   outing = access.outing_to_offer_on(db, tx, outing_id)
   terms.check_unchanged(
     outing.terms,
@@ -115,6 +122,13 @@ export mutation withdraw(
 spec fn is_last(db: State, outing_id: Str, turn: Str) -> Bool {
   every key: (Text, Text) {
     if key.0 == outing_id and db.offers.row(key) is some(offer) { offer.turn < turn }
+  }
+}
+
+spec fn all_still_go(before: State, after: State, outing_id: Str) -> Bool {
+  if limits.current_group(before, outing_id) returns some(group)
+      and limits.current_group(after, outing_id) returns next {
+    every rider in group.riders { next?.riders.has(rider) == true }
   }
 }
 
