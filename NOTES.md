@@ -3,9 +3,6 @@
 ## Open questions
 SPEC.md leaves these open. Each has the answer that the app gives today.
 
-- **Does changing a limit make it a later offer?** No. It keeps its place in line, so nobody is
-  punished for raising a limit to get an outing going. Withdrawing gives the place up. But someone
-  can hold a place with an offer of KSh 1, and raise it at the last minute to push a rider out.
 - **May someone be booked on two outings that leave at the same time?** Yes, and they owe both
   shares. They're warned of any other offer that day, as for dawn and dusk, but a booking withdraws
   none of them.
@@ -20,7 +17,10 @@ SPEC.md leaves these open. Each has the answer that the app gives today.
    shilling.
 3. The group fits the window places, and no larger group could afford its share.
 4. When more people can afford the share than there are places, the earlier offers go. A new offer
-   joins the end of the line, so there's never a tie.
+   joins the end of the line, so there's never a tie. A limit below the lowest share, which is that
+   of a full vehicle, holds no place: raising it to that share or more joins the end of the line too.
+   Every other change of a limit keeps its place, and withdrawing gives it up. So nobody who would go
+   loses their place because someone else makes an offer or raises a limit.
 5. A confirmation fails if the group or its price isn't the one that the guide was shown.
 6. An outing is only confirmed while it's open. After that, its group and its price never change.
 

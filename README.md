@@ -31,7 +31,7 @@ It's written in Stet, and its tests need Node 22.15 or later. `stet prove --thor
 
 **Every change that the server can make,** by any route or job:
 - A group is only confirmed while its outing is open, and only if it meets all four rules above. After that, neither the group nor its price changes.
-- A new offer joins the end of the line, a changed one keeps its place, and no change makes two share a place.
+- A new offer joins the end of the line, and so does one that's raised from below the lowest share to that share or more. Any other change keeps its place, and none makes two offers share one.
 - Offers only change while their outing is open. Nobody makes or changes one for someone else, or on their own outing, though an admin may remove one.
 - An outing's day, time, cost and places don't change while it has an offer, and a canceled outing never changes.
 - Only a guide or an admin posts an outing. Only its own guide changes it or marks its riders as paid, though an admin may cancel it.

@@ -73,9 +73,11 @@ fn Model.follow(edit self, step: Step) -> Bool {
   is_open = @phase is :open
   match step {
     :offer(_, _) | :withdraw(_) if not is_open => return false
-    :offer(person, limit) => if @line.find_where(it => it.0 == person) is some(at) {
+    // A limit below the lowest share holds no place, so whatever replaces it goes last.
+    :offer(person, limit) => if @line.find_where(it => it.0 == person and it.1 >= 334) is some(at) {
       @line[at].1 = limit.amount
     } else {
+      @line.retain(it => it.0 != person)
       @line.push((person, limit.amount))
     }
     :withdraw(person) | :disable(person) => if is_open { @line.retain(it => it.0 != person) }
@@ -156,7 +158,8 @@ test "the server agrees with a plain model" (opening: Opening, steps: Steps) wit
 test "the server agrees with the model while a full vehicle's line changes" with scenarios {
   compare([
     :offer(:di, :too_little), :offer(:cy, :third), :offer(:bo, :whole), :offer(:ann, :half),
-    :load, :offer(:di, :third), :confirm, :disable(:cy), :restart, :offer(:cy, :whole),
+    :load, :offer(:di, :third), :offer(:cy, :too_little), :offer(:cy, :half), :offer(:bo, :half),
+    :confirm, :disable(:cy), :restart, :offer(:cy, :whole),
     :withdraw(:bo), :load, :offer(:bo, :whole), :confirm, :disable(:ann), :wait_for_departure,
     :cancel,
   ])

@@ -3,7 +3,7 @@ import test_tabs { BrowserTab, css }
 import server/scenarios { becomes_true, wait }
 import ./account { joined }
 import ./board { Standing }
-import ./helpers { cancel, confirm, new_guide, offer, plan_for, post, rider_names, shown, update }
+import ./helpers { cancel, confirm, new_guide, offer, plan_for, post, shown, update }
 import ./main { play }
 
 with scenarios, test_tabs
@@ -58,30 +58,25 @@ test "someone who is priced out is told what would get them in, and it does" {
   })
 }
 
-test "someone who offered before a full vehicle's riders isn't told that they could only wait" {
+test "someone who offered too little before a full vehicle's riders is told that they'd wait" {
   play(() => {
-    (id, ann) = (post(new_guide("gus"), "Lions", cost: 900, places: 1), joined("ann"))
-    offer(ann, id, 800)
-    offer(joined("bo"), id, 900)
+    (id, ann) = (post(new_guide("gus"), "Lions", places: 2), joined("ann"))
+    offer(ann, id, 11_999)
+    for name in ["bo", "cy"] { offer(joined(name), id, 12_000) }
     tab = ann.open_tab("/outings/{id}")
-    advice = verdict(tab)
-    tab.type(limit_field, "900")
+    expect verdict(tab)
+      .ends_with("With a limit of KSh 12,000 or more, you'd be in line for a place.")
+    tab.type(limit_field, "12000")
     tab.click("Change my limit")
-    expect tab.is_visible("You'd go, for KSh 900")
-    expect advice.contains("With a limit of KSh 900 or more, you'd be in the group")
+    expect tab.is_visible("You wouldn't go, as the vehicle is full")
   })
 }
 
 // Where the advice says that its reader would stand, if they offered the limit that it names.
-fn promised(words: Str, offered_before_a_rider: Bool) -> Standing {
+fn promised(words: Str) -> Standing {
   match words {
     "you'd be in the group." => :going
     "you'd be in line for a place." => :waiting
-    "you'd be in the group if your offer is earlier than one of theirs, and otherwise in line." => if offered_before_a_rider {
-      :going
-    } else {
-      :waiting
-    }
     else => panic("this test doesn't know that advice")
   }
 }
@@ -99,11 +94,10 @@ test "whoever takes the screen's advice stands where it said that they would" {
       if i < 3 { offer(joined(others[i]), id, limits[i]) }
     }
 
-    offered_before_a_rider = rider_names(gus, id).any(name => others[min(turn, 3)..].has(name))
     advice = verdict(ann.open_tab("/outings/{id}")).cut_text("With a limit of KSh ").1 else never
     (limit, words) = advice.cut_text(" or more, ")
     offer(ann, id, limit.to_int() else never)
-    expect shown(ann, id).standing == promised(words else never, offered_before_a_rider)
+    expect shown(ann, id).standing == promised(words else never)
   })
 }
 
@@ -136,7 +130,10 @@ test "a limit is explained as it's typed, and one that isn't whole shillings is 
       ("10000", "That's enough even if you go alone."),
       ("9999", "That's enough if 2 or more go."),
       ("3334", "That's enough only if all 3 go."),
-      ("3333", "That's too little, as the lowest share is KSh 3,334."),
+      (
+        "3333",
+        "That's too little, as the lowest share is KSh 3,334. It holds no place in line, so if you raise it later, you'll join the end.",
+      ),
     ] {
       tab.type(limit_field, typed)
       expect tab.texts(css(".reach")) == [hint]

@@ -2,7 +2,7 @@
 import calls { Edit, Seen }
 import server/backend { Tx, User }
 import server/private_rows { Private }
-import ../share/money { Shillings }
+import ../share/money { share_of, Shillings }
 import ../share/plan { Terms }
 import ./access
 import ./limits
@@ -18,6 +18,8 @@ export mutation set_limit(
   terms: Seen<Terms>,
   change: Edit<Shillings?>,
 ) -> Shillings? {
+  require user.id == tx.user_id  // The server sees to this, but a proof doesn't know it.
+
   // An offer is accepted just when it's allowed, and was made from a screen that's up to date.
   claim every was: Shillings? {
     every asked: Shillings? {
@@ -46,9 +48,11 @@ export mutation set_limit(
       and only_offer_changed(old db, db, (outing_id, tx.user_id))
   }
 
-  // A changed offer keeps its turn, and a new one goes behind all the others.
+  // A new offer goes behind all the others, and so does one that's raised to cover the share of a
+  // full vehicle. Any other change keeps its turn.
   claim if succeeds and db.offers.row((outing_id, tx.user_id)) is some(offer) {
-    if (old db).offers.row((outing_id, tx.user_id)) is some(earlier) {
+    if (old db).offers.row((outing_id, tx.user_id)) is some(earlier)
+        and (holds_place(terms.value, earlier) or not holds_place(terms.value, offer)) {
       offer.turn == earlier.turn
     } else {
       is_last(old db, outing_id, offer.turn)
@@ -67,11 +71,19 @@ export mutation set_limit(
     outing.terms,
     message: "The guide has changed the day, time, cost or places. Check them, and offer again.",
   )
-  limit = change.over(limits.own_limit(db, user, outing_id))
-    else fail calls.invalid("Enter the most that you would pay.")
+  had = limits.own_limit(db, user, outing_id)
+  limit = change.over(had) else fail calls.invalid("Enter the most that you would pay.")
 
+  // A limit below the lowest share holds no place, or raising it later could push a rider out.
   key = (outing_id, tx.user_id)
-  turn = db.offers.get(key)?.turn else last_turn(db, outing_id, tx.new_id())
+  lowest = share_of(outing.terms.cost, outing.terms.places)
+  var kept_turn = db.offers.get(key)?.turn
+  if kept_turn is not none {
+    previous = had else panic("whoever made an offer can read its limit")
+    if previous < lowest <= limit { kept_turn = none }
+  }
+
+  turn = kept_turn else last_turn(db, outing_id, tx.new_id())
   db.offers.put(key, Offer { turn, limit: Private(tx.user_id, limit) })
   limit
 }
@@ -117,6 +129,10 @@ export mutation withdraw(
     message: "Your limit has changed since you saw it, so it wasn't withdrawn.",
   )
   db.offers.remove((outing_id, tx.user_id))
+}
+
+spec fn holds_place(terms: Terms, offer: Offer) -> Bool {
+  limits.limit_of(offer) * terms.places >= terms.cost
 }
 
 spec fn is_last(db: State, outing_id: Str, turn: Str) -> Bool {

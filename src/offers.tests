@@ -39,7 +39,7 @@ test "an offer keeps its place when it's changed, and loses it when it's withdra
 
     // Bo joins first and offers second, so the order of accounts would give a different answer.
     (bo, ann) = (joined("bo"), joined("ann"))
-    offer(ann, id, 100)
+    offer(ann, id, 600)
     offer(bo, id, 900)
     offer(ann, id, 500)
     expect standings([ann, bo], id) == [:going, :waiting]

@@ -61,10 +61,16 @@ pub State is saved_state.Stored {
     )
     proved require open
 
-    in_line = tx.keeps_rule("an offer keeps its place in line", turns_stay(before, after))
+    in_line = tx.keeps_rule(
+      "an offer keeps its place in line, unless it's raised to the lowest share",
+      turns_stay(before, after),
+    )
     proved require in_line
 
-    last = tx.keeps_rule("a new offer joins the end of the line", new_turns_are_last(before, after))
+    last = tx.keeps_rule(
+      "a new offer joins the end of the line, as does one that's raised to the lowest share",
+      new_turns_are_last(before, after),
+    )
     proved require last
 
     // `invariants` tests that there are no ties to begin with.
@@ -218,16 +224,24 @@ fn offers_are_open(before: State, after: State, tx: Tx) -> Bool {
 }
 
 fn turns_stay(before: State, after: State) -> Bool {
-  after.offers.all_changes(before.offers, (_, old_offer, new_offer) => {
-    old_offer is none or new_offer is none or old_offer?.turn == new_offer?.turn
+  after.offers.all_changes(before.offers, (key, old_offer, new_offer) => {
+    offer = new_offer else return true
+    old_offer?.turn == offer.turn or joins_the_line(after, key.0, old_offer, offer)
   })
 }
 
 fn new_turns_are_last(before: State, after: State) -> Bool {
   after.offers.all_changes(before.offers, (key, old_offer, new_offer) => {
     offer = new_offer else return true
-    old_offer is not none or is_behind_the_rest(after, key, offer.turn)
+    not joins_the_line(after, key.0, old_offer, offer) or is_behind_the_rest(after, key, offer.turn)
   })
+}
+
+// Whether the offer is new, or has just been raised to cover the share of a full vehicle.
+fn joins_the_line(db: State, outing_id: Str, old_offer: Offer?, offer: Offer) -> Bool {
+  earlier = old_offer else return true
+  terms = db.outings.get(outing_id)?.terms else return false
+  limit_of(earlier) * terms.places < terms.cost <= limit_of(offer) * terms.places
 }
 
 fn is_behind_the_rest(db: State, key: (Text, Text), turn: Str) -> Bool {

@@ -64,7 +64,8 @@ pub fn Outing.is_active(self, now: Moment) -> Bool {
   }
 }
 
-// `turn` sorts after that of every earlier offer. Only limits.stet and the rules can read `limit`.
+// `turn` sorts after that of every offer that joined the line earlier. Only limits.stet and the
+// rules can read `limit`.
 pub data Offer { turn: Text, limit: Private<Shillings> }
 
 pub data OfferIndexes { photographer: store.Index<Text> }

@@ -134,10 +134,27 @@ test "offers only change while an outing is open" {
   expect broken_by("bo", now: leaves, db => put_offer(edit db, "bo", 70)) == rule
 }
 
-test "an offer keeps its place in line" {
-  first = Offer { turn: "", limit: Private("ann", 50) }
-  expect broken_by("ann", db => db.offers.put(("lions", "ann"), first))
-    == "an offer keeps its place in line"
+const keeps_place = "an offer keeps its place in line, unless it's raised to the lowest share"
+
+const goes_last =
+  "a new offer joins the end of the line, as does one that's raised to the lowest share"
+
+// Ann's turn is "0", the last one is "2", and the lowest share is 50.
+test "an offer keeps its place in line, unless it's raised to the lowest share" {
+  (was, limit) = each((50, 50), (50, 70), (50, 49), (1, 49))
+  for turn in ["", "0", "3"] {
+    offer = Offer { turn, limit: Private("ann", limit) }
+    expect broken_by("ann", anns_limit: was, db => db.offers.put(("lions", "ann"), offer))
+      == if turn == "0" { none } else { keeps_place }
+  }
+}
+
+test "an offer that's raised to the lowest share joins the end of the line" {
+  for turn in ["0", "2", "3"] {
+    offer = Offer { turn, limit: Private("ann", 50) }
+    expect broken_by("ann", anns_limit: 49, db => db.offers.put(("lions", "ann"), offer))
+      == if turn == "3" { none } else { goes_last }
+  }
 }
 
 test "a new offer joins the end of the line" {
@@ -145,7 +162,7 @@ test "a new offer joins the end of the line" {
   (turn, is_last) = each(("", false), ("15", false), ("2", false), ("20", true))
   offer = Offer { turn, limit: Private("bo", 70) }
   expect broken_by("bo", db => db.offers.put(("lions", "bo"), offer))
-    == if is_last { none } else { "a new offer joins the end of the line" }
+    == if is_last { none } else { goes_last }
 }
 
 test "saved offers may only share a turn if they're on different outings" {

@@ -89,7 +89,7 @@ fn reach(terms: Terms, limit: Shillings) -> Text {
   if needed == 1 { return "That's enough even if you go alone." }
   if needed < terms.places { return "That's enough if {needed} or more go." }
   if needed == terms.places { return "That's enough only if all {needed} go." }
-  "That's too little, as the lowest share is {shillings(share_of(terms.cost, terms.places))}."
+  "That's too little, as the lowest share is {shillings(share_of(terms.cost, terms.places))}. It holds no place in line, so if you raise it later, you'll join the end."
 }
 
 view WithdrawButton(listing: Listing) {
@@ -101,7 +101,7 @@ view WithdrawButton(listing: Listing) {
     on.click={
       is_sure = await dialog.confirm(
         "Withdraw your offer?",
-        detail: "If you offer again, you'll be behind everyone who has offered by then.",
+        detail: "If you offer again, you'll be behind everyone who is in line by then.",
         accept: "Withdraw my offer",
         decline: "Keep it",
         is_destructive: true,

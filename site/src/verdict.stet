@@ -88,15 +88,9 @@ fn way_in(listing: Listing) -> Text {
     return "There's no group yet. With a full vehicle, the share would be {lowest}."
   }
 
+  // Whoever a full vehicle prices out holds no place, so they would go last, like a newcomer.
   if size == places {
-    // A raised limit keeps its turn, and a new offer goes last.
-    outcome = if listing.my_limit is none {
-      "you'd be in line for a place"
-    } else {
-      "you'd be in the group if your offer is earlier than one of theirs, and otherwise in line"
-    }
-
-    return "The vehicle is full. With a limit of {lowest} or more, {outcome}."
+    return "The vehicle is full. With a limit of {lowest} or more, you'd be in line for a place."
   }
 
   "With a limit of {shillings(share_of(cost, size + 1))} or more, you'd be in the group."
