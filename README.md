@@ -26,6 +26,7 @@ It's written in Stet, and its tests need Node 22.15 or later. `stet prove --thor
 **What's accepted:**
 - A confirmation succeeds just when an open outing's guide names the group and the share that are the best at that moment, and it saves just those. That the page names what it showed is only tested.
 - An offer succeeds just when the outing is open and is someone else's, and the screen had its current terms and the person's current limit. The limit is saved as typed, and no other offer changes.
+- Nobody who would go loses their place to a new offer or a raised limit.
 - Posting, editing, canceling, withdrawing and ticking off a share succeed just when they're allowed and up to date, and save what was asked. So every field of an edit is saved as it was sent. That the form sends what was typed is only tested.
 - Disabling someone withdraws all of their open offers, and changes no other.
 
@@ -46,7 +47,7 @@ It's written in Stet, and its tests need Node 22.15 or later. `stet prove --thor
 The proofs take the word of Stet's store and of its accounts, including who is calling. They also rely on three things that are only tested: working out when an outing leaves, which role outranks which, and how an amount is written. They're about calls that return, and not a panic or a full disk. The rules on changes say nothing of rows that another release saved.
 
 ## What's checked at run time
-- A new release won't start if two saved offers on one outing share a place in line. The proofs of privacy, and that there's never a tie, rest on that.
+- A new release won't start if two saved offers on one outing share a place in line. The proofs of privacy, that nobody loses their place, and that there's never a tie, rest on that.
 - The store tests each rule on changes again, before it saves one.
 
 ## What's only tested
@@ -62,6 +63,7 @@ The proofs take the word of Stet's store and of its accounts, including who is c
 - src/grouping.stet finds the group, and is the place to start. src/limits.stet feeds it the saved offers.
 - src/state.stet has what's saved, src/rules.stet how it may change, and src/access.stet who may do what.
 - src/board.stet, offers.stet, guiding.stet and payments.stet are what the page calls.
+- src/keeping_places.stet proves that an offer takes nobody's place.
 - src/privacy.stet proves that those calls hide limits, by the steps in src/privacy_lemmas.stet.
 - site/ is the page, which starts in site/src/app.stet. share/ has what both sides use.
 - Run `stet accept` after changing a saved type.

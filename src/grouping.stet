@@ -88,7 +88,7 @@ pub spec fn are_distinct(ids: [Text]) -> Bool {
 }
 
 // Whether `size` of these photographers could cover the cost by all paying the same.
-spec fn could_cover(cost: Int, size: Int, bids: [Bid]) -> Bool {
+pub spec fn could_cover(cost: Int, size: Int, bids: [Bid]) -> Bool {
   bids.count(bid => bid.limit * size >= cost) >= size
 }
 

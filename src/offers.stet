@@ -1,10 +1,13 @@
 // What a photographer does with an outing.
+part keeping_places
+
 import calls { Edit, Seen }
 import server/backend { Tx, User }
 import server/private_rows { Private }
 import ../share/money { share_of, Shillings }
 import ../share/plan { Terms }
 import ./access
+import ./grouping
 import ./limits
 import ./state { Offer, State }
 
@@ -85,6 +88,13 @@ export mutation set_limit(
 
   turn = kept_turn else last_turn(db, outing_id, tx.new_id())
   db.offers.put(key, Offer { turn, limit: Private(tx.user_id, limit) })
+  prove if (old db).has_no_ties()
+      and is_offer_or_raise(old db, db, outing_id, tx.user_id, outing.terms) {
+    all_still_go(old db, db, outing_id)
+  } by {
+    nobody_is_displaced(old db, db, outing_id, tx.user_id, outing.terms)
+  }
+
   limit
 }
 
