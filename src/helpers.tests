@@ -10,13 +10,13 @@ import ./offers
 
 pub fn new_guide(name: Str) -> TestClient { invited(name, :guide).0 }
 
-// An outing that leaves at six in the morning, on that day of March 2027.
-pub fn plan_for(title: Str, cost: Int = 24_000, places: Int = 4, day: Int = 6) -> Plan {
+// An outing on that day of March 2027.
+pub fn plan_for(title: Str, cost: Int = 24_000, places: Int = 4, day: Int = 6, at: Str = "06:00") -> Plan {
   Plan {
     description: Description { title, meeting_point: "Talek Gate" },
     terms: Terms {
       day: time.Date.of(2027, 3, day) else never,
-      leaves_at: time.TimeOfDay.of(6, 0, 0) else never,
+      leaves_at: time.TimeOfDay.parse(at) else never,
       cost,
       places,
     },
@@ -30,8 +30,9 @@ pub fn post(
   cost: Int = 24_000,
   places: Int = 4,
   day: Int = 6,
+  at: Str = "06:00",
 ) -> Text {
-  guide.send(Server.guiding.post(plan_for(title, cost, places, day)))
+  guide.send(Server.guiding.post(plan_for(title, cost, places, day, at)))
 }
 
 pub fn shown(person: TestClient, id: Str) -> Listing {
