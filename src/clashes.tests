@@ -1,9 +1,10 @@
 // Outings that leave too close together for one person to go on both.
 import tasks
-import server/scenarios { TestClient, checkpoint, wait }
+import server/scenarios { TestClient, checkpoint, kill, start, wait }
 import ./account { joined }
+import ./board { Phase }
 import ./helpers {
-  cancel, confirm, confirmation, mail_to, new_guide, offer, post, rider_names, shown,
+  cancel, confirm, confirmation, mail_to, new_guide, offer, post, rider_names, shown, withdraw,
 }
 import ./main { play }
 
@@ -77,5 +78,90 @@ test "a booking clashes across midnight, and only for those who are booked" {
     expect offer(ann, one, 24_000) fails e and e.kind is :invalid
     offer(ann, two, 24_000)
     offer(bo, one, 24_000)
+  })
+}
+
+// ## A plain model
+
+type Person = ann | bo
+
+// `minute` counts from the midnight that ends 6 March. Each outing has one place.
+table Trip | day: Int | at: Str | minute: Int {
+  late     | 6        | "23:00" | -60
+  night    | 7        | "01:59" | 119
+  early    | 7        | "02:00" | 120
+}
+
+type Step = offer(Person, Trip) | withdraw(Person, Trip) | confirm(Trip) | cancel(Trip) | restart
+type Steps = List<Step> where it.size <= 8
+type Opening = List<(Person, Trip)> where it.size <= 6
+
+// The first in `line` goes.
+data Vehicle { trip: Trip, line: List<Person> = [], phase: Phase = :open }
+
+fn Vehicle.carries(self, person: Person) -> Bool { @phase is :confirmed and @line[0] == person }
+
+fn clash(a: Trip, b: Trip) -> Bool { a != b and (a.minute - b.minute).abs() < 180 }
+
+// Returns whether the step is accepted.
+fn follow(edit model: List<Vehicle>, step: Step) -> Bool {
+  match step {
+    :offer(person, trip) => {
+      if model.any(other => other.carries(person) and clash(other.trip, trip)) { return false }
+      edit vehicle = model[Int(trip)]
+      if vehicle.phase is not :open { return false }
+      if not vehicle.line.has(person) { vehicle.line.push(person) }
+    }
+    :withdraw(person, trip) => {
+      if model[Int(trip)].phase is not :open { return false }
+      model[Int(trip)].line.retain(it => it != person)
+    }
+    :confirm(trip) => {
+      if model[Int(trip)].phase is not :open { return false }
+      rider = model[Int(trip)].line.first() else return false
+      model[Int(trip)].phase = :confirmed
+      for edit other in model {
+        if other.phase is :open and clash(other.trip, trip) { other.line.retain(it => it != rider) }
+      }
+    }
+    :cancel(trip) => return replace(edit model[Int(trip)].phase, :canceled) is not :canceled
+    :restart => {}
+  }
+
+  true
+}
+
+test "the server agrees with a plain model of several outings" (opening: Opening, steps: Steps) {
+  set_time_limit(5m)
+  play(() => {
+    (gus, people) = (new_guide("gus"), Person.all.map(it => joined(it.name)))
+    ids = Trip.all.map(trip => post(gus, trip.name, places: 1, day: trip.day, at: trip.at))
+    var model = Trip.all.map(trip => Vehicle { trip })
+    for step in opening.map(((person, trip)) => Step.offer(person, trip)) + steps {
+      is_accepted = {
+        match step {
+          :offer(person, trip) => offer(people[Int(person)], ids[Int(trip)], 24_000)
+          :withdraw(person, trip) => withdraw(people[Int(person)], ids[Int(trip)])
+          :confirm(trip) => confirm(gus, ids[Int(trip)])
+          :cancel(trip) => cancel(gus, ids[Int(trip)])
+          :restart => {
+            kill()
+            start([])
+          }
+        }
+
+        true
+      } catch _ {
+        false
+      }
+
+      expect is_accepted == follow(edit model, step)
+      for person in Person.all {
+        told = ids.map(id => shown(people[Int(person)], id))
+        expect told.map(it => it.my_limit is not none) == model.map(it => it.line.has(person))
+        expect told.map(it => it.phase is :confirmed and it.standing is :going)
+          == model.map(it => it.carries(person))
+      }
+    }
   })
 }

@@ -78,6 +78,11 @@ pub State is saved_state.Stored {
       proved require if before.has_no_ties() { after.has_no_ties() }
     }
 
+    // A clash that an earlier release saved may stay, but no change makes one.
+    if not tx.skips_proof {
+      proved require makes_no_clash(before, after, tx.now)
+    }
+
     due = tx.keeps_rule(
       "only its guide marks an outing's riders as paid",
       payments_are_due(before, after, tx),
@@ -286,6 +291,46 @@ pub spec fn State.has_no_ties(self) -> Bool {
 
 fn offers_on(db: State, outing_id: Str) -> List<((Text, Text), Offer)> {
   db.offers.all().under(outing_id).to_list()
+}
+
+// ## Clashes
+
+// A new outing is left out, since the rules above give it neither an offer nor a group.
+spec fn makes_no_clash(before: State, after: State, now: Moment) -> Bool {
+  every person: Text {
+    every a: Text {
+      every b: Text {
+        if before.outings.row(a) is not none
+            and before.outings.row(b) is not none
+            and has_clash(after, now, person, a, b) {
+          has_clash(before, now, person, a, b)
+        }
+      }
+    }
+  }
+}
+
+// Whether they're booked on one of two outings that leave less than 3 hours apart, and are booked
+// on the other too, or still could be.
+spec fn has_clash(db: State, now: Moment, person: Str, a: Str, b: Str) -> Bool {
+  (some(first), some(second)) = (db.outings.row(a), db.outings.row(b)) else return false
+  a != b
+    and are_close(first.terms, second.terms)
+    and (is_booked(first, person) or is_booked(second, person))
+    and (is_booked(first, person) or has_open_offer(db, now, person, a))
+    and (is_booked(second, person) or has_open_offer(db, now, person, b))
+}
+
+pub spec fn are_close(a: Terms, b: Terms) -> Bool {
+  a.departure() - b.departure() < 3h and b.departure() - a.departure() < 3h
+}
+
+pub spec fn is_booked(outing: Outing, person: Str) -> Bool {
+  outing.cancellation is none and outing.confirmed?.riders.has(person) == true
+}
+
+spec fn has_open_offer(db: State, now: Moment, person: Str, outing_id: Str) -> Bool {
+  db.offers.row((outing_id, person)) is not none and db.outings.row(outing_id)?.phase(now) == :open
 }
 
 // ## Payments and names
