@@ -1,11 +1,8 @@
 # Notes
 
 ## Open questions
-SPEC.md leaves these open. Each has the answer that the app gives today.
+SPEC.md leaves this open. It has the answer that the app gives today.
 
-- **May someone be booked on two outings that leave at the same time?** Yes, and they owe both
-  shares. They're warned of any other offer that day, as for dawn and dusk, but a booking withdraws
-  none of them.
 - **Can someone drop out of a confirmed outing?** Not in the app, since the others' shares would
   rise. They talk to the guide, who can cancel it and post it again.
 
@@ -29,10 +26,17 @@ SPEC.md leaves these open. Each has the answer that the app gives today.
    guides and admins. The most that can be worked out, as by trying offers from spare accounts, is
    which two neighboring shares a limit lies between.
 8. Nobody makes or changes an offer for someone else, and a guide can't offer on their own outing.
-   Disabling an account withdraws its open offers.
+   There are two exceptions, and both only remove offers. Disabling an account withdraws its open
+   offers. Confirming an outing withdraws its riders' offers on open outings that clash with it.
 9. Offers can't be made, changed or withdrawn once the outing is confirmed, is canceled or was due
    to leave.
 10. An outing's day, time, cost and places don't change while it has an offer.
+
+### Clashes
+11. No confirmation books someone who has a booking that clashes, even if two guides confirm at once.
+    README.md says when outings clash. The one exception is a clash that was saved before this rule.
+12. While someone is booked, their offer on an outing that clashes is refused, and nobody else is told
+    of that booking.
 
 ### Who may see and do what
 | Who | Sees | Does |
@@ -52,6 +56,12 @@ SPEC.md leaves these open. Each has the answer that the app gives today.
   confirmed, they can until the end of its day. Canceling is final.
 - A group that changes and then changes back can be confirmed, though a screen that showed the change
   stops the first try. Signing in again counts as loading the screen.
+- A cancellation lets its riders offer on outings that clashed with it, but restores no offer.
+- Guiding an outing isn't a booking.
+- Clashes that were saved before rule 11 are left alone. So an offer that already clashed with a
+  booking still counts, and can be confirmed. Its owner can withdraw it, but can't change its limit.
+- Someone who has offered on another outing that day, or on one that clashes across midnight, is
+  warned of the rule. A booking's mail names the outings on which it withdrew its reader's offers.
 - An outing that isn't confirmed by the time that it was due to leave doesn't go, and nobody is mailed.
 - A guide who is made a photographer can't post any more, but still runs the outings that they have.
 - A disabled guide's outings wait for an admin to cancel them. Until then, or until they lapse, they

@@ -2,6 +2,8 @@
 
 An outing board for safari photographers. A guide posts a day's outing, with its cost and its window places, and photographers privately enter the most that they would pay. The app finds the largest group who can all afford an equal share, and shows each person whether they'd go and at what price, until the guide confirms. Everyone who offered is then emailed, as the riders are again if the meeting point changes, and the guide ticks off the shares as they're paid.
 
+Nobody can be in two vehicles at once. Outings have no end time, so two outings clash if they leave less than 3 hours apart, even across midnight. Being booked withdraws a person's offers on open outings that clash, and they can't make new ones unless that booking is canceled.
+
     ADMIN_EMAIL=you@example.com ADMIN_PASSWORD=a-long-password stet run
 
 Open the address that it prints, and sign in. An admin can post outings, and makes others guides on the People screen. Anyone can join as a photographer, with a code that's mailed to them, which `stet run` prints instead. Admins can demote or disable each other. The built server also starts with no settings, but nobody can post until it has an admin, or join until it can send mail.
@@ -33,7 +35,7 @@ It's written in Stet, and its tests need Node 22.15 or later. `stet prove --thor
 **Every change that the server can make,** by any route or job:
 - A group is only confirmed while its outing is open, and only if it meets all four rules above. After that, neither the group nor its price changes.
 - A new offer joins the end of the line, and so does one that's raised from below the lowest share to that share or more. Any other change keeps its place, and none makes two offers share one.
-- Offers only change while their outing is open. Nobody makes or changes one for someone else, or on their own outing, though an admin may remove one.
+- Offers only change while their outing is open. Nobody makes or changes one for someone else, or on their own outing, though an admin may remove one, and so may a confirmation that books its owner on an outing that clashes.
 - An outing's day, time, cost and places don't change while it has an offer, and a canceled outing never changes.
 - Only a guide or an admin posts an outing. Only its own guide changes it or marks its riders as paid, though an admin may cancel it.
 - Only an admin sets someone else's name.
@@ -63,6 +65,7 @@ The proofs take the word of Stet's store and of its accounts, including who is c
 - src/grouping.stet finds the group, and is the place to start. src/limits.stet feeds it the saved offers.
 - src/state.stet has what's saved, src/rules.stet how it may change, and src/access.stet who may do what.
 - src/board.stet, offers.stet, guiding.stet and payments.stet are what the page calls.
+- src/clashes.stet finds the outings that clash with one.
 - src/keeping_places.stet proves that an offer takes nobody's place.
 - src/privacy.stet proves that those calls hide limits, by the steps in src/privacy_lemmas.stet.
 - site/ is the page, which starts in site/src/app.stet. share/ has what both sides use.

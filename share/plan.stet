@@ -40,6 +40,14 @@ const ahead_of_utc = 3h
 
 pub fn Terms.departure(self) -> Moment { @day.at(@leaves_at) - ahead_of_utc }
 
+// Outings have no end time, so two clash if they leave less than this far apart.
+pub const least_gap = 3h
+pub const least_gap_text = "3 hours"
+
+pub fn Terms.clashes_with(self, other: Terms) -> Bool {
+  other.departure() - least_gap < @departure() < other.departure() + least_gap
+}
+
 pub fn today(now: Moment) -> time.Date { time.date(now + ahead_of_utc) }
 
 test "a day in East Africa begins three hours before UTC's" {

@@ -2,6 +2,8 @@
 // themselves. limits.stet says who may see a limit.
 import calls
 import server/backend { Tx, User }
+import ../share/plan { least_gap_text }
+import ./clashes
 import ./roles { Role }
 import ./state { Outing, State }
 
@@ -23,6 +25,14 @@ pub fn outing_to_offer_on(db: State, tx: Tx, id: Str) -> Outing {
   if saved.guide_id == tx.user_id { fail calls.forbidden("You can't offer on your own outing.") }
   check_is_open(saved, tx.now)
   saved
+}
+
+// This doesn't stop a withdrawal, since an earlier release may have saved an offer that clashes.
+pub fn check_is_free_for(db: State, tx: Tx, saved: Outing) {
+  (_, booked) = clashes.bookings(db, tx.user_id, saved.terms).first() else return
+  fail calls.invalid(
+    "You're booked on “{booked.description.title}”, which leaves less than {least_gap_text} before or after this outing."
+  )
 }
 
 pub fn own_outing(db: State, tx: Tx, id: Str) -> Outing {

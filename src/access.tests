@@ -105,8 +105,8 @@ fn compare_limits(low: Int, high: Int, ending: concurrent fn(TestClient, Str)) {
 
 // Takes an outing from posting to payment, since the tests can't make up these calls' arguments.
 fn run_an_outing(guide: TestClient, rider: TestClient, title: Str) {
-  id = post(guide, title)
-  update(guide, id, plan_for(title, cost: 5_000))
+  id = post(guide, title, day: 7)
+  update(guide, id, plan_for(title, cost: 5_000, day: 7))
   offer(rider, id, 7_000)
   confirm(guide, id)
   rider_id = guide.send(Server.board.outing(id)).riders[0].id

@@ -4,6 +4,7 @@ import ../share/money { Shillings }
 import ../share/plan { Description, Terms }
 import ./access
 import ./account
+import ./clashes
 import ./grouping { Group }
 import ./limits
 import ./state { Outing, State }
@@ -34,13 +35,17 @@ pub data Listing {
 
 pub data Rider { key id: Text, name: Text }
 
+pub data Booking { key id: Text, title: Text, terms: Terms }
+
 // `group` is none, and `riders` is empty, for someone who may not see who goes.
 pub data Detail {
   listing: Listing,
   group: Group?,
   riders: List<Rider>,
   paid_ids: List<Text>,  // Only the guide is told of anyone's but their own.
-  same_day: List<Text>,  // the titles of the other outings that the user may go on that day
+  // the titles of the other outings that the user may go on that day or night
+  same_day: List<Text>,
+  clashing: List<Booking>,  // the user's own bookings that keep them from offering on this outing
   cancellation: Text?,
   may_edit: Bool,
   may_cancel: Bool,
@@ -108,6 +113,16 @@ export query outing(user: User, db: State, now: Now, id: Text) -> Detail {
     every payer in result.paid_ids { payer == user.id }
   }
 
+  // The user is told of a clash just when one keeps them from offering, and only of their own.
+  claim if succeeds {
+    result.clashing.is_empty()
+        != (result.listing.phase is :open
+          and clashes.has_booking(db, user.id, result.listing.terms))
+      and every booking in result.clashing {
+        db.outings.row(booking.id)?.has_booked(user.id) == true
+      }
+  }
+
   saved = access.outing(db, id)
   group = if access.may_see_riders(user, saved) { group_of(db, now, id, saved) } else { none }
   riders =
@@ -119,6 +134,7 @@ export query outing(user: User, db: State, now: Now, id: Text) -> Detail {
     riders,
     paid_ids: paid_ids.filter(rider => access.may_see_payment(user, saved, rider)),
     same_day: same_day(db.outings.get_all(offered_ids(db, user)), user, now, id, saved),
+    clashing: clashing(db, user, now, saved),
     cancellation: saved.cancellation,
     may_edit: saved.is_active(now) and access.is_guide_of(user, saved),
     may_cancel: saved.is_active(now) and access.may_cancel(user, saved),
@@ -140,12 +156,17 @@ fn same_day(
   for (other_id, other) in offered {
     phase = other.phase(now)
     may_go = phase is :open or (phase is :confirmed and other.has_booked(user.id))
-    if may_go and other_id != id and other.terms.day == saved.terms.day {
-      titles.push(other.description.title)
-    }
+    is_near = other.terms.day == saved.terms.day or other.terms.clashes_with(saved.terms)
+    if may_go and other_id != id and is_near { titles.push(other.description.title) }
   }
 
   titles
+}
+
+fn clashing(db: State, user: User, now: Moment, saved: Outing) -> List<Booking> {
+  if saved.phase(now) is not :open { return [] }
+  clashes.bookings(db, user.id, saved.terms)
+    .map(((id, other)) => Booking { id, title: other.description.title, terms: other.terms })
 }
 
 fn group_of(db: State, now: Moment, id: Str, saved: Outing) -> Group? {

@@ -1,12 +1,15 @@
 // Outings that leave too close together for one person to go on both.
+import calls { Edit, Seen }
 import tasks
-import server/scenarios { TestClient, checkpoint, kill, start, wait }
-import ./account { joined }
+import test_tabs
+import server/scenarios { TestClient, checkpoint, kill, move_clock, start, wait }
+import ./account { joined, signed_in }
 import ./board { Phase }
 import ./helpers {
   cancel, confirm, confirmation, mail_to, new_guide, offer, post, rider_names, shown, withdraw,
 }
 import ./main { play }
+import ./offers
 
 with scenarios
 
@@ -78,6 +81,92 @@ test "a booking clashes across midnight, and only for those who are booked" {
     expect offer(ann, one, 24_000) fails e and e.kind is :invalid
     offer(ann, two, 24_000)
     offer(bo, one, 24_000)
+  })
+}
+
+test "a booking's mail names just the outings that its own reader lost an offer on" {
+  play(() => {
+    (gus, ann, bo) = (new_guide("gus"), joined("ann"), joined("bo"))
+    [id, owls, rhinos, birds, off] = [
+      ("Lions", "06:00"), ("Owls", "04:00"), ("Rhinos", "07:30"), ("Birds", "09:00"),
+      ("Off", "06:00"),
+    ].map(((title, at)) => post(gus, title, at: at)) else never
+
+    for each_id in [id, rhinos, owls, birds, off] { offer(ann, each_id, 24_000) }
+    for each_id in [id, rhinos] { offer(bo, each_id, 100) }
+    cancel(gus, off)
+    wait(1m)
+    since = checkpoint()
+    confirm(gus, id)
+    wait(1m)
+    expect mail_to("ann", since) == [
+      """
+        You're going on “Lions” on 6 March 2027. Your share is KSh 24,000, to pay to gus.
+        It leaves at 06:00 EAT. Meeting point: Talek Gate
+
+        Outings that leave less than 3 hours apart clash, so this booking withdrew your offer on:
+        - “Owls” on 6 March 2027 at 04:00
+        - “Rhinos” on 6 March 2027 at 07:30
+
+        https://app.example/outings/{id}
+
+        """,
+    ]
+    expect mail_to("bo", since).map(text => text.contains("Rhinos")) == [false]
+    expect (shown(bo, rhinos).my_limit, shown(ann, off).my_limit) == (some(100), some(24_000))
+  })
+}
+
+test "of a confirmation and an offer that clashes with it, the offer never lasts" {
+  play(() => {
+    Rivals { gus, lions, cheetahs, .. } = rivals()
+    bo = signed_in("bo")
+    terms = Seen.of(shown(bo, cheetahs).terms)
+    offering = Server.offers.set_limit(cheetahs, terms, Edit.of(none, some(12_000)))
+    racers = [gus.new_call(confirmation(gus, lions)), bo.new_call(offering)]
+    simulate(only: [], () => {
+      is_saved = tasks.map_index(2, i => racers[i].send().status() < 300)
+      expect is_saved[0] and shown(bo, cheetahs).my_limit is none
+    })
+  })
+}
+
+test "guiding an outing isn't a booking" {
+  play(() => {
+    Rivals { gus, lions, hal, cheetahs } = rivals()
+    offer(gus, cheetahs, 12_000)
+    confirm(gus, lions)
+    expect shown(gus, cheetahs).my_limit == 12_000
+    offer(gus, cheetahs, 13_000)
+    confirm(hal, cheetahs)
+  })
+}
+
+// An earlier release could leave Ann booked, with an open offer that clashes. This one only can if
+// the clock is put back, and reopens an outing that had lapsed when she was booked.
+test "a clash that's already saved is left alone, and its offer can be withdrawn" with test_tabs {
+  play(() => {
+    (gus, ann) = (new_guide("gus"), joined("ann"))
+    (owls, lions) =
+      (post(gus, "Owls", day: 1, at: "13:00"), post(gus, "Lions", day: 1, at: "14:00"))
+    for id in [owls, lions] { offer(ann, id, 24_000) }
+    wait(1h)
+    confirm(gus, lions)
+    move_clock(-30m)
+    expect shown(ann, owls).standing is :going
+    expect offer(ann, owls, 25_000) fails e and e.message.starts_with("You're booked on “Lions”")
+    if each(true, false) {
+      confirm(gus, owls)
+      expect [owls, lions].map(id => rider_names(gus, id)[0]) == ["ann", "ann"]
+    } else {
+      tab = ann.open_tab("/outings/{owls}")
+      expect tab.is_visible(
+        "Your offer of KSh 24,000 still stands, so you could be booked on both."
+      )
+      tab.click("Withdraw")
+      tab.click("Withdraw my offer")
+      expect tab.is_visible("This clashes with your booking") and shown(ann, owls).offer_count == 0
+    }
   })
 }
 

@@ -4,6 +4,7 @@ import server/backend { Tx }
 import ../share/plan { Plan, Reason, Terms }
 import ../share/refusals
 import ./access
+import ./clashes
 import ./grouping { Group }
 import ./limits
 import ./news
@@ -63,7 +64,7 @@ export mutation update(edit db: State, edit tx: Tx, id: Text, change: Edit<Plan>
   claim if succeeds and (old db).outings.row(id) is some(outing) {
     if outing.confirmed is some(group)
         and result.description.meeting_point != outing.description.meeting_point {
-      news.tell.calls.size == 1 and news.tell(_, :moved, id, group.riders) called
+      news.tell.calls.size == 1 and news.tell(_, :moved, id, group.riders, _) called
     } else {
       news.tell never called
     }
@@ -103,19 +104,41 @@ export mutation confirm(edit db: State, edit tx: Tx, id: Text, seen: Seen<Group?
       and seen.value is not none
       and seen.value == limits.current_group(old db, id))
 
-  // What's saved is what they saw.
+  // What's saved is what they saw, and all else that changes is the offers.
   claim if succeeds and (old db).outings.row(id) is some(saved) {
-    only_outing_changed(old db, db, id, Outing { ..saved, confirmed: seen.value })
+    only_outing_changed(old db, State { ..db, offers: (old db).offers }, id, Outing {
+      ..saved,
+      confirmed: seen.value,
+    })
+  }
+
+  // The riders' offers on open outings that clash are gone, and every other offer is as it was.
+  claim if succeeds and db.outings.row(id) is some(saved) {
+    every key: (Text, Text) {
+      if saved.has_booked(key.1) and clashes.is_open_rival(db, saved.terms, tx.now, key.0) {
+        db.offers.row(key) is none
+      } else {
+        identical(db.offers.row(key), (old db).offers.row(key))
+      }
+    }
   }
 
   var outing = access.own_outing(db, tx, id)
   access.check_is_open(outing, tx.now)
   group = limits.current_group(db, id)
   seen.check_unchanged(group, message: refusals.group_has_changed)
-  if group is none { fail calls.invalid("No group can cover the cost yet.") }
+  riders = group?.riders else fail calls.invalid("No group can cover the cost yet.")
   outing.confirmed = group
   db.outings.put(id, outing)
-  news.tell(edit tx, :confirmed, id, offerers(db, id))
+
+  rivals = clashes.open_ids(db, outing.terms, tx.now)
+  for rider in riders {
+    withdrawn = rivals.filter(rival => db.offers.has((rival, rider)))
+    news.tell(edit tx, :confirmed, id, [rider], withdrawn: withdrawn)
+  }
+
+  news.tell(edit tx, :confirmed, id, offerers(db, id).filter(person => not riders.has(person)))
+  clashes.withdraw_offers(edit db, riders, rivals)
 }
 
 export mutation cancel(edit db: State, edit tx: Tx, id: Text, seen: Seen<Phase>, reason: Reason) {

@@ -96,7 +96,7 @@ test "a canceled outing leaves the board, and nothing more can be done with it" 
 test "a confirmed outing can be canceled knowingly, until the end of its day" {
   play(() => {
     (gus, ann) = (new_guide("gus"), joined("ann"))
-    (lions, owls) = (post(gus, "Lions", day: 2), post(gus, "Owls", day: 2))
+    (lions, owls) = (post(gus, "Lions", day: 2), post(gus, "Owls", day: 2, at: "09:00"))
     for id in [lions, owls] {
       offer(ann, id, 24_000)
       confirm(gus, id)

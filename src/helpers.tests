@@ -11,7 +11,13 @@ import ./offers
 pub fn new_guide(name: Str) -> TestClient { invited(name, :guide).0 }
 
 // An outing on that day of March 2027.
-pub fn plan_for(title: Str, cost: Int = 24_000, places: Int = 4, day: Int = 6, at: Str = "06:00") -> Plan {
+pub fn plan_for(
+  title: Str,
+  cost: Int = 24_000,
+  places: Int = 4,
+  day: Int = 6,
+  at: Str = "06:00",
+) -> Plan {
   Plan {
     description: Description { title, meeting_point: "Talek Gate" },
     terms: Terms {

@@ -9,6 +9,7 @@ import server/jobs
 import server/mail
 import server/saved_state { Tx }
 import ../share/money { shillings }
+import ../share/plan { least_gap_text }
 import ./account
 import ./mail_settings { Mailer }
 import ./state { database, Outing, State }
@@ -16,7 +17,8 @@ import ./state { database, Outing, State }
 pub type Event = confirmed | canceled | moved
 pub Event is Json { is_saved = true }
 
-data News { event: Event, outing_id: Text, member_id: Text }
+// `withdrawn` has the ids of the outings on which a booking withdrew this person's offers.
+data News { event: Event, outing_id: Text, member_id: Text, withdrawn: List<Text> = [] }
 News is Json { is_saved = true }
 
 data NewsMails {}
@@ -26,9 +28,14 @@ NewsMails is jobs.Queue {
   Value = News
 }
 
-pub fn tell(edit tx: Tx, event: Event, outing_id: Str, member_ids: [Text]) {
+pub fn tell(edit tx: Tx, event: Event, outing_id: Str, member_ids: [Text], withdrawn: [Text] = []) {
   for member_id in member_ids {
-    NewsMails {}.add(edit tx, member_id, News { event, outing_id, member_id })
+    NewsMails {}.add(edit tx, member_id, News {
+      event,
+      outing_id,
+      member_id,
+      withdrawn: copy withdrawn,
+    })
   }
 }
 
@@ -141,7 +148,7 @@ fn letter_for(db: State, news: News) -> Letter? {
     subject: "You're booked, for {share}",
     text: """
       You're going on {which}. Your share is {share}, to pay to {guide}.
-      {where_to_meet(outing)}
+      {where_to_meet(outing)}{withdrawals(db.outings.get_all(news.withdrawn))}
       """,
   }
 }
@@ -153,6 +160,14 @@ pub fn letter_hides_limits(a: State, b: State, news: News) -> ProofOnly<Bool> fa
 
   (x, y) = (letter_for(a, news), letter_for(b, news))
   proof_only(identical(x, y))
+}
+
+fn withdrawals(outings: [(Text, Outing)]) -> Text {
+  if outings.is_empty() { return "" }
+  lines = outings.map(
+    ((_, other)) => "\n- “{other.description.title}” on {day_text(other)} at {time_text(other)}"
+  )
+  "\n\nOutings that leave less than {least_gap_text} apart clash, so this booking withdrew your offer on:{lines.join("")}"
 }
 
 fn where_to_meet(outing: Outing) -> Text {

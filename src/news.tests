@@ -167,7 +167,10 @@ test "nobody's mail depends on a limit, and no limit reaches the log" {
       wait(1m)
       expect since.places_reached("{limit}") == []
         and since.places_reached(limit.with_commas()) == []
-      ["ann", "bo", "gus", "admin"].map(name => letters_to(name, since, id))
+      letters = ["ann", "bo", "gus", "admin"].map(name => letters_to(name, since, id))
+      if not is_canceled { cancel(gus, id) }  // so that its riders are free for the second run
+      wait(1m)
+      letters
     }) else never
 
     expect first == second and not first[1].is_empty()

@@ -1,7 +1,7 @@
 // An outing's screen, as photographers use it.
 import test_tabs { BrowserTab, css }
 import server/scenarios { becomes_true, wait }
-import ./account { joined }
+import ./account { joined, signed_in }
 import ./board { Standing }
 import ./helpers { cancel, confirm, new_guide, offer, plan_for, post, shown, update }
 import ./main { play }
@@ -147,17 +147,51 @@ test "a limit is explained as it's typed, and one that isn't whole shillings is 
   })
 }
 
-test "someone is warned of the other outings that they might go on that day" {
+test "someone is warned of the other outings that they might go on that day, or across midnight" {
   play(() => {
     (gus, ann) = (new_guide("gus"), joined("ann"))
-    ids = ["This", "Open", "Booked", "Missed", "Canceled"].map(title => post(gus, title, cost: 900))
-    for id in ids + [post(gus, "Next day", day: 7)] { offer(ann, id, 900) }
+    ids = [
+      ("This", 6, "23:00"), ("Open", 6, "06:00"), ("Booked", 6, "12:00"), ("Missed", 6, "16:00"),
+      ("Canceled", 6, "06:00"), ("That night", 7, "01:59"), ("Next day", 7, "02:00"),
+    ].map(((title, day, at)) => post(gus, title, cost: 900, day: day, at: at))
+
+    for id in ids { offer(ann, id, 900) }
     offer(ann, ids[3], 1)
     offer(joined("bo"), ids[3], 900)
     for id in ids[2..4] { confirm(gus, id) }
     cancel(gus, ids[4])
-    expect ann.open_tab("/outings/{ids[0]}").texts(css(".alert"))
-      == ["You've also offered on “Open” and “Booked” that day. Each guide can book you."]
+    expect ann.open_tab("/outings/{ids[0]}").texts(css(".alert")) == [
+      "You've also offered on “Open”, “Booked”, and “That night” that day or night. Outings clash if they leave less than 3 hours apart, and being booked on one withdraws your offers on those that clash with it.",
+    ]
+  })
+}
+
+test "bookings that clash are named in place of the form, to their rider alone, until canceled" {
+  play(() => {
+    (gus, hal, ann) = (new_guide("gus"), new_guide("hal"), joined("ann"))
+    (owls, lions) = (post(gus, "Owls", at: "04:00"), post(gus, "Lions", at: "08:00"))
+    id = post(hal, "Cheetahs")
+    for each_id in [owls, lions, id] { offer(ann, each_id, 24_000) }
+    tab = ann.open_tab("/outings/{id}")
+    for booked in [owls, lions] { confirm(gus, booked) }
+    expect becomes_true(
+      15s,
+      () => tab.texts(css(".alert")) == [
+        "You're booked on Owls (Sat, Mar 6, 2027 · 4:00 AM), which leaves less than 3 hours before or after this outing.",
+        "You're booked on Lions (Sat, Mar 6, 2027 · 8:00 AM), which leaves less than 3 hours before or after this outing.",
+      ],
+    )
+    expect verdict(tab)
+      == "This clashes with your booking | You can't offer while you have a booking that clashes."
+    expect not tab.is_visible(limit_field) and not tab.is_visible("Withdraw")
+    expect tab.attribute("Owls", "href") == "/outings/{owls}"
+    for other in [hal, joined("bo"), signed_in("admin")] {
+      expect not other.post_call(Server.board.outing(id)).contains("Owls")
+    }
+
+    for booked in [owls, lions] { cancel(gus, booked) }
+    expect becomes_true(15s, () => tab.is_visible("Make my offer"))
+    expect tab.value(limit_field) == ""
   })
 }
 

@@ -7,6 +7,7 @@ import server/private_rows { Private }
 import ../share/money { share_of, Shillings }
 import ../share/plan { Terms }
 import ./access
+import ./clashes
 import ./grouping
 import ./limits
 import ./state { Offer, State }
@@ -30,6 +31,7 @@ export mutation set_limit(
         succeeds
           == (may_offer(old db, tx, outing_id)
             and (old db).outings.row(outing_id)?.terms == terms.value
+            and not clashes.has_booking(old db, tx.user_id, terms.value)
             and limits.own_limit(old db, user, outing_id) == was
             and asked is not none)
       }
@@ -70,6 +72,7 @@ export mutation set_limit(
   }
 
   outing = access.outing_to_offer_on(db, tx, outing_id)
+  access.check_is_free_for(db, tx, outing)
   terms.check_unchanged(
     outing.terms,
     message: "The guide has changed the day, time, cost or places. Check them, and offer again.",

@@ -123,7 +123,7 @@ test "offers close when the outing was due to leave" {
 test "disabling someone withdraws their open offers, and leaves their bookings" {
   play(() => {
     (gus, (ann, ann_id), bo) = (new_guide("gus"), invited("ann"), joined("bo"))
-    (open, booked) = (post(gus, "Lions", cost: 900), post(gus, "Owls", cost: 900))
+    (open, booked) = (post(gus, "Lions", cost: 900), post(gus, "Owls", cost: 900, day: 7))
     for id in [open, booked] {
       offer(ann, id, 900)
       offer(bo, id, 900)

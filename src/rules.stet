@@ -211,14 +211,29 @@ fn outings_are_own(before: State, after: State, tx: Tx) -> Bool {
 
 // ## Offers
 
-// An admin may remove an offer, since they withdraw those of anyone whom they disable.
+// An admin may remove an offer, since they withdraw those of anyone whom they disable. So may a
+// guide who is booking its owner on an outing that clashes.
 fn offers_are_own(before: State, after: State, tx: Tx) -> Bool {
   after.offers.all_changes(before.offers, (key, _, new_offer) => {
     (outing_id, person_id) = key
-    offer = new_offer else return person_id == tx.user_id or is_admin(tx)
+    offer = new_offer else return person_id == tx.user_id
+      or is_admin(tx)
+      or books_a_clash(before, after, outing_id, person_id)
+
     person_id == tx.user_id
       and offer.limit.owner == tx.user_id
       and after.outings.get(outing_id)?.guide_id != tx.user_id
+  })
+}
+
+// Whether this change books the person on an outing that clashes with this one.
+fn books_a_clash(before: State, after: State, outing_id: Str, person_id: Str) -> Bool {
+  terms = after.outings.get(outing_id)?.terms else return false
+  not after.outings.all_changes(before.outings, (_, old_outing, new_outing) => {
+    outing = new_outing else return true
+    not (old_outing?.confirmed is none
+      and outing.has_booked(person_id)
+      and outing.terms.clashes_with(terms))
   })
 }
 

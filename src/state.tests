@@ -125,6 +125,34 @@ test "nobody offers for someone else, or on their own outing" {
   expect broken_by("bo", db => db.offers.put(("lions", "bo"), for_ann)) == rule
 }
 
+// Gus confirms Ann and Cy at 06:00, or already has, and removes an offer on Hal's outing.
+test "a confirmation only removes its own riders' offers on outings that clash" {
+  (person, at, was_confirmed, is_allowed) = each(
+    ("ann", "03:01", false, true),
+    ("ann", "08:59", false, true),
+    ("ann", "03:00", false, false),
+    ("ann", "09:00", false, false),
+    ("di", "06:00", false, false),
+    ("ann", "06:00", true, false),
+  )
+  var before = State {}, tx = saved_state.fake_tx("gus", Moment.epoch(), Role.guide.rank())
+  before.outings.insert("lions", outing_by("gus"))
+  before.outings.insert("owls", Outing {
+    ..outing_by("hal"),
+    terms: plan_for("Owls", at: at).terms,
+  })
+
+  for name in ["ann", "cy", "di"] { put_offer(edit before, name, 50) }
+  put_offer(edit before, person, 50, outing_id: "owls")
+  if was_confirmed { put_group(edit before, ["ann", "cy"], 50) }
+  var after = copy before
+  put_group(edit after, ["ann", "cy"], 50)
+  after.offers.remove(("owls", person))
+  saved_state.run_rules(before, after, edit tx)
+  expect tx.broken_rule.map(rule => "{rule.text()}")
+    == if is_allowed { none } else { "nobody offers for someone else, or on their own outing" }
+}
+
 test "offers only change while an outing is open" {
   rule = "offers only change while an outing is open"
   expect broken_by("bo", db => put_offer(edit db, "bo", 70, outing_id: "owls")) == rule

@@ -6,14 +6,16 @@ import locale
 import widgets/dialog
 import widgets/toasts
 import ../../share/money { currency, share_of, Shillings, shillings }
-import ../../share/plan { Terms }
+import ../../share/plan { least_gap_text, Terms }
 import ../../src/board { Detail, Listing }
 import ../../src/offers
 import ./verdict { verdict }
+import ./wording
 
 pub view OfferCard(detail: Detail) {
   live listing = detail.listing
-  live told = verdict(@listing, has_paid: not detail.paid_ids.is_empty())
+  live has_clash = not detail.clashing.is_empty()
+  live told = verdict(@listing, has_paid: not detail.paid_ids.is_empty(), has_clash: @has_clash)
 
   <section class="card stack" aria-label="Your place">
     <div
@@ -24,10 +26,12 @@ pub view OfferCard(detail: Detail) {
       <h2>{@told.headline}</h2>
       <p>{@told.detail}</p>
     </div>
-    if @listing.phase is :open {
+    if @has_clash {
+      <Clash detail={detail}/>
+    } else if @listing.phase is :open {
       if not detail.same_day.is_empty() {
         <p class="alert warning">
-          "You've also offered on {locale.list(detail.same_day.map(title => "“{title}”"))} that day. Each guide can book you."
+          "You've also offered on {locale.list(detail.same_day.map(title => "“{title}”"))} that day or night. Outings clash if they leave less than {least_gap_text} apart, and being booked on one withdraws your offers on those that clash with it."
         </p>
       }
       <OfferForm listing={@listing}/>
@@ -37,6 +41,24 @@ pub view OfferCard(detail: Detail) {
       </p>
     }
   </section>
+}
+
+// Takes the form's place.
+view Clash(detail: Detail) {
+  for booking in detail.clashing {
+    <p class="alert warning">
+      <span>
+        "You're booked on " <a href="/outings/{booking.id}">{booking.title}</a>
+        " ({wording.short_when(booking.terms)}), which leaves less than {least_gap_text} before or after this outing."
+      </span>
+    </p>
+  }
+
+  // An earlier release may have saved an offer that clashes, which is left alone.
+  if detail.listing.my_limit is some(limit) {
+    <p>"Your offer of {shillings(limit)} still stands, so you could be booked on both."</p>
+    <div class="row"><WithdrawButton listing={detail.listing}/></div>
+  }
 }
 
 view OfferForm(listing: Listing) {

@@ -4,7 +4,7 @@ import ../../src/board { Listing }
 
 pub data Verdict { headline: Text, detail: Text }
 
-pub fn verdict(listing: Listing, has_paid: Bool) -> Verdict {
+pub fn verdict(listing: Listing, has_paid: Bool, has_clash: Bool) -> Verdict {
   // Just those in the group are told that they'd go or are booked, and for the share that was sent.
   spec is_going = listing.standing is :going
   claim result.headline.starts_with("You'd go") == (is_going and listing.phase is :open)
@@ -20,7 +20,7 @@ pub fn verdict(listing: Listing, has_paid: Bool) -> Verdict {
     == (listing.phase is :open and listing.standing is :priced_out)
 
   match listing.phase {
-    :open => while_open(listing)
+    :open => while_open(listing, has_clash)
     :confirmed => once_confirmed(listing, has_paid)
     :canceled if has_paid => Verdict {
       headline: "This outing was canceled",
@@ -31,10 +31,19 @@ pub fn verdict(listing: Listing, has_paid: Bool) -> Verdict {
   }
 }
 
-fn while_open(listing: Listing) -> Verdict {
+fn while_open(listing: Listing, has_clash: Bool) -> Verdict {
   share = share_text(listing)
+  advice = if has_clash {
+    "You can't offer while you have a booking that clashes."
+  } else {
+    way_in(listing)
+  }
+
   match listing.standing {
-    :no_offer | :guiding => Verdict { headline: "Want to go?", detail: way_in(listing) }
+    :no_offer | :guiding => Verdict {
+      headline: if has_clash { "This clashes with your booking" } else { "Want to go?" },
+      detail: advice,
+    }
     :going => Verdict {
       headline: "You'd go, for {share}",
       detail: "That can change until {listing.guide} confirms. You'll never be booked above your limit.",
@@ -45,7 +54,7 @@ fn while_open(listing: Listing) -> Verdict {
     }
     :priced_out => Verdict {
       headline: "You wouldn't go at this price",
-      detail: "{share} is over your limit. {way_in(listing)}",
+      detail: "{share} is over your limit. {advice}",
     }
     :no_group => Verdict {
       headline: "Nobody would go yet",

@@ -1,0 +1,72 @@
+// Keeps one person from being booked on two outings that clash. Being booked withdraws their offers
+// on the others, and they can't make new ones, so a confirmation never has to turn anyone away.
+import ../share/plan { least_gap, Terms }
+import ./state { are_close, is_booked, Outing, State }
+
+// Returns the outings that clash with one on these terms, which may include itself, soonest first.
+fn around(db: State, terms: Terms) -> List<(Text, Outing)> {
+  claim every (id, outing) in result {
+    db.outings.row(id) == outing and are_close(terms, outing.terms)
+  }
+
+  claim every id: Text {
+    if db.outings.row(id) is some(outing) and are_close(terms, outing.terms) {
+      any row in result { row.0 == id }
+    }
+  }
+
+  leaves = terms.departure()
+  db.outings
+    .all_by(it => it.departure)
+    .after(leaves - least_gap)
+    .before(leaves + least_gap)
+    .to_list()
+}
+
+// Returns the bookings that keep this person from offering on an open outing with these terms.
+pub fn bookings(db: State, person_id: Str, terms: Terms) -> List<(Text, Outing)> {
+  claim result.is_empty() == not has_booking(db, person_id, terms)
+  claim every (id, outing) in result {
+    db.outings.row(id) == outing and are_close(terms, outing.terms) and is_booked(outing, person_id)
+  }
+
+  around(db, terms)
+    .filter(((_, outing)) => outing.cancellation is none and outing.has_booked(person_id))
+}
+
+pub spec fn has_booking(db: State, person_id: Str, terms: Terms) -> Bool {
+  any id: Text {
+    db.outings.row(id) is some(outing)
+      and are_close(terms, outing.terms)
+      and is_booked(outing, person_id)
+  }
+}
+
+// Returns the ids of the open outings that clash with one on these terms.
+pub fn open_ids(db: State, terms: Terms, now: Moment) -> List<Text> {
+  claim every id: Text { result.has(id) == is_open_rival(db, terms, now, id) }
+
+  around(db, terms).filter(((_, outing)) => outing.phase(now) is :open).map(row => row.0)
+}
+
+pub spec fn is_open_rival(db: State, terms: Terms, now: Moment, id: Str) -> Bool {
+  db.outings.row(id) is some(outing)
+    and outing.phase(now) is :open
+    and are_close(terms, outing.terms)
+}
+
+// Withdraws these people's offers on these outings.
+pub fn withdraw_offers(edit db: State, person_ids: [Text], outing_ids: [Text]) {
+  claim identical(db, State { ..old db, offers: db.offers })
+  claim every key: (Text, Text) {
+    if outing_ids.has(key.0) and person_ids.has(key.1) {
+      db.offers.row(key) is none
+    } else {
+      identical(db.offers.row(key), (old db).offers.row(key))
+    }
+  }
+
+  for outing_id in outing_ids {
+    for person_id in person_ids { db.offers.remove((outing_id, person_id)) }
+  }
+}
