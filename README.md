@@ -23,11 +23,11 @@ It's written in Stet, and its tests need Node 22.15 or later. `stet prove --thor
 - A mail's subject says "You're booked", with the saved share, just for a rider of an outing that's still on. Its text, and who is mailed about a confirmation or a cancellation, are only tested.
 - An edit asks for mail to be sent just when it changes a confirmed outing's meeting point, and then to just its riders. That mail has the meeting point as it is when the mail is written. Queuing it, and that a rider's last mail has the right one, are only tested.
 - A mail about an outing only counts as sent once the relay has taken it, and the only ones that are skipped are for a booking or a new meeting point whose outing has since been canceled. How long a failed one is tried for is only tested.
-- An outing's screen is only sent the group for its guide and those who are booked, and others' payments only for its guide.
+- An outing's screen is only sent the group for its guide and those who are booked, and others' payments only for its guide. It's sent a clashing booking just when one keeps its reader from offering, and only their own.
 
 **What's accepted:**
-- A confirmation succeeds just when an open outing's guide names the group and the share that are the best at that moment, and it saves just those. That the page names what it showed is only tested.
-- An offer succeeds just when the outing is open and is someone else's, and the screen had its current terms and the person's current limit. The limit is saved as typed, and no other offer changes.
+- A confirmation succeeds just when an open outing's guide names the group and the share that are the best at that moment, and it saves just those. It withdraws all of its riders' offers on open outings that clash, and changes no other offer. That the page names what it showed is only tested.
+- An offer succeeds just when the outing is open and is someone else's, the person has no booking that clashes with it, and the screen had its current terms and the person's current limit. The limit is saved as typed, and no other offer changes.
 - Nobody who would go loses their place to a new offer or a raised limit.
 - Posting, editing, canceling, withdrawing and ticking off a share succeed just when they're allowed and up to date, and save what was asked. So every field of an edit is saved as it was sent. That the form sends what was typed is only tested.
 - Disabling someone withdraws all of their open offers, and changes no other.
@@ -35,6 +35,7 @@ It's written in Stet, and its tests need Node 22.15 or later. `stet prove --thor
 **Every change that the server can make,** by any route or job:
 - A group is only confirmed while its outing is open, and only if it meets all four rules above. After that, neither the group nor its price changes.
 - A new offer joins the end of the line, and so does one that's raised from below the lowest share to that share or more. Any other change keeps its place, and none makes two offers share one.
+- No change leaves someone booked on one outing while they're booked, or have an open offer, on another that clashes, unless they already had that clash. So a confirmation can only book someone twice from a clash that an earlier release saved, or if the server's clock is put back and reopens a lapsed outing.
 - Offers only change while their outing is open. Nobody makes or changes one for someone else, or on their own outing, though an admin may remove one, and so may a confirmation that books its owner on an outing that clashes.
 - An outing's day, time, cost and places don't change while it has an offer, and a canceled outing never changes.
 - Only a guide or an admin posts an outing. Only its own guide changes it or marks its riders as paid, though an admin may cancel it.
@@ -53,7 +54,8 @@ The proofs take the word of Stet's store and of its accounts, including who is c
 - The store tests each rule on changes again, before it saves one.
 
 ## What's only tested
-- That the whole server agrees with a plain model, through drawn offers, withdrawals, confirmations, cancellations, lapses and restarts.
+- That the whole server agrees with a plain model, through drawn offers, withdrawals, confirmations, cancellations, lapses and restarts. A second model has several outings that clash.
+- Which outings a booking's mail and the same-day warning name.
 - That no route gives a limit away, including those that the proof leaves out. A test plays a scene with two different limits and compares all that everyone else is sent, with the outing open, confirmed, canceled and lapsed, and once the limit's owner is disabled. Another compares their mail, and looks for the limit in the log. Limits aren't encrypted on the server's disk.
 - Who is shown email addresses.
 - The screens, including that the limit they suggest does what they say.

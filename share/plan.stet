@@ -45,7 +45,7 @@ pub const least_gap = 3h
 pub const least_gap_text = "3 hours"
 
 pub fn Terms.clashes_with(self, other: Terms) -> Bool {
-  other.departure() - least_gap < @departure() < other.departure() + least_gap
+  (@departure() - other.departure()).abs() < least_gap
 }
 
 pub fn today(now: Moment) -> time.Date { time.date(now + ahead_of_utc) }

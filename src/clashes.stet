@@ -1,6 +1,7 @@
 // Keeps one person from being booked on two outings that clash. Being booked withdraws their offers
 // on the others, and they can't make new ones, so a confirmation never has to turn anyone away.
 import ../share/plan { least_gap, Terms }
+import ./grouping
 import ./state { are_close, is_booked, Outing, State }
 
 // Returns the outings that clash with one on these terms, which may include itself, soonest first.
@@ -16,11 +17,8 @@ fn around(db: State, terms: Terms) -> List<(Text, Outing)> {
   }
 
   leaves = terms.departure()
-  db.outings
-    .all_by(it => it.departure)
-    .after(leaves - least_gap)
-    .before(leaves + least_gap)
-    .to_list()
+  near = db.outings.all_by(it => it.departure).from(leaves - least_gap).through(leaves + least_gap)
+  near.to_list().filter(((_, outing)) => outing.terms.clashes_with(terms))
 }
 
 // Returns the bookings that keep this person from offering on an open outing with these terms.
@@ -57,6 +55,7 @@ pub spec fn is_open_rival(db: State, terms: Terms, now: Moment, id: Str) -> Bool
 
 // Withdraws these people's offers on these outings.
 pub fn withdraw_offers(edit db: State, person_ids: [Text], outing_ids: [Text]) {
+  proved require grouping.are_distinct(person_ids)
   claim identical(db, State { ..old db, offers: db.offers })
   claim every key: (Text, Text) {
     if outing_ids.has(key.0) and person_ids.has(key.1) {
@@ -66,7 +65,41 @@ pub fn withdraw_offers(edit db: State, person_ids: [Text], outing_ids: [Text]) {
     }
   }
 
-  for outing_id in outing_ids {
-    for person_id in person_ids { db.offers.remove((outing_id, person_id)) }
+  // privacy.stet needs the counts, which a proof can't work out from the rows.
+  claim every id: Text {
+    db.offers.count_in(:under(id))
+      == (old db).offers.count_in(:under(id))
+        - if outing_ids.has(id) { offer_count(old db, id, person_ids) } else { 0 }
   }
+
+  for done, outing_id in outing_ids {
+    invariant every key: (Text, Text) {
+      if outing_ids[..done].has(key.0) and person_ids.has(key.1) {
+        db.offers.row(key) is none
+      } else {
+        identical(db.offers.row(key), (old db).offers.row(key))
+      }
+    }
+
+    spec start = db
+    proof count_same(
+      person_ids,
+      person => start.offers.row((outing_id, person)) is not none,
+      person => not outing_ids[..done].has(outing_id)
+        and (old db).offers.row((outing_id, person)) is not none,
+    )
+    for at, person_id in person_ids {
+      invariant every id: Text {
+        db.offers.count_in(:under(id))
+          == start.offers.count_in(:under(id))
+            - if id == outing_id { offer_count(start, id, person_ids[..at]) } else { 0 }
+      }
+
+      db.offers.remove((outing_id, person_id))
+    }
+  }
+}
+
+pub spec fn offer_count(db: State, outing_id: Str, person_ids: [Text]) -> Int {
+  person_ids.count(person => db.offers.row((outing_id, person)) is not none)
 }

@@ -12,6 +12,7 @@ import ../share/money { Shillings }
 import ../share/plan { Places, Plan, Reason, Terms }
 import ./account
 import ./board { Listing }
+import ./clashes
 import ./grouping { best_group, Bid, Group }
 import ./guiding
 import ./limits { limit_of }
@@ -210,9 +211,24 @@ pub fn confirm_hides_limits(
   proof {
     unfold guiding.confirm
     same_group(a, b, start.user_id, start.now, id)
+    same_offer_counts(a, b, seen.value?.riders else [])
   }
 
-  writes_alike(a, b, start, (edit db, edit tx) => guiding.confirm(edit db, edit tx, id, seen))
+  // This is `writes_alike`, written out so that there can be steps about what was saved.
+  var db_a = copy a, db_b = copy b, tx_a = copy start, tx_b = copy start
+
+  // allow(lost-edit): these are trial runs.
+  (x, y) = (
+    outcome(() => guiding.confirm(edit db_a, edit tx_a, id, seen)),
+    outcome(() => guiding.confirm(edit db_b, edit tx_b, id, seen)),
+  )
+  prove identical(x, y)
+  prove x is :refused(_) or identical(db_a.outings.row(id), db_b.outings.row(id))
+  prove x is :refused(_) or identical(db_a.outings, db_b.outings)
+  prove x is :refused(_) or have_same_turns(db_a, db_b)
+  proof_only(
+    identical(x, y) and (x is :refused(_) or look_alike(db_a, db_b, start.user_id, start.now))
+  )
 }
 
 pub fn post_hides_limits(a: State, b: State, start: Tx, plan: Plan) -> ProofOnly<Bool>

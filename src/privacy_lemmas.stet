@@ -127,3 +127,16 @@ proof fn same_latest_turn(a: State, b: State, id: Text) {
   require have_same_turns(a, b)
   claim if offers.latest_turn(a, id) returns x and offers.latest_turn(b, id) returns y { x == y }
 }
+
+proof fn same_offer_counts(a: State, b: State, people: [Text]) {
+  require have_same_turns(a, b)
+  claim every id: Text {
+    clashes.offer_count(a, id, people) == clashes.offer_count(b, id, people)
+  } by {
+    count_same(
+      people,
+      person => a.offers.row((id, person)) is not none,
+      person => b.offers.row((id, person)) is not none,
+    )
+  }
+}

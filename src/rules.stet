@@ -122,14 +122,15 @@ fn covers_cost(group: Group, terms: Terms) -> Bool {
 }
 
 // This judges a group by the saved offers, and shares no code with grouping.stet, which found it.
+// The offers on this outing are the same in `after`, since they only change while it stays open.
 fn groups_are_best(before: State, after: State) -> Bool {
   after.outings.all_changes(before.outings, (id, old_outing, new_outing) => {
     outing = new_outing else return true
     group = outing.confirmed else return true
     old_outing?.confirmed is not none
       or (has_nobody_twice(group.riders)
-        and is_largest(after, id, group, outing.terms)
-        and skips_nobody(after, id, group, outing.terms))
+        and is_largest(before, id, group, outing.terms)
+        and skips_nobody(before, id, group, outing.terms))
   })
 }
 
