@@ -18,3 +18,28 @@ test "a name of 100 characters leaves the app's title on one line" {
     expect tab.bounding_box(css(".brand")) == usual
   })
 }
+
+// An admin has the most links. 641 pixels is the narrowest window that shows the name.
+test "no name moves the title or the links, or leaves the bar, at any width" {
+  set_time_limit(3m)
+  name = each("W".repeat(100), "i ".repeat(50), "漢".repeat(100), "Naserian ole Sankale")
+  play(() => {
+    admin = signed_in("admin")
+    (tab, widths) = (admin.open_tab("/"), [320, 641, 800, 1_280, 1_920])
+    usual = widths.map(width => {
+      tab.resize(width, 800)
+      tab.bounding_boxes(css(".shell > header, .brand, nav a"))
+    })
+
+    _ = admin.send(Server.account.rename(Edit.of("Admin", name)))
+    tab.reload()
+    for i, width in widths {
+      tab.resize(width, 800)
+      expect tab.bounding_boxes(css(".shell > header, .brand, nav a")) == usual[i]
+      (bar, menu) = (tab.bounding_box(css(".shell > header")), tab.bounding_box("Account menu"))
+      expect menu.y >= bar.y and menu.y + menu.height <= bar.y + bar.height
+      expect menu.x + menu.width <= bar.x + bar.width
+        and not tab.overflows_horizontally(css("html"))
+    }
+  })
+}
