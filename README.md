@@ -8,7 +8,7 @@ Nobody can be in two vehicles at once. Outings have no end time, so two outings 
 
 Open the address that it prints, and sign in. An admin can post outings, and makes others guides on the People screen. Anyone can join as a photographer, with a code that's mailed to them, which `stet run` prints instead. Admins can demote or disable each other. The built server also starts with no settings, but nobody can post until it has an admin, or join until it can send mail.
 
-It's written in Stet, and its tests need Node 22.15 or later. `stet prove --thorough` and `stet test --thorough --scripts` check all that follows. NOTES.md has the rules, and the questions that SPEC.md leaves open.
+It's written in Stet, and its tests need Node 22.15 or later, and Chromium. `stet prove --thorough` and `stet test --thorough --scripts` check all that follows. NOTES.md has the rules, and the questions that SPEC.md leaves open.
 
 ## What's proved
 **The group,** for any offers that are saved:

@@ -15,8 +15,10 @@ html, body { background: var(--paper) }
 h1 { font-size: clamp(1.6rem, 4vw, 2.1rem) }
 h1, h2, p, dd { overflow-wrap: anywhere }
 
-.brand { font-family: var(--font-heading); font-size: 1.15rem }
+.brand { flex: none; font-family: var(--font-heading); font-size: 1.15rem }
 .brand img { width: 1.75rem; height: 1.75rem }
+.account { flex-shrink: 1; min-width: 0; max-width: 18rem }
+.own-name { overflow: hidden; text-overflow: ellipsis; white-space: nowrap }
 form > p { margin-block: 0 }
 .sheet { width: 100%; max-width: 40rem; margin-inline: auto }
 .past { padding-top: 1.5rem }

@@ -19,13 +19,13 @@ test "a name of 100 characters leaves the app's title on one line" {
   })
 }
 
-// An admin has the most links. 641 pixels is the narrowest window that shows the name.
+// An admin has the most links. 769 pixels is the narrowest window that shows the name.
 test "no name moves the title or the links, or leaves the bar, at any width" {
   set_time_limit(3m)
   name = each("W".repeat(100), "i ".repeat(50), "漢".repeat(100), "Naserian ole Sankale")
   play(() => {
     admin = signed_in("admin")
-    (tab, widths) = (admin.open_tab("/"), [320, 641, 800, 1_280, 1_920])
+    (tab, widths) = (admin.open_tab("/"), [320, 641, 769, 800, 1_280, 1_920])
     usual = widths.map(width => {
       tab.resize(width, 800)
       tab.bounding_boxes(css(".shell > header, .brand, nav a"))

@@ -36,10 +36,10 @@ pub view Shell(children: view()) in Layout {
           <NavLink section="people" icon={icons.users} label="People"/>
         }
       </nav>
-      <menus.Menu class="ghost" aria-label="Account menu">
+      <menus.Menu class="ghost account" aria-label="Account menu">
         view label() {
           <Avatar name={@me.name}/>
-          <span class="wide-only">{@me.name}</span>
+          <span class="wide-only own-name">{@me.name}</span>
         }
         <menus.MenuLink href="/account">"Your account"</menus.MenuLink>
         <menus.MenuItem on.click={Server.sign_out("/")}>"Sign out"</menus.MenuItem>
