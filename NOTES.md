@@ -1,10 +1,13 @@
 # Notes
 
 ## Open questions
-SPEC.md leaves this open. It has the answer that the app gives today.
+SPEC.md leaves these open. Each has the answer that the app gives today.
 
 - **Can someone drop out of a confirmed outing?** Not in the app, since the others' shares would
   rise. They talk to the guide, who can cancel it and post it again.
+- **Should a cancellation's mail name the offers that the booking withdrew?** It doesn't. So if an
+  outing is canceled before its booking's mail could go, which skips that mail, only the board shows
+  its riders that those offers are gone.
 
 ## Rules that must always hold
 
@@ -72,7 +75,7 @@ SPEC.md leaves this open. It has the answer that the app gives today.
   When a confirmed outing's meeting point changes, each rider is emailed, and nobody else. That mail
   has the meeting point as it is at sending, and is skipped if the outing has since been canceled.
   No other edit mails anyone. These mails also go to anyone whose account has since been disabled.
-- Such a mail is tried until three days after its outing was due to leave, even if the relay refuses
-  it. Only the server's log says when one can't be sent.
+- A mail about an outing is tried until three days after it was due to leave, even if the relay
+  refuses it. Only the server's log says when one can't be sent.
 - No money passes through the app. A guide ticks off each share that's paid, and the ticks stay after
   a cancellation, as the list of refunds.

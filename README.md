@@ -2,7 +2,7 @@
 
 An outing board for safari photographers. A guide posts a day's outing, with its cost and its window places, and photographers privately enter the most that they would pay. The app finds the largest group who can all afford an equal share, and shows each person whether they'd go and at what price, until the guide confirms. Everyone who offered is then emailed, as the riders are again if the meeting point changes, and the guide ticks off the shares as they're paid.
 
-Nobody can be in two vehicles at once. Outings have no end time, so two outings clash if they leave less than 3 hours apart, even across midnight. Being booked withdraws a person's offers on open outings that clash, and they can't make new ones unless that booking is canceled.
+Outings have no end time, so two outings clash if they leave less than 3 hours apart, even across midnight. Being booked withdraws a person's offers on open outings that clash, and they can't make new ones unless that booking is canceled.
 
     ADMIN_EMAIL=you@example.com ADMIN_PASSWORD=a-long-password stet run
 
@@ -43,22 +43,22 @@ It's written in Stet, and its tests need Node 22.15 or later, and Chromium. `ste
 
 **Privacy of limits:**
 - While an outing is open, what someone is sent depends only on which of its shares the others' limits cover. So a limit may be narrowed down to between two neighboring shares. Once it's confirmed, canceled or lapsed, it doesn't depend on their limits at all, though a confirmed group still shows what its members could afford.
-- That covers the replies and refusals of every call about outings, offers, payments and a person's own name, and what those calls save to the tables says no more about others' limits either. It isn't proved that a call never copies the caller's own limit to where others can see it. A mail's subject and text don't depend on any offer.
+- That covers the replies and refusals of every call about outings, offers, payments and a person's own name, and what those calls save to the tables says no more about others' limits either. It isn't proved that a call never copies the caller's own limit to where others can see it. Writing a mail reads no offer. A booking's mail is given the outings on which its reader's own offers were withdrawn, and that this list depends on no limit is only tested.
 - It doesn't cover the admins' calls on the People screen, signing in, who is mailed, the log, or how long a reply takes. Nor does it cover a call that's added later, until that has a proof in src/privacy.stet.
 - The compiler also checks that only three functions can open a saved limit: the one that gives people their own, the one that works out the group, and the store's rules. That alone wouldn't stop code from comparing a sealed limit with a guess.
 
-The proofs take the word of Stet's store and of its accounts, including who is calling. They also rely on three things that are only tested: working out when an outing leaves, which role outranks which, and how an amount is written. They're about calls that return, and not a panic or a full disk. The rules on changes say nothing of rows that another release saved.
+The proofs take the word of Stet's store and of its accounts, including who is calling. They also rely on three things that are only tested: working out when an outing leaves, which role outranks which, and how an amount is written. That the caller is the one whom a change is made for is checked on every offer. They're about calls that return, and not a panic or a full disk. The rules on changes say nothing of rows that another release saved.
 
 ## What's checked at run time
 - A new release won't start if two saved offers on one outing share a place in line. The proofs of privacy, that nobody loses their place, and that there's never a tie, rest on that.
-- The store tests each rule on changes again, before it saves one.
+- The store tests each rule on changes again, before it saves one. The rules that a change makes no clash and no tie are only proved.
 
 ## What's only tested
 - That the whole server agrees with a plain model, through drawn offers, withdrawals, confirmations, cancellations, lapses and restarts. A second model has several outings that clash.
 - Which outings a booking's mail and the same-day warning name.
 - That no route gives a limit away, including those that the proof leaves out. A test plays a scene with two different limits and compares all that everyone else is sent, with the outing open, confirmed, canceled and lapsed, and once the limit's owner is disabled. Another compares their mail, and looks for the limit in the log. Limits aren't encrypted on the server's disk.
 - Who is shown email addresses.
-- The screens, including that the limit they suggest does what they say.
+- The screens, including that the limit they suggest does what they say, and that a long name fits the header.
 - That mail outlasts a relay's outages and refusals.
 - Signing in, and East Africa Time.
 - Races, lost replies, crashes and restarts.

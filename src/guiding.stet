@@ -104,7 +104,7 @@ export mutation confirm(edit db: State, edit tx: Tx, id: Text, seen: Seen<Group?
       and seen.value is not none
       and seen.value == limits.current_group(old db, id))
 
-  // What's saved is what they saw, and all else that changes is the offers.
+  // What's saved is what they saw, and nothing else changes but offers.
   claim if succeeds and (old db).outings.row(id) is some(saved) {
     only_outing_changed(old db, State { ..db, offers: (old db).offers }, id, Outing {
       ..saved,
@@ -131,6 +131,7 @@ export mutation confirm(edit db: State, edit tx: Tx, id: Text, seen: Seen<Group?
   outing.confirmed = group
   db.outings.put(id, outing)
 
+  // A rider's mail names the offers that they lose, so it's queued before those are withdrawn.
   rivals = clashes.open_ids(db, outing.terms, tx.now)
   for rider in riders {
     withdrawn = rivals.filter(rival => db.offers.has((rival, rider)))

@@ -159,8 +159,11 @@ test "nobody's mail depends on a limit, and no limit reaches the log" {
     [first, second] = [low, high].map(limit => {
       since = checkpoint()
       id = post(gus, "Lions", cost: 12_000, places: 3)
-      offer(bo, id, 12_000)
-      offer(ann, id, limit)
+      for outing_id in [copy id, post(gus, "Owls", cost: 12_000, places: 3)] {  // which clash
+        offer(bo, outing_id, 12_000)
+        offer(ann, outing_id, limit)
+      }
+
       if is_confirmed { confirm(gus, id) }
       wait(1m)
       if is_canceled { cancel(admin, id) }
