@@ -42,8 +42,8 @@ pub data Detail {
   listing: Listing,
   group: Group?,
   riders: List<Rider>,
-  paid_ids: List<Text>,  // Only the guide is told of anyone's but their own.
-  same_day: List<Text>,  // the titles of other outings that the user may go on that day or night
+  paid_ids: List<Text>,     // Only the guide is told of anyone's but their own.
+  same_day: List<Text>,     // the titles of other outings that the user may go on that day or night
   clashing: List<Booking>,  // the user's own bookings that keep them from offering on this outing
   cancellation: Text?,
   may_edit: Bool,
