@@ -1,13 +1,12 @@
 # Notes
 
 ## Open questions
-SPEC.md leaves these open. Each has the answer that the app gives today.
+Each has the answer that the app gives today.
 
-- **Can someone drop out of a confirmed outing?** Not in the app, since the others' shares would
-  rise. They talk to the guide, who can cancel it and post it again.
-- **Should a cancellation's mail name the offers that the booking withdrew?** It doesn't. So if an
-  outing is canceled before its booking's mail could go, which skips that mail, only the board shows
-  its riders that those offers are gone.
+- **Should a clash that was saved before rule 11 keep someone out of a proposal?** It doesn't, since
+  a standby offer follows an open one's rules, and rule 11 excepts such a clash. So if that old offer
+  is left on standby, a proposal can book its owner twice. Their screen warns them, and they can
+  withdraw it. In no other way does anyone gain a clashing booking.
 
 ## Rules that must always hold
 
@@ -15,24 +14,34 @@ SPEC.md leaves these open. Each has the answer that the app gives today.
 1. Nobody is included at a share above their own limit.
 2. Everyone in the group pays the same share: the cost divided among them, rounded up to a whole
    shilling.
-3. The group fits the window places, and no larger group could afford its share.
+3. The group fits the window places. When it's confirmed, no larger group could afford its share, and
+   a proposal has the most newcomers who fit and can all afford theirs.
 4. When more people can afford the share than there are places, the earlier offers go. A new offer
    joins the end of the line, so there's never a tie. A limit below the lowest share, which is that
    of a full vehicle, holds no place: raising it to that share or more joins the end of the line too.
    Every other change of a limit keeps its place, and withdrawing gives it up. So nobody who would go
    loses their place because someone else makes an offer or raises a limit.
-5. A confirmation fails if the group or its price isn't the one that the guide was shown.
-6. An outing is only confirmed while it's open. After that, its group and its price never change.
+5. A confirmation fails if the group or its price isn't the one that the guide was shown. So does a
+   proposal's, if who joins, who leaves or the share isn't.
+6. An outing is only confirmed while it's open. After that, its group only changes when its guide
+   confirms a whole proposal, before it's due to leave. Once someone is booked, their share never
+   rises, and they never leave the group without having asked to. Newcomers first replace those who
+   have asked, earliest standing request first, and only then fill empty windows. An outing that was
+   confirmed before there was standby stays closed, and its group never changes.
 
 ### Offers
+An offer is on standby if its outing is confirmed, and its owner isn't booked on it. Until that outing
+is canceled or due to leave, every rule about an open offer holds for it too.
+
 7. Nobody is shown or mailed anyone else's limit, whether the outing is open or over. That includes
    guides and admins. The most that can be worked out, as by trying offers from spare accounts, is
    which two neighboring shares a limit lies between.
 8. Nobody makes or changes an offer for someone else, and a guide can't offer on their own outing.
    There are two exceptions, and both only remove offers. Disabling an account withdraws its open
-   offers. Confirming an outing withdraws its riders' offers on open outings that clash with it.
-9. Offers can't be made, changed or withdrawn once the outing is confirmed, is canceled or was due
-   to leave.
+   offers. Confirming an outing or a proposal withdraws the open offers that clash, of those whom it
+   books. A rider who asks to leave gives up their own offer, which goes when they're replaced.
+9. Offers can't be made, changed or withdrawn once the outing is canceled or was due to leave, or by
+   someone who is booked on it. Requests to leave and proposals close at the same time.
 10. An outing's day, time, cost and places don't change while it has an offer.
 
 ### Clashes
@@ -41,12 +50,20 @@ SPEC.md leaves these open. Each has the answer that the app gives today.
 12. While someone is booked, their offer on an outing that clashes is refused, and nobody else is told
     of that booking.
 
+### Leaving and money
+13. Only a rider makes or takes back their own request to leave, and only they and the guide see whose
+    it is. Until they're replaced, they stay booked and owe their share.
+14. The amount held for someone changes only when the guide ticks, unticks or refunds them. A tick or
+    a refund fails if its amount isn't the one that the guide was shown.
+15. Whatever is held beyond what someone owes is a refund, which only they and the guide see. Nobody
+    owes anything once they're replaced, or after a cancellation.
+
 ### Who may see and do what
 | Who | Sees | Does |
 |-|-|-|
 | A visitor | Only the sign-in form | Joins, as a photographer |
-| A photographer | Every outing, how many have offered, how many would go and at what share. Their own limit, and whether they would go. Once they're confirmed, who goes with them, and whether their own share is marked as paid | Makes, changes and withdraws their own offers |
-| A guide | The same, and on their own outings, the names of the group and who has paid | The same, and posts outings. Edits, confirms and cancels their own, and marks their riders as paid |
+| A photographer | Every outing, how many have offered, how many would go or join and at what share, and how many places can be had. Their own limit and refund, and whether they would go. While they're booked, who goes with them, whether their own share is marked as paid, and whether they'd be replaced | Makes, changes and withdraws their own offers. Asks to leave, and takes that back |
+| A guide | The same, and on their own outings, the names of the group, who has asked to leave, who would join and leave, who has paid, and the refunds | The same, and posts outings. Edits, confirms and cancels their own, confirms their proposals, and marks shares as paid and refunds as paid back |
 | An admin | The same as a guide, and everyone's name and email address | The same as a guide. Invites people, gives roles, disables accounts, and cancels any outing |
 
 ## Other rules that a user would notice
@@ -59,23 +76,39 @@ SPEC.md leaves these open. Each has the answer that the app gives today.
   confirmed, they can until the end of its day. Canceling is final.
 - A group that changes and then changes back can be confirmed, though a screen that showed the change
   stops the first try. Signing in again counts as loading the screen.
-- A cancellation lets its riders offer on outings that clashed with it, but restores no offer.
+- A cancellation lets its riders offer on outings that clashed with it, but restores no offer. Being
+  replaced does the same, and the outing stays among that person's own.
+- The places that can be had are the empty windows and the requests to leave, even while a proposal
+  would fill them.
+- Asking to leave again, while a request stands, keeps its place and mails nobody. Asking after taking
+  it back goes last, and mails the guide again. A disabled rider's request still stands.
 - Guiding an outing isn't a booking.
 - Clashes that were saved before rule 11 are left alone. So an offer that already clashed with a
   booking still counts, and can be confirmed. Its owner can withdraw it, but can't change its limit.
 - Someone who has offered on another outing that day, or on one that clashes across midnight, is
   warned of the rule. A booking's mail names the outings on which it withdrew its reader's offers.
+  A cancellation's mail doesn't, even if the booking's mail was skipped.
 - An outing that isn't confirmed by the time that it was due to leave doesn't go, and nobody is mailed.
 - A guide who is made a photographer can't post any more, but still runs the outings that they have.
 - A disabled guide's outings wait for an admin to cancel them. Until then, or until they lapse, they
   take offers that nobody can confirm, and their riders are still told to pay that guide.
 - Names needn't differ, and can change after a booking, though they're all that a guide sees of a rider.
-- Everyone who offered is emailed when an outing is confirmed, whether they go or not. When one is
-  canceled, those who were booked or still offering are emailed, and so is its guide if an admin did it.
-  When a confirmed outing's meeting point changes, each rider is emailed, and nobody else. That mail
-  has the meeting point as it is at sending, and is skipped if the outing has since been canceled.
-  No other edit mails anyone. These mails also go to anyone whose account has since been disabled.
+- Everyone who offered is emailed when an outing is confirmed, that they're booked or on standby. When
+  one is canceled, those who were booked or still offering are emailed, and so is its guide if an admin
+  did it. Nobody is still offering once it was due to leave. When a confirmed outing's meeting point
+  changes, each rider is emailed, and nobody else. No other edit mails anyone.
+- Confirming a proposal emails those who join and those who are replaced, and if the share fell, those
+  who stay. The last two name any refund, as a booking's mail does for someone who has already paid.
+- A mail has the amounts and the meeting point as they are at sending, and is skipped if its news is no
+  longer true. So one about a booking, a share or a meeting point is skipped once its reader has been
+  replaced or the outing canceled, one about standby or a request once that has ended or closed, and
+  "Your place has been taken" once its reader is booked again. These mails also go to anyone whose
+  account has since been disabled.
 - A mail about an outing is tried until three days after it was due to leave, even if the relay
   refuses it. Only the server's log says when one can't be sent.
-- No money passes through the app. A guide ticks off each share that's paid, and the ticks stay after
-  a cancellation, as the list of refunds.
+- No money passes through the app. A tick records that the guide holds that moment's share, and
+  unticking clears the amount, with any refund in it. Ticking someone who is already ticked changes
+  nothing. A tick from before amounts were recorded counts as its outing's share.
+- Money can still be recorded after departure or a cancellation. A tick on a canceled outing records
+  its last share, all of which is then a refund.
+- Someone who is replaced and then booked again, before they're paid back, counts as paid.
