@@ -8,18 +8,35 @@ pub data Bid { photographer_id: Text, limit: Shillings }
 // `riders` are the photographers' ids, in the order of their offers.
 pub data Group { riders: List<Text>, share: Shillings }
 
-// Returns the largest group that fits and can afford its share, or none if no group can. `bids` are
+// The vehicle as newcomers find it. `leaving` of those who are `booked` have asked to leave. Until
+// an outing is confirmed, everyone is a newcomer.
+pub data Room { cost: Shillings, places: Places, booked: Int = 0, leaving: Int = 0 }
+  where 0 <= leaving <= booked <= places
+
+// How many places can be had.
+pub fn Room.vacancies(self) -> Int { @places - @booked + @leaving }
+
+// How many would ride. Newcomers replace those who are leaving before they fill empty windows.
+pub fn Room.size_with(self, newcomers: Int) -> Int {
+  claim result == @booked - min(newcomers, @leaving) + newcomers
+
+  max(@booked, @booked - @leaving + newcomers)
+}
+
+// Returns the most newcomers who fit and can afford the share, or none if that's nobody. `bids` are
 // in the order that they were made.
-pub fn best_group(cost: Shillings, places: Places, bids: [Bid]) -> Group? {
-  // No larger group could cover the cost, and if there's no group, then none at all could.
-  claim every size in 1..=places {
-    size <= (result?.riders.size else 0) or not could_cover(cost, size, bids)
+pub fn best_group(room: Room, bids: [Bid]) -> Group? {
+  // No more of them could cover the cost, and if there's no group, then none at all could.
+  claim every count in 1..=room.vacancies() {
+    count <= (result?.riders.size else 0) or not could_cover(room, count, bids)
   }
 
   claim if result is some(group) {
-    // The group fits, and its share is the cost divided among them, rounded up.
-    1 <= group.riders.size <= places
-      and (group.share - 1) * group.riders.size < cost <= group.share * group.riders.size
+    // They fit, and the share is the cost divided among all who would ride, rounded up.
+    size = room.size_with(group.riders.size)
+    1 <= group.riders.size <= room.vacancies()
+      and size <= room.places
+      and (group.share - 1) * size < room.cost <= group.share * size
   }
 
   // The riders are the earliest of those who can afford the share.
@@ -53,27 +70,28 @@ pub fn best_group(cost: Shillings, places: Places, bids: [Bid]) -> Group? {
     }
   }
 
-  // Nobody who would pay the share is left behind while a window is empty.
-  claim if result is some(group) and group.riders.size < places {
+  // Nobody who would pay the share is left behind while a place can be had.
+  claim if result is some(group) and group.riders.size < room.vacancies() {
     every bid in bids {
       bid.limit < group.share or group.riders.has(bid.photographer_id)
     }
   }
 
-  // Every size is tried, since four may afford their share where neither three nor five can.
-  for size in reverse 1..=places {
-    invariant every larger in size + 1..=places { not could_cover(cost, larger, bids) }
+  // Every count is tried, since four may afford their share where neither three nor five can.
+  for count in reverse 1..=room.vacancies() {
+    invariant every more in count + 1..=room.vacancies() { not could_cover(room, more, bids) }
 
-    share = share_of(cost, size)
+    size = room.size_with(count)
+    share = share_of(room.cost, size)
     var riders = bids.filter(bid => bid.limit >= share).map(bid => bid.photographer_id)
-    proof count_same(bids, bid => bid.limit >= share, bid => bid.limit * size >= cost)
-    if riders.size >= size {
-      // If a window is empty and anyone were cut off here, then one more could have gone.
-      proof one_more_costs_no_more(cost, size, bids)
-      prove if size < places { not could_cover(cost, size + 1, bids) }
-      prove riders.size == bids.count(bid => bid.limit * size >= cost)
-      prove size == places or riders.size == size
-      riders.truncate(size)
+    proof count_same(bids, bid => bid.limit >= share, bid => bid.limit * size >= room.cost)
+    if riders.size >= count {
+      // If a place were left and anyone were cut off here, then one more could have gone.
+      proof more_cost_no_more(room.cost, size, room.size_with(count + 1), bids)
+      prove if count < room.vacancies() { not could_cover(room, count + 1, bids) }
+      prove riders.size == bids.count(bid => bid.limit * size >= room.cost)
+      prove count == room.vacancies() or riders.size == count
+      riders.truncate(count)
       return Group { riders, share }
     }
   }
@@ -87,14 +105,15 @@ pub spec fn are_distinct(ids: [Text]) -> Bool {
   }
 }
 
-// Whether `size` of these photographers could cover the cost by all paying the same.
-pub spec fn could_cover(cost: Int, size: Int, bids: [Bid]) -> Bool {
-  bids.count(bid => bid.limit * size >= cost) >= size
+// Whether `count` of these photographers could join, with all who ride paying the same.
+pub spec fn could_cover(room: Room, count: Int, bids: [Bid]) -> Bool {
+  size = room.size_with(count)
+  bids.count(bid => bid.limit * size >= room.cost) >= count
 }
 
-proof fn one_more_costs_no_more(cost: Int, size: Int, bids: [Bid]) {
-  claim bids.count(bid => bid.limit * size >= cost)
-    <= bids.count(bid => bid.limit * (size + 1) >= cost)
+proof fn more_cost_no_more(cost: Int, size: Int, larger: Int, bids: [Bid]) {
+  require size <= larger
+  claim bids.count(bid => bid.limit * size >= cost) <= bids.count(bid => bid.limit * larger >= cost)
 
-  if bids.size > 0 { one_more_costs_no_more(cost, size, bids[1..]) }
+  if bids.size > 0 { more_cost_no_more(cost, size, larger, bids[1..]) }
 }

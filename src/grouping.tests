@@ -3,8 +3,8 @@ fn bids_of(limits: [Int]) -> List<Bid> {
   List.filled_by(limits.size, i => Bid { photographer_id: "{i}", limit: limits[i] })
 }
 
-fn outcome(cost: Int, places: Int, limits: [Int]) -> Text {
-  group = best_group(cost, places, bids_of(limits)) else return "nobody"
+fn outcome(cost: Int, places: Int, limits: [Int], booked: Int = 0, leaving: Int = 0) -> Text {
+  group = best_group(Room { cost, places, booked, leaving }, bids_of(limits)) else return "nobody"
   "{group.riders.join(" ")} at {group.share}"
 }
 
@@ -34,15 +34,29 @@ test "the extremes of cost and places" {
   expect outcome(100_000_000, 30, List.filled(31, 3_333_334)).ends_with("28 29 at 3333334")
 }
 
+test "newcomers replace those who are leaving before they lower the share" {
+  expect outcome(24_000, 4, [8_000], booked: 2) == "0 at 8000"
+  expect outcome(24_000, 4, [8_000], booked: 2, leaving: 1) == "nobody"
+  expect outcome(24_000, 4, [8_000, 8_000], booked: 2, leaving: 1) == "0 1 at 8000"
+  expect outcome(24_000, 4, [8_000, 8_000, 6_000], booked: 2, leaving: 1) == "0 1 2 at 6000"
+  expect outcome(24_000, 4, [8_000, 8_000, 6_000], booked: 2) == "0 1 at 6000"
+  expect outcome(24_000, 3, [8_000], booked: 3, leaving: 2) == "0 at 8000"
+  expect outcome(24_000, 3, [24_000], booked: 3) == "nobody"
+}
+
 // Tries every set of photographers. Of those that work, it keeps the largest, and then the one
 // whose offers come first.
-fn slow_outcome(cost: Int, places: Int, limits: [Int]) -> Text {
+fn slow_outcome(cost: Int, places: Int, limits: [Int], booked: Int = 0, leaving: Int = 0) -> Text {
   var best = List<Int>(), best_share = 0
   for set in 1..(1 << limits.size) {
     people = List.filled_by(limits.size, i => i).filter(i => ((set >> i) & 1) == 1)
-    var share = 0
-    while share * people.size < cost { share += 1 }
-    if people.size > places or people.any(i => limits[i] < share) { continue }
+    var size = booked, to_replace = leaving, share = 0
+    for _ in people {
+      if to_replace > 0 { to_replace -= 1 } else { size += 1 }
+    }
+
+    while share * size < cost { share += 1 }
+    if size > places or people.any(i => limits[i] < share) { continue }
     if people.size > best.size or (people.size == best.size and people < best) {
       (best, best_share) = (people, share)
     }
@@ -65,6 +79,28 @@ test "it agrees with trying every set of photographers" (
   expect outcome(cost, places, limits) == slow_outcome(cost, places, limits)
 }
 
+// Returns each way that a vehicle can have riders, as how many are booked and are leaving.
+fn bookings(places: Int) -> List<(Int, Int)> {
+  var all = List<(Int, Int)>()
+  for booked in 1..=places {
+    for leaving in 0..=booked { all.push((booked, leaving)) }
+  }
+
+  all
+}
+
+test "it agrees with trying every set of newcomers to a confirmed group" (
+  cost: SmallCost,
+  places: FewPlaces,
+  drawn: FewLimits,
+) {
+  limits = drawn.map(limit => Int(limit))
+  for (booked, leaving) in bookings(places) {
+    expect outcome(cost, places, limits, booked, leaving)
+      == slow_outcome(cost, places, limits, booked, leaving)
+  }
+}
+
 // The page tells someone who is outside a group that this limit would get them in.
 test "while a window is empty, the share for one more is enough to go" (
   cost: SmallCost,
@@ -73,12 +109,12 @@ test "while a window is empty, the share for one more is enough to go" (
   raise: u8,
 ) {
   var bids = bids_of(drawn.map(limit => Int(limit)) + [1])
-  group = best_group(cost, places, bids) else return
+  group = best_group(Room { cost, places }, bids) else return
   if group.riders.size == places { return }
   for i in 0..bids.size {
     if group.riders.has("{i}") { continue }
     var raised = copy bids
     raised[i].limit = share_of(cost, group.riders.size + 1) + raise
-    expect best_group(cost, places, raised)?.riders.has("{i}") == true
+    expect best_group(Room { cost, places }, raised)?.riders.has("{i}") == true
   }
 }

@@ -66,6 +66,7 @@ proof fn group_is_as_large(db: State, id: Str, terms: Terms, people: [Text]) {
   if limits.bids_on(db, id) returns bids {
     able = bids.filter(bid => bid.limit * people.size >= terms.cost)
     pigeonhole(people, person => person, able.map(bid => bid.photographer_id))
-    prove grouping.could_cover(terms.cost, people.size, bids)
+    room = grouping.Room { cost: terms.cost, places: terms.places }
+    prove grouping.could_cover(room, people.size, bids)
   }
 }

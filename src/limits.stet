@@ -3,7 +3,7 @@
 import server/backend { User }
 import server/private_rows { read_as }
 import ../share/money { share_of, Shillings }
-import ./grouping { Bid, Group }
+import ./grouping { Bid, Group, Room }
 import ./state { Offer, State }
 
 pub fn own_limit(db: State, user: User, outing_id: Str) -> Shillings? {
@@ -62,7 +62,7 @@ pub fn current_group(db: State, outing_id: Str) -> Group? {
 
   terms = (try db.outings.get(outing_id)).terms
   bids = bids_on(db, outing_id)
-  grouping.best_group(terms.cost, terms.places, bids)
+  grouping.best_group(Room { cost: terms.cost, places: terms.places }, bids)
 }
 
 // Returns an outing's offers, earliest first. Outside this file, only proofs may call this.

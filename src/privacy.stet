@@ -9,11 +9,11 @@ import calls { Edit, Seen }
 import server/backend { Now, Tx, User }
 import server/private_rows { Private }
 import ../share/money { Shillings }
-import ../share/plan { Places, Plan, Reason, Terms }
+import ../share/plan { Plan, Reason, Terms }
 import ./account
 import ./board { Listing }
 import ./clashes
-import ./grouping { best_group, Bid, Group }
+import ./grouping { best_group, Bid, Group, Room }
 import ./guiding
 import ./limits { limit_of }
 import ./offers

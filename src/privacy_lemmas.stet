@@ -18,7 +18,7 @@ proof fn same_group(a: State, b: State, viewer_id: Str, now: Moment, id: Str) {
       and limits.bids_on(a, id) returns x
       and limits.bids_on(b, id) returns y {
     prove every i in 0..x.size { bidders(x)[i] == bidders(y)[i] }
-    same_best_group(outing.terms.cost, outing.terms.places, x, y)
+    same_best_group(Room { cost: outing.terms.cost, places: outing.terms.places }, x, y)
   }
 }
 
@@ -39,18 +39,16 @@ proof fn same_line(a: State, b: State, id: Str) {
 }
 
 // Each list could cover the other's group, so neither group is the larger.
-proof fn same_best_group(cost: Shillings, places: Places, a: [Bid], b: [Bid]) {
-  require bids_look_alike(cost, places, a, b)
-  claim if best_group(cost, places, a) returns x and best_group(cost, places, b) returns y {
-    x == y
+proof fn same_best_group(room: Room, a: [Bid], b: [Bid]) {
+  require bids_look_alike(room.cost, room.places, a, b)
+  claim if best_group(room, a) returns x and best_group(room, b) returns y { x == y }
+
+  if best_group(room, a) returns some(x) {
+    same_people_afford(room.cost, room.places, a, b, room.size_with(x.riders.size), x.share)
   }
 
-  if best_group(cost, places, a) returns some(x) {
-    same_people_afford(cost, places, a, b, x.riders.size, x.share)
-  }
-
-  if best_group(cost, places, b) returns some(y) {
-    same_people_afford(cost, places, b, a, y.riders.size, y.share)
+  if best_group(room, b) returns some(y) {
+    same_people_afford(room.cost, room.places, b, a, room.size_with(y.riders.size), y.share)
   }
 }
 
