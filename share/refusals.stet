@@ -2,3 +2,7 @@
 // out.
 pub const group_has_changed =
   "The group or its price has changed, so nothing was confirmed. Look it over, and try again."
+
+// The same, for a tick or a refund.
+pub const amount_has_changed =
+  "The amount has changed, so nothing was recorded. Look it over, and try again."

@@ -6,10 +6,11 @@ import ../share/plan { Subject }
 import ./account { joined, signed_in }
 import ./board { Phase }
 import ./guiding
-import ./helpers { cancel, confirm, new_guide, offer, plan_for, post, shown, update }
+import ./helpers {
+  cancel, confirm, new_guide, offer, paying_back, plan_for, post, rider_names, shown, tick, update,
+}
 import ./main { play }
 import ./offers
-import ./payments
 import ./people { id_of, invited }
 
 // This fails if a user can see or change what's another's, or use what's only for admins. It
@@ -103,14 +104,21 @@ fn compare_limits(low: Int, high: Int, ending: concurrent fn(TestClient, Str)) {
   })
 }
 
-// Takes an outing from posting to payment, since the tests can't make up these calls' arguments.
+// Takes an outing from posting to a refund, since the tests can't make up these calls' arguments.
 fn run_an_outing(guide: TestClient, rider: TestClient, title: Str) {
   id = post(guide, title, day: 7)
   update(guide, id, plan_for(title, cost: 5_000, day: 7))
   offer(rider, id, 7_000)
   confirm(guide, id)
-  rider_id = guide.send(Server.board.outing(id)).riders[0].id
-  guide.send(Server.payments.set_paid(rider_id, id, true))
+  name = rider_names(guide, id)[0]
+  tick(guide, id, name)
+
+  off = post(guide, title, cost: 5_000, day: 8)
+  offer(rider, off, 7_000)
+  confirm(guide, off)
+  tick(guide, off, name)
+  cancel(guide, off)
+  guide.send(paying_back(guide, off, name))
 }
 
 // This is called for each of two users, on one server. If the test can't make an export work, it

@@ -30,10 +30,13 @@ pub data Listing {
   group_size: Int,
   share: Shillings?,  // none if there's no group
   my_limit: Shillings?,
+  my_refund: Int,
   standing: Standing,
 }
 
 pub data Rider { key id: Text, name: Text }
+
+pub data Refund { key id: Text, name: Text, amount: Int }
 
 pub data Booking { key id: Text, title: Text, terms: Terms }
 
@@ -43,6 +46,7 @@ pub data Detail {
   group: Group?,
   riders: List<Rider>,
   paid_ids: List<Text>,     // Only the guide is told of anyone's but their own.
+  refunds: List<Refund>,    // likewise
   same_day: List<Text>,     // the titles of other outings that the user may go on that day or night
   clashing: List<Booking>,  // the user's own bookings that keep them from offering on this outing
   cancellation: Text?,
@@ -109,7 +113,11 @@ export query outing(user: User, db: State, now: Now, id: Text) -> Detail {
 
   // Only the guide is told of anyone else's payment.
   claim if succeeds and db.outings.row(id)?.guide_id != user.id {
-    every payer in result.paid_ids { payer == user.id }
+    result.paid_ids.all(payer => payer == user.id) and result.refunds.all(due => due.id == user.id)
+  }
+
+  claim if succeeds {
+    every due in result.refunds { due.amount > 0 and due.amount == db.refund_for(id, due.id) }
   }
 
   // The user is told of a clash just when one keeps them from offering, and only of their own.
@@ -126,18 +134,33 @@ export query outing(user: User, db: State, now: Now, id: Text) -> Detail {
   group = if access.may_see_riders(user, saved) { group_of(db, now, id, saved) } else { none }
   riders =
     (group?.riders else []).map(rider => Rider { id: rider, name: account.name_of(db, rider) })
-  paid_ids = db.payments.all().under(id).keys().map(key => key.1)
+  payer_ids = db.payments.all()
+    .under(id)
+    .keys()
+    .map(key => key.1)
+    .filter(payer => access.may_see_payment(user, saved, payer))
   Detail {
     listing: listing(db, user, now, id, saved),
     group,
     riders,
-    paid_ids: paid_ids.filter(rider => access.may_see_payment(user, saved, rider)),
+    paid_ids: payer_ids.filter(payer => saved.has_booked(payer)),
+    refunds: refunds(db, id, payer_ids),
     same_day: same_day(db.outings.get_all(offered_ids(db, user)), user, now, id, saved),
     clashing: clashing(db, user, now, saved),
     cancellation: saved.cancellation,
     may_edit: saved.is_active(now) and access.is_guide_of(user, saved),
     may_cancel: saved.is_active(now) and access.may_cancel(user, saved),
   }
+}
+
+fn refunds(db: State, id: Str, payer_ids: [Text]) -> List<Refund> {
+  payer_ids
+    .map(payer => Refund {
+      id: payer,
+      name: account.name_of(db, payer),
+      amount: db.refund_for(id, payer),
+    })
+    .filter(refund => refund.amount > 0)
 }
 
 pub fn offered_ids(db: State, user: User) -> List<Text> {
@@ -204,6 +227,7 @@ fn listing(db: State, user: User, now: Moment, id: Str, saved: Outing) -> Listin
     group_size: group?.riders.size else 0,
     share: group?.share,
     my_limit,
+    my_refund: db.refund_for(id, user.id),
     standing: if access.is_guide_of(user, saved) {
       :guiding
     } else {
@@ -233,6 +257,7 @@ pub spec fn is_true(db: State, user: User, now: Moment, shown: Listing) -> Bool 
     and shown.share == group?.share
     and shown.group_size == (group?.riders.size else 0)
     and shown.my_limit == limits.own_limit(db, user, shown.id)
+    and shown.my_refund == db.refund_for(shown.id, user.id)
     and (shown.standing is :guiding) == (saved.guide_id == user.id)
     and match (shown.standing, shown.my_limit, group) {
       (:guiding, _, _) | (:no_offer, none, _) | (:no_group, some(_), none) => true

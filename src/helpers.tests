@@ -7,6 +7,7 @@ import ./people { invited }
 import ./board { Listing }
 import ./guiding
 import ./offers
+import ./payments
 
 pub fn new_guide(name: Str) -> TestClient { invited(name, :guide).0 }
 
@@ -67,6 +68,27 @@ pub fn confirmation(guide: TestClient, id: Str) -> ExportCall<()> {
 }
 
 pub fn confirm(guide: TestClient, id: Str) { guide.send(confirmation(guide, id)) }
+
+// The call that a rider's box would make, on a screen that the guide loads now.
+pub fn ticking(guide: TestClient, id: Str, name: Str, has_paid: Bool = true) -> ExportCall<()> {
+  detail = guide.send(Server.board.outing(id))
+  rider = detail.riders.first_where(it => it.name == name) else panic("they aren't in the group")
+  Server.payments.set_paid(rider.id, id, has_paid, Seen.of(detail.group?.share else never))
+}
+
+pub fn tick(guide: TestClient, id: Str, name: Str) { guide.send(ticking(guide, id, name)) }
+
+// The call that Paid back would make, likewise.
+pub fn paying_back(guide: TestClient, id: Str, name: Str) -> ExportCall<()> {
+  refunds = guide.send(Server.board.outing(id)).refunds
+  refund = refunds.first_where(it => it.name == name) else panic("they aren't due a refund")
+  Server.payments.pay_back(refund.id, id, Seen.of(refund.amount))
+}
+
+// The refunds that this person is shown, in the order of the names.
+pub fn refunds(person: TestClient, id: Str) -> List<Text> {
+  person.send(Server.board.outing(id)).refunds.map(it => "{it.name} {it.amount}").sorted()
+}
 
 pub fn cancel(person: TestClient, id: Str, reason: Str = "The river is up.") {
   person.send(Server.guiding.cancel(id, Seen.of(shown(person, id).phase), reason))

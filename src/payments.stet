@@ -1,31 +1,91 @@
-// The guide's record of who has paid. The money itself changes hands outside the app.
-import calls
+// The guide's record of what they hold for each person. The money itself changes hands outside the
+// app. These calls still work once an outing is over or canceled, since people pay late and get
+// refunds.
+import calls { Seen }
 import server/backend { Tx }
+import ../share/money { Shillings }
+import ../share/refusals
 import ./access
-import ./state { State }
+import ./state { Payment, State }
 
-// This still works once an outing is over or canceled, since people pay late and get refunds.
+// `share` is the one that was on the guide's screen.
 export mutation set_paid(
   edit db: State,
   edit tx: Tx,
   rider_id: Text,
   outing_id: Text,
   has_paid: Bool,
+  share: Seen<Shillings>,
 ) {
   claim succeeds
     == (db.outings.row(outing_id) is some(outing)
       and outing.guide_id == tx.user_id
       and outing.confirmed is some(group)
-      and group.riders.has(rider_id))
+      and group.riders.has(rider_id)
+      and (not has_paid or share.value == group.share))
+
+  // A tick records the share that the guide saw, but never wipes out a refund that's still due.
+  spec had = (old db).payments.row((outing_id, rider_id))
   claim if succeeds {
-    (db.payments.row((outing_id, rider_id)) is not none) == has_paid
-      and db.payments.differs_only_at((old db).payments, (outing_id, rider_id))
+    only_payment_changed(old db, db, (outing_id, rider_id))
+      and match db.payments.row((outing_id, rider_id)) {
+        none => not has_paid
+        some(payment) => has_paid
+          and if had is none { payment.amount == share.value } else { had == payment }
+      }
   }
 
-  if not access.own_outing(db, tx, outing_id).has_booked(rider_id) {
-    fail calls.invalid("They aren't booked on this outing.")
-  }
-
+  outing = access.own_outing(db, tx, outing_id)
+  group = outing.confirmed else fail calls.invalid(not_booked)
+  if not group.riders.has(rider_id) { fail calls.invalid(not_booked) }
   key = (outing_id, rider_id)
-  if has_paid { db.payments.put(key, tx.now) } else { db.payments.remove(key) }
+  if not has_paid {
+    db.payments.remove(key)
+    return
+  }
+
+  share.check_unchanged(group.share, message: refusals.amount_has_changed)
+  if not db.payments.has(key) {
+    db.payments.put(key, Payment { ticked_at: tx.now, amount: group.share })
+  }
+}
+
+const not_booked = "They aren't booked on this outing."
+
+// Records that a refund has been paid back. `refund` is the one that was on the guide's screen.
+export mutation pay_back(
+  edit db: State,
+  edit tx: Tx,
+  person_id: Text,
+  outing_id: Text,
+  refund: Seen<Int>,
+) {
+  claim succeeds
+    == (db.outings.row(outing_id) is some(outing)
+      and outing.guide_id == tx.user_id
+      and refund.value > 0
+      and refund.value == (old db).held_for(outing_id, person_id) - outing.owed_by(person_id))
+
+  // The guide holds just that much less for them, and the same for everyone else.
+  claim if succeeds {
+    db.held_for(outing_id, person_id) == (old db).held_for(outing_id, person_id) - refund.value
+      and only_payment_changed(old db, db, (outing_id, person_id))
+  }
+
+  outing = access.own_outing(db, tx, outing_id)
+  due = db.refund_for(outing_id, person_id)
+  refund.check_unchanged(due, message: refusals.amount_has_changed)
+  if due == 0 { fail calls.invalid("They aren't due a refund.") }
+  key = (outing_id, person_id)
+  owed = outing.owed_by(person_id)
+  if owed == 0 {
+    db.payments.remove(key)
+  } else {
+    _ = db.payments.update(key, payment => { payment.amount = owed })
+  }
+}
+
+spec fn only_payment_changed(before: State, after: State, key: (Text, Text)) -> Bool {
+  after.payments.differs_only_at(before.payments, key)
+    and identical(after, State { ..before, payments: after.payments })
 }

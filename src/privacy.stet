@@ -281,6 +281,7 @@ pub fn set_paid_hides_limits(
   rider_id: Text,
   id: Text,
   has_paid: Bool,
+  share: Seen<Shillings>,
 ) -> ProofOnly<Bool> fails nothing {
   proved require look_alike(a, b, start.user_id, start.now)
   claim result
@@ -290,7 +291,27 @@ pub fn set_paid_hides_limits(
     a,
     b,
     start,
-    (edit db, edit tx) => payments.set_paid(edit db, edit tx, rider_id, id, has_paid),
+    (edit db, edit tx) => payments.set_paid(edit db, edit tx, rider_id, id, has_paid, share),
+  )
+}
+
+pub fn pay_back_hides_limits(
+  a: State,
+  b: State,
+  start: Tx,
+  person_id: Text,
+  id: Text,
+  refund: Seen<Int>,
+) -> ProofOnly<Bool> fails nothing {
+  proved require look_alike(a, b, start.user_id, start.now)
+  claim result
+
+  proof unfold payments.pay_back
+  writes_alike(
+    a,
+    b,
+    start,
+    (edit db, edit tx) => payments.pay_back(edit db, edit tx, person_id, id, refund),
   )
 }
 

@@ -84,7 +84,7 @@ pub State is saved_state.Stored {
     }
 
     due = tx.keeps_rule(
-      "only its guide marks an outing's riders as paid",
+      "only its guide records an outing's money, and only as a rider's share",
       payments_are_due(before, after, tx),
     )
     proved require due
@@ -352,10 +352,12 @@ spec fn has_open_offer(db: State, now: Moment, person: Str, outing_id: Str) -> B
 // ## Payments and names
 
 fn payments_are_due(before: State, after: State, tx: Tx) -> Bool {
-  after.payments.all_changes(before.payments, ((outing_id, rider_id), _, _) => {
-    after.outings.get(outing_id) is some(outing)
-      and outing.guide_id == tx.user_id
-      and outing.has_booked(rider_id)
+  after.payments.all_changes(before.payments, ((outing_id, person_id), _, new_payment) => {
+    outing = after.outings.get(outing_id) else return false
+    payment = new_payment else return outing.guide_id == tx.user_id
+    outing.guide_id == tx.user_id
+      and outing.has_booked(person_id)
+      and payment.amount == outing.confirmed?.share
   })
 }
 

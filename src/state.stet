@@ -37,6 +37,13 @@ pub fn Outing.has_booked(self, person_id: Str) -> Bool {
   @confirmed is some(group) and group.riders.has(person_id)
 }
 
+pub fn Outing.owed_by(self, person_id: Str) -> Int {
+  claim result == if is_booked(self, person_id) { @confirmed?.share else 0 } else { 0 }
+
+  group = @confirmed else return 0
+  if @cancellation is none and group.riders.has(person_id) { group.share } else { 0 }
+}
+
 // An outing lapses if its time comes before it's confirmed.
 pub type Phase = open | confirmed | canceled | lapsed
 
@@ -74,6 +81,15 @@ pub OfferIndexes is store.Indexes<(Text, Text), Offer> {
   fn add_keys(edit self, key: (Text, Text), _offer: Offer) { @photographer.add(key.1) }
 }
 
+// What a guide holds for someone. A tick from before amounts were recorded has none, and counts as
+// its outing's share, which can't change.
+pub data Payment { ticked_at: Moment, amount: Shillings? }
+
+pub Payment is store.Row {
+  version = 2
+  fn upgrade(take ticked_at: Moment) -> Payment { Payment { ticked_at, amount: none } }
+}
+
 pub type State {
   // By user id. Others are shown these, and never an email address.
   pub names: store.Table<Text, UserName> = store.Table(),
@@ -82,11 +98,25 @@ pub type State {
   // By the ids of the outing and the photographer, so nobody has two offers on one outing.
   pub offers: store.Table<(Text, Text), Offer, store.InMemory, OfferIndexes> = store.Table(),
 
-  // When the guide ticked off each share, by the ids of the outing and the rider.
-  pub payments: store.Table<(Text, Text), Moment> = store.Table(),
+  // By the ids of the outing and the person who paid.
+  pub payments: store.Table<(Text, Text), Payment> = store.Table(),
 }
 
 pub State is store.Tables
+
+pub fn State.held_for(self, outing_id: Str, person_id: Str) -> Int {
+  payment = @payments.get((outing_id, person_id)) else return 0
+  if payment.amount is some(amount) { return amount }
+  @outings.get(outing_id)?.confirmed?.share else panic("only a rider is ticked")
+}
+
+// Whatever is held beyond what someone owes.
+pub fn State.refund_for(self, outing_id: Str, person_id: Str) -> Int {
+  held = @held_for(outing_id, person_id)
+  if held == 0 { return 0 }
+  outing = @outings.get(outing_id) else panic("an outing is never removed")
+  max(held - outing.owed_by(person_id), 0)
+}
 
 pub const database = saved_state.Database<State>.new()
 

@@ -204,11 +204,16 @@ test "saved offers may only share a turn if they're on different outings" {
   expect not turns_differ(db)
 }
 
-test "only its guide marks an outing's riders as paid" {
-  rule = "only its guide marks an outing's riders as paid"
-  now = Moment.epoch()
-  expect broken_by("gus", phase: :confirmed, db => db.payments.put(("lions", "ann"), now)) is none
-  expect broken_by("ann", phase: :confirmed, db => db.payments.put(("lions", "ann"), now)) == rule
-  expect broken_by("gus", phase: :confirmed, db => db.payments.put(("lions", "di"), now)) == rule
-  expect broken_by("gus", db => db.payments.put(("lions", "ann"), now)) == rule
+fn put_payment(edit db: State, person: Str, amount: Shillings? = 50) {
+  db.payments.put(("lions", person), Payment { ticked_at: Moment.epoch(), amount })
+}
+
+test "only its guide records an outing's money, and only as a rider's share" {
+  rule = "only its guide records an outing's money, and only as a rider's share"
+  expect broken_by("gus", phase: :confirmed, db => put_payment(edit db, "ann")) is none
+  expect broken_by("ann", phase: :confirmed, db => put_payment(edit db, "ann")) == rule
+  expect broken_by("gus", phase: :confirmed, db => put_payment(edit db, "di")) == rule
+  expect broken_by("gus", db => put_payment(edit db, "ann")) == rule
+  amount: Shillings? = each(some(49), some(51), none)
+  expect broken_by("gus", phase: :confirmed, db => put_payment(edit db, "ann", amount)) == rule
 }

@@ -7,6 +7,7 @@ import ../../share/refusals
 import ../../src/board { Detail }
 import ../../src/guiding
 import ./riders { Riders }
+import ./wording
 
 pub view GuideCard(detail: Detail) {
   <section class="card stack" aria-label="Your group">
@@ -61,11 +62,7 @@ view ConfirmButton(detail: Detail) {
 
   fn confirm() {
     await Server.guiding.confirm(detail.listing.id, @decision.seen) catch error {
-      fail if error.code == "changed_elsewhere" {
-        calls.invalid(refusals.group_has_changed)
-      } else {
-        error
-      }
+      fail wording.if_changed(error, refusals.group_has_changed)
     }
   }
 

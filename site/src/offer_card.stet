@@ -26,6 +26,11 @@ pub view OfferCard(detail: Detail) {
       <h2>{@told.headline}</h2>
       <p>{@told.detail}</p>
     </div>
+    if @listing.my_refund > 0 {
+      <p class="alert refund">
+        "You're due a refund of {shillings(@listing.my_refund)} from {@listing.guide}."
+      </p>
+    }
     if @has_clash {
       <Clash detail={detail}/>
     } else if @listing.phase is :open {

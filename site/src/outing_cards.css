@@ -26,3 +26,4 @@ h3 a::after { content: ""; position: absolute; inset: 0 }
 
 footer { display: flex; flex-wrap: wrap; align-items: center; justify-content: space-between; gap: 0.5rem; padding-top: 0.5rem }
 .price strong { font-size: 1.15rem }
+.refund { font-weight: 600 }

@@ -21,6 +21,9 @@ view OutingCard(listing: Listing) {
       <p class="muted when">{wording.short_when(listing.terms)}</p>
       <p class="muted">"With {listing.guide}"</p>
       if not @is_off { <Places listing={listing}/> }
+      if listing.my_refund > 0 {
+        <p class="refund">"You're due a refund of {shillings(listing.my_refund)}"</p>
+      }
       <footer>
         if not @is_off { <Price listing={listing}/> }
         <StatusBadge listing={listing}/>

@@ -22,10 +22,6 @@ pub fn verdict(listing: Listing, has_paid: Bool, has_clash: Bool) -> Verdict {
   match listing.phase {
     :open => while_open(listing, has_clash)
     :confirmed => once_confirmed(listing, has_paid)
-    :canceled if has_paid => Verdict {
-      headline: "This outing was canceled",
-      detail: "You had paid, so ask {listing.guide} for a refund.",
-    }
     :canceled => Verdict { headline: "This outing was canceled", detail: "Nobody goes." }
     :lapsed => Verdict { headline: "This outing didn't go", detail: "It wasn't confirmed in time." }
   }
