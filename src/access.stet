@@ -23,7 +23,8 @@ pub fn is_guide_of(user: User, saved: Outing) -> Bool { saved.guide_id == user.i
 pub fn outing_to_offer_on(db: State, tx: Tx, id: Str) -> Outing {
   saved = outing(db, id)
   if saved.guide_id == tx.user_id { fail calls.forbidden("You can't offer on your own outing.") }
-  check_is_open(saved, tx.now)
+  check_takes_offers(saved, tx.now)
+  if saved.has_booked(tx.user_id) { fail calls.invalid(was_confirmed) }
   saved
 }
 
@@ -64,10 +65,16 @@ pub fn outing_to_cancel(db: State, tx: Tx, id: Str) -> Outing {
 pub fn check_is_open(saved: Outing, now: Moment) {
   match saved.phase(now) {
     :open => {}
-    :confirmed => fail calls.invalid("This outing has already been confirmed.")
+    :confirmed => fail calls.invalid(was_confirmed)
     :canceled => fail calls.invalid(was_canceled)
     :lapsed => fail calls.invalid(has_passed)
   }
+}
+
+pub fn check_takes_offers(saved: Outing, now: Moment) {
+  if saved.takes_offers(now) { return }
+  if saved.has_standby and saved.phase(now) is :confirmed { fail calls.invalid(has_passed) }
+  check_is_open(saved, now)
 }
 
 pub fn check_is_active(saved: Outing, now: Moment) {
@@ -75,5 +82,6 @@ pub fn check_is_active(saved: Outing, now: Moment) {
   fail calls.invalid(if saved.phase(now) is :canceled { was_canceled } else { has_passed })
 }
 
+const was_confirmed = "This outing has already been confirmed."
 const was_canceled = "This outing has been canceled."
 const has_passed = "This outing's time has passed."

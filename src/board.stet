@@ -123,7 +123,7 @@ export query outing(user: User, db: State, now: Now, id: Text) -> Detail {
   // The user is told of a clash just when one keeps them from offering, and only of their own.
   claim if succeeds {
     result.clashing.is_empty()
-        != (result.listing.phase is :open
+        != (db.outings.row(id)?.is_open_to(user.id, now) == true
           and clashes.has_booking(db, user.id, result.listing.terms))
       and every booking in result.clashing {
         db.outings.row(booking.id)?.has_booked(user.id) == true
@@ -176,8 +176,7 @@ fn same_day(
 ) -> List<Text> {
   var titles = List<Text>()
   for (other_id, other) in offered {
-    phase = other.phase(now)
-    may_go = phase is :open or (phase is :confirmed and other.has_booked(user.id))
+    may_go = other.takes_offers(now) or (other.cancellation is none and other.has_booked(user.id))
     is_near = other.terms.day == saved.terms.day or other.terms.clashes_with(saved.terms)
     if may_go and other_id != id and is_near { titles.push(other.description.title) }
   }
@@ -186,7 +185,7 @@ fn same_day(
 }
 
 fn clashing(db: State, user: User, now: Moment, saved: Outing) -> List<Booking> {
-  if saved.phase(now) is not :open { return [] }
+  if not saved.is_open_to(user.id, now) { return [] }
   clashes.bookings(db, user.id, saved.terms)
     .map(((id, other)) => Booking { id, title: other.description.title, terms: other.terms })
 }

@@ -21,7 +21,7 @@ fn around(db: State, terms: Terms) -> List<(Text, Outing)> {
   near.to_list().filter(((_, outing)) => outing.terms.clashes_with(terms))
 }
 
-// Returns the bookings that keep this person from offering on an open outing with these terms.
+// Returns the bookings that keep this person from offering on an outing with these terms.
 pub fn bookings(db: State, person_id: Str, terms: Terms) -> List<(Text, Outing)> {
   claim result.is_empty() == not has_booking(db, person_id, terms)
   claim every (id, outing) in result {
@@ -40,25 +40,36 @@ pub spec fn has_booking(db: State, person_id: Str, terms: Terms) -> Bool {
   }
 }
 
-// Returns the ids of the open outings that clash with one on these terms.
+// Returns the ids of the outings that clash with one on these terms, and still take offers.
 pub fn open_ids(db: State, terms: Terms, now: Moment) -> List<Text> {
   claim every id: Text { result.has(id) == is_open_rival(db, terms, now, id) }
 
-  around(db, terms).filter(((_, outing)) => outing.phase(now) is :open).map(row => row.0)
+  around(db, terms).filter(((_, outing)) => outing.takes_offers(now)).map(row => row.0)
 }
 
 pub spec fn is_open_rival(db: State, terms: Terms, now: Moment, id: Str) -> Bool {
-  db.outings.row(id) is some(outing)
-    and outing.phase(now) is :open
-    and are_close(terms, outing.terms)
+  db.outings.row(id) is some(outing) and outing.takes_offers(now) and are_close(terms, outing.terms)
 }
 
-// Withdraws these people's offers on these outings.
+// Whether they have an offer on this outing that hasn't been booked.
+pub fn has_loose_offer(db: State, outing_id: Str, person_id: Str) -> Bool {
+  claim result
+    == (db.offers.row((outing_id, person_id)) is not none and not rides(db, outing_id, person_id))
+
+  db.offers.has((outing_id, person_id))
+    and db.outings.read(outing_id, outing => outing.has_booked(person_id)) != true
+}
+
+pub spec fn rides(db: State, outing_id: Str, person_id: Str) -> Bool {
+  db.outings.row(outing_id)?.has_booked(person_id) == true
+}
+
+// Withdraws these people's offers on these outings, apart from those that they're booked by.
 pub fn withdraw_offers(edit db: State, person_ids: [Text], outing_ids: [Text]) {
   proved require grouping.are_distinct(person_ids)
   claim identical(db, State { ..old db, offers: db.offers })
   claim every key: (Text, Text) {
-    if outing_ids.has(key.0) and person_ids.has(key.1) {
+    if outing_ids.has(key.0) and person_ids.has(key.1) and not rides(db, key.0, key.1) {
       db.offers.row(key) is none
     } else {
       identical(db.offers.row(key), (old db).offers.row(key))
@@ -74,7 +85,7 @@ pub fn withdraw_offers(edit db: State, person_ids: [Text], outing_ids: [Text]) {
 
   for done, outing_id in outing_ids {
     invariant every key: (Text, Text) {
-      if outing_ids[..done].has(key.0) and person_ids.has(key.1) {
+      if outing_ids[..done].has(key.0) and person_ids.has(key.1) and not rides(db, key.0, key.1) {
         db.offers.row(key) is none
       } else {
         identical(db.offers.row(key), (old db).offers.row(key))
@@ -84,9 +95,9 @@ pub fn withdraw_offers(edit db: State, person_ids: [Text], outing_ids: [Text]) {
     spec start = db
     proof count_same(
       person_ids,
-      person => start.offers.row((outing_id, person)) is not none,
+      person => has_loose_offer(start, outing_id, person),
       person => not outing_ids[..done].has(outing_id)
-        and (old db).offers.row((outing_id, person)) is not none,
+        and has_loose_offer(old db, outing_id, person),
     )
     for at, person_id in person_ids {
       invariant every id: Text {
@@ -95,11 +106,11 @@ pub fn withdraw_offers(edit db: State, person_ids: [Text], outing_ids: [Text]) {
             - if id == outing_id { offer_count(start, id, person_ids[..at]) } else { 0 }
       }
 
-      db.offers.remove((outing_id, person_id))
+      if has_loose_offer(db, outing_id, person_id) { db.offers.remove((outing_id, person_id)) }
     }
   }
 }
 
 pub spec fn offer_count(db: State, outing_id: Str, person_ids: [Text]) -> Int {
-  person_ids.count(person => db.offers.row((outing_id, person)) is not none)
+  person_ids.count(person => has_loose_offer(db, outing_id, person))
 }

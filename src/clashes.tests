@@ -190,6 +190,10 @@ data Vehicle { trip: Trip, line: List<Person> = [], phase: Phase = :open }
 
 fn Vehicle.carries(self, person: Person) -> Bool { @phase is :confirmed and @line[0] == person }
 
+fn Vehicle.is_open_to(self, person: Person) -> Bool {
+  @phase is not :canceled and not @carries(person)
+}
+
 fn clash(a: Trip, b: Trip) -> Bool { a != b and (a.minute - b.minute).abs() < 180 }
 
 // Returns whether the step is accepted.
@@ -198,11 +202,11 @@ fn follow(edit model: List<Vehicle>, step: Step) -> Bool {
     :offer(person, trip) => {
       if model.any(other => other.carries(person) and clash(other.trip, trip)) { return false }
       edit vehicle = model[Int(trip)]
-      if vehicle.phase is not :open { return false }
+      if not vehicle.is_open_to(person) { return false }
       if not vehicle.line.has(person) { vehicle.line.push(person) }
     }
     :withdraw(person, trip) => {
-      if model[Int(trip)].phase is not :open { return false }
+      if not model[Int(trip)].is_open_to(person) { return false }
       model[Int(trip)].line.retain(it => it != person)
     }
     :confirm(trip) => {
@@ -210,7 +214,9 @@ fn follow(edit model: List<Vehicle>, step: Step) -> Bool {
       rider = model[Int(trip)].line.first() else return false
       model[Int(trip)].phase = :confirmed
       for edit other in model {
-        if other.phase is :open and clash(other.trip, trip) { other.line.retain(it => it != rider) }
+        if other.is_open_to(rider) and clash(other.trip, trip) {
+          other.line.retain(it => it != rider)
+        }
       }
     }
     :cancel(trip) => return replace(edit model[Int(trip)].phase, :canceled) is not :canceled

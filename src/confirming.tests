@@ -23,12 +23,12 @@ fn party(places: Int) -> Party {
   Party { id, gus, ann, bo, cy: joined("cy") }
 }
 
-test "confirming fixes the group and its price, and closes the offers" {
+test "confirming fixes the group and its price, and closes its riders' offers" {
   play(() => {
     Party { id, gus, ann, cy, .. } = party(places: 3)
     confirm(gus, id)
     refusal = "This outing has already been confirmed."
-    expect offer(cy, id, 9_000) fails e and e.message == refusal
+    offer(cy, id, 9_000)
     expect offer(ann, id, 1) fails e and e.message == refusal
     expect withdraw(ann, id) fails e and e.message == refusal
     expect confirm(gus, id) fails e and e.message == refusal

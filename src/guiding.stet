@@ -109,13 +109,16 @@ export mutation confirm(edit db: State, edit tx: Tx, id: Text, seen: Seen<Group?
     only_outing_changed(old db, State { ..db, offers: (old db).offers }, id, Outing {
       ..saved,
       confirmed: seen.value,
+      has_standby: true,
     })
   }
 
-  // The riders' offers on open outings that clash are gone, and every other offer is as it was.
+  // The riders' open and standby offers that clash are gone, and every other offer is as it was.
   claim if succeeds and db.outings.row(id) is some(saved) {
     every key: (Text, Text) {
-      if saved.has_booked(key.1) and clashes.is_open_rival(db, saved.terms, tx.now, key.0) {
+      if saved.has_booked(key.1)
+          and clashes.is_open_rival(db, saved.terms, tx.now, key.0)
+          and not clashes.rides(db, key.0, key.1) {
         db.offers.row(key) is none
       } else {
         identical(db.offers.row(key), (old db).offers.row(key))
@@ -128,17 +131,17 @@ export mutation confirm(edit db: State, edit tx: Tx, id: Text, seen: Seen<Group?
   group = limits.current_group(db, id)
   seen.check_unchanged(group, message: refusals.group_has_changed)
   riders = group?.riders else fail calls.invalid("No group can cover the cost yet.")
-  outing.confirmed = group
+  (outing.confirmed, outing.has_standby) = (group, true)
   db.outings.put(id, outing)
 
   // A rider's mail names the offers that they lose, so it's queued before those are withdrawn.
   rivals = clashes.open_ids(db, outing.terms, tx.now)
   for rider in riders {
-    withdrawn = rivals.filter(rival => db.offers.has((rival, rider)))
+    withdrawn = rivals.filter(rival => clashes.has_loose_offer(db, rival, rider))
     news.tell(edit tx, :confirmed, id, [rider], withdrawn: withdrawn)
   }
 
-  news.tell(edit tx, :confirmed, id, offerers(db, id).filter(person => not riders.has(person)))
+  news.tell(edit tx, :standby, id, offerers(db, id).filter(person => not riders.has(person)))
   clashes.withdraw_offers(edit db, riders, rivals)
 }
 
@@ -161,8 +164,9 @@ export mutation cancel(edit db: State, edit tx: Tx, id: Text, seen: Seen<Phase>,
   )
   db.outings.put(id, Outing { ..saved, cancellation: reason })
 
-  // Those whom a confirmation left out have already been told that they aren't going.
-  news.tell(edit tx, :canceled, id, saved.confirmed?.riders else offerers(db, id))
+  // Once standby has closed, only the riders were still going to go.
+  told = offerers(db, id).filter(person => saved.takes_offers(tx.now) or saved.has_booked(person))
+  news.tell(edit tx, :canceled, id, told)
   if saved.guide_id != tx.user_id { news.tell(edit tx, :canceled, id, [saved.guide_id]) }
 }
 

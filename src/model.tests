@@ -42,6 +42,11 @@ data Model {
   phase: Phase = :open,
   on_screen: Booking = Booking {},
   confirmed: Booking = Booking {},
+  has_left: Bool = false,
+}
+
+fn Model.is_open_to(self, person: Person) -> Bool {
+  @phase is :open | :confirmed and not @has_left and not @confirmed.riders.has(person)
 }
 
 fn Model.booking(self) -> Booking {
@@ -72,7 +77,7 @@ fn Model.standing(self, person: Person) -> Standing {
 fn Model.follow(edit self, step: Step) -> Bool {
   is_open = @phase is :open
   match step {
-    :offer(_, _) | :withdraw(_) if not is_open => return false
+    :offer(person, _) | :withdraw(person) if not @is_open_to(person) => return false
     // A limit below the lowest share holds no place, so whatever replaces it goes last.
     :offer(person, limit) => if @line.find_where(it => it.0 == person and it.1 >= 334) is some(at) {
       @line[at].1 = limit.amount
@@ -80,14 +85,19 @@ fn Model.follow(edit self, step: Step) -> Bool {
       @line.retain(it => it.0 != person)
       @line.push((person, limit.amount))
     }
-    :withdraw(person) | :disable(person) => if is_open { @line.retain(it => it.0 != person) }
+    :withdraw(person) | :disable(person) => if @is_open_to(person) {
+      @line.retain(it => it.0 != person)
+    }
     :load => @on_screen = @booking()
     :confirm => {
       if not is_open or @on_screen != @booking() or @on_screen.share is none { return false }
       (@confirmed, @phase) = (@on_screen, :confirmed)
     }
     :cancel => if @phase is :open | :confirmed { @phase = :canceled } else { return false }
-    :wait_for_departure => if is_open { @phase = :lapsed }
+    :wait_for_departure => {
+      @has_left = true
+      if is_open { @phase = :lapsed }
+    }
     :restart => {}
   }
 

@@ -14,7 +14,7 @@ import ./account
 import ./mail_settings { Mailer }
 import ./state { database, Outing, State }
 
-pub type Event = confirmed | canceled | moved
+pub type Event = confirmed | canceled | moved | standby
 pub Event is Json { is_saved = true }
 
 // `withdrawn` has the ids of the outings on which a booking withdrew this person's offers.
@@ -64,7 +64,7 @@ fn send(mailer: Mailer, site_url: Href, news: News) {
   // Success ends the job, so nobody may be passed over while there's something to tell them.
   claim if succeeds { mail.try_send returned :done(_) or letter_for returned none }
 
-  letter = letter_for(database.state(), news) else return
+  letter = letter_for(database.state(), news, Clock.now()) else return
 
   // A disabled person keeps their bookings and can't sign in, so mail is all that can reach them.
   member = database.members().get(news.member_id)
@@ -85,9 +85,9 @@ fn send(mailer: Mailer, site_url: Href, news: News) {
 
 data Letter { subject: Text, text: Text }
 
-// Returns none for a booking or a move that was canceled before its mail could go, which would
-// otherwise send someone to an empty gate.
-fn letter_for(db: State, news: News) -> Letter? {
+// Returns none if the news is no longer true. A booking that was canceled before its mail could go,
+// say, would otherwise send someone to an empty gate.
+fn letter_for(db: State, news: News, now: Moment) -> Letter? {
   // Just the riders of an outing that's still on are told that they're booked, at the saved share.
   claim if news.event is :confirmed
       and db.outings.row(news.outing_id) is some(saved)
@@ -107,13 +107,15 @@ fn letter_for(db: State, news: News) -> Letter? {
       and letter.text.ends_with("Meeting point: {saved.description.meeting_point}")
   }
 
-  // Everyone has a letter about what has happened, but for a booking or a move that's no longer on.
+  // There's a letter just when the news is still true.
   claim if db.outings.row(news.outing_id) is some(saved) {
     (result is not none) == match news.event {
       :canceled => saved.cancellation is not none
       :moved => saved.cancellation is none
       :confirmed => saved.confirmed is not none
         and (saved.cancellation is none or not saved.has_booked(news.member_id))
+      :standby => saved.is_open_to(news.member_id, now)
+        and db.offers.row((news.outing_id, news.member_id)) is not none
     }
   }
 
@@ -131,6 +133,18 @@ fn letter_for(db: State, news: News) -> Letter? {
     return Letter {
       subject: "Your meeting point has changed",
       text: "{which} has a new meeting point.\n{where_to_meet(outing)}",
+    }
+  }
+
+  if news.event is :standby {
+    has_offer = db.offers.has((news.outing_id, news.member_id))
+    if not (has_offer and outing.is_open_to(news.member_id, now)) { return none }
+    return Letter {
+      subject: "You're on standby",
+      text: """
+        {which} has been confirmed, and you aren't in its group. You owe nothing.
+        Your offer stays on standby, so you could still be booked before it leaves. If you no longer want to go, withdraw it.
+        """,
     }
   }
 
@@ -153,12 +167,16 @@ fn letter_for(db: State, news: News) -> Letter? {
   }
 }
 
-// Proves that a letter depends on no offer, so it can't give a limit away. Nothing calls this.
-pub fn letter_hides_limits(a: State, b: State, news: News) -> ProofOnly<Bool> fails nothing {
+// Proves that all a letter knows of the offers is whether its reader has one, so it can't give a
+// limit away. Nothing calls this.
+pub fn letter_hides_limits(a: State, b: State, news: News, now: Moment) -> ProofOnly<Bool>
+    fails nothing {
   proved require identical(b, State { ..a, offers: b.offers })
+  proved require (a.offers.row((news.outing_id, news.member_id)) is none)
+    == (b.offers.row((news.outing_id, news.member_id)) is none)
   claim result
 
-  (x, y) = (letter_for(a, news), letter_for(b, news))
+  (x, y) = (letter_for(a, news, now), letter_for(b, news, now))
   proof_only(identical(x, y))
 }
 

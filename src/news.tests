@@ -27,7 +27,7 @@ test "everyone who offered is told whether they go" {
       "You're going on “Lions” on 6 March 2027. Your share is KSh 9,000, to pay to gus.\nIt leaves at 06:00 EAT. Meeting point: Talek Gate{link}",
     ]
     expect mail_to("bo", since) == [
-      "“Lions” on 6 March 2027 has been confirmed, and you aren't in its group. You owe nothing.{link}",
+      "“Lions” on 6 March 2027 has been confirmed, and you aren't in its group. You owe nothing.\nYour offer stays on standby, so you could still be booked before it leaves. If you no longer want to go, withdraw it.{link}",
     ]
   })
 }
@@ -44,7 +44,7 @@ test "a cancellation goes to those who might have gone, and to a guide who didn'
     expect mail_to("ann", since)[0]
       .starts_with("“Lions” on 6 March 2027 has been canceled: The river is up.")
     counts = ["ann", "bo", "gus"].map(name => mail_to(name, since).size)
-    expect counts == if is_confirmed { [1, 0, 0] } else { [1, 1, 1] }
+    expect counts == if is_confirmed { [1, 1, 0] } else { [1, 1, 1] }
   })
 }
 
@@ -79,7 +79,7 @@ test "mail waits through an outage and a restart, and a booking that's been canc
     wait(15m)
     [only] = mail_to("ann", since) else never
     expect only.contains("has been canceled")
-    expect mail_to("bo", since)[0].contains("you aren't in its group")
+    expect mail_to("bo", since) == [only]
   })
 }
 

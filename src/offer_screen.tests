@@ -161,7 +161,7 @@ test "someone is warned of the other outings that they might go on that day, or 
     for id in ids[2..4] { confirm(gus, id) }
     cancel(gus, ids[4])
     expect ann.open_tab("/outings/{ids[0]}").texts(css(".alert")) == [
-      "You've also offered on “Open”, “Booked”, and “That night” that day or night. Outings clash if they leave less than 3 hours apart, and being booked on one withdraws your offers on those that clash with it.",
+      "You've also offered on “Open”, “Booked”, “Missed”, and “That night” that day or night. Outings clash if they leave less than 3 hours apart, and being booked on one withdraws your offers on those that clash with it.",
     ]
   })
 }

@@ -164,7 +164,8 @@ spec fn all_still_go(before: State, after: State, outing_id: Str) -> Bool {
 spec fn may_offer(db: State, tx: Tx, outing_id: Str) -> Bool {
   db.outings.row(outing_id) is some(outing)
     and outing.guide_id != tx.user_id
-    and outing.phase(tx.now) is :open
+    and outing.takes_offers(tx.now)
+    and not outing.has_booked(tx.user_id)
 }
 
 spec fn only_offer_changed(before: State, after: State, key: (Text, Text)) -> Bool {
@@ -172,28 +173,28 @@ spec fn only_offer_changed(before: State, after: State, key: (Text, Text)) -> Bo
     and identical(after, State { ..before, offers: after.offers })
 }
 
-// Withdraws each of someone's offers that's still open.
+// Withdraws each of someone's offers that's still open or on standby.
 pub fn withdraw_all(edit db: State, photographer_id: Text, now: Moment) {
   claim open_offers_went(old db, db, photographer_id, now)
 
   keys = db.offers.all_with_key(it => it.photographer, photographer_id).keys()
   for done, key in keys {
     invariant every other: (Text, Text) {
-      if keys[..done].has(other) and db.outings.row(other.0)?.phase(now) == :open {
+      if keys[..done].has(other) and db.outings.row(other.0)?.is_open_to(other.1, now) == true {
         db.offers.row(other) is none
       } else {
         identical(db.offers.row(other), (old db).offers.row(other))
       }
     }
 
-    if db.outings.get(key.0)?.phase(now) == :open { db.offers.remove(key) }
+    if db.outings.get(key.0)?.is_open_to(key.1, now) == true { db.offers.remove(key) }
   }
 }
 
-// All of this person's open offers are gone, and every other offer is as it was.
+// All of this person's open and standby offers are gone, and every other offer is as it was.
 pub spec fn open_offers_went(before: State, after: State, person_id: Str, now: Moment) -> Bool {
   every key: (Text, Text) {
-    if key.1 == person_id and before.outings.row(key.0)?.phase(now) == :open {
+    if key.1 == person_id and before.outings.row(key.0)?.is_open_to(key.1, now) == true {
       after.offers.row(key) is none
     } else {
       identical(after.offers.row(key), before.offers.row(key))

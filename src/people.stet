@@ -79,8 +79,8 @@ export mutation set_role(staff: Staff, edit _db: State, edit tx: Tx, id: Text, r
   members.set_role(edit tx, id, role.rank(), members.as_staff(staff), database)
 }
 
-// For someone who has left. They're signed out and can't sign in, and their open offers
-// are withdrawn, since they could no longer take one back themselves.
+// For someone who has left. They're signed out and can't sign in, and their open and standby
+// offers are withdrawn, since they could no longer take one back themselves.
 export mutation set_disabled(
   staff: Staff,
   edit db: State,

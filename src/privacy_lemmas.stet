@@ -127,14 +127,14 @@ proof fn same_latest_turn(a: State, b: State, id: Text) {
 }
 
 proof fn same_offer_counts(a: State, b: State, people: [Text]) {
-  require have_same_turns(a, b)
+  require have_same_turns(a, b), identical(a.outings, b.outings)
   claim every id: Text {
     clashes.offer_count(a, id, people) == clashes.offer_count(b, id, people)
   } by {
     count_same(
       people,
-      person => a.offers.row((id, person)) is not none,
-      person => b.offers.row((id, person)) is not none,
+      person => clashes.has_loose_offer(a, id, person),
+      person => clashes.has_loose_offer(b, id, person),
     )
   }
 }

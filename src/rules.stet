@@ -56,7 +56,7 @@ pub State is saved_state.Stored {
     proved require own
 
     open = tx.keeps_rule(
-      "offers only change while an outing is open",
+      "offers only change while they're open or on standby",
       offers_are_open(before, after, tx),
     )
     proved require open
@@ -122,7 +122,7 @@ fn covers_cost(group: Group, terms: Terms) -> Bool {
 }
 
 // This judges a group by the saved offers, and shares no code with grouping.stet, which found it.
-// The offers on this outing are the same in `after`, since they only change while it stays open.
+// The offers on this outing are the same in `after`, since none changes as it's confirmed.
 fn groups_are_best(before: State, after: State) -> Bool {
   after.outings.all_changes(before.outings, (id, old_outing, new_outing) => {
     outing = new_outing else return true
@@ -184,7 +184,9 @@ fn confirmations_are_in_time(before: State, after: State, tx: Tx) -> Bool {
 fn groups_stay(before: State, after: State) -> Bool {
   after.outings.all_changes(before.outings, (_, old_outing, new_outing) => {
     old_outing?.confirmed is none
-      or (new_outing?.confirmed == old_outing?.confirmed and new_outing?.terms == old_outing?.terms)
+      or (new_outing?.confirmed == old_outing?.confirmed
+        and new_outing?.terms == old_outing?.terms
+        and new_outing?.has_standby == old_outing?.has_standby)
   })
 }
 
@@ -232,15 +234,17 @@ fn books_a_clash(before: State, after: State, outing_id: Str, person_id: Str) ->
   terms = after.outings.get(outing_id)?.terms else return false
   not after.outings.all_changes(before.outings, (_, old_outing, new_outing) => {
     outing = new_outing else return true
-    not (old_outing?.confirmed is none
+    not (old_outing?.has_booked(person_id) != true
       and outing.has_booked(person_id)
       and outing.terms.clashes_with(terms))
   })
 }
 
 fn offers_are_open(before: State, after: State, tx: Tx) -> Bool {
-  after.offers.all_changes(before.offers, (key, _, _) => {
-    after.outings.get(key.0) is some(outing) and outing.phase(tx.now) is :open
+  after.offers.all_changes(before.offers, ((outing_id, person_id), _, _) => {
+    after.outings.get(outing_id) is some(outing)
+      and outing.is_open_to(person_id, tx.now)
+      and (outing.confirmed is none or before.outings.get(outing_id)?.confirmed is not none)
   })
 }
 
@@ -346,7 +350,8 @@ pub spec fn is_booked(outing: Outing, person: Str) -> Bool {
 }
 
 spec fn has_open_offer(db: State, now: Moment, person: Str, outing_id: Str) -> Bool {
-  db.offers.row((outing_id, person)) is not none and db.outings.row(outing_id)?.phase(now) == :open
+  db.offers.row((outing_id, person)) is not none
+    and db.outings.row(outing_id)?.takes_offers(now) == true
 }
 
 // ## Payments and names

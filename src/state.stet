@@ -22,6 +22,9 @@ pub data Outing {
   terms: Terms,
   confirmed: Group? = none,
   cancellation: Reason? = none,
+
+  // Confirming sets this. An outing that was confirmed before there was standby stays closed.
+  has_standby: Bool = false,
 }
 
 pub data OutingIndexes { departure: store.Index<Moment>, guide: store.Index<Text> }
@@ -55,6 +58,23 @@ pub fn Outing.phase(self, now: Moment) -> Phase {
   if @cancellation is not none { return :canceled }
   if @confirmed is not none { return :confirmed }
   if now < @terms.departure() { :open } else { :lapsed }
+}
+
+// Whether it's open, or is confirmed and its group can still change.
+pub fn Outing.takes_offers(self, now: Moment) -> Bool {
+  claim result
+    == (@cancellation is none and now < @terms.departure() and (@confirmed is none or @has_standby))
+
+  match @phase(now) {
+    :open => true
+    :confirmed => @has_standby and now < @terms.departure()
+    :canceled | :lapsed => false
+  }
+}
+
+// Whether an offer of this person's would be open or on standby. A rider's stays as it was booked.
+pub fn Outing.is_open_to(self, person_id: Str, now: Moment) -> Bool {
+  @takes_offers(now) and not @has_booked(person_id)
 }
 
 // Whether it can still be edited or canceled. A confirmed outing can until the end of its day,

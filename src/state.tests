@@ -13,8 +13,12 @@ fn put_offer(edit db: State, person: Str, limit: Shillings, outing_id: Str = "li
   db.offers.put((outing_id, person), Offer { turn, limit: Private(person, limit) })
 }
 
-fn put_group(edit db: State, riders: List<Text>, share: Shillings) {
-  db.outings.put("lions", Outing { ..outing_by("gus"), confirmed: Group { riders, share } })
+fn put_group(edit db: State, riders: List<Text>, share: Shillings, has_standby: Bool = false) {
+  db.outings.put("lions", Outing {
+    ..outing_by("gus"),
+    confirmed: Group { riders, share },
+    has_standby,
+  })
 }
 
 fn put_canceled(edit db: State) {
@@ -29,6 +33,7 @@ fn broken_by(
   now: Moment = Moment.epoch(),
   phase: Phase = :open,
   anns_limit: Shillings = 50,
+  has_standby: Bool = false,
   make_edit: fn(edit State),
 ) -> Text? {
   var before = State {}
@@ -37,7 +42,7 @@ fn broken_by(
     put_offer(edit before, person, limit)
   }
 
-  if phase is :confirmed { put_group(edit before, ["ann", "cy"], 50) }
+  if phase is :confirmed { put_group(edit before, ["ann", "cy"], 50, has_standby) }
   if phase is :canceled { put_canceled(edit before) }
   var after = copy before, tx = saved_state.fake_tx(user_id, now, role.rank())
   make_edit(edit after)
@@ -153,13 +158,27 @@ test "a confirmation only removes its own riders' offers on outings that clash" 
     == if is_allowed { none } else { "nobody offers for someone else, or on their own outing" }
 }
 
-test "offers only change while an outing is open" {
-  rule = "offers only change while an outing is open"
+test "offers only change while they're open or on standby" {
+  rule = "offers only change while they're open or on standby"
   expect broken_by("bo", db => put_offer(edit db, "bo", 70, outing_id: "owls")) == rule
   expect broken_by("ann", phase: :confirmed, db => put_offer(edit db, "ann", 10)) == rule
   leaves = outing_by("gus").terms.departure()
   expect broken_by("bo", now: leaves - 1ms, db => put_offer(edit db, "bo", 70)) is none
   expect broken_by("bo", now: leaves, db => put_offer(edit db, "bo", 70)) == rule
+
+  (person, now, has_standby, is_allowed) = each(
+    ("di", leaves - 1ms, true, true),
+    ("di", leaves, true, false),
+    ("di", leaves - 1ms, false, false),
+    ("ann", leaves - 1ms, true, false),
+  )
+  expect broken_by(
+    person,
+    now: now,
+    phase: :confirmed,
+    has_standby: has_standby,
+    db => put_offer(edit db, person, 70),
+  ) == if is_allowed { none } else { rule }
 }
 
 const keeps_place = "an offer keeps its place in line, unless it's raised to the lowest share"

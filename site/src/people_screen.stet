@@ -51,7 +51,7 @@ view PersonMenu(person: Person) {
   action disable() {
     skip if running
 
-    detail = "They'll be signed out, and their open offers will be withdrawn."
+    detail = "They'll be signed out, and their open and standby offers will be withdrawn."
     if await dialog.confirm(
       "Disable {person.name}?",
       detail: detail,
