@@ -36,6 +36,13 @@ pub fn check_is_free_for(db: State, tx: Tx, saved: Outing) {
   )
 }
 
+pub fn outing_to_leave(db: State, tx: Tx, id: Str) -> Outing {
+  saved = outing(db, id)
+  if not saved.has_booked(tx.user_id) { fail calls.forbidden("You aren't booked on this outing.") }
+  check_takes_offers(saved, tx.now)
+  saved
+}
+
 pub fn own_outing(db: State, tx: Tx, id: Str) -> Outing {
   saved = outing(db, id)
   if saved.guide_id != tx.user_id {
@@ -51,6 +58,10 @@ pub fn may_see_riders(user: User, saved: Outing) -> Bool {
 }
 
 pub fn may_see_payment(user: User, saved: Outing, rider_id: Str) -> Bool {
+  is_guide_of(user, saved) or rider_id == user.id
+}
+
+pub fn may_see_request(user: User, saved: Outing, rider_id: Str) -> Bool {
   is_guide_of(user, saved) or rider_id == user.id
 }
 

@@ -20,6 +20,11 @@ pub type Standing =
   | priced_out  // The share is above their limit.
   | no_group    // No group can cover the cost yet.
 
+// What everyone is told of a confirmed outing whose group can still change.
+pub data Standby {
+  places: Int,  // that can be had
+}
+
 pub data Listing {
   key id: Text,
   description: Description,
@@ -29,6 +34,7 @@ pub data Listing {
   offer_count: Int,
   group_size: Int,
   share: Shillings?,  // none if there's no group
+  standby: Standby?,
   my_limit: Shillings?,
   my_refund: Int,
   standing: Standing,
@@ -47,6 +53,7 @@ pub data Detail {
   riders: List<Rider>,
   paid_ids: List<Text>,     // Only the guide is told of anyone's but their own.
   refunds: List<Refund>,    // likewise
+  leaving_ids: List<Text>,  // likewise, earliest request first
   same_day: List<Text>,     // the titles of other outings that the user may go on that day or night
   clashing: List<Booking>,  // the user's own bookings that keep them from offering on this outing
   cancellation: Text?,
@@ -111,9 +118,10 @@ export query outing(user: User, db: State, now: Now, id: Text) -> Detail {
       and result.riders.map(rider => rider.id) == (result.group?.riders else [])
   }
 
-  // Only the guide is told of anyone else's payment.
+  // Only the guide is told of anyone else's payment, refund or request to leave.
   claim if succeeds and db.outings.row(id)?.guide_id != user.id {
     result.paid_ids.all(payer => payer == user.id) and result.refunds.all(due => due.id == user.id)
+      and result.leaving_ids.all(rider => rider == user.id)
   }
 
   claim if succeeds {
@@ -145,6 +153,7 @@ export query outing(user: User, db: State, now: Now, id: Text) -> Detail {
     riders,
     paid_ids: payer_ids.filter(payer => saved.has_booked(payer)),
     refunds: refunds(db, id, payer_ids),
+    leaving_ids: saved.leaving.filter(rider => saved.takes_offers(now) and access.may_see_request(user, saved, rider)),
     same_day: same_day(db.outings.get_all(offered_ids(db, user)), user, now, id, saved),
     clashing: clashing(db, user, now, saved),
     cancellation: saved.cancellation,
@@ -225,6 +234,11 @@ fn listing(db: State, user: User, now: Moment, id: Str, saved: Outing) -> Listin
     offer_count: db.offers.count_under(id),
     group_size: group?.riders.size else 0,
     share: group?.share,
+    standby: if saved.phase(now) is :confirmed and saved.takes_offers(now) {
+      Standby { places: saved.room().vacancies() }
+    } else {
+      none
+    },
     my_limit,
     my_refund: db.refund_for(id, user.id),
     standing: if access.is_guide_of(user, saved) {

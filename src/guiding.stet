@@ -9,7 +9,7 @@ import ./grouping { Group }
 import ./limits
 import ./news
 import ./roles { Role }
-import ./state { Outing, Phase, State }
+import ./state { only_outing_changed, Outing, Phase, State }
 
 // Returns the new outing's id.
 export mutation post(edit db: State, edit tx: Tx, plan: Plan) -> Text {
@@ -190,11 +190,4 @@ spec fn may_edit(db: State, tx: Tx, id: Str, was: Plan, typed: Plan) -> Bool {
     and outing.is_active(tx.now)
     and was == Plan { description: outing.description, terms: outing.terms }
     and (typed.terms == outing.terms or terms_may_change)
-}
-
-// `outing` is now saved under `id`, and nothing else has changed.
-spec fn only_outing_changed(before: State, after: State, id: Str, outing: Outing) -> Bool {
-  after.outings.row(id) == outing
-    and after.outings.differs_only_at(before.outings, id)
-    and identical(after, State { ..before, outings: after.outings })
 }

@@ -6,6 +6,7 @@ import ../share/plan { Description, Plan, Terms }
 import ./people { invited }
 import ./board { Listing }
 import ./guiding
+import ./leaving
 import ./offers
 import ./payments
 
@@ -68,6 +69,16 @@ pub fn confirmation(guide: TestClient, id: Str) -> ExportCall<()> {
 }
 
 pub fn confirm(guide: TestClient, id: Str) { guide.send(confirmation(guide, id)) }
+
+pub fn ask_to_leave(rider: TestClient, id: Str) { rider.send(Server.leaving.set_leaving(id, true)) }
+
+pub fn take_back(rider: TestClient, id: Str) { rider.send(Server.leaving.set_leaving(id, false)) }
+
+// Those whom this person is told have asked to leave.
+pub fn leavers(person: TestClient, id: Str) -> List<Text> {
+  detail = person.send(Server.board.outing(id))
+  detail.leaving_ids.map(leaver => detail.riders.first_where(it => it.id == leaver)?.name else "a stranger")
+}
 
 // The call that a rider's box would make, on a screen that the guide loads now.
 pub fn ticking(guide: TestClient, id: Str, name: Str, has_paid: Bool = true) -> ExportCall<()> {

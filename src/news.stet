@@ -14,7 +14,7 @@ import ./account
 import ./mail_settings { Mailer }
 import ./state { database, Outing, State }
 
-pub type Event = confirmed | canceled | moved | standby
+pub type Event = confirmed | canceled | moved | standby | asked_to_leave(rider_id: Text)
 pub Event is Json { is_saved = true }
 
 // `withdrawn` has the ids of the outings on which a booking withdrew this person's offers.
@@ -114,6 +114,7 @@ fn letter_for(db: State, news: News, now: Moment) -> Letter? {
       :moved => saved.cancellation is none
       :confirmed => saved.confirmed is not none
         and (saved.cancellation is none or not saved.has_booked(news.member_id))
+      :asked_to_leave(rider_id) => saved.takes_offers(now) and saved.leaving.has(rider_id)
       :standby => saved.is_open_to(news.member_id, now)
         and db.offers.row((news.outing_id, news.member_id)) is not none
     }
@@ -145,6 +146,14 @@ fn letter_for(db: State, news: News, now: Moment) -> Letter? {
         {which} has been confirmed, and you aren't in its group. You owe nothing.
         Your offer stays on standby, so you could still be booked before it leaves. If you no longer want to go, withdraw it.
         """,
+    }
+  }
+
+  if news.event is :asked_to_leave(rider_id) {
+    if not (outing.takes_offers(now) and outing.leaving.has(rider_id)) { return none }
+    return Letter {
+      subject: "A rider has asked to leave",
+      text: "{account.name_of(db, rider_id)} has asked to leave {which}. They stay booked, and owe their share, until you confirm someone in their place.",
     }
   }
 

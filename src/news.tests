@@ -116,14 +116,14 @@ table Spell | length: Duration {
 type Troubles = List<(Trouble, Spell)> where it.size <= 2
 
 test "whatever goes wrong with the relay, everyone is told if it's mended before the outing" (
-  event: Event,
+  is_confirmed: Bool,
   troubles: Troubles,
 ) {
   set_time_limit(5m)
   play(() => {
     (gus, id) = offered_outing(day: 10)
     set_peer("smtp", :down, optional: true)
-    if event is :confirmed { confirm(gus, id) } else { cancel(gus, id) }
+    if is_confirmed { confirm(gus, id) } else { cancel(gus, id) }
     for (trouble, spell) in troubles {
       set_peer("smtp", trouble.response, optional: true)
       wait(spell.length)

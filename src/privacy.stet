@@ -15,6 +15,7 @@ import ./board { Listing }
 import ./clashes
 import ./grouping { best_group, Bid, Group, Room }
 import ./guiding
+import ./leaving
 import ./limits { limit_of }
 import ./offers
 import ./payments
@@ -229,6 +230,14 @@ pub fn confirm_hides_limits(
   proof_only(
     identical(x, y) and (x is :refused(_) or look_alike(db_a, db_b, start.user_id, start.now))
   )
+}
+
+pub fn set_leaving_hides_limits(a: State, b: State, start: Tx, id: Text, is_leaving: Bool) -> ProofOnly<Bool> fails nothing {
+  proved require look_alike(a, b, start.user_id, start.now)
+  claim result
+
+  proof unfold leaving.set_leaving
+  writes_alike(a, b, start, (edit db, edit tx) => leaving.set_leaving(edit db, edit tx, id, is_leaving))
 }
 
 pub fn post_hides_limits(a: State, b: State, start: Tx, plan: Plan) -> ProofOnly<Bool>

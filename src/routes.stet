@@ -5,6 +5,7 @@ import ./account
 import ./account_mail
 import ./board
 import ./guiding
+import ./leaving
 import ./news
 import ./offers
 import ./payments
@@ -24,6 +25,7 @@ pub fn add(edit router: backend.Router) {
   account.add_routes(edit router)
   board.add_routes(edit router)
   guiding.add_routes(edit router)
+  leaving.add_routes(edit router)
   offers.add_routes(edit router)
   payments.add_routes(edit router)
   people.add_routes(edit router)

@@ -40,6 +40,12 @@ pub State is saved_state.Stored {
       tx.keeps_rule("a confirmed group and its price never change", groups_stay(before, after))
     proved require settled
 
+    asked = tx.keeps_rule(
+      "only a rider makes or takes back their own request to leave, while there's standby",
+      requests_are_own(before, after, tx),
+    )
+    proved require asked
+
     fixed = tx.keeps_rule(
       "an outing's terms don't change while it has an offer",
       terms_stay(before, after),
@@ -208,7 +214,22 @@ fn outings_are_own(before: State, after: State, tx: Tx) -> Bool {
     is_own = outing.guide_id == tx.user_id
     previous = old_outing else return is_own and tx.role >= Role.guide.rank()
     is_only_canceled = outing == Outing { ..previous, cancellation: outing.cancellation }
-    outing.guide_id == previous.guide_id and (is_own or (is_only_canceled and is_admin(tx)))
+    is_only_requests = outing == Outing { ..previous, leaving: outing.leaving }
+    outing.guide_id == previous.guide_id
+      and (is_own or is_only_requests or (is_only_canceled and is_admin(tx)))
+  })
+}
+
+// Everyone else's requests stay as they were, in order, for as long as they're booked.
+fn requests_are_own(before: State, after: State, tx: Tx) -> Bool {
+  after.outings.all_changes(before.outings, (_, old_outing, new_outing) => {
+    outing = new_outing else return true
+    previous = old_outing else return outing.leaving.is_empty()
+    if outing.leaving == previous.leaving { return true }
+    others = previous.leaving.filter(rider => rider != tx.user_id)
+    previous.takes_offers(tx.now)
+      and (outing.leaving == others
+        or (outing.leaving == previous.leaving + [tx.user_id] and outing.has_booked(tx.user_id)))
   })
 }
 

@@ -8,7 +8,7 @@ import server/saved_state { Tx }
 import server/store
 import ../share/money { Shillings }
 import ../share/plan { Description, Reason, Terms }
-import ./grouping { Group }
+import ./grouping { Group, Room }
 import ./limits { limit_of }
 import ./roles { Role }
 
@@ -25,6 +25,7 @@ pub data Outing {
 
   // Confirming sets this. An outing that was confirmed before there was standby stays closed.
   has_standby: Bool = false,
+  leaving: List<Text> = [],  // the riders who have asked to leave, earliest standing request first
 }
 
 pub data OutingIndexes { departure: store.Index<Moment>, guide: store.Index<Text> }
@@ -38,6 +39,15 @@ pub OutingIndexes is store.Indexes<Text, Outing> {
 
 pub fn Outing.has_booked(self, person_id: Str) -> Bool {
   @confirmed is some(group) and group.riders.has(person_id)
+}
+
+pub fn Outing.room(self) -> Room {
+  Room {
+    cost: @terms.cost,
+    places: @terms.places,
+    booked: @confirmed?.riders.size else 0,
+    leaving: @leaving.size,
+  }
 }
 
 pub fn Outing.owed_by(self, person_id: Str) -> Int {
@@ -136,6 +146,13 @@ pub fn State.refund_for(self, outing_id: Str, person_id: Str) -> Int {
   if held == 0 { return 0 }
   outing = @outings.get(outing_id) else panic("an outing is never removed")
   max(held - outing.owed_by(person_id), 0)
+}
+
+// `outing` is now saved under `id`, and nothing else has changed.
+pub spec fn only_outing_changed(before: State, after: State, id: Str, outing: Outing) -> Bool {
+  after.outings.row(id) == outing
+    and after.outings.differs_only_at(before.outings, id)
+    and identical(after, State { ..before, outings: after.outings })
 }
 
 pub const database = saved_state.Database<State>.new()

@@ -119,6 +119,36 @@ test "a confirmed group and its price never change" {
     == rule
 }
 
+// Ann and Cy are booked, and `was` have asked to leave.
+test "only a rider makes or takes back their own request to leave, while there's standby" {
+  leaves = outing_by("gus").terms.departure()
+  (user_id, was, now_leaving, is_fair): (Text, List<Text>, List<Text>, Bool) = each(
+    ("ann", ["cy"], ["cy", "ann"], true),
+    ("ann", ["ann", "cy"], ["cy"], true),
+    ("ann", ["cy"], ["ann", "cy"], false),
+    ("ann", ["cy"], [], false),
+    ("ann", [], ["cy"], false),
+    ("gus", [], ["ann"], false),
+    ("gus", ["ann"], [], false),
+    ("di", [], ["di"], false),
+  )
+  is_in_time = each(true, false)
+  var before = State {}
+  var tx =
+    saved_state.fake_tx(user_id, if is_in_time { leaves - 1ms } else { leaves }, Role.admin.rank())
+  put_group(edit before, ["ann", "cy"], 50, has_standby: true)
+  _ = before.outings.update("lions", outing => { outing.leaving = was })
+  var after = copy before
+  _ = after.outings.update("lions", outing => { outing.leaving = now_leaving })
+  saved_state.run_rules(before, after, edit tx)
+  expect tx.broken_rule.map(rule => "{rule.text()}")
+    == if is_fair and is_in_time {
+      none
+    } else {
+      "only a rider makes or takes back their own request to leave, while there's standby"
+    }
+}
+
 test "nobody offers for someone else, or on their own outing" {
   rule = "nobody offers for someone else, or on their own outing"
   expect broken_by("ann", db => put_offer(edit db, "ann", 70)) is none
