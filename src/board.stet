@@ -5,8 +5,9 @@ import ../share/plan { Description, Terms }
 import ./access
 import ./account
 import ./clashes
-import ./grouping { Group }
+import ./grouping { Group, Room }
 import ./limits
+import ./proposals { Proposal }
 import ./state { Outing, State }
 
 pub type Phase = state.Phase
@@ -15,14 +16,19 @@ pub type Phase = state.Phase
 pub type Standing =
   | guiding
   | no_offer
-  | going
+  | going       // They would go, or are booked if it's confirmed.
+  | would_join  // They're on standby, and in the proposal.
   | waiting     // They can afford the share, but earlier offers fill the vehicle.
   | priced_out  // The share is above their limit.
   | no_group    // No group can cover the cost yet.
+  | stood_by    // Standby closed without them.
 
 // What everyone is told of a confirmed outing whose group can still change.
 pub data Standby {
-  places: Int,  // that can be had
+  places: Int,             // that can be had
+  joining: Int,            // how many the proposal has, or 0 if there's none
+  share: Shillings?,       // the proposal's
+  entry_share: Shillings,  // the limit that gets one more in, or in line if the places would be full
 }
 
 pub data Listing {
@@ -54,6 +60,9 @@ pub data Detail {
   paid_ids: List<Text>,     // Only the guide is told of anyone's but their own.
   refunds: List<Refund>,    // likewise
   leaving_ids: List<Text>,  // likewise, earliest request first
+  would_be_replaced: Bool,
+  proposal: Proposal?,      // only for the guide
+  joining: List<Rider>,     // likewise
   same_day: List<Text>,     // the titles of other outings that the user may go on that day or night
   clashing: List<Booking>,  // the user's own bookings that keep them from offering on this outing
   cancellation: Text?,
@@ -128,6 +137,14 @@ export query outing(user: User, db: State, now: Now, id: Text) -> Detail {
     every due in result.refunds { due.amount > 0 and due.amount == db.refund_for(id, due.id) }
   }
 
+  // Only the guide is sent the proposal. A rider is told whether it would replace them.
+  claim if succeeds and db.outings.row(id) is some(found) {
+    proposal = proposals.current(db, now, id, found)
+    result.proposal == (if found.guide_id == user.id { proposal } else { none })
+      and result.joining.map(rider => rider.id) == (result.proposal?.joining else [])
+      and result.would_be_replaced == (proposal?.leaving.has(user.id) == true)
+  }
+
   // The user is told of a clash just when one keeps them from offering, and only of their own.
   claim if succeeds {
     result.clashing.is_empty()
@@ -140,8 +157,8 @@ export query outing(user: User, db: State, now: Now, id: Text) -> Detail {
 
   saved = access.outing(db, id)
   group = if access.may_see_riders(user, saved) { group_of(db, now, id, saved) } else { none }
-  riders =
-    (group?.riders else []).map(rider => Rider { id: rider, name: account.name_of(db, rider) })
+  proposal = proposals.current(db, now, id, saved)
+  shown_proposal = if access.is_guide_of(user, saved) { copy proposal } else { none }
   payer_ids = db.payments.all()
     .under(id)
     .keys()
@@ -149,17 +166,24 @@ export query outing(user: User, db: State, now: Now, id: Text) -> Detail {
     .filter(payer => access.may_see_payment(user, saved, payer))
   Detail {
     listing: listing(db, user, now, id, saved),
+    riders: named(db, group?.riders else []),
     group,
-    riders,
     paid_ids: payer_ids.filter(payer => saved.has_booked(payer)),
     refunds: refunds(db, id, payer_ids),
     leaving_ids: saved.leaving.filter(rider => saved.takes_offers(now) and access.may_see_request(user, saved, rider)),
+    would_be_replaced: proposal?.leaving.has(user.id) == true,
+    joining: named(db, shown_proposal?.joining else []),
+    proposal: shown_proposal,
     same_day: same_day(db.outings.get_all(offered_ids(db, user)), user, now, id, saved),
     clashing: clashing(db, user, now, saved),
     cancellation: saved.cancellation,
     may_edit: saved.is_active(now) and access.is_guide_of(user, saved),
     may_cancel: saved.is_active(now) and access.may_cancel(user, saved),
   }
+}
+
+fn named(db: State, ids: [Text]) -> List<Rider> {
+  ids.map(id => Rider { id, name: account.name_of(db, id) })
 }
 
 fn refunds(db: State, id: Str, payer_ids: [Text]) -> List<Refund> {
@@ -224,7 +248,13 @@ fn listing(db: State, user: User, now: Moment, id: Str, saved: Outing) -> Listin
     result.group_size == saved.terms.places
   }
 
+  claim if result.standing is :would_join {
+    result.standby?.share is some(share) and result.my_limit is some(limit) and share <= limit
+  }
+
   (group, my_limit) = (group_of(db, now, id, saved), limits.own_limit(db, user, id))
+  proposal = proposals.current(db, now, id, saved)
+  standby = if saved.is_on_standby(now) { some(standby_of(saved.room(), proposal)) } else { none }
   Listing {
     id,
     description: saved.description,
@@ -234,15 +264,13 @@ fn listing(db: State, user: User, now: Moment, id: Str, saved: Outing) -> Listin
     offer_count: db.offers.count_under(id),
     group_size: group?.riders.size else 0,
     share: group?.share,
-    standby: if saved.phase(now) is :confirmed and saved.takes_offers(now) {
-      Standby { places: saved.room().vacancies() }
-    } else {
-      none
-    },
+    standby,
     my_limit,
     my_refund: db.refund_for(id, user.id),
     standing: if access.is_guide_of(user, saved) {
       :guiding
+    } else if saved.has_standby and not saved.has_booked(user.id) {
+      standing_by(standby, proposal, user.id, my_limit)
     } else {
       standing(group, user.id, my_limit)
     },
@@ -256,6 +284,23 @@ fn standing(found: Group?, user_id: Str, my_limit: Shillings?) -> Standing {
   if limit >= group.share { :waiting } else { :priced_out }
 }
 
+fn standby_of(room: Room, proposal: Proposal?) -> Standby {
+  joining = proposal?.joining.size else 0
+  Standby {
+    places: room.vacancies(),
+    joining,
+    share: proposal?.share,
+    entry_share: room.entry_share(joining),
+  }
+}
+
+fn standing_by(standby: Standby?, proposal: Proposal?, user_id: Str, my_limit: Shillings?) -> Standing {
+  limit = my_limit else return :no_offer
+  entry_share = standby?.entry_share else return :stood_by
+  if proposal?.joining.has(user_id) == true { return :would_join }
+  if limit >= entry_share { :waiting } else { :priced_out }
+}
+
 // Whether `shown` tells this user the truth about the outing, its group and their own place.
 // privacy.stet needs this to settle every field, and to say that the search for a group returned.
 pub spec fn is_true(db: State, user: User, now: Moment, shown: Listing) -> Bool {
@@ -266,20 +311,53 @@ pub spec fn is_true(db: State, user: User, now: Moment, shown: Listing) -> Bool 
     and shown.guide == account.name_of(db, saved.guide_id)
     and shown.offer_count == db.offers.count_in(:under(shown.id))
     and shown.phase == saved.phase(now)
-    and (shown.phase is not :open or limits.current_group(db, shown.id) returns _)
+    and (not saved.takes_offers(now) or limits.current_group(db, shown.id) returns _)
     and shown.share == group?.share
     and shown.group_size == (group?.riders.size else 0)
     and shown.my_limit == limits.own_limit(db, user, shown.id)
     and shown.my_refund == db.refund_for(shown.id, user.id)
     and (shown.standing is :guiding) == (saved.guide_id == user.id)
-    and match (shown.standing, shown.my_limit, group) {
-      (:guiding, _, _) | (:no_offer, none, _) | (:no_group, some(_), none) => true
-      (:going, some(_), some(found)) => found.riders.has(user.id)
-      (:waiting, some(limit), some(found)) => not found.riders.has(user.id) and limit >= found.share
-      (:priced_out, some(limit), some(found)) =>
-        not found.riders.has(user.id) and limit < found.share
-      else => false
-    }
+    and shown.standby == true_standby(db, now, shown.id)
+    and (shown.standing is :guiding or if saved.has_standby and not saved.has_booked(user.id) {
+      stands_by(shown, limits.current_group(db, shown.id)?.riders.has(user.id) == true)
+    } else {
+      stands(shown, group, user.id)
+    })
+}
+
+spec fn stands(shown: Listing, group: Group?, user_id: Str) -> Bool {
+  match (shown.standing, shown.my_limit, group) {
+    (:no_offer, none, _) | (:no_group, some(_), none) => true
+    (:going, some(_), some(found)) => found.riders.has(user_id)
+    (:waiting, some(limit), some(found)) => not found.riders.has(user_id) and limit >= found.share
+    (:priced_out, some(limit), some(found)) => not found.riders.has(user_id) and limit < found.share
+    else => false
+  }
+}
+
+spec fn stands_by(shown: Listing, is_proposed: Bool) -> Bool {
+  match (shown.standing, shown.my_limit, shown.standby) {
+    (:no_offer, none, _) | (:stood_by, some(_), none) => true
+    (:would_join, some(_), some(_)) => is_proposed
+    (:waiting, some(limit), some(standby)) => not is_proposed and limit >= standby.entry_share
+    (:priced_out, some(limit), some(standby)) => not is_proposed and limit < standby.entry_share
+    else => false
+  }
+}
+
+// The places that can be had are the empty windows and the requests to leave.
+spec fn true_standby(db: State, now: Moment, id: Str) -> Standby? {
+  saved = try db.outings.row(id)
+  booked = try saved.confirmed
+  if not saved.takes_offers(now) { return none }
+  newcomers = limits.current_group(db, id)
+  joining = newcomers?.riders.size else 0
+  Standby {
+    places: saved.terms.places - booked.riders.size + saved.leaving.size,
+    joining,
+    share: newcomers?.share,
+    entry_share: saved.room().entry_share(joining),
+  }
 }
 
 // The group that was confirmed, or else the one that would be. There's none if it's too late.

@@ -2,7 +2,7 @@
 // on the others, and they can't make new ones, so a confirmation never has to turn anyone away.
 import ../share/plan { least_gap, Terms }
 import ./grouping
-import ./state { are_close, is_booked, Outing, State }
+import ./state { are_close, is_booked, Outing, rides, State }
 
 // Returns the outings that clash with one on these terms, which may include itself, soonest first.
 fn around(db: State, terms: Terms) -> List<(Text, Outing)> {
@@ -58,10 +58,6 @@ pub fn has_loose_offer(db: State, outing_id: Str, person_id: Str) -> Bool {
 
   db.offers.has((outing_id, person_id))
     and db.outings.read(outing_id, outing => outing.has_booked(person_id)) != true
-}
-
-pub spec fn rides(db: State, outing_id: Str, person_id: Str) -> Bool {
-  db.outings.row(outing_id)?.has_booked(person_id) == true
 }
 
 // Withdraws these people's offers on these outings, apart from those that they're booked by.

@@ -23,6 +23,12 @@ pub fn Room.size_with(self, newcomers: Int) -> Int {
   max(@booked, @booked - @leaving + newcomers)
 }
 
+// The share once one more has joined these newcomers, or a full vehicle's if there's no place. A
+// limit of this much gets anyone else in, or else a place in line. It says nothing of any limit.
+pub fn Room.entry_share(self, newcomers: Int) -> Shillings {
+  share_of(@cost, min(@size_with(newcomers + 1), @places))
+}
+
 // Returns the most newcomers who fit and can afford the share, or none if that's nobody. `bids` are
 // in the order that they were made.
 pub fn best_group(room: Room, bids: [Bid]) -> Group? {

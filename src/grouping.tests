@@ -118,3 +118,27 @@ test "while a window is empty, the share for one more is enough to go" (
     expect best_group(Room { cost, places }, raised)?.riders.has("{i}") == true
   }
 }
+
+// Likewise for someone on standby, whom the page tells the entry share. Raising a limit may send it
+// to the end of the line.
+test "the entry share is enough to join while a place is left, and else to wait" (
+  cost: SmallCost,
+  places: FewPlaces,
+  drawn: FewLimits,
+  raise: u8,
+) {
+  bids = bids_of(drawn.map(limit => Int(limit)) + [1])
+  for (booked, leaving) in bookings(places) {
+    room = Room { cost, places, booked, leaving }
+    joining = best_group(room, bids)?.riders else []
+    has_place = joining.size < room.vacancies()
+    for i, bid in bids {
+      if joining.has(bid.photographer_id) { continue }
+      expect not has_place or bid.limit < room.entry_share(joining.size)
+      var raised = copy bids
+      raised[i].limit = room.entry_share(joining.size) + raise
+      if bid.limit * places < cost { raised.push(raised.remove(i)) }
+      expect (best_group(room, raised)?.riders.has("{i}") == true) == has_place
+    }
+  }
+}

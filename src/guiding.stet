@@ -9,7 +9,7 @@ import ./grouping { Group }
 import ./limits
 import ./news
 import ./roles { Role }
-import ./state { only_outing_changed, Outing, Phase, State }
+import ./state { only_outing_changed, Outing, Phase, rides, State }
 
 // Returns the new outing's id.
 export mutation post(edit db: State, edit tx: Tx, plan: Plan) -> Text {
@@ -118,7 +118,7 @@ export mutation confirm(edit db: State, edit tx: Tx, id: Text, seen: Seen<Group?
     every key: (Text, Text) {
       if saved.has_booked(key.1)
           and clashes.is_open_rival(db, saved.terms, tx.now, key.0)
-          and not clashes.rides(db, key.0, key.1) {
+          and not rides(db, key.0, key.1) {
         db.offers.row(key) is none
       } else {
         identical(db.offers.row(key), (old db).offers.row(key))

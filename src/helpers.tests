@@ -80,6 +80,23 @@ pub fn leavers(person: TestClient, id: Str) -> List<Text> {
   detail.leaving_ids.map(leaver => detail.riders.first_where(it => it.id == leaver)?.name else "a stranger")
 }
 
+// The proposal on the guide's screen, as in "cy di for bo at 8000".
+pub fn proposed(guide: TestClient, id: Str) -> Text {
+  detail = guide.send(Server.board.outing(id))
+  proposal = detail.proposal else return "nobody"
+  leaving = proposal.leaving.map(leaver => detail.riders.first_where(it => it.id == leaver)?.name else "a stranger")
+  replacing = if leaving.is_empty() { "" } else { " for {leaving.join(" ")}" }
+  "{detail.joining.map(it => it.name).join(" ")}{replacing} at {proposal.share}"
+}
+
+// Posts an outing, and confirms these riders on it, each with the same limit. Returns its id.
+pub fn booked(guide: TestClient, riders: [TestClient], limit: Int, cost: Int = 24_000, places: Int = 4) -> Text {
+  id = post(guide, "Lions", cost, places)
+  for rider in riders { offer(rider, id, limit) }
+  confirm(guide, id)
+  id
+}
+
 // The call that a rider's box would make, on a screen that the guide loads now.
 pub fn ticking(guide: TestClient, id: Str, name: Str, has_paid: Bool = true) -> ExportCall<()> {
   detail = guide.send(Server.board.outing(id))

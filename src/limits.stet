@@ -4,7 +4,7 @@ import server/backend { User }
 import server/private_rows { read_as }
 import ../share/money { share_of, Shillings }
 import ./grouping { Bid, Group, Room }
-import ./state { Offer, State }
+import ./state { Offer, rides, State }
 
 pub fn own_limit(db: State, user: User, outing_id: Str) -> Shillings? {
   claim if db.offers.row((outing_id, user.id)) is some(own) and own.limit.owner == user.id {
@@ -17,28 +17,30 @@ pub fn own_limit(db: State, user: User, outing_id: Str) -> Shillings? {
   offer.limit.read(read_as(user.id))
 }
 
-// Returns who would go if the outing were confirmed now.
+// Returns whom the guide would book by confirming now, and the share. Once the outing is confirmed,
+// those are just the newcomers from standby.
 pub fn current_group(db: State, outing_id: Str) -> Group? {
-  // The group fits, nobody is counted twice, and they split this outing's cost.
+  // They fit, nobody is counted twice, and all who would ride split this outing's cost.
   claim if result is some(group) {
     db.outings.row(outing_id) is some(outing)
-      and 1 <= group.riders.size <= outing.terms.places
-      and group.share == share_of(outing.terms.cost, group.riders.size)
+      and 1 <= group.riders.size <= outing.room().vacancies()
+      and group.share == share_of(outing.terms.cost, outing.room().size_with(group.riders.size))
       and grouping.are_distinct(group.riders)
   }
 
-  // Nobody is included above their own limit.
+  // Nobody is included above their own limit, or is already booked.
   claim if result is some(group) {
     every rider in group.riders {
-      db.offers.row((outing_id, rider)) is some(offer) and limit_of(offer) >= group.share
+      db.offers.row((outing_id, rider)) is some(offer)
+        and limit_of(offer) >= group.share
+        and not rides(db, outing_id, rider)
     }
   }
 
-  // The saved offers don't allow a larger group.
+  // The saved offers don't allow any more of them.
   claim if db.outings.row(outing_id) is some(outing) {
-    every size in 1..=outing.terms.places {
-      size <= (result?.riders.size else 0)
-        or not could_cover(db, outing_id, outing.terms.cost, size)
+    every count in 1..=outing.room().vacancies() {
+      count <= (result?.riders.size else 0) or not could_cover(db, outing_id, outing.room(), count)
     }
   }
 
@@ -46,7 +48,7 @@ pub fn current_group(db: State, outing_id: Str) -> Group? {
   claim if result is some(group) {
     every other: Text {
       if is_left_behind(db, outing_id, group, other) {
-        db.outings.row(outing_id)?.terms.places == group.riders.size
+        db.outings.row(outing_id)?.room().vacancies() == group.riders.size
       }
     }
   }
@@ -60,17 +62,19 @@ pub fn current_group(db: State, outing_id: Str) -> Group? {
     }
   }
 
-  terms = (try db.outings.get(outing_id)).terms
+  room = (try db.outings.get(outing_id)).room()
   bids = bids_on(db, outing_id)
-  grouping.best_group(Room { cost: terms.cost, places: terms.places }, bids)
+  grouping.best_group(room, bids)
 }
 
-// Returns an outing's offers, earliest first. Outside this file, only proofs may call this.
+// Returns the offers of those who aren't booked on an outing, earliest first. Outside this file,
+// only proofs may call this.
 pub fn bids_on(db: State, outing_id: Str) -> List<Bid> {
   // Each bid is one saved offer, they're in the order of their turns, and none is missing.
   claim grouping.are_distinct(result.map(bid => bid.photographer_id))
   claim every bid in result {
     db.offers.row((outing_id, bid.photographer_id)) is some(offer) and bid.limit == limit_of(offer)
+      and not rides(db, outing_id, bid.photographer_id)
   }
 
   claim every j in 0..result.size {
@@ -81,14 +85,16 @@ pub fn bids_on(db: State, outing_id: Str) -> List<Bid> {
   }
 
   claim every other: Text {
-    if db.offers.row((outing_id, other)) is some(offer) {
+    if db.offers.row((outing_id, other)) is some(offer) and not rides(db, outing_id, other) {
       any at in 0..result.size {
         result[at].photographer_id == other and result[at].limit == limit_of(offer)
       }
     }
   }
 
+  outing = db.outings.get(outing_id)
   var offers = db.offers.all().under(outing_id).to_list()
+  offers.retain(((key, _)) => outing?.has_booked(key.1) != true)
   prove offers.all_distinct(row => row.0)
   offers.sort_by(((_, offer)) => offer.turn[..])
   prove offers.all_distinct(row => row.0)
@@ -109,15 +115,18 @@ pub fn limit_of(offer: Offer) -> Shillings {
   offer.limit.read(read_as(offer.limit.owner)) else panic("its owner can read it")
 }
 
-// Whether `size` of those who offered could cover the cost by all paying the same.
-pub spec fn could_cover(db: State, outing_id: Str, cost: Int, size: Int) -> Bool {
-  db.offers.all().under(outing_id).to_list().count(row => limit_of(row.1) * size >= cost) >= size
+// Whether `count` of those who offered could join, with all who ride paying the same.
+pub spec fn could_cover(db: State, outing_id: Str, room: Room, count: Int) -> Bool {
+  size = room.size_with(count)
+  db.offers.all().under(outing_id).to_list()
+    .count(row => not rides(db, outing_id, row.0.1) and limit_of(row.1) * size >= room.cost) >= count
 }
 
 pub spec fn is_left_behind(db: State, outing_id: Str, group: Group, person: Str) -> Bool {
   db.offers.row((outing_id, person)) is some(offer)
     and limit_of(offer) >= group.share
     and not group.riders.has(person)
+    and not rides(db, outing_id, person)
 }
 
 pub spec fn are_ahead_of(db: State, outing_id: Str, riders: [Text], person: Str) -> Bool {

@@ -64,6 +64,8 @@ fn Model.limit(self, person: Person) -> Int? { @line.first_where(it => it.0 == p
 fn Model.standing(self, person: Person) -> Standing {
   limit = @limit(person) else return :no_offer
   share = @booking().share else return :no_group
+  if @phase is not :open and not @confirmed.riders.has(person) { return @standing_by(person) }
+
   if @booking().riders.has(person) {
     :going
   } else if limit < share {
@@ -71,6 +73,20 @@ fn Model.standing(self, person: Person) -> Standing {
   } else {
     :waiting
   }
+}
+
+// Nobody asks to leave here, so newcomers only fill empty windows.
+fn Model.standing_by(self, person: Person) -> Standing {
+  if not @is_open_to(person) { return :stood_by }
+  for (size, share) in [(3, 334), (2, 500)] {
+    able = @line.filter(it => it.1 >= share and not @confirmed.riders.has(it.0)).map(it => it.0)
+    wanted = size - @confirmed.riders.size
+    if able.size >= wanted >= 0 and able.has(person) {
+      return if able[..wanted].has(person) { :would_join } else { :waiting }
+    }
+  }
+
+  :priced_out
 }
 
 // Returns whether the step is accepted.

@@ -1,5 +1,5 @@
-// Proves that nothing a person is sent depends on anyone else's limit, beyond which of an open
-// outing's shares it covers. Each function here makes one call on two States that differ only in
+// Proves that nothing a person is sent depends on anyone else's limit, beyond which of an
+// outing's shares an open or standby offer covers. Each function here makes one call on two States that differ only in
 // such limits, and claims that it ends the same way on both. Nothing calls them. Add one for each
 // new export that's given the State. news.stet has the one for mail, and those in people.stet are
 // only tested, by access.tests.
@@ -32,7 +32,7 @@ spec fn look_alike(a: State, b: State, viewer_id: Str, now: Moment) -> Bool {
     and every key: (Text, Text) {
       if a.offers.row(key) is some(x) and b.offers.row(key) is some(y) {
         identical(x, y)
-          or (key.1 != viewer_id and is_hidden(a, key.0, now, limit_of(x), limit_of(y)))
+          or (key.1 != viewer_id and is_hidden(a, key, now, limit_of(x), limit_of(y)))
       }
     }
 }
@@ -41,11 +41,11 @@ spec fn have_same_turns(a: State, b: State) -> Bool {
   every key: (Text, Text) { a.offers.row(key)?.turn == b.offers.row(key)?.turn }
 }
 
-// Whether others mustn't be able to tell the limits `x` and `y` apart. Once offers have closed,
-// that's any two.
-spec fn is_hidden(db: State, outing_id: Str, now: Moment, x: Int, y: Int) -> Bool {
-  db.outings.row(outing_id) is some(outing)
-    and (outing.phase(now) is not :open
+// Whether others mustn't be able to tell the limits `x` and `y` apart. Once an offer is booked or has
+// closed, that's any two.
+spec fn is_hidden(db: State, key: (Text, Text), now: Moment, x: Int, y: Int) -> Bool {
+  db.outings.row(key.0) is some(outing)
+    and (not outing.is_open_to(key.1, now)
       or afford_the_same(outing.terms.cost, outing.terms.places, x, y))
 }
 
@@ -70,7 +70,7 @@ pub fn other_limit_looks_alike(
   // allow(lost-edit): this is a trial run.
   b.offers.put(key, Offer { turn: copy offer.turn, limit: Private(offer.limit.owner, limit) })
   proof_only(
-    if a.has_no_ties() and key.1 != viewer_id and is_hidden(a, key.0, now, limit_of(offer), limit) {
+    if a.has_no_ties() and key.1 != viewer_id and is_hidden(a, key, now, limit_of(offer), limit) {
       look_alike(a, b, viewer_id, now)
     }
   )

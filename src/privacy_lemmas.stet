@@ -6,7 +6,7 @@ part of privacy
 
 proof fn same_group(a: State, b: State, viewer_id: Str, now: Moment, id: Str) {
   require look_alike(a, b, viewer_id, now)
-  claim if a.outings.row(id)?.phase(now) == :open
+  claim if a.outings.row(id)?.takes_offers(now) == true
       and limits.current_group(a, id) returns x
       and limits.current_group(b, id) returns y {
     x == y
@@ -14,17 +14,17 @@ proof fn same_group(a: State, b: State, viewer_id: Str, now: Moment, id: Str) {
 
   same_line(a, b, id)
   if a.outings.row(id) is some(outing)
-      and outing.phase(now) is :open
+      and outing.takes_offers(now)
       and limits.bids_on(a, id) returns x
       and limits.bids_on(b, id) returns y {
     prove every i in 0..x.size { bidders(x)[i] == bidders(y)[i] }
-    same_best_group(Room { cost: outing.terms.cost, places: outing.terms.places }, x, y)
+    same_best_group(outing.room(), x, y)
   }
 }
 
 // With no ties, there's only one way to put the same people in the order of their turns.
 proof fn same_line(a: State, b: State, id: Str) {
-  require have_same_turns(a, b), a.has_no_ties()
+  require have_same_turns(a, b), a.has_no_ties(), identical(a.outings, b.outings)
   claim if limits.bids_on(a, id) returns x and limits.bids_on(b, id) returns y {
     bidders(x) == bidders(y)
   }

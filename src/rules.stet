@@ -151,8 +151,10 @@ fn has_nobody_twice(riders: [Text]) -> Bool {
 }
 
 fn is_largest(db: State, outing_id: Str, group: Group, terms: Terms) -> Bool {
+  proved require db.outings.row(outing_id)?.confirmed is none
+  spec room = Room { cost: terms.cost, places: terms.places }
   claim result == every size in 1..=terms.places {
-    size <= group.riders.size or not limits.could_cover(db, outing_id, terms.cost, size)
+    size <= group.riders.size or not limits.could_cover(db, outing_id, room, size)
   }
 
   offers = offers_on(db, outing_id)
@@ -165,6 +167,7 @@ fn is_largest(db: State, outing_id: Str, group: Group, terms: Terms) -> Bool {
 
 // Whether anyone who can afford the share, but isn't in the group, is behind a full vehicle.
 fn skips_nobody(db: State, outing_id: Str, group: Group, terms: Terms) -> Bool {
+  proved require db.outings.row(outing_id)?.confirmed is none
   claim result == every other: Text {
     if limits.is_left_behind(db, outing_id, group, other) {
       group.riders.size == terms.places and limits.are_ahead_of(db, outing_id, group.riders, other)
@@ -368,6 +371,11 @@ pub spec fn are_close(a: Terms, b: Terms) -> Bool {
 
 pub spec fn is_booked(outing: Outing, person: Str) -> Bool {
   outing.cancellation is none and outing.confirmed?.riders.has(person) == true
+}
+
+// Whether they're in the outing's group, even if it has been canceled.
+pub spec fn rides(db: State, outing_id: Str, person: Str) -> Bool {
+  db.outings.row(outing_id)?.has_booked(person) == true
 }
 
 spec fn has_open_offer(db: State, now: Moment, person: Str, outing_id: Str) -> Bool {

@@ -82,6 +82,10 @@ pub fn Outing.takes_offers(self, now: Moment) -> Bool {
   }
 }
 
+pub fn Outing.is_on_standby(self, now: Moment) -> Bool {
+  @confirmed is not none and @takes_offers(now)
+}
+
 // Whether an offer of this person's would be open or on standby. A rider's stays as it was booked.
 pub fn Outing.is_open_to(self, person_id: Str, now: Moment) -> Bool {
   @takes_offers(now) and not @has_booked(person_id)

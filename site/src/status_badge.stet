@@ -13,7 +13,7 @@ table status(phase: Phase, standing: Standing) -> (Str, Literal) {
   :open      | :going                => ("You'd go", "success")
   :open      | :waiting              => ("You're in line", "warning")
   :open      | :priced_out           => ("Over your limit", "warning")
-  :open      | :no_group             => ("You've offered", "primary")
+  :open      | _                     => ("You've offered", "primary")
 }
 
 claim every phase: Phase {
