@@ -21,14 +21,16 @@ pub type Standing =
   | waiting     // They can afford the share, but earlier offers fill the vehicle.
   | priced_out  // The share is above their limit.
   | no_group    // No group can cover the cost yet.
+  | released    // Their place was taken, as they asked, and they haven't offered again.
   | stood_by    // Standby closed without them.
 
 // What everyone is told of a confirmed outing whose group can still change.
 pub data Standby {
-  places: Int,             // that can be had
-  joining: Int,            // how many the proposal has, or 0 if there's none
-  share: Shillings?,       // the proposal's
-  entry_share: Shillings,  // the limit that gets one more in, or in line if the places would be full
+  places: Int,        // that can be had
+  joining: Int,       // how many the proposal has, or 0 if there's none
+  share: Shillings?,  // the proposal's
+  // the limit that gets one more in, or in line if the places would be full
+  entry_share: Shillings,
 }
 
 pub data Listing {
@@ -84,8 +86,8 @@ pub fn still_to_leave(db: State, now: Moment) -> List<(Text, Outing)> {
 
 pub data MyOutings { active: List<Listing> = [], over: List<Listing> = [] }
 
-// The outings that the user guides or has offered on. The active ones are soonest first, and the
-// rest are latest first.
+// The outings that the user guides, has offered on or has left. The active ones are soonest first,
+// and the rest are latest first.
 export query mine(user: User, db: State, now: Now) -> MyOutings {
   claim succeeds and every shown in result.active { is_true(db, user, now, shown) }
   claim succeeds and every shown in result.over { is_true(db, user, now, shown) }
@@ -105,7 +107,8 @@ pub fn active_and_over(
   claim every (id, saved) in result.1 { db.outings.row(id) == saved }
 
   guided = db.outings.all_with_key(it => it.guide, user.id).keys()
-  var rows = db.outings.get_all(guided + offered)
+  left = db.releases.all().under(user.id).keys().map(key => key.1)
+  var rows = db.outings.get_all(guided + offered + left.filter(id => not offered.has(id)))
   rows.sort_by(((_, saved)) => saved.terms.departure())
   (
     rows.filter(((_, saved)) => saved.is_active(now)),
@@ -129,7 +132,8 @@ export query outing(user: User, db: State, now: Now, id: Text) -> Detail {
 
   // Only the guide is told of anyone else's payment, refund or request to leave.
   claim if succeeds and db.outings.row(id)?.guide_id != user.id {
-    result.paid_ids.all(payer => payer == user.id) and result.refunds.all(due => due.id == user.id)
+    result.paid_ids.all(payer => payer == user.id)
+      and result.refunds.all(due => due.id == user.id)
       and result.leaving_ids.all(rider => rider == user.id)
   }
 
@@ -170,7 +174,9 @@ export query outing(user: User, db: State, now: Now, id: Text) -> Detail {
     group,
     paid_ids: payer_ids.filter(payer => saved.has_booked(payer)),
     refunds: refunds(db, id, payer_ids),
-    leaving_ids: saved.leaving.filter(rider => saved.takes_offers(now) and access.may_see_request(user, saved, rider)),
+    leaving_ids: saved.leaving.filter(
+      rider => saved.takes_offers(now) and access.may_see_request(user, saved, rider)
+    ),
     would_be_replaced: proposal?.leaving.has(user.id) == true,
     joining: named(db, shown_proposal?.joining else []),
     proposal: shown_proposal,
@@ -269,6 +275,8 @@ fn listing(db: State, user: User, now: Moment, id: Str, saved: Outing) -> Listin
     my_refund: db.refund_for(id, user.id),
     standing: if access.is_guide_of(user, saved) {
       :guiding
+    } else if my_limit is none and db.releases.has((user.id, id)) {
+      :released
     } else if saved.has_standby and not saved.has_booked(user.id) {
       standing_by(standby, proposal, user.id, my_limit)
     } else {
@@ -294,7 +302,12 @@ fn standby_of(room: Room, proposal: Proposal?) -> Standby {
   }
 }
 
-fn standing_by(standby: Standby?, proposal: Proposal?, user_id: Str, my_limit: Shillings?) -> Standing {
+fn standing_by(
+  standby: Standby?,
+  proposal: Proposal?,
+  user_id: Str,
+  my_limit: Shillings?,
+) -> Standing {
   limit = my_limit else return :no_offer
   entry_share = standby?.entry_share else return :stood_by
   if proposal?.joining.has(user_id) == true { return :would_join }
@@ -318,11 +331,14 @@ pub spec fn is_true(db: State, user: User, now: Moment, shown: Listing) -> Bool 
     and shown.my_refund == db.refund_for(shown.id, user.id)
     and (shown.standing is :guiding) == (saved.guide_id == user.id)
     and shown.standby == true_standby(db, now, shown.id)
-    and (shown.standing is :guiding or if saved.has_standby and not saved.has_booked(user.id) {
-      stands_by(shown, limits.current_group(db, shown.id)?.riders.has(user.id) == true)
-    } else {
-      stands(shown, group, user.id)
-    })
+    and (shown.standing is :guiding
+      or if shown.my_limit is none and db.releases.row((user.id, shown.id)) is not none {
+        shown.standing is :released
+      } else if saved.has_standby and not saved.has_booked(user.id) {
+        stands_by(shown, limits.current_group(db, shown.id)?.riders.has(user.id) == true)
+      } else {
+        stands(shown, group, user.id)
+      })
 }
 
 spec fn stands(shown: Listing, group: Group?, user_id: Str) -> Bool {

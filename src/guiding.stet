@@ -8,6 +8,7 @@ import ./clashes
 import ./grouping { Group }
 import ./limits
 import ./news
+import ./proposals { Proposal }
 import ./roles { Role }
 import ./state { only_outing_changed, Outing, Phase, rides, State }
 
@@ -133,15 +134,68 @@ export mutation confirm(edit db: State, edit tx: Tx, id: Text, seen: Seen<Group?
   riders = group?.riders else fail calls.invalid("No group can cover the cost yet.")
   (outing.confirmed, outing.has_standby) = (group, true)
   db.outings.put(id, outing)
+  news.tell(edit tx, :standby, id, offerers(db, id).filter(person => not riders.has(person)))
+  welcome(edit db, edit tx, id, outing.terms, riders)
+}
 
-  // A rider's mail names the offers that they lose, so it's queued before those are withdrawn.
-  rivals = clashes.open_ids(db, outing.terms, tx.now)
+// `seen` is the proposal that was on the guide's screen.
+export mutation confirm_proposal(edit db: State, edit tx: Tx, id: Text, seen: Seen<Proposal?>) {
+  // It succeeds just when the guide saw the proposal as it stands.
+  claim succeeds
+    == ((old db).outings.row(id) is some(saved)
+      and saved.guide_id == tx.user_id
+      and seen.value is not none
+      and seen.value == proposals.current(old db, tx.now, id, saved))
+
+  // What's saved is what they saw, and no name or payment changes.
+  claim if succeeds and (old db).outings.row(id) is some(saved) and seen.value is some(proposal) {
+    rest = State { ..db, offers: (old db).offers, releases: (old db).releases }
+    only_outing_changed(old db, rest, id, proposals.applied(saved, proposal))
+  }
+
+  // Those who are replaced have no offer here, and the newcomers have none that clashes. Every
+  // other offer is as it was.
+  claim if succeeds and db.outings.row(id) is some(saved) and seen.value is some(proposal) {
+    every key: (Text, Text) {
+      if (key.0 == id and proposal.leaving.has(key.1))
+          or (proposal.joining.has(key.1)
+            and clashes.is_open_rival(db, saved.terms, tx.now, key.0)
+            and not rides(db, key.0, key.1)) {
+        db.offers.row(key) is none
+      } else {
+        identical(db.offers.row(key), (old db).offers.row(key))
+      }
+    }
+  }
+
+  saved = access.own_outing(db, tx, id)
+  access.check_takes_offers(saved, tx.now)
+  current = proposals.current(db, tx.now, id, saved)
+  seen.check_unchanged(current, message: refusals.group_has_changed)
+  proposal = current else fail calls.invalid("Nobody on standby can join yet.")
+  if not saved.is_sound() { panic("the store only holds sound outings") }
+  db.outings.put(id, proposals.applied(saved, proposal))
+  clashes.withdraw_offers(edit db, proposal.leaving, [id])
+  for rider in proposal.leaving { db.releases.put((rider, id), tx.now) }
+  news.tell(edit tx, :replaced, id, proposal.leaving)
+  if saved.confirmed?.share != proposal.share {
+    news.tell(edit tx, :share_fell, id, proposals.staying(saved, proposal))
+  }
+
+  welcome(edit db, edit tx, id, saved.terms, proposal.joining)
+}
+
+// Mails those who have just been booked, and withdraws their offers that clash. A mail names the
+// offers that its reader loses, so it's queued first.
+fn welcome(edit db: State, edit tx: Tx, id: Str, terms: Terms, riders: [Text]) {
+  proved require grouping.are_distinct(riders)
+
+  rivals = clashes.open_ids(db, terms, tx.now)
   for rider in riders {
     withdrawn = rivals.filter(rival => clashes.has_loose_offer(db, rival, rider))
     news.tell(edit tx, :confirmed, id, [rider], withdrawn: withdrawn)
   }
 
-  news.tell(edit tx, :standby, id, offerers(db, id).filter(person => not riders.has(person)))
   clashes.withdraw_offers(edit db, riders, rivals)
 }
 

@@ -77,20 +77,37 @@ pub fn take_back(rider: TestClient, id: Str) { rider.send(Server.leaving.set_lea
 // Those whom this person is told have asked to leave.
 pub fn leavers(person: TestClient, id: Str) -> List<Text> {
   detail = person.send(Server.board.outing(id))
-  detail.leaving_ids.map(leaver => detail.riders.first_where(it => it.id == leaver)?.name else "a stranger")
+  detail.leaving_ids.map(
+    leaver => detail.riders.first_where(it => it.id == leaver)?.name else "a stranger"
+  )
 }
 
 // The proposal on the guide's screen, as in "cy di for bo at 8000".
 pub fn proposed(guide: TestClient, id: Str) -> Text {
   detail = guide.send(Server.board.outing(id))
   proposal = detail.proposal else return "nobody"
-  leaving = proposal.leaving.map(leaver => detail.riders.first_where(it => it.id == leaver)?.name else "a stranger")
+  leaving = proposal.leaving.map(
+    leaver => detail.riders.first_where(it => it.id == leaver)?.name else "a stranger"
+  )
   replacing = if leaving.is_empty() { "" } else { " for {leaving.join(" ")}" }
   "{detail.joining.map(it => it.name).join(" ")}{replacing} at {proposal.share}"
 }
 
+// The call that would confirm the proposal, on a screen that the guide loads now.
+pub fn approval(guide: TestClient, id: Str) -> ExportCall<()> {
+  Server.guiding.confirm_proposal(id, Seen.of(guide.send(Server.board.outing(id)).proposal))
+}
+
+pub fn approve(guide: TestClient, id: Str) { guide.send(approval(guide, id)) }
+
 // Posts an outing, and confirms these riders on it, each with the same limit. Returns its id.
-pub fn booked(guide: TestClient, riders: [TestClient], limit: Int, cost: Int = 24_000, places: Int = 4) -> Text {
+pub fn booked(
+  guide: TestClient,
+  riders: [TestClient],
+  limit: Int,
+  cost: Int = 24_000,
+  places: Int = 4,
+) -> Text {
   id = post(guide, "Lions", cost, places)
   for rider in riders { offer(rider, id, limit) }
   confirm(guide, id)

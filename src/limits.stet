@@ -73,7 +73,8 @@ pub fn bids_on(db: State, outing_id: Str) -> List<Bid> {
   // Each bid is one saved offer, they're in the order of their turns, and none is missing.
   claim grouping.are_distinct(result.map(bid => bid.photographer_id))
   claim every bid in result {
-    db.offers.row((outing_id, bid.photographer_id)) is some(offer) and bid.limit == limit_of(offer)
+    db.offers.row((outing_id, bid.photographer_id)) is some(offer)
+      and bid.limit == limit_of(offer)
       and not rides(db, outing_id, bid.photographer_id)
   }
 
@@ -118,8 +119,11 @@ pub fn limit_of(offer: Offer) -> Shillings {
 // Whether `count` of those who offered could join, with all who ride paying the same.
 pub spec fn could_cover(db: State, outing_id: Str, room: Room, count: Int) -> Bool {
   size = room.size_with(count)
-  db.offers.all().under(outing_id).to_list()
-    .count(row => not rides(db, outing_id, row.0.1) and limit_of(row.1) * size >= room.cost) >= count
+  db.offers.all()
+      .under(outing_id)
+      .to_list()
+      .count(row => not rides(db, outing_id, row.0.1) and limit_of(row.1) * size >= room.cost)
+    >= count
 }
 
 pub spec fn is_left_behind(db: State, outing_id: Str, group: Group, person: Str) -> Bool {

@@ -1,6 +1,6 @@
-// Emails those who offered when an outing is confirmed or canceled, and its riders when its meeting
-// point moves, since they may be out of reach of the board for days. Each mail is saved as a job by
-// the change that causes it.
+// Emails people when an outing is confirmed or canceled, when its group changes and when its
+// meeting point moves, since they may be out of reach of the board for days. Each mail is saved as
+// a job by the change that causes it, and is written as it's sent.
 import error
 import json { Json }
 import smtp
@@ -12,9 +12,17 @@ import ../share/money { shillings }
 import ../share/plan { least_gap_text }
 import ./account
 import ./mail_settings { Mailer }
-import ./state { database, Outing, State }
+import ./state { database, is_booked, Outing, State }
 
-pub type Event = confirmed | canceled | moved | standby | asked_to_leave(rider_id: Text)
+pub type Event =
+  | confirmed
+  | canceled
+  | moved
+  | standby
+  | asked_to_leave(rider_id: Text)
+  | replaced
+  | share_fell
+
 pub Event is Json { is_saved = true }
 
 // `withdrawn` has the ids of the outings on which a booking withdrew this person's offers.
@@ -107,13 +115,22 @@ fn letter_for(db: State, news: News, now: Moment) -> Letter? {
       and letter.text.ends_with("Meeting point: {saved.description.meeting_point}")
   }
 
+  // So does the one about a share, with the share.
+  claim if news.event is :share_fell and result is some(letter) {
+    db.outings.row(news.outing_id)?.confirmed is some(booked)
+      and letter.subject == "Your share is now {shillings(booked.share)}"
+  }
+
   // There's a letter just when the news is still true.
   claim if db.outings.row(news.outing_id) is some(saved) {
     (result is not none) == match news.event {
       :canceled => saved.cancellation is not none
-      :moved => saved.cancellation is none
-      :confirmed => saved.confirmed is not none
-        and (saved.cancellation is none or not saved.has_booked(news.member_id))
+      :moved | :share_fell => is_booked(saved, news.member_id)
+      :confirmed => is_booked(saved, news.member_id)
+        or (saved.confirmed is not none
+          and not saved.has_standby
+          and not saved.has_booked(news.member_id))
+      :replaced => not saved.has_booked(news.member_id)
       :asked_to_leave(rider_id) => saved.takes_offers(now) and saved.leaving.has(rider_id)
       :standby => saved.is_open_to(news.member_id, now)
         and db.offers.row((news.outing_id, news.member_id)) is not none
@@ -122,58 +139,71 @@ fn letter_for(db: State, news: News, now: Moment) -> Letter? {
 
   outing = try db.outings.get(news.outing_id)
   which = "“{outing.description.title}” on {day_text(outing)}"
-  if news.event is :canceled {
-    return Letter {
+  is_going = outing.cancellation is none and outing.has_booked(news.member_id)
+  match news.event {
+    :canceled => Letter {
       subject: "Your outing has been canceled",
       text: "{which} has been canceled: {try outing.cancellation}",
     }
-  }
-
-  if news.event is :moved {
-    if outing.cancellation is not none { return none }
-    return Letter {
+    :moved if is_going => Letter {
       subject: "Your meeting point has changed",
       text: "{which} has a new meeting point.\n{where_to_meet(outing)}",
     }
-  }
-
-  if news.event is :standby {
-    has_offer = db.offers.has((news.outing_id, news.member_id))
-    if not (has_offer and outing.is_open_to(news.member_id, now)) { return none }
-    return Letter {
-      subject: "You're on standby",
+    :confirmed if is_going => Letter {
+      subject: "You're booked, for {shillings(outing.owed_by(news.member_id))}",
       text: """
-        {which} has been confirmed, and you aren't in its group. You owe nothing.
-        Your offer stays on standby, so you could still be booked before it leaves. If you no longer want to go, withdraw it.
+        You're going on {which}. {what_to_pay(db, outing, news)}
+        {where_to_meet(outing)}{withdrawals(db.outings.get_all(news.withdrawn))}
         """,
     }
-  }
 
-  if news.event is :asked_to_leave(rider_id) {
-    if not (outing.takes_offers(now) and outing.leaving.has(rider_id)) { return none }
-    return Letter {
-      subject: "A rider has asked to leave",
-      text: "{account.name_of(db, rider_id)} has asked to leave {which}. They stay booked, and owe their share, until you confirm someone in their place.",
+    // An earlier release may have queued this.
+    :confirmed
+      if outing.confirmed is not none
+        and not outing.has_standby
+        and not outing.has_booked(news.member_id) => Letter {
+          subject: "An outing was confirmed without you",
+          text: "{which} has been confirmed, and you aren't in its group. You owe nothing.",
+        }
+    :standby
+      if outing.is_open_to(news.member_id, now)
+        and db.offers.has((news.outing_id, news.member_id)) => Letter {
+          subject: "You're on standby",
+          text: """
+            {which} has been confirmed, and you aren't in its group. You owe nothing.
+            Your offer stays on standby, so you could still be booked before it leaves. If you no longer want to go, withdraw it.
+            """,
+        }
+    :asked_to_leave(rider_id)
+      if outing.takes_offers(now) and outing.leaving.has(rider_id) => Letter {
+        subject: "A rider has asked to leave",
+        text: "{account.name_of(db, rider_id)} has asked to leave {which}. They stay booked, and owe their share, until you confirm someone in their place.",
+      }
+    :replaced if not outing.has_booked(news.member_id) => Letter {
+      subject: "Your place has been taken",
+      text: "Someone has taken your place on {which}, as you asked. You owe nothing.{refund_due(db, outing, news)}",
     }
-  }
-
-  group = try outing.confirmed
-  if not group.riders.has(news.member_id) {
-    return Letter {
-      subject: "An outing was confirmed without you",
-      text: "{which} has been confirmed, and you aren't in its group. You owe nothing.",
+    :share_fell if is_going => Letter {
+      subject: "Your share is now {shillings(outing.owed_by(news.member_id))}",
+      text: "More people are going on {which}. {what_to_pay(db, outing, news)}",
     }
+    else => none
+  }
+}
+
+fn what_to_pay(db: State, outing: Outing, news: News) -> Text {
+  (share, guide) = (shillings(outing.owed_by(news.member_id)), account.name_of(db, outing.guide_id))
+  if db.held_for(news.outing_id, news.member_id) == 0 {
+    return "Your share is {share}, to pay to {guide}."
   }
 
-  if outing.cancellation is not none { return none }
-  (share, guide) = (shillings(group.share), account.name_of(db, outing.guide_id))
-  Letter {
-    subject: "You're booked, for {share}",
-    text: """
-      You're going on {which}. Your share is {share}, to pay to {guide}.
-      {where_to_meet(outing)}{withdrawals(db.outings.get_all(news.withdrawn))}
-      """,
-  }
+  "Your share is {share}, which {guide} has marked as paid.{refund_due(db, outing, news)}"
+}
+
+fn refund_due(db: State, outing: Outing, news: News) -> Text {
+  refund = db.refund_for(news.outing_id, news.member_id)
+  if refund == 0 { return "" }
+  " You're due a refund of {shillings(refund)} from {account.name_of(db, outing.guide_id)}."
 }
 
 // Proves that all a letter knows of the offers is whether its reader has one, so it can't give a

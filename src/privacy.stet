@@ -1,8 +1,8 @@
 // Proves that nothing a person is sent depends on anyone else's limit, beyond which of an
-// outing's shares an open or standby offer covers. Each function here makes one call on two States that differ only in
-// such limits, and claims that it ends the same way on both. Nothing calls them. Add one for each
-// new export that's given the State. news.stet has the one for mail, and those in people.stet are
-// only tested, by access.tests.
+// outing's shares an open or standby offer covers. Each function here makes one call on two States
+// that differ only in such limits, and claims that it ends the same way on both. Nothing calls
+// them. Add one for each new export that's given the State. news.stet has the one for mail, and
+// those in people.stet are only tested, by access.tests.
 part privacy_lemmas
 
 import calls { Edit, Seen }
@@ -19,6 +19,7 @@ import ./leaving
 import ./limits { limit_of }
 import ./offers
 import ./payments
+import ./proposals { Proposal }
 import ./state { Offer, Outing, Phase, State, UserName }
 
 // Whether `a` and `b` differ only in what's meant to be hidden from this viewer.
@@ -31,8 +32,7 @@ spec fn look_alike(a: State, b: State, viewer_id: Str, now: Moment) -> Bool {
     })
     and every key: (Text, Text) {
       if a.offers.row(key) is some(x) and b.offers.row(key) is some(y) {
-        identical(x, y)
-          or (key.1 != viewer_id and is_hidden(a, key, now, limit_of(x), limit_of(y)))
+        identical(x, y) or (key.1 != viewer_id and is_hidden(a, key, now, limit_of(x), limit_of(y)))
       }
     }
 }
@@ -41,8 +41,8 @@ spec fn have_same_turns(a: State, b: State) -> Bool {
   every key: (Text, Text) { a.offers.row(key)?.turn == b.offers.row(key)?.turn }
 }
 
-// Whether others mustn't be able to tell the limits `x` and `y` apart. Once an offer is booked or has
-// closed, that's any two.
+// Whether others mustn't be able to tell the limits `x` and `y` apart. Once an offer is booked or
+// has closed, that's any two.
 spec fn is_hidden(db: State, key: (Text, Text), now: Moment, x: Int, y: Int) -> Bool {
   db.outings.row(key.0) is some(outing)
     and (not outing.is_open_to(key.1, now)
@@ -232,12 +232,46 @@ pub fn confirm_hides_limits(
   )
 }
 
-pub fn set_leaving_hides_limits(a: State, b: State, start: Tx, id: Text, is_leaving: Bool) -> ProofOnly<Bool> fails nothing {
+pub fn confirm_proposal_hides_limits(
+  a: State,
+  b: State,
+  start: Tx,
+  id: Text,
+  seen: Seen<Proposal?>,
+) -> ProofOnly<Bool> fails nothing {
+  proved require look_alike(a, b, start.user_id, start.now)
+  claim result
+
+  proof {
+    unfold guiding.confirm_proposal
+    same_group(a, b, start.user_id, start.now, id)
+  }
+
+  writes_alike(
+    a,
+    b,
+    start,
+    (edit db, edit tx) => guiding.confirm_proposal(edit db, edit tx, id, seen),
+  )
+}
+
+pub fn set_leaving_hides_limits(
+  a: State,
+  b: State,
+  start: Tx,
+  id: Text,
+  is_leaving: Bool,
+) -> ProofOnly<Bool> fails nothing {
   proved require look_alike(a, b, start.user_id, start.now)
   claim result
 
   proof unfold leaving.set_leaving
-  writes_alike(a, b, start, (edit db, edit tx) => leaving.set_leaving(edit db, edit tx, id, is_leaving))
+  writes_alike(
+    a,
+    b,
+    start,
+    (edit db, edit tx) => leaving.set_leaving(edit db, edit tx, id, is_leaving),
+  )
 }
 
 pub fn post_hides_limits(a: State, b: State, start: Tx, plan: Plan) -> ProofOnly<Bool>

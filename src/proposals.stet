@@ -1,5 +1,6 @@
 // How a confirmed outing's group could change: who would join from standby, and who would leave.
 import ../share/money { Shillings }
+import ./grouping { Group }
 import ./limits
 import ./state { Outing, State }
 
@@ -15,4 +16,17 @@ pub fn current(db: State, now: Moment, id: Str, saved: Outing) -> Proposal? {
     leaving: saved.leaving[..min(group.riders.size, saved.leaving.size)],
     share: group.share,
   }
+}
+
+// Returns the outing as confirming this proposal leaves it.
+pub fn applied(saved: Outing, proposal: Proposal) -> Outing {
+  Outing {
+    ..saved,
+    confirmed: Group { riders: staying(saved, proposal) + proposal.joining, share: proposal.share },
+    leaving: saved.leaving[proposal.leaving.size..],
+  }
+}
+
+pub fn staying(saved: Outing, proposal: Proposal) -> List<Text> {
+  (saved.confirmed?.riders else []).filter(rider => not proposal.leaving.has(rider))
 }

@@ -1,12 +1,14 @@
-import server/scenarios { TestClient }
+import calls { Seen }
+import server/scenarios { TestClient, checkpoint, wait }
 import ./account { joined, signed_in }
 import ./board { Standing }
 import ./helpers {
-  ask_to_leave, booked, confirm, new_guide, offer, post, proposed, rider_names, shown, take_back,
-  withdraw,
+  approval, approve, ask_to_leave, booked, leavers, subjects_to, confirm, new_guide, offer, post,
+  proposed, rider_names, shown, take_back, tick, withdraw,
 }
 import ./main { play }
 import ./people { id_of }
+import ./guiding
 
 with scenarios
 
@@ -79,5 +81,78 @@ test "standby keeps the rules of the line, and of disabling" {
     }
 
     expect shown(ann, id).standby?.places == 1
+  })
+}
+
+test "a rider hands on their place, and may then stand by behind the others" {
+  play(() => {
+    Cast { gus, ann, bo, cy, di, .. } = cast()
+    (names, start) = (["ann", "bo", "cy", "di", "gus"], checkpoint())
+    id = booked(gus, [ann, bo, cy, di], 12_000, places: 2)
+    wait(1m)
+    expect ["cy", "di"].all(name => subjects_to(name, start) == ["You're on standby"])
+    expect proposed(gus, id) == "nobody" and standings([cy, di], id) == [:waiting, :waiting]
+    expect approve(gus, id) fails e and e.message == "Nobody on standby can join yet."
+
+    ask_to_leave(bo, id)
+    wait(1m)
+    expect subjects_to("gus", start) == ["A rider has asked to leave"]
+    expect ann.send(Server.board.upcoming())[0].standby?.places == 1 and leavers(ann, id).is_empty()
+    expect proposed(gus, id) == "cy for bo at 12000" and shown(di, id).standing is :waiting
+    since = checkpoint()
+    approve(gus, id)
+    wait(1m)
+    expect names.map(name => subjects_to(name, since))
+      == [[], ["Your place has been taken"], ["You're booked, for KSh 12,000"], [], []]
+    expect rider_names(cy, id) == ["ann", "cy"] and rider_names(bo, id).is_empty()
+    expect (shown(bo, id).standing, shown(bo, id).my_limit) == (:released, none)
+
+    offer(bo, id, 12_000)
+    expect bo.send(Server.board.mine()).active.size == 1
+    ask_to_leave(ann, id)
+    expect proposed(gus, id) == "di for ann at 12000"
+  })
+}
+
+test "a confirmation fails once another rider would leave, and it all closes at departure" {
+  play(() => {
+    Cast { gus, ann, bo, cy, di, eve } = cast()
+    id = booked(gus, [ann, bo, cy], 8_000, places: 3)
+    for rider in [cy, ann] { ask_to_leave(rider, id) }
+    offer(di, id, 8_000)
+    expect proposed(gus, id) == "di for cy at 8000"
+    loaded = approval(gus, id)
+    take_back(cy, id)
+    ask_to_leave(cy, id)
+    expect gus.send(loaded) fails e and e.code == "changed_elsewhere"
+    expect proposed(gus, id) == "di for ann at 8000"
+    approve(gus, id)
+
+    wait(4 * 24h + 18h)
+    expect rider_names(gus, id) == ["bo", "cy", "di"]
+    expect (shown(cy, id).standing, shown(cy, id).share) == (:going, some(8_000))
+    expect offer(eve, id, 8_000) fails e and e.message == "This outing's time has passed."
+    expect ask_to_leave(bo, id) fails e and e.message == "This outing's time has passed."
+    tick(gus, id, "cy")
+    expect cy.send(Server.board.outing(id)).paid_ids.size == 1
+  })
+}
+
+test "only its guide confirms a proposal, as it stands, and before departure" {
+  play(() => {
+    Cast { gus, ann, bo, cy, .. } = cast()
+    id = booked(gus, [ann, bo], 12_000)
+    offer(cy, id, 8_000)
+    (loaded, proposal) = (approval(gus, id), gus.send(Server.board.outing(id)).proposal else never)
+    for other in [ann, new_guide("hal"), signed_in("admin")] {
+      expect other.send(loaded) fails e and e.kind is :forbidden
+    }
+
+    forged = Seen.of(some(Proposal { ..proposal, share: 7_999 }))
+    expect gus.send(Server.guiding.confirm_proposal(id, forged)) fails e
+      and e.code == "changed_elsewhere"
+    wait(4 * 24h + 18h)
+    expect gus.send(loaded) fails e and e.message == "This outing's time has passed."
+    expect proposed(gus, id) == "nobody" and shown(cy, id).standing is :stood_by
   })
 }

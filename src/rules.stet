@@ -10,7 +10,7 @@ pub State is saved_state.Stored {
 
   fn rules(before: State, after: State, edit tx: Tx) {
     // A new table won't compile until it's listed here, as a reminder to give it a rule.
-    State { names: _, outings: _, offers: _, payments: _ } = after
+    State { names: _, outings: _, offers: _, payments: _, releases: _ } = after
 
     guided = tx.keeps_rule(
       "only its guide changes an outing, but an admin can cancel it",
@@ -36,9 +36,23 @@ pub State is saved_state.Stored {
     )
     proved require in_time
 
-    settled =
-      tx.keeps_rule("a confirmed group and its price never change", groups_stay(before, after))
+    settled = tx.keeps_rule(
+      "a confirmed group only changes while it has standby",
+      groups_stay(before, after, tx),
+    )
     proved require settled
+
+    safe = tx.keeps_rule(
+      "a rider's share never rises, and they only leave if they asked to",
+      bookings_stay(before, after),
+    )
+    proved require safe
+
+    recorded = tx.keeps_rule(
+      "a release is only recorded as a rider leaves, and is never removed",
+      releases_are_real(before, after),
+    )
+    proved require recorded
 
     asked = tx.keeps_rule(
       "only a rider makes or takes back their own request to leave, while there's standby",
@@ -103,6 +117,10 @@ pub State is saved_state.Stored {
   // A new release starts by running this from an empty `before`, to test the rows that it finds.
   fn invariants(before: State, after: State, edit checks: saved_state.Checks) {
     checks.guard_rule("no two offers share a turn", before.offers.size() > 0 or turns_differ(after))
+    checks.guard_rule(
+      "an outing with standby has a fair group, and requests only from its riders",
+      after.outings.all_changes(before.outings, (_, _, outing) => outing?.is_sound() != false),
+    )
   }
 }
 
@@ -114,11 +132,22 @@ fn groups_are_fair(before: State, after: State) -> Bool {
   after.outings.all_changes(before.outings, (id, old_outing, new_outing) => {
     outing = new_outing else return true
     group = outing.confirmed else return true
-    old_outing?.confirmed is not none
+    old_outing?.confirmed == group
       or (covers_cost(group, outing.terms) and group.riders.all(rider => {
-        after.offers.get((id, rider)) is some(offer) and limit_of(offer) >= group.share
+        old_outing?.has_booked(rider) == true
+          or (after.offers.get((id, rider)) is some(offer) and limit_of(offer) >= group.share)
       }))
   })
+}
+
+// What a proposal takes for granted about the outing that it changes.
+pub fn Outing.is_sound(self) -> Bool {
+  if not @has_standby { return @leaving.is_empty() }
+  group = @confirmed else return false
+  covers_cost(group, @terms)
+    and has_nobody_twice(group.riders)
+    and has_nobody_twice(@leaving)
+    and @leaving.all(rider => group.riders.has(rider))
 }
 
 // Whether the group fits, and its share is the cost divided among them, rounded up.
@@ -190,12 +219,24 @@ fn confirmations_are_in_time(before: State, after: State, tx: Tx) -> Bool {
   })
 }
 
-fn groups_stay(before: State, after: State) -> Bool {
+fn groups_stay(before: State, after: State, tx: Tx) -> Bool {
   after.outings.all_changes(before.outings, (_, old_outing, new_outing) => {
-    old_outing?.confirmed is none
-      or (new_outing?.confirmed == old_outing?.confirmed
-        and new_outing?.terms == old_outing?.terms
-        and new_outing?.has_standby == old_outing?.has_standby)
+    previous = old_outing else return true
+    outing = new_outing else return previous.confirmed is none
+    previous.confirmed is none
+      or (outing.terms == previous.terms
+        and outing.has_standby == previous.has_standby
+        and (outing.confirmed == previous.confirmed or previous.takes_offers(tx.now)))
+  })
+}
+
+fn bookings_stay(before: State, after: State) -> Bool {
+  after.outings.all_changes(before.outings, (_, old_outing, new_outing) => {
+    previous = old_outing else return true
+    was = previous.confirmed else return true
+    group = new_outing?.confirmed else return false
+    group.share <= was.share
+      and was.riders.all(rider => group.riders.has(rider) or previous.leaving.has(rider))
   })
 }
 
@@ -232,20 +273,42 @@ fn requests_are_own(before: State, after: State, tx: Tx) -> Bool {
     others = previous.leaving.filter(rider => rider != tx.user_id)
     previous.takes_offers(tx.now)
       and (outing.leaving == others
+        or earliest_were_replaced(previous, outing)
         or (outing.leaving == previous.leaving + [tx.user_id] and outing.has_booked(tx.user_id)))
   })
+}
+
+fn earliest_were_replaced(previous: Outing, outing: Outing) -> Bool {
+  replaced = previous.leaving.size - outing.leaving.size
+  replaced > 0
+    and outing.leaving == previous.leaving[replaced..]
+    and previous.leaving[..replaced].all(rider => not outing.has_booked(rider))
+}
+
+fn releases_are_real(before: State, after: State) -> Bool {
+  after.releases.all_changes(before.releases, ((person_id, outing_id), _, released_at) => {
+    released_at is not none and releases(before, after, outing_id, person_id)
+  })
+}
+
+// Whether this change takes the person out of this outing's group.
+fn releases(before: State, after: State, outing_id: Str, person_id: Str) -> Bool {
+  before.outings.get(outing_id)?.has_booked(person_id) == true
+    and after.outings.get(outing_id)?.has_booked(person_id) == false
 }
 
 // ## Offers
 
 // An admin may remove an offer, since they withdraw those of anyone whom they disable. So may a
-// guide who is booking its owner on an outing that clashes.
+// guide who is booking its owner on an outing that clashes, or is replacing them at their request.
 fn offers_are_own(before: State, after: State, tx: Tx) -> Bool {
   after.offers.all_changes(before.offers, (key, _, new_offer) => {
     (outing_id, person_id) = key
-    offer = new_offer else return person_id == tx.user_id
-      or is_admin(tx)
-      or books_a_clash(before, after, outing_id, person_id)
+    offer = new_offer
+      else return person_id == tx.user_id
+        or is_admin(tx)
+        or releases(before, after, outing_id, person_id)
+        or books_a_clash(before, after, outing_id, person_id)
 
     person_id == tx.user_id
       and offer.limit.owner == tx.user_id

@@ -134,6 +134,10 @@ pub type State {
 
   // By the ids of the outing and the person who paid.
   pub payments: store.Table<(Text, Text), Payment> = store.Table(),
+
+  // When a rider was last replaced, by the ids of that person and then the outing, which stays
+  // among their own.
+  pub releases: store.Table<(Text, Text), Moment> = store.Table(),
 }
 
 pub State is store.Tables

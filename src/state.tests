@@ -111,12 +111,98 @@ test "an outing is only confirmed while it's open" {
     == "an outing is only confirmed while it's open"
 }
 
-test "a confirmed group and its price never change" {
-  rule = "a confirmed group and its price never change"
+// Returns the rule that stops Gus from making this edit, if any does. Ann and Cy are booked at 50
+// for 3 places, Cy has asked to leave, and Di is on standby with 100 and Ed with 34.
+fn regrouping_broken_by(
+  has_standby: Bool = true,
+  now: Moment = Moment.epoch(),
+  make_edit: fn(edit State),
+) -> Text? {
+  var before = State {}, tx = saved_state.fake_tx("gus", now, Role.guide.rank())
+  put_group(edit before, ["ann", "cy"], 50, has_standby)
+  _ = before.outings.update("lions", outing => {
+    outing.terms.places = 3
+    if has_standby { outing.leaving = ["cy"] }
+  })
+
+  for name in ["ann", "cy", "di"] { put_offer(edit before, name, 100) }
+  put_offer(edit before, "ed", 34)
+  var after = copy before
+  make_edit(edit after)
+  saved_state.run_rules(before, after, edit tx)
+  tx.broken_rule.map(rule => "{rule.text()}")
+}
+
+fn regroup(edit db: State, riders: List<Text>, share: Shillings) {
+  _ = db.outings.update("lions", outing => {
+    outing.confirmed = Group { riders, share }
+    outing.leaving.retain(rider => riders.has(rider))
+  })
+}
+
+test "a confirmed group only changes while it has standby" {
+  rule = "a confirmed group only changes while it has standby"
+  leaves = outing_by("gus").terms.departure()
+  three: List<Text> = ["ann", "cy", "di"]
+  expect regrouping_broken_by(now: leaves - 1ms, db => regroup(edit db, three, 34)) is none
+  expect regrouping_broken_by(now: leaves, db => regroup(edit db, three, 34)) == rule
+  expect regrouping_broken_by(has_standby: false, db => regroup(edit db, three, 34)) == rule
   expect broken_by("gus", phase: :confirmed, db => put_group(edit db, ["cy", "di"], 50)) == rule
-  expect broken_by("gus", phase: :confirmed, db => put_group(edit db, ["ann", "cy"], 60)) == rule
+  expect broken_by(
+    "gus",
+    phase: :confirmed,
+    db => put_group(edit db, ["ann", "cy"], 50, has_standby: true),
+  ) == rule
   expect broken_by("gus", phase: :confirmed, db => db.outings.put("lions", outing_by("gus")))
     == rule
+}
+
+test "a changed group is fair, no dearer, and only loses those who asked to leave" {
+  fair = "a confirmed group fits, and can afford its equal share"
+  safe = "a rider's share never rises, and they only leave if they asked to"
+  expect regrouping_broken_by(db => regroup(edit db, ["ann", "di"], 50)) is none
+  expect regrouping_broken_by(db => regroup(edit db, ["ann", "di", "ed"], 34)) is none
+  expect regrouping_broken_by(db => regroup(edit db, ["ann", "ed"], 50)) == fair
+  expect regrouping_broken_by(db => regroup(edit db, ["ann", "cy"], 60)) == fair
+  expect regrouping_broken_by(db => regroup(edit db, ["ann", "cy", "di", "ed"], 25)) == fair
+  expect regrouping_broken_by(db => regroup(edit db, ["ann"], 100)) == safe
+  expect regrouping_broken_by(db => regroup(edit db, ["cy", "di"], 50)) == safe
+}
+
+test "an outing with standby has nobody twice, and requests only from its riders" {
+  (riders, leaving, is_sound): (List<Text>, List<Text>, Bool) = each(
+    (["ann", "cy"], ["cy", "ann"], true),
+    (["ann", "ann"], [], false),
+    (["ann"], [], false),
+    (["ann", "cy"], ["cy", "cy"], false),
+    (["ann", "cy"], ["di"], false),
+  )
+  outing = Outing {
+    ..outing_by("gus"),
+    confirmed: Group { riders, share: 50 },
+    has_standby: true,
+    leaving,
+  }
+
+  expect outing.is_sound() == is_sound
+}
+
+test "a guide only removes the offer, and records the release, of a rider whom they replace" {
+  is_replaced = each(true, false)
+  expect regrouping_broken_by(db => {
+    if is_replaced { regroup(edit db, ["ann", "di"], 50) }
+    db.offers.remove(("lions", "cy"))
+  }) == if is_replaced { none } else { "nobody offers for someone else, or on their own outing" }
+
+  expect regrouping_broken_by(db => {
+    if is_replaced { regroup(edit db, ["ann", "di"], 50) }
+    db.releases.put(("cy", "lions"), Moment.epoch())
+  })
+    == if is_replaced {
+      none
+    } else {
+      "a release is only recorded as a rider leaves, and is never removed"
+    }
 }
 
 // Ann and Cy are booked, and `was` have asked to leave.

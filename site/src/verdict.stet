@@ -52,7 +52,7 @@ fn while_open(listing: Listing, has_clash: Bool) -> Verdict {
       headline: "You wouldn't go at this price",
       detail: "{share} is over your limit. {advice}",
     }
-    :no_group | :would_join | :stood_by => Verdict {
+    :no_group | :would_join | :released | :stood_by => Verdict {
       headline: "Nobody would go yet",
       detail: "No group can cover the cost so far. More offers, or higher limits, can change that.",
     }
@@ -73,7 +73,10 @@ fn once_confirmed(listing: Listing, has_paid: Bool) -> Verdict {
       headline: "Offers have closed",
       detail: "{listing.guide} has confirmed the group.",
     }
-    :would_join | :stood_by => Verdict { headline: "You aren't going", detail: "You owe nothing." }
+    :would_join | :released | :stood_by => Verdict {
+      headline: "You aren't going",
+      detail: "You owe nothing.",
+    }
     :waiting => Verdict {
       headline: "You aren't going",
       detail: "Earlier offers filled the vehicle. You owe nothing.",
