@@ -237,7 +237,7 @@ test "a change that's overtaken by the confirmation is refused, and says why" {
   })
 }
 
-test "once it's confirmed, each person is told how it ended for them" {
+test "once it's confirmed, each person is told where they stand, and then how it ended" {
   play(() => {
     gus = new_guide("gus")
     id = post(gus, "Lions", cost: 1_001, places: 2)
@@ -246,14 +246,26 @@ test "once it's confirmed, each person is told how it ended for them" {
     confirm(gus, id)
     tabs = people.map(person => person.open_tab("/outings/{id}"))
     expect tabs.map(tab => verdict(tab)) == [
-      "You're booked, for KSh 501 | That price is final. Pay it to gus.",
-      "You aren't going | The share was over your limit. You owe nothing.",
-      "You're booked, for KSh 501 | That price is final. Pay it to gus.",
-      "You aren't going | Earlier offers filled the vehicle. You owe nothing.",
-      "Offers have closed | gus has confirmed the group.",
+      "You're booked, for KSh 501 | That price can fall, but never rise. Pay it to gus.",
+      "You wouldn't go at this price | You're on standby, but KSh 501 is over your limit. The vehicle is full. With a limit of KSh 501 or more, you'd be in line for a place.",
+      "You're booked, for KSh 501 | That price can fall, but never rise. Pay it to gus.",
+      "You wouldn't go, as the vehicle is full | You're on standby. You can afford the share of KSh 501, and you're in line for a place.",
+      "Want to go? | The vehicle is full. With a limit of KSh 501 or more, you'd be in line for a place.",
     ]
     expect tabs[0].is_visible("In the vehicle: ann and cy") and not tabs[3].screen().contains("ann")
-    expect tabs.all(tab => not tab.is_visible(limit_field))
+    expect tabs.map(tab => tab.is_visible(limit_field)) == [false, true, false, true, true]
+
+    for tab in tabs { tab.close() }
+    wait(5 * 24h)
+    later = people.map(person => person.open_tab("/outings/{id}"))
+    expect later.map(tab => verdict(tab)) == [
+      "You're booked, for KSh 501 | That price is final. Pay it to gus.",
+      "You aren't going | Standby closed before you had a place. You owe nothing.",
+      "You're booked, for KSh 501 | That price is final. Pay it to gus.",
+      "You aren't going | Standby closed before you had a place. You owe nothing.",
+      "Offers have closed | gus has confirmed the group.",
+    ]
+    expect later.all(tab => not tab.is_visible(limit_field) and not tab.is_visible("Ask to leave"))
   })
 }
 

@@ -22,6 +22,9 @@ pub view GroupCard(listing: Listing) {
       <div>
         <dt>"Each pays"</dt><dd>{listing.share.map(share => shillings(share)) else "–"}</dd>
       </div>
+      if listing.standby is some(standby) {
+        <div><dt>"Places to be had"</dt><dd>"{standby.places}"</dd></div>
+      }
       <div><dt>"Offers"</dt><dd>"{listing.offer_count}"</dd></div>
     </dl>
   </section>

@@ -9,18 +9,21 @@ import ../../share/money { currency, share_of, Shillings, shillings }
 import ../../share/plan { least_gap_text, Terms }
 import ../../src/board { Detail, Listing }
 import ../../src/offers
+import ./leaving { Leaving }
 import ./verdict { verdict }
 import ./wording
 
 pub view OfferCard(detail: Detail) {
   live listing = detail.listing
+  live may_offer =
+    @listing.phase is :open or (@listing.standby is not none and @listing.standing is not :going)
   live has_clash = not detail.clashing.is_empty()
   live told = verdict(@listing, has_paid: not detail.paid_ids.is_empty(), has_clash: @has_clash)
 
   <section class="card stack" aria-label="Your place">
     <div
       class="verdict"
-      class.good={@listing.standing is :going and @listing.phase is not :canceled}
+      class.good={@listing.standing is :going | :would_join and @listing.phase is not :canceled}
       role="status"
     >
       <h2>{@told.headline}</h2>
@@ -33,7 +36,7 @@ pub view OfferCard(detail: Detail) {
     }
     if @has_clash {
       <Clash detail={detail}/>
-    } else if @listing.phase is :open {
+    } else if @may_offer {
       if not detail.same_day.is_empty() {
         <p class="alert warning">
           "You've also offered on {locale.list(detail.same_day.map(title => "“{title}”"))} that day or night. Outings clash if they leave less than {least_gap_text} apart, and being booked on one withdraws your offers on those that clash with it."
@@ -44,6 +47,7 @@ pub view OfferCard(detail: Detail) {
       <p class="companions">
         <strong>"In the vehicle: "</strong> {locale.list(detail.riders.map(rider => rider.name))}
       </p>
+      if @listing.standby is not none { <Leaving detail={detail}/> }
     }
   </section>
 }

@@ -21,6 +21,11 @@ view OutingCard(listing: Listing) {
       <p class="muted when">{wording.short_when(listing.terms)}</p>
       <p class="muted">"With {listing.guide}"</p>
       if not @is_off { <Places listing={listing}/> }
+      if listing.standby is some(standby) {
+        <p class="vacancies" class.muted={standby.places == 0}>
+          {wording.vacancies(standby.places)}
+        </p>
+      }
       if listing.my_refund > 0 {
         <p class="refund">"You're due a refund of {shillings(listing.my_refund)}"</p>
       }

@@ -1,31 +1,45 @@
 // A word or two on where someone stands with an outing.
 import ../../src/board { Listing, Phase, Standing }
 
+// Whether a confirmed outing's group can still change, and whether there's a proposal to change it.
+type Change = closed | possible | proposed
+
 // The first row that matches gives the words and their tone.
-table status(phase: Phase, standing: Standing) -> (Str, Literal) {
-  :canceled  | _                     => ("Canceled", "danger")
-  :lapsed    | _                     => ("Didn't go", "")
-  :confirmed | :going                => ("You're booked", "success")
-  :confirmed | :guiding or :no_offer => ("Confirmed", "")
-  :confirmed | _                     => ("Confirmed without you", "")
-  :open      | :guiding              => ("You're the guide", "primary")
-  :open      | :no_offer             => ("Taking offers", "")
-  :open      | :going                => ("You'd go", "success")
-  :open      | :waiting              => ("You're in line", "warning")
-  :open      | :priced_out           => ("Over your limit", "warning")
-  :open      | _                     => ("You've offered", "primary")
+table status(phase: Phase, standing: Standing, change: Change) -> (Str, Literal) {
+  :canceled  | _                     | _         => ("Canceled", "danger")
+  :lapsed    | _                     | _         => ("Didn't go", "")
+  :confirmed | :going                | _         => ("You're booked", "success")
+  :confirmed | :would_join           | _         => ("You'd go", "success")
+  :confirmed | :released             | _         => ("Your place was taken", "")
+  :confirmed | :guiding              | :proposed => ("Change to confirm", "warning")
+  :confirmed | :guiding or :no_offer | _         => ("Confirmed", "")
+  :confirmed | _                     | :closed   => ("Confirmed without you", "")
+  :confirmed | _                     | _         => ("You're on standby", "warning")
+  :open      | :guiding              | _         => ("You're the guide", "primary")
+  :open      | :no_offer             | _         => ("Taking offers", "")
+  :open      | :going                | _         => ("You'd go", "success")
+  :open      | :waiting              | _         => ("You're in line", "warning")
+  :open      | :priced_out           | _         => ("Over your limit", "warning")
+  :open      | _                     | _         => ("You've offered", "primary")
 }
 
 claim every phase: Phase {
   every standing: Standing {
-    (status(phase, standing).0 == "You'd go") == (phase is :open and standing is :going)
-      and (status(phase, standing).0 == "You're booked")
-        == (phase is :confirmed and standing is :going)
+    every change: Change {
+      words = status(phase, standing, change).0
+      (words == "You'd go") == ((phase, standing) is (:open, :going) | (:confirmed, :would_join))
+        and (words == "You're booked") == (phase is :confirmed and standing is :going)
+    }
   }
 }
 
 pub view StatusBadge(listing: Listing) {
-  (words, tone) = status(listing.phase, listing.standing)
+  change: Change = match listing.standby {
+    none => :closed
+    some(standby) => if standby.joining == 0 { :possible } else { :proposed }
+  }
+
+  (words, tone) = status(listing.phase, listing.standing, change)
 
   <span class="badge {tone}">{words}</span>
 }

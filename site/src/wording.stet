@@ -20,3 +20,11 @@ pub fn headcount(listing: Listing) -> Text {
 pub fn if_changed(error: CallError, message: Str) -> CallError {
   if error.code == "changed_elsewhere" { calls.invalid(message) } else { error }
 }
+
+pub fn vacancies(places: Int) -> Text {
+  if places == 0 {
+    "No places to be had"
+  } else {
+    "{places.with_noun("place", "places")} to be had"
+  }
+}
