@@ -2,7 +2,10 @@
 import test_tabs { BrowserTab, css }
 import server/scenarios { becomes_true, wait }
 import ./account { joined, signed_in }
-import ./helpers { new_guide, offer, post, rider_names, shown, withdraw }
+import ./helpers {
+  approve, ask_to_leave, booked, new_guide, offer, post, rider_names, shown, take_back, tick,
+  withdraw,
+}
 import ./main { play }
 
 with scenarios, test_tabs
@@ -121,5 +124,77 @@ test "its guide or an admin cancels an outing with a reason, and nobody else has
     expect tab.is_visible("This outing was canceled") and not tab.is_visible("Cancel it")
     expect not tab.is_visible("Edit") and not tab.is_visible("Cancel the outing")
     expect becomes_true(15s, () => other.is_visible("Canceled: The bridge is out."))
+  })
+}
+
+test "a guide's lists flag a proposal, and they see who would join and leave, and confirm it" {
+  play(() => {
+    (gus, ann, bo) = (new_guide("gus"), joined("ann"), joined("bo"))
+    id = booked(gus, [ann, bo], 12_000)
+    ask_to_leave(bo, id)
+    expect gus.open_tab("/outings/{id}").is_disabled("Confirm the change")
+    expect gus.open_tab("/mine").texts(css(".badge")) == ["Confirmed"]
+    for name in ["cy", "di"] { offer(joined(name), id, 8_000) }
+    for list in ["/", "/mine"] {
+      expect gus.open_tab(list).texts(css(".badge")) == ["Change to confirm"]
+    }
+
+    expect new_guide("hal").open_tab("/").texts(css(".badge")) == ["Confirmed"]
+
+    tab = gus.open_tab("/outings/{id}")
+    summary = "cy and di would join. bo would leave. Each would pay KSh 8,000."
+    expect tab.texts(css(".proposal")) == [summary]
+    expect tab.texts(css(".riders li")).map(row => row.contains("Has asked to leave"))
+      == [false, true]
+    tab.click("Confirm the change")
+    expect tab.has_text(css("dialog"), summary)
+    tab.click("Confirm")
+    expect tab.is_visible("3 booked, at KSh 8,000 each") and tab.is_disabled("Confirm the change")
+    expect tab.texts(css(".riders .name")) == ["ann", "cy", "di"]
+    tab.click("cy has paid")
+    expect tab.is_visible("KSh 8,000 paid, and KSh 16,000 to come.")
+  })
+}
+
+test "a proposal's confirmation is stopped if it has changed since the screen was loaded" {
+  play(() => {
+    (gus, ann, bo) = (new_guide("gus"), joined("ann"), joined("bo"))
+    id = booked(gus, [ann, bo], 12_000, places: 2)
+    for rider in [bo, ann] { ask_to_leave(rider, id) }
+    offer(joined("cy"), id, 12_000)
+    tab = gus.open_tab("/outings/{id}")
+    take_back(bo, id)
+    expect becomes_true(15s, () => tab.has_text(css(".proposal"), "ann would leave."))
+    for expected in ["ann bo", "bo cy"] {
+      tab.click("Confirm the change")
+      tab.click("Confirm")
+      expect rider_names(gus, id).join(" ") == expected
+    }
+  })
+}
+
+test "a tick or a refund is stopped if its amount has changed since the screen was loaded" {
+  play(() => {
+    (gus, ann) = (new_guide("gus"), joined("ann"))
+    id = booked(gus, [ann, joined("bo")], 12_000)
+    tick(gus, id, "ann")
+    offer(joined("cy"), id, 8_000)
+    approve(gus, id)
+    (tab, is_tick) = (gus.open_tab("/outings/{id}"), each(true, false))
+    offer(joined("di"), id, 6_000)
+    approve(gus, id)
+    expect becomes_true(15s, () => tab.is_visible("ann is due KSh 6,000"))
+    control = if is_tick { "bo has paid" } else { "ann has been paid back" }
+    tab.click(control)
+    expect tab.has_text(css("body"), "changed") and not tab.is_checked("bo has paid")
+    expect tab.texts(css(".takings"))
+      == ["KSh 6,000 paid, and KSh 18,000 to come. KSh 6,000 to refund."]
+    tab.click(control)
+    expect tab.texts(css(".takings"))[0]
+      == if is_tick {
+        "KSh 12,000 paid, and KSh 12,000 to come. KSh 6,000 to refund."
+      } else {
+        "KSh 6,000 paid, and KSh 18,000 to come."
+      }
   })
 }

@@ -123,7 +123,7 @@ pub fn ticking(guide: TestClient, id: Str, name: Str, has_paid: Bool = true) -> 
 
 pub fn tick(guide: TestClient, id: Str, name: Str) { guide.send(ticking(guide, id, name)) }
 
-// The call that Paid back would make, likewise.
+// The call that a refund's button would make, likewise.
 pub fn paying_back(guide: TestClient, id: Str, name: Str) -> ExportCall<()> {
   refunds = guide.send(Server.board.outing(id)).refunds
   refund = refunds.first_where(it => it.name == name) else panic("they aren't due a refund")

@@ -54,7 +54,7 @@ view ConfirmButton(detail: Detail) {
     names = locale.list(detail.riders.map(rider => rider.name))
     await dialog.confirm(
       "Book {group.riders.size.with_noun("place", "places")} at {shillings(group.share)} each?",
-      detail: "{names} will go. Offers will close, and the price will be final.",
+      detail: "{names} will go. Their share can then only fall, and any other offers stay on standby.",
       accept: "Confirm",
       decline: "Not yet",
     )
@@ -73,5 +73,5 @@ view ConfirmButton(detail: Detail) {
   >
     "Confirm the outing"
   </button>
-  <small class="muted">"Offers stay open until you confirm, or until it's due to leave."</small>
+  <small class="muted">"You can confirm until it's due to leave."</small>
 }

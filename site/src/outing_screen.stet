@@ -7,6 +7,7 @@ import ./group_card { GroupCard, ShareLadder }
 import ./guide_card { GuideCard }
 import ./layout { Shell }
 import ./offer_card { OfferCard }
+import ./proposal_card { ProposalCard }
 import ./scene { Scene }
 
 view OutingScreen(id: Text) at "/outings/{id}" in Shell {
@@ -23,6 +24,7 @@ view OutingScreen(id: Text) at "/outings/{id}" in Shell {
       }
       if @listing.standing is :guiding {
         <GuideCard detail={@detail}/>
+        if @listing.standby is not none { <ProposalCard detail={@detail}/> }
       } else {
         <OfferCard detail={@detail}/>
       }

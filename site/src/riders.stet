@@ -15,7 +15,12 @@ pub view Riders(detail: Detail) {
     for rider in detail.riders {
       <li>
         <Avatar name={rider.name}/>
-        <div class="name">{rider.name}</div>
+        <div>
+          <span class="name">{rider.name}</span>
+          if detail.leaving_ids.has(rider.id) {
+            <small class="warning">"Has asked to leave"</small>
+          }
+        </div>
         if @is_booked and detail.group is some(group) {
           <PaidBox rider={rider} share={group.share} detail={detail}/>
         }
@@ -62,7 +67,7 @@ view RefundRow(refund: Refund, outing_id: Text) {
   <li>
     <div class="due">"{refund.name} is due {shillings(refund.amount)}"</div>
     <button class="small" aria-label="{refund.name} has been paid back" on.click={await pay_back()}>
-      "Paid back"
+      "Mark as paid back"
     </button>
   </li>
 }
@@ -80,6 +85,6 @@ view Takings(detail: Detail) {
     } else {
       "{shillings(paid)} paid, and {shillings(due - paid)} to come."
     }
-    if to_refund > 0 { " {shillings(to_refund)} to refund." }
+    if to_refund > 0 { <span>" {shillings(to_refund)} to refund."</span> }
   </p>
 }

@@ -1,0 +1,60 @@
+// The guide's view of standby: who would join and leave, and the button that confirms it.
+import calls
+import locale
+import widgets/dialog
+import ../../share/money { shillings }
+import ../../share/refusals
+import ../../src/board { Detail }
+import ../../src/guiding
+import ../../src/proposals { Proposal }
+import ./wording
+
+// This is drawn even while there's no proposal, so that any change since the screen was loaded
+// stops the next press.
+pub view ProposalCard(detail: Detail) {
+  live decision = calls.deciding_on(detail.proposal)
+
+  fn ask() -> Bool {
+    proposal = detail.proposal else return false
+    await dialog.confirm(
+      "Change the group?",
+      detail: summary(detail, proposal),
+      accept: "Confirm",
+      decline: "Not yet",
+    )
+  }
+
+  fn confirm() {
+    await Server.guiding.confirm_proposal(detail.listing.id, @decision.seen) catch error {
+      fail wording.if_changed(error, refusals.group_has_changed)
+    }
+  }
+
+  <section class="card stack" aria-label="Standby">
+    <h2>"Standby"</h2>
+    <p class="proposal" role="status">
+      if detail.proposal is some(proposal) {
+        {summary(detail, proposal)}
+      } else {
+        "Nobody on standby could join yet."
+      }
+    </p>
+    <button
+      class="primary"
+      disabled={detail.proposal is none}
+      on.click={if await ask() { await confirm() }}
+    >
+      "Confirm the change"
+    </button>
+    <small class="muted">
+      "The group stays as it is until you confirm. Standby closes when it's due to leave."
+    </small>
+  </section>
+}
+
+fn summary(detail: Detail, proposal: Proposal) -> Text {
+  joining = locale.list(detail.joining.map(rider => rider.name))
+  leaving = detail.riders.filter(rider => proposal.leaving.has(rider.id)).map(rider => rider.name)
+  replaced = if leaving.is_empty() { "" } else { " {locale.list(leaving)} would leave." }
+  "{joining} would join.{replaced} Each would pay {shillings(proposal.share)}."
+}
