@@ -6,7 +6,8 @@ import server/scenarios { TestClient, checkpoint, kill, move_clock, start, wait 
 import ./account { joined, signed_in }
 import ./board { Phase }
 import ./helpers {
-  cancel, confirm, confirmation, mail_to, new_guide, offer, post, rider_names, shown, withdraw,
+  approval, ask_to_leave, cancel, confirm, confirmation, mail_to, new_guide, offer, post,
+  rider_names, shown, withdraw,
 }
 import ./main { play }
 import ./offers
@@ -139,6 +140,54 @@ test "guiding an outing isn't a booking" {
     expect shown(gus, cheetahs).my_limit == 12_000
     offer(gus, cheetahs, 13_000)
     confirm(hal, cheetahs)
+  })
+}
+
+// Bo has asked to leave Gus's outing. Cy is on standby for it, and would go alone on Hal's.
+fn rivals_for_cy() -> Rivals {
+  (gus, hal, bo, cy) = (new_guide("gus"), new_guide("hal"), joined("bo"), joined("cy"))
+  (lions, cheetahs) = (post(gus, "Lions", places: 2), post(hal, "Cheetahs"))
+  for person in [joined("ann"), copy bo, copy cy] { offer(person, lions, 12_000) }
+  confirm(gus, lions)
+  offer(cy, cheetahs, 24_000)
+  ask_to_leave(bo, lions)
+  wait(1m)
+  Rivals { gus, lions, hal, cheetahs }
+}
+
+test "of a proposal and a confirmation that clash, the first withdraws the offer for the second" {
+  is_gus_first = each(true, false)
+  play(() => {
+    (Rivals { gus, lions, hal, cheetahs }, bo, cy) =
+      (rivals_for_cy(), signed_in("bo"), signed_in("cy"))
+    expect offer(bo, cheetahs, 12_000) fails e and e.message.starts_with("You're booked on “Lions”")
+    (gus_saw, hal_saw, since) = (approval(gus, lions), confirmation(hal, cheetahs), checkpoint())
+    if is_gus_first {
+      gus.send(gus_saw)
+      expect hal.send(hal_saw) fails e and e.code == "changed_elsewhere"
+      expect shown(cy, cheetahs).my_limit is none and rider_names(gus, lions) == ["ann", "cy"]
+      offer(bo, cheetahs, 12_000)
+    } else {
+      hal.send(hal_saw)
+      expect gus.send(gus_saw) fails e and e.code == "changed_elsewhere"
+      expect shown(cy, lions).my_limit is none and rider_names(gus, lions) == ["ann", "bo"]
+    }
+
+    wait(1m)
+    lost = if is_gus_first { "Cheetahs" } else { "Lions" }
+    expect mail_to("cy", since).map(text => text.contains("your offer on:\n- “{lost}”")) == [true]
+  })
+}
+
+test "of a proposal and a confirmation that book one person at once, just one succeeds" {
+  play(() => {
+    Rivals { gus, lions, hal, cheetahs } = rivals_for_cy()
+    racers = [gus.new_call(approval(gus, lions)), hal.new_call(confirmation(hal, cheetahs))]
+    simulate(only: [], () => {
+      is_saved = tasks.map_index(2, i => racers[i].send().status() < 300)
+      expect is_saved[0] != is_saved[1]
+      expect [rider_names(gus, lions).has("cy"), rider_names(hal, cheetahs).has("cy")] == is_saved
+    })
   })
 }
 

@@ -1,8 +1,12 @@
+import tasks
 import test_tabs { css }
-import server/scenarios { TestClient, becomes_true }
+import server/scenarios { TestClient, becomes_true, checkpoint, kill, start, wait }
 import ./account { joined, signed_in }
 import ./board
-import ./helpers { cancel, confirm, new_guide, offer, paying_back, post, refunds, tick, ticking }
+import ./helpers {
+  approval, approve, ask_to_leave, booked, mail_to, proposed, subjects_to, cancel, confirm,
+  new_guide, offer, paying_back, post, refunds, tick, ticking,
+}
 import ./main { play }
 
 with scenarios
@@ -90,5 +94,114 @@ test "only the guide and its owner see a refund, and only the guide pays it back
     gus.send(loaded)
     expect gus.send(loaded) fails e and e.message.starts_with("The amount has changed")
     expect refunds(gus, id) == ["bo 3334"]
+  })
+}
+
+fn takings(guide: TestClient, id: Str) -> Text {
+  tab = guide.open_tab("/outings/{id}")
+  text = tab.texts(css(".takings")).join("")
+  tab.close()
+  text
+}
+
+test "when the share falls, what was paid beyond it is a refund" with test_tabs {
+  play(() => {
+    (gus, riders) = (new_guide("gus"), ["ann", "bo", "cy"].map(name => joined(name)))
+    id = booked(gus, riders, 8_334, cost: 25_000, places: 5)
+    tick(gus, id, "ann")
+    stale = ticking(gus, id, "bo")
+    offer(joined("di"), id, 6_249)
+    expect proposed(gus, id) == "nobody"
+    offer(joined("eve"), id, 5_000)
+    expect proposed(gus, id) == "di eve at 5000"
+    wait(1m)
+    since = checkpoint()
+    approve(gus, id)
+    wait(1m)
+    expect ["ann", "bo", "cy"].all(
+      name => subjects_to(name, since) == ["Your share is now KSh 5,000"]
+    )
+    expect mail_to("ann", since)[0].contains("You're due a refund of KSh 3,334 from gus.")
+    expect ["bo", "cy", "di", "eve"].all(name => not mail_to(name, since)[0].contains("refund"))
+
+    totals = "KSh 5,000 paid, and KSh 20,000 to come."
+    expect takings(gus, id) == "{totals} KSh 3,334 to refund."
+    kill()
+    start([])
+    expect gus.send(stale) fails e and e.message.starts_with("The amount has changed")
+    tick(gus, id, "ann")  // A second tick doesn't wipe out her refund.
+    expect takings(gus, id) == "{totals} KSh 3,334 to refund."
+    gus.send(paying_back(gus, id, "ann"))
+    expect takings(gus, id) == totals
+    expect riders[0].open_tab("/outings/{id}").is_visible("gus has marked your share as paid.")
+  })
+}
+
+test "a replaced rider keeps their refund, and a cancellation makes one of all that's held"
+    with test_tabs {
+  play(() => {
+    (gus, ann, bo) = (new_guide("gus"), joined("ann"), joined("bo"))
+    id = booked(gus, [ann, bo], 12_000)
+    for name in ["ann", "bo"] { tick(gus, id, name) }
+    ask_to_leave(bo, id)
+    for name in ["cy", "di"] { offer(joined(name), id, 8_000) }
+    wait(1m)
+    replaced = checkpoint()
+    approve(gus, id)
+    wait(1m)
+    expect mail_to("bo", replaced) == [
+      "Someone has taken your place on “Lions” on 6 March 2027, as you asked. You owe nothing. You're due a refund of KSh 12,000 from gus.\n\nhttps://app.example/outings/{id}\n",
+    ]
+    expect [ann, bo].map(person => refunds(person, id)) == [["ann 4000"], ["bo 12000"]]
+    expect takings(gus, id) == "KSh 8,000 paid, and KSh 16,000 to come. KSh 16,000 to refund."
+
+    tick(gus, id, "cy")
+    gus.send(paying_back(gus, id, "ann"))
+    offer(joined("eve"), id, 100)
+    since = checkpoint()
+    cancel(gus, id)
+    wait(1m)
+    expect takings(gus, id) == "KSh 28,000 to refund."
+    expect refunds(gus, id) == ["ann 8000", "bo 12000", "cy 8000"]
+    expect ["ann", "cy", "di", "eve"].all(
+      name => subjects_to(name, since) == ["Your outing has been canceled"]
+    )
+    expect subjects_to("bo", since).is_empty()
+    expect bo.open_tab("/mine").texts(css(".past .refund")) == ["You're due a refund of KSh 12,000"]
+  })
+}
+
+test "someone who is booked again before they're paid back isn't asked to pay twice" {
+  play(() => {
+    (gus, bo) = (new_guide("gus"), joined("bo"))
+    id = booked(gus, [joined("ann"), bo], 12_000)
+    tick(gus, id, "bo")
+    ask_to_leave(bo, id)
+    offer(joined("cy"), id, 12_000)
+    approve(gus, id)
+    wait(1m)
+    (stale, since) = (paying_back(gus, id, "bo"), checkpoint())
+    offer(bo, id, 8_000)
+    approve(gus, id)
+    wait(1m)
+    expect mail_to("bo", since)[0].contains(
+      "Your share is KSh 8,000, which gus has marked as paid. You're due a refund of KSh 4,000"
+    )
+    expect gus.send(stale) fails e and e.code == "changed_elsewhere"
+    expect refunds(gus, id) == ["bo 4000"]
+  })
+}
+
+test "a tick that races a proposal records the share that the guide saw, or nothing" {
+  play(() => {
+    gus = new_guide("gus")
+    id = booked(gus, [joined("ann"), joined("bo")], 12_000)
+    offer(joined("cy"), id, 8_000)
+    racers = [gus.new_call(ticking(gus, id, "ann")), gus.new_call(approval(gus, id))]
+    simulate(only: [], () => {
+      is_saved = tasks.map_index(2, i => racers[i].send().status() < 300)
+      expect is_saved[1] and gus.send(Server.board.outing(id)).paid_ids.size == Int(is_saved[0])
+      expect refunds(gus, id).join("") == if is_saved[0] { "ann 4000" } else { "" }
+    })
   })
 }

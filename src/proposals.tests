@@ -1,14 +1,16 @@
 import calls { Seen }
-import server/scenarios { TestClient, checkpoint, wait }
+import tasks
+import server/scenarios { TestClient, checkpoint, set_peer, wait }
 import ./account { joined, signed_in }
 import ./board { Standing }
 import ./helpers {
-  approval, approve, ask_to_leave, booked, leavers, subjects_to, confirm, new_guide, offer, post,
-  proposed, rider_names, shown, take_back, tick, withdraw,
+  approval, approve, ask_to_leave, booked, leavers, plan_for, update, subjects_to, confirm,
+  new_guide, offer, post, proposed, rider_names, shown, take_back, tick, withdraw,
 }
 import ./main { play }
 import ./people { id_of }
 import ./guiding
+import ./leaving
 
 with scenarios
 
@@ -154,5 +156,48 @@ test "only its guide confirms a proposal, as it stands, and before departure" {
     wait(4 * 24h + 18h)
     expect gus.send(loaded) fails e and e.message == "This outing's time has passed."
     expect proposed(gus, id) == "nobody" and shown(cy, id).standing is :stood_by
+  })
+}
+
+test "of a confirmation and a rider's change of mind that race, exactly one is saved" {
+  play(() => {
+    (gus, bo) = (new_guide("gus"), joined("bo"))
+    id = booked(gus, [bo, joined("cy")], 24_000, places: 1)
+    ask_to_leave(bo, id)
+    racers = [gus.new_call(approval(gus, id)), bo.new_call(Server.leaving.set_leaving(id, false))]
+    simulate(only: [], () => {
+      is_saved = tasks.map_index(2, i => racers[i].send().status() < 300)
+      expect is_saved[0] != is_saved[1]
+      expect rider_names(gus, id).join("") == if is_saved[0] { "cy" } else { "bo" }
+    })
+  })
+}
+
+test "mail that waited for the relay has the latest share, and no news that has stopped being true" {
+  has_moved = each(false, true)
+  play(() => {
+    Cast { gus, ann, bo, cy, di, .. } = cast()
+    id = post(gus, "Lions")
+    for (person, limit) in [(ann, 12_000), (bo, 12_000), (cy, 7_000)] { offer(person, id, limit) }
+    set_peer("smtp", :down, optional: true)
+    confirm(gus, id)
+    if has_moved {
+      var plan = plan_for("Lions")
+      plan.description.meeting_point = "Sekenani Gate"
+      update(gus, id, plan)
+    }
+
+    ask_to_leave(bo, id)
+    for person in [cy, di] { offer(person, id, 8_000) }
+    approve(gus, id)
+    since = checkpoint()
+    set_peer("smtp", :ok)
+    wait(1h)
+    booking = "You're booked, for KSh 8,000"
+    expect subjects_to("ann", since).has(booking)
+    expect ["bo", "cy", "di", "gus"].map(name => subjects_to(name, since))
+      == [["Your place has been taken"], [booking], [booking], []]
+    expect since.outgoing_calls("MAIL")
+      .all(mail => not mail.contains("12,000") and not mail.contains("standby"))
   })
 }
