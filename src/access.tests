@@ -7,8 +7,10 @@ import ./account { joined, signed_in }
 import ./board { Phase }
 import ./guiding
 import ./helpers {
-  cancel, confirm, new_guide, offer, paying_back, plan_for, post, rider_names, shown, tick, update,
+  approve, ask_to_leave, booked, cancel, confirm, new_guide, offer, paying_back, plan_for, post,
+  rider_names, shown, tick, update,
 }
+import ./leaving
 import ./main { play }
 import ./offers
 import ./people { id_of, invited }
@@ -38,7 +40,7 @@ test "only an admin can tell what a member's email address is" with scenarios {
       () => admin.post_call(Server.people.invite("Ann", "ann@example.com", :photographer)),
       () => admin.post_call(Server.people.invite("Ann", "amy@example.com", :photographer)),
     )
-    run_an_outing(gus, bo, "Owls")
+    run_an_outing(gus, bo, signed_in("admin"), "Owls")
   })
 }
 
@@ -58,6 +60,29 @@ test "a limit stays hidden once its outing is confirmed, and then canceled" with
   compare_limits(low, high, (gus, id) => {
     confirm(gus, id)
     if is_canceled { cancel(gus, id) }
+  })
+}
+
+// Bo is booked alone and asks to leave, so Ann would have to pay it all. She would, or she
+// wouldn't.
+test "nobody else can tell what a standby limit is" with scenarios {
+  set_time_limit(5m)
+  (low, high) = each((12_000, 23_999), (6_000, 11_999))
+  compare_limits(low, high, is_standby: true, (_, _) => {})
+}
+
+test "only the guide and its owner can tell whose a request to leave is" with scenarios {
+  set_time_limit(5m)
+  two_worlds.run(play, worlds => {
+    (gus, ann, bo, cy) = (new_guide("gus"), joined("ann"), joined("bo"), joined("cy"))
+    id = booked(gus, [ann, bo, cy], 8_000)
+    _ = worlds.secretly_either(
+      owner: gus,
+      outsiders: [cy, signed_in("admin"), anonymous()],
+      () => ann.post_call(Server.leaving.set_leaving(id, true)),
+      () => bo.post_call(Server.leaving.set_leaving(id, true)),
+    )
+    run_an_outing(gus, cy, signed_in("admin"), "Owls")
   })
 }
 
@@ -87,11 +112,21 @@ test "nothing about a limit shows once its owner is disabled" with scenarios {
 
 // Ann offers `low` in one world and `high` in the other, and then `ending` is given the outing's
 // guide and its id.
-fn compare_limits(low: Int, high: Int, ending: concurrent fn(TestClient, Str)) {
+fn compare_limits(
+  low: Int,
+  high: Int,
+  is_standby: Bool = false,
+  ending: concurrent fn(TestClient, Str),
+) {
   two_worlds.run(play, worlds => {
     (gus, ann, bo) = (new_guide("gus"), joined("ann"), joined("bo"))
     id = post(gus, "Lions", cost: 12_000, places: 3, day: 2)
     offer(bo, id, 12_000)
+    if is_standby {
+      confirm(gus, id)
+      ask_to_leave(bo, id)
+    }
+
     terms = Seen.of(shown(ann, id).terms)
     _ = worlds.secretly_either(
       owner: ann,
@@ -100,18 +135,23 @@ fn compare_limits(low: Int, high: Int, ending: concurrent fn(TestClient, Str)) {
       () => ann.post_call(Server.offers.set_limit(id, terms, Edit.of(none, some(high)))),
     )
     ending(gus, id)
-    run_an_outing(gus, bo, "Owls")
+    run_an_outing(gus, bo, signed_in("admin"), "Owls")
   })
 }
 
 // Takes an outing from posting to a refund, since the tests can't make up these calls' arguments.
-fn run_an_outing(guide: TestClient, rider: TestClient, title: Str) {
+fn run_an_outing(guide: TestClient, rider: TestClient, newcomer: TestClient, title: Str) {
   id = post(guide, title, day: 7)
   update(guide, id, plan_for(title, cost: 5_000, day: 7))
   offer(rider, id, 7_000)
   confirm(guide, id)
   name = rider_names(guide, id)[0]
   tick(guide, id, name)
+  ask_to_leave(rider, id)
+  offer(newcomer, id, 5_000)
+  approve(guide, id)
+  offer(rider, id, 2_500)
+  approve(guide, id)
 
   off = post(guide, title, cost: 5_000, day: 8)
   offer(rider, off, 7_000)
@@ -136,7 +176,7 @@ fn set_up_users(name: Str) -> Customer {
     update(guide, id, plan)
   }
 
-  run_an_outing(guide, user, "A booked outing by {name}")
+  run_an_outing(guide, user, joined("late-{name}"), "A booked outing by {name}")
   Customer {
     people: [guide, user],
     staff: [copy admin],

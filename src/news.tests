@@ -2,7 +2,9 @@ import server/scenarios {
   Checkpoint, PeerResponse, TestClient, checkpoint, kill, set_peer, start, wait,
 }
 import ./account { joined, signed_in }
-import ./helpers { cancel, confirm, mail_to, new_guide, offer, post, shown }
+import ./helpers {
+  approve, ask_to_leave, booked, cancel, confirm, mail_to, new_guide, offer, post, shown,
+}
 import ./main { play }
 import ./people { invited }
 
@@ -177,6 +179,27 @@ test "nobody's mail depends on a limit, and no limit reaches the log" {
     }) else never
 
     expect first == second and not first[1].is_empty()
+  })
+}
+
+test "nobody's mail depends on a standby limit" {
+  play(() => {
+    (gus, people) = (new_guide("gus"), ["ann", "bo", "cy", "di"].map(name => joined(name)))
+    [first, second] = [12_000, 23_999].map(limit => {
+      since = checkpoint()
+      id = booked(gus, people[..2], 12_000, places: 2)
+      offer(people[2], id, 11_999)
+      offer(people[3], id, limit)
+      ask_to_leave(people[1], id)
+      wait(1m)
+      approve(gus, id)
+      wait(1m)
+      cancel(gus, id)
+      wait(1m)
+      ["ann", "bo", "cy", "di", "gus"].map(name => letters_to(name, since, id))
+    }) else never
+
+    expect first == second and first.all(letters => not letters.is_empty())
   })
 }
 
