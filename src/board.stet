@@ -238,7 +238,9 @@ pub fn listings(db: State, user: User, now: Moment, rows: [(Text, Outing)]) -> L
   claim result.size == rows.size
   claim every i, shown in result { shown.id == rows[i].0 and is_true(db, user, now, shown) }
 
-  rows.map(((id, saved)) => listing(db, user, now, id, saved))
+  var all = List<Listing>()
+  for (id, saved) in rows { all.push(listing(db, user, now, id, saved)) }
+  all
 }
 
 fn listing(db: State, user: User, now: Moment, id: Str, saved: Outing) -> Listing {
@@ -330,12 +332,16 @@ pub spec fn is_true(db: State, user: User, now: Moment, shown: Listing) -> Bool 
     and shown.my_limit == limits.own_limit(db, user, shown.id)
     and shown.my_refund == db.refund_for(shown.id, user.id)
     and (shown.standing is :guiding) == (saved.guide_id == user.id)
-    and shown.standby == true_standby(db, now, shown.id)
+    and is_true_standby(db, now, shown.id, shown.standby)
     and (shown.standing is :guiding
       or if shown.my_limit is none and db.releases.row((user.id, shown.id)) is not none {
         shown.standing is :released
       } else if saved.has_standby and not saved.has_booked(user.id) {
-        stands_by(shown, limits.current_group(db, shown.id)?.riders.has(user.id) == true)
+        stands_by(
+          shown,
+          saved.takes_offers(now)
+            and limits.current_group(db, shown.id)?.riders.has(user.id) == true,
+        )
       } else {
         stands(shown, group, user.id)
       })
@@ -362,18 +368,17 @@ spec fn stands_by(shown: Listing, is_proposed: Bool) -> Bool {
 }
 
 // The places that can be had are the empty windows and the requests to leave.
-spec fn true_standby(db: State, now: Moment, id: Str) -> Standby? {
-  saved = try db.outings.row(id)
-  booked = try saved.confirmed
-  if not saved.takes_offers(now) { return none }
+spec fn is_true_standby(db: State, now: Moment, id: Str, shown: Standby?) -> Bool {
+  saved = db.outings.row(id) else return false
+  booked = saved.confirmed else return shown is none
+  if not saved.takes_offers(now) { return shown is none }
+  standby = shown else return false
   newcomers = limits.current_group(db, id)
-  joining = newcomers?.riders.size else 0
-  Standby {
-    places: saved.terms.places - booked.riders.size + saved.leaving.size,
-    joining,
-    share: newcomers?.share,
-    entry_share: saved.room().entry_share(joining),
-  }
+  size = booked.riders.size + max(standby.joining + 1 - saved.leaving.size, 0)
+  standby.places == saved.terms.places - booked.riders.size + saved.leaving.size
+    and standby.joining == (newcomers?.riders.size else 0)
+    and standby.share == newcomers?.share
+    and standby.entry_share == (saved.terms.cost - 1) / min(size, saved.terms.places) + 1
 }
 
 // The group that was confirmed, or else the one that would be. There's none if it's too late.

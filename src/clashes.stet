@@ -53,11 +53,11 @@ pub spec fn is_open_rival(db: State, terms: Terms, now: Moment, id: Str) -> Bool
 
 // Whether they have an offer on this outing that hasn't been booked.
 pub fn has_loose_offer(db: State, outing_id: Str, person_id: Str) -> Bool {
-  claim result
-    == (db.offers.row((outing_id, person_id)) is not none and not rides(db, outing_id, person_id))
+  db.offers.has((outing_id, person_id)) and db.outings.get(outing_id)?.has_booked(person_id) != true
+}
 
-  db.offers.has((outing_id, person_id))
-    and db.outings.read(outing_id, outing => outing.has_booked(person_id)) != true
+pub spec fn is_loose(db: State, outing_id: Str, person_id: Str) -> Bool {
+  db.offers.row((outing_id, person_id)) is not none and not rides(db, outing_id, person_id)
 }
 
 // Withdraws these people's offers on these outings, apart from those that they're booked by.
@@ -91,10 +91,10 @@ pub fn withdraw_offers(edit db: State, person_ids: [Text], outing_ids: [Text]) {
     spec start = db
     proof count_same(
       person_ids,
-      person => has_loose_offer(start, outing_id, person),
-      person => not outing_ids[..done].has(outing_id)
-        and has_loose_offer(old db, outing_id, person),
+      person => is_loose(start, outing_id, person),
+      person => not outing_ids[..done].has(outing_id) and is_loose(old db, outing_id, person),
     )
+    outing = db.outings.get(outing_id)
     for at, person_id in person_ids {
       invariant every id: Text {
         db.offers.count_in(:under(id))
@@ -102,11 +102,11 @@ pub fn withdraw_offers(edit db: State, person_ids: [Text], outing_ids: [Text]) {
             - if id == outing_id { offer_count(start, id, person_ids[..at]) } else { 0 }
       }
 
-      if has_loose_offer(db, outing_id, person_id) { db.offers.remove((outing_id, person_id)) }
+      if outing?.has_booked(person_id) != true { db.offers.remove((outing_id, person_id)) }
     }
   }
 }
 
 pub spec fn offer_count(db: State, outing_id: Str, person_ids: [Text]) -> Int {
-  person_ids.count(person => has_loose_offer(db, outing_id, person))
+  person_ids.count(person => is_loose(db, outing_id, person))
 }

@@ -95,7 +95,7 @@ pub fn best_group(room: Room, bids: [Bid]) -> Group? {
       // If a place were left and anyone were cut off here, then one more could have gone.
       proof more_cost_no_more(room.cost, size, room.size_with(count + 1), bids)
       prove if count < room.vacancies() { not could_cover(room, count + 1, bids) }
-      prove riders.size == bids.count(bid => bid.limit * size >= room.cost)
+      prove riders.size == able_count(room.cost, size, bids)
       prove count == room.vacancies() or riders.size == count
       riders.truncate(count)
       return Group { riders, share }
@@ -113,13 +113,17 @@ pub spec fn are_distinct(ids: [Text]) -> Bool {
 
 // Whether `count` of these photographers could join, with all who ride paying the same.
 pub spec fn could_cover(room: Room, count: Int, bids: [Bid]) -> Bool {
-  size = room.size_with(count)
-  bids.count(bid => bid.limit * size >= room.cost) >= count
+  able_count(room.cost, room.size_with(count), bids) >= count
+}
+
+// How many of them could afford their share if `size` rode.
+pub spec fn able_count(cost: Int, size: Int, bids: [Bid]) -> Int {
+  bids.count(bid => bid.limit * size >= cost)
 }
 
 proof fn more_cost_no_more(cost: Int, size: Int, larger: Int, bids: [Bid]) {
   require size <= larger
-  claim bids.count(bid => bid.limit * size >= cost) <= bids.count(bid => bid.limit * larger >= cost)
+  claim able_count(cost, size, bids) <= able_count(cost, larger, bids)
 
   if bids.size > 0 { more_cost_no_more(cost, size, larger, bids[1..]) }
 }

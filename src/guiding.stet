@@ -129,13 +129,14 @@ export mutation confirm(edit db: State, edit tx: Tx, id: Text, seen: Seen<Group?
 
   var outing = access.own_outing(db, tx, id)
   access.check_is_open(outing, tx.now)
-  group = limits.current_group(db, id)
-  seen.check_unchanged(group, message: refusals.group_has_changed)
-  riders = group?.riders else fail calls.invalid("No group can cover the cost yet.")
-  (outing.confirmed, outing.has_standby) = (group, true)
+  seen.check_unchanged(limits.current_group(db, id), message: refusals.group_has_changed)
+  riders = seen.value?.riders else fail calls.invalid("No group can cover the cost yet.")
+  (outing.confirmed, outing.has_standby) = (seen.value, true)
   db.outings.put(id, outing)
   news.tell(edit tx, :standby, id, offerers(db, id).filter(person => not riders.has(person)))
-  welcome(edit db, edit tx, id, outing.terms, riders)
+  rivals = clashes.open_ids(db, outing.terms, tx.now)
+  tell_booked(db, edit tx, id, riders, rivals)
+  clashes.withdraw_offers(edit db, riders, rivals)
 }
 
 // `seen` is the proposal that was on the guide's screen.
@@ -150,7 +151,9 @@ export mutation confirm_proposal(edit db: State, edit tx: Tx, id: Text, seen: Se
   // What's saved is what they saw, and no name or payment changes.
   claim if succeeds and (old db).outings.row(id) is some(saved) and seen.value is some(proposal) {
     rest = State { ..db, offers: (old db).offers, releases: (old db).releases }
-    only_outing_changed(old db, rest, id, proposals.applied(saved, proposal))
+    db.outings.row(id) is some(changed)
+      and only_outing_changed(old db, rest, id, changed)
+      and proposals.was_applied(saved, proposal, changed)
   }
 
   // Those who are replaced have no offer here, and the newcomers have none that clashes. Every
@@ -168,35 +171,69 @@ export mutation confirm_proposal(edit db: State, edit tx: Tx, id: Text, seen: Se
     }
   }
 
+  // privacy.stet needs the counts too.
+  claim if succeeds and db.outings.row(id) is some(saved) and seen.value is some(proposal) {
+    kept = State { ..old db, outings: db.outings }
+    every other: Text {
+      is_rival = clashes.is_open_rival(db, saved.terms, tx.now, other)
+      (old db).offers.count_in(:under(other)) - db.offers.count_in(:under(other))
+        == (if other == id { clashes.offer_count(kept, other, proposal.leaving) } else { 0 })
+          + (if is_rival { clashes.offer_count(kept, other, proposal.joining) } else { 0 })
+    }
+  }
+
   saved = access.own_outing(db, tx, id)
   access.check_takes_offers(saved, tx.now)
-  current = proposals.current(db, tx.now, id, saved)
-  seen.check_unchanged(current, message: refusals.group_has_changed)
-  proposal = current else fail calls.invalid("Nobody on standby can join yet.")
+  seen.check_unchanged(
+    proposals.current(db, tx.now, id, saved),
+    message: refusals.group_has_changed,
+  )
+  proposal = seen.value else fail calls.invalid("Nobody on standby can join yet.")
   if not saved.is_sound() { panic("the store only holds sound outings") }
   db.outings.put(id, proposals.applied(saved, proposal))
+  spec with_offers = db
   clashes.withdraw_offers(edit db, proposal.leaving, [id])
-  for rider in proposal.leaving { db.releases.put((rider, id), tx.now) }
+  proposals.record_releases(edit db.releases, id, proposal.leaving, tx.now)
   news.tell(edit tx, :replaced, id, proposal.leaving)
   if saved.confirmed?.share != proposal.share {
     news.tell(edit tx, :share_fell, id, proposals.staying(saved, proposal))
   }
 
-  welcome(edit db, edit tx, id, saved.terms, proposal.joining)
+  rivals = clashes.open_ids(db, saved.terms, tx.now)
+  tell_booked(db, edit tx, id, proposal.joining, rivals)
+  prove every other: Text {
+    clashes.offer_count(db, other, proposal.joining)
+      == clashes.offer_count(with_offers, other, proposal.joining)
+  } by {
+    count_same(
+      proposal.joining,
+      person => clashes.is_loose(db, other, person),
+      person => clashes.is_loose(with_offers, other, person),
+    )
+  }
+
+  clashes.withdraw_offers(edit db, proposal.joining, rivals)
+
+  // The store's rules need to know whose bookings and offers are new.
+  prove every person: Text {
+    if rides(db, id, person) {
+      identical(db.offers.row((id, person)), (old db).offers.row((id, person)))
+        and (rides(old db, id, person) or proposal.joining.has(person))
+    }
+  }
+
+  prove every newcomer in proposal.joining {
+    (old db).offers.row((id, newcomer)) is some(offer) and limits.limit_of(offer) >= proposal.share
+  }
 }
 
-// Mails those who have just been booked, and withdraws their offers that clash. A mail names the
-// offers that its reader loses, so it's queued first.
-fn welcome(edit db: State, edit tx: Tx, id: Str, terms: Terms, riders: [Text]) {
-  proved require grouping.are_distinct(riders)
-
-  rivals = clashes.open_ids(db, terms, tx.now)
+// A rider's mail names the offers that they lose on `rivals`, so it's queued before those are
+// withdrawn.
+fn tell_booked(db: State, edit tx: Tx, id: Str, riders: [Text], rivals: [Text]) {
   for rider in riders {
     withdrawn = rivals.filter(rival => clashes.has_loose_offer(db, rival, rider))
     news.tell(edit tx, :confirmed, id, [rider], withdrawn: withdrawn)
   }
-
-  clashes.withdraw_offers(edit db, riders, rivals)
 }
 
 export mutation cancel(edit db: State, edit tx: Tx, id: Text, seen: Seen<Phase>, reason: Reason) {

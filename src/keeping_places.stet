@@ -23,9 +23,10 @@ proof fn nobody_is_displaced(before: State, after: State, id: Str, person: Str, 
   claim all_still_go(before, after, id)
 
   if limits.current_group(before, id) returns some(group)
-      and limits.current_group(after, id) returns found {
+      and limits.current_group(after, id) returns found
+      and before.outings.row(id)?.room() returns some(room) {
     // The old group can still afford its share, so the new one is no smaller, and no dearer.
-    group_is_as_large(after, id, terms, group.riders)
+    group_is_as_large(after, id, room, group.riders)
     if found is some(next) {
       prove next.riders.size >= group.riders.size
       prove next.share <= group.share
@@ -34,7 +35,8 @@ proof fn nobody_is_displaced(before: State, after: State, id: Str, person: Str, 
       // been ahead of them before too, so the old group couldn't have had room for that rider.
       prove every rider in group.riders { next.riders.has(rider) } by {
         if not next.riders.has(rider) {
-          prove limits.is_left_behind(after, id, next, rider) and next.riders.size == terms.places
+          prove limits.is_left_behind(after, id, next, rider)
+            and next.riders.size == room.vacancies()
           prove before.offers.row((id, rider)) is some(own) and holds_place(terms, own)
           prove every other in next.riders {
             after.offers.row((id, other)) is some(offer)
@@ -42,8 +44,8 @@ proof fn nobody_is_displaced(before: State, after: State, id: Str, person: Str, 
               and offer.turn <= limits.turn_of(before, id, rider)
           }
 
-          group_is_as_large(before, id, terms, next.riders)
-          prove group.riders.size == terms.places and group.share == next.share
+          group_is_as_large(before, id, room, next.riders)
+          prove group.riders.size == room.vacancies() and group.share == next.share
           prove every other in next.riders { group.riders.has(other) }
           pigeonhole(next.riders, other => other, group.riders)
         }
@@ -52,21 +54,26 @@ proof fn nobody_is_displaced(before: State, after: State, id: Str, person: Str, 
   }
 }
 
-// If these people fit and could cover the cost, the group is no smaller.
-proof fn group_is_as_large(db: State, id: Str, terms: Terms, people: [Text]) {
-  require db.outings.row(id)?.terms == terms
-  require grouping.are_distinct(people), 1 <= people.size <= terms.places
+// If these newcomers fit and could cover the cost, the group is no smaller.
+proof fn group_is_as_large(db: State, id: Str, room: Room, people: [Text]) {
+  require db.outings.row(id) is some(outing) and identical(outing.room(), room)
+  require grouping.are_distinct(people), 1 <= people.size <= room.vacancies()
   require every person in people {
     db.offers.row((id, person)) is some(offer)
-      and limits.limit_of(offer) * people.size >= terms.cost
+      and not rides(db, id, person)
+      and limits.limit_of(offer) * room.size_with(people.size) >= room.cost
   }
 
   claim if limits.current_group(db, id) returns found { (found?.riders.size else 0) >= people.size }
 
   if limits.bids_on(db, id) returns bids {
-    able = bids.filter(bid => bid.limit * people.size >= terms.cost)
+    size = room.size_with(people.size)
+    able = bids.filter(bid => bid.limit * size >= room.cost)
     pigeonhole(people, person => person, able.map(bid => bid.photographer_id))
-    room = grouping.Room { cost: terms.cost, places: terms.places }
+    prove grouping.able_count(room.cost, size, bids) >= people.size
     prove grouping.could_cover(room, people.size, bids)
+    prove if grouping.best_group(room, bids) returns found {
+      (found?.riders.size else 0) >= people.size
+    }
   }
 }

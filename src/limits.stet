@@ -93,10 +93,13 @@ pub fn bids_on(db: State, outing_id: Str) -> List<Bid> {
     }
   }
 
-  outing = db.outings.get(outing_id)
-  var offers = db.offers.all().under(outing_id).to_list()
-  offers.retain(((key, _)) => outing?.has_booked(key.1) != true)
-  prove offers.all_distinct(row => row.0)
+  claim every cost: Int {
+    every size: Int {
+      grouping.able_count(cost, size, result) == able_count(db, outing_id, cost, size)
+    }
+  }
+
+  var offers = unbooked(db, outing_id)
   offers.sort_by(((_, offer)) => offer.turn[..])
   prove offers.all_distinct(row => row.0)
   prove every row in offers { row.0.0 == outing_id }
@@ -106,6 +109,25 @@ pub fn bids_on(db: State, outing_id: Str) -> List<Bid> {
   }
 
   bids
+}
+
+// Returns the saved offers of those who aren't booked on an outing, each once, and no others.
+pub fn unbooked(db: State, outing_id: Str) -> List<((Text, Text), Offer)> {
+  claim result.all_distinct(row => row.0)
+  claim every (key, offer) in result {
+    key.0 == outing_id
+      and identical(db.offers.row(key), some(offer))
+      and not rides(db, outing_id, key.1)
+  }
+
+  claim every other: Text {
+    if db.offers.row((outing_id, other)) is not none and not rides(db, outing_id, other) {
+      any row in result { row.0.1 == other }
+    }
+  }
+
+  outing = db.outings.get(outing_id)
+  db.offers.all().under(outing_id).to_list().filter(row => outing?.has_booked(row.0.1) != true)
 }
 
 // Outside this file, main.stet only lets the store's rules call this.
@@ -118,12 +140,12 @@ pub fn limit_of(offer: Offer) -> Shillings {
 
 // Whether `count` of those who offered could join, with all who ride paying the same.
 pub spec fn could_cover(db: State, outing_id: Str, room: Room, count: Int) -> Bool {
-  size = room.size_with(count)
-  db.offers.all()
-      .under(outing_id)
-      .to_list()
-      .count(row => not rides(db, outing_id, row.0.1) and limit_of(row.1) * size >= room.cost)
-    >= count
+  able_count(db, outing_id, room.cost, room.size_with(count)) >= count
+}
+
+// How many of those who aren't booked could afford their share if `size` rode.
+pub spec fn able_count(db: State, outing_id: Str, cost: Int, size: Int) -> Int {
+  unbooked(db, outing_id).count(row => limit_of(row.1) * size >= cost)
 }
 
 pub spec fn is_left_behind(db: State, outing_id: Str, group: Group, person: Str) -> Bool {

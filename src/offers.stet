@@ -8,9 +8,9 @@ import ../share/money { share_of, Shillings }
 import ../share/plan { Terms }
 import ./access
 import ./clashes
-import ./grouping
+import ./grouping { Room }
 import ./limits
-import ./state { Offer, State }
+import ./state { Offer, rides, State }
 
 // Makes an offer, or changes its limit. An Edit keeps a request that arrives late from undoing a
 // newer one, and `terms` keeps anyone from offering on a day or a cost that they haven't seen.

@@ -27,14 +27,18 @@ spec fn look_alike(a: State, b: State, viewer_id: Str, now: Moment) -> Bool {
   identical(b, State { ..a, offers: b.offers })
     and a.has_no_ties()
     and have_same_turns(a, b)
-    and (every id: Text {
-      a.offers.count_in(:under(id)) == b.offers.count_in(:under(id))
-    })
+    and have_same_counts(a, b)
     and every key: (Text, Text) {
       if a.offers.row(key) is some(x) and b.offers.row(key) is some(y) {
         identical(x, y) or (key.1 != viewer_id and is_hidden(a, key, now, limit_of(x), limit_of(y)))
       }
     }
+}
+
+spec fn have_same_counts(a: State, b: State) -> Bool {
+  every id: Text {
+    a.offers.count_in(:under(id)) == b.offers.count_in(:under(id))
+  }
 }
 
 spec fn have_same_turns(a: State, b: State) -> Bool {
@@ -212,7 +216,6 @@ pub fn confirm_hides_limits(
   proof {
     unfold guiding.confirm
     same_group(a, b, start.user_id, start.now, id)
-    same_offer_counts(a, b, seen.value?.riders else [])
   }
 
   // This is `writes_alike`, written out so that there can be steps about what was saved.
@@ -227,6 +230,8 @@ pub fn confirm_hides_limits(
   prove x is :refused(_) or identical(db_a.outings.row(id), db_b.outings.row(id))
   prove x is :refused(_) or identical(db_a.outings, db_b.outings)
   prove x is :refused(_) or have_same_turns(db_a, db_b)
+  proof same_offer_counts(a, b, db_a, seen.value?.riders else [])
+  prove x is :refused(_) or have_same_counts(db_a, db_b)
   proof_only(
     identical(x, y) and (x is :refused(_) or look_alike(db_a, db_b, start.user_id, start.now))
   )
@@ -247,11 +252,23 @@ pub fn confirm_proposal_hides_limits(
     same_group(a, b, start.user_id, start.now, id)
   }
 
-  writes_alike(
-    a,
-    b,
-    start,
-    (edit db, edit tx) => guiding.confirm_proposal(edit db, edit tx, id, seen),
+  var db_a = copy a, db_b = copy b, tx_a = copy start, tx_b = copy start
+
+  // allow(lost-edit): these are trial runs.
+  (x, y) = (
+    outcome(() => guiding.confirm_proposal(edit db_a, edit tx_a, id, seen)),
+    outcome(() => guiding.confirm_proposal(edit db_b, edit tx_b, id, seen)),
+  )
+  prove identical(x, y)
+  prove x is :refused(_) or identical(db_a.outings.row(id), db_b.outings.row(id))
+  prove x is :refused(_) or identical(db_a.outings, db_b.outings)
+  prove x is :refused(_) or identical(db_a.releases, db_b.releases)
+  prove x is :refused(_) or have_same_turns(db_a, db_b)
+  proof same_offer_counts(a, b, db_a, seen.value?.leaving else [])
+  proof same_offer_counts(a, b, db_a, seen.value?.joining else [])
+  prove x is :refused(_) or have_same_counts(db_a, db_b)
+  proof_only(
+    identical(x, y) and (x is :refused(_) or look_alike(db_a, db_b, start.user_id, start.now))
   )
 }
 

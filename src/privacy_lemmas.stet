@@ -50,13 +50,20 @@ proof fn same_best_group(room: Room, a: [Bid], b: [Bid]) {
   if best_group(room, b) returns some(y) {
     same_people_afford(room.cost, room.places, b, a, room.size_with(y.riders.size), y.share)
   }
+
+  if best_group(room, a) returns x and best_group(room, b) returns y {
+    prove if x is some(group) { grouping.could_cover(room, group.riders.size, b) }
+    prove if y is some(group) { grouping.could_cover(room, group.riders.size, a) }
+    prove x?.riders.size == y?.riders.size
+    prove x?.share == y?.share
+  }
 }
 
 proof fn same_people_afford(cost: Int, places: Int, a: [Bid], b: [Bid], size: Int, share: Int) {
   require bids_look_alike(cost, places, a, b), 1 <= size <= places
   require (share - 1) * size < cost <= share * size
   claim payers(a, share) == payers(b, share)
-  claim payers(a, share).size == b.count(bid => bid.limit * size >= cost)
+  claim payers(a, share).size == grouping.able_count(cost, size, b)
 
   same_payers(a, b, share)
   count_same(b, bid => bid.limit >= share, bid => bid.limit * size >= cost)
@@ -126,15 +133,19 @@ proof fn same_latest_turn(a: State, b: State, id: Text) {
   claim if offers.latest_turn(a, id) returns x and offers.latest_turn(b, id) returns y { x == y }
 }
 
-proof fn same_offer_counts(a: State, b: State, people: [Text]) {
-  require have_same_turns(a, b), identical(a.outings, b.outings)
+// Both States are taken to have these outings, as they do once a confirmation has saved its group.
+proof fn same_offer_counts(a: State, b: State, saved: State, people: [Text]) {
+  require have_same_turns(a, b)
+
+  spec x = State { ..a, outings: saved.outings }
+  spec y = State { ..b, outings: saved.outings }
   claim every id: Text {
-    clashes.offer_count(a, id, people) == clashes.offer_count(b, id, people)
+    clashes.offer_count(x, id, people) == clashes.offer_count(y, id, people)
   } by {
     count_same(
       people,
-      person => clashes.has_loose_offer(a, id, person),
-      person => clashes.has_loose_offer(b, id, person),
+      person => clashes.is_loose(x, id, person),
+      person => clashes.is_loose(y, id, person),
     )
   }
 }

@@ -103,6 +103,12 @@ pub State is saved_state.Stored {
       proved require makes_no_clash(before, after, tx.now)
     }
 
+    if not tx.skips_proof {
+      proved require outings_stay_sound(before, after)
+      proved require riders_stay_within_limits(before, after)
+      proved require only_guides_move_money(before, after, tx)
+    }
+
     due = tx.keeps_rule(
       "only its guide records an outing's money, and only as a rider's share",
       payments_are_due(before, after, tx),
@@ -156,6 +162,27 @@ fn covers_cost(group: Group, terms: Terms) -> Bool {
   1 <= size <= terms.places and (group.share - 1) * size < terms.cost <= group.share * size
 }
 
+spec fn outings_stay_sound(before: State, after: State) -> Bool {
+  every id: Text {
+    before.outings.row(id)?.is_sound() == false or after.outings.row(id)?.is_sound() != false
+  }
+}
+
+// No change puts a rider's share above their limit, whether it books them or they already were.
+spec fn riders_stay_within_limits(before: State, after: State) -> Bool {
+  every id: Text {
+    every person: Text {
+      if is_within_limit(before, id, person) { is_within_limit(after, id, person) }
+    }
+  }
+}
+
+spec fn is_within_limit(db: State, outing_id: Str, person: Str) -> Bool {
+  group = db.outings.row(outing_id)?.confirmed else return true
+  not group.riders.has(person)
+    or (db.offers.row((outing_id, person)) is some(offer) and limit_of(offer) >= group.share)
+}
+
 // This judges a group by the saved offers, and shares no code with grouping.stet, which found it.
 // The offers on this outing are the same in `after`, since none changes as it's confirmed.
 fn groups_are_best(before: State, after: State) -> Bool {
@@ -180,13 +207,11 @@ fn has_nobody_twice(riders: [Text]) -> Bool {
 }
 
 fn is_largest(db: State, outing_id: Str, group: Group, terms: Terms) -> Bool {
-  proved require db.outings.row(outing_id)?.confirmed is none
-  spec room = Room { cost: terms.cost, places: terms.places }
   claim result == every size in 1..=terms.places {
-    size <= group.riders.size or not limits.could_cover(db, outing_id, room, size)
+    size <= group.riders.size or limits.able_count(db, outing_id, terms.cost, size) < size
   }
 
-  offers = offers_on(db, outing_id)
+  offers = limits.unbooked(db, outing_id)
   for size in group.riders.size + 1..=terms.places {
     if offers.count(row => limit_of(row.1) * size >= terms.cost) >= size { return false }
   }
@@ -196,14 +221,13 @@ fn is_largest(db: State, outing_id: Str, group: Group, terms: Terms) -> Bool {
 
 // Whether anyone who can afford the share, but isn't in the group, is behind a full vehicle.
 fn skips_nobody(db: State, outing_id: Str, group: Group, terms: Terms) -> Bool {
-  proved require db.outings.row(outing_id)?.confirmed is none
   claim result == every other: Text {
     if limits.is_left_behind(db, outing_id, group, other) {
       group.riders.size == terms.places and limits.are_ahead_of(db, outing_id, group.riders, other)
     }
   }
 
-  offers_on(db, outing_id).all(((key, offer)) => {
+  limits.unbooked(db, outing_id).all(((key, offer)) => {
     limit_of(offer) < group.share
       or group.riders.has(key.1)
       or (group.riders.size == terms.places and group.riders.all(rider => {
@@ -456,6 +480,16 @@ fn payments_are_due(before: State, after: State, tx: Tx) -> Bool {
       and outing.has_booked(person_id)
       and payment.amount == outing.confirmed?.share
   })
+}
+
+// A change to an outing leaves every payment alone, and nobody but its guide touches one.
+spec fn only_guides_move_money(before: State, after: State, tx: Tx) -> Bool {
+  every key: (Text, Text) {
+    if after.payments.row(key) != before.payments.row(key) {
+      before.outings.row(key.0)?.guide_id == tx.user_id
+        and after.outings.row(key.0) == before.outings.row(key.0)
+    }
+  }
 }
 
 fn names_are_own(before: State, after: State, tx: Tx) -> Bool {
