@@ -2,7 +2,9 @@
 
 An outing board for safari photographers. A guide posts a day's outing, with its cost and its window places, and photographers privately enter the most that they would pay. The app finds the largest group who can all afford an equal share, and shows each person whether they'd go and at what price, until the guide confirms. Everyone who offered is then emailed, as the riders are again if the meeting point changes, and the guide ticks off the shares as they're paid.
 
-Outings have no end time, so two outings clash if they leave less than 3 hours apart, even across midnight. Being booked withdraws a person's offers on open outings that clash, and they can't make new ones unless that booking is canceled.
+Until it leaves, a confirmed outing's group can still change. Those who were left out, and latecomers, are on standby, and a rider can ask to leave. The app proposes the most newcomers who can afford the share, first in place of those who asked and then in empty windows, and the guide confirms the whole proposal. A share can fall but never rise, and whatever the guide holds beyond what someone owes is shown as a refund.
+
+Outings have no end time, so two outings clash if they leave less than 3 hours apart, even across midnight. Being booked withdraws a person's open and standby offers that clash, and they can't make new ones unless that booking is canceled or they're replaced.
 
     ADMIN_EMAIL=you@example.com ADMIN_PASSWORD=a-long-password stet run
 
@@ -17,33 +19,40 @@ It's written in Stet, and its tests need Node 22.15 or later, and Chromium. `ste
 - The group fits the vehicle, and no larger one could cover the cost.
 - Someone who can afford the share is only left behind if the vehicle is full, and nobody in it is later in line.
 
+**A proposal** meets the same four rules, with those on standby as the group, and the cost divided among all who would then ride. Each newcomer replaces the earliest request to leave that's left, and only then do they fill empty windows.
+
 **What each person is told:**
-- Each outing that they're sent has its group's real size and share, their own limit, and whether they go, are waiting or are priced out. Which outings are in a list, and in what order, is only tested.
+- Each outing that they're sent has its group's real size and share, their own limit and refund, and whether they go, are waiting or are priced out. While there's standby, it also has how many places can be had, how many would join and at what share, and whether they're one of them. That someone on standby is only told to wait when every place would be taken is only tested. Which outings are in a list, and in what order, is only tested.
 - A photographer's headline and badge say "You'd go" or "You're booked" just when the server said so, and the headline has the share that it sent. The headline also tells waiting from being priced out. The rest of the wording, the guide's card, and drawing them, are only tested.
-- A mail's subject says "You're booked", with the saved share, just for a rider of an outing that's still on. Its text, and who is mailed about a confirmation or a cancellation, are only tested.
+- A mail's subject says "You're booked", with the saved share, just for a rider of an outing that's still on. One that says "Your share is now" has the saved share too. A mail's text, with any refund, and who is mailed about a confirmation, a proposal, a request to leave or a cancellation, are only tested.
 - An edit asks for mail to be sent just when it changes a confirmed outing's meeting point, and then to just its riders. That mail has the meeting point as it is when the mail is written. Queuing it, and that a rider's last mail has the right one, are only tested.
-- A mail about an outing only counts as sent once the relay has taken it, and the only ones that are skipped are for a booking or a new meeting point whose outing has since been canceled. How long a failed one is tried for is only tested.
-- An outing's screen is only sent the group for its guide and those who are booked, and others' payments only for its guide. It's sent a clashing booking just when one keeps its reader from offering, and only their own.
+- A mail about an outing only counts as sent once the relay has taken it, and it's skipped just when its news is no longer true, as NOTES.md lists. How long a failed one is tried for is only tested.
+- An outing's screen is only sent the group for its guide and those who are booked, and the proposal and others' payments, refunds and requests to leave only for its guide. A rider is told truly whether they'd be replaced. Each refund that's sent has the right amount, and that none is left out is only tested. It's sent a clashing booking just when one keeps its reader from offering, and only their own.
 
 **What's accepted:**
-- A confirmation succeeds just when an open outing's guide names the group and the share that are the best at that moment, and it saves just those. It withdraws all of its riders' offers on open outings that clash, and changes no other offer. That the page names what it showed is only tested.
-- An offer succeeds just when the outing is open and is someone else's, the person has no booking that clashes with it, and the screen had its current terms and the person's current limit. The limit is saved as typed, and no other offer changes.
-- Nobody who would go loses their place to a new offer or a raised limit.
-- Posting, editing, canceling, withdrawing and ticking off a share succeed just when they're allowed and up to date, and save what was asked. So every field of an edit is saved as it was sent. That the form sends what was typed is only tested.
-- Disabling someone withdraws all of their open offers, and changes no other.
+- A confirmation succeeds just when an open outing's guide names the group and the share that are the best at that moment, and it saves just those. It withdraws all of its riders' open and standby offers that clash, and changes no other offer. That the page names what it showed is only tested.
+- A proposal is confirmed just when its guide names who joins, who leaves and the share as they stand, before departure, and it saves just that. It removes the offers of those who leave, and the newcomers' that clash, and changes no other offer and no payment.
+- Asking to leave, or taking that back, succeeds just for a rider while there's standby. A new request goes last, and no other moves.
+- An offer succeeds just when the outing is open or has standby and is someone else's, the person isn't booked on it or on one that clashes, and the screen had its current terms and the person's current limit. The limit is saved as typed, and no other offer changes.
+- Nobody who would go, or would join from standby, loses their place to a new offer or a raised limit.
+- Posting, editing, canceling, withdrawing, ticking off a share and paying back a refund succeed just when they're allowed and up to date, and save what was asked. A tick records the share that the guide saw, unless something is already held, and a refund lowers what's held by just the amount that they saw. So every field of an edit is saved as it was sent. That the form sends what was typed is only tested.
+- Disabling someone withdraws all of their open and standby offers, and changes no other.
 
 **Every change that the server can make,** by any route or job:
-- A group is only confirmed while its outing is open, and only if it meets all four rules above. After that, neither the group nor its price changes.
+- A group is only confirmed while its outing is open, and only if it meets all four rules above. After that, it only changes while there's standby, which an outing that was confirmed before this feature never has.
+- No rider's share rises, and nobody leaves a group without having asked to. A changed group fits, splits the cost equally, and has nobody above their own limit.
+- Only a rider makes their own request to leave. It only goes when they take it back or are replaced.
 - A new offer joins the end of the line, and so does one that's raised from below the lowest share to that share or more. Any other change keeps its place, and none makes two offers share one.
-- No change leaves someone booked on one outing while they're booked, or have an open offer, on another that clashes, unless they already had that clash. So a confirmation can only book someone twice from a clash that an earlier release saved, or if the server's clock is put back and reopens a lapsed outing.
-- Offers only change while their outing is open. Nobody makes or changes one for someone else, or on their own outing, though an admin may remove one, and so may a confirmation that books its owner on an outing that clashes.
+- No change leaves someone booked on one outing while they're booked, or have an open or standby offer, on another that clashes, unless they already had that clash. So a confirmation or a proposal can only book someone twice from a clash that an earlier release saved, or if the server's clock is put back and reopens an outing.
+- Offers only change while they're open or on standby, so a rider's stays as it was booked. Nobody makes or changes one for someone else, or on their own outing, though an admin may remove one, and so may a confirmation that books its owner on an outing that clashes, or replaces them.
 - An outing's day, time, cost and places don't change while it has an offer, and a canceled outing never changes.
-- Only a guide or an admin posts an outing. Only its own guide changes it or marks its riders as paid, though an admin may cancel it.
+- Only a guide or an admin posts an outing. Apart from requests to leave, only its own guide changes it, though an admin may cancel it.
+- Only its guide changes what's held for someone, and never as part of a change to the outing. An amount is only ever set to a rider's share, or cleared.
 - Only an admin sets someone else's name.
 
 **Privacy of limits:**
-- While an outing is open, what someone is sent depends only on which of its shares the others' limits cover. So a limit may be narrowed down to between two neighboring shares. Once it's confirmed, canceled or lapsed, it doesn't depend on their limits at all, though a confirmed group still shows what its members could afford.
-- That covers the replies and refusals of every call about outings, offers, payments and a person's own name, and what those calls save to the tables says no more about others' limits either. It isn't proved that a call never copies the caller's own limit to where others can see it. Writing a mail reads no offer. A booking's mail is given the outings on which its reader's own offers were withdrawn, and that this list depends on no limit is only tested.
+- While offers are open or on standby, what someone is sent depends only on which of its shares the others' limits cover. So a limit may be narrowed down to between two neighboring shares. Once an offer is booked or has closed, it doesn't depend on that limit at all, though a confirmed group still shows what its members could afford.
+- That covers the replies and refusals of every call about outings, offers, leaving, payments and a person's own name, and what those calls save to the tables says no more about others' limits either. It isn't proved that a call never copies the caller's own limit to where others can see it. All that a mail knows of the offers is whether its reader has one. A booking's mail is given the outings on which its reader's own offers were withdrawn, and that this list depends on no limit is only tested.
 - It doesn't cover the admins' calls on the People screen, signing in, who is mailed, the log, or how long a reply takes. Nor does it cover a call that's added later, until that has a proof in src/privacy.stet.
 - The compiler also checks that only three functions can open a saved limit: the one that gives people their own, the one that works out the group, and the store's rules. That alone wouldn't stop code from comparing a sealed limit with a guess.
 
@@ -51,13 +60,16 @@ The proofs take the word of Stet's store and of its accounts, including who is c
 
 ## What's checked at run time
 - A new release won't start if two saved offers on one outing share a place in line. The proofs of privacy, that nobody loses their place, and that there's never a tie, rest on that.
-- The store tests each rule on changes again, before it saves one. The rules that a change makes no clash and no tie are only proved.
+- An outing with standby has a fair group with nobody twice, and requests only from its riders. No change can break that, which is proved, but saved rows are tested at a release's start, and again before a proposal is confirmed. The proof that a share never rises rests on it.
+- The store tests each rule on changes again, before it saves one. The rules that a change makes no clash and no tie, and leaves payments alone if it changes their outing, are only proved.
 
 ## What's only tested
-- That the whole server agrees with a plain model, through drawn offers, withdrawals, confirmations, cancellations, lapses and restarts. A second model has several outings that clash.
+- That the whole server agrees with a plain model, through drawn offers, withdrawals, confirmations, requests to leave, proposals, ticks, refunds, cancellations, lapses and restarts. A second model has several outings that clash.
 - Which outings a booking's mail and the same-day warning name.
-- That no route gives a limit away, including those that the proof leaves out. A test plays a scene with two different limits and compares all that everyone else is sent, with the outing open, confirmed, canceled and lapsed, and once the limit's owner is disabled. Another compares their mail, and looks for the limit in the log. Limits aren't encrypted on the server's disk.
-- Who is shown email addresses.
+- That no route gives a limit away, including those that the proof leaves out. A test plays a scene with two different limits and compares all that everyone else is sent, with the outing open, on standby, confirmed, canceled and lapsed, and once the limit's owner is disabled. Another compares their mail, and looks for the limit in the log. Limits aren't encrypted on the server's disk.
+- Who is shown email addresses, and that no other route gives away whose a request to leave is.
+- That an outing stays among the own outings of someone who was replaced, and the guide's totals.
+- That the last release's data opens, with its confirmed outings closed and each tick counting as the share. src/before_standby/ has a sample that it wrote.
 - The screens, including that the limit they suggest does what they say, and that a long name fits the header.
 - That mail outlasts a relay's outages and refusals.
 - Signing in, and East Africa Time.
@@ -66,14 +78,15 @@ The proofs take the word of Stet's store and of its accounts, including who is c
 ## Where things are
 - src/grouping.stet finds the group, and is the place to start. src/limits.stet feeds it the saved offers.
 - src/state.stet has what's saved, src/rules.stet how it may change, and src/access.stet who may do what.
-- src/board.stet, offers.stet, guiding.stet and payments.stet are what the page calls.
+- src/board.stet, offers.stet, guiding.stet, leaving.stet and payments.stet are what the page calls.
+- src/proposals.stet works out how a confirmed group would change.
 - src/clashes.stet finds the outings that clash with one.
 - src/keeping_places.stet proves that an offer takes nobody's place.
 - src/privacy.stet proves that those calls hide limits, by the steps in src/privacy_lemmas.stet.
 - site/ is the page, which starts in site/src/app.stet. share/ has what both sides use.
 - Run `stet accept` after changing a saved type.
 
-The page uses Stet's look, icons, avatars, dialogs, menus, toasts and data table. It leaves out tabs, since its two lists are screens with addresses of their own. An outing's shares are tiles and its riders are a list, as neither has columns to sort or filter.
+The page uses Stet's look, icons, avatars, dialogs, menus, toasts and data table. It leaves out tabs, since its two lists are screens with addresses of their own. An outing's shares are tiles and its riders and refunds are lists, as none has columns to sort or filter.
 
 ## Putting it online
 For a hosting service, run `stet release --verify --target x86_64-linux-gnu` and then `stet deploy docker`, which adds a Dockerfile and out/backup. Ship everything in out/, and give it these settings. `stet doc DEPLOY BACKUPS` has the rest.
