@@ -143,6 +143,12 @@ pub type State {
 pub State is store.Tables
 
 pub fn State.held_for(self, outing_id: Str, person_id: Str) -> Int {
+  // The claims about money call this and `refund_for`, so only theirs would notice a mistake.
+  claim result == match @payments.row((outing_id, person_id)) {
+    none => 0
+    some(saved) => saved.amount else (@outings.row(outing_id)?.confirmed?.share else 0)
+  }
+
   payment = @payments.get((outing_id, person_id)) else return 0
   if payment.amount is some(amount) { return amount }
   @outings.get(outing_id)?.confirmed?.share else panic("only a rider is ticked")
@@ -150,6 +156,10 @@ pub fn State.held_for(self, outing_id: Str, person_id: Str) -> Int {
 
 // Whatever is held beyond what someone owes.
 pub fn State.refund_for(self, outing_id: Str, person_id: Str) -> Int {
+  claim if @outings.row(outing_id) is some(saved) {
+    result == max(@held_for(outing_id, person_id) - saved.owed_by(person_id), 0)
+  }
+
   held = @held_for(outing_id, person_id)
   if held == 0 { return 0 }
   outing = @outings.get(outing_id) else panic("an outing is never removed")
