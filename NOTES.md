@@ -3,10 +3,12 @@
 ## Open questions
 Each has the answer that the app gives today.
 
-- **Should a clash that was saved before rule 11 keep someone out of a proposal?** It doesn't, since
-  a standby offer follows an open one's rules, and rule 11 excepts such a clash. So if that old offer
-  is left on standby, a proposal can book its owner twice. Their screen warns them, and they can
-  withdraw it. In no other way does anyone gain a clashing booking.
+- **What if moving an outing's time would make it clash for someone who is booked or offering on
+  it?** The ticket doesn't say. The move is refused (rule 17), since saving it could book someone twice
+  (rule 11), withdrawing their offer would break rule 8, and passing them over rule 4. So one person,
+  even with an offer that's too low to go, can keep a guide from a time. The refusal names nobody and
+  no outing, and doesn't say whether the other is a booking or an offer (rule 12). But the guide does
+  learn that someone has other plans near that time, and in a small group may work out who.
 
 ## Rules that must always hold
 
@@ -42,7 +44,7 @@ is canceled or due to leave, every rule about an open offer holds for it too.
    books. A rider who asks to leave gives up their own offer, which goes when they're replaced.
 9. Offers can't be made, changed or withdrawn once the outing is canceled or was due to leave, or by
    someone who is booked on it. Requests to leave and proposals close at the same time.
-10. An outing's day, time, cost and places don't change while it has an offer.
+10. An outing's day, cost and places don't change while it has an offer.
 
 ### Clashes
 11. No confirmation books someone who has a booking that clashes, even if two guides confirm at once.
@@ -58,12 +60,20 @@ is canceled or due to leave, every rule about an open offer holds for it too.
 15. Whatever is held beyond what someone owes is a refund, which only they and the guide see. Nobody
     owes anything once they're replaced, or after a cancellation.
 
+### Moving the time
+16. Only its guide moves an outing, whether it's open or confirmed, and only until it's canceled or due
+    to leave. The new time is on the same day, and is still to come. A move never changes who is booked,
+    their share, the money held, an offer or a request to leave.
+17. No move gives anyone a clash that they didn't have, between a booking and another booking or an open
+    or standby offer. Such a move is refused. Two offers may clash, as ever.
+18. Once the mail has gone, the latest departure time that each rider was given is the true one.
+
 ### Who may see and do what
 | Who | Sees | Does |
 |-|-|-|
 | A visitor | Only the sign-in form | Joins, as a photographer |
 | A photographer | Every outing, how many have offered, how many would go or join and at what share, and how many places can be had. Their own limit and refund, and whether they would go. While they're booked, who goes with them, whether their own share is marked as paid, and whether they'd be replaced | Makes, changes and withdraws their own offers. Asks to leave, and takes that back |
-| A guide | The same, and on their own outings, the names of the group, who has asked to leave, who would join and leave, who has paid, and the refunds | The same, and posts outings. Edits, confirms and cancels their own, confirms their proposals, and marks shares as paid and refunds as paid back |
+| A guide | The same, and on their own outings, the names of the group, who has asked to leave, who would join and leave, who has paid, and the refunds | The same, and posts outings. Edits, moves, confirms and cancels their own, confirms their proposals, and marks shares as paid and refunds as paid back |
 | An admin | The same as a guide, and everyone's name and email address | The same as a guide. Invites people, gives roles, disables accounts, and cancels any outing |
 
 ## Other rules that a user would notice
@@ -74,17 +84,22 @@ is canceled or due to leave, every rule about an open offer holds for it too.
 - Rounding up can collect a few shillings more than the cost. The guide keeps them.
 - A guide can edit an outing's description, or cancel it with a reason, while it's open. Once it's
   confirmed, they can until the end of its day. Canceling is final.
+- After a move, all that closes at departure closes at the new time, and an offer from a screen that
+  shows the old time fails. An outing that was confirmed before there was standby can be moved too.
+- On a guide's screen, a waiting proposal is above the riders.
 - A group that changes and then changes back can be confirmed, though a screen that showed the change
   stops the first try. Signing in again counts as loading the screen.
 - A cancellation lets its riders offer on outings that clashed with it, but restores no offer. Being
-  replaced does the same, and the outing stays among that person's own.
+  replaced does the same, and the outing stays among that person's own. A move that ends a clash
+  restores no offer either.
 - The places that can be had are the empty windows and the requests to leave, even while a proposal
   would fill them.
 - Asking to leave again, while a request stands, keeps its place and mails nobody. Asking after taking
   it back goes last, and mails the guide again. A disabled rider's request still stands.
 - Guiding an outing isn't a booking.
 - Clashes that were saved before rule 11 are left alone. So an offer that already clashed with a
-  booking still counts, and can be confirmed. Its owner can withdraw it, but can't change its limit.
+  booking still counts, and can be confirmed, from standby too. Its owner can withdraw it, but can't
+  change its limit. Such a clash doesn't stop a move.
 - Someone who has offered on another outing that day, or on one that clashes across midnight, is
   warned of the rule. A booking's mail names the outings on which it withdrew its reader's offers.
   A cancellation's mail doesn't, even if the booking's mail was skipped.
@@ -96,13 +111,15 @@ is canceled or due to leave, every rule about an open offer holds for it too.
 - Everyone who offered is emailed when an outing is confirmed, that they're booked or on standby. When
   one is canceled, those who were booked or still offering are emailed, and so is its guide if an admin
   did it. Nobody is still offering once it was due to leave. When a confirmed outing's meeting point
-  changes, each rider is emailed, and nobody else. No other edit mails anyone.
+  changes, each rider is emailed, and nobody else. When an outing's time changes, everyone who is booked
+  or still offering is, on standby too. An edit of both sends both mails, and no other edit mails anyone.
 - Confirming a proposal emails those who join and those who are replaced, and if the share fell, those
   who stay. The last two name any refund, as a booking's mail does for someone who has already paid.
-- A mail has the amounts and the meeting point as they are at sending, and is skipped if its news is no
-  longer true. So one about a booking, a share or a meeting point is skipped once its reader has been
-  replaced or the outing canceled, one about standby or a request once that has ended or closed, and
-  "Your place has been taken" once its reader is booked again. These mails also go to anyone whose
+- A mail has the amounts, the time and the meeting point as they are at sending, and is skipped if its
+  news is no longer true. So one about a booking, a share or a meeting point is skipped once its reader
+  has been replaced or the outing canceled, one about the time once the outing is canceled or its reader
+  is neither booked nor still offering, one about standby or a request once that has ended or closed,
+  and "Your place has been taken" once its reader is booked again. These mails also go to anyone whose
   account has since been disabled.
 - A mail about an outing is tried until three days after it was due to leave, even if the relay
   refuses it. Only the server's log says when one can't be sent.
