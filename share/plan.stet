@@ -40,6 +40,13 @@ const ahead_of_utc = 3h
 
 pub fn Terms.departure(self) -> Moment { @day.at(@leaves_at) - ahead_of_utc }
 
+// Whether these differ in no more than their time, which is all that can change under an offer.
+pub fn Terms.differs_only_in_time(self, other: Terms) -> Bool {
+  claim result == (@day == other.day and @cost == other.cost and @places == other.places)
+
+  self == Terms { ..other, leaves_at: @leaves_at }
+}
+
 // Outings have no end time, so two clash if they leave less than this far apart.
 pub const least_gap = 3h
 pub const least_gap_text = "3 hours"

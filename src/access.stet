@@ -88,6 +88,11 @@ pub fn check_takes_offers(saved: Outing, now: Moment) {
   check_is_open(saved, now)
 }
 
+pub fn check_can_move(saved: Outing, now: Moment) {
+  if saved.can_move(now) { return }
+  fail calls.invalid(if saved.phase(now) is :canceled { was_canceled } else { has_passed })
+}
+
 pub fn check_is_active(saved: Outing, now: Moment) {
   if saved.is_active(now) { return }
   fail calls.invalid(if saved.phase(now) is :canceled { was_canceled } else { has_passed })

@@ -74,17 +74,7 @@ export mutation update(edit db: State, edit tx: Tx, id: Text, change: Edit<Plan>
   saved = access.own_outing(db, tx, id)
   access.check_is_active(saved, tx.now)
   plan = change.over(Plan { description: saved.description, terms: saved.terms })
-  if plan.terms != saved.terms {
-    access.check_is_open(saved, tx.now)
-    if db.offers.count_under(id) > 0 {
-      fail calls.invalid(
-        "Someone has made an offer, so the day, time, cost and places can't change."
-      )
-    }
-
-    check_is_ahead(plan.terms, tx.now)
-  }
-
+  if plan.terms != saved.terms { check_new_terms(db, tx.now, id, saved, plan.terms) }
   db.outings.put(id, Outing { ..saved, description: plan.description, terms: plan.terms })
   if saved.confirmed is some(group)
       and plan.description.meeting_point != saved.description.meeting_point {
@@ -92,6 +82,19 @@ export mutation update(edit db: State, edit tx: Tx, id: Text, change: Edit<Plan>
   }
 
   plan
+}
+
+fn check_new_terms(db: State, now: Moment, id: Str, saved: Outing, terms: Terms) {
+  access.check_can_move(saved, now)
+  if terms.differs_only_in_time(saved.terms) {
+    if terms.departure() <= now {
+      fail calls.invalid("Choose a time that's still to come.", field: "terms.leaves_at")
+    }
+  } else if saved.confirmed is not none or db.offers.count_under(id) > 0 {
+    fail calls.invalid("Someone has made an offer, so the day, cost and places can't change.")
+  } else {
+    check_is_ahead(terms, now)
+  }
 }
 
 // `seen` is the group and the share that were on the guide's screen.
@@ -273,9 +276,10 @@ fn check_is_ahead(terms: Terms, now: Moment) {
 
 spec fn may_edit(db: State, tx: Tx, id: Str, was: Plan, typed: Plan) -> Bool {
   outing = db.outings.row(id) else return false
-  terms_may_change = outing.phase(tx.now) is :open
-    and db.offers.count_in(:under(id)) == 0
+  has_no_offer = outing.confirmed is none and db.offers.count_in(:under(id)) == 0
+  terms_may_change = tx.now < outing.terms.departure()
     and tx.now < typed.terms.departure()
+    and (has_no_offer or typed.terms.differs_only_in_time(outing.terms))
 
   outing.guide_id == tx.user_id
     and outing.is_active(tx.now)

@@ -38,7 +38,7 @@ test "the first and last days that can be written are handled like any other" wi
   })
 }
 
-test "a guide can always mend the description, but the terms only while there are no offers" {
+test "a guide can always mend the description, but the day, cost or places only with no offers" {
   play(() => {
     (gus, ann) = (new_guide("gus"), joined("ann"))
     id = post(gus, "Loins")

@@ -1,7 +1,7 @@
 // What the scenes share. A scene starts on Monday 2027-03-01, just after noon in East Africa.
 import calls { Edit, ExportCall, Seen }
 import time
-import server/scenarios { Checkpoint, TestClient }
+import server/scenarios { Checkpoint, TestClient, wait }
 import ../share/plan { Description, Plan, Terms }
 import ./people { invited }
 import ./board { Listing }
@@ -143,6 +143,25 @@ pub fn update(guide: TestClient, id: Str, plan: Plan) {
   Listing { description, terms, .. } = shown(guide, id)
   _ = guide.send(Server.guiding.update(id, Edit.of(Plan { description, terms }, plan)))
 }
+
+// Changes just the time, from a form that's up to date.
+pub fn move(guide: TestClient, id: Str, at: Str) { _ = guide.send(moving(guide, id, at)) }
+
+pub fn moving(guide: TestClient, id: Str, at: Str) -> ExportCall<Plan> {
+  Listing { description, terms, .. } = shown(guide, id)
+  leaves_at = time.TimeOfDay.parse(at) else never
+  moved = Plan { description, terms: Terms { ..terms, leaves_at } }
+  Server.guiding.update(id, Edit.of(Plan { description, terms }, moved))
+}
+
+// The time that this person is shown, as in "06:00".
+pub fn time_of(person: TestClient, id: Str) -> Text {
+  leaves_at = shown(person, id).terms.leaves_at
+  "{leaves_at.hour.zero_pad(2)}:{leaves_at.minute.zero_pad(2)}"
+}
+
+// Waits until that time on 6 March, in East Africa.
+pub fn wait_until(at: Str) { wait(plan_for("Lions", at: at).terms.departure() - Clock.now()) }
 
 // The text of each mail that the relay has taken for this person.
 pub fn mail_to(name: Str, since: Checkpoint) -> List<Text> {

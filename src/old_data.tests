@@ -6,7 +6,7 @@ import server/scenarios { checkpoint, kill, start, wait }
 import ./account { joined, signed_in }
 import ./helpers {
   ask_to_leave, cancel, confirm, offer, paying_back, post, proposed, refunds, shown, subjects_to,
-  withdraw,
+  move, time_of, withdraw,
 }
 import ./main { play_on }
 import ./board
@@ -69,5 +69,14 @@ test "mail from before there was standby still goes, and promises none" {
     expect subjects_to("ann", since)
       == ["You're booked, for KSh 12,000", "Your outing has been canceled"]
     expect subjects_to("cy", since) == ["An outing was confirmed without you"]
+  })
+}
+
+test "an outing that was confirmed before there was standby can be moved, and stays closed" {
+  play_on_old_data(id => {
+    (gus, ann) = (signed_in("gus"), signed_in("ann"))
+    move(gus, id, "07:30")
+    expect time_of(ann, id) == "07:30" and shown(ann, id).standby is none
+    expect gus.send(Server.board.outing(id)).paid_ids.size == 2 and refunds(gus, id).is_empty()
   })
 }

@@ -61,10 +61,22 @@ pub State is saved_state.Stored {
     proved require asked
 
     fixed = tx.keeps_rule(
-      "an outing's terms don't change while it has an offer",
+      "an outing's day, cost and places don't change while it has an offer",
       terms_stay(before, after),
     )
     proved require fixed
+
+    ahead = tx.keeps_rule(
+      "an outing is only moved before it's due to leave, and to a time that's still to come",
+      moves_are_in_time(before, after, tx),
+    )
+    proved require ahead
+
+    harmless = tx.keeps_rule(
+      "a move changes no booking, share or request to leave",
+      moves_keep_bookings(before, after),
+    )
+    proved require harmless
 
     final = tx.keeps_rule("a canceled outing never changes", cancellations_stay(before, after))
     proved require final
@@ -248,7 +260,7 @@ fn groups_stay(before: State, after: State, tx: Tx) -> Bool {
     previous = old_outing else return true
     outing = new_outing else return previous.confirmed is none
     previous.confirmed is none
-      or (outing.terms == previous.terms
+      or (outing.terms.differs_only_in_time(previous.terms)
         and outing.has_standby == previous.has_standby
         and (outing.confirmed == previous.confirmed or previous.takes_offers(tx.now)))
   })
@@ -266,9 +278,27 @@ fn bookings_stay(before: State, after: State) -> Bool {
 
 fn terms_stay(before: State, after: State) -> Bool {
   after.outings.all_changes(before.outings, (id, old_outing, new_outing) => {
-    old_outing is none
-      or old_outing?.terms == new_outing?.terms
+    previous = old_outing else return true
+    new_outing?.terms.differs_only_in_time(previous.terms) == true
       or after.offers.count_under(id) == 0
+  })
+}
+
+// So no move reopens what closed at departure.
+fn moves_are_in_time(before: State, after: State, tx: Tx) -> Bool {
+  after.outings.all_changes(before.outings, (_, old_outing, new_outing) => {
+    (some(previous), some(outing)) = (old_outing, new_outing) else return true
+    outing.terms == previous.terms
+      or (tx.now < previous.terms.departure() and tx.now < outing.terms.departure())
+  })
+}
+
+// `only_guides_move_money` keeps the payments too.
+fn moves_keep_bookings(before: State, after: State) -> Bool {
+  after.outings.all_changes(before.outings, (_, old_outing, new_outing) => {
+    (some(previous), some(outing)) = (old_outing, new_outing) else return true
+    outing.terms == previous.terms
+      or (outing.confirmed == previous.confirmed and outing.leaving == previous.leaving)
   })
 }
 

@@ -91,6 +91,11 @@ pub fn Outing.is_open_to(self, person_id: Str, now: Moment) -> Bool {
   @takes_offers(now) and not @has_booked(person_id)
 }
 
+// Whether its guide can still change its time.
+pub fn Outing.can_move(self, now: Moment) -> Bool {
+  @cancellation is none and now < @terms.departure()
+}
+
 // Whether it can still be edited or canceled. A confirmed outing can until the end of its day,
 // since the vehicle may fail to start.
 pub fn Outing.is_active(self, now: Moment) -> Bool {

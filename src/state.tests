@@ -69,11 +69,30 @@ test "only its guide changes an outing, but an admin can cancel it" {
   expect broken_by("hal", role: :admin, db => put_group(edit db, ["ann", "cy"], 50)) == rule
 }
 
-test "an outing's terms don't change while it has an offer" {
-  var dearer = outing_by("gus")
-  dearer.terms.cost += 1
-  expect broken_by("gus", db => db.outings.put("lions", dearer))
-    == "an outing's terms don't change while it has an offer"
+fn put_terms(edit db: State, cost: Int = 100, places: Int = 2, day: Int = 6, at: Str = "06:00") {
+  terms = plan_for("Lions", cost, places, day, at).terms
+  _ = db.outings.update("lions", outing => { outing.terms = terms })
+}
+
+test "an outing's day, cost and places don't change while it has an offer" {
+  (cost, places, day, at) = each((101, 2, 6, "06:00"), (100, 3, 6, "07:00"), (100, 2, 7, "06:00"))
+  expect broken_by("gus", db => put_terms(edit db, cost, places, day, at))
+    == "an outing's day, cost and places don't change while it has an offer"
+  expect broken_by("gus", phase: :confirmed, db => put_terms(edit db, cost, places, day, at))
+    == "a confirmed group only changes while it has standby"
+}
+
+test "an outing is only moved before it's due to leave, and to a time that's still to come" {
+  rule = "an outing is only moved before it's due to leave, and to a time that's still to come"
+  (leaves, phase) = (outing_by("gus").terms.departure(), each(Phase.open, Phase.confirmed))
+  (now, at, is_allowed) = each(
+    (leaves - 1ms, "07:00", true),
+    (leaves, "07:00", false),
+    (leaves - 1h - 1ms, "05:00", true),
+    (leaves - 1h, "05:00", false),
+  )
+  expect broken_by("gus", now: now, phase: phase, db => put_terms(edit db, at: at))
+    == if is_allowed { none } else { rule }
 }
 
 test "a canceled outing never changes" {
@@ -167,6 +186,14 @@ test "a changed group is fair, no dearer, and only loses those who asked to leav
   expect regrouping_broken_by(db => regroup(edit db, ["ann", "cy", "di", "ed"], 25)) == fair
   expect regrouping_broken_by(db => regroup(edit db, ["ann"], 100)) == safe
   expect regrouping_broken_by(db => regroup(edit db, ["cy", "di"], 50)) == safe
+}
+
+test "a move changes no booking, share or request to leave" {
+  is_regrouped = each(true, false)
+  expect regrouping_broken_by(db => {
+    put_terms(edit db, places: 3, at: "07:00")
+    if is_regrouped { regroup(edit db, ["ann", "cy", "di"], 34) }
+  }) == if is_regrouped { "a move changes no booking, share or request to leave" } else { none }
 }
 
 test "an outing with standby has nobody twice, and requests only from its riders" {
