@@ -2,7 +2,7 @@
 // themselves. limits.stet says who may see a limit.
 import calls
 import server/backend { Tx, User }
-import ../share/plan { least_gap_text }
+import ../share/plan { least_gap_text, Terms }
 import ./clashes
 import ./roles { Role }
 import ./state { Outing, State }
@@ -34,6 +34,18 @@ pub fn check_is_free_for(db: State, tx: Tx, saved: Outing) {
   fail calls.invalid(
     "You're booked on “{booked.description.title}”, which leaves less than {least_gap_text} before or after this outing."
   )
+}
+
+// This doesn't say whose clash it would be, or with what, since a booking is private.
+pub fn check_move_makes_no_clash(db: State, now: Moment, id: Str, saved: Outing, terms: Terms) {
+  proved require db.outings.row(id) == saved
+
+  if clashes.move_makes_one(db, now, id, saved, terms) {
+    fail calls.invalid(
+      "That's less than {least_gap_text} from another outing for someone who is booked or offering on this one. Choose another time.",
+      field: "terms.leaves_at",
+    )
+  }
 }
 
 pub fn outing_to_leave(db: State, tx: Tx, id: Str) -> Outing {

@@ -1,8 +1,9 @@
 // Keeps one person from being booked on two outings that clash. Being booked withdraws their offers
 // on the others, and they can't make new ones, so a confirmation never has to turn anyone away.
+// Nor can an outing be moved to a time at which it would clash for someone.
 import ../share/plan { least_gap, Terms }
 import ./grouping
-import ./state { are_close, is_booked, Outing, rides, State }
+import ./state { are_close, is_booked, needs_both, Outing, rides, State }
 
 // Returns the outings that clash with one on these terms, which may include itself, soonest first.
 fn around(db: State, terms: Terms) -> List<(Text, Outing)> {
@@ -49,6 +50,35 @@ pub fn open_ids(db: State, terms: Terms, now: Moment) -> List<Text> {
 
 pub spec fn is_open_rival(db: State, terms: Terms, now: Moment, id: Str) -> Bool {
   db.outings.row(id) is some(outing) and outing.takes_offers(now) and are_close(terms, outing.terms)
+}
+
+// Whether moving an outing to these terms would give anyone a clash that they don't have now.
+pub fn move_makes_one(db: State, now: Moment, id: Str, saved: Outing, terms: Terms) -> Bool {
+  proved require db.outings.row(id) == saved
+  claim result == would_gain_clash(db, now, id, terms)
+
+  // This passes over the outing itself too, as it clashes with its own time.
+  around(db, terms).any(((other_id, other)) => {
+    not other.terms.clashes_with(saved.terms)
+      and (has_rider_on(db, now, saved, other_id, other) or has_rider_on(db, now, other, id, saved))
+  })
+}
+
+// Whether anyone who is booked on `first` is booked or still offering on `second`.
+fn has_rider_on(db: State, now: Moment, first: Outing, second_id: Str, second: Outing) -> Bool {
+  group = first.confirmed else return false
+  first.cancellation is none
+    and group.riders.any(rider => db.is_booked_or_offering(second_id, second, rider, now))
+}
+
+pub spec fn would_gain_clash(db: State, now: Moment, id: Str, terms: Terms) -> Bool {
+  saved = db.outings.row(id) else return false
+  any other_id: Text {
+    db.outings.row(other_id) is some(other)
+      and are_close(terms, other.terms)
+      and not are_close(saved.terms, other.terms)
+      and any person: Text { needs_both(db, now, person, id, other_id) }
+  }
 }
 
 // Whether they have an offer on this outing that hasn't been booked.

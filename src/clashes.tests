@@ -6,8 +6,8 @@ import server/scenarios { TestClient, checkpoint, kill, move_clock, start, wait 
 import ./account { joined, signed_in }
 import ./board { Phase }
 import ./helpers {
-  approval, ask_to_leave, cancel, confirm, confirmation, mail_to, new_guide, offer, post,
-  rider_names, shown, withdraw,
+  approval, ask_to_leave, cancel, confirm, confirmation, mail_to, new_guide, offer, post, move,
+  moving, rider_names, shown, time_of, wait_until, withdraw,
 }
 import ./main { play }
 import ./offers
@@ -204,6 +204,8 @@ test "a clash that's already saved is left alone, and its offer can be withdrawn
     move_clock(-30m)
     expect shown(ann, owls).standing is :going
     expect offer(ann, owls, 25_000) fails e and e.message.starts_with("You're booked on “Lions”")
+    move(gus, owls, "13:30")
+    move(gus, lions, "13:45")
     if each(true, false) {
       confirm(gus, owls)
       expect [owls, lions].map(id => rider_names(gus, id)[0]) == ["ann", "ann"]
@@ -216,6 +218,106 @@ test "a clash that's already saved is left alone, and its offer can be withdrawn
       tab.click("Withdraw my offer")
       expect tab.is_visible("This clashes with your booking") and shown(ann, owls).offer_count == 0
     }
+  })
+}
+
+// ## Moving an outing
+
+const would_clash = "That's less than 3 hours from another outing for someone who is booked or offering on this one. Choose another time."
+
+type Stake = booked | offering | on_standby
+
+// Posts an outing with one place, in which Ann has this stake. Returns its id.
+fn post_for_ann(guide: TestClient, at: Str, stake: Stake, day: Int = 6) -> Text {
+  id = post(guide, "At {at}", places: 1, day: day, at: at)
+  if stake is :on_standby { offer(joined("rider{at[..2]}"), id, 24_000) }
+  offer(signed_in("ann"), id, 24_000)
+  if stake is not :offering { confirm(guide, id) }
+  id
+}
+
+test "a move is refused if it would clash with a booking, and the refusal names nobody" {
+  (here, there) = (each(Stake.all), each(Stake.all))
+  play(() => {
+    (gus, hal, ann) = (new_guide("gus"), new_guide("hal"), joined("ann"))
+    ids = [post_for_ann(gus, "06:00", here), post_for_ann(hal, "12:00", there)]
+    wait(1m)
+    (standings, since) = (ids.map(id => shown(ann, id).standing), checkpoint())
+    if here is :booked or there is :booked {
+      for at in ["09:01", "12:00", "14:59"] {
+        expect move(gus, ids[0], at) fails e and e.message == would_clash
+      }
+
+      wait(1m)
+      expect time_of(ann, ids[0]) == "06:00" and since.outgoing_calls("").is_empty()
+    } else {
+      move(gus, ids[0], "12:00")
+    }
+
+    for at in ["09:00", "15:00"] { move(gus, ids[0], at) }
+    expect ids.map(id => shown(ann, id).standing) == standings
+  })
+}
+
+test "a move clashes across midnight, until the other outing is canceled" {
+  play(() => {
+    (gus, _) = (new_guide("gus"), joined("ann"))
+    (id, night) = (post_for_ann(gus, "18:00", :booked), post_for_ann(gus, "01:00", :booked, day: 7))
+    expect move(gus, id, "22:01") fails e and e.message == would_clash
+    cancel(gus, night)
+    move(gus, id, "22:01")
+  })
+}
+
+test "a move clashes with a booking that has left, but not with an offer that has closed" {
+  there = each(Stake.all)
+  play(() => {
+    (gus, _) = (new_guide("gus"), joined("ann"))
+    (id, _) = (post_for_ann(gus, "12:00", :booked), post_for_ann(gus, "06:00", there))
+    wait_until("06:00")
+    if there is :booked {
+      expect move(gus, id, "08:00") fails e and e.message == would_clash
+    } else {
+      move(gus, id, "08:00")
+    }
+  })
+}
+
+test "a booking clashes at its new time, and no longer at its old one" {
+  play(() => {
+    (gus, ann) = (new_guide("gus"), joined("ann"))
+    (dawn, noon) = (post_for_ann(gus, "06:00", :offering), post(gus, "Noon", at: "12:00"))
+    move(gus, post_for_ann(gus, "07:00", :booked), "13:00")
+    expect offer(ann, noon, 24_000) fails e and e.message.starts_with("You're booked on")
+    expect shown(ann, dawn).my_limit is none
+    offer(ann, dawn, 24_000)
+  })
+}
+
+test "of two guides who move a person's bookings together at once, just one succeeds" {
+  play(() => {
+    (gus, hal, ann) = (new_guide("gus"), new_guide("hal"), joined("ann"))
+    (dawn, dusk) = (post_for_ann(gus, "06:00", :booked), post_for_ann(hal, "18:00", :booked))
+    racers = [gus.new_call(moving(gus, dawn, "12:00")), hal.new_call(moving(hal, dusk, "12:00"))]
+    simulate(only: [], () => {
+      is_saved = tasks.map_index(2, i => racers[i].send().status() < 300)
+      expect is_saved[0] != is_saved[1]
+      expect [dawn, dusk].map(id => time_of(ann, id) == "12:00") == is_saved
+    })
+  })
+}
+
+test "of a move and a confirmation that would clash, the move is refused or the offer goes" {
+  play(() => {
+    (gus, hal, ann) = (new_guide("gus"), new_guide("hal"), joined("ann"))
+    (dawn, noon) = (post_for_ann(gus, "06:00", :offering), post_for_ann(hal, "12:00", :offering))
+    racers = [gus.new_call(moving(gus, dawn, "12:00")), hal.new_call(confirmation(hal, noon))]
+    simulate(only: [], () => {
+      is_saved = tasks.map_index(2, i => racers[i].send().status() < 300)
+      expect is_saved[1]
+      expect (time_of(ann, dawn) == "12:00", shown(ann, dawn).my_limit is none)
+        == (is_saved[0], is_saved[0])
+    })
   })
 }
 

@@ -85,11 +85,15 @@ export mutation update(edit db: State, edit tx: Tx, id: Text, change: Edit<Plan>
 }
 
 fn check_new_terms(db: State, now: Moment, id: Str, saved: Outing, terms: Terms) {
+  proved require db.outings.row(id) == saved
+
   access.check_can_move(saved, now)
   if terms.differs_only_in_time(saved.terms) {
     if terms.departure() <= now {
       fail calls.invalid("Choose a time that's still to come.", field: "terms.leaves_at")
     }
+
+    access.check_move_makes_no_clash(db, now, id, saved, terms)
   } else if saved.confirmed is not none or db.offers.count_under(id) > 0 {
     fail calls.invalid("Someone has made an offer, so the day, cost and places can't change.")
   } else {
@@ -279,7 +283,11 @@ spec fn may_edit(db: State, tx: Tx, id: Str, was: Plan, typed: Plan) -> Bool {
   has_no_offer = outing.confirmed is none and db.offers.count_in(:under(id)) == 0
   terms_may_change = tx.now < outing.terms.departure()
     and tx.now < typed.terms.departure()
-    and (has_no_offer or typed.terms.differs_only_in_time(outing.terms))
+    and if typed.terms.differs_only_in_time(outing.terms) {
+      not clashes.would_gain_clash(db, tx.now, id, typed.terms)
+    } else {
+      has_no_offer
+    }
 
   outing.guide_id == tx.user_id
     and outing.is_active(tx.now)

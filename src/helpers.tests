@@ -161,7 +161,9 @@ pub fn time_of(person: TestClient, id: Str) -> Text {
 }
 
 // Waits until that time on 6 March, in East Africa.
-pub fn wait_until(at: Str) { wait(plan_for("Lions", at: at).terms.departure() - Clock.now()) }
+pub fn wait_until(at: Str) {
+  wait(plan_for("Lions", at: at).terms.departure() - Clock.now())
+}
 
 // The text of each mail that the relay has taken for this person.
 pub fn mail_to(name: Str, since: Checkpoint) -> List<Text> {

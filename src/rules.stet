@@ -475,9 +475,13 @@ spec fn makes_no_clash(before: State, after: State, now: Moment) -> Bool {
 // on the other too, or still could be.
 spec fn has_clash(db: State, now: Moment, person: Str, a: Str, b: Str) -> Bool {
   (some(first), some(second)) = (db.outings.row(a), db.outings.row(b)) else return false
-  a != b
-    and are_close(first.terms, second.terms)
-    and (is_booked(first, person) or is_booked(second, person))
+  a != b and are_close(first.terms, second.terms) and needs_both(db, now, person, a, b)
+}
+
+// Whether they're booked on one of two outings, and are booked on the other too, or still could be.
+pub spec fn needs_both(db: State, now: Moment, person: Str, a: Str, b: Str) -> Bool {
+  (some(first), some(second)) = (db.outings.row(a), db.outings.row(b)) else return false
+  (is_booked(first, person) or is_booked(second, person))
     and (is_booked(first, person) or has_open_offer(db, now, person, a))
     and (is_booked(second, person) or has_open_offer(db, now, person, b))
 }

@@ -171,6 +171,22 @@ pub fn State.refund_for(self, outing_id: Str, person_id: Str) -> Int {
   max(held - outing.owed_by(person_id), 0)
 }
 
+// `outing` is the one that's saved under `id`.
+pub fn State.is_booked_or_offering(
+  self,
+  id: Str,
+  outing: Outing,
+  person_id: Str,
+  now: Moment,
+) -> Bool {
+  claim result
+    == (is_booked(outing, person_id)
+      or (outing.takes_offers(now) and @offers.row((id, person_id)) is not none))
+
+  if outing.has_booked(person_id) { return outing.cancellation is none }
+  outing.takes_offers(now) and @offers.has((id, person_id))
+}
+
 // `outing` is now saved under `id`, and nothing else has changed.
 pub spec fn only_outing_changed(before: State, after: State, id: Str, outing: Outing) -> Bool {
   after.outings.row(id) == outing
