@@ -61,20 +61,31 @@ export mutation update(edit db: State, edit tx: Tx, id: Text, change: Edit<Plan>
       })
   }
 
-  // If a confirmed outing's meeting point changes, its riders are told. No other edit tells anyone.
+  // If a confirmed outing's meeting point changes, its riders are told. If any outing's time does,
+  // those who are booked or still offering are. No other edit tells anyone.
   claim if succeeds and (old db).outings.row(id) is some(outing) {
-    if outing.confirmed is some(group)
-        and result.description.meeting_point != outing.description.meeting_point {
-      news.tell.calls.size == 1 and news.tell(_, :moved, id, group.riders, _) called
-    } else {
-      news.tell never called
-    }
+    has_new_point = outing.confirmed is not none
+      and result.description.meeting_point != outing.description.meeting_point
+    has_new_time = result.terms.leaves_at != outing.terms.leaves_at
+    news.tell.calls.size == Int(has_new_point) + Int(has_new_time)
+      and (if has_new_point and outing.confirmed is some(group) {
+        news.tell(_, :moved, id, group.riders, _) called
+      })
+      and (if has_new_time {
+        news.tell(_, :time_changed, id, booked_or_offering(old db, tx.now, id, outing), _) called
+      })
   }
+
+  claim if fails { news.tell never called }
 
   saved = access.own_outing(db, tx, id)
   access.check_is_active(saved, tx.now)
   plan = change.over(Plan { description: saved.description, terms: saved.terms })
   if plan.terms != saved.terms { check_new_terms(db, tx.now, id, saved, plan.terms) }
+  if plan.terms.leaves_at != saved.terms.leaves_at {
+    news.tell(edit tx, :time_changed, id, booked_or_offering(db, tx.now, id, saved))
+  }
+
   db.outings.put(id, Outing { ..saved, description: plan.description, terms: plan.terms })
   if saved.confirmed is some(group)
       and plan.description.meeting_point != saved.description.meeting_point {
@@ -270,6 +281,16 @@ export mutation cancel(edit db: State, edit tx: Tx, id: Text, seen: Seen<Phase>,
 
 fn offerers(db: State, outing_id: Str) -> List<Text> {
   db.offers.all().under(outing_id).keys().map(key => key.1)
+}
+
+fn booked_or_offering(db: State, now: Moment, id: Str, saved: Outing) -> List<Text> {
+  proved require saved.cancellation is none
+  claim every person: Text {
+    result.has(person) == db.is_booked_or_offering(id, saved, person, now)
+  }
+
+  riders = saved.confirmed?.riders else []
+  riders + offerers(db, id).filter(person => saved.is_open_to(person, now))
 }
 
 fn check_is_ahead(terms: Terms, now: Moment) {

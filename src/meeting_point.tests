@@ -3,7 +3,9 @@ import test_tabs
 import server/scenarios { PeerResponse, TestClient, checkpoint, kill, set_peer, start, wait }
 import ../share/plan { Plan }
 import ./account { joined }
-import ./helpers { cancel, confirm, mail_to, new_guide, offer, post, shown, subjects_to, update }
+import ./helpers {
+  cancel, confirm, mail_to, move, new_guide, offer, post, shown, subjects_to, update,
+}
 import ./main { play }
 
 with scenarios
@@ -103,14 +105,20 @@ table Relay | response: PeerResponse {
   refusing  | :status(550)
 }
 
-type Step = move(Gate) | reword | relay(Relay) | pause | restart
+table Hour | at: Str {
+  early    | "05:00"
+  usual    | "06:00"
+  late     | "15:30"
+}
+
+type Step = move(Gate) | retime(Hour) | reword | relay(Relay) | pause | restart
 type Steps = List<Step> where it.size <= 6
 
 // Confirms an outing while the relay is `first`, takes the steps, and then mends the relay.
 fn check_last_mail(first: Relay, steps: [Step]) {
   play(() => {
     (gus, id) = full_outing()
-    var gate = Gate.talek, has_moved = false
+    var gate = Gate.talek, has_moved = false, hour = Hour.usual
     move_to(gus, id, gate.name)
     since = checkpoint()
     set_peer("smtp", first.response, optional: true)
@@ -120,6 +128,10 @@ fn check_last_mail(first: Relay, steps: [Step]) {
         :move(next) => {
           move_to(gus, id, next.name)
           (gate, has_moved) = (next, has_moved or next != gate)
+        }
+        :retime(next) => {
+          move(gus, id, next.at)
+          hour = next
         }
         :reword => edit_plan(gus, id, plan => {
           plan.description.title = "Take {i}"
@@ -138,7 +150,8 @@ fn check_last_mail(first: Relay, steps: [Step]) {
     set_peer("smtp", :ok, optional: true)
     wait(1h)
     for name in ["ann", "bo"] {
-      expect mail_to(name, since).last()?.contains("Meeting point: {gate.name}\n") == true
+      truth = "It leaves at {hour.at} EAT. Meeting point: {gate.name}\n"
+      expect mail_to(name, since).last()?.contains(truth) == true
     }
 
     expect everyone.map(name => subjects_to(name, since).has(moved))
@@ -146,7 +159,7 @@ fn check_last_mail(first: Relay, steps: [Step]) {
   })
 }
 
-test "whatever happens, a rider's last mail names the right meeting point" (
+test "whatever happens, a rider's last mail names the right time and meeting point" (
   first: Relay,
   steps: Steps,
 ) {
@@ -166,5 +179,18 @@ test "a new meeting point isn't sent while a mail with the old one is on its way
     wait(1m)
     [booking, change] = since.outgoing_calls("MAIL ann@example.com") else never
     expect change.contains("Sekenani Gate") and change.at - booking.at >= 5_000
+  })
+}
+
+test "a new time isn't sent while a mail with the old one is on its way" {
+  play(() => {
+    ((gus, id), since) = (full_outing(), checkpoint())
+    set_peer("smtp", :slow(5s))
+    move(gus, id, "07:00")
+    wait(1s)
+    move(gus, id, "08:00")
+    wait(1m)
+    [first, second] = since.outgoing_calls("MAIL ann@example.com") else never
+    expect second.contains("leaves at 08:00") and second.at - first.at >= 5_000
   })
 }

@@ -1,6 +1,6 @@
-// Emails people when an outing is confirmed or canceled, when its group changes and when its
-// meeting point moves, since they may be out of reach of the board for days. Each mail is saved as
-// a job by the change that causes it, and is written as it's sent.
+// Emails people when an outing is confirmed or canceled, and when its group, its time or its
+// meeting point changes, since they may be out of reach of the board for days. Each mail is saved
+// as a job by the change that causes it, and is written as it's sent.
 import error
 import json { Json }
 import smtp
@@ -17,11 +17,12 @@ import ./state { database, is_booked, Outing, State }
 pub type Event =
   | confirmed
   | canceled
-  | moved
+  | moved  // to another meeting point
   | standby
   | asked_to_leave(rider_id: Text)
   | replaced
   | share_fell
+  | time_changed
 
 pub Event is Json { is_saved = true }
 
@@ -52,8 +53,8 @@ pub fn send_all() {
   (mailer, site_url) = (mail_settings.mailer(), mail_settings.site_url()) catch _ { return }
 
   // By default one refusal ends a job, but it may only mean a sending limit or a full mailbox.
-  // Each person's mails go one at a time, so that a slow one with an old meeting point can't arrive
-  // after a newer one.
+  // Each person's mails go one at a time, so that a slow one with an old time or meeting point
+  // can't arrive after a newer one.
   options = jobs.Options { give_up: :not_ever, max_concurrent_per_owner: 1 }
   NewsMails {}.run_calls(database, :one_peer, options: options, job => {
     send(mailer, site_url, job.value) catch failure {
@@ -107,7 +108,7 @@ fn letter_for(db: State, news: News, now: Moment) -> Letter? {
     result?.subject.starts_with("You're booked") != true
   }
 
-  // The letter about a move gives the meeting point as it is now.
+  // The letter about a new meeting point gives it as it is now.
   claim if news.event is :moved
       and result is some(letter)
       and db.outings.row(news.outing_id) is some(saved) {
@@ -115,7 +116,18 @@ fn letter_for(db: State, news: News, now: Moment) -> Letter? {
       and letter.text.ends_with("Meeting point: {saved.description.meeting_point}")
   }
 
-  // So does the one about a share, with the share.
+  // So does the one about a new time, with the time too.
+  claim if news.event is :time_changed
+      and result is some(letter)
+      and db.outings.row(news.outing_id) is some(saved) {
+    at = saved.terms.leaves_at
+    letter.subject == "Your outing's time has changed"
+      and letter.text.ends_with(
+        "It leaves at {at.hour.zero_pad(2)}:{at.minute.zero_pad(2)} EAT. Meeting point: {saved.description.meeting_point}"
+      )
+  }
+
+  // The one about a share gives that as it is now.
   claim if news.event is :share_fell and result is some(letter) {
     db.outings.row(news.outing_id)?.confirmed is some(booked)
       and letter.subject == "Your share is now {shillings(booked.share)}"
@@ -130,6 +142,7 @@ fn letter_for(db: State, news: News, now: Moment) -> Letter? {
         or (saved.confirmed is not none
           and not saved.has_standby
           and not saved.has_booked(news.member_id))
+      :time_changed => db.is_booked_or_offering(news.outing_id, saved, news.member_id, now)
       :replaced => not saved.has_booked(news.member_id)
       :asked_to_leave(rider_id) => saved.takes_offers(now) and saved.leaving.has(rider_id)
       :standby => saved.is_open_to(news.member_id, now)
@@ -149,6 +162,11 @@ fn letter_for(db: State, news: News, now: Moment) -> Letter? {
       subject: "Your meeting point has changed",
       text: "{which} has a new meeting point.\n{where_to_meet(outing)}",
     }
+    :time_changed
+      if db.is_booked_or_offering(news.outing_id, outing, news.member_id, now) => Letter {
+        subject: "Your outing's time has changed",
+        text: "{which} has a new time.\n{where_to_meet(outing)}",
+      }
     :confirmed if is_going => Letter {
       subject: "You're booked, for {shillings(outing.owed_by(news.member_id))}",
       text: """

@@ -75,7 +75,11 @@ test "mail from before there was standby still goes, and promises none" {
 test "an outing that was confirmed before there was standby can be moved, and stays closed" {
   play_on_old_data(id => {
     (gus, ann) = (signed_in("gus"), signed_in("ann"))
+    wait(1h)
+    since = checkpoint()
     move(gus, id, "07:30")
+    wait(1m)
+    expect ["ann", "bo", "cy"].map(name => subjects_to(name, since).size) == [1, 1, 0]
     expect time_of(ann, id) == "07:30" and shown(ann, id).standby is none
     expect gus.send(Server.board.outing(id)).paid_ids.size == 2 and refunds(gus, id).is_empty()
   })
