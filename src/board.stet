@@ -69,6 +69,7 @@ pub data Detail {
   clashing: List<Booking>,  // the user's own bookings that keep them from offering on this outing
   cancellation: Text?,
   may_edit: Bool,
+  may_move: Bool,
   may_cancel: Bool,
 }
 
@@ -184,6 +185,7 @@ export query outing(user: User, db: State, now: Now, id: Text) -> Detail {
     clashing: clashing(db, user, now, saved),
     cancellation: saved.cancellation,
     may_edit: saved.is_active(now) and access.is_guide_of(user, saved),
+    may_move: saved.can_move(now) and access.is_guide_of(user, saved),
     may_cancel: saved.is_active(now) and access.may_cancel(user, saved),
   }
 }

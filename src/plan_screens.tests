@@ -3,7 +3,7 @@ import test_tabs { BrowserTab, css }
 import server/scenarios { becomes_true, checkpoint, kill, start, wait }
 import ../share/plan { Description }
 import ./account { joined }
-import ./helpers { confirm, new_guide, offer, post, shown }
+import ./helpers { booked, confirm, new_guide, offer, post, shown, time_of, wait_until }
 import ./main { play }
 import ./board { Listing }
 
@@ -88,12 +88,86 @@ test "a guide mends the cost, until an offer arrives and fixes it" {
 
     tab.click("Edit")
     tab.type("Whole cost (KSh)", "90000")
+    tab.type("Day", "2027-03-07")
+    tab.type("Window places", "5")
+    tab.type("Leaves at (EAT)", "07:30")
     tab.type("Title", "Leopards")
     offer(joined("ann"), id, 3_000)
     expect becomes_true(15s, () => tab.count(css(".fixed")) == 1)
-    expect tab.has_text(css(".fixed"), "Sat, Mar 6, 2027 · 6:00 AM · KSh 9,000 · 4 places.")
+    expect tab.texts(css(".fixed")) == [
+      "Someone has offered, so the day, cost and places are fixed: Sat, Mar 6, 2027 · KSh 9,000 · 4 places.",
+    ]
     tab.click("Save")
     expect tab.texts(css("h1")) == ["Leopards"] and shown(gus, id).terms.cost == 9_000
+    expect time_of(gus, id) == "07:30"
+  })
+}
+
+test "a guide moves an outing on its form, and an offer from a screen with the old time fails" {
+  play(() => {
+    gus = new_guide("gus")
+    id = post(gus, "Lions")
+    offer(joined("ann"), id, 24_000)
+    if each(false, true) { confirm(gus, id) }
+    (tab, reader) = (gus.open_tab("/outings/{id}/edit"), joined("di").open_tab("/outings/{id}"))
+    reader.type("The most you'd pay", "12000")
+    expect tab.value("Leaves at (EAT)") == "06:00" and not tab.is_visible("Day")
+    expect tab.is_visible(
+      "If you change the time, everyone who is booked or still offering will be mailed."
+    )
+    tab.type("Leaves at (EAT)", "07:30")
+    tab.click("Save")
+    expect tab.is_visible("Leaves at 7:30 AM EAT")
+
+    expect becomes_true(15s, () => reader.is_visible("Leaves at 7:30 AM EAT"))
+    for offer_count in [1, 2] {
+      reader.click("Make my offer")
+      expect shown(gus, id).offer_count == offer_count
+    }
+
+    for list in ["/", "/mine"] {
+      reader.visit(list)
+      expect reader.has_text(css("main"), "Sat, Mar 6, 2027 · 7:30 AM")
+    }
+  })
+}
+
+test "a time that has passed, or that would clash, is refused at its field" {
+  play(() => {
+    (gus, ann) = (new_guide("gus"), joined("ann"))
+    (id, noon) = (post(gus, "Lions"), post(gus, "Cheetahs", at: "12:00"))
+    for each_id in [id, noon] { offer(ann, each_id, 24_000) }
+    confirm(gus, noon)
+    wait_until("05:00")
+    tab = gus.open_tab("/outings/{id}/edit")
+    for (at, refusal) in [
+      ("04:30", "Choose a time that's"),
+      ("10:00", "That's less than 3 hours"),
+    ] {
+      tab.type("Leaves at (EAT)", at)
+      tab.click("Save")
+      expect tab.has_text(css(".field-error"), refusal) and tab.is_focused("Leaves at (EAT)")
+    }
+
+    expect time_of(gus, id) == "06:00"
+  })
+}
+
+test "if an outing leaves while its guide is typing a time, the rest can still be saved" {
+  play(() => {
+    gus = new_guide("gus")
+    id = booked(gus, [joined("ann")], 24_000)
+    wait_until("05:59")
+    tab = gus.open_tab("/outings/{id}/edit")
+    tab.type("Leaves at (EAT)", "08:00")
+    tab.type("Notes", "We're on the road.")
+    wait_until("06:00")
+    tab.click("Save")
+    expect tab.is_visible("This outing's time has passed.")
+    expect tab.is_visible("It was due to leave at 6:00 AM, so the time can't change.")
+    expect not tab.is_visible("Leaves at (EAT)")
+    tab.click("Save")
+    expect tab.texts(css(".notes")) == ["We're on the road."] and time_of(gus, id) == "06:00"
   })
 }
 

@@ -45,7 +45,7 @@ pub view DescriptionFields(edit description: Draft<Description>) {
 pub view TermsFields(edit terms: Draft<Terms>) {
   <div class="terms">
     <Field label="Day" type="date" required value={edit @terms.day}/>
-    <Field label="Leaves at (EAT)" type="time" required value={edit @terms.leaves_at}/>
+    <TimeField terms={edit @terms}/>
     <Field label="Whole cost ({currency})" inputmode="numeric" required value={edit @terms.cost}/>
     <Field label="Window places" inputmode="numeric" required value={edit @terms.places}/>
   </div>
@@ -55,4 +55,8 @@ pub view TermsFields(edit terms: Draft<Terms>) {
       <strong>{shillings(share_of(cost, places))}</strong> "."
     </p>
   }
+}
+
+pub view TimeField(edit terms: Draft<Terms>) {
+  <Field label="Leaves at (EAT)" type="time" required value={edit @terms.leaves_at}/>
 }

@@ -1,5 +1,6 @@
 // The screens where a guide posts an outing, and edits one.
 import editing { Draft }
+import locale
 import router
 import ../../share/money { shillings }
 import ../../share/plan { Plan }
@@ -7,7 +8,7 @@ import ../../src/account
 import ../../src/board { Listing }
 import ../../src/guiding
 import ./layout { Shell }
-import ./plan_fields { DescriptionFields, TermsFields }
+import ./plan_fields { DescriptionFields, TermsFields, TimeField }
 import ./wording
 
 view PostScreen() at "/post" in Shell {
@@ -48,7 +49,7 @@ view PostForm(may_post: Bool, like: Listing?) {
       >
         <DescriptionFields description={edit @draft.description}/>
         <TermsFields terms={edit @draft.terms}/>
-        <p class="muted">"The day, time, cost and places are fixed once someone offers."</p>
+        <p class="muted">"The day, cost and places are fixed once someone offers."</p>
         <footer>
           <button type="button" on.click={router.push("/")}>"Cancel"</button>
           <button class="primary">"Post it"</button>
@@ -69,7 +70,7 @@ view EditScreen(id: Text) at "/outings/{id}/edit" in Shell {
   <div class="stack sheet">
     <h1>"Edit the outing"</h1>
     if @detail.may_edit {
-      <EditForm listing={@detail.listing} key={id}/>
+      <EditForm listing={@detail.listing} may_move={@detail.may_move} key={id}/>
     } else {
       <p class="alert">
         "Only its guide can edit an outing, and only until it's over or canceled."
@@ -78,16 +79,20 @@ view EditScreen(id: Text) at "/outings/{id}/edit" in Shell {
   </div>
 }
 
-view EditForm(listing: Listing) {
+view EditForm(listing: Listing, may_move: Bool) {
   var draft = Draft.of(Plan { description: listing.description, terms: listing.terms })
   live is_fixed = listing.offer_count > 0
 
-  // An offer may arrive while the guide is typing. What they had typed in the fields that it hides
-  // would otherwise stop every save.
+  // An offer may arrive, or the outing leave, while the guide is typing. What they had typed in the
+  // fields that this hides would otherwise stop every save.
   task put_back_terms {
     run while @is_fixed
+    restart on may_move
 
-    @draft.terms.set(listing.terms)
+    @draft.terms.day.set(listing.terms.day)
+    @draft.terms.cost.set(listing.terms.cost)
+    @draft.terms.places.set(listing.terms.places)
+    if not may_move { @draft.terms.leaves_at.set(listing.terms.leaves_at) }
   }
 
   <form
@@ -105,8 +110,18 @@ view EditForm(listing: Listing) {
     }
     if @is_fixed {
       terms = listing.terms
+      if may_move {
+        <TimeField terms={edit @draft.terms}/>
+        <p class="alert">
+          "If you change the time, everyone who is booked or still offering will be mailed."
+        </p>
+      } else {
+        <p class="alert">
+          "It was due to leave at {locale.time(terms.leaves_at)}, so the time can't change."
+        </p>
+      }
       <p class="alert fixed">
-        "Someone has offered, so these are fixed: {wording.short_when(terms)} · {shillings(terms.cost)} · {terms.places.with_noun("place", "places")}."
+        "Someone has offered, so the day, cost and places are fixed: {wording.short_day(terms)} · {shillings(terms.cost)} · {terms.places.with_noun("place", "places")}."
       </p>
     } else {
       <TermsFields terms={edit @draft.terms}/>

@@ -5,9 +5,10 @@ import ../../share/plan { Terms }
 import ../../src/board { Listing }
 
 // As in "Sat, Mar 6, 2027 · 6:00 AM".
-pub fn short_when(terms: Terms) -> Text {
-  day = "{locale.date(terms.day, :short_weekday)}, {locale.date(terms.day, :medium)}"
-  "{day} · {locale.time(terms.leaves_at)}"
+pub fn short_when(terms: Terms) -> Text { "{short_day(terms)} · {locale.time(terms.leaves_at)}" }
+
+pub fn short_day(terms: Terms) -> Text {
+  "{locale.date(terms.day, :short_weekday)}, {locale.date(terms.day, :medium)}"
 }
 
 pub fn headcount(listing: Listing) -> Text {
