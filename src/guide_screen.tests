@@ -156,6 +156,34 @@ test "a guide's lists flag a proposal, and they see who would join and leave, an
   })
 }
 
+// This needs layout, so it runs in Chromium.
+test "a waiting proposal is above the riders, and in sight on a laptop" {
+  set_time_limit(3m)
+  play(() => {
+    (gus, ann) = (new_guide("gus"), joined("ann"))
+    id = booked(gus, [ann, joined("bo")], 12_000)
+    for name in ["ann", "bo"] { tick(gus, id, name) }
+    offer(joined("cy"), id, 8_000)
+    approve(gus, id)
+    tab = gus.open_tab("/outings/{id}")
+    tab.resize(1_366, 650)
+    expect tab.count(css(".riders .name")) == 3 and tab.count(css(".due")) == 2
+    expect tab.bounding_box(css(".proposal")).y > tab.bounding_box(css(".refunds")).y
+
+    offer(joined("di"), id, 6_000)
+    expect becomes_true(15s, () => tab.has_text(css(".proposal"), "di would join."))
+    button = tab.bounding_box("Confirm the change")
+    expect button.y + button.height <= min(650.0, tab.bounding_boxes(css(".riders"))[0].y)
+
+    // It came after the screen was loaded, so the first try is stopped.
+    for expected in ["ann bo cy", "ann bo cy di"] {
+      tab.click("Confirm the change")
+      tab.click("Confirm")
+      expect rider_names(gus, id).join(" ") == expected
+    }
+  })
+}
+
 test "a proposal's confirmation is stopped if it has changed since the screen was loaded" {
   play(() => {
     (gus, ann, bo) = (new_guide("gus"), joined("ann"), joined("bo"))

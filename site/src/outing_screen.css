@@ -7,6 +7,7 @@
 
 .outing { display: grid; grid-template-columns: minmax(0, 1fr); align-items: start; gap: 1rem }
 .outing:not(.has-group) { max-width: 40rem }
+.idle, .actions { order: 1 }
 .has-group .actions { justify-content: center }
 .notes { white-space: pre-line }
 

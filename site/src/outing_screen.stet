@@ -23,8 +23,12 @@ view OutingScreen(id: Text) at "/outings/{id}" in Shell {
         <p class="alert danger">"Canceled: {reason}"</p>
       }
       if @listing.standing is :guiding {
+        // The style sheet puts an idle card below the riders. Drawing it in two places would have
+        // it forget which proposal the screen was loaded with.
+        if @listing.standby is not none {
+          <div class.idle={@detail.proposal is none}><ProposalCard detail={@detail}/></div>
+        }
         <GuideCard detail={@detail}/>
-        if @listing.standby is not none { <ProposalCard detail={@detail}/> }
       } else {
         <OfferCard detail={@detail}/>
       }
