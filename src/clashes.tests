@@ -325,19 +325,31 @@ test "of a move and a confirmation that would clash, the move is refused or the 
 
 type Person = ann | bo
 
-// `minute` counts from the midnight that ends 6 March. Each outing has one place.
-table Trip | day: Int | at: Str | minute: Int {
-  late     | 6        | "23:00" | -60
-  night    | 7        | "01:59" | 119
-  early    | 7        | "02:00" | 120
+// `minute` counts from the midnight that ends 6 March. Each outing has one place, and a move takes
+// it to its other time, or back.
+table Trip | day: Int | at: Str | minute: Int | other_at: Str | other_minute: Int {
+  late     | 6        | "23:00" | -60         | "23:01"       | -59
+  night    | 7        | "01:59" | 119         | "05:00"       | 300
+  early    | 7        | "02:00" | 120         | "02:01"       | 121
 }
 
-type Step = offer(Person, Trip) | withdraw(Person, Trip) | confirm(Trip) | cancel(Trip) | restart
+type Step =
+  | offer(Person, Trip)
+  | withdraw(Person, Trip)
+  | confirm(Trip)
+  | move(Trip)
+  | cancel(Trip)
+  | restart
+
 type Steps = List<Step> where it.size <= 8
 type Opening = List<(Person, Trip)> where it.size <= 6
 
 // The first in `line` goes.
-data Vehicle { trip: Trip, line: List<Person> = [], phase: Phase = :open }
+data Vehicle { trip: Trip, line: List<Person> = [], phase: Phase = :open, is_moved: Bool = false }
+
+fn Vehicle.minute(self) -> Int {
+  if @is_moved { @trip.other_minute } else { @trip.minute }
+}
 
 fn Vehicle.carries(self, person: Person) -> Bool { @phase is :confirmed and @line[0] == person }
 
@@ -345,13 +357,25 @@ fn Vehicle.is_open_to(self, person: Person) -> Bool {
   @phase is not :canceled and not @carries(person)
 }
 
-fn clash(a: Trip, b: Trip) -> Bool { a != b and (a.minute - b.minute).abs() < 180 }
+fn clash(a: Vehicle, b: Vehicle) -> Bool {
+  a.trip != b.trip and (a.minute() - b.minute()).abs() < 180
+}
+
+// Whether anyone is booked on one outing, and is booked or offering on another that clashes.
+fn has_any_clash(model: [Vehicle]) -> Bool {
+  model.any(a => model.any(b => {
+    clash(a, b) and b.phase is not :canceled and b.line.any(person => a.carries(person))
+  }))
+}
 
 // Returns whether the step is accepted.
 fn follow(edit model: List<Vehicle>, step: Step) -> Bool {
   match step {
     :offer(person, trip) => {
-      if model.any(other => other.carries(person) and clash(other.trip, trip)) { return false }
+      if model.any(other => other.carries(person) and clash(other, model[Int(trip)])) {
+        return false
+      }
+
       edit vehicle = model[Int(trip)]
       if not vehicle.is_open_to(person) { return false }
       if not vehicle.line.has(person) { vehicle.line.push(person) }
@@ -364,11 +388,18 @@ fn follow(edit model: List<Vehicle>, step: Step) -> Bool {
       if model[Int(trip)].phase is not :open { return false }
       rider = model[Int(trip)].line.first() else return false
       model[Int(trip)].phase = :confirmed
+      confirmed = model[Int(trip)]
       for edit other in model {
-        if other.is_open_to(rider) and clash(other.trip, trip) {
+        if other.is_open_to(rider) and clash(other, confirmed) {
           other.line.retain(it => it != rider)
         }
       }
+    }
+    :move(trip) => {
+      var moved = model
+      moved[Int(trip)].is_moved = not moved[Int(trip)].is_moved
+      if model[Int(trip)].phase is :canceled or has_any_clash(moved) { return false }
+      model = moved
     }
     :cancel(trip) => return replace(edit model[Int(trip)].phase, :canceled) is not :canceled
     :restart => {}
@@ -377,18 +408,24 @@ fn follow(edit model: List<Vehicle>, step: Step) -> Bool {
   true
 }
 
-test "the server agrees with a plain model of several outings" (opening: Opening, steps: Steps) {
-  set_time_limit(5m)
+fn compare(steps: [Step]) {
   play(() => {
     (gus, people) = (new_guide("gus"), Person.all.map(it => joined(it.name)))
     ids = Trip.all.map(trip => post(gus, trip.name, places: 1, day: trip.day, at: trip.at))
     var model = Trip.all.map(trip => Vehicle { trip })
-    for step in opening.map(((person, trip)) => Step.offer(person, trip)) + steps {
+    for step in steps {
       is_accepted = {
         match step {
           :offer(person, trip) => offer(people[Int(person)], ids[Int(trip)], 24_000)
           :withdraw(person, trip) => withdraw(people[Int(person)], ids[Int(trip)])
           :confirm(trip) => confirm(gus, ids[Int(trip)])
+          :move(trip) => {
+            move(
+              gus,
+              ids[Int(trip)],
+              if model[Int(trip)].is_moved { trip.at } else { trip.other_at },
+            )
+          }
           :cancel(trip) => cancel(gus, ids[Int(trip)])
           :restart => {
             kill()
@@ -410,4 +447,31 @@ test "the server agrees with a plain model of several outings" (opening: Opening
       }
     }
   })
+}
+
+fn offering(opening: Opening) -> List<Step> {
+  opening.map(((person, trip)) => Step.offer(person, trip))
+}
+
+test "the server agrees with a plain model of several outings" (opening: Opening, steps: Steps) {
+  set_time_limit(5m)
+  compare(offering(opening) + steps)
+}
+
+// Drawn steps seldom reach a move that would clash. Here the outings begin apart, and end up moved
+// together.
+test "the server agrees with that model while outings move" (
+  opening: Opening,
+  first: Trip,
+  second: Trip,
+) {
+  set_time_limit(5m)
+  ending: List<Step> = [
+    :confirm(first),
+    :confirm(second),
+    :move(:late),
+    :move(:early),
+    :move(:night),
+  ]
+  compare([Step.move(:night)] + offering(opening) + ending)
 }

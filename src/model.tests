@@ -8,7 +8,8 @@ import ./board { Phase, Standing }
 import ./grouping { Group }
 import ./guiding
 import ./helpers {
-  ask_to_leave, proposed, take_back, cancel, new_guide, offer, post, rider_names, shown, withdraw,
+  ask_to_leave, proposed, take_back, cancel, move, new_guide, offer, post, rider_names, shown,
+  withdraw,
 }
 import ./main { play }
 import ./payments
@@ -39,6 +40,7 @@ type Step =
   | tick(Person)  // or ticks the share that it has.
   | untick(Person)
   | pay_back(Person)
+  | move  // from 06:00 to 15:00, or back
   | cancel
   | wait_for_departure
   | restart
@@ -168,6 +170,7 @@ fn Model.follow(edit self, step: Step) -> Bool {
       if not is_open or @on_screen != @booking() or @on_screen.share is none { return false }
       (@confirmed, @phase) = (@on_screen, :confirmed)
     }
+    :move => return @phase is :open | :confirmed and not @has_left
     :cancel => if @phase is :open | :confirmed { @phase = :canceled } else { return false }
     :wait_for_departure => {
       @has_left = true
@@ -186,6 +189,7 @@ data Real {
   on_screen: Seen<Group?> = Seen.of(none),
   proposal_on_screen: Seen<Proposal?> = Seen.of(none),
   has_left: Bool = false,
+  is_late: Bool = false,
 }
 
 fn Real.follow(edit self, step: Step) {
@@ -216,8 +220,14 @@ fn Real.follow(edit self, step: Step) {
       @gus.send(Server.payments.pay_back(person_id, @id, Seen.of(shown(client, @id).my_refund)))
     }
     :confirm => @gus.send(Server.guiding.confirm(@id, @on_screen))
+    :move => {
+      move(@gus, @id, if @is_late { "06:00" } else { "15:00" })
+      @is_late = not @is_late
+    }
     :cancel => cancel(@gus, @id)
-    :wait_for_departure => if not replace(edit @has_left, true) { wait(18h) }
+    :wait_for_departure => if not replace(edit @has_left, true) {
+      wait(if @is_late { 27h } else { 18h })
+    }
     :restart => {
       kill()
       start([])
