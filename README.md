@@ -2,9 +2,11 @@
 
 An outing board for safari photographers. A guide posts a day's outing, with its cost and its window places, and photographers privately enter the most that they would pay. The app finds the largest group who can all afford an equal share, and shows each person whether they'd go and at what price, until the guide confirms. Everyone who offered is then emailed, as the riders are again if the meeting point changes, and the guide ticks off the shares as they're paid.
 
+A guide can move an outing to another time that day, until it's canceled or due to leave. The line, the group and the ticks stay, and everyone who is booked or still offering is emailed.
+
 Until it leaves, a confirmed outing's group can still change. Those who were left out, and latecomers, are on standby, and a rider can ask to leave. The app proposes the most newcomers who can afford the share, first in place of those who asked and then in empty windows, and the guide confirms the whole proposal. A share can fall but never rise, and whatever the guide holds beyond what someone owes is shown as a refund.
 
-Outings have no end time, so two outings clash if they leave less than 3 hours apart, even across midnight. Being booked withdraws a person's open and standby offers that clash, and they can't make new ones unless that booking is canceled or they're replaced.
+Outings have no end time, so two outings clash if they leave less than 3 hours apart, even across midnight. Being booked withdraws a person's open and standby offers that clash, and they can't make new ones unless that booking is canceled or they're replaced. A move that would give someone a clash with a booking is refused.
 
     ADMIN_EMAIL=you@example.com ADMIN_PASSWORD=a-long-password stet run
 
@@ -25,7 +27,7 @@ It's written in Stet, and its tests need Node 22.15 or later, and Chromium. `ste
 - Each outing that they're sent has its group's real size and share, their own limit and refund, and whether they go, are waiting or are priced out. While there's standby, it also has how many places can be had, how many would join and at what share, and whether they're one of them. That someone on standby is only told to wait when every place would be taken is only tested. Which outings are in a list, and in what order, is only tested.
 - A photographer's headline and badge say "You'd go" or "You're booked" just when the server said so, and the headline has the share that it sent. The headline also tells waiting from being priced out. The rest of the wording, the guide's card, and drawing them, are only tested.
 - A mail's subject says "You're booked", with the saved share, just for a rider of an outing that's still on. One that says "Your share is now" has the saved share too. A mail's text, with any refund, and who is mailed about a confirmation, a proposal, a request to leave or a cancellation, are only tested.
-- An edit asks for mail to be sent just when it changes a confirmed outing's meeting point, and then to just its riders. That mail has the meeting point as it is when the mail is written. Queuing it, and that a rider's last mail has the right one, are only tested.
+- An edit asks for one mail just when it changes a confirmed outing's meeting point, to just its riders, and for another just when it changes the time, to just those who are booked or still offering. A refused edit asks for none. Both mails have the meeting point as it is when they're written, and the second has the time too. Queuing them, and that a rider's last mail has the right time and meeting point, are only tested.
 - A mail about an outing only counts as sent once the relay has taken it, and it's skipped just when its news is no longer true, as NOTES.md lists. How long a failed one is tried for is only tested.
 - An outing's screen is only sent the group for its guide and those who are booked, and the proposal and others' payments, refunds and requests to leave only for its guide. A rider is told truly whether they'd be replaced. Each refund that's sent has the right amount, and that none is left out is only tested. It's sent a clashing booking just when one keeps its reader from offering, and only their own.
 
@@ -36,6 +38,7 @@ It's written in Stet, and its tests need Node 22.15 or later, and Chromium. `ste
 - An offer succeeds just when the outing is open or has standby and is someone else's, the person isn't booked on it or on one that clashes, and the screen had its current terms and the person's current limit. The limit is saved as typed, and no other offer changes.
 - Nobody who would go, or would join from standby, loses their place to a new offer or a raised limit.
 - Posting, editing, canceling, withdrawing, ticking off a share and paying back a refund succeed just when they're allowed and up to date, and save what was asked. A tick records the share that the guide saw, unless something is already held, and a refund lowers what's held by just the amount that they saw. So every field of an edit is saved as it was sent. That the form sends what was typed is only tested.
+- A move succeeds just when the outing's guide makes it from a form that's up to date, the outing isn't canceled, both times are still to come, and nobody would gain a clash. It changes no group, share, offer, request to leave or payment. When the form offers the time is only tested.
 - Disabling someone withdraws all of their open and standby offers, and changes no other.
 
 **Every change that the server can make,** by any route or job:
@@ -45,7 +48,8 @@ It's written in Stet, and its tests need Node 22.15 or later, and Chromium. `ste
 - A new offer joins the end of the line, and so does one that's raised from below the lowest share to that share or more. Any other change keeps its place, and none makes two offers share one.
 - No change leaves someone booked on one outing while they're booked, or have an open or standby offer, on another that clashes, unless they already had that clash. So a confirmation or a proposal can only book someone twice from a clash that an earlier release saved, or if the server's clock is put back and reopens an outing.
 - Offers only change while they're open or on standby, so a rider's stays as it was booked. Nobody makes or changes one for someone else, or on their own outing, though an admin may remove one, and so may a confirmation that books its owner on an outing that clashes, or replaces them.
-- An outing's day, time, cost and places don't change while it has an offer, and a canceled outing never changes.
+- An outing's day, cost and places don't change while it has an offer, and a canceled outing never changes.
+- Its time only changes before it's due to leave, to one that's still to come, and never along with its group, share, requests to leave or payments.
 - Only a guide or an admin posts an outing. Apart from requests to leave, only its own guide changes it, though an admin may cancel it.
 - Only its guide changes what's held for someone, and never as part of a change to the outing. An amount is only ever set to a rider's share, or cleared.
 - Only an admin sets someone else's name.
@@ -64,13 +68,13 @@ The proofs take the word of Stet's store and of its accounts, including who is c
 - The store tests each rule on changes again, before it saves one. The rules that a change makes no clash and no tie, and leaves payments alone if it changes their outing, are only proved.
 
 ## What's only tested
-- That the whole server agrees with a plain model, through drawn offers, withdrawals, confirmations, requests to leave, proposals, ticks, refunds, cancellations, lapses and restarts. A second model has several outings that clash.
-- Which outings a booking's mail and the same-day warning name.
+- That the whole server agrees with a plain model, through drawn offers, withdrawals, confirmations, requests to leave, proposals, ticks, refunds, moves, cancellations, lapses and restarts. A second model has several outings that clash, and move.
+- Which outings a booking's mail and the same-day warning name, and that a refused move names nobody.
 - That no route gives a limit away, including those that the proof leaves out. A test plays a scene with two different limits and compares all that everyone else is sent, with the outing open, on standby, confirmed, canceled and lapsed, and once the limit's owner is disabled. Another compares their mail, and looks for the limit in the log. Limits aren't encrypted on the server's disk.
 - Who is shown email addresses, and that no other route gives away whose a request to leave is.
 - That an outing stays among the own outings of someone who was replaced, and the guide's totals.
 - That the last release's data opens, with its confirmed outings closed and each tick counting as the share. src/before_standby/ has a sample that it wrote.
-- The screens, including that the limit they suggest does what they say, and that a long name fits the header.
+- The screens, including that the limit they suggest does what they say, that a waiting proposal is above the riders, and that a long name fits the header.
 - That mail outlasts a relay's outages and refusals.
 - Signing in, and East Africa Time.
 - Races, lost replies, crashes and restarts.
@@ -80,7 +84,7 @@ The proofs take the word of Stet's store and of its accounts, including who is c
 - src/state.stet has what's saved, src/rules.stet how it may change, and src/access.stet who may do what.
 - src/board.stet, offers.stet, guiding.stet, leaving.stet and payments.stet are what the page calls.
 - src/proposals.stet works out how a confirmed group would change.
-- src/clashes.stet finds the outings that clash with one.
+- src/clashes.stet finds the outings that clash with one, now or after a move.
 - src/keeping_places.stet proves that an offer takes nobody's place.
 - src/privacy.stet proves that those calls hide limits, by the steps in src/privacy_lemmas.stet.
 - site/ is the page, which starts in site/src/app.stet. share/ has what both sides use.
