@@ -12,42 +12,53 @@ Outings have no end time, so two outings clash if they leave less than 3 hours a
 
 Open the address that it prints, and sign in. An admin can post outings, and makes others guides on the People screen. Anyone can join as a photographer, with a code that's mailed to them, which `stet run` prints instead. Admins can demote or disable each other. The built server also starts with no settings, but nobody can post until it has an admin, or join until it can send mail.
 
-It's written in Stet, and its tests need Node 22.15 or later, and Chromium. `stet prove --thorough` and `stet test --thorough --scripts` check all that follows. NOTES.md has the rules, and the questions that SPEC.md leaves open.
+It's written in Stet, and its tests need Node 22.15 or later, and Chromium. `stet prove --thorough` and `stet test --thorough --scripts` check all that follows. NOTES.md has the rules, and the questions that SPEC.md leaves open. REVIEWS.md has what the last review found.
 
 ## What's proved
+The proofs about calls begin when the server gets one. That the page sends what was typed, and names the group or the amount that it showed, is only tested.
+
 **The group,** for any offers that are saved:
 - Nobody is in it twice, or at a share above their own limit.
 - The share is the cost divided among the group, rounded up to a whole shilling.
-- The group fits the vehicle, and no larger one could cover the cost.
-- Someone who can afford the share is only left behind if the vehicle is full, and nobody in it is later in line.
+- The group fits the vehicle, and no larger one that fits could afford its share.
+- Someone who can afford the share is only left behind if the vehicle is full of people who are ahead of them in line.
 
-**A proposal** meets the same four rules, with those on standby as the group, and the cost divided among all who would then ride. Each newcomer replaces the earliest request to leave that's left, and only then do they fill empty windows.
+**A proposal** picks its newcomers from standby by the same four rules, with the cost divided among all who would then ride. They replace those who have asked to leave, earliest request first, and only then fill empty windows.
 
-**What each person is told:**
-- Each outing that they're sent has its group's real size and share, their own limit and refund, and whether they go, are waiting or are priced out. While there's standby, it also has how many places can be had, how many would join and at what share, and whether they're one of them. That someone on standby is only told to wait when every place would be taken is only tested. Which outings are in a list, and in what order, is only tested.
-- A photographer's headline and badge say "You'd go" or "You're booked" just when the server said so, and the headline has the share that it sent. The headline also tells waiting from being priced out. The rest of the wording, the guide's card, and drawing them, are only tested.
-- A mail's subject says "You're booked", with the saved share, just for a rider of an outing that's still on. One that says "Your share is now" has the saved share too. A mail's text, with any refund, and who is mailed about a confirmation, a proposal, a request to leave or a cancellation, are only tested.
-- An edit asks for one mail just when it changes a confirmed outing's meeting point, to just its riders, and for another just when it changes the time, to just those who are booked or still offering. A refused edit asks for none. Both mails have the meeting point as it is when they're written, and the second has the time too. Queuing them, and that a rider's last mail has the right time and meeting point, are only tested.
-- A mail about an outing only counts as sent once the relay has taken it, and it's skipped just when its news is no longer true, as NOTES.md lists. How long a failed one is tried for is only tested.
-- An outing's screen is only sent the group for its guide and those who are booked, and the proposal and others' payments, refunds and requests to leave only for its guide. A rider is told truly whether they'd be replaced. Each refund that's sent has the right amount, and that none is left out is only tested. It's sent a clashing booking just when one keeps its reader from offering, and only their own.
+**What each person is shown:**
+- Every outing has its group's real size and share, the person's own limit and refund, and whether they go, are waiting or are priced out. Which outings are in a list, and in what order, is only tested.
+- While there's standby, it also has how many places can be had, how many would join and at what share, and whether this person would join or be replaced. That they're only told to wait when every place would be taken is only tested.
+- Only an outing's guide and its riders are sent who goes. Only its guide is sent the proposal, and other people's payments, refunds and requests to leave.
+- Each refund that's sent has the right amount. That none is left out, and that the right people are shown as paid or as asking to leave, are only tested.
+- A person is told of a clashing booking just when it keeps them from offering, and it's always their own. A refused move does tell its guide that someone has other plans near that time.
+- A photographer's headline and badge say "You'd go" or "You're booked" just when the server says so. The headline has the server's share, and tells waiting from being priced out. The rest of every screen is only tested.
+
+**Mail about an outing:**
+- "You're booked" is only written to a rider of an outing that's still on. That subject and "Your share is now" give the saved share.
+- An edit of a confirmed outing's meeting point asks for a mail to just its riders. An edit of any outing's time asks for one to just those who are booked or still offering. No other edit asks for any, nor does a refused one.
+- Both of those mails give the meeting point as it is when they're written, and the one about the time gives the time too.
+- A try at sending only succeeds if the relay takes the mail, or if its news is no longer true, as NOTES.md lists.
+- The rest is only tested: a mail's other wording and any refund in it, who is mailed about anything but an edit, and queuing, addressing and retrying each mail. So it isn't proved that a mail reaches the right person, or that a rider's last one has the true time and meeting point.
 
 **What's accepted:**
-- A confirmation succeeds just when an open outing's guide names the group and the share that are the best at that moment, and it saves just those. It withdraws all of its riders' open and standby offers that clash, and changes no other offer. That the page names what it showed is only tested.
-- A proposal is confirmed just when its guide names who joins, who leaves and the share as they stand, before departure, and it saves just that. It removes the offers of those who leave, and the newcomers' that clash, and changes no other offer and no payment.
-- Asking to leave, or taking that back, succeeds just for a rider while there's standby. A new request goes last, and no other moves.
-- An offer succeeds just when the outing is open or has standby and is someone else's, the person isn't booked on it or on one that clashes, and the screen had its current terms and the person's current limit. The limit is saved as typed, and no other offer changes.
+- A confirmation succeeds just when an open outing's guide names the best group at that moment, and its share. It saves just those, withdraws the riders' open and standby offers that clash, and changes no other offer.
+- A proposal is confirmed just when its guide names who joins, who leaves and the share as they stand, before departure. It saves just that, and removes the offers of those who leave, and the newcomers' offers that clash. No other offer changes, and no payment.
+- Asking to leave, or taking that back, succeeds just for a rider while there's standby. A new request goes last, and the others keep their order.
+- An offer succeeds just when the outing is someone else's and is open or has standby, the person isn't booked on it or on one that clashes, and their screen had the current day, time, cost, places and limit. It's saved as sent, and no other offer changes.
 - Nobody who would go, or would join from standby, loses their place to a new offer or a raised limit.
-- Posting, editing, canceling, withdrawing, ticking off a share and paying back a refund succeed just when they're allowed and up to date, and save what was asked. A tick records the share that the guide saw, unless something is already held, and a refund lowers what's held by just the amount that they saw. So every field of an edit is saved as it was sent. That the form sends what was typed is only tested.
-- A move succeeds just when the outing's guide makes it from a form that's up to date, the outing isn't canceled, both times are still to come, and nobody would gain a clash. It changes no group, share, offer, request to leave or payment. When the form offers the time is only tested.
+- Posting, editing, canceling and withdrawing succeed just when they're allowed and up to date, and save what was sent, with every field of an edit.
+- A tick or a refund succeeds just when the outing's guide names the right amount. A tick records that share, unless something is already held, and a refund lowers what's held by just that amount. Unticking needs no amount, and clears all that's held for that rider, even a refund that's still due.
+- A move succeeds just when the outing's guide makes it from a form that's up to date, the outing isn't canceled, the old and new times are still to come, and it gives nobody a new clash with a booking. It changes no group, share, offer, request to leave or payment.
 - Disabling someone withdraws all of their open and standby offers, and changes no other.
 
 **Every change that the server can make,** by any route or job:
-- A group is only confirmed while its outing is open, and only if it meets all four rules above. After that, it only changes while there's standby, which an outing that was confirmed before this feature never has.
+- A group is only confirmed while its outing is open, and only if it meets all four rules above. After that, it only changes while there's standby. Outings that were confirmed before the app had standby never get it.
 - No rider's share rises, and nobody leaves a group without having asked to. A changed group fits, splits the cost equally, and has nobody above their own limit.
 - Only a rider makes their own request to leave. It only goes when they take it back or are replaced.
-- A new offer joins the end of the line, and so does one that's raised from below the lowest share to that share or more. Any other change keeps its place, and none makes two offers share one.
-- No change leaves someone booked on one outing while they're booked, or have an open or standby offer, on another that clashes, unless they already had that clash. So a confirmation or a proposal can only book someone twice from a clash that an earlier release saved, or if the server's clock is put back and reopens an outing.
-- Offers only change while they're open or on standby, so a rider's stays as it was booked. Nobody makes or changes one for someone else, or on their own outing, though an admin may remove one, and so may a confirmation that books its owner on an outing that clashes, or replaces them.
+- A new offer joins the end of the line. So does one that's raised from below a full vehicle's share to that share or more. Any other change keeps its place, and no two offers come to share a place.
+- Nobody gains a clash between a booking and another booking, or an open or standby offer. So someone can only be booked twice through a clash that an earlier release saved, or if the server's clock is put back and reopens an outing.
+- Offers only change while they're open or on standby, so a rider's stays as it was booked. Nobody makes or changes one for someone else, or on their own outing.
+- Someone else's offer is only removed by an admin, or by a confirmation that replaces its owner or books them on an outing that clashes.
 - An outing's day, cost and places don't change while it has an offer, and a canceled outing never changes.
 - Its time only changes before it's due to leave, to one that's still to come, and never along with its group, share, requests to leave or payments.
 - Only a guide or an admin posts an outing. Apart from requests to leave, only its own guide changes it, though an admin may cancel it.
@@ -55,16 +66,18 @@ It's written in Stet, and its tests need Node 22.15 or later, and Chromium. `ste
 - Only an admin sets someone else's name.
 
 **Privacy of limits:**
-- While offers are open or on standby, what someone is sent depends only on which of its shares the others' limits cover. So a limit may be narrowed down to between two neighboring shares. Once an offer is booked or has closed, it doesn't depend on that limit at all, though a confirmed group still shows what its members could afford.
-- That covers the replies and refusals of every call about outings, offers, leaving, payments and a person's own name, and what those calls save to the tables says no more about others' limits either. It isn't proved that a call never copies the caller's own limit to where others can see it. All that a mail knows of the offers is whether its reader has one. A booking's mail is given the outings on which its reader's own offers were withdrawn, and that this list depends on no limit is only tested.
-- It doesn't cover the admins' calls on the People screen, signing in, who is mailed, the log, or how long a reply takes. Nor does it cover a call that's added later, until that has a proof in src/privacy.stet.
+- While an offer is open or on standby, all that others can learn of its limit is which of the outing's shares it covers. So they may narrow it down to between two neighboring shares. Once it's booked or has closed they learn no more, though a confirmed group still shows what its members could afford.
+- That covers the replies and refusals of every call about outings, offers, leaving, payments and a person's own name, and what those calls save. It isn't proved that a call never copies its caller's own limit to where others can see it.
+- A mail's text depends on no limit. A booking's mail also lists its reader's withdrawn offers, and that this list gives no limit away is only tested.
+- The proofs leave out the admins' calls on the People screen, signing in, who is mailed, the log, and how long a reply takes. They also leave out any call that's added later, until it has a proof in src/privacy.stet.
 - The compiler also checks that only three functions can open a saved limit: the one that gives people their own, the one that works out the group, and the store's rules. That alone wouldn't stop code from comparing a sealed limit with a guess.
 
-The proofs take the word of Stet's store and of its accounts, including who is calling. They also rely on three things that are only tested: working out when an outing leaves, which role outranks which, and how an amount is written. That the caller is the one whom a change is made for is checked on every offer. They're about calls that return, and not a panic or a full disk. The rules on changes say nothing of rows that another release saved.
+The proofs trust Stet's store and its accounts, including who is calling. They also rely on three things that are only tested: working out days and times in East Africa, which role outranks which, and how an amount is written. They say nothing of a call that ends in a panic or a full disk, or of how rows that another release saved came to be.
 
 ## What's checked at run time
 - A new release won't start if two saved offers on one outing share a place in line. The proofs of privacy, that nobody loses their place, and that there's never a tie, rest on that.
 - An outing with standby has a fair group with nobody twice, and requests only from its riders. No change can break that, which is proved, but saved rows are tested at a release's start, and again before a proposal is confirmed. The proof that a share never rises rests on it.
+- Every offer checks that it's being saved for the person who is signed in.
 - The store tests each rule on changes again, before it saves one. The rules that a change makes no clash and no tie, and leaves payments alone if it changes their outing, are only proved.
 
 ## What's only tested
@@ -74,7 +87,7 @@ The proofs take the word of Stet's store and of its accounts, including who is c
 - Who is shown email addresses, and that no other route gives away whose a request to leave is.
 - That an outing stays among the own outings of someone who was replaced, and the guide's totals.
 - That the last release's data opens, with its confirmed outings closed and each tick counting as the share. src/before_standby/ has a sample that it wrote.
-- The screens, including that the limit they suggest does what they say, that a waiting proposal is above the riders, and that a long name fits the header.
+- The screens, including when the edit form offers the time, that the limit they suggest does what they say, that a waiting proposal is above the riders, and that a long name fits the header.
 - That mail outlasts a relay's outages and refusals.
 - Signing in, and East Africa Time.
 - Races, lost replies, crashes and restarts.
