@@ -47,7 +47,7 @@ The proofs about calls begin when the server gets one. That the page sends what 
 - An offer succeeds just when the outing is someone else's and is open or has standby, the person isn't booked on it or on one that clashes, and their screen had the current day, time, cost, places and limit. It's saved as sent, and no other offer changes.
 - Nobody who would go, or would join from standby, loses their place to a new offer or a raised limit.
 - Posting, editing, canceling and withdrawing succeed just when they're allowed and up to date, and save what was sent, with every field of an edit.
-- A tick or a refund succeeds just when the outing's guide names the right amount. A tick records that share, unless something is already held, and a refund lowers what's held by just that amount. Unticking needs no amount, and clears all that's held for that rider, even a refund that's still due.
+- A tick or a refund succeeds just when the outing's guide names a rider's share, or a refund that's due, as it stands. A tick records that share, unless something is already held, and a refund lowers what's held by just that amount. Unticking needs no amount, and clears all that's held for that rider, even a refund that's still due.
 - A move succeeds just when the outing's guide makes it from a form that's up to date, the outing isn't canceled, the old and new times are still to come, and it gives nobody a new clash with a booking. It changes no group, share, offer, request to leave or payment.
 - Disabling someone withdraws all of their open and standby offers, and changes no other.
 
@@ -68,7 +68,7 @@ The proofs about calls begin when the server gets one. That the page sends what 
 **Privacy of limits:**
 - While an offer is open or on standby, all that others can learn of its limit is which of the outing's shares it covers. So they may narrow it down to between two neighboring shares. Once it's booked or has closed they learn no more, though a confirmed group still shows what its members could afford.
 - That covers the replies and refusals of every call about outings, offers, leaving, payments and a person's own name, and what those calls save. It isn't proved that a call never copies its caller's own limit to where others can see it.
-- A mail's text depends on no limit. A booking's mail also lists its reader's withdrawn offers, and that this list gives no limit away is only tested.
+- All that a mail's text knows of the offers is whether its reader has one. A booking's mail also lists its reader's withdrawn offers, and that this list gives no limit away is only tested.
 - The proofs leave out the admins' calls on the People screen, signing in, who is mailed, the log, and how long a reply takes. They also leave out any call that's added later, until it has a proof in src/privacy.stet.
 - The compiler also checks that only three functions can open a saved limit: the one that gives people their own, the one that works out the group, and the store's rules. That alone wouldn't stop code from comparing a sealed limit with a guess.
 
