@@ -48,7 +48,7 @@ Each follows NOTES.md, and each could hurt someone.
    times, in a few seconds, sent Gus 50 mails.
 
 ### What else was tried, and held
-- On the built server, with a real mail relay: 150 drawn outings against a brute-force search, with
+- On the built server, with a local SMTP relay: 150 drawn outings against a brute-force search, with
   limits a shilling either side of a share, and 25 races of two moves and two confirmations.
 - Titles and meeting points with line breaks, NUL, mail commands, HTML and 80 emoji. The largest
   cost, and a move to the last instant of the year 9999.
@@ -58,5 +58,6 @@ Each follows NOTES.md, and each could hurt someone.
 - In scenes: the edit form against another edit, a new offer, a reload, and late or lost calls. A
   group that changes under an open question, also across a restart, a new sign-in or a tick on its
   way. Double presses, oddly written amounts, and other languages and time zones.
-- Headlines and badges while an outing is open, on standby, canceled, lapsed and gone.
+- Headlines and badges while an outing is open, on standby, canceled and gone, and a screen that's
+  left open as its outing lapses.
 - Inviting an address that's taken, joining with one that's invited, and an admin demoting themselves.
