@@ -61,3 +61,69 @@ Each follows NOTES.md, and each could hurt someone.
 - Headlines and badges while an outing is open, on standby, canceled and gone, and a screen that's
   left open as its outing lapses.
 - Inviting an address that's taken, joining with one that's invited, and an admin demoting themselves.
+
+## 9 January 2027, a second review, at dabed84
+
+The code is as it was above, so those bugs and questions stand. I looked elsewhere, and found one
+minor bug and seven more questions. "Lions" is as above, and leaves on 6 March.
+
+### Bug
+**Minor: a mail can be sent weeks after its outing.**
+- Input: in a scene, Ann alone offers 24,000 on Lions with 1 place, and Gus confirms her on 1 March
+  while the relay is down. The server is then killed, and started on 21 March with the relay working.
+- Right answer: no mail. NOTES.md says that one is tried until three days after its outing was due to
+  leave.
+- What happened: on 21 March Ann was mailed "You're going on “Lions” on 6 March 2027. Your share is
+  KSh 24,000, to pay to gus."
+
+### For the owner to decide, worst first
+NOTES.md allows each, and each could hurt someone.
+
+1. **Should "Mark as paid back" ask first, or be undoable?** With 4 places, Ann and Bo are ticked at
+   12,000, and Cy and Di replace Bo at 8,000. Ann is due 4,000 and Bo 12,000. In Chromium, Gus clicks
+   Ann's button, and clicks the same spot again 0.7 seconds later. Bo's button has moved there, so his
+   12,000 goes from both their screens. Nothing asks, and Gus can't tick him again, as he isn't
+   booked. A quick double click is safe.
+2. **Should a mail say which of two outings it means?** Ann is booked on two outings called "Lions",
+   at 06:00 and 15:00, as "Post it again" invites. Whichever Gus cancels, she reads "“Lions” on 6 March
+   2027 has been canceled". Whichever he moves to 10:30, she reads that it "has a new time". Only the
+   link differs, so away from the board she could miss the one that's still on.
+3. **How little notice may a guide give?** Lions leaves at 15:00, Bo has asked to leave, and Cy is on
+   standby. At 04:00 Gus moves it to 04:02, and confirms Cy for Bo. Three minutes later Cy can't ask to
+   leave, and reads "That price is final. Pay it to gus.", for a time that he never offered on.
+4. **Should a night outing be cancelable after midnight?** Ann and Bo are booked on one at 23:30, Ann
+   has paid, and the vehicle won't start. At 00:01 neither Gus nor an admin can cancel it. So Ann gets no
+   refund on her screen, and Bo is still told to pay. An outing at 06:00 has 18 hours for this.
+5. **Should a cancellation's mail name the refund?** Ann has paid 12,000, and is then disabled. Gus
+   cancels. Her mail says nothing of the money, and she can't sign in to see it. If Gus is the one who's
+   disabled, and an admin cancels, his mail doesn't either. Only Ann is then shown the refund, and
+   nobody can mark it as paid back.
+6. **Should someone always be told of an offer that a booking withdrew?** Ann offers on Lions and on
+   Hal's "Cheetahs", both at 06:00. While the relay is down, Gus confirms her and then cancels. Her only
+   mail is the cancellation. Her offer on Cheetahs is gone, and so is Cheetahs from "Your outings", with
+   no word of why.
+7. **Should half of a new day and time be saved?** With no offers, Gus types 7 March and 15:00 on the
+   edit form. Ann's offer arrives, and he presses Save. Lions moves to 15:00 on 6 March, which he never
+   chose. The form had by then said that the day was fixed, and a notice quoted what he'd typed.
+
+### What else was tried, and held
+- Upgrades of the built server from 43aff3e, 0a13874 and 5a52ca1, each with a tick, offers on outings
+  that clash, and waiting mail, and then moves and a cancellation.
+- A journal that's emptied, corrupted or removed, which stops the server, and one that's cut short,
+  which starts with what's left and says so in the log. A second server on the same folder, a linked
+  folder, no settings, a photographer's address as ADMIN_EMAIL, and three forms of SITE_URL.
+- Limits in the screens that the server draws, for five kinds of reader, and in the log, the browser's
+  storage, and Back after signing out. A script as a title, a call from another site, and one
+  idempotency key from two people.
+- Signing in and offering before the script has come. The press does nothing, and nothing typed gets
+  into the address.
+- 420 offers that raced their owner's disabling, and one whose body came after it. None was left.
+- Seven mailboxes answering 450, 451, 452 or 550, with 200 mails waiting for one of them. Another
+  rider's mail still went at once. Line breaks and NUL in a name and in a cancellation's reason.
+- 1,000 people offering on one outing of 30 places. Confirming it, moving it and confirming a proposal
+  each took under 40 ms, and 2,000 mails took 7 s. Its screens with 30 long names, also on a phone.
+- In scenes: a group that changes while the guide's tab is offline or hidden, a withdrawal that's
+  overtaken by the confirmation, a limit that's changed elsewhere, and ticks and refunds on a bad
+  network. Invitations that are expired, disabled, repeated, or withdrawn after they were accepted.
+- Six runs of random steps in Chromium, in five tabs, with no panic. That was in a copy without the
+  dead "Outings" link, which I saw fail again in the program as it's committed.
