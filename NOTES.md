@@ -1,14 +1,7 @@
 # Notes
 
 ## Open questions
-Each has the answer that the app gives today.
-
-- **What if moving an outing's time would make it clash for someone who is booked or offering on
-  it?** The ticket doesn't say. The move is refused (rule 17), since saving it could book someone twice
-  (rule 11), withdrawing their offer would break rule 8, and passing them over rule 4. So one person,
-  even with an offer that's too low to go, can keep a guide from a time. The refusal names nobody and
-  no outing, and doesn't say whether the other is a booking or an offer (rule 12). But the guide does
-  learn that someone has other plans near that time, and in a small group may work out who.
+There are none.
 
 ## Rules that must always hold
 
@@ -50,7 +43,9 @@ is canceled or due to leave, every rule about an open offer holds for it too.
 11. No confirmation books someone who has a booking that clashes, even if two guides confirm at once.
     README.md says when outings clash. The one exception is a clash that was saved before this rule.
 12. While someone is booked, their offer on an outing that clashes is refused, and nobody else is told
-    of that booking.
+    of that booking. But a refused move (rule 17) tells a guide that someone has other plans near a
+    time. It names nobody and no outing, and doesn't say whether that's a booking or an offer, though
+    by trying several times the guide may work out the outing, and in a small group the person.
 
 ### Leaving and money
 13. Only a rider makes or takes back their own request to leave, and only they and the guide see whose
@@ -65,7 +60,8 @@ is canceled or due to leave, every rule about an open offer holds for it too.
     to leave. The new time is on the same day, and is still to come. A move never changes who is booked,
     their share, the money held, an offer or a request to leave.
 17. No move gives anyone a clash that they didn't have, between a booking and another booking or an open
-    or standby offer. Such a move is refused. Two offers may clash, as ever.
+    or standby offer. Such a move is refused. So one person can keep a guide from a time, even with an
+    offer that's too low to go. Two offers may clash, as ever.
 18. Once the mail has gone, the latest departure time that each rider was given is the true one.
 
 ### Who may see and do what
@@ -83,7 +79,12 @@ is canceled or due to leave, every rule about an open offer holds for it too.
 - A group can be one person, if their limit covers the whole cost.
 - Rounding up can collect a few shillings more than the cost. The guide keeps them.
 - A guide can edit an outing's description, or cancel it with a reason, while it's open. Once it's
-  confirmed, they can until the end of its day. Canceling is final.
+  confirmed, they can until the end of its day. So nobody can cancel one at 23:30 after midnight, and
+  its riders then still owe their shares. Canceling is final.
+- A guide needn't give any notice. They can move an outing to a minute from now, and book someone from
+  standby, who then owes the share.
+- If an offer arrives while a guide is typing a new day and time, the form says that the day is fixed,
+  and Save moves the outing to that time on the old day.
 - After a move, all that closes at departure closes at the new time, and an offer from a screen that
   shows the old time fails. An outing that was confirmed before there was standby can be moved too.
 - On a guide's screen, a waiting proposal is above the riders.
@@ -95,14 +96,15 @@ is canceled or due to leave, every rule about an open offer holds for it too.
 - The places that can be had are the empty windows and the requests to leave, even while a proposal
   would fill them.
 - Asking to leave again, while a request stands, keeps its place and mails nobody. Asking after taking
-  it back goes last, and mails the guide again. A disabled rider's request still stands.
+  it back goes last, and mails the guide again, however often that's done. A disabled rider's request
+  still stands.
 - Guiding an outing isn't a booking.
 - Clashes that were saved before rule 11 are left alone. So an offer that already clashed with a
   booking still counts, and can be confirmed, from standby too. Its owner can withdraw it, but can't
   change its limit. Such a clash doesn't stop a move.
 - Someone who has offered on another outing that day, or on one that clashes across midnight, is
   warned of the rule. A booking's mail names the outings on which it withdrew its reader's offers.
-  A cancellation's mail doesn't, even if the booking's mail was skipped.
+  No other mail does, so if the booking's mail is skipped, they're never told of those offers.
 - An outing that isn't confirmed by the time that it was due to leave doesn't go, and nobody is mailed.
 - A guide who is made a photographer can't post any more, but still runs the outings that they have.
 - A disabled guide's outings wait for an admin to cancel them. Until then, or until they lapse, they
@@ -115,6 +117,8 @@ is canceled or due to leave, every rule about an open offer holds for it too.
   or still offering is, on standby too. An edit of both sends both mails, and no other edit mails anyone.
 - Confirming a proposal emails those who join and those who are replaced, and if the share fell, those
   who stay. The last two name any refund, as a booking's mail does for someone who has already paid.
+- A cancellation's mail names no refund, even to a disabled rider or guide, who can't sign in to see it.
+  Nobody can mark a refund as paid back while its guide is disabled.
 - A mail has the amounts, the time and the meeting point as they are at sending, and is skipped if its
   news is no longer true. So one about a booking, a share or a meeting point is skipped once its reader
   has been replaced or the outing canceled, one about the time once the outing is canceled or its reader
@@ -126,6 +130,8 @@ is canceled or due to leave, every rule about an open offer holds for it too.
 - No money passes through the app. A tick records that the guide holds that moment's share, and
   unticking clears the amount, with any refund in it. Ticking someone who is already ticked changes
   nothing. A tick from before amounts were recorded counts as its outing's share.
+- A payment has to be ticked before a proposal is confirmed, for its refund to show. Afterward a tick
+  records only the new share, and someone who was replaced can't be ticked.
 - Money can still be recorded after departure or a cancellation. A tick on a canceled outing records
   its last share, all of which is then a refund.
 - Someone who is replaced and then booked again, before they're paid back, counts as paid.
