@@ -1,0 +1,100 @@
+// What it takes for a guide's screen to clear a refund.
+import test_tabs { BrowserTab, css }
+import server/scenarios { TestClient, wait }
+import ./account { joined, signed_in }
+import ./board
+import ./helpers { approve, ask_to_leave, booked, cancel, new_guide, offer, refunds, tick }
+import ./main { play }
+
+with scenarios, test_tabs
+
+// Ann and Bo are booked on Gus's outing at 12,000, and Ann is ticked. Cy would join at 8,000.
+fn lions() -> (TestClient, Text) {
+  gus = new_guide("gus")
+  id = booked(gus, [joined("ann"), joined("bo")], 12_000)
+  tick(gus, id, "ann")
+  offer(joined("cy"), id, 8_000)
+  (gus, id)
+}
+
+fn question(tab: BrowserTab) -> Text { tab.texts(css("dialog h2")).join("") }
+
+fn paid_count(guide: TestClient, id: Str) -> Int {
+  guide.send(Server.board.outing(id)).paid_ids.size
+}
+
+test "paying back asks first, so a second click on the same spot clears nobody else's refund" {
+  play(() => {
+    ((gus, id), bo) = (lions(), signed_in("bo"))
+    tick(gus, id, "bo")
+    ask_to_leave(bo, id)
+    offer(joined("di"), id, 8_000)
+    approve(gus, id)
+    tab = gus.open_tab("/outings/{id}")
+    tab.click("ann has been paid back")
+    expect refunds(gus, id) == ["ann 4000", "bo 12000"]
+    expect question(tab) == "Have you paid KSh 4,000 back to ann?"
+    tab.click("Not yet")
+    expect refunds(gus, id) == ["ann 4000", "bo 12000"]
+
+    tab.click("ann has been paid back")
+    tab.click("Yes, it's paid back")
+    expect refunds(gus, id) == ["bo 12000"]
+    wait(700ms)
+    tab.click(css(".refunds > li:first-child button"))
+    expect question(tab) == "Have you paid KSh 12,000 back to bo?"
+    expect tab.texts(css(".due")) == ["bo is due KSh 12,000"] and refunds(bo, id) == ["bo 12000"]
+    tab.click("Yes, it's paid back")
+    expect refunds(gus, id).is_empty() and refunds(bo, id).is_empty()
+  })
+}
+
+test "a double click on a rider's box leaves their refund" {
+  play(() => {
+    (gus, id) = lions()
+    approve(gus, id)
+    tab = gus.open_tab("/outings/{id}")
+    tab.double_click("ann has paid")
+    wait(5s)
+    expect refunds(gus, id) == ["ann 4000"]
+  })
+}
+
+test "unticking asks first just when it would clear a refund" {
+  play(() => {
+    ((gus, id), is_canceled) = (lions(), each(false, true))
+    approve(gus, id)
+    if is_canceled { cancel(gus, id) }
+    (tab, due) = (gus.open_tab("/outings/{id}"), if is_canceled { 12_000 } else { 4_000 })
+    tab.click("ann has paid")
+    expect refunds(gus, id) == ["ann {due}"]
+    expect question(tab) == "Untick ann, and clear their refund of KSh {due.with_commas()}?"
+    tab.click("Keep the tick")
+    expect tab.is_checked("ann has paid") and refunds(gus, id) == ["ann {due}"]
+
+    if not is_canceled {
+      for count in [2, 1] {
+        tab.click("bo has paid")
+        expect question(tab) == "" and paid_count(gus, id) == count
+      }
+    }
+
+    tab.click("ann has paid")
+    tab.click("Untick")
+    expect not tab.is_checked("ann has paid")
+    expect paid_count(gus, id) == 0 and refunds(gus, id).is_empty()
+  })
+}
+
+test "an untick fails if its screen doesn't show the refund yet" {
+  play(() => {
+    (gus, id) = lions()
+    tab = gus.open_tab("/outings/{id}")
+    tab.set_network(:late_request(2s))
+    tab.click("ann has paid")
+    approve(gus, id)
+    wait(15s)
+    expect refunds(gus, id) == ["ann 4000"] and tab.is_checked("ann has paid")
+    expect tab.has_text(css("body"), "The amount has changed, so nothing was recorded.")
+  })
+}
