@@ -1,9 +1,10 @@
 // What it takes for a guide's screen to clear a refund.
 import test_tabs { BrowserTab, css }
 import server/scenarios { TestClient, wait }
+import ../share/money { shillings }
 import ./account { joined, signed_in }
 import ./board
-import ./helpers { approve, ask_to_leave, booked, cancel, new_guide, offer, refunds, tick }
+import ./helpers { approve, ask_to_leave, booked, cancel, new_guide, offer, refunds, shown, tick }
 import ./main { play }
 
 with scenarios, test_tabs
@@ -96,5 +97,97 @@ test "an untick fails if its screen doesn't show the refund yet" {
     wait(15s)
     expect refunds(gus, id) == ["ann 4000"] and tab.is_checked("ann has paid")
     expect tab.has_text(css("body"), "The amount has changed, so nothing was recorded.")
+  })
+}
+
+table Control | label: Str               | person: Str {
+  anns_box    | "ann has paid"           | "ann"
+  bos_box     | "bo has paid"            | "bo"
+  anns_refund | "ann has been paid back" | "ann"
+  bos_refund  | "bo has been paid back"  | "bo"
+}
+
+// What Gus does on another device.
+type Elsewhere = nothing | lowers_the_share | cancels
+
+// He presses a control, and answers any question. The news from elsewhere may not have come yet.
+data Press {
+  before: Elsewhere,
+  control: Control,
+  is_double: Bool,
+  meanwhile: Elsewhere,
+  accepts: Bool,
+  is_behind: Bool,
+}
+
+type Presses = List<Press> where it.size <= 4
+
+fn do_elsewhere(gus: TestClient, id: Str, what: Elsewhere) {
+  listing = shown(gus, id)
+  if listing.phase is :canceled { return }
+  match what {
+    :nothing => {}
+    :lowers_the_share => {
+      offer(joined("rider{listing.group_size}"), id, 24_000.ceil_div(listing.group_size + 1))
+      approve(gus, id)
+    }
+    :cancels => cancel(gus, id)
+  }
+}
+
+// Takes a step on the screen. A refund may only fall if `agreed`, the question that the step
+// accepts, has that person and all that they were due.
+fn check_refunds_last(gus: TestClient, id: Str, agreed: Str, step: fn()) {
+  before = gus.send(Server.board.outing(id)).refunds
+  step()
+  wait(5s)
+  after = gus.send(Server.board.outing(id)).refunds
+  for refund in before {
+    if not after.has(refund) {
+      expect agreed.contains(" {refund.name}") and agreed.contains(shillings(refund.amount))
+    }
+  }
+}
+
+test "whatever a guide presses, a refund only goes once he has agreed to its owner and its amount" (
+  presses: Presses,
+) {
+  set_time_limit(5m)
+  play(() => {
+    gus = new_guide("gus")
+    id = booked(gus, [joined("ann"), joined("bo")], 12_000, places: 10)
+    for name in ["ann", "bo"] { tick(gus, id, name) }
+    tab = gus.open_tab("/outings/{id}")
+    for press in presses {
+      do_elsewhere(gus, id, press.before)
+      if not press.is_behind { wait(5s) }
+      label = press.control.label
+      check_refunds_last(gus, id, "", () => if tab.is_visible(label) {
+        if press.is_double { tab.double_click(label) } else { tab.click(label) }
+      })
+
+      do_elsewhere(gus, id, press.meanwhile)
+      if not press.is_behind { wait(5s) }
+      asked = question(tab)
+      if asked != "" {
+        expect asked.contains(" {press.control.person}")
+        check_refunds_last(gus, id, if press.accepts { asked } else { "" }, () => {
+          if press.accepts {
+            tab.click(css("dialog button:last-child"))
+          } else {
+            tab.press("escape")
+          }
+        })
+      }
+
+      // Once it has caught up, the screen has the refunds and the ticks that are saved.
+      wait(5s)
+      detail = gus.send(Server.board.outing(id))
+      expect tab.texts(css(".due"))
+        == detail.refunds.map(refund => "{refund.name} is due {shillings(refund.amount)}")
+      expect detail.riders.all(
+        rider => tab.is_checked("{rider.name} has paid") == detail.paid_ids.has(rider.id)
+      )
+    }
   })
 }
