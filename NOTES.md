@@ -51,7 +51,9 @@ is canceled or due to leave, every rule about an open offer holds for it too.
 13. Only a rider makes or takes back their own request to leave, and only they and the guide see whose
     it is. Until they're replaced, they stay booked and owe their share.
 14. The amount held for someone changes only when the guide ticks, unticks or refunds them. A tick or
-    a refund fails if its amount isn't the one that the guide was shown.
+    a refund fails if its amount isn't the one that the guide was shown. So does an untick if that
+    rider's refund isn't, even if the guide was shown none. No tick, untick or paying back takes a refund
+    away, unless the guide was shown that person and that amount, and agreed.
 15. Whatever is held beyond what someone owes is a refund, which only they and the guide see. Nobody
     owes anything once they're replaced, or after a cancellation.
 
@@ -130,6 +132,8 @@ is canceled or due to leave, every rule about an open offer holds for it too.
 - No money passes through the app. A tick records that the guide holds that moment's share, and
   unticking clears the amount, with any refund in it. Ticking someone who is already ticked changes
   nothing. A tick from before amounts were recorded counts as its outing's share.
+- "Mark as paid back", and unticking someone who is due a refund, ask first, naming the person and the
+  refund. Declining changes nothing. Ticking, and unticking someone who is due no refund, ask nothing.
 - A payment has to be ticked before a proposal is confirmed, for its refund to show. Afterward a tick
   records only the new share, and someone who was replaced can't be ticked.
 - Money can still be recorded after departure or a cancellation. A tick on a canceled outing records

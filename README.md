@@ -47,7 +47,9 @@ The proofs about calls begin when the server gets one. That the page sends what 
 - An offer succeeds just when the outing is someone else's and is open or has standby, the person isn't booked on it or on one that clashes, and their screen had the current day, time, cost, places and limit. It's saved as sent, and no other offer changes.
 - Nobody who would go, or would join from standby, loses their place to a new offer or a raised limit.
 - Posting, editing, canceling and withdrawing succeed just when they're allowed and up to date, and save what was sent, with every field of an edit.
-- A tick or a refund succeeds just when the outing's guide names a rider's share, or a refund that's due, as it stands. A tick records that share, unless something is already held, and a refund lowers what's held by just that amount. Unticking needs no amount, and clears all that's held for that rider, even a refund that's still due.
+- A tick or a refund succeeds just when the outing's guide names a rider's share, or a refund that's due, as it stands. A tick records that share, unless something is already held, and a refund lowers what's held by just that amount.
+- An untick succeeds just when the outing's guide names a rider's refund as it stands, or none if none is due. It clears all that's held for that rider.
+- No tick, untick or paying back lowers any refund but the one whose owner and amount it names. That the page first asks the guide about just those is only tested.
 - A move succeeds just when the outing's guide makes it from a form that's up to date, the outing isn't canceled, the old and new times are still to come, and it gives nobody a new clash with a booking. It changes no group, share, offer, request to leave or payment.
 - Disabling someone withdraws all of their open and standby offers, and changes no other.
 

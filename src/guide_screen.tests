@@ -212,12 +212,17 @@ test "a tick or a refund is stopped if its amount has changed since the screen w
     offer(joined("di"), id, 6_000)
     approve(gus, id)
     expect becomes_true(15s, () => tab.is_visible("ann is due KSh 6,000"))
-    control = if is_tick { "bo has paid" } else { "ann has been paid back" }
-    tab.click(control)
+    controls: List<Text> = if is_tick {
+      ["bo has paid"]
+    } else {
+      ["ann has been paid back", "Yes, it's paid back"]
+    }
+
+    for control in controls { tab.click(control) }
     expect tab.has_text(css("body"), "changed") and not tab.is_checked("bo has paid")
     expect tab.texts(css(".takings"))
       == ["KSh 6,000 paid, and KSh 18,000 to come. KSh 6,000 to refund."]
-    tab.click(control)
+    for control in controls { tab.click(control) }
     expect tab.texts(css(".takings"))[0]
       == if is_tick {
         "KSh 12,000 paid, and KSh 12,000 to come. KSh 6,000 to refund."

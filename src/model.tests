@@ -4,7 +4,7 @@ import calls { Seen }
 import server/scenarios { TestClient, kill, start, wait }
 import ../share/money { Shillings }
 import ./account { signed_in }
-import ./board { Phase, Standing }
+import ./board { Phase, Refund, Standing }
 import ./grouping { Group }
 import ./guiding
 import ./helpers {
@@ -36,9 +36,9 @@ type Step =
   | confirm          // from the screen that they loaded last
   | ask_to_leave(Person)
   | take_back(Person)
-  | approve       // The guide confirms the proposal on that screen,
-  | tick(Person)  // or ticks the share that it has.
-  | untick(Person)
+  | approve         // The guide confirms the proposal on that screen,
+  | tick(Person)    // or ticks the share that it has,
+  | untick(Person)  // or unticks with the refund that it has.
   | pay_back(Person)
   | move  // from 06:00 to 15:00, or back
   | cancel
@@ -60,6 +60,7 @@ data Model {
   has_left: Bool = false,
   requests: List<Person> = [],  // earliest first
   change_on_screen: Change? = none,
+  refunds_on_screen: List<Int> = [0, 0, 0, 0],  // by person
   released: List<Person> = [],
   held: List<Int> = [0, 0, 0, 0],  // by person
 }
@@ -140,7 +141,10 @@ fn Model.follow(edit self, step: Step) -> Bool {
     :withdraw(person) | :disable(person) => if @is_open_to(person) {
       @line.retain(it => it.0 != person)
     }
-    :load => (@on_screen, @change_on_screen) = (@booking(), @proposal())
+    :load => {
+      (@on_screen, @change_on_screen) = (@booking(), @proposal())
+      @refunds_on_screen = Person.all.map(person => @refund(person))
+    }
     :ask_to_leave(person) | :take_back(person)
       if not (@has_standby() and @confirmed.riders.has(person)) => return false
     :ask_to_leave(person) => if not @requests.has(person) { @requests.push(person) }
@@ -160,7 +164,10 @@ fn Model.follow(edit self, step: Step) -> Bool {
       if @on_screen.share != @confirmed.share { return false }
       if @held[Int(person)] == 0 { @held[Int(person)] = @confirmed.share else never }
     }
-    :untick(person) => @held[Int(person)] = 0
+    :untick(person) => {
+      if @refunds_on_screen[Int(person)] != @refund(person) { return false }
+      @held[Int(person)] = 0
+    }
     :pay_back(person) => {
       refund = @refund(person)
       if refund == 0 { return false }
@@ -188,6 +195,7 @@ data Real {
   people: List<(TestClient, Text)>,
   on_screen: Seen<Group?> = Seen.of(none),
   proposal_on_screen: Seen<Proposal?> = Seen.of(none),
+  refunds_on_screen: List<Refund> = [],
   has_left: Bool = false,
   is_late: Bool = false,
 }
@@ -207,13 +215,16 @@ fn Real.follow(edit self, step: Step) {
     :load => {
       detail = @gus.send(Server.board.outing(@id))
       (@on_screen, @proposal_on_screen) = (Seen.of(detail.group), Seen.of(detail.proposal))
+      @refunds_on_screen = detail.refunds
     }
     :ask_to_leave(person) => ask_to_leave(@people[Int(person)].0, @id)
     :take_back(person) => take_back(@people[Int(person)].0, @id)
     :approve => @gus.send(Server.guiding.confirm_proposal(@id, @proposal_on_screen))
     :tick(person) | :untick(person) => {
       share = Seen.of(Shillings(@on_screen.value?.share else 1))
-      @gus.send(Server.payments.set_paid(@people[Int(person)].1, @id, step is :tick(_), share))
+      rider_id = @people[Int(person)].1
+      refund = Seen.of(@refunds_on_screen.first_where(it => it.id == rider_id)?.amount else 0)
+      @gus.send(Server.payments.set_paid(rider_id, @id, step is :tick(_), share, refund))
     }
     :pay_back(person) => {
       (client, person_id) = @people[Int(person)]
@@ -284,6 +295,15 @@ test "the server agrees with the model while a full vehicle's line changes" with
     :confirm, :disable(:cy), :restart, :offer(:cy, :whole),
     :withdraw(:bo), :load, :offer(:bo, :whole), :confirm, :disable(:ann), :wait_for_departure,
     :cancel,
+  ])
+}
+
+// Nor do they often untick someone whose refund has changed since the screen was loaded.
+test "the server agrees with the model while a refund changes" with scenarios {
+  compare([
+    :offer(:ann, :whole), :load, :confirm, :load, :tick(:ann), :offer(:bo, :half), :load, :approve,
+    :untick(:ann), :load, :pay_back(:ann), :untick(:ann), :load, :cancel, :untick(:ann), :load,
+    :untick(:ann),
   ])
 }
 

@@ -8,7 +8,8 @@ import ../share/refusals
 import ./access
 import ./state { Payment, State }
 
-// `share` is the one that was on the guide's screen.
+// `share` and `refund` are those that the guide was shown. A tick records the one, and an untick
+// clears the other, which is 0 if they were shown none.
 export mutation set_paid(
   edit db: State,
   edit tx: Tx,
@@ -16,13 +17,22 @@ export mutation set_paid(
   outing_id: Text,
   has_paid: Bool,
   share: Seen<Shillings>,
+  refund: Seen<Int>,
 ) {
   claim succeeds
     == (db.outings.row(outing_id) is some(outing)
       and outing.guide_id == tx.user_id
       and outing.confirmed is some(group)
       and group.riders.has(rider_id)
-      and (not has_paid or share.value == group.share))
+      and if has_paid {
+        share.value == group.share
+      } else {
+        refund.value == (old db).refund_for(outing_id, rider_id)
+      })
+
+  claim if succeeds {
+    loses_no_other_refund(old db, db, (outing_id, rider_id), refund.value)
+  }
 
   // A tick records the share that the guide saw, but never wipes out a refund that's still due.
   spec had = (old db).payments.row((outing_id, rider_id))
@@ -40,6 +50,7 @@ export mutation set_paid(
   if not group.riders.has(rider_id) { fail calls.invalid(not_booked) }
   key = (outing_id, rider_id)
   if not has_paid {
+    refund.check_unchanged(db.refund_for(outing_id, rider_id), message: refusals.amount_has_changed)
     db.payments.remove(key)
     return
   }
@@ -72,6 +83,10 @@ export mutation pay_back(
       and only_payment_changed(old db, db, (outing_id, person_id))
   }
 
+  claim if succeeds {
+    loses_no_other_refund(old db, db, (outing_id, person_id), refund.value)
+  }
+
   outing = access.own_outing(db, tx, outing_id)
   due = db.refund_for(outing_id, person_id)
   refund.check_unchanged(due, message: refusals.amount_has_changed)
@@ -88,4 +103,18 @@ export mutation pay_back(
 spec fn only_payment_changed(before: State, after: State, key: (Text, Text)) -> Bool {
   after.payments.differs_only_at(before.payments, key)
     and identical(after, State { ..before, payments: after.payments })
+}
+
+// The only refund that may have fallen, on any outing, is the one that the guide named, by whose it
+// is and all that it came to.
+spec fn loses_no_other_refund(
+  before: State,
+  after: State,
+  named: (Text, Text),
+  amount: Int,
+) -> Bool {
+  every key: (Text, Text) {
+    due = before.refund_for(key.0, key.1)
+    after.refund_for(key.0, key.1) >= due or (key == named and amount == due)
+  }
 }

@@ -39,10 +39,12 @@ test "a guide ticks off the shares, and each rider sees only their own" with tes
     expect bos.is_visible("Nobody goes.") and not bos.screen().contains("refund")
 
     tab.click("ann has been paid back")
+    tab.click("Yes, it's paid back")
     expect tab.texts(css(".takings")) == ["KSh 3,334 to refund."]
     expect tab.texts(css(".due")) == ["cy is due KSh 3,334"]
     expect becomes_true(15s, () => not anns.screen().contains("refund"))
     tab.click("cy has been paid back")
+    tab.click("Yes, it's paid back")
     expect tab.is_visible("There's nothing to refund.")
   })
 }
@@ -56,22 +58,43 @@ test "only the guide marks a share as paid, and only for someone who is booked" 
       expect other.send(ticking(gus, id, "ann")) fails e and e.kind is :forbidden
     }
 
-    expect gus.send(Server.payments.set_paid(ann_id, post(gus, "Owls"), true, share)) fails e
-      and e.message == "They aren't booked on this outing."
+    expect gus.send(
+      Server.payments.set_paid(ann_id, post(gus, "Owls"), true, share, Seen.of(0))
+    ) fails e and e.message == "They aren't booked on this outing."
   })
 }
 
-test "a tick for another amount than the share fails, but unticking needs no amount" {
+test "a tick for another amount than the share fails, but unticking doesn't look at the share" {
   play(() => {
     (gus, riders) = (new_guide("gus"), ["ann", "bo", "cy"].map(name => joined(name)))
     id = booked_outing(gus, riders)
     (ann_id, wrong) =
       (gus.send(Server.board.outing(id)).riders[0].id, Seen.of(Shillings(each(3_333, 3_335))))
-    expect gus.send(Server.payments.set_paid(ann_id, id, true, wrong)) fails e
+    expect gus.send(Server.payments.set_paid(ann_id, id, true, wrong, Seen.of(0))) fails e
       and e.message.starts_with("The amount has changed")
     tick(gus, id, "ann")
-    gus.send(Server.payments.set_paid(ann_id, id, false, wrong))
+    gus.send(Server.payments.set_paid(ann_id, id, false, wrong, Seen.of(0)))
     expect gus.send(Server.board.outing(id)).paid_ids.is_empty()
+  })
+}
+
+test "an untick fails unless it names the refund as it stands" {
+  play(() => {
+    gus = new_guide("gus")
+    id = booked(gus, [joined("ann"), joined("bo")], 12_000)
+    tick(gus, id, "ann")
+    shown_none = ticking(gus, id, "ann", has_paid: false)
+    offer(joined("cy"), id, 8_000)
+    approve(gus, id)
+    shown_less = ticking(gus, id, "ann", has_paid: false)
+    cancel(gus, id)
+    for stale in [shown_none, shown_less] {
+      expect gus.send(stale) fails e and e.message.starts_with("The amount has changed")
+    }
+
+    expect refunds(gus, id) == ["ann 12000"]
+    gus.send(ticking(gus, id, "ann", has_paid: false))
+    expect refunds(gus, id).is_empty() and gus.send(Server.board.outing(id)).paid_ids.is_empty()
   })
 }
 
@@ -202,6 +225,21 @@ test "a tick that races a proposal records the share that the guide saw, or noth
       is_saved = tasks.map_index(2, i => racers[i].send().status() < 300)
       expect is_saved[1] and gus.send(Server.board.outing(id)).paid_ids.size == Int(is_saved[0])
       expect refunds(gus, id).join("") == if is_saved[0] { "ann 4000" } else { "" }
+    })
+  })
+}
+
+test "an untick that races a proposal either comes first, or leaves the refund" {
+  play(() => {
+    gus = new_guide("gus")
+    id = booked(gus, [joined("ann"), joined("bo")], 12_000)
+    tick(gus, id, "ann")
+    offer(joined("cy"), id, 8_000)
+    untick = ticking(gus, id, "ann", has_paid: false)
+    racers = [gus.new_call(untick), gus.new_call(approval(gus, id))]
+    simulate(only: [], () => {
+      is_saved = tasks.map_index(2, i => racers[i].send().status() < 300)
+      expect is_saved[1] and refunds(gus, id).join("") == if is_saved[0] { "" } else { "ann 4000" }
     })
   })
 }

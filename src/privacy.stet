@@ -342,6 +342,7 @@ pub fn set_paid_hides_limits(
   id: Text,
   has_paid: Bool,
   share: Seen<Shillings>,
+  refund: Seen<Int>,
 ) -> ProofOnly<Bool> fails nothing {
   proved require look_alike(a, b, start.user_id, start.now)
   claim result
@@ -351,7 +352,7 @@ pub fn set_paid_hides_limits(
     a,
     b,
     start,
-    (edit db, edit tx) => payments.set_paid(edit db, edit tx, rider_id, id, has_paid, share),
+    (edit db, edit tx) => payments.set_paid(edit db, edit tx, rider_id, id, has_paid, share, refund),
   )
 }
 

@@ -100,11 +100,36 @@ test "an untick fails if its screen doesn't show the refund yet" {
   })
 }
 
-table Control | label: Str               | person: Str {
-  anns_box    | "ann has paid"           | "ann"
-  bos_box     | "bo has paid"            | "bo"
-  anns_refund | "ann has been paid back" | "ann"
-  bos_refund  | "bo has been paid back"  | "bo"
+// What comes with the answer to the guide's own save is taken by the page for no change at all.
+test "an answer only counts for the amount that its question named" {
+  (control, answer) =
+    each(("ann has paid", "Untick"), ("ann has been paid back", "Yes, it's paid back"))
+  play(() => {
+    (gus, id) = lions()
+    approve(gus, id)
+    offer(joined("di"), id, 6_000)
+    tab = gus.open_tab("/outings/{id}")
+    tab.set_network(:late_request(1s))
+    tab.click("Confirm the change")
+    tab.click("Confirm")
+    tab.click(control)
+    wait(5s)
+    expect question(tab).contains("KSh 4,000") and refunds(gus, id) == ["ann 6000"]
+    tab.click(answer)
+    expect refunds(gus, id) == ["ann 6000"] and tab.is_checked("ann has paid")
+    expect tab.has_text(css("body"), "The amount has changed, so nothing was recorded.")
+    tab.click(control)
+    expect question(tab).contains("KSh 6,000")
+    tab.click(answer)
+    expect refunds(gus, id).is_empty()
+  })
+}
+
+table Control | label: Str               | person: Str | accept: Str {
+  anns_box    | "ann has paid"           | "ann"       | "Untick"
+  bos_box     | "bo has paid"            | "bo"        | "Untick"
+  anns_refund | "ann has been paid back" | "ann"       | "Yes, it's paid back"
+  bos_refund  | "bo has been paid back"  | "bo"        | "Yes, it's paid back"
 }
 
 // What Gus does on another device.
@@ -172,11 +197,7 @@ test "whatever a guide presses, a refund only goes once he has agreed to its own
       if asked != "" {
         expect asked.contains(" {press.control.person}")
         check_refunds_last(gus, id, if press.accepts { asked } else { "" }, () => {
-          if press.accepts {
-            tab.click(css("dialog button:last-child"))
-          } else {
-            tab.press("escape")
-          }
+          if press.accepts { tab.click(press.control.accept) } else { tab.press("escape") }
         })
       }
 

@@ -1,7 +1,8 @@
 // The guide's list of the group. Once it's confirmed, they tick off each share that's paid, and
 // each refund that they pay back.
 import avatar { Avatar }
-import calls
+import calls { Seen }
+import widgets/dialog
 import ../../share/money { Shillings, shillings }
 import ../../share/refusals
 import ../../src/board { Detail, Refund, Rider }
@@ -44,12 +45,30 @@ view PaidBox(rider: Rider, share: Shillings, detail: Detail) {
   live has_paid =
     Server.payments.set_paid.pending_for(rider.id)?.has_paid else detail.paid_ids.has(rider.id)
 
+  // The server is sent the refund that the question named, which may have changed by the answer.
+  fn set_paid(is_paid: Bool) {
+    refund = detail.refunds.first_where(due => due.id == rider.id)?.amount else 0
+    if not is_paid and refund > 0 and not await ask(refund) { return }
+    seen_share = if is_paid { @decision.seen } else { Seen.of(share) }
+    Server.payments.set_paid(rider.id, detail.listing.id, is_paid, seen_share, Seen.of(refund))
+  }
+
+  fn ask(refund: Int) -> Bool {
+    await dialog.confirm(
+      "Untick {rider.name}, and clear their refund of {shillings(refund)}?",
+      detail: "Nothing will be held for them, and the refund will go from your screen and theirs.",
+      accept: "Untick",
+      decline: "Keep the tick",
+      is_destructive: true,
+    )
+  }
+
   <label>
     <input
       type="checkbox"
       aria-label="{rider.name} has paid"
       checked={@has_paid}
-      on.change={Server.payments.set_paid(rider.id, detail.listing.id, checked, @decision.seen)}
+      on.change={await set_paid(checked)}
     />
     "Paid"
   </label>
@@ -58,8 +77,18 @@ view PaidBox(rider: Rider, share: Shillings, detail: Detail) {
 view RefundRow(refund: Refund, outing_id: Text) {
   live decision = calls.deciding_on(refund.amount)
 
+  // This too sends the amount that its question named.
   fn pay_back() {
-    await Server.payments.pay_back(refund.id, outing_id, @decision.seen) catch error {
+    seen = @decision.seen
+    is_sure = await dialog.confirm(
+      "Have you paid {shillings(seen.value)} back to {refund.name}?",
+      detail: "The refund will go from your screen and theirs. This can't be undone.",
+      accept: "Yes, it's paid back",
+      decline: "Not yet",
+      is_destructive: true,
+    )
+    if not is_sure { return }
+    await Server.payments.pay_back(refund.id, outing_id, seen) catch error {
       fail wording.if_changed(error, refusals.amount_has_changed)
     }
   }
