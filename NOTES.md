@@ -66,6 +66,9 @@ is canceled or due to leave, every rule about an open offer holds for it too.
     offer that's too low to go. Two offers may clash, as ever.
 18. Once the mail has gone, the latest departure time that each rider was given is the true one.
 
+### Links
+19. Every link in the app opens the screen that it names.
+
 ### Who may see and do what
 | Who | Sees | Does |
 |-|-|-|

@@ -89,7 +89,7 @@ The proofs trust Stet's store and its accounts, including who is calling. They a
 - Who is shown email addresses, and that no other route gives away whose a request to leave is.
 - That an outing stays among the own outings of someone who was replaced, and the guide's totals.
 - That the last release's data opens, with its confirmed outings closed and each tick counting as the share. src/before_standby/ has a sample that it wrote.
-- The screens, including when the edit form offers the time, that the limit they suggest does what they say, that a waiting proposal is above the riders, and that a long name fits the header.
+- The screens, including when the edit form offers the time, that the limit they suggest does what they say, that a waiting proposal is above the riders, that every link opens the screen that it names, and that a long name fits the header.
 - That mail outlasts a relay's outages and refusals.
 - Signing in, and East Africa Time.
 - Races, lost replies, crashes and restarts.

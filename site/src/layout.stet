@@ -30,10 +30,10 @@ pub view Shell(children: view()) in Layout {
     <header>
       <a class="brand" href="/"><img src="/icon.svg" alt=""/>"If Enough of Us Go"</a>
       <nav>
-        <NavLink section="" icon={icons.binoculars} label="Outings"/>
-        <NavLink section="mine" icon={icons.camera} label="Your outings"/>
+        <NavLink href="/" icon={icons.binoculars} label="Outings"/>
+        <NavLink href="/mine" icon={icons.camera} label="Your outings"/>
         if @me.role is :admin {
-          <NavLink section="people" icon={icons.users} label="People"/>
+          <NavLink href="/people" icon={icons.users} label="People"/>
         }
       </nav>
       <menus.Menu class="ghost account" aria-label="Account menu">
@@ -51,10 +51,10 @@ pub view Shell(children: view()) in Layout {
   <toasts.ToastList/>
 }
 
-view NavLink(section: Str, icon: icons.Drawing, label: Str) {
-  live is_current = (router.segments().first() else "") == section
+view NavLink(href: Href, icon: icons.Drawing, label: Str) {
+  live is_current = "/{router.segments().first() else ""}" == "{href}"
 
-  <a href="/{section}" aria-current={if @is_current { "page" }}>
+  <a href={href} aria-current={if @is_current { "page" }}>
     <Icon name={icon}/>{label}
   </a>
 }
