@@ -118,7 +118,10 @@ pub fn booked(
 pub fn ticking(guide: TestClient, id: Str, name: Str, has_paid: Bool = true) -> ExportCall<()> {
   detail = guide.send(Server.board.outing(id))
   rider = detail.riders.first_where(it => it.name == name) else panic("they aren't in the group")
-  (share, refund) = (detail.group?.share else never, detail.refunds.first_where(it => it.id == rider.id)?.amount else 0)
+  (share, refund) = (
+    detail.group?.share else never,
+    detail.refunds.first_where(it => it.id == rider.id)?.amount else 0,
+  )
   Server.payments.set_paid(rider.id, id, has_paid, Seen.of(share), Seen.of(refund))
 }
 

@@ -352,7 +352,15 @@ pub fn set_paid_hides_limits(
     a,
     b,
     start,
-    (edit db, edit tx) => payments.set_paid(edit db, edit tx, rider_id, id, has_paid, share, refund),
+    (edit db, edit tx) => payments.set_paid(
+      edit db,
+      edit tx,
+      rider_id,
+      id,
+      has_paid,
+      share,
+      refund,
+    ),
   )
 }
 

@@ -49,7 +49,11 @@ view PaidBox(rider: Rider, share: Shillings, detail: Detail) {
   fn set_paid(is_paid: Bool) {
     refund = detail.refunds.first_where(due => due.id == rider.id)?.amount else 0
     if not is_paid and refund > 0 and not await ask(refund) { return }
+
+    // allow(unchecked-edit): an untick doesn't depend on the share.
     seen_share = if is_paid { @decision.seen } else { Seen.of(share) }
+
+    // allow(unchecked-edit): any refund that this clears has just been named in the question.
     Server.payments.set_paid(rider.id, detail.listing.id, is_paid, seen_share, Seen.of(refund))
   }
 
