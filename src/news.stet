@@ -108,6 +108,13 @@ fn letter_for(db: State, news: News, now: Moment) -> Letter? {
     result?.subject.starts_with("You're booked") != true
   }
 
+  // Every letter gives its outing's day, and its time as it is now.
+  claim if result is some(letter) and db.outings.row(news.outing_id) is some(saved) {
+    (day, at) = (saved.terms.day, saved.terms.leaves_at)
+    letter.text.contains("{day.day} {time.month_names[day.month - 1]} {day.year}")
+      and letter.text.contains("{at.hour.zero_pad(2)}:{at.minute.zero_pad(2)} EAT")
+  }
+
   // The letter about a new meeting point gives it as it is now.
   claim if news.event is :moved
       and result is some(letter)
