@@ -66,8 +66,9 @@ is canceled or due to leave, every rule about an open offer holds for it too.
     offer that's too low to go. Two offers may clash, as ever.
 18. Once the mail has gone, the latest departure time that each rider was given is the true one.
 
-### Links
-19. Every link in the app opens the screen that it names.
+### Mail and links
+19. A mail about an outing gives its day, and its time of departure as it is at sending.
+20. Every link in the app opens the screen that it names.
 
 ### Who may see and do what
 | Who | Sees | Does |
@@ -120,6 +121,8 @@ is canceled or due to leave, every rule about an open offer holds for it too.
   did it. Nobody is still offering once it was due to leave. When a confirmed outing's meeting point
   changes, each rider is emailed, and nobody else. When an outing's time changes, everyone who is booked
   or still offering is, on standby too. An edit of both sends both mails, and no other edit mails anyone.
+- The mail about a move gives the time that it was moved from, as the old time, before the true one. It
+  leaves that out if it's the true time again, or if a release that saved no old times queued the mail.
 - Confirming a proposal emails those who join and those who are replaced, and if the share fell, those
   who stay. The last two name any refund, as a booking's mail does for someone who has already paid.
 - A cancellation's mail names no refund, even to a disabled rider or guide, who can't sign in to see it.

@@ -34,11 +34,12 @@ The proofs about calls begin when the server gets one. That the page sends what 
 - A photographer's headline and badge say "You'd go" or "You're booked" just when the server says so. The headline has the server's share, and tells waiting from being priced out. The rest of every screen is only tested.
 
 **Mail about an outing:**
+- Every one gives the outing's day and time of departure, as they are when it's written.
 - "You're booked" is only written to a rider of an outing that's still on. That subject and "Your share is now" give the saved share.
 - An edit of a confirmed outing's meeting point asks for a mail to just its riders. An edit of any outing's time asks for one to just those who are booked or still offering. No other edit asks for any, nor does a refused one.
-- Both of those mails give the meeting point as it is when they're written, and the one about the time gives the time too.
+- Both of those mails end with the meeting point as it is when they're written. In the one about the time, the true time comes just before that.
 - A try at sending only succeeds if the relay takes the mail, or if its news is no longer true, as NOTES.md lists.
-- The rest is only tested: a mail's other wording and any refund in it, who is mailed about anything but an edit, and queuing, addressing and retrying each mail. So it isn't proved that a mail reaches the right person, or that a rider's last one has the true time and meeting point.
+- The rest is only tested: a mail's other wording and any refund or old time in it, who is mailed about anything but an edit, and queuing, addressing and retrying each mail. So it isn't proved that a mail reaches the right person, or that a rider's last one has the true time and meeting point.
 
 **What's accepted:**
 - A confirmation succeeds just when an open outing's guide names the best group at that moment, and its share. It saves just those, withdraws the riders' open and standby offers that clash, and changes no other offer.
@@ -88,7 +89,7 @@ The proofs trust Stet's store and its accounts, including who is calling. They a
 - That no route gives a limit away, including those that the proof leaves out. A test plays a scene with two different limits and compares all that everyone else is sent, with the outing open, on standby, confirmed, canceled and lapsed, and once the limit's owner is disabled. Another compares their mail, and looks for the limit in the log. Limits aren't encrypted on the server's disk.
 - Who is shown email addresses, and that no other route gives away whose a request to leave is.
 - That an outing stays among the own outings of someone who was replaced, and the guide's totals.
-- That the last release's data opens, with its confirmed outings closed and each tick counting as the share. src/before_standby/ has a sample that it wrote.
+- That earlier releases' data opens. In the sample in src/before_standby/, a confirmed outing stays closed and each tick counts as the share. In src/before_old_times/, a waiting mail about a move still goes.
 - The screens, including when the edit form offers the time, that the limit they suggest does what they say, that a waiting proposal is above the riders, that every link opens the screen that it names, and that a long name fits the header.
 - That mail outlasts a relay's outages and refusals.
 - Signing in, and East Africa Time.

@@ -62,17 +62,25 @@ export mutation update(edit db: State, edit tx: Tx, id: Text, change: Edit<Plan>
   }
 
   // If a confirmed outing's meeting point changes, its riders are told. If any outing's time does,
-  // those who are booked or still offering are. No other edit tells anyone.
+  // those who are booked or still offering are, with the time that it had. No other edit tells
+  // anyone.
   claim if succeeds and (old db).outings.row(id) is some(outing) {
     has_new_point = outing.confirmed is not none
       and result.description.meeting_point != outing.description.meeting_point
     has_new_time = result.terms.leaves_at != outing.terms.leaves_at
     news.tell.calls.size == Int(has_new_point) + Int(has_new_time)
       and (if has_new_point and outing.confirmed is some(group) {
-        news.tell(_, :moved, id, group.riders, _) called
+        news.tell(_, :moved, id, group.riders, _, _) called
       })
       and (if has_new_time {
-        news.tell(_, :time_changed, id, booked_or_offering(old db, tx.now, id, outing), _) called
+        news.tell(
+          _,
+          :time_changed,
+          id,
+          booked_or_offering(old db, tx.now, id, outing),
+          _,
+          some(outing.terms.leaves_at),
+        ) called
       })
   }
 
@@ -83,7 +91,8 @@ export mutation update(edit db: State, edit tx: Tx, id: Text, change: Edit<Plan>
   plan = change.over(Plan { description: saved.description, terms: saved.terms })
   if plan.terms != saved.terms { check_new_terms(db, tx.now, id, saved, plan.terms) }
   if plan.terms.leaves_at != saved.terms.leaves_at {
-    news.tell(edit tx, :time_changed, id, booked_or_offering(db, tx.now, id, saved))
+    told = booked_or_offering(db, tx.now, id, saved)
+    news.tell(edit tx, :time_changed, id, told, old_time: saved.terms.leaves_at)
   }
 
   db.outings.put(id, Outing { ..saved, description: plan.description, terms: plan.terms })

@@ -45,7 +45,7 @@ test "a request that stands keeps its place, and each new one mails the guide" {
     wait(1m)
     expect leavers(gus, id) == ["ann", "bo"] and since.outgoing_calls("MAIL").size == 3
     expect mail_to("gus", since)[2]
-      == "bo has asked to leave “Lions” on 2 March 2027. They stay booked, and owe their share, until you confirm someone in their place.\n\nhttps://app.example/outings/{id}\n"
+      == "bo has asked to leave “Lions” on 2 March 2027 at 06:00 EAT. They stay booked, and owe their share, until you confirm someone in their place.\n\nhttps://app.example/outings/{id}\n"
   })
 }
 

@@ -5,7 +5,7 @@ import ./helpers {
   approve, ask_to_leave, booked, cancel, confirm, mail_to, move, new_guide, offer, post,
   subjects_to,
 }
-import ./main { play }
+import ./main { play, play_on }
 
 with scenarios
 
@@ -74,5 +74,18 @@ test "mail about moves that waited gives each old time, unless it's the true one
     wait(1h)
     first = about_move(if last == "06:00" { none } else { "06:00" }, last)
     expect texts_to("ann", since).sorted() == [first, about_move("07:00", last)]
+  })
+}
+
+// The data that a scene left on the last release that saved no old times. Ann was booked on Lions,
+// and Gus moved it from 06:00 to 07:00 while the relay was down.
+const first_file: [u8] = embed "before_old_times/state.0"
+const second_file: [u8] = embed "before_old_times/state.1"
+
+test "a mail about a move that an earlier release left waiting goes without the old time" {
+  play_on([("data/state.0", first_file), ("data/state.1", second_file)], () => {
+    since = checkpoint()
+    wait(1h)
+    expect texts_to("ann", since) == [about_move(none, "07:00")]
   })
 }

@@ -34,7 +34,7 @@ test "a move keeps the line, and an offer from a screen with the old time fails"
     for name in ["ann", "bo", "cy"] {
       expect subjects_to(name, since) == [new_time]
       expect mail_to(name, since) == [
-        "“Lions” on 6 March 2027 has a new time.\nIt leaves at 07:30 EAT. Meeting point: Talek Gate\n\nhttps://app.example/outings/{id}\n",
+        "“Lions” on 6 March 2027 has a new time. Its old time was 06:00 EAT.\nIt leaves at 07:30 EAT. Meeting point: Talek Gate\n\nhttps://app.example/outings/{id}\n",
       ]
     }
 

@@ -27,7 +27,15 @@ pub type Event =
 pub Event is Json { is_saved = true }
 
 // `withdrawn` has the ids of the outings on which a booking withdrew this person's offers.
-data News { event: Event, outing_id: Text, member_id: Text, withdrawn: List<Text> = [] }
+// `old_time` is the one that the outing was moved from, which earlier releases didn't save.
+data News {
+  event: Event,
+  outing_id: Text,
+  member_id: Text,
+  withdrawn: List<Text> = [],
+  old_time: time.TimeOfDay? = none,
+}
+
 News is Json { is_saved = true }
 
 data NewsMails {}
@@ -37,13 +45,21 @@ NewsMails is jobs.Queue {
   Value = News
 }
 
-pub fn tell(edit tx: Tx, event: Event, outing_id: Str, member_ids: [Text], withdrawn: [Text] = []) {
+pub fn tell(
+  edit tx: Tx,
+  event: Event,
+  outing_id: Str,
+  member_ids: [Text],
+  withdrawn: [Text] = [],
+  old_time: time.TimeOfDay? = none,
+) {
   for member_id in member_ids {
     NewsMails {}.add(edit tx, member_id, News {
       event,
       outing_id,
       member_id,
       withdrawn: copy withdrawn,
+      old_time,
     })
   }
 }
@@ -158,7 +174,11 @@ fn letter_for(db: State, news: News, now: Moment) -> Letter? {
   }
 
   outing = try db.outings.get(news.outing_id)
-  which = "“{outing.description.title}” on {day_text(outing)}"
+
+  // Two outings may share a title and a day, so each letter has the time, here or in
+  // `where_to_meet`.
+  that_day = "“{outing.description.title}” on {day_text(outing)}"
+  which = "{that_day} at {time_text(outing.terms.leaves_at)} EAT"
   is_going = outing.cancellation is none and outing.has_booked(news.member_id)
   match news.event {
     :canceled => Letter {
@@ -167,17 +187,17 @@ fn letter_for(db: State, news: News, now: Moment) -> Letter? {
     }
     :moved if is_going => Letter {
       subject: "Your meeting point has changed",
-      text: "{which} has a new meeting point.\n{where_to_meet(outing)}",
+      text: "{that_day} has a new meeting point.\n{where_to_meet(outing)}",
     }
     :time_changed
       if db.is_booked_or_offering(news.outing_id, outing, news.member_id, now) => Letter {
         subject: "Your outing's time has changed",
-        text: "{which} has a new time.\n{where_to_meet(outing)}",
+        text: "{that_day} has a new time.{moved_from(outing, news)}\n{where_to_meet(outing)}",
       }
     :confirmed if is_going => Letter {
       subject: "You're booked, for {shillings(outing.owed_by(news.member_id))}",
       text: """
-        You're going on {which}. {what_to_pay(db, outing, news)}
+        You're going on {that_day}. {what_to_pay(db, outing, news)}
         {where_to_meet(outing)}{withdrawals(db.outings.get_all(news.withdrawn))}
         """,
     }
@@ -247,19 +267,26 @@ pub fn letter_hides_limits(a: State, b: State, news: News, now: Moment) -> Proof
 fn withdrawals(outings: [(Text, Outing)]) -> Text {
   if outings.is_empty() { return "" }
   lines = outings.map(
-    ((_, other)) => "\n- “{other.description.title}” on {day_text(other)} at {time_text(other)}"
+    ((
+      _,
+      other,
+    )) => "\n- “{other.description.title}” on {day_text(other)} at {time_text(other.terms.leaves_at)}"
   )
   "\n\nOutings that leave less than {least_gap_text} apart clash, so this booking withdrew your offer on:{lines.join("")}"
 }
 
-fn where_to_meet(outing: Outing) -> Text {
-  "It leaves at {time_text(outing)} EAT. Meeting point: {outing.description.meeting_point}"
+// An outing may have been moved back by the time that this is sent.
+fn moved_from(outing: Outing, news: News) -> Text {
+  old_time = time_text(news.old_time else return "")
+  if old_time == time_text(outing.terms.leaves_at) { return "" }
+  " Its old time was {old_time} EAT."
 }
 
-fn time_text(outing: Outing) -> Text {
-  leaves_at = outing.terms.leaves_at
-  "{leaves_at.hour.zero_pad(2)}:{leaves_at.minute.zero_pad(2)}"
+fn where_to_meet(outing: Outing) -> Text {
+  "It leaves at {time_text(outing.terms.leaves_at)} EAT. Meeting point: {outing.description.meeting_point}"
 }
+
+fn time_text(at: time.TimeOfDay) -> Text { "{at.hour.zero_pad(2)}:{at.minute.zero_pad(2)}" }
 
 fn day_text(outing: Outing) -> Text {
   day = outing.terms.day

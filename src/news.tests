@@ -29,7 +29,7 @@ test "everyone who offered is told whether they go" {
       "You're going on “Lions” on 6 March 2027. Your share is KSh 9,000, to pay to gus.\nIt leaves at 06:00 EAT. Meeting point: Talek Gate{link}",
     ]
     expect mail_to("bo", since) == [
-      "“Lions” on 6 March 2027 has been confirmed, and you aren't in its group. You owe nothing.\nYour offer stays on standby, so you could still be booked before it leaves. If you no longer want to go, withdraw it.{link}",
+      "“Lions” on 6 March 2027 at 06:00 EAT has been confirmed, and you aren't in its group. You owe nothing.\nYour offer stays on standby, so you could still be booked before it leaves. If you no longer want to go, withdraw it.{link}",
     ]
   })
 }
@@ -44,7 +44,7 @@ test "a cancellation goes to those who might have gone, and to a guide who didn'
     cancel(if is_confirmed { gus } else { signed_in("admin") }, id)
     wait(1m)
     expect mail_to("ann", since)[0]
-      .starts_with("“Lions” on 6 March 2027 has been canceled: The river is up.")
+      .starts_with("“Lions” on 6 March 2027 at 06:00 EAT has been canceled: The river is up.")
     counts = ["ann", "bo", "gus"].map(name => mail_to(name, since).size)
     expect counts == if is_confirmed { [1, 1, 0] } else { [1, 1, 1] }
   })

@@ -173,7 +173,7 @@ test "a replaced rider keeps their refund, and a cancellation makes one of all t
     approve(gus, id)
     wait(1m)
     expect mail_to("bo", replaced) == [
-      "Someone has taken your place on “Lions” on 6 March 2027, as you asked. You owe nothing. You're due a refund of KSh 12,000 from gus.\n\nhttps://app.example/outings/{id}\n",
+      "Someone has taken your place on “Lions” on 6 March 2027 at 06:00 EAT, as you asked. You owe nothing. You're due a refund of KSh 12,000 from gus.\n\nhttps://app.example/outings/{id}\n",
     ]
     expect [ann, bo].map(person => refunds(person, id)) == [["ann 4000"], ["bo 12000"]]
     expect takings(gus, id) == "KSh 8,000 paid, and KSh 16,000 to come. KSh 16,000 to refund."
