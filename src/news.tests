@@ -3,7 +3,7 @@ import server/scenarios {
 }
 import ./account { joined, signed_in }
 import ./helpers {
-  approve, ask_to_leave, booked, cancel, confirm, mail_to, new_guide, offer, post, shown,
+  approve, ask_to_leave, booked, cancel, confirm, mail_to, new_guide, offer, plan_for, post, shown,
 }
 import ./main { play }
 import ./people { invited }
@@ -149,6 +149,30 @@ test "a mail that's refused is tried until three days after its outing, and no l
     set_peer("smtp", :ok)
     wait(1h)
     expect mail_to("ann", since).size == expected
+  })
+}
+
+test "a mail that waited for the server isn't sent over three days after its outing" {
+  (day, at, is_sent) = each((9, "05:00", true), (9, "07:00", false), (21, "06:00", false))
+  play(() => {
+    (gus, ann) = (new_guide("gus"), joined("ann"))
+    ids = [post(gus, "Lions", places: 1), post(gus, "Owls", places: 1, day: 25)]
+    set_peer("smtp", :down)
+    for id in ids {
+      offer(ann, id, 24_000)
+      confirm(gus, id)
+    }
+
+    wait(1m)
+    kill()
+    wait(plan_for("Lions", day: day, at: at).terms.departure() - Clock.now())
+    since = checkpoint()
+    set_peer("smtp", :ok)
+    start([])
+    wait(48h)
+    expect ["“Lions”", "“Owls”"].map(title => mail_to("ann", since).count(it => it.contains(title)))
+      == [Int(is_sent), 1]
+    expect since.was_logged("a mail about outing {ids[0]} wasn't sent") != is_sent
   })
 }
 
