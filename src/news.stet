@@ -89,6 +89,13 @@ fn send(mailer: Mailer, site_url: Href, news: News) {
   // Success ends the job, so nobody may be passed over while there's something to tell them.
   claim if succeeds { mail.try_send returned :done(_) or letter_for returned none }
 
+  // No letter goes that was written more than three days after its outing was due to leave.
+  claim before mail.try_send(_, _) {
+    last letter_for(db, _, now) returned _
+      and db.outings.row(news.outing_id) is some(saved)
+      and now <= saved.terms.departure() + 72h
+  }
+
   letter = letter_for(database.state(), news, Clock.now()) else return
 
   // A disabled person keeps their bookings and can't sign in, so mail is all that can reach them.
