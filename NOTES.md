@@ -67,7 +67,8 @@ is canceled or due to leave, every rule about an open offer holds for it too.
 18. Once the mail has gone, the latest departure time that each rider was given is the true one.
 
 ### Mail and links
-19. A mail about an outing gives its day, and its time of departure as it is at sending.
+19. A mail about an outing gives its day, and its time of departure as it is at sending. It
+    never goes more than three days after the outing was due to leave.
 20. Every link in the app opens the screen that it names.
 
 ### Who may see and do what
@@ -134,7 +135,7 @@ is canceled or due to leave, every rule about an open offer holds for it too.
   and "Your place has been taken" once its reader is booked again. These mails also go to anyone whose
   account has since been disabled.
 - A mail about an outing is tried until three days after it was due to leave, even if the relay
-  refuses it. Only the server's log says when one can't be sent.
+  refuses it. Only the server's log says when one can't be sent, or is dropped for being later than that.
 - No money passes through the app. A tick records that the guide holds that moment's share, and
   unticking clears the amount, with any refund in it. Ticking someone who is already ticked changes
   nothing. A tick from before amounts were recorded counts as its outing's share.

@@ -38,6 +38,7 @@ The proofs about calls begin when the server gets one. That the page sends what 
 - "You're booked" is only written to a rider of an outing that's still on. That subject and "Your share is now" give the saved share.
 - An edit of a confirmed outing's meeting point asks for a mail to just its riders. An edit of any outing's time asks for one to just those who are booked or still offering. No other edit asks for any, nor does a refused one.
 - Both of those mails end with the meeting point as it is when they're written. In the one about the time, the true time comes just before that.
+- None is given to the relay if it would be written more than three days after its outing was due to leave. That the log then says so is only tested.
 - A try at sending only succeeds if the relay takes the mail, or if its news is no longer true, as NOTES.md lists.
 - The rest is only tested: a mail's other wording and any refund or old time in it, who is mailed about anything but an edit, and queuing, addressing and retrying each mail. So it isn't proved that a mail reaches the right person, or that a rider's last one has the true time and meeting point.
 

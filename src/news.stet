@@ -73,16 +73,8 @@ pub fn send_all() {
   // can't arrive after a newer one.
   options = jobs.Options { give_up: :not_ever, max_concurrent_per_owner: 1 }
   NewsMails {}.run_calls(database, :one_peer, options: options, job => {
-    send(mailer, site_url, job.value) catch failure {
-      fail if is_too_late(job.value) { jobs.give_up(failure) } else { failure }
-    }
+    send(mailer, site_url, job.value)
   })
-}
-
-// A mail is tried until three days after its outing, since it may be about a share or a refund.
-fn is_too_late(news: News) -> Bool {
-  outing = database.state().outings.get(news.outing_id) else panic("an outing is never removed")
-  Clock.now() > outing.terms.departure() + 72h
 }
 
 fn send(mailer: Mailer, site_url: Href, news: News) {
@@ -96,7 +88,7 @@ fn send(mailer: Mailer, site_url: Href, news: News) {
       and now <= saved.terms.departure() + 72h
   }
 
-  letter = letter_for(database.state(), news, Clock.now()) else return
+  letter = letter_if_in_time(database.state(), news, Clock.now()) else return
 
   // A disabled person keeps their bookings and can't sign in, so mail is all that can reach them.
   member = database.members().get(news.member_id)
@@ -113,6 +105,21 @@ fn send(mailer: Mailer, site_url: Href, news: News) {
   }
 
   with mail.Transport = mailer.relay { jobs.require_sent(mail.try_send("", message)) }
+}
+
+// A mail is tried until three days after its outing, since it may be about a share or a refund.
+// Giving up is logged.
+fn letter_if_in_time(db: State, news: News, now: Moment) -> Letter? {
+  outing = db.outings.get(news.outing_id) else panic("an outing is never removed")
+  if now > outing.terms.departure() + 72h {
+    fail jobs.give_up(
+      error.other(
+        "a mail about outing {news.outing_id} wasn't sent, as that was due to leave over three days ago"
+      )
+    )
+  }
+
+  letter_for(db, news, now)
 }
 
 data Letter { subject: Text, text: Text }

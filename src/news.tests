@@ -141,7 +141,7 @@ test "whatever goes wrong with the relay, everyone is told if it's mended before
 test "a mail that's refused is tried until three days after its outing, and no longer" {
   (hours, expected) = each((89, 1), (91, 0))  // The outing leaves in 18 hours.
   play(() => {
-    (gus, id) = offered_outing(day: 2)
+    ((gus, id), posted) = (offered_outing(day: 2), checkpoint())
     set_peer("smtp", :status(550))
     confirm(gus, id)
     wait(hours * 1h)
@@ -149,6 +149,7 @@ test "a mail that's refused is tried until three days after its outing, and no l
     set_peer("smtp", :ok)
     wait(1h)
     expect mail_to("ann", since).size == expected
+    expect posted.was_logged("a mail about outing {id} wasn't sent") == (expected == 0)
   })
 }
 
