@@ -3,7 +3,9 @@ import test_tabs { BrowserTab, css }
 import server/scenarios { TestClient, wait }
 import ./account { joined }
 import ./board
-import ./helpers { ask_to_leave, booked, new_guide, offer, post, rider_names, shown, withdraw }
+import ./helpers {
+  approve, ask_to_leave, booked, new_guide, offer, post, rider_names, shown, tick, withdraw,
+}
 import ./main { play }
 
 with scenarios, test_tabs
@@ -57,4 +59,81 @@ test "nor does a cancellation that didn't get through, for an outing's changed g
     confirm_by(tab, "Confirm the outing")
     expect shown(gus, id).phase is :confirmed and rider_names(gus, id) == ["bo"]
   })
+}
+
+table Pause | length: Duration {
+  brief     | 5s
+  long      | 11m
+}
+
+type Step =
+  | withdraw  // by the first in line, whom the next replaces
+  | pause(Pause)
+  | hide  // the tab, which then gets no news until he next uses it
+  | click_a_box
+  | pay_back
+  | decline
+  | confirm
+
+type Steps = List<Step> where it.size <= 6
+
+test "whatever a guide does first, a try fails just if there's been a change since the last" (
+  is_open: Bool,
+  steps: Steps,
+) {
+  set_time_limit(5m)
+  play(() => {
+    gus = new_guide("gus")
+    line = List.filled_by(steps.count(it => it is :withdraw) + 1, i => joined("p{i}"))
+    id = if is_open { post(gus, "Lions", places: 1) } else { outing_with_a_refund(gus) }
+    for person in line { offer(person, id, 24_000) }
+    button = if is_open { "Confirm the outing" } else { "Confirm the change" }
+    tab = gus.open_tab("/outings/{id}")
+    var first = 0, has_changed = false, is_hidden = false
+    for step in steps + [Step.confirm, :confirm] {
+      if is_hidden and step is not :withdraw | :pause(_) {
+        tab.show()
+        is_hidden = false
+      }
+
+      match step {
+        :withdraw => {
+          withdraw(line[first], id)
+          (first, has_changed) = (first + 1, true)
+        }
+        :pause(pause) => wait(pause.length)
+        :hide => {
+          tab.hide()
+          is_hidden = true
+        }
+        :click_a_box => if not is_open { tab.click("bo has paid") }
+        :pay_back => if tab.is_visible("ann has been paid back") {
+          tab.click("ann has been paid back")
+          tab.click("Yes, it's paid back")
+        }
+        :decline => {
+          tab.click(button)
+          tab.click("Not yet")
+        }
+        :confirm => {
+          confirm_by(tab, button)
+          is_booked = shown(gus, id).phase is :confirmed and rider_names(gus, id).has("p{first}")
+          expect is_booked == not has_changed and tab.has_text(css("body"), stopped) == has_changed
+          if is_booked { return }
+          has_changed = false
+        }
+      }
+    }
+  })
+}
+
+// Ann is due 12,000, since Bo joined her, and has asked to leave.
+fn outing_with_a_refund(gus: TestClient) -> Text {
+  ann = joined("ann")
+  id = booked(gus, [copy ann], 24_000, places: 2)
+  tick(gus, id, "ann")
+  offer(joined("bo"), id, 12_000)
+  approve(gus, id)
+  ask_to_leave(ann, id)
+  id
 }
