@@ -17,7 +17,9 @@ There are none.
    Every other change of a limit keeps its place, and withdrawing gives it up. So nobody who would go
    loses their place because someone else makes an offer or raises a limit.
 5. A confirmation fails if the group or its price isn't the one that the guide was shown. So does a
-   proposal's, if who joins, who leaves or the share isn't.
+   proposal's, if who joins, who leaves or the share isn't. The first try also fails if those have
+   changed since the screen was loaded, however long the guide has waited, and whatever they've ticked
+   or refunded since. The next try works.
 6. An outing is only confirmed while it's open. After that, its group only changes when its guide
    confirms a whole proposal, before it's due to leave. Once someone is booked, their share never
    rises, and they never leave the group without having asked to. Newcomers first replace those who
@@ -96,7 +98,7 @@ is canceled or due to leave, every rule about an open offer holds for it too.
   shows the old time fails. An outing that was confirmed before there was standby can be moved too.
 - On a guide's screen, a waiting proposal is above the riders.
 - A group that changes and then changes back can be confirmed, though a screen that showed the change
-  stops the first try. Signing in again counts as loading the screen.
+  stops the first try. A change that only arrives as the guide signs in again doesn't stop it.
 - A cancellation lets its riders offer on outings that clashed with it, but restores no offer. Being
   replaced does the same, and the outing stays among that person's own. A move that ends a clash
   restores no offer either.

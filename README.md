@@ -93,6 +93,7 @@ The proofs trust Stet's store and its accounts, including who is calling. They a
 - That earlier releases' data opens. In the sample in src/before_standby/, a confirmed outing stays closed and each tick counts as the share. In src/before_old_times/, a waiting mail about a move still goes.
 - The screens, including when the edit form offers the time, that the limit they suggest does what they say, that a waiting proposal is above the riders, that every link opens the screen that it names, and that a long name fits the header.
 - That mail outlasts a relay's outages and refusals.
+- That a guide's first try fails once the group or the proposal on their screen has changed, and that the next works.
 - Signing in, and East Africa Time.
 - Races, lost replies, crashes and restarts.
 

@@ -100,19 +100,24 @@ test "an untick fails if its screen doesn't show the refund yet" {
   })
 }
 
-// What comes with the answer to the guide's own save is taken by the page for no change at all.
+// The refund changes while the question is open, by the guide's own slow save or on another device.
 test "an answer only counts for the amount that its question named" {
   (control, answer) =
     each(("ann has paid", "Untick"), ("ann has been paid back", "Yes, it's paid back"))
+  is_own_save = each(true, false)
   play(() => {
     (gus, id) = lions()
     approve(gus, id)
     offer(joined("di"), id, 6_000)
     tab = gus.open_tab("/outings/{id}")
-    tab.set_network(:late_request(1s))
-    tab.click("Confirm the change")
-    tab.click("Confirm")
+    if is_own_save {
+      tab.set_network(:late_request(1s))
+      tab.click("Confirm the change")
+      tab.click("Confirm")
+    }
+
     tab.click(control)
+    if not is_own_save { approve(gus, id) }
     wait(5s)
     expect question(tab).contains("KSh 4,000") and refunds(gus, id) == ["ann 6000"]
     tab.click(answer)

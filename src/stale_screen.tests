@@ -1,7 +1,7 @@
 // A guide confirms from a screen on which the group has changed since it was loaded.
 import test_tabs { BrowserTab, css }
 import server/scenarios { TestClient, wait }
-import ./account { joined }
+import ./account { joined, sign_in_by_form }
 import ./board
 import ./helpers {
   approve, ask_to_leave, booked, new_guide, offer, post, rider_names, shown, tick, withdraw,
@@ -58,6 +58,42 @@ test "nor does a cancellation that didn't get through, for an outing's changed g
     expect shown(gus, id).phase is :open and tab.has_text(css("body"), stopped)
     confirm_by(tab, "Confirm the outing")
     expect shown(gus, id).phase is :confirmed and rider_names(gus, id) == ["bo"]
+  })
+}
+
+test "a change that comes with signing in again stops nothing, but one that was shown before does" {
+  has_seen_it = each(false, true)
+  play(() => {
+    (gus, ann) = (new_guide("gus"), joined("ann"))
+    id = post(gus, "Lions", places: 1)
+    for person in [copy ann, joined("bo")] { offer(person, id, 24_000) }
+    tab = gus.open_tab("/outings/{id}")
+    if has_seen_it { withdraw(ann, id) }
+    wait(15s)
+    expect gus.post("/_calls/sign_out", "").status() == 204
+    wait(15s)
+    if not has_seen_it { withdraw(ann, id) }
+    sign_in_by_form(tab, "gus", "a-password")
+    wait(15s)
+    confirm_by(tab, "Confirm the outing")
+    expect (shown(ann, id).phase is :confirmed) != has_seen_it
+  })
+}
+
+test "a group that changes back stops the first try, if the screen showed the change" {
+  play(() => {
+    (gus, bo) = (new_guide("gus"), joined("bo"))
+    id = post(gus, "Lions")
+    offer(joined("ann"), id, 24_000)
+    tab = gus.open_tab("/outings/{id}")
+    offer(bo, id, 12_000)
+    wait(15s)
+    withdraw(bo, id)
+    wait(15s)
+    for is_booked in [false, true] {
+      confirm_by(tab, "Confirm the outing")
+      expect (shown(gus, id).phase is :confirmed) == is_booked
+    }
   })
 }
 

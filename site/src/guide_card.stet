@@ -1,13 +1,11 @@
 // The guide's side of an outing: who would go, and the button that confirms them.
-import calls
 import locale
 import widgets/dialog
 import ../../share/money { shillings }
-import ../../share/refusals
 import ../../src/board { Detail }
 import ../../src/guiding
+import ./confirming { confirming }
 import ./riders { Riders }
-import ./wording
 
 pub view GuideCard(detail: Detail) {
   <section class="card stack" aria-label="Your group">
@@ -47,7 +45,7 @@ fn explanation(detail: Detail) -> Text {
 // This is drawn even while there's no group, so that any change since the screen was loaded stops
 // the next press. The server also compares the group, for a change that hasn't reached the screen.
 view ConfirmButton(detail: Detail) {
-  live decision = calls.deciding_on(detail.group)
+  live decision = confirming(detail.group)
 
   fn ask() -> Bool {
     group = detail.group else return false
@@ -61,16 +59,12 @@ view ConfirmButton(detail: Detail) {
   }
 
   fn confirm() {
-    await Server.guiding.confirm(detail.listing.id, @decision.seen) catch error {
-      fail wording.if_changed(error, refusals.group_has_changed)
-    }
+    named = detail.group
+    if not await ask() { return }
+    await @decision.try_with(named, seen => await Server.guiding.confirm(detail.listing.id, seen))
   }
 
-  <button
-    class="primary"
-    disabled={detail.group is none}
-    on.click={if await ask() { await confirm() }}
-  >
+  <button class="primary" disabled={detail.group is none} on.click={await confirm()}>
     "Confirm the outing"
   </button>
   <small class="muted">"You can confirm until it's due to leave."</small>

@@ -1,18 +1,16 @@
 // The guide's view of standby: who would join and leave, and the button that confirms it.
-import calls
 import locale
 import widgets/dialog
 import ../../share/money { shillings }
-import ../../share/refusals
 import ../../src/board { Detail }
 import ../../src/guiding
 import ../../src/proposals { Proposal }
-import ./wording
+import ./confirming { confirming }
 
 // This is drawn even while there's no proposal, so that any change since the screen was loaded
 // stops the next press.
 pub view ProposalCard(detail: Detail) {
-  live decision = calls.deciding_on(detail.proposal)
+  live decision = confirming(detail.proposal)
 
   fn ask() -> Bool {
     proposal = detail.proposal else return false
@@ -25,9 +23,12 @@ pub view ProposalCard(detail: Detail) {
   }
 
   fn confirm() {
-    await Server.guiding.confirm_proposal(detail.listing.id, @decision.seen) catch error {
-      fail wording.if_changed(error, refusals.group_has_changed)
-    }
+    named = detail.proposal
+    if not await ask() { return }
+    await @decision.try_with(
+      named,
+      seen => await Server.guiding.confirm_proposal(detail.listing.id, seen),
+    )
   }
 
   <section class="card stack" aria-label="Standby">
@@ -39,11 +40,7 @@ pub view ProposalCard(detail: Detail) {
         "Nobody on standby could join yet."
       }
     </p>
-    <button
-      class="primary"
-      disabled={detail.proposal is none}
-      on.click={if await ask() { await confirm() }}
-    >
+    <button class="primary" disabled={detail.proposal is none} on.click={await confirm()}>
       "Confirm the change"
     </button>
     <small class="muted">

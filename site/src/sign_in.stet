@@ -4,6 +4,9 @@ import ../../share/joining { anyone_may_join }
 import ../../src/account
 import ./layout { Field }
 
+// How many times someone has signed in again without a reload.
+pub var count = 0
+
 pub view SignInForm() {
   var is_joining = false
 
@@ -14,7 +17,12 @@ pub view SignInForm() {
     if @is_joining {
       <JoinForm/>
     } else {
-      <form on.submit={await Server.account.sign_in(form)}>
+      <form
+        on.submit={
+          await Server.account.sign_in(form)
+          @count += 1
+        }
+      >
         <Field label="Email" name="email" type="email" required autocomplete="username"/>
         <Field
           label="Password"
