@@ -1,5 +1,5 @@
 // Where the page's links lead.
-import test_tabs { BrowserTab, css }
+import test_tabs { css }
 import server/scenarios { TestClient, anonymous }
 import ./account { joined, signed_in }
 import ./helpers { booked, new_guide, post }
@@ -44,21 +44,18 @@ fn heading_for(link: Str) -> Text {
   }
 }
 
-// Opens a screen with all of its links showing.
-fn open_links(tab: BrowserTab, address: Str) {
-  tab.visit(address)
-  if tab.is_visible("Account menu") { tab.click("Account menu") }
-}
-
 // Clicks every link on every screen that can be reached from these, and returns their words.
 fn follow_links(person: TestClient, starts: [Text]) -> List<Text> {
   tab = person.open_tab("/")
   var addresses: List<Text> = copy starts, followed = Set<Text>(), done = 0
   while done < addresses.size {
-    open_links(tab, addresses[done])
+    tab.visit(addresses[done])
+    if tab.is_visible("Account menu") { tab.click("Account menu") }
     for link in tab.texts(css("a")) {
-      open_links(tab, addresses[done])
-      tab.click(css("a", text: link))
+      tab.visit(addresses[done])
+      target = css("a", text: link)
+      if not tab.is_visible(target) { tab.click("Account menu") }
+      tab.click(target)
       expect (link, tab.texts(css("h1"))) == (link, [heading_for(link)])
       followed.add(link)
       if not addresses.has(tab.address()) { addresses.push(tab.address()) }

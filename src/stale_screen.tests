@@ -68,6 +68,8 @@ test "a change that comes with signing in again stops nothing, but one that was 
     id = post(gus, "Lions", places: 1)
     for person in [copy ann, joined("bo")] { offer(person, id, 24_000) }
     tab = gus.open_tab("/outings/{id}")
+    tab.click("Confirm the outing")  // A page that's never touched is reloaded as its session ends.
+    tab.click("Not yet")
     if has_seen_it { withdraw(ann, id) }
     wait(15s)
     expect gus.post("/_calls/sign_out", "").status() == 204
