@@ -98,7 +98,8 @@ is canceled or due to leave, every rule about an open offer holds for it too.
   shows the old time fails. An outing that was confirmed before there was standby can be moved too.
 - On a guide's screen, a waiting proposal is above the riders.
 - A group that changes and then changes back can be confirmed, though a screen that showed the change
-  stops the first try. A change that only arrives as the guide signs in again doesn't stop it.
+  stops the first try. Signing in again counts as loading the screen, though a change that it had
+  already shown still stops that try, unless the page was reloaded.
 - A cancellation lets its riders offer on outings that clashed with it, but restores no offer. Being
   replaced does the same, and the outing stays among that person's own. A move that ends a clash
   restores no offer either.

@@ -1,5 +1,8 @@
 # Reviews
 
+The bugs below have since been fixed, and the owner has answered the questions. NOTES.md has the
+rules as they are now.
+
 ## 9 January 2027, at 8cff920
 
 Two bugs, both on the page, and five questions for the owner. Unless it says otherwise, Gus's
