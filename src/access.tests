@@ -8,7 +8,7 @@ import ./board { Phase }
 import ./guiding
 import ./helpers {
   approve, ask_to_leave, booked, cancel, confirm, new_guide, offer, paying_back, plan_for, post,
-  rider_names, shown, tick, update,
+  rider_names, shown, tick, ticking, update,
 }
 import ./leaving
 import ./main { play }
@@ -146,7 +146,7 @@ fn run_an_outing(guide: TestClient, rider: TestClient, newcomer: TestClient, tit
   offer(rider, id, 7_000)
   confirm(guide, id)
   name = rider_names(guide, id)[0]
-  tick(guide, id, name)
+  for has_paid in [true, false, true] { guide.send(ticking(guide, id, name, has_paid)) }
   ask_to_leave(rider, id)
   offer(newcomer, id, 5_000)
   approve(guide, id)

@@ -61,6 +61,18 @@ test "a double click on a rider's box leaves their refund" {
   })
 }
 
+test "both halves of a double click count on a box with no refund" {
+  play(() => {
+    (gus, id) = lions()
+    tab = gus.open_tab("/outings/{id}")
+    for name in ["ann", "bo"] {
+      tab.double_click("{name} has paid")
+      wait(5s)
+      expect tab.is_checked("ann has paid") and paid_count(gus, id) == 1
+    }
+  })
+}
+
 test "unticking asks first just when it would clear a refund" {
   play(() => {
     ((gus, id), is_canceled) = (lions(), each(false, true))
