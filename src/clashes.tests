@@ -2,12 +2,12 @@
 import calls { Edit, Seen }
 import tasks
 import test_tabs
-import server/scenarios { TestClient, checkpoint, kill, move_clock, start, wait }
+import server/scenarios { TestClient, checkpoint, kill, move_clock, set_peer, start, wait }
 import ./account { joined, signed_in }
 import ./board { Phase }
 import ./helpers {
   approval, ask_to_leave, cancel, confirm, confirmation, mail_to, new_guide, offer, post, move,
-  moving, rider_names, shown, time_of, wait_until, withdraw,
+  moving, rider_names, shown, subjects_to, time_of, wait_until, withdraw,
 }
 import ./main { play }
 import ./offers
@@ -115,6 +115,25 @@ test "a booking's mail names just the outings that its own reader lost an offer 
     ]
     expect mail_to("bo", since).map(text => text.contains("Rhinos")) == [false]
     expect (shown(bo, rhinos).my_limit, shown(ann, off).my_limit) == (some(100), some(24_000))
+  })
+}
+
+test "if a booking's mail is skipped, nothing names the offer that it withdrew" {
+  play(() => {
+    (gus, ann) = (new_guide("gus"), joined("ann"))
+    (lions, cheetahs) = (post(gus, "Lions"), post(new_guide("hal"), "Cheetahs"))
+    for id in [lions, cheetahs] { offer(ann, id, 24_000) }
+    set_peer("smtp", :down)
+    confirm(gus, lions)
+    cancel(gus, lions)
+    wait(1m)
+    since = checkpoint()
+    set_peer("smtp", :ok)
+    wait(1h)
+    expect subjects_to("ann", since) == ["Your outing has been canceled"]
+    expect not mail_to("ann", since)[0].contains("Cheetahs")
+    expect shown(ann, cheetahs).my_limit is none
+    offer(ann, cheetahs, 24_000)
   })
 }
 
@@ -256,6 +275,21 @@ test "a move is refused if it would clash with a booking, and the refusal names 
 
     for at in ["09:00", "15:00"] { move(gus, ids[0], at) }
     expect ids.map(id => shown(ann, id).standing) == standings
+  })
+}
+
+test "an offer that's too low to go still stops a move, until it's withdrawn" {
+  play(() => {
+    (gus, ann) = (new_guide("gus"), joined("ann"))
+    (id, _) = (post(gus, "Lions"), post_for_ann(new_guide("hal"), "12:00", :booked))
+    offer(ann, id, 1)
+    expect move(gus, id, "09:01") fails e and e.message == would_clash
+    withdraw(ann, id)
+    wait(1m)
+    since = checkpoint()
+    move(gus, id, "09:01")
+    wait(1m)
+    expect time_of(ann, id) == "09:01" and since.outgoing_calls("").is_empty()
   })
 }
 

@@ -2,10 +2,14 @@ import test_tabs
 import time
 import server/scenarios { anonymous, wait }
 import ./account { joined, signed_in }
-import ./helpers { cancel, confirm, new_guide, offer, plan_for, post, shown, update, withdraw }
+import ./helpers {
+  cancel, confirm, move, new_guide, offer, paying_back, plan_for, post, refunds, rider_names, shown,
+  tick, time_of, update, withdraw,
+}
 import ./main { play }
 import ./offers
 import ./board
+import ./people { invited }
 
 with scenarios
 
@@ -108,5 +112,42 @@ test "a confirmed outing can be canceled knowingly, until the end of its day" {
     cancel(gus, lions)
     wait(5m)
     expect cancel(gus, owls) fails e and e.message == "This outing's time has passed."
+  })
+}
+
+test "a guide who is made a photographer can't post, but still runs their outings" {
+  play(() => {
+    ((gus, gus_id), ann) = (invited("gus", :guide), joined("ann"))
+    id = post(gus, "Lions")
+    for person in [ann, joined("bo")] { offer(person, id, 12_000) }
+    signed_in("admin").send(Server.people.set_role(gus_id, :photographer))
+    expect post(gus, "Owls") fails e and e.message == "Only a guide can post an outing."
+
+    confirm(gus, id)
+    move(gus, id, "07:00")
+    tick(gus, id, "ann")
+    cancel(gus, id)
+    expect time_of(ann, id) == "07:00" and refunds(ann, id) == ["ann 12000"]
+    gus.send(paying_back(gus, id, "ann"))
+    expect refunds(ann, id).is_empty()
+  })
+}
+
+test "a disabled guide's outing takes offers, which only they can confirm once they're back"
+    with test_tabs {
+  play(() => {
+    ((gus, gus_id), admin) = (invited("gus", :guide), signed_in("admin"))
+    (id, ann, bo) = (post(gus, "Lions"), joined("ann"), joined("bo"))
+    offer(ann, id, 12_000)
+    admin.send(Server.people.set_disabled(gus_id, true))
+    offer(bo, id, 12_000)
+    for person in [ann, bo] {
+      expect person.open_tab("/outings/{id}").is_visible("You'd go, for KSh 12,000")
+    }
+
+    expect confirm(admin, id) fails e and e.message == "Only this outing's guide can do that."
+    admin.send(Server.people.set_disabled(gus_id, false))
+    confirm(signed_in("gus"), id)
+    expect rider_names(ann, id) == ["ann", "bo"]
   })
 }

@@ -1,3 +1,4 @@
+import calls { Edit }
 import tasks
 import test_tabs { css }
 import server/scenarios { TestClient, becomes_true, checkpoint, kill, start, wait }
@@ -5,7 +6,7 @@ import ./account { joined, signed_in }
 import ./board
 import ./helpers {
   approval, approve, ask_to_leave, booked, mail_to, proposed, subjects_to, cancel, confirm,
-  new_guide, offer, paying_back, post, refunds, tick, ticking,
+  new_guide, offer, paying_back, post, refunds, tick, ticking, rider_names, wait_until,
 }
 import ./main { play }
 
@@ -212,6 +213,60 @@ test "someone who is booked again before they're paid back isn't asked to pay tw
     )
     expect gus.send(stale) fails e and e.code == "changed_elsewhere"
     expect refunds(gus, id) == ["bo 4000"]
+  })
+}
+
+test "a refund stays its owner's when two riders have one name" {
+  play(() => {
+    (gus, ann, bo) = (new_guide("gus"), joined("ann"), joined("bo"))
+    id = booked(gus, [ann, bo], 12_000)
+    tick(gus, id, "bo")
+    _ = bo.send(Server.account.rename(Edit.of("bo", "ann")))
+    expect rider_names(gus, id) == ["ann", "ann"]
+    offer(joined("cy"), id, 8_000)
+    approve(gus, id)
+    expect [gus, bo, ann].map(person => refunds(person, id)) == [["ann 4000"], ["ann 4000"], []]
+  })
+}
+
+test "a night outing can't be canceled after midnight, and its shares are then still owed"
+    with test_tabs {
+  is_in_time = each(true, false)
+  play(() => {
+    gus = new_guide("gus")
+    id = post(gus, "Lions", at: "23:30")
+    for name in ["ann", "bo"] { offer(joined(name), id, 12_000) }
+    confirm(gus, id)
+    tick(gus, id, "ann")
+    wait_until("23:59")
+    if is_in_time {
+      cancel(gus, id)
+      expect refunds(gus, id) == ["ann 12000"]
+    } else {
+      wait(2m)
+      for person in [copy gus, signed_in("admin")] {
+        expect cancel(person, id) fails e and e.message == "This outing's time has passed."
+      }
+
+      tick(gus, id, "bo")
+      expect takings(gus, id) == "Everyone has paid."
+    }
+  })
+}
+
+test "a tick after a proposal records only the new share, and not for someone who was replaced"
+    with test_tabs {
+  play(() => {
+    (gus, bo) = (new_guide("gus"), joined("bo"))
+    id = booked(gus, [joined("ann"), bo], 12_000)
+    stale = ticking(gus, id, "bo")
+    ask_to_leave(bo, id)
+    for name in ["cy", "di"] { offer(joined(name), id, 8_000) }
+    approve(gus, id)
+    tick(gus, id, "ann")
+    expect takings(gus, id) == "KSh 8,000 paid, and KSh 16,000 to come."
+    expect refunds(gus, id).is_empty()
+    expect gus.send(stale) fails e and e.message == "They aren't booked on this outing."
   })
 }
 

@@ -5,7 +5,7 @@ import ./account { joined, signed_in }
 import ./board { Standing }
 import ./helpers {
   approval, approve, ask_to_leave, booked, leavers, plan_for, update, subjects_to, confirm,
-  new_guide, offer, post, proposed, rider_names, shown, take_back, tick, withdraw,
+  new_guide, offer, post, proposed, rider_names, shown, take_back, tick, withdraw, mail_to, refunds,
 }
 import ./main { play }
 import ./people { id_of }
@@ -199,5 +199,24 @@ test "mail that waited for the relay has the latest share, and no news that has 
       == [["Your place has been taken"], [booking], [booking], []]
     expect since.outgoing_calls("MAIL")
       .all(mail => not mail.contains("12,000") and not mail.contains("standby"))
+  })
+}
+
+test "a disabled rider's request still stands, and they're mailed of their refund" {
+  play(() => {
+    (Cast { gus, ann, bo, cy, .. }, admin) = (cast(), signed_in("admin"))
+    id = booked(gus, [ann, bo], 12_000, places: 2)
+    tick(gus, id, "bo")
+    ask_to_leave(bo, id)
+    admin.send(Server.people.set_disabled(id_of(admin, "bo"), true))
+    offer(cy, id, 12_000)
+    expect proposed(gus, id) == "cy for bo at 12000"
+    wait(1m)
+    since = checkpoint()
+    approve(gus, id)
+    wait(1m)
+    expect subjects_to("bo", since) == ["Your place has been taken"]
+    expect mail_to("bo", since)[0].contains("You're due a refund of KSh 12,000 from gus.")
+    expect refunds(gus, id) == ["bo 12000"]
   })
 }
