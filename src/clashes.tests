@@ -6,8 +6,8 @@ import server/scenarios { TestClient, checkpoint, kill, move_clock, set_peer, st
 import ./account { joined, signed_in }
 import ./board { Phase }
 import ./helpers {
-  approval, ask_to_leave, cancel, confirm, confirmation, mail_to, new_guide, offer, post, move,
-  moving, rider_names, shown, subjects_to, time_of, wait_until, withdraw,
+  approval, ask_to_leave, cancel, confirm, confirmation, mail_to, move, moving, new_guide, offer,
+  post, rider_names, shown, subjects_to, time_of, wait_until, withdraw,
 }
 import ./main { play }
 import ./offers

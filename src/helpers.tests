@@ -177,3 +177,8 @@ pub fn mail_to(name: Str, since: Checkpoint) -> List<Text> {
 pub fn subjects_to(name: Str, since: Checkpoint) -> List<Text> {
   since.outgoing_calls("MAIL {name}@example.com").map(call => call.header("subject"))
 }
+
+// Each mail's text, without its link.
+pub fn texts_to(name: Str, since: Checkpoint) -> List<Text> {
+  mail_to(name, since).map(text => Text(text.cut_text("\n\nhttps://").0))
+}

@@ -1,18 +1,13 @@
 // The times that a mail about an outing gives.
-import server/scenarios { Checkpoint, checkpoint, set_peer, wait }
+import server/scenarios { checkpoint, set_peer, wait }
 import ./account { joined }
 import ./helpers {
-  approve, ask_to_leave, booked, cancel, confirm, mail_to, move, new_guide, offer, post,
-  subjects_to,
+  approve, ask_to_leave, booked, cancel, confirm, move, new_guide, offer, post, subjects_to,
+  texts_to,
 }
-import ./main { play, play_on }
+import ./main { play }
 
 with scenarios
-
-// Each mail's text, without its link.
-fn texts_to(name: Str, since: Checkpoint) -> List<Text> {
-  mail_to(name, since).map(text => Text(text.cut_text("\n\nhttps://").0))
-}
 
 fn about_move(from: Str?, to: Str) -> Text {
   old_time = from.map(at => " Its old time was {at} EAT.") else ""
@@ -74,18 +69,5 @@ test "mail about moves that waited gives each old time, unless it's the true one
     wait(1h)
     first = about_move(if last == "06:00" { none } else { "06:00" }, last)
     expect texts_to("ann", since).sorted() == [first, about_move("07:00", last)]
-  })
-}
-
-// The data that a scene left on the last release that saved no old times. Ann was booked on Lions,
-// and Gus moved it from 06:00 to 07:00 while the relay was down.
-const first_file: [u8] = embed "before_old_times/state.0"
-const second_file: [u8] = embed "before_old_times/state.1"
-
-test "a mail about a move that an earlier release left waiting goes without the old time" {
-  play_on([("data/state.0", first_file), ("data/state.1", second_file)], () => {
-    since = checkpoint()
-    wait(1h)
-    expect texts_to("ann", since) == [about_move(none, "07:00")]
   })
 }

@@ -5,8 +5,8 @@ import server/scenarios { TestClient, becomes_true, checkpoint, kill, start, wai
 import ./account { joined, signed_in }
 import ./board
 import ./helpers {
-  approval, approve, ask_to_leave, booked, mail_to, proposed, subjects_to, cancel, confirm,
-  new_guide, offer, paying_back, post, refunds, tick, ticking, rider_names, wait_until,
+  approval, approve, ask_to_leave, booked, cancel, confirm, mail_to, new_guide, offer, paying_back,
+  post, proposed, refunds, rider_names, subjects_to, tick, ticking, wait_until,
 }
 import ./main { play }
 

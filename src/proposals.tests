@@ -4,8 +4,8 @@ import server/scenarios { TestClient, checkpoint, set_peer, wait }
 import ./account { joined, signed_in }
 import ./board { Standing }
 import ./helpers {
-  approval, approve, ask_to_leave, booked, leavers, plan_for, update, subjects_to, confirm,
-  new_guide, offer, post, proposed, rider_names, shown, take_back, tick, withdraw, mail_to, refunds,
+  approval, approve, ask_to_leave, booked, confirm, leavers, mail_to, new_guide, offer, plan_for,
+  post, proposed, refunds, rider_names, shown, subjects_to, take_back, tick, update, withdraw,
 }
 import ./main { play }
 import ./people { id_of }
