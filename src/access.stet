@@ -24,7 +24,7 @@ pub fn outing_to_offer_on(db: State, tx: Tx, id: Str) -> Outing {
   saved = outing(db, id)
   if saved.guide_id == tx.user_id { fail calls.forbidden("You can't offer on your own outing.") }
   check_takes_offers(saved, tx.now)
-  if saved.has_booked(tx.user_id) { fail calls.invalid(was_confirmed) }
+  if saved.has_rider(tx.user_id) { fail calls.invalid(was_confirmed) }
   saved
 }
 
@@ -50,7 +50,7 @@ pub fn check_move_makes_no_clash(db: State, now: Moment, id: Str, saved: Outing,
 
 pub fn outing_to_leave(db: State, tx: Tx, id: Str) -> Outing {
   saved = outing(db, id)
-  if not saved.has_booked(tx.user_id) { fail calls.forbidden("You aren't booked on this outing.") }
+  if not saved.has_rider(tx.user_id) { fail calls.forbidden("You aren't booked on this outing.") }
   check_takes_offers(saved, tx.now)
   saved
 }
@@ -66,7 +66,7 @@ pub fn own_outing(db: State, tx: Tx, id: Str) -> Outing {
 
 // A photographer only learns who else is going once they're confirmed to go together.
 pub fn may_see_riders(user: User, saved: Outing) -> Bool {
-  is_guide_of(user, saved) or saved.has_booked(user.id)
+  is_guide_of(user, saved) or saved.has_rider(user.id)
 }
 
 pub fn may_see_payment(user: User, saved: Outing, rider_id: Str) -> Bool {

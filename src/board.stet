@@ -123,7 +123,7 @@ export query outing(user: User, db: State, now: Now, id: Text) -> Detail {
     result.listing.id == id and is_true(db, user, now, result.listing)
   }
 
-  // The guide is sent the group that a confirmation has to name, and so is anyone who is booked.
+  // The guide is sent the group that a confirmation has to name, and so is each rider.
   // Nobody else is told who goes.
   claim if succeeds and db.outings.row(id) is some(found) {
     is_insider = found.guide_id == user.id or found.confirmed?.riders.has(user.id) == true
@@ -156,7 +156,7 @@ export query outing(user: User, db: State, now: Now, id: Text) -> Detail {
         != (db.outings.row(id)?.is_open_to(user.id, now) == true
           and clashes.has_booking(db, user.id, result.listing.terms))
       and every booking in result.clashing {
-        db.outings.row(booking.id)?.has_booked(user.id) == true
+        db.outings.row(booking.id)?.has_rider(user.id) == true
       }
   }
 
@@ -173,7 +173,7 @@ export query outing(user: User, db: State, now: Now, id: Text) -> Detail {
     listing: listing(db, user, now, id, saved),
     riders: named(db, group?.riders else []),
     group,
-    paid_ids: payer_ids.filter(payer => saved.has_booked(payer)),
+    paid_ids: payer_ids.filter(payer => saved.has_rider(payer)),
     refunds: refunds(db, id, payer_ids),
     leaving_ids: saved.leaving.filter(
       rider => saved.takes_offers(now) and access.may_see_request(user, saved, rider)
@@ -217,7 +217,7 @@ fn same_day(
 ) -> List<Text> {
   var titles = List<Text>()
   for (other_id, other) in offered {
-    may_go = other.takes_offers(now) or (other.cancellation is none and other.has_booked(user.id))
+    may_go = other.takes_offers(now) or other.has_booking_for(user.id)
     is_near = other.terms.day == saved.terms.day or other.terms.clashes_with(saved.terms)
     if may_go and other_id != id and is_near { titles.push(other.description.title) }
   }
@@ -281,7 +281,7 @@ fn listing(db: State, user: User, now: Moment, id: Str, saved: Outing) -> Listin
       :guiding
     } else if my_limit is none and db.releases.has((user.id, id)) {
       :released
-    } else if saved.has_standby and not saved.has_booked(user.id) {
+    } else if saved.has_standby and not saved.has_rider(user.id) {
       standing_by(standby, proposal, user.id, my_limit)
     } else {
       standing(group, user.id, my_limit)
@@ -338,7 +338,7 @@ pub spec fn is_true(db: State, user: User, now: Moment, shown: Listing) -> Bool 
     and (shown.standing is :guiding
       or if shown.my_limit is none and db.releases.row((user.id, shown.id)) is not none {
         shown.standing is :released
-      } else if saved.has_standby and not saved.has_booked(user.id) {
+      } else if saved.has_standby and not saved.has_rider(user.id) {
         stands_by(
           shown,
           saved.takes_offers(now)

@@ -3,7 +3,7 @@
 // Nor can an outing be moved to a time at which it would clash for someone.
 import ../share/plan { least_gap, Terms }
 import ./grouping
-import ./state { are_close, is_booked, needs_both, Outing, rides, State }
+import ./state { are_close, is_booked, needs_both, Outing, State }
 
 // Returns the outings that clash with one on these terms, which may include itself, soonest first.
 fn around(db: State, terms: Terms) -> List<(Text, Outing)> {
@@ -29,8 +29,7 @@ pub fn bookings(db: State, person_id: Str, terms: Terms) -> List<(Text, Outing)>
     db.outings.row(id) == outing and are_close(terms, outing.terms) and is_booked(outing, person_id)
   }
 
-  around(db, terms)
-    .filter(((_, outing)) => outing.cancellation is none and outing.has_booked(person_id))
+  around(db, terms).filter(((_, outing)) => outing.has_booking_for(person_id))
 }
 
 pub spec fn has_booking(db: State, person_id: Str, terms: Terms) -> Bool {
@@ -83,11 +82,11 @@ pub spec fn would_gain_clash(db: State, now: Moment, id: Str, terms: Terms) -> B
 
 // Whether they have an offer on this outing that hasn't been booked.
 pub fn has_loose_offer(db: State, outing_id: Str, person_id: Str) -> Bool {
-  db.offers.has((outing_id, person_id)) and db.outings.get(outing_id)?.has_booked(person_id) != true
+  db.offers.has((outing_id, person_id)) and db.outings.get(outing_id)?.has_rider(person_id) != true
 }
 
 pub spec fn is_loose(db: State, outing_id: Str, person_id: Str) -> Bool {
-  db.offers.row((outing_id, person_id)) is not none and not rides(db, outing_id, person_id)
+  db.offers.row((outing_id, person_id)) is not none and not db.has_rider(outing_id, person_id)
 }
 
 // Withdraws these people's offers on these outings, apart from those that they're booked by.
@@ -95,7 +94,7 @@ pub fn withdraw_offers(edit db: State, person_ids: [Text], outing_ids: [Text]) {
   proved require grouping.are_distinct(person_ids)
   claim identical(db, State { ..old db, offers: db.offers })
   claim every key: (Text, Text) {
-    if outing_ids.has(key.0) and person_ids.has(key.1) and not rides(db, key.0, key.1) {
+    if outing_ids.has(key.0) and person_ids.has(key.1) and not db.has_rider(key.0, key.1) {
       db.offers.row(key) is none
     } else {
       identical(db.offers.row(key), (old db).offers.row(key))
@@ -111,7 +110,9 @@ pub fn withdraw_offers(edit db: State, person_ids: [Text], outing_ids: [Text]) {
 
   for done, outing_id in outing_ids {
     invariant every key: (Text, Text) {
-      if outing_ids[..done].has(key.0) and person_ids.has(key.1) and not rides(db, key.0, key.1) {
+      if outing_ids[..done].has(key.0)
+          and person_ids.has(key.1)
+          and not db.has_rider(key.0, key.1) {
         db.offers.row(key) is none
       } else {
         identical(db.offers.row(key), (old db).offers.row(key))
@@ -132,7 +133,7 @@ pub fn withdraw_offers(edit db: State, person_ids: [Text], outing_ids: [Text]) {
             - if id == outing_id { offer_count(start, id, person_ids[..at]) } else { 0 }
       }
 
-      if outing?.has_booked(person_id) != true { db.offers.remove((outing_id, person_id)) }
+      if outing?.has_rider(person_id) != true { db.offers.remove((outing_id, person_id)) }
     }
   }
 }

@@ -10,7 +10,7 @@ import ./limits
 import ./news
 import ./proposals { Proposal }
 import ./roles { Role }
-import ./state { only_outing_changed, Outing, Phase, rides, State }
+import ./state { only_outing_changed, Outing, Phase, State }
 
 // Returns the new outing's id.
 export mutation post(edit db: State, edit tx: Tx, plan: Plan) -> Text {
@@ -144,9 +144,9 @@ export mutation confirm(edit db: State, edit tx: Tx, id: Text, seen: Seen<Group?
   // The riders' open and standby offers that clash are gone, and every other offer is as it was.
   claim if succeeds and db.outings.row(id) is some(saved) {
     every key: (Text, Text) {
-      if saved.has_booked(key.1)
+      if saved.has_rider(key.1)
           and clashes.is_open_rival(db, saved.terms, tx.now, key.0)
-          and not rides(db, key.0, key.1) {
+          and not db.has_rider(key.0, key.1) {
         db.offers.row(key) is none
       } else {
         identical(db.offers.row(key), (old db).offers.row(key))
@@ -190,7 +190,7 @@ export mutation confirm_proposal(edit db: State, edit tx: Tx, id: Text, seen: Se
       if (key.0 == id and proposal.leaving.has(key.1))
           or (proposal.joining.has(key.1)
             and clashes.is_open_rival(db, saved.terms, tx.now, key.0)
-            and not rides(db, key.0, key.1)) {
+            and not db.has_rider(key.0, key.1)) {
         db.offers.row(key) is none
       } else {
         identical(db.offers.row(key), (old db).offers.row(key))
@@ -243,9 +243,9 @@ export mutation confirm_proposal(edit db: State, edit tx: Tx, id: Text, seen: Se
 
   // The store's rules need to know whose bookings and offers are new.
   prove every person: Text {
-    if rides(db, id, person) {
+    if db.has_rider(id, person) {
       identical(db.offers.row((id, person)), (old db).offers.row((id, person)))
-        and (rides(old db, id, person) or proposal.joining.has(person))
+        and ((old db).has_rider(id, person) or proposal.joining.has(person))
     }
   }
 
@@ -283,7 +283,7 @@ export mutation cancel(edit db: State, edit tx: Tx, id: Text, seen: Seen<Phase>,
   db.outings.put(id, Outing { ..saved, cancellation: reason })
 
   // Once standby has closed, only the riders were still going to go.
-  told = offerers(db, id).filter(person => saved.takes_offers(tx.now) or saved.has_booked(person))
+  told = offerers(db, id).filter(person => saved.takes_offers(tx.now) or saved.has_rider(person))
   news.tell(edit tx, :canceled, id, told)
   if saved.guide_id != tx.user_id { news.tell(edit tx, :canceled, id, [saved.guide_id]) }
 }

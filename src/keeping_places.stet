@@ -60,7 +60,7 @@ proof fn group_is_as_large(db: State, id: Str, room: Room, people: [Text]) {
   require grouping.are_distinct(people), 1 <= people.size <= room.vacancies()
   require every person in people {
     db.offers.row((id, person)) is some(offer)
-      and not rides(db, id, person)
+      and not db.has_rider(id, person)
       and limits.limit_of(offer) * room.size_with(people.size) >= room.cost
   }
 

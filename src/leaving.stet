@@ -9,7 +9,7 @@ export mutation set_leaving(edit db: State, edit tx: Tx, outing_id: Text, is_lea
   claim succeeds
     == ((old db).outings.row(outing_id) is some(outing)
       and outing.takes_offers(tx.now)
-      and outing.has_booked(tx.user_id))
+      and outing.has_rider(tx.user_id))
 
   // A new request goes last, and is all that mails the guide. One that stands keeps its place.
   claim if succeeds and (old db).outings.row(outing_id) is some(outing) {

@@ -4,7 +4,7 @@ import server/backend { User }
 import server/private_rows { read_as }
 import ../share/money { share_of, Shillings }
 import ./grouping { Bid, Group, Room }
-import ./state { Offer, rides, State }
+import ./state { Offer, State }
 
 pub fn own_limit(db: State, user: User, outing_id: Str) -> Shillings? {
   claim if db.offers.row((outing_id, user.id)) is some(own) and own.limit.owner == user.id {
@@ -28,12 +28,12 @@ pub fn current_group(db: State, outing_id: Str) -> Group? {
       and grouping.are_distinct(group.riders)
   }
 
-  // Nobody is included above their own limit, or is already booked.
+  // Nobody is included above their own limit, or is already a rider.
   claim if result is some(group) {
     every rider in group.riders {
       db.offers.row((outing_id, rider)) is some(offer)
         and limit_of(offer) >= group.share
-        and not rides(db, outing_id, rider)
+        and not db.has_rider(outing_id, rider)
     }
   }
 
@@ -67,7 +67,7 @@ pub fn current_group(db: State, outing_id: Str) -> Group? {
   grouping.best_group(room, bids)
 }
 
-// Returns the offers of those who aren't booked on an outing, earliest first. Outside this file,
+// Returns the offers of those who aren't an outing's riders, earliest first. Outside this file,
 // only proofs may call this.
 pub fn bids_on(db: State, outing_id: Str) -> List<Bid> {
   // Each bid is one saved offer, they're in the order of their turns, and none is missing.
@@ -75,7 +75,7 @@ pub fn bids_on(db: State, outing_id: Str) -> List<Bid> {
   claim every bid in result {
     db.offers.row((outing_id, bid.photographer_id)) is some(offer)
       and bid.limit == limit_of(offer)
-      and not rides(db, outing_id, bid.photographer_id)
+      and not db.has_rider(outing_id, bid.photographer_id)
   }
 
   claim every j in 0..result.size {
@@ -86,7 +86,7 @@ pub fn bids_on(db: State, outing_id: Str) -> List<Bid> {
   }
 
   claim every other: Text {
-    if db.offers.row((outing_id, other)) is some(offer) and not rides(db, outing_id, other) {
+    if db.offers.row((outing_id, other)) is some(offer) and not db.has_rider(outing_id, other) {
       any at in 0..result.size {
         result[at].photographer_id == other and result[at].limit == limit_of(offer)
       }
@@ -99,7 +99,7 @@ pub fn bids_on(db: State, outing_id: Str) -> List<Bid> {
     }
   }
 
-  var offers = unbooked(db, outing_id)
+  var offers = non_rider_offers(db, outing_id)
   offers.sort_by(((_, offer)) => offer.turn[..])
   prove offers.all_distinct(row => row.0)
   prove every row in offers { row.0.0 == outing_id }
@@ -111,23 +111,23 @@ pub fn bids_on(db: State, outing_id: Str) -> List<Bid> {
   bids
 }
 
-// Returns the saved offers of those who aren't booked on an outing, each once, and no others.
-pub fn unbooked(db: State, outing_id: Str) -> List<((Text, Text), Offer)> {
+// Returns the saved offers of those who aren't an outing's riders, each once, and no others.
+pub fn non_rider_offers(db: State, outing_id: Str) -> List<((Text, Text), Offer)> {
   claim result.all_distinct(row => row.0)
   claim every (key, offer) in result {
     key.0 == outing_id
       and identical(db.offers.row(key), some(offer))
-      and not rides(db, outing_id, key.1)
+      and not db.has_rider(outing_id, key.1)
   }
 
   claim every other: Text {
-    if db.offers.row((outing_id, other)) is not none and not rides(db, outing_id, other) {
+    if db.offers.row((outing_id, other)) is not none and not db.has_rider(outing_id, other) {
       any row in result { row.0.1 == other }
     }
   }
 
   outing = db.outings.get(outing_id)
-  db.offers.all().under(outing_id).to_list().filter(row => outing?.has_booked(row.0.1) != true)
+  db.offers.all().under(outing_id).to_list().filter(row => outing?.has_rider(row.0.1) != true)
 }
 
 // Outside this file, main.stet only lets the store's rules call this.
@@ -143,16 +143,16 @@ pub spec fn could_cover(db: State, outing_id: Str, room: Room, count: Int) -> Bo
   able_count(db, outing_id, room.cost, room.size_with(count)) >= count
 }
 
-// How many of those who aren't booked could afford their share if `size` rode.
+// How many of those who aren't riders could afford their share if `size` rode.
 pub spec fn able_count(db: State, outing_id: Str, cost: Int, size: Int) -> Int {
-  unbooked(db, outing_id).count(row => limit_of(row.1) * size >= cost)
+  non_rider_offers(db, outing_id).count(row => limit_of(row.1) * size >= cost)
 }
 
 pub spec fn is_left_behind(db: State, outing_id: Str, group: Group, person: Str) -> Bool {
   db.offers.row((outing_id, person)) is some(offer)
     and limit_of(offer) >= group.share
     and not group.riders.has(person)
-    and not rides(db, outing_id, person)
+    and not db.has_rider(outing_id, person)
 }
 
 pub spec fn are_ahead_of(db: State, outing_id: Str, riders: [Text], person: Str) -> Bool {

@@ -178,9 +178,9 @@ fn letter_for(db: State, news: News, now: Moment) -> Letter? {
       :confirmed => is_booked(saved, news.member_id)
         or (saved.confirmed is not none
           and not saved.has_standby
-          and not saved.has_booked(news.member_id))
+          and not saved.has_rider(news.member_id))
       :time_changed => db.is_booked_or_offering(news.outing_id, saved, news.member_id, now)
-      :replaced => not saved.has_booked(news.member_id)
+      :replaced => not saved.has_rider(news.member_id)
       :asked_to_leave(rider_id) => saved.takes_offers(now) and saved.leaving.has(rider_id)
       :standby => saved.is_open_to(news.member_id, now)
         and db.offers.row((news.outing_id, news.member_id)) is not none
@@ -193,7 +193,7 @@ fn letter_for(db: State, news: News, now: Moment) -> Letter? {
   // `where_to_meet`.
   that_day = "“{outing.description.title}” on {day_text(outing)}"
   which = "{that_day} at {time_text(outing.terms.leaves_at)} EAT"
-  is_going = outing.cancellation is none and outing.has_booked(news.member_id)
+  is_going = outing.has_booking_for(news.member_id)
   match news.event {
     :canceled => Letter {
       subject: "Your outing has been canceled",
@@ -220,7 +220,7 @@ fn letter_for(db: State, news: News, now: Moment) -> Letter? {
     :confirmed
       if outing.confirmed is not none
         and not outing.has_standby
-        and not outing.has_booked(news.member_id) => Letter {
+        and not outing.has_rider(news.member_id) => Letter {
           subject: "An outing was confirmed without you",
           text: "{which} has been confirmed, and you aren't in its group. You owe nothing.",
         }
@@ -238,7 +238,7 @@ fn letter_for(db: State, news: News, now: Moment) -> Letter? {
         subject: "A rider has asked to leave",
         text: "{account.name_of(db, rider_id)} has asked to leave {which}. They stay booked, and owe their share, until you confirm someone in their place.",
       }
-    :replaced if not outing.has_booked(news.member_id) => Letter {
+    :replaced if not outing.has_rider(news.member_id) => Letter {
       subject: "Your place has been taken",
       text: "Someone has taken your place on {which}, as you asked. You owe nothing.{refund_due(db, outing, news)}",
     }

@@ -10,7 +10,7 @@ import ./access
 import ./clashes
 import ./grouping { Room }
 import ./limits
-import ./state { Offer, rides, State }
+import ./state { Offer, State }
 
 // Makes an offer, or changes its limit. An Edit keeps a request that arrives late from undoing a
 // newer one, and `terms` keeps anyone from offering on a day or a cost that they haven't seen.
@@ -165,7 +165,7 @@ spec fn may_offer(db: State, tx: Tx, outing_id: Str) -> Bool {
   db.outings.row(outing_id) is some(outing)
     and outing.guide_id != tx.user_id
     and outing.takes_offers(tx.now)
-    and not outing.has_booked(tx.user_id)
+    and not outing.has_rider(tx.user_id)
 }
 
 spec fn only_offer_changed(before: State, after: State, key: (Text, Text)) -> Bool {

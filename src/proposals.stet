@@ -37,7 +37,7 @@ pub fn current(db: State, now: Moment, id: Str, saved: Outing) -> Proposal? {
 pub fn applied(saved: Outing, proposal: Proposal) -> Outing {
   proved require saved.has_standby, saved.is_sound(), saved.leaving.starts_with(proposal.leaving)
   proved require are_distinct(proposal.joining)
-  proved require every newcomer in proposal.joining { not saved.has_booked(newcomer) }
+  proved require every newcomer in proposal.joining { not saved.has_rider(newcomer) }
   proved require proposal.leaving.size == min(proposal.joining.size, saved.leaving.size)
   proved require 1 <= proposal.joining.size <= saved.room().vacancies()
   proved require proposal.share
@@ -64,9 +64,9 @@ pub spec fn was_applied(saved: Outing, proposal: Proposal, changed: Outing) -> B
     and changed.confirmed?.share == proposal.share
     and saved.leaving == proposal.leaving + changed.leaving
     and every person: Text {
-      changed.has_booked(person)
+      changed.has_rider(person)
         == (proposal.joining.has(person)
-          or (saved.has_booked(person) and not proposal.leaving.has(person)))
+          or (saved.has_rider(person) and not proposal.leaving.has(person)))
     }
 }
 
@@ -75,7 +75,7 @@ pub fn staying(saved: Outing, proposal: Proposal) -> List<Text> {
   claim are_distinct(result)
   claim saved.confirmed?.riders.size == result.size + proposal.leaving.size
   claim every person: Text {
-    result.has(person) == (saved.has_booked(person) and not proposal.leaving.has(person))
+    result.has(person) == (saved.has_rider(person) and not proposal.leaving.has(person))
   }
 
   riders = saved.confirmed?.riders else []

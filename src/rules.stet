@@ -152,7 +152,7 @@ fn groups_are_fair(before: State, after: State) -> Bool {
     group = outing.confirmed else return true
     old_outing?.confirmed == group
       or (covers_cost(group, outing.terms) and group.riders.all(rider => {
-        old_outing?.has_booked(rider) == true
+        old_outing?.has_rider(rider) == true
           or (after.offers.get((id, rider)) is some(offer) and limit_of(offer) >= group.share)
       }))
   })
@@ -223,7 +223,7 @@ fn is_largest(db: State, outing_id: Str, group: Group, terms: Terms) -> Bool {
     size <= group.riders.size or limits.able_count(db, outing_id, terms.cost, size) < size
   }
 
-  offers = limits.unbooked(db, outing_id)
+  offers = limits.non_rider_offers(db, outing_id)
   for size in group.riders.size + 1..=terms.places {
     if offers.count(row => limit_of(row.1) * size >= terms.cost) >= size { return false }
   }
@@ -239,7 +239,7 @@ fn skips_nobody(db: State, outing_id: Str, group: Group, terms: Terms) -> Bool {
     }
   }
 
-  limits.unbooked(db, outing_id).all(((key, offer)) => {
+  limits.non_rider_offers(db, outing_id).all(((key, offer)) => {
     limit_of(offer) < group.share
       or group.riders.has(key.1)
       or (group.riders.size == terms.places and group.riders.all(rider => {
@@ -328,7 +328,7 @@ fn requests_are_own(before: State, after: State, tx: Tx) -> Bool {
     previous.takes_offers(tx.now)
       and (outing.leaving == others
         or earliest_were_replaced(previous, outing)
-        or (outing.leaving == previous.leaving + [tx.user_id] and outing.has_booked(tx.user_id)))
+        or (outing.leaving == previous.leaving + [tx.user_id] and outing.has_rider(tx.user_id)))
   })
 }
 
@@ -336,7 +336,7 @@ fn earliest_were_replaced(previous: Outing, outing: Outing) -> Bool {
   replaced = previous.leaving.size - outing.leaving.size
   replaced > 0
     and outing.leaving == previous.leaving[replaced..]
-    and previous.leaving[..replaced].all(rider => not outing.has_booked(rider))
+    and previous.leaving[..replaced].all(rider => not outing.has_rider(rider))
 }
 
 fn releases_are_real(before: State, after: State) -> Bool {
@@ -347,8 +347,8 @@ fn releases_are_real(before: State, after: State) -> Bool {
 
 // Whether this change takes the person out of this outing's group.
 fn releases(before: State, after: State, outing_id: Str, person_id: Str) -> Bool {
-  before.outings.get(outing_id)?.has_booked(person_id) == true
-    and after.outings.get(outing_id)?.has_booked(person_id) == false
+  before.outings.get(outing_id)?.has_rider(person_id) == true
+    and after.outings.get(outing_id)?.has_rider(person_id) == false
 }
 
 // ## Offers
@@ -375,8 +375,8 @@ fn books_a_clash(before: State, after: State, outing_id: Str, person_id: Str) ->
   terms = after.outings.get(outing_id)?.terms else return false
   not after.outings.all_changes(before.outings, (_, old_outing, new_outing) => {
     outing = new_outing else return true
-    not (old_outing?.has_booked(person_id) != true
-      and outing.has_booked(person_id)
+    not (old_outing?.has_rider(person_id) != true
+      and outing.has_rider(person_id)
       and outing.terms.clashes_with(terms))
   })
 }
@@ -490,15 +490,6 @@ pub spec fn are_close(a: Terms, b: Terms) -> Bool {
   a.departure() - b.departure() < 3h and b.departure() - a.departure() < 3h
 }
 
-pub spec fn is_booked(outing: Outing, person: Str) -> Bool {
-  outing.cancellation is none and outing.confirmed?.riders.has(person) == true
-}
-
-// Whether they're in the outing's group, even if it has been canceled.
-pub spec fn rides(db: State, outing_id: Str, person: Str) -> Bool {
-  db.outings.row(outing_id)?.has_booked(person) == true
-}
-
 spec fn has_open_offer(db: State, now: Moment, person: Str, outing_id: Str) -> Bool {
   db.offers.row((outing_id, person)) is not none
     and db.outings.row(outing_id)?.takes_offers(now) == true
@@ -511,7 +502,7 @@ fn payments_are_due(before: State, after: State, tx: Tx) -> Bool {
     outing = after.outings.get(outing_id) else return false
     payment = new_payment else return outing.guide_id == tx.user_id
     outing.guide_id == tx.user_id
-      and outing.has_booked(person_id)
+      and outing.has_rider(person_id)
       and payment.amount == outing.confirmed?.share
   })
 }

@@ -37,8 +37,21 @@ pub OutingIndexes is store.Indexes<Text, Outing> {
   }
 }
 
-pub fn Outing.has_booked(self, person_id: Str) -> Bool {
+// A rider is someone in the confirmed group. They're still one if the outing is canceled.
+pub fn Outing.has_rider(self, person_id: Str) -> Bool {
   @confirmed is some(group) and group.riders.has(person_id)
+}
+
+// A rider is only booked while the outing hasn't been canceled.
+pub fn Outing.has_booking_for(self, person_id: Str) -> Bool {
+  claim result == is_booked(self, person_id)
+
+  @cancellation is none and @has_rider(person_id)
+}
+
+// The claims use this, so that they don't share a mistake with `has_booking_for`.
+pub spec fn is_booked(outing: Outing, person: Str) -> Bool {
+  outing.cancellation is none and outing.confirmed?.riders.has(person) == true
 }
 
 pub fn Outing.room(self) -> Room {
@@ -54,7 +67,7 @@ pub fn Outing.owed_by(self, person_id: Str) -> Int {
   claim result == if is_booked(self, person_id) { @confirmed?.share else 0 } else { 0 }
 
   group = @confirmed else return 0
-  if @cancellation is none and group.riders.has(person_id) { group.share } else { 0 }
+  if @has_booking_for(person_id) { group.share } else { 0 }
 }
 
 // An outing lapses if its time comes before it's confirmed.
@@ -88,7 +101,7 @@ pub fn Outing.is_on_standby(self, now: Moment) -> Bool {
 
 // Whether an offer of this person's would be open or on standby. A rider's stays as it was booked.
 pub fn Outing.is_open_to(self, person_id: Str, now: Moment) -> Bool {
-  @takes_offers(now) and not @has_booked(person_id)
+  @takes_offers(now) and not @has_rider(person_id)
 }
 
 // Whether its guide can still change its time.
@@ -147,6 +160,11 @@ pub type State {
 
 pub State is store.Tables
 
+// The same as `Outing.has_rider`, for a claim that only has the outing's id.
+pub spec fn State.has_rider(self, outing_id: Str, person: Str) -> Bool {
+  @outings.row(outing_id)?.has_rider(person) == true
+}
+
 pub fn State.held_for(self, outing_id: Str, person_id: Str) -> Int {
   // The claims about money call this and `refund_for`, so only theirs would notice a mistake.
   claim result == match @payments.row((outing_id, person_id)) {
@@ -183,8 +201,7 @@ pub fn State.is_booked_or_offering(
     == (is_booked(outing, person_id)
       or (outing.takes_offers(now) and @offers.row((id, person_id)) is not none))
 
-  if outing.has_booked(person_id) { return outing.cancellation is none }
-  outing.takes_offers(now) and @offers.has((id, person_id))
+  outing.has_booking_for(person_id) or (outing.takes_offers(now) and @offers.has((id, person_id)))
 }
 
 // `outing` is now saved under `id`, and nothing else has changed.

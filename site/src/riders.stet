@@ -10,7 +10,7 @@ import ../../src/payments
 import ./wording
 
 pub view Riders(detail: Detail) {
-  live is_booked = detail.listing.phase is not :open
+  live was_confirmed = detail.listing.phase is not :open
 
   <ul class="list riders">
     for rider in detail.riders {
@@ -22,13 +22,13 @@ pub view Riders(detail: Detail) {
             <small class="warning">"Has asked to leave"</small>
           }
         </div>
-        if @is_booked and detail.group is some(group) {
+        if @was_confirmed and detail.group is some(group) {
           <PaidBox rider={rider} share={group.share} detail={detail}/>
         }
       </li>
     }
   </ul>
-  if @is_booked { <Takings detail={detail}/> }
+  if @was_confirmed { <Takings detail={detail}/> }
   if not detail.refunds.is_empty() {
     <ul class="list riders refunds" aria-label="Refunds">
       for refund in detail.refunds {
