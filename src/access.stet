@@ -40,7 +40,7 @@ pub fn check_is_free_for(db: State, tx: Tx, saved: Outing) {
 pub fn check_move_makes_no_clash(db: State, now: Moment, id: Str, saved: Outing, terms: Terms) {
   proved require db.outings.row(id) == saved
 
-  if clashes.move_makes_one(db, now, id, saved, terms) {
+  if clashes.move_adds_a_clash(db, now, id, saved, terms) {
     fail calls.invalid(
       "That's less than {least_gap_text} from another outing for someone who is booked or offering on this one. Choose another time.",
       field: "terms.leaves_at",

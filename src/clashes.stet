@@ -41,30 +41,39 @@ pub spec fn has_booking(db: State, person_id: Str, terms: Terms) -> Bool {
 }
 
 // Returns the ids of the outings that clash with one on these terms, and still take offers.
-pub fn open_ids(db: State, terms: Terms, now: Moment) -> List<Text> {
-  claim every id: Text { result.has(id) == is_open_rival(db, terms, now, id) }
+pub fn ids_still_taking_offers(db: State, terms: Terms, now: Moment) -> List<Text> {
+  claim every id: Text {
+    result.has(id) == clashes_and_takes_offers(db, terms, now, id)
+  }
 
   around(db, terms).filter(((_, outing)) => outing.takes_offers(now)).map(row => row.0)
 }
 
-pub spec fn is_open_rival(db: State, terms: Terms, now: Moment, id: Str) -> Bool {
+pub spec fn clashes_and_takes_offers(db: State, terms: Terms, now: Moment, id: Str) -> Bool {
   db.outings.row(id) is some(outing) and outing.takes_offers(now) and are_close(terms, outing.terms)
 }
 
 // Whether moving an outing to these terms would give anyone a clash that they don't have now.
-pub fn move_makes_one(db: State, now: Moment, id: Str, saved: Outing, terms: Terms) -> Bool {
+pub fn move_adds_a_clash(db: State, now: Moment, id: Str, saved: Outing, terms: Terms) -> Bool {
   proved require db.outings.row(id) == saved
   claim result == would_gain_clash(db, now, id, terms)
 
   // This passes over the outing itself too, as it clashes with its own time.
   around(db, terms).any(((other_id, other)) => {
     not other.terms.clashes_with(saved.terms)
-      and (has_rider_on(db, now, saved, other_id, other) or has_rider_on(db, now, other, id, saved))
+      and (books_anyone_from(db, now, saved, other_id, other)
+        or books_anyone_from(db, now, other, id, saved))
   })
 }
 
 // Whether anyone who is booked on `first` is booked or still offering on `second`.
-fn has_rider_on(db: State, now: Moment, first: Outing, second_id: Str, second: Outing) -> Bool {
+fn books_anyone_from(
+  db: State,
+  now: Moment,
+  first: Outing,
+  second_id: Str,
+  second: Outing,
+) -> Bool {
   group = first.confirmed else return false
   first.cancellation is none
     and group.riders.any(rider => db.is_booked_or_offering(second_id, second, rider, now))
@@ -80,16 +89,17 @@ pub spec fn would_gain_clash(db: State, now: Moment, id: Str, terms: Terms) -> B
   }
 }
 
-// Whether they have an offer on this outing that hasn't been booked.
-pub fn has_loose_offer(db: State, outing_id: Str, person_id: Str) -> Bool {
+// Whether they have an offer on this outing, and aren't one of its riders.
+pub fn has_non_rider_offer(db: State, outing_id: Str, person_id: Str) -> Bool {
   db.offers.has((outing_id, person_id)) and db.outings.get(outing_id)?.has_rider(person_id) != true
 }
 
-pub spec fn is_loose(db: State, outing_id: Str, person_id: Str) -> Bool {
+// The claims use this, so that they don't share a mistake with `has_non_rider_offer`.
+pub spec fn is_non_rider_offer(db: State, outing_id: Str, person_id: Str) -> Bool {
   db.offers.row((outing_id, person_id)) is not none and not db.has_rider(outing_id, person_id)
 }
 
-// Withdraws these people's offers on these outings, apart from those that they're booked by.
+// Withdraws these people's offers on these outings, apart from those on which they're riders.
 pub fn withdraw_offers(edit db: State, person_ids: [Text], outing_ids: [Text]) {
   proved require grouping.are_distinct(person_ids)
   claim identical(db, State { ..old db, offers: db.offers })
@@ -105,7 +115,7 @@ pub fn withdraw_offers(edit db: State, person_ids: [Text], outing_ids: [Text]) {
   claim every id: Text {
     db.offers.count_in(:under(id))
       == (old db).offers.count_in(:under(id))
-        - if outing_ids.has(id) { offer_count(old db, id, person_ids) } else { 0 }
+        - if outing_ids.has(id) { non_rider_offer_count(old db, id, person_ids) } else { 0 }
   }
 
   for done, outing_id in outing_ids {
@@ -122,15 +132,16 @@ pub fn withdraw_offers(edit db: State, person_ids: [Text], outing_ids: [Text]) {
     spec start = db
     proof count_same(
       person_ids,
-      person => is_loose(start, outing_id, person),
-      person => not outing_ids[..done].has(outing_id) and is_loose(old db, outing_id, person),
+      person => is_non_rider_offer(start, outing_id, person),
+      person => not outing_ids[..done].has(outing_id)
+        and is_non_rider_offer(old db, outing_id, person),
     )
     outing = db.outings.get(outing_id)
     for at, person_id in person_ids {
       invariant every id: Text {
         db.offers.count_in(:under(id))
           == start.offers.count_in(:under(id))
-            - if id == outing_id { offer_count(start, id, person_ids[..at]) } else { 0 }
+            - if id == outing_id { non_rider_offer_count(start, id, person_ids[..at]) } else { 0 }
       }
 
       if outing?.has_rider(person_id) != true { db.offers.remove((outing_id, person_id)) }
@@ -138,6 +149,7 @@ pub fn withdraw_offers(edit db: State, person_ids: [Text], outing_ids: [Text]) {
   }
 }
 
-pub spec fn offer_count(db: State, outing_id: Str, person_ids: [Text]) -> Int {
-  person_ids.count(person => is_loose(db, outing_id, person))
+// How many of these people have an offer on this outing, and aren't its riders.
+pub spec fn non_rider_offer_count(db: State, outing_id: Str, person_ids: [Text]) -> Int {
+  person_ids.count(person => is_non_rider_offer(db, outing_id, person))
 }

@@ -70,7 +70,7 @@ export mutation update(edit db: State, edit tx: Tx, id: Text, change: Edit<Plan>
     has_new_time = result.terms.leaves_at != outing.terms.leaves_at
     news.tell.calls.size == Int(has_new_point) + Int(has_new_time)
       and (if has_new_point and outing.confirmed is some(group) {
-        news.tell(_, :moved, id, group.riders, _, _) called
+        news.tell(_, :meeting_point_changed, id, group.riders, _, _) called
       })
       and (if has_new_time {
         news.tell(
@@ -98,7 +98,7 @@ export mutation update(edit db: State, edit tx: Tx, id: Text, change: Edit<Plan>
   db.outings.put(id, Outing { ..saved, description: plan.description, terms: plan.terms })
   if saved.confirmed is some(group)
       and plan.description.meeting_point != saved.description.meeting_point {
-    news.tell(edit tx, :moved, id, group.riders)
+    news.tell(edit tx, :meeting_point_changed, id, group.riders)
   }
 
   plan
@@ -145,7 +145,7 @@ export mutation confirm(edit db: State, edit tx: Tx, id: Text, seen: Seen<Group?
   claim if succeeds and db.outings.row(id) is some(saved) {
     every key: (Text, Text) {
       if saved.has_rider(key.1)
-          and clashes.is_open_rival(db, saved.terms, tx.now, key.0)
+          and clashes.clashes_and_takes_offers(db, saved.terms, tx.now, key.0)
           and not db.has_rider(key.0, key.1) {
         db.offers.row(key) is none
       } else {
@@ -161,9 +161,9 @@ export mutation confirm(edit db: State, edit tx: Tx, id: Text, seen: Seen<Group?
   (outing.confirmed, outing.has_standby) = (seen.value, true)
   db.outings.put(id, outing)
   news.tell(edit tx, :standby, id, offerers(db, id).filter(person => not riders.has(person)))
-  rivals = clashes.open_ids(db, outing.terms, tx.now)
-  tell_booked(db, edit tx, id, riders, rivals)
-  clashes.withdraw_offers(edit db, riders, rivals)
+  clashing_ids = clashes.ids_still_taking_offers(db, outing.terms, tx.now)
+  tell_booked(db, edit tx, id, riders, clashing_ids)
+  clashes.withdraw_offers(edit db, riders, clashing_ids)
 }
 
 // `seen` is the proposal that was on the guide's screen.
@@ -189,7 +189,7 @@ export mutation confirm_proposal(edit db: State, edit tx: Tx, id: Text, seen: Se
     every key: (Text, Text) {
       if (key.0 == id and proposal.leaving.has(key.1))
           or (proposal.joining.has(key.1)
-            and clashes.is_open_rival(db, saved.terms, tx.now, key.0)
+            and clashes.clashes_and_takes_offers(db, saved.terms, tx.now, key.0)
             and not db.has_rider(key.0, key.1)) {
         db.offers.row(key) is none
       } else {
@@ -202,10 +202,10 @@ export mutation confirm_proposal(edit db: State, edit tx: Tx, id: Text, seen: Se
   claim if succeeds and db.outings.row(id) is some(saved) and seen.value is some(proposal) {
     kept = State { ..old db, outings: db.outings }
     every other: Text {
-      is_rival = clashes.is_open_rival(db, saved.terms, tx.now, other)
+      is_clashing = clashes.clashes_and_takes_offers(db, saved.terms, tx.now, other)
       (old db).offers.count_in(:under(other)) - db.offers.count_in(:under(other))
-        == (if other == id { clashes.offer_count(kept, other, proposal.leaving) } else { 0 })
-          + (if is_rival { clashes.offer_count(kept, other, proposal.joining) } else { 0 })
+        == (if other == id { clashes.non_rider_offer_count(kept, other, proposal.leaving) } else { 0 })
+          + (if is_clashing { clashes.non_rider_offer_count(kept, other, proposal.joining) } else { 0 })
     }
   }
 
@@ -226,20 +226,20 @@ export mutation confirm_proposal(edit db: State, edit tx: Tx, id: Text, seen: Se
     news.tell(edit tx, :share_fell, id, proposals.staying(saved, proposal))
   }
 
-  rivals = clashes.open_ids(db, saved.terms, tx.now)
-  tell_booked(db, edit tx, id, proposal.joining, rivals)
+  clashing_ids = clashes.ids_still_taking_offers(db, saved.terms, tx.now)
+  tell_booked(db, edit tx, id, proposal.joining, clashing_ids)
   prove every other: Text {
-    clashes.offer_count(db, other, proposal.joining)
-      == clashes.offer_count(with_offers, other, proposal.joining)
+    clashes.non_rider_offer_count(db, other, proposal.joining)
+      == clashes.non_rider_offer_count(with_offers, other, proposal.joining)
   } by {
     count_same(
       proposal.joining,
-      person => clashes.is_loose(db, other, person),
-      person => clashes.is_loose(with_offers, other, person),
+      person => clashes.is_non_rider_offer(db, other, person),
+      person => clashes.is_non_rider_offer(with_offers, other, person),
     )
   }
 
-  clashes.withdraw_offers(edit db, proposal.joining, rivals)
+  clashes.withdraw_offers(edit db, proposal.joining, clashing_ids)
 
   // The store's rules need to know whose bookings and offers are new.
   prove every person: Text {
@@ -254,11 +254,11 @@ export mutation confirm_proposal(edit db: State, edit tx: Tx, id: Text, seen: Se
   }
 }
 
-// A rider's mail names the offers that they lose on `rivals`, so it's queued before those are
+// A rider's mail names the offers that they lose on `clashing_ids`, so it's queued before those are
 // withdrawn.
-fn tell_booked(db: State, edit tx: Tx, id: Str, riders: [Text], rivals: [Text]) {
+fn tell_booked(db: State, edit tx: Tx, id: Str, riders: [Text], clashing_ids: [Text]) {
   for rider in riders {
-    withdrawn = rivals.filter(rival => clashes.has_loose_offer(db, rival, rider))
+    withdrawn = clashing_ids.filter(other => clashes.has_non_rider_offer(db, other, rider))
     news.tell(edit tx, :confirmed, id, [rider], withdrawn: withdrawn)
   }
 }

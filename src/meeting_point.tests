@@ -10,7 +10,7 @@ import ./main { play }
 
 with scenarios
 
-const moved = "Your meeting point has changed"
+const new_point = "Your meeting point has changed"
 const everyone: List<Text> = ["ann", "bo", "cy", "gus"]
 
 // Ann and Bo would go on Gus's outing from Talek Gate, and Cy is waiting.
@@ -28,23 +28,23 @@ fn edit_plan(guide: TestClient, id: Str, change: fn(edit Plan)) {
   update(guide, id, plan)
 }
 
-fn move_to(guide: TestClient, id: Str, gate: Str) {
+fn change_meeting_point(guide: TestClient, id: Str, gate: Str) {
   edit_plan(guide, id, plan => { plan.description.meeting_point = gate })
 }
 
 test "riders are mailed when a confirmed outing's meeting point changes, and for no other edit" {
   play(() => {
     ((gus, id), while_open) = (full_outing(), checkpoint())
-    move_to(gus, id, "Oloolaimutia Gate")
+    change_meeting_point(gus, id, "Oloolaimutia Gate")
     wait(1m)
     expect while_open.outgoing_calls("").is_empty()
     confirm(gus, id)
     wait(1m)
 
     since = checkpoint()
-    move_to(gus, id, "Sekenani Gate")
+    change_meeting_point(gus, id, "Sekenani Gate")
     wait(1m)
-    expect everyone.map(name => subjects_to(name, since)) == [[moved], [moved], [], []]
+    expect everyone.map(name => subjects_to(name, since)) == [[new_point], [new_point], [], []]
     for name in ["ann", "bo"] {
       expect mail_to(name, since) == [
         "“Lions” on 6 March 2027 has a new meeting point.\nIt leaves at 06:00 EAT. Meeting point: Sekenani Gate\n\nhttps://app.example/outings/{id}\n",
@@ -66,7 +66,7 @@ test "mail that waited for the relay names the latest meeting point, or is skipp
     since = checkpoint()
     set_peer("smtp", :down, optional: true)
     for gate in ["Sekenani Gate", "Musiara Gate"] {
-      move_to(gus, id, gate)
+      change_meeting_point(gus, id, gate)
       wait(1m)
     }
 
@@ -111,25 +111,25 @@ table Hour | at: Str {
   late     | "15:30"
 }
 
-type Step = move(Gate) | retime(Hour) | reword | relay(Relay) | pause | restart
+type Step = meet_at(Gate) | move(Hour) | reword | relay(Relay) | pause | restart
 type Steps = List<Step> where it.size <= 6
 
 // Confirms an outing while the relay is `first`, takes the steps, and then mends the relay.
 fn check_last_mail(first: Relay, steps: [Step]) {
   play(() => {
     (gus, id) = full_outing()
-    var gate = Gate.talek, has_moved = false, hour = Hour.usual
-    move_to(gus, id, gate.name)
+    var gate = Gate.talek, has_new_point = false, hour = Hour.usual
+    change_meeting_point(gus, id, gate.name)
     since = checkpoint()
     set_peer("smtp", first.response, optional: true)
     confirm(gus, id)
     for i, step in steps {
       match step {
-        :move(next) => {
-          move_to(gus, id, next.name)
-          (gate, has_moved) = (next, has_moved or next != gate)
+        :meet_at(next) => {
+          change_meeting_point(gus, id, next.name)
+          (gate, has_new_point) = (next, has_new_point or next != gate)
         }
-        :retime(next) => {
+        :move(next) => {
           move(gus, id, next.at)
           hour = next
         }
@@ -154,8 +154,8 @@ fn check_last_mail(first: Relay, steps: [Step]) {
       expect mail_to(name, since).last()?.contains(truth) == true
     }
 
-    expect everyone.map(name => subjects_to(name, since).has(moved))
-      == [has_moved, has_moved, false, false]
+    expect everyone.map(name => subjects_to(name, since).has(new_point))
+      == [has_new_point, has_new_point, false, false]
   })
 }
 
@@ -175,7 +175,7 @@ test "a new meeting point isn't sent while a mail with the old one is on its way
     set_peer("smtp", :slow(5s))
     confirm(gus, id)
     wait(1s)
-    move_to(gus, id, "Sekenani Gate")
+    change_meeting_point(gus, id, "Sekenani Gate")
     wait(1m)
     [booking, change] = since.outgoing_calls("MAIL ann@example.com") else never
     expect change.contains("Sekenani Gate") and change.at - booking.at >= 5_000

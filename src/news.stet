@@ -17,14 +17,15 @@ import ./state { database, is_booked, Outing, State }
 pub type Event =
   | confirmed
   | canceled
-  | moved  // to another meeting point
+  | meeting_point_changed
   | standby
   | asked_to_leave(rider_id: Text)
   | replaced
   | share_fell
   | time_changed
 
-pub Event is Json { is_saved = true }
+// A new meeting point keeps its old name on the disk, where mail may be waiting under it.
+pub Event is Json { is_saved = true; meeting_point_changed as "moved" }
 
 // `withdrawn` has the ids of the outings on which a booking withdrew this person's offers.
 // `old_time` is the one that the outing was moved from, which earlier releases didn't save.
@@ -146,7 +147,7 @@ fn letter_for(db: State, news: News, now: Moment) -> Letter? {
   }
 
   // The letter about a new meeting point gives it as it is now.
-  claim if news.event is :moved
+  claim if news.event is :meeting_point_changed
       and result is some(letter)
       and db.outings.row(news.outing_id) is some(saved) {
     letter.subject == "Your meeting point has changed"
@@ -174,7 +175,7 @@ fn letter_for(db: State, news: News, now: Moment) -> Letter? {
   claim if db.outings.row(news.outing_id) is some(saved) {
     (result is not none) == match news.event {
       :canceled => saved.cancellation is not none
-      :moved | :share_fell => is_booked(saved, news.member_id)
+      :meeting_point_changed | :share_fell => is_booked(saved, news.member_id)
       :confirmed => is_booked(saved, news.member_id)
         or (saved.confirmed is not none
           and not saved.has_standby
@@ -199,7 +200,7 @@ fn letter_for(db: State, news: News, now: Moment) -> Letter? {
       subject: "Your outing has been canceled",
       text: "{which} has been canceled: {try outing.cancellation}",
     }
-    :moved if is_going => Letter {
+    :meeting_point_changed if is_going => Letter {
       subject: "Your meeting point has changed",
       text: "{that_day} has a new meeting point.\n{where_to_meet(outing)}",
     }

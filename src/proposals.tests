@@ -174,14 +174,14 @@ test "of a confirmation and a rider's change of mind that race, exactly one is s
 }
 
 test "mail that waited for the relay has the latest share, and no news that has stopped being true" {
-  has_moved = each(false, true)
+  has_new_point = each(false, true)
   play(() => {
     Cast { gus, ann, bo, cy, di, .. } = cast()
     id = post(gus, "Lions")
     for (person, limit) in [(ann, 12_000), (bo, 12_000), (cy, 7_000)] { offer(person, id, limit) }
     set_peer("smtp", :down, optional: true)
     confirm(gus, id)
-    if has_moved {
+    if has_new_point {
       var plan = plan_for("Lions")
       plan.description.meeting_point = "Sekenani Gate"
       update(gus, id, plan)

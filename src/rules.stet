@@ -118,7 +118,7 @@ pub State is saved_state.Stored {
     if not tx.skips_proof {
       proved require outings_stay_sound(before, after)
       proved require riders_stay_within_limits(before, after)
-      proved require only_guides_move_money(before, after, tx)
+      proved require only_guides_record_money(before, after, tx)
     }
 
     due = tx.keeps_rule(
@@ -293,7 +293,7 @@ fn moves_are_in_time(before: State, after: State, tx: Tx) -> Bool {
   })
 }
 
-// `only_guides_move_money` keeps the payments too.
+// `only_guides_record_money` keeps the payments too.
 fn moves_keep_bookings(before: State, after: State) -> Bool {
   after.outings.all_changes(before.outings, (_, old_outing, new_outing) => {
     (some(previous), some(outing)) = (old_outing, new_outing) else return true
@@ -508,7 +508,7 @@ fn payments_are_due(before: State, after: State, tx: Tx) -> Bool {
 }
 
 // A change to an outing leaves every payment alone, and nobody but its guide touches one.
-spec fn only_guides_move_money(before: State, after: State, tx: Tx) -> Bool {
+spec fn only_guides_record_money(before: State, after: State, tx: Tx) -> Bool {
   every key: (Text, Text) {
     if after.payments.row(key) != before.payments.row(key) {
       before.outings.row(key.0)?.guide_id == tx.user_id
