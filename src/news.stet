@@ -1,6 +1,8 @@
 // Emails people when an outing is confirmed or canceled, and when its group, its time or its
 // meeting point changes, since they may be out of reach of the board for days. Each mail is saved
-// as a job by the change that causes it, and is written as it's sent.
+// as a job by the change that causes it, and is written as it's sent, in the words of letters.stet.
+part letters
+
 import error
 import json { Json }
 import smtp
@@ -25,7 +27,10 @@ pub type Event =
   | time_changed
 
 // A new meeting point keeps its old name on the disk, where mail may be waiting under it.
-pub Event is Json { is_saved = true; meeting_point_changed as "moved" }
+pub Event is Json {
+  is_saved = true
+  meeting_point_changed as "moved"
+}
 
 // `withdrawn` has the ids of the outings on which a booking withdrew this person's offers.
 // `old_time` is the one that the outing was moved from, which earlier releases didn't save.
@@ -86,7 +91,7 @@ fn send(mailer: Mailer, site_url: Href, news: News) {
   claim before mail.try_send(_, _) {
     last letter_for(db, _, now) returned _
       and db.outings.row(news.outing_id) is some(saved)
-      and now <= saved.terms.departure() + 72h
+      and not is_over_three_days_after(saved, now)
   }
 
   letter = letter_if_in_time(database.state(), news, Clock.now()) else return
@@ -108,11 +113,18 @@ fn send(mailer: Mailer, site_url: Href, news: News) {
   with mail.Transport = mailer.relay { jobs.require_sent(mail.try_send("", message)) }
 }
 
-// A mail is tried until three days after its outing, since it may be about a share or a refund.
+// This has its own figure, so that a slip in `tried_after_departure` breaks the claim above.
+spec fn is_over_three_days_after(outing: Outing, now: Moment) -> Bool {
+  now > outing.terms.departure() + 3 * 24h
+}
+
+// A mail is still tried for three days after its outing, since it may be about a share or a refund.
+const tried_after_departure = 3 * 24h
+
 // Giving up is logged.
 fn letter_if_in_time(db: State, news: News, now: Moment) -> Letter? {
   outing = db.outings.get(news.outing_id) else panic("an outing is never removed")
-  if now > outing.terms.departure() + 72h {
+  if now > outing.terms.departure() + tried_after_departure {
     fail jobs.give_up(
       error.other(
         "a mail about outing {news.outing_id} wasn't sent, as that was due to leave over three days ago"
@@ -123,10 +135,8 @@ fn letter_if_in_time(db: State, news: News, now: Moment) -> Letter? {
   letter_for(db, news, now)
 }
 
-data Letter { subject: Text, text: Text }
-
-// Returns none if the news is no longer true. A booking that was canceled before its mail could go,
-// say, would otherwise send someone to an empty gate.
+// Returns none if the news is no longer true. The claims spell out their own words and conditions,
+// so that they don't share a mistake with the two functions that this calls.
 fn letter_for(db: State, news: News, now: Moment) -> Letter? {
   // Just the riders of an outing that's still on are told that they're booked, at the saved share.
   claim if news.event is :confirmed
@@ -189,81 +199,27 @@ fn letter_for(db: State, news: News, now: Moment) -> Letter? {
   }
 
   outing = try db.outings.get(news.outing_id)
+  if is_still_true(db, outing, news, now) { write_letter(db, outing, news) } else { none }
+}
 
-  // Two outings may share a title and a day, so each letter has the time, here or in
-  // `where_to_meet`.
-  that_day = "“{outing.description.title}” on {day_text(outing)}"
-  which = "{that_day} at {time_text(outing.terms.leaves_at)} EAT"
-  is_going = outing.has_booking_for(news.member_id)
+// This alone decides whether a mail that's in time is sent or skipped. A booking that was canceled
+// before its mail could go, say, would otherwise send someone to an empty gate.
+fn is_still_true(db: State, outing: Outing, news: News, now: Moment) -> Bool {
+  (id, reader) = (news.outing_id, news.member_id)
   match news.event {
-    :canceled => Letter {
-      subject: "Your outing has been canceled",
-      text: "{which} has been canceled: {try outing.cancellation}",
-    }
-    :meeting_point_changed if is_going => Letter {
-      subject: "Your meeting point has changed",
-      text: "{that_day} has a new meeting point.\n{where_to_meet(outing)}",
-    }
-    :time_changed
-      if db.is_booked_or_offering(news.outing_id, outing, news.member_id, now) => Letter {
-        subject: "Your outing's time has changed",
-        text: "{that_day} has a new time.{moved_from(outing, news)}\n{where_to_meet(outing)}",
-      }
-    :confirmed if is_going => Letter {
-      subject: "You're booked, for {shillings(outing.owed_by(news.member_id))}",
-      text: """
-        You're going on {that_day}. {what_to_pay(db, outing, news)}
-        {where_to_meet(outing)}{withdrawals(db.outings.get_all(news.withdrawn))}
-        """,
-    }
-
-    // An earlier release may have queued this.
-    :confirmed
-      if outing.confirmed is not none
-        and not outing.has_standby
-        and not outing.has_rider(news.member_id) => Letter {
-          subject: "An outing was confirmed without you",
-          text: "{which} has been confirmed, and you aren't in its group. You owe nothing.",
-        }
-    :standby
-      if outing.is_open_to(news.member_id, now)
-        and db.offers.has((news.outing_id, news.member_id)) => Letter {
-          subject: "You're on standby",
-          text: """
-            {which} has been confirmed, and you aren't in its group. You owe nothing.
-            Your offer stays on standby, so you could still be booked before it leaves. If you no longer want to go, withdraw it.
-            """,
-        }
-    :asked_to_leave(rider_id)
-      if outing.takes_offers(now) and outing.leaving.has(rider_id) => Letter {
-        subject: "A rider has asked to leave",
-        text: "{account.name_of(db, rider_id)} has asked to leave {which}. They stay booked, and owe their share, until you confirm someone in their place.",
-      }
-    :replaced if not outing.has_rider(news.member_id) => Letter {
-      subject: "Your place has been taken",
-      text: "Someone has taken your place on {which}, as you asked. You owe nothing.{refund_due(db, outing, news)}",
-    }
-    :share_fell if is_going => Letter {
-      subject: "Your share is now {shillings(outing.owed_by(news.member_id))}",
-      text: "More people are going on {which}. {what_to_pay(db, outing, news)}",
-    }
-    else => none
+    :confirmed => outing.has_booking_for(reader) or was_left_out_for_good(outing, reader)
+    :canceled => outing.cancellation is not none
+    :meeting_point_changed | :share_fell => outing.has_booking_for(reader)
+    :time_changed => db.is_booked_or_offering(id, outing, reader, now)
+    :standby => outing.is_open_to(reader, now) and db.offers.has((id, reader))
+    :asked_to_leave(rider_id) => outing.takes_offers(now) and outing.leaving.has(rider_id)
+    :replaced => not outing.has_rider(reader)
   }
 }
 
-fn what_to_pay(db: State, outing: Outing, news: News) -> Text {
-  (share, guide) = (shillings(outing.owed_by(news.member_id)), account.name_of(db, outing.guide_id))
-  if db.held_for(news.outing_id, news.member_id) == 0 {
-    return "Your share is {share}, to pay to {guide}."
-  }
-
-  "Your share is {share}, which {guide} has marked as paid.{refund_due(db, outing, news)}"
-}
-
-fn refund_due(db: State, outing: Outing, news: News) -> Text {
-  refund = db.refund_for(news.outing_id, news.member_id)
-  if refund == 0 { return "" }
-  " You're due a refund of {shillings(refund)} from {account.name_of(db, outing.guide_id)}."
+// Before there was standby, those who were left out were sent `:confirmed` too.
+fn was_left_out_for_good(outing: Outing, person_id: Str) -> Bool {
+  outing.confirmed is not none and not outing.has_standby and not outing.has_rider(person_id)
 }
 
 // Proves that all a letter knows of the offers is whether its reader has one, so it can't give a
@@ -277,33 +233,4 @@ pub fn letter_hides_limits(a: State, b: State, news: News, now: Moment) -> Proof
 
   (x, y) = (letter_for(a, news, now), letter_for(b, news, now))
   proof_only(identical(x, y))
-}
-
-fn withdrawals(outings: [(Text, Outing)]) -> Text {
-  if outings.is_empty() { return "" }
-  lines = outings.map(
-    ((
-      _,
-      other,
-    )) => "\n- “{other.description.title}” on {day_text(other)} at {time_text(other.terms.leaves_at)}"
-  )
-  "\n\nOutings that leave less than {least_gap_text} apart clash, so this booking withdrew your offer on:{lines.join("")}"
-}
-
-// An outing may have been moved back by the time that this is sent.
-fn moved_from(outing: Outing, news: News) -> Text {
-  old_time = time_text(news.old_time else return "")
-  if old_time == time_text(outing.terms.leaves_at) { return "" }
-  " Its old time was {old_time} EAT."
-}
-
-fn where_to_meet(outing: Outing) -> Text {
-  "It leaves at {time_text(outing.terms.leaves_at)} EAT. Meeting point: {outing.description.meeting_point}"
-}
-
-fn time_text(at: time.TimeOfDay) -> Text { "{at.hour.zero_pad(2)}:{at.minute.zero_pad(2)}" }
-
-fn day_text(outing: Outing) -> Text {
-  day = outing.terms.day
-  "{day.day} {time.month_names[day.month - 1]} {day.year}"
 }
