@@ -68,23 +68,18 @@ export mutation update(edit db: State, edit tx: Tx, id: Text, change: Edit<Plan>
     has_new_point = outing.confirmed is not none
       and result.description.meeting_point != outing.description.meeting_point
     has_new_time = result.terms.leaves_at != outing.terms.leaves_at
-    news.tell.calls.size == Int(has_new_point) + Int(has_new_time)
+    news.tell.calls.size == Int(has_new_point)
+      and news.tell_of_move.calls.size == Int(has_new_time)
       and (if has_new_point and outing.confirmed is some(group) {
-        news.tell(_, :meeting_point_changed, id, group.riders, _, _) called
+        news.tell(_, :meeting_point_changed, id, group.riders) called
       })
       and (if has_new_time {
-        news.tell(
-          _,
-          :time_changed,
-          id,
-          booked_or_offering(old db, tx.now, id, outing),
-          _,
-          some(outing.terms.leaves_at),
-        ) called
+        news.tell_of_move(_, id, booked_or_offering(old db, tx.now, id, outing), outing.terms.leaves_at) called
       })
   }
 
-  claim if fails { news.tell never called }
+  claim if fails { news.tell never called and news.tell_of_move never called }
+  claim news.tell_of_booking never called
 
   saved = access.own_outing(db, tx, id)
   access.check_is_active(saved, tx.now)
@@ -92,7 +87,7 @@ export mutation update(edit db: State, edit tx: Tx, id: Text, change: Edit<Plan>
   if plan.terms != saved.terms { check_new_terms(db, tx.now, id, saved, plan.terms) }
   if plan.terms.leaves_at != saved.terms.leaves_at {
     told = booked_or_offering(db, tx.now, id, saved)
-    news.tell(edit tx, :time_changed, id, told, old_time: saved.terms.leaves_at)
+    news.tell_of_move(edit tx, id, told, saved.terms.leaves_at)
   }
 
   db.outings.put(id, Outing { ..saved, description: plan.description, terms: plan.terms })
@@ -259,7 +254,7 @@ export mutation confirm_proposal(edit db: State, edit tx: Tx, id: Text, seen: Se
 fn tell_booked(db: State, edit tx: Tx, id: Str, riders: [Text], clashing_ids: [Text]) {
   for rider in riders {
     withdrawn = clashing_ids.filter(other => clashes.has_non_rider_offer(db, other, rider))
-    news.tell(edit tx, :confirmed, id, [rider], withdrawn: withdrawn)
+    news.tell_of_booking(edit tx, id, rider, withdrawn)
   }
 }
 

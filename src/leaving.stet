@@ -26,6 +26,8 @@ export mutation set_leaving(edit db: State, edit tx: Tx, outing_id: Text, is_lea
       and news.tell.calls.size == Int(is_new)
   }
 
+  claim news.tell_of_booking never called and news.tell_of_move never called
+
   var outing = access.outing_to_leave(db, tx, outing_id)
   if not is_leaving {
     outing.leaving.retain(rider => rider != tx.user_id)

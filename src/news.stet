@@ -51,24 +51,24 @@ NewsMails is jobs.Queue {
   Value = News
 }
 
-pub fn tell(
-  edit tx: Tx,
-  event: Event,
-  outing_id: Str,
-  member_ids: [Text],
-  withdrawn: [Text] = [],
-  old_time: time.TimeOfDay? = none,
-) {
+// A booking and a move have more to say, so each has its own function below.
+pub fn tell(edit tx: Tx, event: Event, outing_id: Str, member_ids: [Text]) {
+  proved require event is not :confirmed | :time_changed
+
+  for member_id in member_ids { queue(edit tx, News { event, outing_id, member_id }) }
+}
+
+pub fn tell_of_booking(edit tx: Tx, outing_id: Str, member_id: Str, withdrawn: List<Text>) {
+  queue(edit tx, News { event: :confirmed, outing_id, member_id, withdrawn })
+}
+
+pub fn tell_of_move(edit tx: Tx, outing_id: Str, member_ids: [Text], old_time: time.TimeOfDay) {
   for member_id in member_ids {
-    NewsMails {}.add(edit tx, member_id, News {
-      event,
-      outing_id,
-      member_id,
-      withdrawn: copy withdrawn,
-      old_time,
-    })
+    queue(edit tx, News { event: :time_changed, outing_id, member_id, old_time })
   }
 }
+
+fn queue(edit tx: Tx, news: News) { NewsMails {}.add(edit tx, news.member_id, news) }
 
 // Sends the mail until the server stops. account_mail logs what's wrong with the settings.
 pub fn send_all() {
