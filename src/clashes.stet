@@ -153,3 +153,21 @@ pub fn withdraw_offers(edit db: State, person_ids: [Text], outing_ids: [Text]) {
 pub spec fn non_rider_offer_count(db: State, outing_id: Str, person_ids: [Text]) -> Int {
   person_ids.count(person => is_non_rider_offer(db, outing_id, person))
 }
+
+// The counts are the same in two States if each of these people has the same offers in both.
+pub proof fn same_non_rider_offer_counts(a: State, b: State, person_ids: [Text]) {
+  require identical(a.outings, b.outings)
+  require every key: (Text, Text) {
+    if person_ids.has(key.1) { (a.offers.row(key) is none) == (b.offers.row(key) is none) }
+  }
+
+  claim every id: Text {
+    non_rider_offer_count(a, id, person_ids) == non_rider_offer_count(b, id, person_ids)
+  } by {
+    count_same(
+      person_ids,
+      person => is_non_rider_offer(a, id, person),
+      person => is_non_rider_offer(b, id, person),
+    )
+  }
+}

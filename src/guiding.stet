@@ -74,7 +74,12 @@ export mutation update(edit db: State, edit tx: Tx, id: Text, change: Edit<Plan>
         news.tell(_, :meeting_point_changed, id, group.riders) called
       })
       and (if has_new_time {
-        news.tell_of_move(_, id, booked_or_offering(old db, tx.now, id, outing), outing.terms.leaves_at) called
+        news.tell_of_move(
+          _,
+          id,
+          booked_or_offering(old db, tx.now, id, outing),
+          outing.terms.leaves_at,
+        ) called
       })
   }
 
@@ -156,9 +161,7 @@ export mutation confirm(edit db: State, edit tx: Tx, id: Text, seen: Seen<Group?
   (outing.confirmed, outing.has_standby) = (seen.value, true)
   db.outings.put(id, outing)
   news.tell(edit tx, :standby, id, offerers(db, id).filter(person => not riders.has(person)))
-  clashing_ids = clashes.ids_still_taking_offers(db, outing.terms, tx.now)
-  tell_booked(db, edit tx, id, riders, clashing_ids)
-  clashes.withdraw_offers(edit db, riders, clashing_ids)
+  finish_booking(edit db, edit tx, id, outing.terms, riders)
 }
 
 // `seen` is the proposal that was on the guide's screen.
@@ -198,9 +201,10 @@ export mutation confirm_proposal(edit db: State, edit tx: Tx, id: Text, seen: Se
     kept = State { ..old db, outings: db.outings }
     every other: Text {
       is_clashing = clashes.clashes_and_takes_offers(db, saved.terms, tx.now, other)
+      of_leavers = clashes.non_rider_offer_count(kept, other, proposal.leaving)
+      of_newcomers = clashes.non_rider_offer_count(kept, other, proposal.joining)
       (old db).offers.count_in(:under(other)) - db.offers.count_in(:under(other))
-        == (if other == id { clashes.non_rider_offer_count(kept, other, proposal.leaving) } else { 0 })
-          + (if is_clashing { clashes.non_rider_offer_count(kept, other, proposal.joining) } else { 0 })
+        == (if other == id { of_leavers } else { 0 }) + (if is_clashing { of_newcomers } else { 0 })
     }
   }
 
@@ -213,7 +217,7 @@ export mutation confirm_proposal(edit db: State, edit tx: Tx, id: Text, seen: Se
   proposal = seen.value else fail calls.invalid("Nobody on standby can join yet.")
   if not saved.is_sound() { panic("the store only holds sound outings") }
   db.outings.put(id, proposals.applied(saved, proposal))
-  spec with_offers = db
+  spec regrouped = db
   clashes.withdraw_offers(edit db, proposal.leaving, [id])
   proposals.record_releases(edit db.releases, id, proposal.leaving, tx.now)
   news.tell(edit tx, :replaced, id, proposal.leaving)
@@ -221,20 +225,11 @@ export mutation confirm_proposal(edit db: State, edit tx: Tx, id: Text, seen: Se
     news.tell(edit tx, :share_fell, id, proposals.staying(saved, proposal))
   }
 
-  clashing_ids = clashes.ids_still_taking_offers(db, saved.terms, tx.now)
-  tell_booked(db, edit tx, id, proposal.joining, clashing_ids)
-  prove every other: Text {
-    clashes.non_rider_offer_count(db, other, proposal.joining)
-      == clashes.non_rider_offer_count(with_offers, other, proposal.joining)
-  } by {
-    count_same(
-      proposal.joining,
-      person => clashes.is_non_rider_offer(db, other, person),
-      person => clashes.is_non_rider_offer(with_offers, other, person),
-    )
-  }
+  spec released = db
+  finish_booking(edit db, edit tx, id, saved.terms, proposal.joining)
 
-  clashes.withdraw_offers(edit db, proposal.joining, clashing_ids)
+  // The rest is proof. The counts need to know that releasing riders took no newcomer's offer.
+  proof clashes.same_non_rider_offer_counts(regrouped, released, proposal.joining)
 
   // The store's rules need to know whose bookings and offers are new.
   prove every person: Text {
@@ -249,13 +244,25 @@ export mutation confirm_proposal(edit db: State, edit tx: Tx, id: Text, seen: Se
   }
 }
 
-// A rider's mail names the offers that they lose on `clashing_ids`, so it's queued before those are
-// withdrawn.
-fn tell_booked(db: State, edit tx: Tx, id: Str, riders: [Text], clashing_ids: [Text]) {
-  for rider in riders {
-    withdrawn = clashing_ids.filter(other => clashes.has_non_rider_offer(db, other, rider))
-    news.tell_of_booking(edit tx, id, rider, withdrawn)
+// Mails those who have just been saved as this outing's riders, and withdraws their offers that
+// clash with it. Each mail names the offers that its reader loses, so it's queued before they go.
+fn finish_booking(edit db: State, edit tx: Tx, id: Str, terms: Terms, newcomers: [Text]) {
+  proved require grouping.are_distinct(newcomers)
+
+  // privacy.stet needs to know how many offers go from each outing.
+  claim every other: Text {
+    is_clashing = clashes.clashes_and_takes_offers(db, terms, tx.now, other)
+    (old db).offers.count_in(:under(other)) - db.offers.count_in(:under(other))
+      == if is_clashing { clashes.non_rider_offer_count(old db, other, newcomers) } else { 0 }
   }
+
+  clashing_ids = clashes.ids_still_taking_offers(db, terms, tx.now)
+  for newcomer in newcomers {
+    withdrawn = clashing_ids.filter(other => clashes.has_non_rider_offer(db, other, newcomer))
+    news.tell_of_booking(edit tx, id, newcomer, withdrawn)
+  }
+
+  clashes.withdraw_offers(edit db, newcomers, clashing_ids)
 }
 
 export mutation cancel(edit db: State, edit tx: Tx, id: Text, seen: Seen<Phase>, reason: Reason) {
@@ -275,12 +282,9 @@ export mutation cancel(edit db: State, edit tx: Tx, id: Text, seen: Seen<Phase>,
     saved.phase(tx.now),
     message: "This outing has just been confirmed. To cancel it anyway, try again.",
   )
-  db.outings.put(id, Outing { ..saved, cancellation: reason })
-
-  // Once standby has closed, only the riders were still going to go.
-  told = offerers(db, id).filter(person => saved.takes_offers(tx.now) or saved.has_rider(person))
-  news.tell(edit tx, :canceled, id, told)
+  news.tell(edit tx, :canceled, id, booked_or_offering(db, tx.now, id, saved))
   if saved.guide_id != tx.user_id { news.tell(edit tx, :canceled, id, [saved.guide_id]) }
+  db.outings.put(id, Outing { ..saved, cancellation: reason })
 }
 
 fn offerers(db: State, outing_id: Str) -> List<Text> {

@@ -230,7 +230,7 @@ pub fn confirm_hides_limits(
   prove x is :refused(_) or identical(db_a.outings.row(id), db_b.outings.row(id))
   prove x is :refused(_) or identical(db_a.outings, db_b.outings)
   prove x is :refused(_) or have_same_turns(db_a, db_b)
-  proof same_non_rider_offer_counts(a, b, db_a, seen.value?.riders else [])
+  proof same_offers_to_withdraw(a, b, db_a, seen.value?.riders else [])
   prove x is :refused(_) or have_same_counts(db_a, db_b)
   proof_only(
     identical(x, y) and (x is :refused(_) or look_alike(db_a, db_b, start.user_id, start.now))
@@ -264,8 +264,8 @@ pub fn confirm_proposal_hides_limits(
   prove x is :refused(_) or identical(db_a.outings, db_b.outings)
   prove x is :refused(_) or identical(db_a.releases, db_b.releases)
   prove x is :refused(_) or have_same_turns(db_a, db_b)
-  proof same_non_rider_offer_counts(a, b, db_a, seen.value?.leaving else [])
-  proof same_non_rider_offer_counts(a, b, db_a, seen.value?.joining else [])
+  proof same_offers_to_withdraw(a, b, db_a, seen.value?.leaving else [])
+  proof same_offers_to_withdraw(a, b, db_a, seen.value?.joining else [])
   prove x is :refused(_) or have_same_counts(db_a, db_b)
   proof_only(
     identical(x, y) and (x is :refused(_) or look_alike(db_a, db_b, start.user_id, start.now))

@@ -134,18 +134,14 @@ proof fn same_latest_turn(a: State, b: State, id: Text) {
 }
 
 // Both States are taken to have these outings, as they do once a confirmation has saved its group.
-proof fn same_non_rider_offer_counts(a: State, b: State, saved: State, people: [Text]) {
+proof fn same_offers_to_withdraw(a: State, b: State, saved: State, people: [Text]) {
   require have_same_turns(a, b)
 
   spec x = State { ..a, outings: saved.outings }
   spec y = State { ..b, outings: saved.outings }
   claim every id: Text {
     clashes.non_rider_offer_count(x, id, people) == clashes.non_rider_offer_count(y, id, people)
-  } by {
-    count_same(
-      people,
-      person => clashes.is_non_rider_offer(x, id, person),
-      person => clashes.is_non_rider_offer(y, id, person),
-    )
   }
+
+  clashes.same_non_rider_offer_counts(x, y, people)
 }
