@@ -1,6 +1,8 @@
 // The rules that every change to the saved data has to follow, whichever mutation, job or sign-up
-// made it. If one is broken, nothing is saved. Each `proved require` has `stet prove` show that no
-// change can break that rule, and state.tests breaks each one on purpose.
+// made it. `rules` lists them under the headings of the sections below, and each `proved require`
+// has `stet prove` show that no change can break one. Those with a name are also tested at every
+// change, which isn't saved if one is broken, and state.tests breaks each of them on purpose. The
+// rest are only proved.
 part of state
 
 pub State is saved_state.Stored {
@@ -12,11 +14,15 @@ pub State is saved_state.Stored {
     // A new table won't compile until it's listed here, as a reminder to give it a rule.
     State { names: _, outings: _, offers: _, payments: _, releases: _ } = after
 
+    // ### Who changes an outing
+
     guided = tx.keeps_rule(
       "only its guide changes an outing, but an admin can cancel it",
       outings_are_own(before, after, tx),
     )
     proved require guided
+
+    // ### Groups
 
     fair = tx.keeps_rule(
       "a confirmed group fits, and can afford its equal share",
@@ -48,6 +54,8 @@ pub State is saved_state.Stored {
     )
     proved require safe
 
+    // ### Leaving
+
     recorded = tx.keeps_rule(
       "a release is only recorded as a rider leaves, and is never removed",
       releases_are_real(before, after),
@@ -59,6 +67,8 @@ pub State is saved_state.Stored {
       requests_are_own(before, after, tx),
     )
     proved require asked
+
+    // ### Edits, moves and cancellations
 
     fixed = tx.keeps_rule(
       "an outing's day, cost and places don't change while it has an offer",
@@ -80,6 +90,8 @@ pub State is saved_state.Stored {
 
     final = tx.keeps_rule("a canceled outing never changes", cancellations_stay(before, after))
     proved require final
+
+    // ### Offers
 
     own = tx.keeps_rule(
       "nobody offers for someone else, or on their own outing",
@@ -105,21 +117,7 @@ pub State is saved_state.Stored {
     )
     proved require last
 
-    // `invariants` tests that there are no ties to begin with.
-    if not tx.skips_proof {
-      proved require if before.has_no_ties() { after.has_no_ties() }
-    }
-
-    // A clash that an earlier release saved may stay, but no change makes one.
-    if not tx.skips_proof {
-      proved require makes_no_clash(before, after, tx.now)
-    }
-
-    if not tx.skips_proof {
-      proved require outings_stay_sound(before, after)
-      proved require riders_stay_within_limits(before, after)
-      proved require only_guides_record_money(before, after, tx)
-    }
+    // ### Payments and names
 
     due = tx.keeps_rule(
       "only its guide records an outing's money, and only as a rider's share",
@@ -130,6 +128,26 @@ pub State is saved_state.Stored {
     named =
       tx.keeps_rule("only an admin can set someone else's name", names_are_own(before, after, tx))
     proved require named
+
+    // ### Rules that are only proved
+
+    // Each of these is a spec function over whole tables, and not just the rows that changed, so it
+    // can't be run. The `if` lets state.tests make its bad changes. The server never skips a proof,
+    // as package.stet sees to.
+    if not tx.skips_proof {
+      // Groups. `invariants` also tests that each outing that's saved is sound.
+      proved require outings_stay_sound(before, after)
+      proved require riders_stay_within_limits(before, after)
+
+      // Offers. `invariants` tests that there are no ties to begin with.
+      proved require if before.has_no_ties() { after.has_no_ties() }
+
+      // Clashes. One that an earlier release saved may stay, but no change makes one.
+      proved require makes_no_clash(before, after, tx.now)
+
+      // Payments.
+      proved require only_guides_record_money(before, after, tx)
+    }
   }
 
   // A new release starts by running this from an empty `before`, to test the rows that it finds.
@@ -144,7 +162,21 @@ pub State is saved_state.Stored {
 
 fn is_admin(tx: Tx) -> Bool { tx.role >= Role.admin.rank() }
 
-// ## Outings
+// ## Who changes an outing
+
+fn outings_are_own(before: State, after: State, tx: Tx) -> Bool {
+  after.outings.all_changes(before.outings, (_, old_outing, new_outing) => {
+    outing = new_outing else return false
+    is_own = outing.guide_id == tx.user_id
+    previous = old_outing else return is_own and tx.role >= Role.guide.rank()
+    is_only_canceled = outing == Outing { ..previous, cancellation: outing.cancellation }
+    is_only_requests = outing == Outing { ..previous, leaving: outing.leaving }
+    outing.guide_id == previous.guide_id
+      and (is_own or is_only_requests or (is_only_canceled and is_admin(tx)))
+  })
+}
+
+// ## Groups
 
 fn groups_are_fair(before: State, after: State) -> Bool {
   after.outings.all_changes(before.outings, (id, old_outing, new_outing) => {
@@ -158,41 +190,10 @@ fn groups_are_fair(before: State, after: State) -> Bool {
   })
 }
 
-// What a proposal takes for granted about the outing that it changes.
-pub fn Outing.is_sound(self) -> Bool {
-  if not @has_standby { return @leaving.is_empty() }
-  group = @confirmed else return false
-  covers_cost(group, @terms)
-    and has_nobody_twice(group.riders)
-    and has_nobody_twice(@leaving)
-    and @leaving.all(rider => group.riders.has(rider))
-}
-
 // Whether the group fits, and its share is the cost divided among them, rounded up.
 fn covers_cost(group: Group, terms: Terms) -> Bool {
   size = group.riders.size
   1 <= size <= terms.places and (group.share - 1) * size < terms.cost <= group.share * size
-}
-
-spec fn outings_stay_sound(before: State, after: State) -> Bool {
-  every id: Text {
-    before.outings.row(id)?.is_sound() == false or after.outings.row(id)?.is_sound() != false
-  }
-}
-
-// No change puts a rider's share above their limit, whether it books them or they already were.
-spec fn riders_stay_within_limits(before: State, after: State) -> Bool {
-  every id: Text {
-    every person: Text {
-      if is_within_limit(before, id, person) { is_within_limit(after, id, person) }
-    }
-  }
-}
-
-spec fn is_within_limit(db: State, outing_id: Str, person: Str) -> Bool {
-  group = db.outings.row(outing_id)?.confirmed else return true
-  not group.riders.has(person)
-    or (db.offers.row((outing_id, person)) is some(offer) and limit_of(offer) >= group.share)
 }
 
 // This judges a group by the saved offers, and shares no code with grouping.stet, which found it.
@@ -276,6 +277,74 @@ fn bookings_stay(before: State, after: State) -> Bool {
   })
 }
 
+// What a proposal takes for granted about the outing that it changes.
+pub fn Outing.is_sound(self) -> Bool {
+  if not @has_standby { return @leaving.is_empty() }
+  group = @confirmed else return false
+  covers_cost(group, @terms)
+    and has_nobody_twice(group.riders)
+    and has_nobody_twice(@leaving)
+    and @leaving.all(rider => group.riders.has(rider))
+}
+
+spec fn outings_stay_sound(before: State, after: State) -> Bool {
+  every id: Text {
+    before.outings.row(id)?.is_sound() == false or after.outings.row(id)?.is_sound() != false
+  }
+}
+
+// No change puts a rider's share above their limit, whether it books them or they already were.
+spec fn riders_stay_within_limits(before: State, after: State) -> Bool {
+  every id: Text {
+    every person: Text {
+      if is_within_limit(before, id, person) { is_within_limit(after, id, person) }
+    }
+  }
+}
+
+spec fn is_within_limit(db: State, outing_id: Str, person: Str) -> Bool {
+  group = db.outings.row(outing_id)?.confirmed else return true
+  not group.riders.has(person)
+    or (db.offers.row((outing_id, person)) is some(offer) and limit_of(offer) >= group.share)
+}
+
+// ## Leaving
+
+fn releases_are_real(before: State, after: State) -> Bool {
+  after.releases.all_changes(before.releases, ((person_id, outing_id), _, released_at) => {
+    released_at is not none and takes_out_of_group(before, after, outing_id, person_id)
+  })
+}
+
+// Whether this change takes the person out of this outing's group.
+fn takes_out_of_group(before: State, after: State, outing_id: Str, person_id: Str) -> Bool {
+  before.outings.get(outing_id)?.has_rider(person_id) == true
+    and after.outings.get(outing_id)?.has_rider(person_id) == false
+}
+
+// Everyone else's requests stay as they were, in order, for as long as they're booked.
+fn requests_are_own(before: State, after: State, tx: Tx) -> Bool {
+  after.outings.all_changes(before.outings, (_, old_outing, new_outing) => {
+    outing = new_outing else return true
+    previous = old_outing else return outing.leaving.is_empty()
+    if outing.leaving == previous.leaving { return true }
+    others = previous.leaving.filter(rider => rider != tx.user_id)
+    previous.takes_offers(tx.now)
+      and (outing.leaving == others
+        or earliest_were_replaced(previous, outing)
+        or (outing.leaving == previous.leaving + [tx.user_id] and outing.has_rider(tx.user_id)))
+  })
+}
+
+fn earliest_were_replaced(previous: Outing, outing: Outing) -> Bool {
+  replaced = previous.leaving.size - outing.leaving.size
+  replaced > 0
+    and outing.leaving == previous.leaving[replaced..]
+    and previous.leaving[..replaced].all(rider => not outing.has_rider(rider))
+}
+
+// ## Edits, moves and cancellations
+
 fn terms_stay(before: State, after: State) -> Bool {
   after.outings.all_changes(before.outings, (id, old_outing, new_outing) => {
     previous = old_outing else return true
@@ -306,51 +375,6 @@ fn cancellations_stay(before: State, after: State) -> Bool {
   after.outings.all_old_rows(before.outings, outing => outing.cancellation is none)
 }
 
-fn outings_are_own(before: State, after: State, tx: Tx) -> Bool {
-  after.outings.all_changes(before.outings, (_, old_outing, new_outing) => {
-    outing = new_outing else return false
-    is_own = outing.guide_id == tx.user_id
-    previous = old_outing else return is_own and tx.role >= Role.guide.rank()
-    is_only_canceled = outing == Outing { ..previous, cancellation: outing.cancellation }
-    is_only_requests = outing == Outing { ..previous, leaving: outing.leaving }
-    outing.guide_id == previous.guide_id
-      and (is_own or is_only_requests or (is_only_canceled and is_admin(tx)))
-  })
-}
-
-// Everyone else's requests stay as they were, in order, for as long as they're booked.
-fn requests_are_own(before: State, after: State, tx: Tx) -> Bool {
-  after.outings.all_changes(before.outings, (_, old_outing, new_outing) => {
-    outing = new_outing else return true
-    previous = old_outing else return outing.leaving.is_empty()
-    if outing.leaving == previous.leaving { return true }
-    others = previous.leaving.filter(rider => rider != tx.user_id)
-    previous.takes_offers(tx.now)
-      and (outing.leaving == others
-        or earliest_were_replaced(previous, outing)
-        or (outing.leaving == previous.leaving + [tx.user_id] and outing.has_rider(tx.user_id)))
-  })
-}
-
-fn earliest_were_replaced(previous: Outing, outing: Outing) -> Bool {
-  replaced = previous.leaving.size - outing.leaving.size
-  replaced > 0
-    and outing.leaving == previous.leaving[replaced..]
-    and previous.leaving[..replaced].all(rider => not outing.has_rider(rider))
-}
-
-fn releases_are_real(before: State, after: State) -> Bool {
-  after.releases.all_changes(before.releases, ((person_id, outing_id), _, released_at) => {
-    released_at is not none and releases(before, after, outing_id, person_id)
-  })
-}
-
-// Whether this change takes the person out of this outing's group.
-fn releases(before: State, after: State, outing_id: Str, person_id: Str) -> Bool {
-  before.outings.get(outing_id)?.has_rider(person_id) == true
-    and after.outings.get(outing_id)?.has_rider(person_id) == false
-}
-
 // ## Offers
 
 // An admin may remove an offer, since they withdraw those of anyone whom they disable. So may a
@@ -361,7 +385,7 @@ fn offers_are_own(before: State, after: State, tx: Tx) -> Bool {
     offer = new_offer
       else return person_id == tx.user_id
         or is_admin(tx)
-        or releases(before, after, outing_id, person_id)
+        or takes_out_of_group(before, after, outing_id, person_id)
         or books_a_clash(before, after, outing_id, person_id)
 
     person_id == tx.user_id
