@@ -1,6 +1,5 @@
 // The guide's side of an outing: who would go, and the button that confirms them.
 import locale
-import widgets/dialog
 import ../../share/money { shillings }
 import ../../src/board { Detail }
 import ../../src/guiding
@@ -47,21 +46,15 @@ fn explanation(detail: Detail) -> Text {
 view ConfirmButton(detail: Detail) {
   live decision = confirming(detail.group)
 
-  fn ask() -> Bool {
-    group = detail.group else return false
-    names = locale.list(detail.riders.map(rider => rider.name))
-    await dialog.confirm(
-      "Book {group.riders.size.with_noun("place", "places")} at {shillings(group.share)} each?",
-      detail: "{names} will go. Their share can then only fall, and any other offers stay on standby.",
-      accept: "Confirm",
-      decline: "Not yet",
-    )
-  }
-
   fn confirm() {
-    named = detail.group
-    if not await ask() { return }
-    await @decision.try_with(named, seen => await Server.guiding.confirm(detail.listing.id, seen))
+    group = detail.group else return
+    names = locale.list(detail.riders.map(rider => rider.name))
+    await @decision.ask_and_send(
+      group,
+      "Book {group.riders.size.with_noun("place", "places")} at {shillings(group.share)} each?",
+      "{names} will go. Their share can then only fall, and any other offers stay on standby.",
+      seen => await Server.guiding.confirm(detail.listing.id, seen),
+    )
   }
 
   <button class="primary" disabled={detail.group is none} on.click={await confirm()}>

@@ -1,6 +1,5 @@
 // The guide's view of standby: who would join and leave, and the button that confirms it.
 import locale
-import widgets/dialog
 import ../../share/money { shillings }
 import ../../src/board { Detail }
 import ../../src/guiding
@@ -12,21 +11,12 @@ import ./confirming { confirming }
 pub view ProposalCard(detail: Detail) {
   live decision = confirming(detail.proposal)
 
-  fn ask() -> Bool {
-    proposal = detail.proposal else return false
-    await dialog.confirm(
-      "Change the group?",
-      detail: summary(detail, proposal),
-      accept: "Confirm",
-      decline: "Not yet",
-    )
-  }
-
   fn confirm() {
-    named = detail.proposal
-    if not await ask() { return }
-    await @decision.try_with(
-      named,
+    proposal = detail.proposal else return
+    await @decision.ask_and_send(
+      proposal,
+      "Change the group?",
+      summary(detail, proposal),
       seen => await Server.guiding.confirm_proposal(detail.listing.id, seen),
     )
   }

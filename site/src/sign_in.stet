@@ -5,7 +5,7 @@ import ../../src/account
 import ./layout { Field }
 
 // How many times someone has signed in again without a reload.
-pub var count = 0
+pub var sign_ins_since_load = 0
 
 pub view SignInForm() {
   var is_joining = false
@@ -20,7 +20,7 @@ pub view SignInForm() {
       <form
         on.submit={
           await Server.account.sign_in(form)
-          @count += 1
+          @sign_ins_since_load += 1
         }
       >
         <Field label="Email" name="email" type="email" required autocomplete="username"/>
