@@ -2,7 +2,6 @@
 import calls { Edit, Seen }
 import server/backend { Tx }
 import ../share/plan { Plan, Reason, Terms }
-import ../share/refusals
 import ./access
 import ./clashes
 import ./grouping { Group }
@@ -121,6 +120,9 @@ fn check_new_terms(db: State, now: Moment, id: Str, saved: Outing, terms: Terms)
   }
 }
 
+const group_has_changed =
+  "The group or its price has changed, so nothing was confirmed. Look it over, and try again."
+
 // `seen` is the group and the share that were on the guide's screen.
 export mutation confirm(edit db: State, edit tx: Tx, id: Text, seen: Seen<Group?>) {
   // It succeeds just when the guide of an open outing saw the best group for the offers as they
@@ -156,7 +158,7 @@ export mutation confirm(edit db: State, edit tx: Tx, id: Text, seen: Seen<Group?
 
   var outing = access.own_outing(db, tx, id)
   access.check_is_open(outing, tx.now)
-  seen.check_unchanged(limits.current_group(db, id), message: refusals.group_has_changed)
+  seen.check_unchanged(limits.current_group(db, id), message: group_has_changed)
   riders = seen.value?.riders else fail calls.invalid("No group can cover the cost yet.")
   (outing.confirmed, outing.has_standby) = (seen.value, true)
   db.outings.put(id, outing)
@@ -210,10 +212,7 @@ export mutation confirm_proposal(edit db: State, edit tx: Tx, id: Text, seen: Se
 
   saved = access.own_outing(db, tx, id)
   access.check_takes_offers(saved, tx.now)
-  seen.check_unchanged(
-    proposals.current(db, tx.now, id, saved),
-    message: refusals.group_has_changed,
-  )
+  seen.check_unchanged(proposals.current(db, tx.now, id, saved), message: group_has_changed)
   proposal = seen.value else fail calls.invalid("Nobody on standby can join yet.")
   if not saved.is_sound() { panic("the store only holds sound outings") }
   db.outings.put(id, proposals.applied(saved, proposal))

@@ -7,7 +7,6 @@ import ../../share/money { Shillings, shillings }
 import ../../share/refusals
 import ../../src/board { Detail, Refund, Rider }
 import ../../src/payments
-import ./wording
 
 pub view Riders(detail: Detail) {
   live was_confirmed = detail.listing.phase is not :open
@@ -93,7 +92,9 @@ view RefundRow(refund: Refund, outing_id: Text) {
     )
     if not is_sure { return }
     await Server.payments.pay_back(refund.id, outing_id, seen) catch error {
-      fail wording.if_changed(error, refusals.amount_has_changed)
+      // The page stops a decision that's out of date in general words, so give it the server's.
+      if error.code == "changed_elsewhere" { fail calls.invalid(refusals.amount_has_changed) }
+      fail error
     }
   }
 

@@ -1,5 +1,4 @@
 // Phrases that several screens share.
-import calls { CallError }
 import locale
 import ../../share/plan { Terms }
 import ../../src/board { Listing }
@@ -15,11 +14,6 @@ pub fn headcount(listing: Listing) -> Text {
   if listing.group_size == 0 { return "No group yet" }
   verb = if listing.phase is :open { "would go" } else { "confirmed" }
   "{listing.group_size} of {listing.terms.places} {verb}"
-}
-
-// The page stops a decision that's out of date in general words. This gives it the server's.
-pub fn if_changed(error: CallError, message: Str) -> CallError {
-  if error.code == "changed_elsewhere" { calls.invalid(message) } else { error }
 }
 
 pub fn vacancies(places: Int) -> Text {
