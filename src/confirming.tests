@@ -1,31 +1,25 @@
 // Confirming an outing, by calling the server directly.
 import calls { Edit, Seen }
 import tasks
-import server/scenarios { TestClient, wait }
-import ./account { joined, signed_in }
+import server/scenarios { wait }
+import ./account { signed_in }
 import ./board
 import ./grouping { Group }
 import ./guiding
-import ./helpers { confirm, confirmation, new_guide, offer, post, rider_names, shown, withdraw }
+import ./helpers {
+  Party, confirm, confirmation, new_guide, offer, party, post, rider_names, shown, withdraw,
+}
 import ./main { play }
 import ./offers
 
 with scenarios
 
-data Party { id: Text, gus: TestClient, ann: TestClient, bo: TestClient, cy: TestClient }
-
 // Ann and Bo would go on Gus's outing at 6,000 each. Cy hasn't offered.
-fn party(places: Int) -> Party {
-  (gus, ann, bo) = (new_guide("gus"), joined("ann"), joined("bo"))
-  id = post(gus, "Lions", cost: 12_000, places: places)
-  offer(ann, id, 6_000)
-  offer(bo, id, 7_000)
-  Party { id, gus, ann, bo, cy: joined("cy") }
-}
+fn two_would_go(places: Int) -> Party { party([6_000, 7_000], cost: 12_000, places: places) }
 
 test "confirming fixes the group and its price, and closes its riders' offers" {
   play(() => {
-    Party { id, gus, ann, cy, .. } = party(places: 3)
+    Party { id, gus, ann, cy, .. } = two_would_go(places: 3)
     confirm(gus, id)
     refusal = "This outing has already been confirmed."
     offer(cy, id, 9_000)
@@ -41,7 +35,7 @@ test "confirming fixes the group and its price, and closes its riders' offers" {
 
 test "photographers only learn who goes once they're confirmed to go together" {
   play(() => {
-    Party { id, gus, ann, cy, .. } = party(places: 2)
+    Party { id, gus, ann, cy, .. } = two_would_go(places: 2)
     offer(cy, id, 9_000)
     expect rider_names(gus, id) == ["ann", "bo"]
     expect ann.send(Server.board.outing(id)).group is none and rider_names(ann, id).is_empty()
@@ -53,7 +47,7 @@ test "photographers only learn who goes once they're confirmed to go together" {
 
 test "a confirmation fails if someone has joined the group, or left it" {
   play(() => {
-    Party { id, gus, ann, cy, .. } = party(places: 3)
+    Party { id, gus, ann, cy, .. } = two_would_go(places: 3)
     stale = confirmation(gus, id)
     if each(true, false) { offer(cy, id, 4_000) } else { withdraw(ann, id) }
     expect gus.send(stale) fails e and e.message.starts_with("The group or its price has changed")
@@ -63,7 +57,7 @@ test "a confirmation fails if someone has joined the group, or left it" {
 
 test "a confirmation fails if one rider has replaced another, at the same price" {
   play(() => {
-    Party { id, gus, ann, cy, .. } = party(places: 2)
+    Party { id, gus, ann, cy, .. } = two_would_go(places: 2)
     offer(cy, id, 6_000)
     stale = confirmation(gus, id)
     offer(ann, id, 5_999)
@@ -75,7 +69,7 @@ test "a confirmation fails if one rider has replaced another, at the same price"
 
 test "offers that leave the group as it was don't stop a confirmation" {
   play(() => {
-    Party { id, gus, ann, cy, .. } = party(places: 3)
+    Party { id, gus, ann, cy, .. } = two_would_go(places: 3)
     loaded = confirmation(gus, id)
     offer(cy, id, 3_999)
     offer(ann, id, 8_000)
@@ -85,7 +79,7 @@ test "offers that leave the group as it was don't stop a confirmation" {
 
 test "a guide can't name a price of their own" {
   play(() => {
-    Party { id, gus, .. } = party(places: 3)
+    Party { id, gus, .. } = two_would_go(places: 3)
     group = gus.send(Server.board.outing(id)).group else never
     forged = Seen.of(some(Group { ..group, share: each(5_999, 6_001) }))
     expect gus.send(Server.guiding.confirm(id, forged)) fails e and e.code == "changed_elsewhere"
@@ -94,7 +88,7 @@ test "a guide can't name a price of their own" {
 
 test "only its guide can confirm an outing, and only with a group, before its time" {
   play(() => {
-    Party { id, gus, ann, .. } = party(places: 3)
+    Party { id, gus, ann, .. } = two_would_go(places: 3)
     loaded = confirmation(gus, id)
     for other in [ann, new_guide("hal"), signed_in("admin")] {
       expect other.send(loaded) fails e and e.message == "Only this outing's guide can do that."
@@ -109,7 +103,7 @@ test "only its guide can confirm an outing, and only with a group, before its ti
 
 test "of a confirmation and a lowered limit that race, exactly one is saved" {
   play(() => {
-    Party { id, gus, ann, .. } = party(places: 3)
+    Party { id, gus, ann, .. } = two_would_go(places: 3)
     terms = Seen.of(shown(ann, id).terms)
     lowering = Server.offers.set_limit(id, terms, Edit.of(some(6_000), some(5_000)))
     racers = [gus.new_call(confirmation(gus, id)), ann.new_call(lowering)]
@@ -125,7 +119,7 @@ test "of a confirmation and a lowered limit that race, exactly one is saved" {
 
 test "a confirmation that's sent again after a crash or a disk failure succeeds" {
   play(() => {
-    Party { id, gus, ann, .. } = party(places: 3)
+    Party { id, gus, ann, .. } = two_would_go(places: 3)
     (loaded, same_call) = (confirmation(gus, id), gus.with_header("idempotency-key", "confirm"))
     _ = simulate(() => same_call.post_call(loaded))
     same_call.send(loaded)

@@ -1,21 +1,14 @@
 // An outing's screen, as its guide uses it.
-import test_tabs { BrowserTab, css }
+import test_tabs { css }
 import server/scenarios { becomes_true, wait }
 import ./account { joined, signed_in }
 import ./helpers {
-  approve, ask_to_leave, booked, new_guide, offer, post, rider_names, shown, take_back, tick,
-  withdraw,
+  approve, ask_to_leave, booked, confirm_by, new_guide, offer, post, rider_names, shown, take_back,
+  tick, verdict, withdraw,
 }
 import ./main { play }
 
 with scenarios, test_tabs
-
-fn verdict(tab: BrowserTab) -> Text { tab.texts(css(".verdict > *")).join(" | ") }
-
-fn press_confirm(tab: BrowserTab) {
-  tab.click("Confirm the outing")
-  tab.click("Confirm")
-}
 
 test "a guide sees who would go and what it adds up to, and confirms them" {
   play(() => {
@@ -35,7 +28,7 @@ test "a guide sees who would go and what it adds up to, and confirms them" {
     expect tab.has_text(css("dialog"), "di, cy, and bo will go.")
     tab.click("Not yet")
     expect shown(gus, id).phase is :open
-    press_confirm(tab)
+    confirm_by(tab, "Confirm the outing")
     expect tab.is_visible("3 booked, at KSh 3,334 each")
       and not tab.is_visible("Confirm the outing")
   })
@@ -50,10 +43,10 @@ test "a confirmation is stopped if the group has changed since the screen was lo
     offer(ann, id, 900)
     offer(joined("bo"), id, 450)
     expect becomes_true(15s, () => tab.is_visible("2 would go, at KSh 450 each"))
-    press_confirm(tab)
+    confirm_by(tab, "Confirm the outing")
     expect tab.has_text(css("body"), "The group or its price has changed")
       and shown(gus, id).phase is :open
-    press_confirm(tab)
+    confirm_by(tab, "Confirm the outing")
     expect verdict(tab)
       == "2 booked, at KSh 450 each | That makes KSh 900, which is exactly the cost."
   })
@@ -81,7 +74,7 @@ test "a confirmation fails if the group changes while it's on its way" {
     for person in [copy ann, bo] { offer(person, id, 900) }
     tab = gus.open_tab("/outings/{id}")
     tab.set_network(:late_request(2s))
-    press_confirm(tab)
+    confirm_by(tab, "Confirm the outing")
     withdraw(ann, id)
     expect becomes_true(15s, () => tab.has_text(css("body"), "The group or its price has changed"))
     expect becomes_true(15s, () => tab.texts(css(".riders .name")) == ["bo"])
@@ -96,7 +89,7 @@ test "a confirmation whose reply is lost still ends well" {
     offer(joined("ann"), id, 900)
     tab = gus.open_tab("/outings/{id}")
     tab.set_network(:lost_reply(1))
-    press_confirm(tab)
+    confirm_by(tab, "Confirm the outing")
     wait(45s)
     expect tab.is_visible("1 booked, at KSh 900 each") and not tab.has_text(css("body"), "already")
     expect rider_names(gus, id) == ["ann"]
@@ -177,8 +170,7 @@ test "a waiting proposal is above the riders, and in sight on a laptop" {
 
     // It came after the screen was loaded, so the first try is stopped.
     for expected in ["ann bo cy", "ann bo cy di"] {
-      tab.click("Confirm the change")
-      tab.click("Confirm")
+      confirm_by(tab, "Confirm the change")
       expect rider_names(gus, id).join(" ") == expected
     }
   })
@@ -194,8 +186,7 @@ test "a proposal's confirmation is stopped if it has changed since the screen wa
     take_back(bo, id)
     expect becomes_true(15s, () => tab.has_text(css(".proposal"), "ann would leave."))
     for expected in ["ann bo", "bo cy"] {
-      tab.click("Confirm the change")
-      tab.click("Confirm")
+      confirm_by(tab, "Confirm the change")
       expect rider_names(gus, id).join(" ") == expected
     }
   })

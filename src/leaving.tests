@@ -1,29 +1,23 @@
 import tasks
-import server/scenarios { TestClient, checkpoint, set_peer, wait }
-import ./account { joined, signed_in }
-import ./helpers {
-  ask_to_leave, cancel, confirm, leavers, mail_to, new_guide, offer, post, shown, take_back,
-}
+import server/scenarios { checkpoint, set_peer, wait }
+import ./account { signed_in }
+import ./helpers { Party, ask_to_leave, cancel, confirm, leavers, mail_to, party, shown, take_back }
 import ./main { play }
 
 with scenarios
 
-data Party { id: Text, gus: TestClient, ann: TestClient, bo: TestClient }
-
 // Ann and Bo are booked on Gus's outing, which has 3 places and leaves in 18 hours.
-fn party() -> Party {
-  (gus, ann, bo) = (new_guide("gus"), joined("ann"), joined("bo"))
-  id = post(gus, "Lions", places: 3, day: 2)
-  for person in [ann, bo] { offer(person, id, 12_000) }
-  confirm(gus, id)
+fn two_booked() -> Party {
+  everyone = party([12_000, 12_000], places: 3, day: 2)
+  confirm(everyone.gus, everyone.id)
   wait(1m)
-  Party { id, gus, ann, bo }
+  everyone
 }
 
 test "everyone sees how many places can be had, but only the guide and its owner see a request" {
   play(() => {
-    Party { id, gus, ann, bo } = party()
-    everyone = [gus, bo, ann, joined("cy"), signed_in("admin")]
+    Party { id, gus, ann, bo, cy, .. } = two_booked()
+    everyone = [gus, bo, ann, cy, signed_in("admin")]
     expect shown(ann, id).standby?.places == 1
     ask_to_leave(bo, id)
     expect everyone.all(person => shown(person, id).standby?.places == 2)
@@ -36,7 +30,7 @@ test "everyone sees how many places can be had, but only the guide and its owner
 
 test "a request that stands keeps its place, and each new one mails the guide" {
   play(() => {
-    (Party { id, gus, ann, bo }, since) = (party(), checkpoint())
+    (Party { id, gus, ann, bo, .. }, since) = (two_booked(), checkpoint())
     for rider in [bo, ann, bo] { ask_to_leave(rider, id) }
     wait(1m)
     expect leavers(gus, id) == ["bo", "ann"] and mail_to("gus", since).size == 2
@@ -51,8 +45,8 @@ test "a request that stands keeps its place, and each new one mails the guide" {
 
 test "only a rider can ask to leave, and only until departure or a cancellation" {
   play(() => {
-    Party { id, gus, ann, bo } = party()
-    for other in [copy gus, joined("cy"), signed_in("admin")] {
+    Party { id, gus, ann, bo, cy, .. } = two_booked()
+    for other in [copy gus, cy, signed_in("admin")] {
       expect ask_to_leave(other, id) fails e and e.message == "You aren't booked on this outing."
     }
 
@@ -66,7 +60,7 @@ test "only a rider can ask to leave, and only until departure or a cancellation"
 
 test "a delayed mail doesn't tell the guide of a request that no longer stands" {
   play(() => {
-    Party { id, ann, bo, .. } = party()
+    Party { id, ann, bo, .. } = two_booked()
     set_peer("smtp", :down, optional: true)
     for rider in [ann, bo] { ask_to_leave(rider, id) }
     take_back(ann, id)
@@ -79,7 +73,7 @@ test "a delayed mail doesn't tell the guide of a request that no longer stands" 
 
 test "of two riders who ask at once, both requests stand" {
   play(() => {
-    Party { id, gus, ann, bo } = party()
+    Party { id, gus, ann, bo, .. } = two_booked()
     riders = [ann, bo]
     simulate(only: [], () => {
       _ = tasks.map_index(2, i => ask_to_leave(riders[i], id))

@@ -2,24 +2,14 @@
 import test_tabs
 import server/scenarios { PeerResponse, TestClient, checkpoint, kill, set_peer, start, wait }
 import ../share/plan { Plan }
-import ./account { joined }
-import ./helpers {
-  cancel, confirm, mail_to, move, new_guide, offer, post, shown, subjects_to, update,
-}
+import ./account
+import ./helpers { cancel, confirm, full_outing, mail_to, move, shown, subjects_to, update }
 import ./main { play }
 
 with scenarios
 
 const new_point = "Your meeting point has changed"
 const everyone: List<Text> = ["ann", "bo", "cy", "gus"]
-
-// Ann and Bo would go on Gus's outing from Talek Gate, and Cy is waiting.
-fn full_outing() -> (TestClient, Text) {
-  gus = new_guide("gus")
-  id = post(gus, "Lions", places: 2)
-  for name in ["ann", "bo", "cy"] { offer(joined(name), id, 12_000) }
-  (gus, id)
-}
 
 fn edit_plan(guide: TestClient, id: Str, change: fn(edit Plan)) {
   listing = shown(guide, id)

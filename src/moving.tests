@@ -4,8 +4,9 @@ import server/scenarios { Checkpoint, TestClient, checkpoint, kill, set_peer, st
 import ./account { joined, signed_in }
 import ./board
 import ./helpers {
-  approve, ask_to_leave, cancel, confirm, leavers, mail_to, subjects_to, move, new_guide, offer,
-  plan_for, post, proposed, rider_names, shown, tick, time_of, update, wait_until, withdraw,
+  approve, ask_to_leave, cancel, confirm, full_outing, leavers, mail_to, move, new_guide, offer,
+  plan_for, post, proposed, rider_names, shown, subjects_to, tick, time_of, update, wait_until,
+  withdraw,
 }
 import ./main { play }
 import ./offers
@@ -15,17 +16,9 @@ with scenarios
 const has_passed = "This outing's time has passed."
 const new_time = "Your outing's time has changed"
 
-// Gus's outing has 2 places and leaves at 06:00. These people offer 12,000, in this order.
-fn lions(names: [Str]) -> (TestClient, Text) {
-  gus = new_guide("gus")
-  id = post(gus, "Lions", places: 2)
-  for name in names { offer(joined(name), id, 12_000) }
-  (gus, id)
-}
-
 test "a move keeps the line, and an offer from a screen with the old time fails" {
   play(() => {
-    ((gus, id), di) = (lions(["ann", "bo", "cy"]), joined("di"))
+    ((gus, id), di) = (full_outing(), joined("di"))
     stale = Server.offers.set_limit(id, Seen.of(shown(di, id).terms), Edit.of(none, some(12_000)))
     since = checkpoint()
     move(gus, id, "07:30")
@@ -51,7 +44,7 @@ test "a move keeps the line, and an offer from a screen with the old time fails"
 
 test "a move keeps the group, the ticks and the proposal, and standby closes at the new time" {
   play(() => {
-    ((gus, id), ann) = (lions(["ann", "bo", "cy"]), signed_in("ann"))
+    ((gus, id), ann) = (full_outing(), signed_in("ann"))
     _ = post(new_guide("hal"), "Cheetahs", at: "10:00")
     confirm(gus, id)
     tick(gus, id, "ann")
@@ -81,7 +74,7 @@ test "a move keeps the group, the ticks and the proposal, and standby closes at 
 
 test "an outing is only moved to a time that's still to come, and until it's due to leave" {
   play(() => {
-    ((gus, id), is_confirmed) = (lions(["ann", "bo"]), each(false, true))
+    ((gus, id), is_confirmed) = (full_outing(names: ["ann", "bo"]), each(false, true))
     wait_until("05:00")
     for at in ["04:30", "05:00"] {
       expect move(gus, id, at) fails e and e.message == "Choose a time that's still to come."
@@ -106,7 +99,7 @@ test "an outing is only moved to a time that's still to come, and until it's due
 
 test "only its guide moves an outing, never with its day, cost or places, nor once it's canceled" {
   play(() => {
-    ((gus, id), hal) = (lions(["ann", "bo"]), new_guide("hal"))
+    ((gus, id), hal) = (full_outing(names: ["ann", "bo"]), new_guide("hal"))
     if each(false, true) { confirm(gus, id) }
     wait(1m)
     since = checkpoint()
@@ -131,7 +124,7 @@ test "only its guide moves an outing, never with its day, cost or places, nor on
 
 test "an edit of the time and the meeting point sends both mails to riders, and one to standby" {
   play(() => {
-    (gus, id) = lions(["ann", "bo", "cy", "di"])
+    (gus, id) = full_outing(names: ["ann", "bo", "cy", "di"])
     confirm(gus, id)
     ask_to_leave(signed_in("bo"), id)
     approve(gus, id)
@@ -151,8 +144,8 @@ test "an edit of the time and the meeting point sends both mails to riders, and 
 }
 
 // Ann and Bo are booked and Cy is on standby. They've had their mail, and now the relay is down.
-fn lions_with_no_relay() -> (TestClient, Text, Checkpoint) {
-  (gus, id) = lions(["ann", "bo", "cy"])
+fn confirmed_with_no_relay() -> (TestClient, Text, Checkpoint) {
+  (gus, id) = full_outing()
   confirm(gus, id)
   wait(1m)
   set_peer("smtp", :down, optional: true)
@@ -161,7 +154,7 @@ fn lions_with_no_relay() -> (TestClient, Text, Checkpoint) {
 
 test "mail that waited for the relay gives the latest time, to those whom it still concerns" {
   play(() => {
-    ((gus, id, since), is_canceled) = (lions_with_no_relay(), each(false, true))
+    ((gus, id, since), is_canceled) = (confirmed_with_no_relay(), each(false, true))
     for at in ["07:00", "08:00"] {
       move(gus, id, at)
       wait(1m)
@@ -185,7 +178,7 @@ test "mail that waited for the relay gives the latest time, to those whom it sti
 
 test "a waiting mail about the time skips a rider who was replaced, and standby once it has closed" {
   play(() => {
-    (gus, id, since) = lions_with_no_relay()
+    (gus, id, since) = confirmed_with_no_relay()
     offer(signed_in("admin"), id, 12_000)
     move(gus, id, "07:00")
     ask_to_leave(signed_in("bo"), id)

@@ -3,14 +3,13 @@ import test_tabs { BrowserTab, css }
 import server/scenarios { becomes_true, wait }
 import ./account { joined, signed_in }
 import ./board { Standing }
-import ./helpers { cancel, confirm, new_guide, offer, plan_for, post, shown, update }
+import ./helpers {
+  cancel, confirm, limit_field, new_guide, offer, plan_for, post, shown, update, verdict,
+}
 import ./main { play }
 
 with scenarios, test_tabs
 
-const limit_field = "The most you'd pay"
-
-fn verdict(tab: BrowserTab) -> Text { tab.texts(css(".verdict > *")).join(" | ") }
 fn figures(tab: BrowserTab) -> List<Text> { tab.texts(css(".figures dd")) }
 
 // How many windows are drawn, how many are taken, and how many are the reader's.

@@ -1,16 +1,11 @@
 import tasks
-import server/scenarios { TestClient, anonymous, kill, start, wait }
+import server/scenarios { anonymous, kill, start, wait }
 import ./account { joined, signed_in }
-import ./board { Standing }
-import ./helpers { confirm, new_guide, offer, post, shown, withdraw }
+import ./helpers { confirm, new_guide, offer, post, shown, standings, withdraw }
 import ./main { play }
 import ./people { invited }
 
 with scenarios
-
-fn standings(people: [TestClient], id: Str) -> List<Standing> {
-  people.map(person => shown(person, id).standing)
-}
 
 test "each person is told whether they would go, and at what share" {
   play(() => {

@@ -12,18 +12,10 @@ import ./main { play }
 
 with scenarios
 
-// Returns the outing's id. The riders are booked on it at a third of 10,000.
-fn booked_outing(guide: TestClient, riders: [TestClient]) -> Text {
-  id = post(guide, "Lions", cost: 10_000, places: 3)
-  for rider in riders { offer(rider, id, 5_000) }
-  confirm(guide, id)
-  id
-}
-
 test "a guide ticks off the shares, and each rider sees only their own" with test_tabs {
   play(() => {
     (gus, riders) = (new_guide("gus"), ["ann", "bo", "cy"].map(name => joined(name)))
-    id = booked_outing(gus, riders)
+    id = booked(gus, riders, 5_000, cost: 10_000, places: 3)
     tab = gus.open_tab("/outings/{id}")
     tab.click("bo has paid")
     expect tab.is_visible("KSh 3,334 paid, and KSh 6,668 to come.")
@@ -53,7 +45,7 @@ test "a guide ticks off the shares, and each rider sees only their own" with tes
 test "only the guide marks a share as paid, and only for someone who is booked" {
   play(() => {
     (gus, riders) = (new_guide("gus"), ["ann", "bo", "cy"].map(name => joined(name)))
-    id = booked_outing(gus, riders)
+    id = booked(gus, riders, 5_000, cost: 10_000, places: 3)
     (ann_id, share) = (gus.send(Server.board.outing(id)).riders[0].id, Seen.of(Shillings(3_334)))
     for other in [copy riders[0], new_guide("hal"), signed_in("admin")] {
       expect other.send(ticking(gus, id, "ann")) fails e and e.kind is :forbidden
@@ -68,7 +60,7 @@ test "only the guide marks a share as paid, and only for someone who is booked" 
 test "a tick for another amount than the share fails, but unticking doesn't look at the share" {
   play(() => {
     (gus, riders) = (new_guide("gus"), ["ann", "bo", "cy"].map(name => joined(name)))
-    id = booked_outing(gus, riders)
+    id = booked(gus, riders, 5_000, cost: 10_000, places: 3)
     (ann_id, wrong) =
       (gus.send(Server.board.outing(id)).riders[0].id, Seen.of(Shillings(each(3_333, 3_335))))
     expect gus.send(Server.payments.set_paid(ann_id, id, true, wrong, Seen.of(0))) fails e
@@ -102,7 +94,7 @@ test "an untick fails unless it names the refund as it stands" {
 test "only the guide and its owner see a refund, and only the guide pays it back, once" {
   play(() => {
     (gus, riders) = (new_guide("gus"), ["ann", "bo", "cy"].map(name => joined(name)))
-    (id, admin) = (booked_outing(gus, riders), signed_in("admin"))
+    (id, admin) = (booked(gus, riders, 5_000, cost: 10_000, places: 3), signed_in("admin"))
     tick(gus, id, "ann")
     expect refunds(gus, id).is_empty()
     cancel(admin, id)

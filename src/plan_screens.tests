@@ -3,7 +3,9 @@ import test_tabs { BrowserTab, css }
 import server/scenarios { becomes_true, checkpoint, kill, start, wait }
 import ../share/plan { Description }
 import ./account { joined }
-import ./helpers { booked, confirm, new_guide, offer, post, shown, time_of, wait_until }
+import ./helpers {
+  booked, confirm, limit_field, new_guide, offer, post, shown, time_of, wait_until,
+}
 import ./main { play }
 import ./board { Listing }
 
@@ -110,7 +112,7 @@ test "a guide moves an outing on its form, and an offer from a screen with the o
     offer(joined("ann"), id, 24_000)
     if each(false, true) { confirm(gus, id) }
     (tab, reader) = (gus.open_tab("/outings/{id}/edit"), joined("di").open_tab("/outings/{id}"))
-    reader.type("The most you'd pay", "12000")
+    reader.type(limit_field, "12000")
     expect tab.value("Leaves at (EAT)") == "06:00" and not tab.is_visible("Day")
     expect tab.is_visible(
       "If you change the time, everyone who is booked or still offering will be mailed."

@@ -2,10 +2,11 @@ import calls { Seen }
 import tasks
 import server/scenarios { TestClient, checkpoint, set_peer, wait }
 import ./account { joined, signed_in }
-import ./board { Standing }
+import ./board
 import ./helpers {
   approval, approve, ask_to_leave, booked, confirm, leavers, mail_to, new_guide, offer, plan_for,
-  post, proposed, refunds, rider_names, shown, subjects_to, take_back, tick, update, withdraw,
+  post, proposed, refunds, rider_names, shown, standings, subjects_to, take_back, tick, update,
+  withdraw,
 }
 import ./main { play }
 import ./people { id_of }
@@ -32,10 +33,6 @@ fn cast() -> Cast {
     di: joined("di"),
     eve: joined("eve"),
   }
-}
-
-fn standings(people: [TestClient], id: Str) -> List<Standing> {
-  people.map(person => shown(person, id).standing)
 }
 
 test "newcomers replace those who have asked to leave, and only then fill empty windows" {

@@ -4,13 +4,15 @@ import server/scenarios { TestClient, wait }
 import ../share/money { shillings }
 import ./account { joined, signed_in }
 import ./board
-import ./helpers { approve, ask_to_leave, booked, cancel, new_guide, offer, refunds, shown, tick }
+import ./helpers {
+  approve, ask_to_leave, booked, cancel, confirm_by, new_guide, offer, refunds, shown, tick,
+}
 import ./main { play }
 
 with scenarios, test_tabs
 
 // Ann and Bo are booked on Gus's outing at 12,000, and Ann is ticked. Cy would join at 8,000.
-fn lions() -> (TestClient, Text) {
+fn outing_with_ann_ticked() -> (TestClient, Text) {
   gus = new_guide("gus")
   id = booked(gus, [joined("ann"), joined("bo")], 12_000)
   tick(gus, id, "ann")
@@ -26,7 +28,7 @@ fn paid_count(guide: TestClient, id: Str) -> Int {
 
 test "paying back asks first, so a second click on the same spot clears nobody else's refund" {
   play(() => {
-    ((gus, id), bo) = (lions(), signed_in("bo"))
+    ((gus, id), bo) = (outing_with_ann_ticked(), signed_in("bo"))
     tick(gus, id, "bo")
     ask_to_leave(bo, id)
     offer(joined("di"), id, 8_000)
@@ -52,7 +54,7 @@ test "paying back asks first, so a second click on the same spot clears nobody e
 
 test "a double click on a rider's box leaves their refund" {
   play(() => {
-    (gus, id) = lions()
+    (gus, id) = outing_with_ann_ticked()
     approve(gus, id)
     tab = gus.open_tab("/outings/{id}")
     tab.double_click("ann has paid")
@@ -63,7 +65,7 @@ test "a double click on a rider's box leaves their refund" {
 
 test "both halves of a double click count on a box with no refund" {
   play(() => {
-    (gus, id) = lions()
+    (gus, id) = outing_with_ann_ticked()
     tab = gus.open_tab("/outings/{id}")
     for name in ["ann", "bo"] {
       tab.double_click("{name} has paid")
@@ -75,7 +77,7 @@ test "both halves of a double click count on a box with no refund" {
 
 test "unticking asks first just when it would clear a refund" {
   play(() => {
-    ((gus, id), is_canceled) = (lions(), each(false, true))
+    ((gus, id), is_canceled) = (outing_with_ann_ticked(), each(false, true))
     approve(gus, id)
     if is_canceled { cancel(gus, id) }
     (tab, due) = (gus.open_tab("/outings/{id}"), if is_canceled { 12_000 } else { 4_000 })
@@ -101,7 +103,7 @@ test "unticking asks first just when it would clear a refund" {
 
 test "an untick fails if its screen doesn't show the refund yet" {
   play(() => {
-    (gus, id) = lions()
+    (gus, id) = outing_with_ann_ticked()
     tab = gus.open_tab("/outings/{id}")
     tab.set_network(:late_request(2s))
     tab.click("ann has paid")
@@ -118,14 +120,13 @@ test "an answer only counts for the amount that its question named" {
     each(("ann has paid", "Untick"), ("ann has been paid back", "Yes, it's paid back"))
   is_own_save = each(true, false)
   play(() => {
-    (gus, id) = lions()
+    (gus, id) = outing_with_ann_ticked()
     approve(gus, id)
     offer(joined("di"), id, 6_000)
     tab = gus.open_tab("/outings/{id}")
     if is_own_save {
       tab.set_network(:late_request(1s))
-      tab.click("Confirm the change")
-      tab.click("Confirm")
+      confirm_by(tab, "Confirm the change")
     }
 
     tab.click(control)

@@ -1,21 +1,17 @@
 // A guide confirms from a screen on which the group has changed since it was loaded.
-import test_tabs { BrowserTab, css }
+import test_tabs { css }
 import server/scenarios { TestClient, wait }
 import ./account { joined, sign_in_by_form }
 import ./board
 import ./helpers {
-  approve, ask_to_leave, booked, new_guide, offer, post, rider_names, shown, tick, withdraw,
+  approve, ask_to_leave, booked, confirm_by, new_guide, offer, post, rider_names, shown, tick,
+  withdraw,
 }
 import ./main { play }
 
 with scenarios, test_tabs
 
 const stopped = "The group or its price has changed"
-
-fn confirm_by(tab: BrowserTab, button: Str) {
-  tab.click(button)
-  tab.click("Confirm")
-}
 
 test "a tick doesn't let a changed proposal through at the first try" {
   (has_changed, pause) = (each(true, false), each(0s, 1m, 11m, 3h))

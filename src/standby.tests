@@ -1,25 +1,20 @@
 // Offers on an outing that's already confirmed.
-import server/scenarios { TestClient, checkpoint, set_peer, wait }
-import ./account { joined, signed_in }
-import ./helpers { cancel, confirm, mail_to, new_guide, offer, post, shown, subjects_to, withdraw }
+import server/scenarios { checkpoint, set_peer, wait }
+import ./account { signed_in }
+import ./helpers {
+  Party, cancel, confirm, mail_to, offer, party, post, shown, subjects_to, withdraw,
+}
 import ./main { play }
 import ./people { id_of }
 
 with scenarios
 
-data Party { id: Text, gus: TestClient, ann: TestClient, cy: TestClient, di: TestClient }
-
 // Ann and Bo would fill Gus's outing, which leaves in 18 hours. Cy has offered too, and Di hasn't.
-fn party() -> Party {
-  (gus, ann, cy) = (new_guide("gus"), joined("ann"), joined("cy"))
-  id = post(gus, "Lions", places: 2, day: 2)
-  for person in [ann, joined("bo"), cy] { offer(person, id, 12_000) }
-  Party { id, gus, ann, cy, di: joined("di") }
-}
+fn one_too_many() -> Party { party([12_000, 12_000, 12_000], places: 2, day: 2) }
 
 test "anyone but the guide and the riders can offer on standby, until departure" {
   play(() => {
-    Party { id, gus, ann, cy, di } = party()
+    Party { id, gus, ann, cy, di, .. } = one_too_many()
     confirm(gus, id)
     offer(di, id, 9_000)
     offer(cy, id, 13_000)
@@ -37,7 +32,7 @@ test "anyone but the guide and the riders can offer on standby, until departure"
 
 test "disabling someone withdraws their standby offer, but not a rider's" {
   play(() => {
-    (Party { id, gus, .. }, admin) = (party(), signed_in("admin"))
+    (Party { id, gus, .. }, admin) = (one_too_many(), signed_in("admin"))
     confirm(gus, id)
     admin.send(Server.people.set_disabled(id_of(admin, "ann"), true))
     expect shown(gus, id).offer_count == 3
@@ -48,7 +43,7 @@ test "disabling someone withdraws their standby offer, but not a rider's" {
 
 test "a booking withdraws a standby offer that clashes, and refuses a new one" {
   play(() => {
-    Party { id, gus, cy, .. } = party()
+    Party { id, gus, cy, .. } = one_too_many()
     confirm(gus, id)
     owls = post(gus, "Owls", day: 2, at: "08:59")
     offer(cy, owls, 24_000)
@@ -66,7 +61,7 @@ test "a booking withdraws a standby offer that clashes, and refuses a new one" {
 test "those on standby are told so, and of a cancellation before departure" {
   has_left = each(false, true)
   play(() => {
-    (Party { id, gus, .. }, since) = (party(), checkpoint())
+    (Party { id, gus, .. }, since) = (one_too_many(), checkpoint())
     confirm(gus, id)
     wait(if has_left { 18h } else { 1m })
     cancel(gus, id)
@@ -84,7 +79,7 @@ test "those on standby are told so, and of a cancellation before departure" {
 
 test "a delayed mail doesn't say that someone is on standby once that has ended" {
   play(() => {
-    Party { id, gus, cy, .. } = party()
+    Party { id, gus, cy, .. } = one_too_many()
     set_peer("smtp", :down, optional: true)
     confirm(gus, id)
     if each(true, false) { withdraw(cy, id) } else { wait(18h) }

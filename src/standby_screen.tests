@@ -1,16 +1,14 @@
 // A confirmed outing, as its riders and those on standby see it.
-import test_tabs { BrowserTab, css }
+import test_tabs { css }
 import server/scenarios { becomes_true }
 import ./account { joined }
 import ./board { Standing }
-import ./helpers { approve, ask_to_leave, booked, new_guide, offer, shown, tick }
+import ./helpers {
+  approve, ask_to_leave, booked, limit_field, new_guide, offer, shown, tick, verdict,
+}
 import ./main { play }
 
 with scenarios, test_tabs
-
-const limit_field = "The most you'd pay"
-
-fn verdict(tab: BrowserTab) -> Text { tab.texts(css(".verdict > *")).join(" | ") }
 
 test "a rider asks to leave, sees whether they'd be replaced, and then is" {
   play(() => {
