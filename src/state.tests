@@ -25,8 +25,22 @@ fn put_canceled(edit db: State) {
   db.outings.put("lions", Outing { ..outing_by("gus"), cancellation: "Rain" })
 }
 
-// Returns the name of the rule that stops `user_id` from making this edit, if any does. Gus is the
-// guide of the outing "lions", on which Ann has offered 50, and then Cy and Di 60.
+// Returns the name of the first rule that stops `user_id` from making this edit, if any does.
+fn first_broken_rule(
+  before: State,
+  user_id: Str,
+  role: Role,
+  now: Moment,
+  make_edit: fn(edit State),
+) -> Text? {
+  var after = copy before, tx = saved_state.fake_tx(user_id, now, role.rank())
+  make_edit(edit after)
+  saved_state.run_rules(before, after, edit tx)
+  tx.broken_rule.map(rule => "{rule.text()}")
+}
+
+// The same, where Gus is the guide of the outing "lions", on which Ann has offered 50, and then Cy
+// and Di 60.
 fn broken_by(
   user_id: Str,
   role: Role = :photographer,
@@ -44,10 +58,7 @@ fn broken_by(
 
   if phase is :confirmed { put_group(edit before, ["ann", "cy"], 50, has_standby) }
   if phase is :canceled { put_canceled(edit before) }
-  var after = copy before, tx = saved_state.fake_tx(user_id, now, role.rank())
-  make_edit(edit after)
-  saved_state.run_rules(before, after, edit tx)
-  tx.broken_rule.map(rule => "{rule.text()}")
+  first_broken_rule(before, user_id, role, now, make_edit)
 }
 
 test "only an admin can set someone else's name" {
@@ -137,7 +148,7 @@ fn regrouping_broken_by(
   now: Moment = Moment.epoch(),
   make_edit: fn(edit State),
 ) -> Text? {
-  var before = State {}, tx = saved_state.fake_tx("gus", now, Role.guide.rank())
+  var before = State {}
   put_group(edit before, ["ann", "cy"], 50, has_standby)
   _ = before.outings.update("lions", outing => {
     outing.terms.places = 3
@@ -146,10 +157,7 @@ fn regrouping_broken_by(
 
   for name in ["ann", "cy", "di"] { put_offer(edit before, name, 100) }
   put_offer(edit before, "ed", 34)
-  var after = copy before
-  make_edit(edit after)
-  saved_state.run_rules(before, after, edit tx)
-  tx.broken_rule.map(rule => "{rule.text()}")
+  first_broken_rule(before, "gus", :guide, now, make_edit)
 }
 
 fn regroup(edit db: State, riders: List<Text>, share: Shillings) {
@@ -232,6 +240,10 @@ test "a guide only removes the offer, and records the release, of a rider whom t
     }
 }
 
+fn put_requests(edit db: State, leaving: List<Text>) {
+  _ = db.outings.update("lions", outing => { outing.leaving = leaving })
+}
+
 // Ann and Cy are booked, and `was` have asked to leave.
 test "only a rider makes or takes back their own request to leave, while there's standby" {
   leaves = outing_by("gus").terms.departure()
@@ -246,15 +258,11 @@ test "only a rider makes or takes back their own request to leave, while there's
     ("di", [], ["di"], false),
   )
   is_in_time = each(true, false)
+  now = if is_in_time { leaves - 1ms } else { leaves }
   var before = State {}
-  var tx =
-    saved_state.fake_tx(user_id, if is_in_time { leaves - 1ms } else { leaves }, Role.admin.rank())
   put_group(edit before, ["ann", "cy"], 50, has_standby: true)
-  _ = before.outings.update("lions", outing => { outing.leaving = was })
-  var after = copy before
-  _ = after.outings.update("lions", outing => { outing.leaving = now_leaving })
-  saved_state.run_rules(before, after, edit tx)
-  expect tx.broken_rule.map(rule => "{rule.text()}")
+  put_requests(edit before, was)
+  expect first_broken_rule(before, user_id, :admin, now, db => put_requests(edit db, now_leaving))
     == if is_fair and is_in_time {
       none
     } else {
@@ -283,7 +291,7 @@ test "a confirmation only removes its own riders' offers on outings that clash" 
     ("di", "06:00", false, false),
     ("ann", "06:00", true, false),
   )
-  var before = State {}, tx = saved_state.fake_tx("gus", Moment.epoch(), Role.guide.rank())
+  var before = State {}
   before.outings.insert("lions", outing_by("gus"))
   before.outings.insert("owls", Outing {
     ..outing_by("hal"),
@@ -293,12 +301,10 @@ test "a confirmation only removes its own riders' offers on outings that clash" 
   for name in ["ann", "cy", "di"] { put_offer(edit before, name, 50) }
   put_offer(edit before, person, 50, outing_id: "owls")
   if was_confirmed { put_group(edit before, ["ann", "cy"], 50) }
-  var after = copy before
-  put_group(edit after, ["ann", "cy"], 50)
-  after.offers.remove(("owls", person))
-  saved_state.run_rules(before, after, edit tx)
-  expect tx.broken_rule.map(rule => "{rule.text()}")
-    == if is_allowed { none } else { "nobody offers for someone else, or on their own outing" }
+  expect first_broken_rule(before, "gus", :guide, Moment.epoch(), db => {
+    put_group(edit db, ["ann", "cy"], 50)
+    db.offers.remove(("owls", person))
+  }) == if is_allowed { none } else { "nobody offers for someone else, or on their own outing" }
 }
 
 test "offers only change while they're open or on standby" {
