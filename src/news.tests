@@ -1,9 +1,12 @@
+// The mail about an outing: its words, its retries and what it keeps private. edit_mail.tests has
+// the mail about edits, and the tests of standby, leaving and proposals say whom those mail.
 import server/scenarios {
   Checkpoint, PeerResponse, TestClient, checkpoint, kill, set_peer, start, wait,
 }
 import ./account { joined, signed_in }
 import ./helpers {
   approve, ask_to_leave, booked, cancel, confirm, mail_to, new_guide, offer, plan_for, post, shown,
+  subjects_to,
 }
 import ./main { play }
 import ./people { invited }
@@ -31,6 +34,22 @@ test "everyone who offered is told whether they go" {
     expect mail_to("bo", since) == [
       "“Lions” on 6 March 2027 at 06:00 EAT has been confirmed, and you aren't in its group. You owe nothing.\nYour offer stays on standby, so you could still be booked before it leaves. If you no longer want to go, withdraw it.{link}",
     ]
+  })
+}
+
+test "the mail about standby, a request and a replacement gives the time" {
+  play(() => {
+    (gus, people) = (new_guide("gus"), ["ann", "bo", "cy"].map(name => joined(name)))
+    since = checkpoint()
+    id = booked(gus, people, 12_000, places: 2)
+    wait(1m)
+    ask_to_leave(people[1], id)
+    wait(1m)
+    approve(gus, id)
+    wait(1m)
+    expect [subjects_to("cy", since)[0], subjects_to("gus", since)[0], subjects_to("bo", since)[1]]
+      == ["You're on standby", "A rider has asked to leave", "Your place has been taken"]
+    expect since.outgoing_calls("").all(mail => mail.body.contains("06:00 EAT"))
   })
 }
 

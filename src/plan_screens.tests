@@ -4,7 +4,7 @@ import server/scenarios { becomes_true, checkpoint, kill, start, wait }
 import ../share/plan { Description }
 import ./account { joined }
 import ./helpers {
-  booked, confirm, limit_field, new_guide, offer, post, shown, time_of, wait_until,
+  booked, confirm, full_outing, limit_field, new_guide, offer, post, shown, time_of, wait_until,
 }
 import ./main { play }
 import ./board { Listing }
@@ -195,6 +195,16 @@ test "a confirmed outing's new notes are shown to its guide and riders, and nobo
     }
 
     expect since.outgoing_calls("").is_empty()
+  })
+}
+
+test "the edit form says that riders will be mailed, once there are any" {
+  play(() => {
+    (gus, id) = full_outing()
+    notice = "If you change the meeting point, your riders will be mailed."
+    expect not gus.open_tab("/outings/{id}/edit").is_visible(notice)
+    confirm(gus, id)
+    expect gus.open_tab("/outings/{id}/edit").is_visible(notice)
   })
 }
 
