@@ -1,10 +1,11 @@
-// An outing's screen, as its guide uses it.
+// An outing's screen, as its guide uses it. stale_screen.tests has the confirmations that are out
+// of date, and refund_screen.tests the ticks and refunds.
 import test_tabs { css }
 import server/scenarios { becomes_true, wait }
 import ./account { joined, signed_in }
 import ./helpers {
-  approve, ask_to_leave, booked, confirm_by, new_guide, offer, post, rider_names, shown, take_back,
-  tick, verdict, withdraw,
+  approve, ask_to_leave, booked, confirm_by, new_guide, offer, post, rider_names, shown, tick,
+  verdict,
 }
 import ./main { play }
 
@@ -31,54 +32,6 @@ test "a guide sees who would go and what it adds up to, and confirms them" {
     confirm_by(tab, "Confirm the outing")
     expect tab.is_visible("3 booked, at KSh 3,334 each")
       and not tab.is_visible("Confirm the outing")
-  })
-}
-
-test "a confirmation is stopped if the group has changed since the screen was loaded" {
-  play(() => {
-    (gus, ann) = (new_guide("gus"), joined("ann"))
-    id = post(gus, "Lions", cost: 900)
-    if each(true, false) { offer(ann, id, 900) }
-    tab = gus.open_tab("/outings/{id}")
-    offer(ann, id, 900)
-    offer(joined("bo"), id, 450)
-    expect becomes_true(15s, () => tab.is_visible("2 would go, at KSh 450 each"))
-    confirm_by(tab, "Confirm the outing")
-    expect tab.has_text(css("body"), "The group or its price has changed")
-      and shown(gus, id).phase is :open
-    confirm_by(tab, "Confirm the outing")
-    expect verdict(tab)
-      == "2 booked, at KSh 450 each | That makes KSh 900, which is exactly the cost."
-  })
-}
-
-test "a confirmation is stopped if the group changes while the question is open" {
-  play(() => {
-    gus = new_guide("gus")
-    id = post(gus, "Lions", cost: 900)
-    offer(joined("ann"), id, 900)
-    tab = gus.open_tab("/outings/{id}")
-    tab.click("Confirm the outing")
-    offer(joined("bo"), id, 450)
-    wait(15s)
-    tab.click("Confirm")
-    expect tab.has_text(css("body"), "The group or its price has changed")
-      and shown(gus, id).phase is :open
-  })
-}
-
-test "a confirmation fails if the group changes while it's on its way" {
-  play(() => {
-    (gus, ann, bo) = (new_guide("gus"), joined("ann"), joined("bo"))
-    id = post(gus, "Lions", cost: 900, places: 1)
-    for person in [copy ann, bo] { offer(person, id, 900) }
-    tab = gus.open_tab("/outings/{id}")
-    tab.set_network(:late_request(2s))
-    confirm_by(tab, "Confirm the outing")
-    withdraw(ann, id)
-    expect becomes_true(15s, () => tab.has_text(css("body"), "The group or its price has changed"))
-    expect becomes_true(15s, () => tab.texts(css(".riders .name")) == ["bo"])
-    expect shown(gus, id).phase is :open
   })
 }
 
@@ -173,52 +126,5 @@ test "a waiting proposal is above the riders, and in sight on a laptop" {
       confirm_by(tab, "Confirm the change")
       expect rider_names(gus, id).join(" ") == expected
     }
-  })
-}
-
-test "a proposal's confirmation is stopped if it has changed since the screen was loaded" {
-  play(() => {
-    (gus, ann, bo) = (new_guide("gus"), joined("ann"), joined("bo"))
-    id = booked(gus, [ann, bo], 12_000, places: 2)
-    for rider in [bo, ann] { ask_to_leave(rider, id) }
-    offer(joined("cy"), id, 12_000)
-    tab = gus.open_tab("/outings/{id}")
-    take_back(bo, id)
-    expect becomes_true(15s, () => tab.has_text(css(".proposal"), "ann would leave."))
-    for expected in ["ann bo", "bo cy"] {
-      confirm_by(tab, "Confirm the change")
-      expect rider_names(gus, id).join(" ") == expected
-    }
-  })
-}
-
-test "a tick or a refund is stopped if its amount has changed since the screen was loaded" {
-  play(() => {
-    (gus, ann) = (new_guide("gus"), joined("ann"))
-    id = booked(gus, [ann, joined("bo")], 12_000)
-    tick(gus, id, "ann")
-    offer(joined("cy"), id, 8_000)
-    approve(gus, id)
-    (tab, is_tick) = (gus.open_tab("/outings/{id}"), each(true, false))
-    offer(joined("di"), id, 6_000)
-    approve(gus, id)
-    expect becomes_true(15s, () => tab.is_visible("ann is due KSh 6,000"))
-    controls: List<Text> = if is_tick {
-      ["bo has paid"]
-    } else {
-      ["ann has been paid back", "Yes, it's paid back"]
-    }
-
-    for control in controls { tab.click(control) }
-    expect tab.has_text(css("body"), "changed") and not tab.is_checked("bo has paid")
-    expect tab.texts(css(".takings"))
-      == ["KSh 6,000 paid, and KSh 18,000 to come. KSh 6,000 to refund."]
-    for control in controls { tab.click(control) }
-    expect tab.texts(css(".takings"))[0]
-      == if is_tick {
-        "KSh 12,000 paid, and KSh 12,000 to come. KSh 6,000 to refund."
-      } else {
-        "KSh 6,000 paid, and KSh 18,000 to come."
-      }
   })
 }

@@ -7,7 +7,6 @@ import ./helpers {
   tick, time_of, update, withdraw,
 }
 import ./main { play }
-import ./offers
 import ./board
 import ./people { invited }
 
@@ -58,16 +57,6 @@ test "a guide can always mend the description, but the day, cost or places only 
     update(gus, id, changed)
     listing = shown(ann, id)
     expect (listing.description.title, listing.terms) == ("Lions", changed.terms)
-  })
-}
-
-test "an offer is refused if the terms have changed since they were shown" {
-  play(() => {
-    (gus, ann) = (new_guide("gus"), joined("ann"))
-    id = post(gus, "Lions")
-    stale = Server.offers.set_limit(id, Seen.of(shown(ann, id).terms), Edit.of(none, some(9_000)))
-    update(gus, id, plan_for("Lions", day: 7))
-    expect ann.send(stale) fails e and e.message.starts_with("The guide has changed")
   })
 }
 

@@ -1,7 +1,7 @@
 import tasks
 import server/scenarios { anonymous, kill, start, wait }
 import ./account { joined, signed_in }
-import ./helpers { confirm, new_guide, offer, post, shown, standings, withdraw }
+import ./helpers { confirm, new_guide, offer, plan_for, post, shown, standings, update, withdraw }
 import ./main { play }
 import ./people { invited }
 
@@ -89,6 +89,16 @@ test "a request that arrives late doesn't undo a newer limit" {
     expect ann.send(Server.offers.withdraw(id, Seen.of(some(5_000)))) fails e
       and e.code == "changed_elsewhere"
     expect shown(ann, id).my_limit == 6_000
+  })
+}
+
+test "an offer is refused if the terms have changed since they were shown" {
+  play(() => {
+    (gus, ann) = (new_guide("gus"), joined("ann"))
+    id = post(gus, "Lions")
+    stale = Server.offers.set_limit(id, Seen.of(shown(ann, id).terms), Edit.of(none, some(9_000)))
+    update(gus, id, plan_for("Lions", day: 7))
+    expect ann.send(stale) fails e and e.message.starts_with("The guide has changed")
   })
 }
 

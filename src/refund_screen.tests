@@ -1,6 +1,6 @@
-// What it takes for a guide's screen to clear a refund.
+// What it takes for a guide's screen to record a tick, or to clear a refund.
 import test_tabs { BrowserTab, css }
-import server/scenarios { TestClient, wait }
+import server/scenarios { TestClient, becomes_true, wait }
 import ../share/money { shillings }
 import ./account { joined, signed_in }
 import ./board
@@ -111,6 +111,37 @@ test "an untick fails if its screen doesn't show the refund yet" {
     wait(15s)
     expect refunds(gus, id) == ["ann 4000"] and tab.is_checked("ann has paid")
     expect tab.has_text(css("body"), "The amount has changed, so nothing was recorded.")
+  })
+}
+
+test "a tick or a refund is stopped if its amount has changed since the screen was loaded" {
+  play(() => {
+    (gus, ann) = (new_guide("gus"), joined("ann"))
+    id = booked(gus, [ann, joined("bo")], 12_000)
+    tick(gus, id, "ann")
+    offer(joined("cy"), id, 8_000)
+    approve(gus, id)
+    (tab, is_tick) = (gus.open_tab("/outings/{id}"), each(true, false))
+    offer(joined("di"), id, 6_000)
+    approve(gus, id)
+    expect becomes_true(15s, () => tab.is_visible("ann is due KSh 6,000"))
+    controls: List<Text> = if is_tick {
+      ["bo has paid"]
+    } else {
+      ["ann has been paid back", "Yes, it's paid back"]
+    }
+
+    for control in controls { tab.click(control) }
+    expect tab.has_text(css("body"), "changed") and not tab.is_checked("bo has paid")
+    expect tab.texts(css(".takings"))
+      == ["KSh 6,000 paid, and KSh 18,000 to come. KSh 6,000 to refund."]
+    for control in controls { tab.click(control) }
+    expect tab.texts(css(".takings"))[0]
+      == if is_tick {
+        "KSh 12,000 paid, and KSh 12,000 to come. KSh 6,000 to refund."
+      } else {
+        "KSh 6,000 paid, and KSh 18,000 to come."
+      }
   })
 }
 

@@ -1,17 +1,80 @@
 // A guide confirms from a screen on which the group has changed since it was loaded.
+// confirming.tests and proposals.tests have the server's side of that, without the page.
 import test_tabs { css }
-import server/scenarios { TestClient, wait }
+import server/scenarios { TestClient, becomes_true, wait }
 import ./account { joined, sign_in_by_form }
 import ./board
 import ./helpers {
-  approve, ask_to_leave, booked, confirm_by, new_guide, offer, post, rider_names, shown, tick,
-  withdraw,
+  approve, ask_to_leave, booked, confirm_by, new_guide, offer, post, rider_names, shown, take_back,
+  tick, verdict, withdraw,
 }
 import ./main { play }
 
 with scenarios, test_tabs
 
 const stopped = "The group or its price has changed"
+
+test "a confirmation is stopped if the group has changed since the screen was loaded" {
+  play(() => {
+    (gus, ann) = (new_guide("gus"), joined("ann"))
+    id = post(gus, "Lions", cost: 900)
+    if each(true, false) { offer(ann, id, 900) }
+    tab = gus.open_tab("/outings/{id}")
+    offer(ann, id, 900)
+    offer(joined("bo"), id, 450)
+    expect becomes_true(15s, () => tab.is_visible("2 would go, at KSh 450 each"))
+    confirm_by(tab, "Confirm the outing")
+    expect tab.has_text(css("body"), stopped) and shown(gus, id).phase is :open
+    confirm_by(tab, "Confirm the outing")
+    expect verdict(tab)
+      == "2 booked, at KSh 450 each | That makes KSh 900, which is exactly the cost."
+  })
+}
+
+test "a confirmation is stopped if the group changes while the question is open" {
+  play(() => {
+    gus = new_guide("gus")
+    id = post(gus, "Lions", cost: 900)
+    offer(joined("ann"), id, 900)
+    tab = gus.open_tab("/outings/{id}")
+    tab.click("Confirm the outing")
+    offer(joined("bo"), id, 450)
+    wait(15s)
+    tab.click("Confirm")
+    expect tab.has_text(css("body"), stopped) and shown(gus, id).phase is :open
+  })
+}
+
+test "a confirmation fails if the group changes while it's on its way" {
+  play(() => {
+    (gus, ann, bo) = (new_guide("gus"), joined("ann"), joined("bo"))
+    id = post(gus, "Lions", cost: 900, places: 1)
+    for person in [copy ann, bo] { offer(person, id, 900) }
+    tab = gus.open_tab("/outings/{id}")
+    tab.set_network(:late_request(2s))
+    confirm_by(tab, "Confirm the outing")
+    withdraw(ann, id)
+    expect becomes_true(15s, () => tab.has_text(css("body"), stopped))
+    expect becomes_true(15s, () => tab.texts(css(".riders .name")) == ["bo"])
+    expect shown(gus, id).phase is :open
+  })
+}
+
+test "a proposal's confirmation is stopped if it has changed since the screen was loaded" {
+  play(() => {
+    (gus, ann, bo) = (new_guide("gus"), joined("ann"), joined("bo"))
+    id = booked(gus, [ann, bo], 12_000, places: 2)
+    for rider in [bo, ann] { ask_to_leave(rider, id) }
+    offer(joined("cy"), id, 12_000)
+    tab = gus.open_tab("/outings/{id}")
+    take_back(bo, id)
+    expect becomes_true(15s, () => tab.has_text(css(".proposal"), "ann would leave."))
+    for expected in ["ann bo", "bo cy"] {
+      confirm_by(tab, "Confirm the change")
+      expect rider_names(gus, id).join(" ") == expected
+    }
+  })
+}
 
 test "a tick doesn't let a changed proposal through at the first try" {
   (has_changed, pause) = (each(true, false), each(0s, 1m, 11m, 3h))
