@@ -140,7 +140,7 @@ any edit but those below.
 | When | Who | What else the mail says |
 |-|-|-|
 | An outing is confirmed | Everyone who offered, that they're booked or on standby | A booking's mail names the offers that it withdrew, and any refund if its reader has already paid. No other mail names those offers, even if this one is skipped |
-| A proposal is confirmed | Those who join, those who are replaced, and if the share fell, those who stay | Those who join get a booking's mail, and the others' names any refund |
+| A proposal is confirmed | Those who join, those who are replaced, and if the share fell, those who stay | Those who join get a booking's mail. The other two mails name any refund |
 | A rider makes a new request to leave | The guide, however often that's done | It names the rider |
 | A confirmed outing's meeting point changes | Each rider | An edit that also moves it sends both mails |
 | An outing is moved | Everyone who is booked or still offering, on standby too | It gives the old time before the true one, unless they're the same, or a release that saved no old times queued it |
