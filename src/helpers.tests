@@ -168,14 +168,14 @@ pub fn refunds(person: TestClient, id: Str) -> List<Text> {
 
 // ## Outings to start from
 
-pub data Party { id: Text, gus: TestClient, ann: TestClient, bo: TestClient, cy: TestClient, di: TestClient }
+pub data Party { id: Text, gus: TestClient, ann: TestClient, bo: TestClient, cy: TestClient }
 
-// Gus posts "Lions", and the first few of Ann, Bo, Cy and Di offer these limits, in that order.
+// Gus posts "Lions", and the first few of Ann, Bo and Cy offer these limits, in that order.
 pub fn party(limits: [Int], cost: Int = 24_000, places: Int = 4, day: Int = 6) -> Party {
-  (gus, people) = (new_guide("gus"), ["ann", "bo", "cy", "di"].map(name => joined(name)))
+  (gus, people) = (new_guide("gus"), ["ann", "bo", "cy"].map(name => joined(name)))
   id = post(gus, "Lions", cost, places, day)
   for i, limit in limits { offer(people[i], id, limit) }
-  Party { id, gus, ann: people[0], bo: people[1], cy: people[2], di: people[3] }
+  Party { id, gus, ann: people[0], bo: people[1], cy: people[2] }
 }
 
 // Returns Gus, and the id of his "Lions", which has 2 places. These people offer 12,000, in this

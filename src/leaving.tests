@@ -1,7 +1,10 @@
 import tasks
 import server/scenarios { checkpoint, set_peer, wait }
-import ./account { signed_in }
-import ./helpers { Party, ask_to_leave, cancel, confirm, leavers, mail_to, party, shown, take_back }
+import ./account { joined, signed_in }
+import ./helpers {
+  Party, ask_to_leave, booked, cancel, confirm, leavers, mail_to, new_guide, party, shown,
+  take_back,
+}
 import ./main { play }
 
 with scenarios
@@ -16,7 +19,7 @@ fn two_booked() -> Party {
 
 test "everyone sees how many places can be had, but only the guide and its owner see a request" {
   play(() => {
-    Party { id, gus, ann, bo, cy, .. } = two_booked()
+    Party { id, gus, ann, bo, cy } = two_booked()
     everyone = [gus, bo, ann, cy, signed_in("admin")]
     expect shown(ann, id).standby?.places == 1
     ask_to_leave(bo, id)
@@ -45,7 +48,7 @@ test "a request that stands keeps its place, and each new one mails the guide" {
 
 test "only a rider can ask to leave, and only until departure or a cancellation" {
   play(() => {
-    Party { id, gus, ann, bo, cy, .. } = two_booked()
+    Party { id, gus, ann, bo, cy } = two_booked()
     for other in [copy gus, cy, signed_in("admin")] {
       expect ask_to_leave(other, id) fails e and e.message == "You aren't booked on this outing."
     }
@@ -73,8 +76,9 @@ test "a delayed mail doesn't tell the guide of a request that no longer stands" 
 
 test "of two riders who ask at once, both requests stand" {
   play(() => {
-    Party { id, gus, ann, bo, .. } = two_booked()
-    riders = [ann, bo]
+    (gus, riders) = (new_guide("gus"), ["ann", "bo"].map(name => joined(name)))
+    id = booked(gus, riders, 12_000, places: 3)
+    wait(1m)
     simulate(only: [], () => {
       _ = tasks.map_index(2, i => ask_to_leave(riders[i], id))
       expect leavers(gus, id).sorted() == ["ann", "bo"]

@@ -1,6 +1,6 @@
 // Offers on an outing that's already confirmed.
 import server/scenarios { checkpoint, set_peer, wait }
-import ./account { signed_in }
+import ./account { joined, signed_in }
 import ./helpers {
   Party, cancel, confirm, mail_to, offer, party, post, shown, subjects_to, withdraw,
 }
@@ -9,12 +9,12 @@ import ./people { id_of }
 
 with scenarios
 
-// Ann and Bo would fill Gus's outing, which leaves in 18 hours. Cy has offered too, and Di hasn't.
+// Ann and Bo would fill Gus's outing, which leaves in 18 hours. Cy has offered too.
 fn one_too_many() -> Party { party([12_000, 12_000, 12_000], places: 2, day: 2) }
 
 test "anyone but the guide and the riders can offer on standby, until departure" {
   play(() => {
-    Party { id, gus, ann, cy, di, .. } = one_too_many()
+    (Party { id, gus, ann, cy, .. }, di) = (one_too_many(), joined("di"))
     confirm(gus, id)
     offer(di, id, 9_000)
     offer(cy, id, 13_000)
