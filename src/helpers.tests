@@ -1,7 +1,7 @@
 // What the scenes share. A scene starts on Monday 2027-03-01, just after noon in East Africa.
 import calls { Edit, ExportCall, Seen }
-import time
 import test_tabs { BrowserTab, css }
+import time
 import server/scenarios { Checkpoint, TestClient, wait }
 import ../share/plan { Description, Plan, Terms }
 import ./account { joined }
